@@ -1,0 +1,45 @@
+test "the bytes have to fill the picture exactly" {
+  expect Picture.new(2, 1, [1, 2, 3, 4, 5, 6], :rgb) succeeds
+  expect Picture.new(2, 1, List.filled(each(0, 5, 7, 8), u8(0)), :rgb) fails BadSize { .. }
+}
+
+test "an empty, negative or huge size is refused" {
+  expect Picture.new(0, 0, []) fails BadSize { .. }
+  expect Picture.new(-1, -1, [0], :gray) fails BadSize { .. }
+  expect Picture.new(1 << 32, 1 << 32, []) fails BadSize { .. }
+  expect Picture.new(1 << 31, 1 << 31, []) fails BadSize { .. }
+}
+
+test "a refusal says what didn't fit" {
+  problem = BadSize { width: 2, height: 1, format: :rgb, byte_count: 5 }
+  expect "{problem}" == "5 bytes don't make a 2 by 1 rgb picture"
+}
+
+test "each format gives the same gray for orange" {
+  (format, pixel, alpha) = each(
+    (Format.gray, [u8(152)][..], u8(255)),
+    (Format.rgb, [u8(255), 128, 0][..], u8(255)),
+    (Format.rgba, [u8(255), 128, 0, 9][..], u8(9)),
+    (Format.bgra, [u8(0), 128, 255, 9][..], u8(9)),
+  )
+
+  picture = Picture.new(1, 1, pixel, format)
+  expect picture.gray(0, 0) == 152 and picture.alpha(0, 0) == alpha
+}
+
+test "a gray keeps its level" (level: u8) { expect luma(level, level, level) == level }
+
+test "a crop copies the box, if that's inside the picture" {
+  picture = Picture.new(3, 2, [1, 2, 3, 4, 5, 6], :gray)
+  expect picture.crop(Rect { x: 1, y: 0, width: 2, height: 2 })?.bytes == [2, 3, 5, 6]
+  expect picture.crop(Rect { x: 2, y: 0, width: 2, height: 1 }) is none
+  expect picture.crop(Rect { x: 0, y: 1, width: 1, height: 2 }) is none
+  expect picture.crop(Rect { x: 0, y: 0, width: 0, height: 1 }) is none
+}
+
+test "boxes overlap if they share a pixel, and not if they only touch" {
+  middle = Rect { x: 2, y: 3, width: 2, height: 3 }
+  x = each(0..5)
+  y = each(0..7)
+  expect middle.overlaps(Rect { x, y, width: 2, height: 3 }) == (1 <= x <= 3 and 1 <= y <= 5)
+}
