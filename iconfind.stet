@@ -4,9 +4,15 @@
 pub module
 
 import ./picture
+import ./reference
+import ./score
 
 pub type Picture = picture.Picture
 pub type Format = picture.Format
 pub type BadSize = picture.BadSize
 pub type Point = picture.Point
 pub type Rect = picture.Rect
+pub type Reference = reference.Reference
+pub type MinAlpha = reference.MinAlpha
+pub type Featureless = reference.Featureless
+pub type Score = score.Score

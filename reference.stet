@@ -1,0 +1,97 @@
+// The picture to look for, reduced to the grays of its visible pixels.
+
+import ./picture { Picture, Rect }
+import ./score { Moments, Score, correlation }
+
+// The alpha that a pixel needs to count as visible. It's never 0, so a fully transparent pixel
+// never counts.
+pub type MinAlpha = u8 where it >= 1
+
+pub type Reference {
+  pub readonly width: Size,
+  pub readonly height: Size,
+  // The smallest box around the visible pixels.
+  pub readonly bounds: Rect,
+  // Row by row, with none for a transparent pixel.
+  internal readonly grays: List<u8?>,
+  internal readonly moments: Moments,
+}
+  claim not @moments.is_flat()
+
+// Why a picture can't be a reference.
+pub type Featureless = transparent | flat
+
+Featureless is Shown {
+  fn text(self) -> Text {
+    match self {
+      :transparent => "the reference is featureless: no pixel's alpha reaches min_alpha"
+      :flat => "the reference is featureless: its visible pixels are all about equally bright"
+    }
+  }
+}
+
+// By default only fully opaque pixels count, since the others look different on each background.
+pub fn Reference.new(picture: Picture, min_alpha: MinAlpha = 255) -> Reference fails Featureless {
+  Reference.of_grays(picture.width, picture.height, visible_grays(picture, min_alpha))
+}
+
+fn visible_grays(picture: Picture, min_alpha: MinAlpha) -> List<u8?> {
+  List.filled_by(picture.width * picture.height, at => {
+    (x, y) = (at % picture.width, at / picture.width)
+    if picture.alpha(x, y) >= min_alpha { picture.gray(x, y) } else { none }
+  })
+}
+
+fn Reference.of_grays(width: Size, height: Size, take grays: List<u8?>) -> Reference {
+  require width >= 1, grays.size == width * height
+
+  var moments = Moments {}, left = width, top = height, right = 0, bottom = 0
+  for at, pixel in grays {
+    gray = pixel else continue
+    moments.add(gray)
+    (x, y) = (at % width, at / width)
+    (left, top) = (min(left, x), min(top, y))
+    (right, bottom) = (max(right, x + 1), max(bottom, y + 1))
+  }
+
+  if moments.count == 0 { fail Featureless.transparent }
+  if moments.is_flat() { fail Featureless.flat }
+  bounds = Rect { x: left, y: top, width: right - left, height: bottom - top }
+  Reference { width, height, bounds, grays, moments }
+}
+
+internal fn Reference.gray(self, x: Size, y: Size) -> u8? {
+  require x < @width, y < @height
+
+  @grays[y * @width + x]
+}
+
+// Says whether all of the reference is on the screen when its top left corner is at (x, y).
+internal fn Reference.fits(self, screen: Picture, x: Int, y: Int) -> Bool {
+  0 <= x <= screen.width - @width and 0 <= y <= screen.height - @height
+}
+
+// Adds up what the screen shows at the visible pixels, and the products of the two.
+internal fn Reference.window_at(self, screen: Picture, x: Size, y: Size) -> (Moments, Int) {
+  require @fits(screen, x, y)
+
+  var window = Moments {}, products = 0
+  for row in 0..@height {
+    for column in 0..@width {
+      expected = @gray(column, row) else continue
+      seen = screen.gray(x + column, y + row)
+      window.add(seen)
+      products += Int(expected) * seen
+    }
+  }
+
+  (window, products)
+}
+
+// Scores one position of the top left corner. Returns none if the reference doesn't fit there, or
+// the screen is flat there.
+pub fn Reference.score_at(self, screen: Picture, x: Int, y: Int) -> Score? {
+  if not @fits(screen, x, y) { return none }
+  (window, products) = @window_at(screen, x, y)
+  correlation(@moments, window, products)
+}

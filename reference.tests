@@ -1,0 +1,65 @@
+fn row(grays: [u8]) -> Picture { Picture.new(grays.size, 1, grays, :gray) }
+
+// Each pixel is a gray and an alpha.
+fn with_alpha(width: Size, pixels: [(u8, u8)]) -> Picture {
+  var bytes = List<u8>()
+  for (gray, alpha) in pixels { bytes.extend([gray, gray, gray, alpha]) }
+  Picture.new(width, pixels.size / width, bytes)
+}
+
+test "a reference of one gray is refused" (gray: u8, size: u8) {
+  expect Reference.new(row(List.filled(Int(size) + 1, gray))) fails :flat
+}
+
+test "a reference needs a standard deviation of one gray level" {
+  expect Reference.new(row([100, 101])) fails :flat
+  expect Reference.new(row([100, 102])) succeeds
+}
+
+test "transparent pixels don't count as features" {
+  expect Reference.new(with_alpha(3, [(9, 255), (200, 0), (9, 255)]), 1) fails :flat
+  expect Reference.new(with_alpha(2, [(0, 0), (255, 0)]), 1) fails :transparent
+}
+
+test "a partly transparent pixel counts only if min_alpha allows it" {
+  picture = with_alpha(2, [(0, 254), (255, 254)])
+  expect Reference.new(picture) fails :transparent
+  expect Reference.new(picture, min_alpha: 254) succeeds
+}
+
+test "the bounds leave out a transparent border" {
+  clear = (u8(0), u8(0))
+  picture = with_alpha(3, [clear, clear, clear, clear, (9, 255), clear, clear, clear, (90, 255)])
+  expect Reference.new(picture).bounds == Rect { x: 1, y: 1, width: 2, height: 2 }
+}
+
+test "scores that were worked out by hand" {
+  ramp = Reference.new(row([10, 20, 30]))
+  expect ramp.score_at(row([10, 20, 30]), 0, 0) == 1
+  expect ramp.score_at(row([0, 100, 170, 240]), 1, 0) == 1
+  expect ramp.score_at(row([30, 20, 10]), 0, 0) == -1
+  expect ramp.score_at(row([10, 50, 10]), 0, 0) == 0
+  expect ramp.score_at(row([10, 30, 20]), 0, 0) == 0.5
+  expect ramp.score_at(row([0, 0, 90]), 0, 0) == 0.866025  // Half the square root of 3.
+}
+
+test "a flat window, or one that's off the screen, has no score" {
+  ramp = Reference.new(row([10, 20, 30]))
+  expect ramp.score_at(row([7, 8, 9]), 0, 0) is none
+  (x, y) = each((-1, 0), (1, 0), (0, -1), (0, 1), (Int.max_value(), Int.min_value()))
+  expect ramp.score_at(row([10, 20, 30]), x, y) is none
+}
+
+test "transparent pixels never affect a score" (hidden: u8, behind: u8, seen: [u8; 3]) {
+  holed = Reference.new(with_alpha(4, [(10, 255), (hidden, 0), (90, 255), (30, 255)]), 1)
+  solid = Reference.new(row([10, 90, 30]))
+  score = holed.score_at(row([seen[0], behind, seen[1], seen[2]]), 0, 0)
+  expect score == solid.score_at(row(seen), 0, 0)
+}
+
+test "brightness and contrast don't change a score" (seen: [u8; 4], lift: u8) {
+  reference = Reference.new(row([10, 90, 30, 200]))
+  dim = seen.map(gray => gray / 4)
+  score = reference.score_at(row(dim), 0, 0) else return
+  expect reference.score_at(row(dim.map(gray => gray * 2 + lift / 2)), 0, 0) == score
+}
