@@ -4,7 +4,9 @@
 pub module
 
 import ./picture
+import ./places { Footprint, Hit, merge }
 import ./reference
+import ./scan { Scan, scan }
 import ./score
 
 pub type Picture = picture.Picture
@@ -16,3 +18,57 @@ pub type Reference = reference.Reference
 pub type MinAlpha = reference.MinAlpha
 pub type Featureless = reference.Featureless
 pub type Score = score.Score
+
+pub const default_min_score: Score = 0.9
+
+pub data Match {
+  // Where the reference's top left corner is on the screen, even if that corner is transparent.
+  x: Size,
+  y: Size,
+  // The smallest box on the screen that holds the reference's visible pixels.
+  bounds: Rect,
+  score: Score,
+}
+
+// The pixel to click, which is in the middle of the bounds.
+pub fn Match.center(self) -> Point {
+  Point { x: @bounds.x + @bounds.width / 2, y: @bounds.y + @bounds.height / 2 }
+}
+
+// Why nothing was found.
+pub type Miss =
+  // This position came closest.
+  | closest(Match)
+  // The screen is flat wherever the reference is put, so no position has a score.
+  | blank_screen
+  // The reference is wider or taller than the screen.
+  | screen_too_small
+
+pub type Matches = found(List<Match>) | missing(Miss)
+
+// Finds every separate place that scores at least `min_score`, best first. Equal scores go in
+// reading order.
+pub fn find_all(
+  screen: Picture,
+  reference: Reference,
+  min_score: Score = default_min_score,
+) -> Matches {
+  Scan { hits, best } = scan(screen, reference, min_score)
+  places = merge(hits, footprint(reference))
+  if places.is_empty() { return :missing(miss(screen, reference, best)) }
+  :found(places.map(place => to_match(place, reference)))
+}
+
+fn footprint(reference: Reference) -> Footprint {
+  Footprint { width: reference.bounds.width, height: reference.bounds.height }
+}
+
+fn to_match(hit: Hit, reference: Reference) -> Match {
+  bounds = Rect { ..reference.bounds, x: hit.x + reference.bounds.x, y: hit.y + reference.bounds.y }
+  Match { x: hit.x, y: hit.y, bounds, score: hit.score }
+}
+
+fn miss(screen: Picture, reference: Reference, best: Hit?) -> Miss {
+  if not reference.fits(screen, 0, 0) { return :screen_too_small }
+  :closest(to_match(best else return :blank_screen, reference))
+}
