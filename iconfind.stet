@@ -3,6 +3,7 @@
 
 pub module
 
+import ./difference { difference }
 import ./picture
 import ./places { Footprint, Hit, merge }
 import ./reference
@@ -30,19 +31,39 @@ pub data Match {
   score: Score,
 }
 
+Match is Shown {
+  fn text(self) -> Text { "({@x}, {@y}) with score {@score}" }
+}
+
 // The pixel to click, which is in the middle of the bounds.
 pub fn Match.center(self) -> Point {
   Point { x: @bounds.x + @bounds.width / 2, y: @bounds.y + @bounds.height / 2 }
 }
 
+// The position that scored best, when that wasn't enough.
+pub data NearMiss {
+  place: Match,
+  // A faded copy of the reference, in RGBA, that turns red where the screen differs from it.
+  difference: Picture,
+}
+
 // Why nothing was found.
 pub type Miss =
-  // This position came closest.
-  | closest(Match)
+  | closest(NearMiss)
   // The screen is flat wherever the reference is put, so no position has a score.
   | blank_screen
   // The reference is wider or taller than the screen.
   | screen_too_small
+
+Miss is Shown {
+  fn text(self) -> Text {
+    match self {
+      :closest(near) => "no match: the closest miss is {near.place}"
+      :blank_screen => "no match: the screen is blank"
+      :screen_too_small => "no match: the screen is smaller than the reference"
+    }
+  }
+}
 
 pub type Matches = found(List<Match>) | missing(Miss)
 
@@ -70,5 +91,9 @@ fn to_match(hit: Hit, reference: Reference) -> Match {
 
 fn miss(screen: Picture, reference: Reference, best: Hit?) -> Miss {
   if not reference.fits(screen, 0, 0) { return :screen_too_small }
-  :closest(to_match(best else return :blank_screen, reference))
+  hit = best else return :blank_screen
+  :closest(NearMiss {
+    place: to_match(hit, reference),
+    difference: difference(screen, reference, hit.x, hit.y),
+  })
 }

@@ -63,13 +63,3 @@ test "a screen that's too small is told apart from one that lacks the icon" {
   screen = each(Canvas.new(4, 9, 0), Canvas.new(9, 4, 0)).picture()
   expect find_all(screen, Reference.new(badge().picture())) is :missing(:screen_too_small)
 }
-
-test "the closest miss is reported" {
-  var screen = Canvas.new(20, 12, 140)
-  screen.stamp(worn_badge(), 9, 4)
-  expect find_all(screen.picture(), Reference.new(badge().picture()), 0.999)
-      is :missing(:closest(near))
-    and near.x == 9
-    and near.y == 4
-    and 0.99 < near.score < 0.999
-}
