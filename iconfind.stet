@@ -5,10 +5,12 @@ pub module
 
 import ./difference { difference }
 import ./picture
-import ./places { Footprint, Hit, merge }
+import ./places { Footprint, Hit, contenders, merge }
 import ./reference
 import ./scan { Scan, scan }
 import ./score
+
+pub type Millionths = score.Millionths
 
 pub type Picture = picture.Picture
 pub type Format = picture.Format
@@ -19,8 +21,10 @@ pub type Reference = reference.Reference
 pub type MinAlpha = reference.MinAlpha
 pub type Featureless = reference.Featureless
 pub type Score = score.Score
+pub type Margin = score.Margin
 
 pub const default_min_score: Score = 0.9
+pub const default_margin: Margin = 0.02
 
 pub data Match {
   // Where the reference's top left corner is on the screen, even if that corner is transparent.
@@ -78,6 +82,39 @@ pub fn find_all(
   places = merge(hits, footprint(reference))
   if places.is_empty() { return :missing(miss(screen, reference, best)) }
   :found(places.map(place => to_match(place, reference)))
+}
+
+pub type Outcome =
+  | found(Match)
+  // The two or more places that score within the margin of the best, best first.
+  | ambiguous(List<Match>)
+  | missing(Miss)
+
+Outcome is Shown {
+  fn text(self) -> Text {
+    match self {
+      :found(place) => "found at {place}"
+      :ambiguous(places) => "ambiguous: {places.map(place => place.text()).join(", or ")}"
+      :missing(why) => why.text()
+    }
+  }
+}
+
+// Finds the best place, if it scores at least `min_score`. It's ambiguous if a separate place
+// scores within `margin` of it, even one that's under `min_score`.
+pub fn find_one(
+  screen: Picture,
+  reference: Reference,
+  min_score: Score = default_min_score,
+  margin: Margin = default_margin,
+) -> Outcome {
+  Scan { hits, best } = scan(screen, reference, max(min_score - margin, -1))
+  places = contenders(merge(hits, footprint(reference)), min_score, margin)
+  match places {
+    [] => :missing(miss(screen, reference, best))
+    [only] => :found(to_match(only, reference))
+    else => :ambiguous(places.map(place => to_match(place, reference)))
+  }
 }
 
 fn footprint(reference: Reference) -> Footprint {

@@ -1,7 +1,7 @@
 // Turns the positions that scored well into separate places. A real match is surrounded by
 // positions that are a pixel or two off and score almost as well, and those aren't its rivals.
 
-import ./score { Score }
+import ./score { Margin, Score }
 
 // A position of the reference's top left corner.
 internal data Hit { x: Size, y: Size, score: Score }
@@ -44,4 +44,12 @@ internal fn merge(take hits: List<Hit>, footprint: Footprint) -> List<Hit> {
   }
 
   places
+}
+
+// Returns the best place and those within the margin of it, or nothing if the best is too low. Only
+// the best has to reach `min_score`, since a rival just under it is as much a reason for doubt.
+internal fn contenders(places: [Hit], min_score: Score, margin: Margin) -> List<Hit> {
+  best = places.first() else return []
+  if best.score < min_score { return [] }
+  places.filter(place => best.score - place.score <= margin)
 }

@@ -2,9 +2,15 @@
 // zero-mean normalized cross-correlation. It's made from sums of whole numbers, so the order in
 // which a scan adds them up can't change it.
 
+// Exact, so that a tie is a tie, and 0.98 is within 0.02 of 1.
+pub type Millionths = Decimal(6)
+
 // 1 is the same pattern, at any brightness and contrast. 0 is an unrelated one, and -1 is its
 // negative.
-pub type Score = Decimal(6) where -1 <= it <= 1
+pub type Score = Millionths where -1 <= it <= 1
+
+// A distance between two scores.
+pub type Margin = Millionths where 0 <= it <= 2
 
 // Totals over a set of grays.
 internal data Moments { count: Int = 0, sum: Int = 0, squares: Int = 0 }

@@ -1,0 +1,51 @@
+import iconfind { Margin, Reference, Score, find_one }
+import ./drawing { Canvas, badge, drawn, worn_badge }
+
+const worn_score: Score = 0.994935  // From statistics.correlation in Python.
+
+// Looks for the badge on a screen that has these icons side by side.
+fn search(icons: [Canvas], min_score: Score = 0.9, margin: Margin = 0.02) -> Text {
+  var screen = Canvas.new(20, 9, 140)
+  for at, icon in icons { screen.stamp(icon, 1 + 5 * at, 2) }
+  "{find_one(screen.picture(), Reference.new(badge().picture()), min_score, margin)}"
+}
+
+test "an icon that's there once is found" {
+  expect search([badge()]) == "found at (1, 2) with score 1.000000"
+}
+
+test "twins are ambiguous, even if they touch and there's no margin" {
+  expect search([badge(), badge()], margin: 0)
+    == "ambiguous: (1, 2) with score 1.000000, or (6, 2) with score 1.000000"
+}
+
+test "a rival counts up to exactly the margin" {
+  icons = [worn_badge(), badge()]
+  expect search(icons, margin: 1 - worn_score)
+    == "ambiguous: (6, 2) with score 1.000000, or (1, 2) with score {worn_score}"
+  expect search(icons, margin: 0.999999 - worn_score) == "found at (6, 2) with score 1.000000"
+}
+
+test "a rival counts even if it's under the minimum score" {
+  expect search([worn_badge(), badge()], min_score: 1).starts_with("ambiguous")
+}
+
+test "twins that are both under the minimum score are a miss" {
+  expect search([worn_badge(), worn_badge()], min_score: 0.999)
+    == "no match: the closest miss is (1, 2) with score {worn_score}"
+}
+
+test "a score that equals the minimum is enough" {
+  expect search([worn_badge()], min_score: worn_score).starts_with("found")
+}
+
+test "a match isn't its own rival when it's shifted by a pixel" {
+  edge = drawn(["0099", "0099", "0099"])
+  screen = drawn(["0099", "0099", "0099", "0099", "0099"])
+  expect find_one(screen.picture(), Reference.new(edge.picture())) is :found(place) and place.y == 0
+}
+
+test "the widest margin and the lowest minimum are accepted" {
+  expect search([badge(), badge()], -1, 2).starts_with("ambiguous")
+  expect search([], -1, 2) == "no match: the screen is blank"
+}
