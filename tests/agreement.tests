@@ -1,0 +1,100 @@
+// Compares the package with the plain search, on generated screens.
+import iconfind { Margin, Match, Miss, Reference, Score, find_all, find_one }
+import random { Rng }
+import ./drawing { Canvas, badge }
+import ./plain { Place }
+
+fn to_place(found: Match) -> Place { Place { x: found.x, y: found.y, score: found.score } }
+
+fn closest(miss: Miss) -> Place? {
+  if miss is :closest(near) { to_place(near.place) } else { none }
+}
+
+fn expect_agreement(screen: Canvas, icon: Canvas, min_score: Score, margin: Margin) {
+  if plain.is_featureless(icon) {
+    expect Reference.new(icon.picture()) fails _
+    return
+  }
+
+  reference = Reference.new(icon.picture())
+  ranked = plain.ranking(screen, icon)
+  places = plain.separate(ranked.filter(place => place.score >= min_score - margin), icon)
+  matches = places.filter(place => place.score >= min_score)
+  match find_all(screen.picture(), reference, min_score) {
+    :found(all) => expect not all.is_empty() and all.map(to_place) == matches
+    :missing(miss) => expect matches.is_empty() and closest(miss) == ranked.first()
+  }
+
+  rivals = matches.first_items(1)
+    .flat_map(best => { places.filter(place => place.score >= best.score - margin) })
+
+  match find_one(screen.picture(), reference, min_score, margin) {
+    :found(only) => expect [to_place(only)] == rivals
+    :ambiguous(all) => expect all.size >= 2 and all.map(to_place) == rivals
+    :missing(miss) => expect rivals.is_empty() and closest(miss) == ranked.first()
+  }
+}
+
+// Draws a flat ground with some share of other grays on it. Few grays make ties likely, and close
+// ones put windows on both sides of being flat.
+fn speckled(edit rng: Rng, width: Size, height: Size) -> Canvas {
+  (low, step, levels) = [(0, 1, 256), (0, 255, 2), (0, 85, 4), (252, 1, 4)][rng.below(4)]
+  share = [0.02, 0.3, 1.0][rng.below(3)]
+  var canvas = Canvas.new(width, height, u8(low + step * rng.below(levels)))
+  for edit pixel in canvas.pixels {
+    if rng.chance(share) { pixel.0 = u8(low + step * rng.below(levels)) }
+  }
+
+  canvas
+}
+
+fn punch_holes(edit rng: Rng, edit canvas: Canvas) {
+  share = [0.0, 0.1, 0.6][rng.below(3)]
+  for edit pixel in canvas.pixels {
+    if rng.chance(share) { pixel = (u8(rng.below(256)), [u8(0), 0, 254][rng.below(3)]) }
+  }
+}
+
+// Puts a few copies of a new icon on a screen with this many positions, and searches it.
+fn try_scene(edit rng: Rng, icon_size: (Int, Int), positions: (Int, Int)) {
+  var icon = speckled(edit rng, icon_size.0, icon_size.1)
+  punch_holes(edit rng, edit icon)
+  var screen = speckled(edit rng, icon.width + positions.0 - 1, icon.height + positions.1 - 1)
+  for _ in 0..rng.below(4) {
+    screen.stamp(icon, rng.below(positions.0), rng.below(positions.1))
+  }
+
+  punch_holes(edit rng, edit screen)  // A screen's alpha is ignored.
+
+  min_scores: [Score; 6] = [-1, -0.3, 0, 0.5, 0.9, 1]
+  margins: [Margin; 4] = [0, 0.02, 0.3, 2]
+  expect_agreement(screen, icon, min_scores[rng.below(6)], margins[rng.below(4)])
+}
+
+test "small screens give a plain scan's answers" (seed: u64) {
+  var rng = random.new(seed)
+  icon_size = (1 + rng.below(9), 1 + rng.below(7))
+  positions = (1 + rng.below(16), 1 + rng.below(12))
+  try_scene(edit rng, icon_size, positions)
+}
+
+test "wide screens and tall ones give a plain scan's answers" (seed: u64, is_wide: Bool) {
+  var rng = random.new(seed)
+  icon_size = (1 + rng.below(6), 1 + rng.below(5))
+  (long, short) = (60 + rng.below(80), 1 + rng.below(3))
+  try_scene(edit rng, icon_size, if is_wide { (long, short) } else { (short, long) })
+}
+
+test "a reference that's too large for 32-bit sums gives a plain scan's answers" {
+  set_time_limit(120s)
+  var rng = random.new(each(0..4))
+  try_scene(edit rng, (300, 260), (2, 2))
+}
+
+test "a lone icon is found at each offset along a flat screen" {
+  offset = each(0..135)
+  is_wide = each(true, false)
+  var screen = if is_wide { Canvas.new(139, 5, 200) } else { Canvas.new(5, 139, 200) }
+  if is_wide { screen.stamp(badge(), offset, 0) } else { screen.stamp(badge(), 0, offset) }
+  expect_agreement(screen, badge(), -1, 0.02)
+}

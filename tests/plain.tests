@@ -1,0 +1,71 @@
+// A slow and obvious search, written from SPEC.md and NOTES.md. It shares no code with the package.
+import iconfind { Score }
+import ./drawing { Canvas }
+
+pub data Place { x: Int, y: Int, score: Score }
+
+// The column, row and gray of each opaque pixel.
+fn opaque_pixels(icon: Canvas) -> List<(Int, Int, Int)> {
+  var pixels = List<(Int, Int, Int)>()
+  for at, (gray, alpha) in icon.pixels {
+    if alpha == 255 { pixels.push((at % icon.width, at / icon.width, gray)) }
+  }
+
+  pixels
+}
+
+// The covariance of two lists, times the square of their size.
+fn covariance(a: [Int], b: [Int]) -> i128 {
+  (sum_a, sum_b) = (a.sum(), b.sum())
+  var total = i128(0)
+  for i in 0..a.size {
+    total += i128(a[i] * a.size - sum_a) * (b[i] * b.size - sum_b)
+  }
+
+  total / a.size
+}
+
+fn is_flat(grays: [Int]) -> Bool { covariance(grays, grays) < grays.size * grays.size }
+
+pub fn is_featureless(icon: Canvas) -> Bool {
+  grays = opaque_pixels(icon).map(pixel => pixel.2)
+  grays.is_empty() or is_flat(grays)
+}
+
+// Every position that has a score, best first.
+pub fn ranking(screen: Canvas, icon: Canvas) -> List<Place> {
+  pixels = opaque_pixels(icon)
+  expected = pixels.map(pixel => pixel.2)
+  expected_variance = F64(covariance(expected, expected))
+  var all = List<Place>()
+  for y in 0..=screen.height - icon.height {
+    for x in 0..=screen.width - icon.width {
+      seen = pixels.map(pixel => Int(screen.pixels[(y + pixel.1) * screen.width + x + pixel.0].0))
+      if is_flat(seen) { continue }
+      ratio =
+        F64(covariance(expected, seen)) / (expected_variance * F64(covariance(seen, seen))).sqrt()
+      millionths = (ratio * 1e6).round().to_int() else panic("a ratio is a number")
+      all.push(Place { x, y, score: Score.units(millionths) })
+    }
+  }
+
+  all.sorted_by(place => -place.score.units)
+}
+
+fn extent(values: [Int]) -> Int { (values.max() else 0) - (values.min() else 0) + 1 }
+
+// Drops each position whose visible box overlaps that of a better one that was kept.
+pub fn separate(ranked: [Place], icon: Canvas) -> List<Place> {
+  width = extent(opaque_pixels(icon).map(pixel => pixel.0))
+  height = extent(opaque_pixels(icon).map(pixel => pixel.1))
+  var kept = List<Place>()
+  for place in ranked {
+    if kept.all(
+      other => (other.x - place.x).abs() >= width or (other.y - place.y).abs() >= height
+    ) {
+      kept.push(place)
+    }
+  }
+
+  kept
+}
