@@ -87,3 +87,24 @@ internal fn Picture.alpha(self, x: Size, y: Size) -> u8 {
     :rgba | :bgra => @bytes[@offset(x, y) + 3]
   }
 }
+
+// Converts a whole row to gray.
+internal simd fn Picture.gray_row(self, y: Size, edit out: [u8]) {
+  require y < @height, out.size == @width
+
+  row = @bytes[@offset(0, y)..@offset(@width, y)]
+  match @format {
+    :gray => out.copy_from(row)
+    :rgb => convert_row(row, edit out, 3, 0, 2)
+    :rgba => convert_row(row, edit out, 4, 0, 2)
+    :bgra => convert_row(row, edit out, 4, 2, 0)
+  }
+}
+
+inline fn convert_row(row: [u8], edit out: [u8], step: Size, red: Size, blue: Size) {
+  require row.size == out.size * step
+
+  for x in 0..out.size {
+    out[x] = luma(row[step * x + red], row[step * x + 1], row[step * x + blue])
+  }
+}

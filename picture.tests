@@ -1,3 +1,5 @@
+import random
+
 test "the bytes have to fill the picture exactly" {
   expect Picture.new(2, 1, [1, 2, 3, 4, 5, 6], :rgb) succeeds
   expect Picture.new(2, 1, List.filled(each(0, 5, 7, 8), u8(0)), :rgb) fails BadSize { .. }
@@ -42,4 +44,13 @@ test "boxes overlap if they share a pixel, and not if they only touch" {
   x = each(0..5)
   y = each(0..7)
   expect middle.overlaps(Rect { x, y, width: 2, height: 3 }) == (1 <= x <= 3 and 1 <= y <= 5)
+}
+
+test "a whole row converts as its pixels do" (seed: u64, format: Format) {
+  var rng = random.new(seed)
+  width = 1 + rng.below(100)
+  picture = Picture.new(width, 2, rng.bytes(width * 2 * format.pixel_size), format)
+  var row = List.filled(width, u8(0))
+  picture.gray_row(1, edit row)
+  expect row == List.filled_by(width, x => picture.gray(x, 1))
 }

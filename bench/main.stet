@@ -1,0 +1,98 @@
+// Searches screens of real sizes with the built package, checks the answers and prints the times.
+import iconfind { Picture, Rect, Reference, Score, find_all, find_one }
+import random
+
+data WrongAnswer { search: Text, answer: Text }
+
+// Lines of text on plain panels, or with `is_noisy`, a screen that has no flat region at all.
+fn desktop(width: Size, height: Size, is_noisy: Bool) -> Picture {
+  var rng = random.new(1), bytes = List<u8>()
+  for y in 0..height {
+    for x in 0..width {
+      is_text = y % 240 < 150 and y % 24 < 10 and x % 640 < 360
+      ground = [u8(250), 235, 210][x / 640 % 3]
+      gray = if is_noisy or (is_text and rng.chance(0.3)) { u8(rng.below(256)) } else { ground }
+      bytes.extend([gray, gray, gray, 255])
+    }
+  }
+
+  Picture.new(width, height, bytes) catch _ { panic("each pixel has four bytes") }
+}
+
+// Cuts a reference out of the screen. A round one has transparent corners.
+fn cut(screen: Picture, box: Rect, is_round: Bool) -> Reference {
+  var bytes = copy (screen.crop(box) else panic("the box is on the screen")).bytes
+  for at in 0..box.width * box.height {
+    (dx, dy) = (2 * (at % box.width) + 1 - box.width, 2 * (at / box.width) + 1 - box.height)
+    if is_round and dx * dx + dy * dy > box.width * box.width { bytes[4 * at + 3] = 0 }
+  }
+
+  Reference.new(Picture.new(box.width, box.height, bytes))
+}
+
+// Checks that a search's answer starts as expected, and prints the best of its times.
+fn timed(title: Str, expected: Str, runs: Size, search: fn() -> Text) {
+  var best = 1h
+  for _ in 0..runs {
+    start = Clock.monotonic()
+    answer = search()
+    best = min(best, Clock.monotonic() - start)
+    if not answer.starts_with(expected) { fail WrongAnswer { search: title, answer } }
+  }
+
+  Console.print("{title.pad_end(52)} {(best.float_seconds() * 1e3).to_fixed(1).pad_start(8)} ms")
+}
+
+fn time_one(title: Str, screen: Picture, box: Rect, is_round: Bool = false) {
+  reference = cut(screen, box, is_round)
+  expected = "found at ({box.x}, {box.y}) with score 1.000000"
+  timed(title, expected, 5, () => find_one(screen, reference).text())
+}
+
+// The best score of a scan that takes one position at a time.
+fn plain_best(screen: Picture, reference: Reference) -> Text {
+  var best: Score = -1, place = (0, 0)
+  for y in 0..screen.height {
+    for x in 0..screen.width {
+      if reference.score_at(screen, x, y) is some(score) and score > best {
+        (best, place) = (score, (x, y))
+      }
+    }
+  }
+
+  "({place.0}, {place.1}) with score {best}"
+}
+
+fn main() {
+  icon = Rect { x: 1400, y: 970, width: 32, height: 32 }
+  button = Rect { x: 1400, y: 970, width: 200, height: 48 }
+  screen = desktop(1920, 1080, false)
+  noise = desktop(1920, 1080, true)
+  time_one("1080p desktop, 32x32 icon", screen, icon)
+  time_one("1080p desktop, round 32x32 icon", screen, icon, true)
+  time_one("1080p desktop, 200x48 button", screen, button)
+  time_one("1080p noise, 32x32 icon", noise, icon)
+  time_one("1080p noise, 200x48 button", noise, button)
+
+  large = desktop(3840, 2160, false)
+  time_one("4K desktop, round 64x64 icon", large, Rect { ..icon, width: 64, height: 64 }, true)
+  time_one("4K desktop, 300x150 panel", large, Rect { ..icon, width: 300, height: 150 })
+  time_one("4K desktop, the whole screen", large, Rect { x: 0, y: 0, width: 3840, height: 2160 })
+
+  absent = cut(noise, icon, false)
+  miss = find_one(screen, absent).text()
+  timed(
+    "1080p desktop, 32x32 icon that isn't there",
+    miss,
+    5,
+    () => find_one(screen, absent).text(),
+  )
+  timed("  the same by a plain scan", miss, 1, () => {
+    "no match: the closest miss is {plain_best(screen, absent)}"
+  })
+
+  speck = cut(noise, Rect { ..icon, width: 4, height: 4 }, false)
+  timed("1080p noise, 4x4 icon, every position a hit", "(1400, 970)", 1, () => {
+    if find_all(noise, speck, -1) is :found(all) { all[0].text() } else { "nothing" }
+  })
+}

@@ -1,0 +1,7 @@
+#!/bin/sh
+# Runs the optimized vector code on screens of real sizes. The benchmark checks its own answers.
+set -e
+folder=$(mktemp -d)
+trap 'rm -rf "$folder"' EXIT
+stet build bench/main.stet -o "$folder/bench"
+"$folder/bench"
