@@ -2,6 +2,7 @@
 // the few that are left get their scores from the same function as `Reference.score_at`.
 
 import masks
+import parallel
 import ./band { Band, lanes, stride_for }
 import ./kernel { Block, Kernel }
 import ./picture { Picture, Rect }
@@ -12,6 +13,9 @@ import ./score { Moments, Score, correlation }
 // The vector tests lean this far toward keeping a position. That covers a score's rounding to
 // millionths, and the error in floats, which is under 1e-10 for a window that isn't flat.
 const slack = 1e-6
+
+// The rows of positions in one core's job. At 1080p its tables then fit in the core's own cache.
+const min_band_rows = 64
 
 internal data Scan {
   // Each position that reached the floor, in no particular order.
@@ -34,14 +38,20 @@ internal fn scan(screen: Picture, reference: Reference, floor: Score) -> Scan {
   kernel = Kernel.new(reference, stride_for(screen))
   columns = screen.width - reference.width + 1
   rows = screen.height - reference.height + 1
-  band = Band.new(screen, 0, screen.height)
-  scan_band(
-    band,
-    kernel,
-    reference.moments,
-    Rect { x: 0, y: 0, width: columns, height: rows },
-    floor,
-  )
+
+  // A band reads as many extra rows as the reference has, so a tall reference gets taller bands.
+  band_rows = max(min_band_rows, reference.height)
+  parts = parallel.filled_by(rows.ceil_div(band_rows), index => {
+    top = index * band_rows
+    area = Rect { x: 0, y: top, width: columns, height: min(band_rows, rows - top) }
+    band = Band.new(screen, top, area.height + reference.height - 1)
+    scan_band(band, kernel, reference.moments, area, floor)
+  })
+
+  Scan {
+    hits: parts.flat_map(part => part.hits),
+    best: parts.filter_map(part => part.best).min_by(hit => hit.rank()),
+  }
 }
 
 // Scans a box of positions, whose top left corner is at the start of the band.

@@ -1,7 +1,7 @@
 // Compares the package with the plain search, on generated screens.
 import iconfind { Margin, Match, Miss, Reference, Score, find_all, find_one }
 import random { Rng }
-import ./drawing { Canvas, badge }
+import ./drawing { Canvas, badge, worn_badge }
 import ./plain { Place }
 
 fn to_place(found: Match) -> Place { Place { x: found.x, y: found.y, score: found.score } }
@@ -97,4 +97,10 @@ test "a lone icon is found at each offset along a flat screen" {
   var screen = if is_wide { Canvas.new(139, 5, 200) } else { Canvas.new(5, 139, 200) }
   if is_wide { screen.stamp(badge(), offset, 0) } else { screen.stamp(badge(), 0, offset) }
   expect_agreement(screen, badge(), -1, 0.02)
+}
+
+test "of equal misses in different bands, the first in reading order is the closest" {
+  var screen = Canvas.new(80, 140, 200)
+  for (x, y) in [(70, 3), (2, 9), (0, 70), (0, 135)] { screen.stamp(worn_badge(), x, y) }
+  expect_agreement(screen, badge(), each(0.9, 1), 0)
 }
