@@ -1,6 +1,7 @@
 // The vector code. It works out a score's three sums for a block of neighboring positions at once,
 // with one position in each lane.
 
+import arrays
 import ./band { Band, lanes, overhang }
 import ./picture { Rect }
 import ./reference { Reference }
@@ -35,9 +36,26 @@ internal fn Kernel.new(reference: Reference, stride: Size) -> Kernel {
 }
 
 fn Tile.new(reference: Reference, box: Rect, stride: Size) -> Tile {
-  baseline = u8(128)
-  taps = list_taps(reference, box, stride, baseline)
+  // Around the middle gray, every weight fits in one tap. Around the commonest, a button's plain
+  // background needs no taps at all, but a far-off gray needs two or three.
+  commonest = commonest_gray(reference, box)
+  sparse = list_taps(reference, box, stride, commonest)
+  dense = list_taps(reference, box, stride, 128)
+  (baseline, taps) = if sparse.size < dense.size { (commonest, sparse) } else { (u8(128), dense) }
   Tile { baseline, taps, corners: list_corners(reference, box, stride) }
+}
+
+fn commonest_gray(reference: Reference, box: Rect) -> u8 {
+  var counts = [0; 256], commonest: u8 = 0
+  for y in box.y..box.y + box.height {
+    for x in box.x..box.x + box.width {
+      gray = reference.gray(x, y) else continue
+      counts[gray] += 1
+      if counts[gray] > counts[commonest] { commonest = gray }
+    }
+  }
+
+  commonest
 }
 
 // The gray of a pixel, unless it's transparent or outside the box.
@@ -50,13 +68,18 @@ fn list_taps(reference: Reference, box: Rect, stride: Size, baseline: u8) -> Lis
   var taps = List<Tap>()
   for y in box.y..box.y + box.height {
     for x in box.x..box.x + box.width by 4 {
-      var weights = [i8(0); 4]
+      var left = [0; 4]
       for k in 0..4 {
         gray = gray_within(reference, box, x + k, y) else continue
-        weights[k] = i8(Int(gray) - baseline)
+        left[k] = Int(gray) - baseline
       }
 
-      taps.push(Tap { offset: y * stride + x, weights })
+      // What doesn't fit in an i8 is left for another tap at the same offset.
+      while left != [0; 4] {
+        weights = arrays.map(left, weight => i8(weight.clamp(-128, 127)))
+        taps.push(Tap { offset: y * stride + x, weights })
+        for k in 0..4 { left[k] -= weights[k] }
+      }
     }
   }
 

@@ -104,3 +104,12 @@ test "of equal misses in different bands, the first in reading order is the clos
   for (x, y) in [(70, 3), (2, 9), (0, 70), (0, 135)] { screen.stamp(worn_badge(), x, y) }
   expect_agreement(screen, badge(), each(0.9, 1), 0)
 }
+
+test "the largest sums that a tile can have don't overflow" {
+  set_time_limit(120s)
+  (ground, mark) = each((u8(255), u8(0)), (u8(0), u8(255)))
+  var icon = Canvas.new(257, 129, ground), screen = Canvas.new(258, 130, 255)
+  for at in 0..900 { icon.pixels[at * 31].0 = mark }
+  for at in 0..20 { screen.pixels[at * 1001].0 = 0 }
+  expect_agreement(screen, icon, -1, 0)
+}
