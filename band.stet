@@ -1,6 +1,7 @@
 // A strip of the screen in gray, with summed-area tables that give any box's totals in four reads.
 
-import ./picture { Picture }
+import ./picture { Picture, Rect }
+import ./score { Moments }
 
 // The number of neighboring positions in a row that are scored together.
 internal const lanes = 64
@@ -54,4 +55,17 @@ inline fn add_row(grays: [u8], above: [u32], edit totals: [u32], value: fn(u8) -
     totals[x] = above[x] +% so_far
     so_far = so_far +% value(gray)
   }
+}
+
+// Totals the grays in a box of the band, unless it's so large that its squares might have wrapped.
+internal inline fn Band.moments(self, box: Rect) -> Moments? {
+  count = box.width * box.height
+  if count * 255 * 255 > u32.max_value() { return none }
+  Moments { count, sum: @box_total(@sums, box), squares: @box_total(@squares, box) }
+}
+
+inline fn Band.box_total(self, totals: [u32], box: Rect) -> u32 {
+  top = box.y * @stride + box.x
+  bottom = top + box.height * @stride
+  totals[bottom + box.width] -% totals[bottom] -% totals[top + box.width] +% totals[top]
 }

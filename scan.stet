@@ -45,7 +45,7 @@ internal fn scan(screen: Picture, reference: Reference, floor: Score) -> Scan {
     top = index * band_rows
     area = Rect { x: 0, y: top, width: columns, height: min(band_rows, rows - top) }
     band = Band.new(screen, top, area.height + reference.height - 1)
-    scan_band(band, kernel, reference.moments, area, floor)
+    scan_band(band, kernel, reference, area, floor)
   })
 
   Scan {
@@ -55,13 +55,22 @@ internal fn scan(screen: Picture, reference: Reference, floor: Score) -> Scan {
 }
 
 // Scans a box of positions, whose top left corner is at the start of the band.
-simd fn scan_band(band: Band, kernel: Kernel, expected: Moments, area: Rect, floor: Score) -> Scan {
+simd fn scan_band(
+  band: Band,
+  kernel: Kernel,
+  reference: Reference,
+  area: Rect,
+  floor: Score,
+) -> Scan {
+  expected = reference.moments
   var found = Scan {}, block = Block {}
 
   // Going down the columns reuses the rows that are already in the cache.
   for x in 0..area.width by lanes {
     on_screen = u64.max_value() >> max(x + lanes - area.width, 0)
     for y in 0..area.height {
+      if is_flat_block(band, reference, x, y) { continue }
+
       at = y * band.stride + x
       kernel.measure_windows(band, at, edit block)
       textured = on_screen & textured_lanes(block, expected)
@@ -79,6 +88,15 @@ simd fn scan_band(band: Band, kernel: Kernel, expected: Moments, area: Rect, flo
   }
 
   found
+}
+
+// Rules out a whole block in eight reads, whatever the reference's shape. No window's squared
+// deviations add up to more than those of a box around all of them, and a window is flat if they
+// add up to less than its count.
+inline fn is_flat_block(band: Band, reference: Reference, x: Size, y: Size) -> Bool {
+  box = Rect { x, y, width: reference.width + lanes - 1, height: reference.height }
+  around = band.moments(box) else return false
+  around.variation() < i128(around.count) * reference.moments.count
 }
 
 inline fn variation(block: Block, lane: masks.Lane64, count: F64) -> F64 {

@@ -1,7 +1,7 @@
 // Compares the package with the plain search, on generated screens.
 import iconfind { Margin, Match, Miss, Reference, Score, find_all, find_one }
 import random { Rng }
-import ./drawing { Canvas, badge, worn_badge }
+import ./drawing { Canvas, badge, drawn, worn_badge }
 import ./plain { Place }
 
 fn to_place(found: Match) -> Place { Place { x: found.x, y: found.y, score: found.score } }
@@ -112,4 +112,12 @@ test "the largest sums that a tile can have don't overflow" {
   for at in 0..900 { icon.pixels[at * 31].0 = mark }
   for at in 0..20 { screen.pixels[at * 1001].0 = 0 }
   expect_agreement(screen, icon, -1, 0)
+}
+
+test "one speck is enough to keep a block from being ruled out" {
+  // With two visible pixels, a speck that's 2 levels off is just enough for a window to have a
+  // score.
+  var screen = Canvas.new(130, 1, 100)
+  screen.pixels[each(0..130)].0 = each(101, 102)
+  expect_agreement(screen, drawn(["0.9"]), -1, 0)
 }
