@@ -78,6 +78,14 @@ pub fn find_all(
   reference: Reference,
   min_score: Score = default_min_score,
 ) -> Matches {
+  claim if result is :found(all) {
+    all.size >= 1 and every j in 0..all.size {
+      every i in 0..j {
+        all[i].score >= all[j].score and not all[i].bounds.overlaps(all[j].bounds)
+      }
+    }
+  }
+
   Scan { hits, best } = scan(screen, reference, min_score)
   places = merge(hits, footprint(reference))
   if places.is_empty() { return :missing(miss(screen, reference, best)) }
@@ -109,7 +117,7 @@ pub fn find_one(
   margin: Margin = default_margin,
 ) -> Outcome {
   Scan { hits, best } = scan(screen, reference, max(min_score - margin, -1))
-  places = contenders(merge(hits, footprint(reference)), min_score, margin)
+  places = contenders(hits, footprint(reference), min_score, margin)
   match places {
     [] => :missing(miss(screen, reference, best))
     [only] => :found(to_match(only, reference))
