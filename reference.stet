@@ -1,5 +1,7 @@
 // The picture to look for, reduced to the grays of its visible pixels.
 
+part proofs/transparency
+
 import ./picture { Picture, Rect }
 import ./score { Moments, Score, correlation }
 
@@ -32,7 +34,16 @@ Featureless is Shown {
 
 // By default only fully opaque pixels count, since the others look different on each background.
 pub fn Reference.new(picture: Picture, min_alpha: MinAlpha = 255) -> Reference fails Featureless {
+  // A picture whose visible pixels are all one gray is refused.
+  claim if succeeds {
+    every gray: u8 { not is_all(visible_grays(picture, min_alpha), gray) }
+  }
+
   Reference.of_grays(picture.width, picture.height, visible_grays(picture, min_alpha))
+}
+
+spec fn is_all(grays: [u8?], gray: u8) -> Bool {
+  every pixel in grays { pixel is none or pixel == gray }
 }
 
 fn visible_grays(picture: Picture, min_alpha: MinAlpha) -> List<u8?> {
@@ -44,9 +55,18 @@ fn visible_grays(picture: Picture, min_alpha: MinAlpha) -> List<u8?> {
 
 fn Reference.of_grays(width: Size, height: Size, take grays: List<u8?>) -> Reference {
   require width >= 1, grays.size == width * height
+  claim if succeeds {
+    every gray: u8 { not is_all(old grays, gray) }
+  }
 
   var moments = Moments {}, left = width, top = height, right = 0, bottom = 0
   for at, pixel in grays {
+    invariant every gray: u8 {
+      if is_all(grays, gray) {
+        moments.sum == moments.count * gray and moments.squares == moments.sum * gray
+      }
+    }
+
     gray = pixel else continue
     moments.add(gray)
     (x, y) = (at % width, at / width)

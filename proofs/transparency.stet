@@ -1,0 +1,19 @@
+part of reference
+
+// Repainting the transparent pixels gives the very same reference, so no score can depend on them.
+pub proof fn transparent_pixels_are_ignored(a: Picture, b: Picture, min_alpha: MinAlpha) {
+  require a.width == b.width, a.height == b.height
+  require every y in 0..a.height {
+    every x in 0..a.width {
+      a.alpha(x, y) == b.alpha(x, y) and (a.alpha(x, y) < min_alpha or a.gray(x, y) == b.gray(x, y))
+    }
+  }
+
+  claim identical(accepted(a, min_alpha), accepted(b, min_alpha))
+
+  prove visible_grays(a, min_alpha) == visible_grays(b, min_alpha)
+}
+
+fn accepted(picture: Picture, min_alpha: MinAlpha) -> Reference? {
+  Reference.new(picture, min_alpha) catch _ { none }
+}
