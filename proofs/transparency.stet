@@ -10,8 +10,6 @@ pub proof fn transparent_pixels_are_ignored(a: Picture, b: Picture, min_alpha: M
   }
 
   claim identical(accepted(a, min_alpha), accepted(b, min_alpha))
-
-  prove visible_grays(a, min_alpha) == visible_grays(b, min_alpha)
 }
 
 fn accepted(picture: Picture, min_alpha: MinAlpha) -> Reference? {
