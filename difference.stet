@@ -4,26 +4,27 @@ import ./picture { Picture }
 import ./reference { Reference }
 import ./score { Moments }
 
-// A pixel that's off by this many standard deviations is pure red.
-const full_error = 2.0
+// A pixel is pure red if it's off by this share of the reference's range of grays.
+const full_error = 0.5
 
-// Returns a faded copy of the reference, in RGBA, that turns red where the screen differs. Both
-// sides are brought to the same brightness and contrast first, as they are for a score.
+// Returns a faded copy of the reference, in RGBA, that turns red where the screen differs by more
+// than a change of brightness explains. The window mustn't be flat.
 internal fn difference(screen: Picture, reference: Reference, x: Size, y: Size) -> Picture {
-  (window, _) = reference.window_at(screen, x, y)
-  expected_scale = Scale.of(reference.moments)
-  seen_scale = Scale.of(window)
+  var expected = List<u8>(), seen = List<u8>()
+  for at, pixel in reference.grays {
+    expected.push(pixel else continue)
+    seen.push(screen.gray(x + at % reference.width, y + at / reference.width))
+  }
 
-  var bytes = List<u8>()
-  for row in 0..reference.height {
-    for column in 0..reference.width {
-      if reference.gray(column, row) is some(expected) {
-        seen = screen.gray(x + column, y + row)
-        error = (seen_scale.deviations(seen) - expected_scale.deviations(expected)).abs()
-        bytes.extend(tinted(128 + expected / 2, min(error / full_error, 1.0)))
-      } else {
-        bytes.extend([0, 0, 0, 0])
-      }
+  levels = best_levels(seen, expected)
+  red_at = full_error * Scale.by_range(expected).spread
+  var bytes = List<u8>(), next = 0
+  for pixel in reference.grays {
+    if pixel is some(gray) {
+      bytes.extend(tinted(128 + gray / 2, min(levels.error(seen[next], gray) / red_at, 1.0)))
+      next += 1
+    } else {
+      bytes.extend([0, 0, 0, 0])
     }
   }
 
@@ -32,17 +33,53 @@ internal fn difference(screen: Picture, reference: Reference, x: Size, y: Size) 
   }
 }
 
-type Scale { mean: F64, deviation: F64 }
+// Takes the screen's grays to the reference's.
+type Levels { gain: F64, offset: F64 }
 
-fn Scale.of(moments: Moments) -> Scale {
-  require not moments.is_flat()
-
-  count = F64(moments.count)
-  Scale { mean: F64(moments.sum) / count, deviation: F64(moments.variation()).sqrt() / count }
+fn Levels.between(from: Scale, to: Scale) -> Levels {
+  gain = to.spread / from.spread
+  Levels { gain, offset: to.origin - gain * from.origin }
 }
 
-// How many standard deviations a gray is above the mean.
-fn Scale.deviations(self, gray: u8) -> F64 { (F64(gray) - @mean) / @deviation }
+fn Levels.error(self, seen: u8, expected: u8) -> F64 {
+  (@gain * F64(seen) + @offset - F64(expected)).abs()
+}
+
+// Tries three explanations, and keeps the one that leaves the least error. Matching the mean and
+// the deviation isn't enough, since an extra stroke shifts both, and the right strokes then turn
+// red too.
+fn best_levels(seen: [u8], expected: [u8]) -> Levels {
+  choices = [
+    Levels { gain: 1.0, offset: 0.0 },
+    Levels.between(Scale.by_range(seen), Scale.by_range(expected)),
+    Levels.between(Scale.by_moments(seen), Scale.by_moments(expected)),
+  ]
+
+  choices.min_by(levels => {
+    var total = 0.0
+    for at, gray in seen { total += levels.error(gray, expected[at]) }
+    total
+  }) else panic("there are three choices")
+}
+
+// How bright some grays are, and how much contrast they have.
+type Scale { origin: F64, spread: F64 }
+
+fn Scale.by_range(grays: [u8]) -> Scale {
+  var darkest: u8 = 255, lightest: u8 = 0
+  for gray in grays {
+    (darkest, lightest) = (min(darkest, gray), max(lightest, gray))
+  }
+
+  Scale { origin: F64(darkest), spread: F64(lightest - darkest) }
+}
+
+fn Scale.by_moments(grays: [u8]) -> Scale {
+  var moments = Moments {}
+  for gray in grays { moments.add(gray) }
+  count = F64(moments.count)
+  Scale { origin: F64(moments.sum) / count, spread: F64(moments.variation()).sqrt() / count }
+}
 
 // Blends a gray with red, by a share from 0 to 1.
 fn tinted(gray: u8, redness: F64) -> [u8; 4] {

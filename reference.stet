@@ -91,9 +91,10 @@ internal fn Reference.fits(self, screen: Picture, x: Int, y: Int) -> Bool {
   0 <= x <= screen.width - @width and 0 <= y <= screen.height - @height
 }
 
-// Adds up what the screen shows at the visible pixels, and the products of the two.
-internal fn Reference.window_at(self, screen: Picture, x: Size, y: Size) -> (Moments, Int) {
-  require @fits(screen, x, y)
+// Scores one position of the top left corner. Returns none if the reference doesn't fit there, or
+// the screen is flat there.
+pub fn Reference.score_at(self, screen: Picture, x: Int, y: Int) -> Score? {
+  if not @fits(screen, x, y) { return none }
 
   var window = Moments {}, products = 0
   for row in 0..@height {
@@ -105,13 +106,5 @@ internal fn Reference.window_at(self, screen: Picture, x: Size, y: Size) -> (Mom
     }
   }
 
-  (window, products)
-}
-
-// Scores one position of the top left corner. Returns none if the reference doesn't fit there, or
-// the screen is flat there.
-pub fn Reference.score_at(self, screen: Picture, x: Int, y: Int) -> Score? {
-  if not @fits(screen, x, y) { return none }
-  (window, products) = @window_at(screen, x, y)
   correlation(@moments, window, products)
 }

@@ -1,5 +1,5 @@
 import iconfind { Miss, NearMiss, Reference, find_all }
-import ./drawing { Canvas, badge, worn_badge }
+import ./drawing { Canvas, badge, drawn, worn_badge }
 
 // Looks for the badge on a screen that only has a worn one.
 fn near_miss(divisor: u8) -> NearMiss {
@@ -23,12 +23,28 @@ test "the difference is red at the pixel that changed, and clear where the refer
     pixel = difference.bytes[4 * at..4 * at + 4]
     redness = Int(pixel[0]) - pixel[1]
     expect pixel[3] == alpha
-    expect if at == 12 { redness > 50 } else { 0 <= redness < 10 }
+    expect if at == 12 { redness > 50 } else { redness == 0 }
   }
 }
 
 test "dimming the screen doesn't show as a difference" {
   expect near_miss(5).difference.bytes == near_miss(1).difference.bytes
+}
+
+// The pixels that aren't gray in the difference from a dimmed screen.
+fn red_pixels(take screen: Canvas, icon: Canvas) -> List<Int> {
+  for edit pixel in screen.pixels { pixel.0 = pixel.0 / 5 + 40 }
+  :missing(:closest(near)) =
+    find_all(screen.picture(), Reference.new(icon.picture())) else panic("expected a near miss")
+  bytes = near.difference.bytes
+  List.filled_by(icon.pixels.size, at => Int(at)).filter(at => bytes[4 * at] != bytes[4 * at + 1])
+}
+
+test "an extra or a missing stroke is red, and the strokes that match aren't" {
+  minus = drawn(["999", "000", "999"])
+  plus = drawn(["909", "000", "909"])
+  expect red_pixels(plus, minus) == [1, 7]
+  expect red_pixels(minus, plus) == [1, 7]
 }
 
 test "a miss explains itself" {
