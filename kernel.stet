@@ -1,7 +1,6 @@
 // The vector code. It works out a score's three sums for a block of neighboring positions at once,
 // with one position in each lane.
 
-import arrays
 import ./band { Band, lanes, overhang }
 import ./picture { Rect }
 import ./reference { Reference }
@@ -76,9 +75,13 @@ fn list_taps(reference: Reference, box: Rect, stride: Size, baseline: u8) -> Lis
 
       // What doesn't fit in an i8 is left for another tap at the same offset.
       while left != [0; 4] {
-        weights = arrays.map(left, weight => i8(weight.clamp(-128, 127)))
+        var weights = [i8(0); 4]
+        for k in 0..4 {
+          weights[k] = i8(left[k].clamp(-128, 127))
+          left[k] -= weights[k]
+        }
+
         taps.push(Tap { offset: y * stride + x, weights })
-        for k in 0..4 { left[k] -= weights[k] }
       }
     }
   }
