@@ -63,3 +63,8 @@ test "brightness and contrast don't change a score" (seen: [u8; 4], lift: u8) {
   score = reference.score_at(row(dim), 0, 0) else return
   expect reference.score_at(row(dim.map(gray => gray * 2 + lift / 2)), 0, 0) == score
 }
+
+test "a refusal says why" {
+  expect "{Featureless.transparent}".ends_with("no pixel's alpha reaches min_alpha")
+  expect "{Featureless.flat}".ends_with("its visible pixels are all about equally bright")
+}
