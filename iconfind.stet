@@ -10,8 +10,6 @@ import ./reference
 import ./scan { Scan, scan }
 import ./score
 
-pub type Millionths = score.Millionths
-
 pub type Picture = picture.Picture
 pub type Format = picture.Format
 pub type BadSize = picture.BadSize
@@ -20,6 +18,7 @@ pub type Rect = picture.Rect
 pub type Reference = reference.Reference
 pub type MinAlpha = reference.MinAlpha
 pub type Featureless = reference.Featureless
+pub type Millionths = score.Millionths
 pub type Score = score.Score
 pub type Margin = score.Margin
 

@@ -85,6 +85,17 @@ test "wide screens and tall ones give a plain scan's answers" (seed: u64, is_wid
   try_scene(edit rng, icon_size, if is_wide { (long, short) } else { (short, long) })
 }
 
+test "references that span tiles and bands give a plain scan's answers" (seed: u64, is_wide: Bool) {
+  var rng = random.new(seed)
+  if is_wide {
+    (width, columns) = (250 + rng.below(20), 1 + rng.below(70))
+    try_scene(edit rng, (width, 1), (columns, 1))
+  } else {
+    (height, rows) = (60 + rng.below(80), 1 + rng.below(150))
+    try_scene(edit rng, (1, height), (1, rows))
+  }
+}
+
 test "a reference that's too large for 32-bit sums gives a plain scan's answers" {
   set_time_limit(120s)
   var rng = random.new(each(0..4))
