@@ -13,3 +13,10 @@
 5. A brighter, darker or paler screen doesn't hide my icon.
 6. Matches come best first and never overlap, and a hit is only dropped for an overlapping match that's at least as good.
 7. If nothing matches, I'm shown the place that came closest.
+
+## Other rules
+- Only positions where the whole reference is on the screen are tried, and that includes its transparent border.
+- A color's gray is (77 red + 150 green + 29 blue) / 256, rounded. A screenshot's alpha is ignored.
+- Scores are rounded to six places before they're compared. A score that equals the minimum is enough, and a rival that's exactly the margin away counts.
+- Merging goes from the best hit down, so a hit that was dropped doesn't join the places on either side of it.
+- Of equally close misses, the first in reading order is reported.
