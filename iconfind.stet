@@ -7,8 +7,9 @@ import ./difference { difference }
 import ./picture
 import ./places { Footprint, Hit, contenders, merge }
 import ./reference
-import ./scan { Scan, scan }
+import ./scan { scan }
 import ./score
+import ./tally { Goal, Tally }
 
 pub type Picture = picture.Picture
 pub type Format = picture.Format
@@ -85,7 +86,7 @@ pub fn find_all(
     }
   }
 
-  Scan { hits, best } = scan(screen, reference, min_score)
+  Tally { hits, best, .. } = scan(screen, reference, Goal { floor: min_score, margin: 2 })
   places = merge(hits, footprint(reference))
   if places.is_empty() { return :missing(miss(screen, reference, best)) }
   :found(places.map(place => to_match(place, reference)))
@@ -115,7 +116,8 @@ pub fn find_one(
   min_score: Score = default_min_score,
   margin: Margin = default_margin,
 ) -> Outcome {
-  Scan { hits, best } = scan(screen, reference, max(min_score - margin, -1))
+  goal = Goal { floor: max(min_score - margin, -1), margin }
+  Tally { hits, best, .. } = scan(screen, reference, goal)
   places = contenders(hits, footprint(reference), min_score, margin)
   match places {
     [] => :missing(miss(screen, reference, best))

@@ -88,23 +88,59 @@ internal fn Picture.alpha(self, x: Size, y: Size) -> u8 {
   }
 }
 
-// Converts a whole row to gray.
-internal simd fn Picture.gray_row(self, y: Size, edit out: [u8]) {
-  require y < @height, out.size == @width
+// Converts pixels to gray, from (x, y) to the right. Beyond the picture, its edge is repeated,
+// which keeps a plain border flat.
+internal inline fn Picture.gray_row(self, x: Size, y: Size, edit out: [u8]) {
+  require x < @width
 
-  row = @bytes[@offset(0, y)..@offset(@width, y)]
+  count = min(out.size, @width - x)
+  pixels = @bytes[@offset(x, min(y, @height - 1))..]
   match @format {
-    :gray => out.copy_from(row)
-    :rgb => convert_row(row, edit out, 3, 0, 2)
-    :rgba => convert_row(row, edit out, 4, 0, 2)
-    :bgra => convert_row(row, edit out, 4, 2, 0)
+    :gray => out[..count].copy_from(pixels[..count])
+    :rgb => convert_rgb(pixels[..3 * count], edit out[..count])
+    :rgba | :bgra => convert_quads(pixels, edit out[..count], quad_weights[Int(@format == :bgra)])
+  }
+
+  if count < out.size { out[count..].fill(out[count - 1]) }
+}
+
+simd fn convert_rgb(pixels: [u8], edit out: [u8]) {
+  require pixels.size == 3 * out.size
+
+  for x in 0..out.size {
+    out[x] = luma(pixels[3 * x], pixels[3 * x + 1], pixels[3 * x + 2])
   }
 }
 
-inline fn convert_row(row: [u8], edit out: [u8], step: Size, red: Size, blue: Size) {
-  require row.size == out.size * step
+// The weights of `luma`, for RGBA and BGRA. Green's doesn't fit in an i8, so it's in two halves.
+// They're looked up as the program runs, since the compiler makes slower code from constant zeros.
+const quad_weights: [[[i8; 4]; 2]; 2] = [
+  [[77, 75, 29, 0], [0, 75, 0, 0]],
+  [[29, 75, 77, 0], [0, 75, 0, 0]],
+]
 
-  for x in 0..out.size {
-    out[x] = luma(row[step * x + red], row[step * x + 1], row[step * x + blue])
+inline fn convert_quads(pixels: [u8], edit out: [u8], weights: [[i8; 4]; 2]) {
+  require pixels.size >= 4 * out.size
+
+  for number in 0..out.size / 16 {
+    quads = pixels[64 * number..][..64]
+    var totals = [i32(128); 16]
+    for half in weights {
+      for k in 0..16 { totals[k] = totals[k] +% dot(quads, 4 * k, half) }
+    }
+
+    for k in 0..16 { out[16 * number + k] = u8.wrap(totals[k] >> 8) }
   }
+
+  for x in out.size / 16 * 16..out.size {
+    out[x] = u8((dot(pixels, 4 * x, weights[0]) + dot(pixels, 4 * x, weights[1]) + 128) >> 8)
+  }
+}
+
+// Written out like this, it compiles to one instruction on a processor with VNNI.
+internal inline fn dot(bytes: [u8], at: Size, weights: [i8; 4]) -> i32 {
+  i32(bytes[at]) * i32(weights[0])
+    + i32(bytes[at + 1]) * i32(weights[1])
+    + i32(bytes[at + 2]) * i32(weights[2])
+    + i32(bytes[at + 3]) * i32(weights[3])
 }

@@ -51,6 +51,11 @@ test "a whole row converts as its pixels do" (seed: u64, format: Format) {
   width = 1 + rng.below(100)
   picture = Picture.new(width, 2, rng.bytes(width * 2 * format.pixel_size), format)
   var row = List.filled(width, u8(0))
-  picture.gray_row(1, edit row)
+  picture.gray_row(0, 1, edit row)
   expect row == List.filled_by(width, x => picture.gray(x, 1))
+
+  // Beyond the picture, its edge is repeated.
+  left = rng.below(width)
+  picture.gray_row(left, 5, edit row)
+  expect row == List.filled_by(width, x => picture.gray(min(left + x, width - 1), 1))
 }

@@ -2,6 +2,7 @@
 
 part proofs/transparency
 
+import ./kernel { Kernel }
 import ./picture { Picture, Rect }
 import ./score { Moments, Score, correlation }
 
@@ -17,6 +18,7 @@ pub type Reference {
   // Row by row, with none for a transparent pixel.
   internal readonly grays: List<u8?>,
   internal readonly moments: Moments,
+  internal readonly kernel: Kernel,
 }
   claim not @moments.is_flat()
 
@@ -77,7 +79,8 @@ fn Reference.of_grays(width: Size, height: Size, take grays: List<u8?>) -> Refer
   if moments.count == 0 { fail Featureless.transparent }
   if moments.is_flat() { fail Featureless.flat }
   bounds = Rect { x: left, y: top, width: right - left, height: bottom - top }
-  Reference { width, height, bounds, grays, moments }
+  kernel = Kernel.new(width, height, grays)
+  Reference { width, height, bounds, grays, moments, kernel }
 }
 
 internal fn Reference.gray(self, x: Size, y: Size) -> u8? {

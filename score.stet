@@ -15,10 +15,10 @@ pub type Margin = Millionths where 0 <= it <= 2
 // Totals over a set of grays.
 internal data Moments { count: Int = 0, sum: Int = 0, squares: Int = 0 }
 
-internal fn Moments.add(edit self, gray: u8) {
+internal fn Moments.add(edit self, gray: Int) {
   @count += 1
   @sum += gray
-  @squares += Int(gray) * gray
+  @squares += gray * gray
 }
 
 // The variance times the square of the count, which is a whole number.

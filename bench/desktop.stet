@@ -103,7 +103,10 @@ fn wallpaper(edit rng: Rng, width: Size, height: Size, is_photo: Bool) -> Canvas
       }
 
       edit pixel = canvas.bytes.chunk(y * width + x, 4)
-      for k in 0..3 { pixel[k] = to_level(F64(from[k]) + share * (F64(to[k]) - F64(from[k]))) }
+      for k in 0..3 {
+        pixel[k] = to_level(F64(from[k]) + share * (F64(to[k]) - F64(from[k])))
+      }
+
       pixel[3] = 255
     }
   }
@@ -150,6 +153,9 @@ pub fn application(edit rng: Rng, width: Size, height: Size, is_photo: Bool) -> 
 
   canvas.fill(Rect { x, y: y + tall - 80, width: wide, height: 80 }, [243, 243, 243])
   style = rng.below(1000)
-  for k in 1..=4 { canvas.place(button(edit rng, style), x + wide - 250 * k, y + tall - 72) }
+  for k in 1..=4 {
+    canvas.place(button(edit rng, style), x + wide - 250 * k, y + tall - 72)
+  }
+
   canvas
 }

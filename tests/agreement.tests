@@ -125,6 +125,17 @@ test "the largest sums that a tile can have don't overflow" {
   expect_agreement(screen, icon, -1, 0)
 }
 
+test "a black window whose squares don't fit in 32 bits gives a plain scan's answers" {
+  set_time_limit(120s)
+  var icon = Canvas.new(512, 257, 90), screen = Canvas.new(512, 257, 0)
+  icon.pixels[7].0 = 0
+  for at in 0..40 {
+    (icon.pixels[at * 3001].0, screen.pixels[at * 3001].0) = (255, 200)
+  }
+
+  expect_agreement(screen, icon, 0.9, 0.02)
+}
+
 test "one speck is enough to keep a block from being ruled out" {
   // With two visible pixels, a speck that's 2 levels off is just enough for a window to have a
   // score.

@@ -1,0 +1,38 @@
+// A part of the screen in gray, small enough to stay in a core's cache.
+
+import ./block { block_height, block_width }
+import ./picture { Picture, Rect }
+import ./reference { Reference }
+import ./sums { Sums, middle_gray }
+
+// One patch is loaded again and again, so that its memory is only allocated once.
+internal data Patch {
+  // On the screen, which it may stick out of.
+  box: Rect = Rect { x: 0, y: 0, width: 0, height: 0 },
+  grays: List<u8> = [],
+  sums: Sums,
+}
+
+internal fn Patch.new() -> Patch { Patch { sums: Sums.new() } }
+
+// Loads the pixels that the blocks of an area of positions read.
+internal simd fn Patch.load(edit self, screen: Picture, area: Rect, reference: Reference) {
+  width = (area.width.round_up(block_width) + reference.width).round_up(block_width)
+  height = area.height.round_up(block_height) + reference.height - 1
+  @box = Rect { ..area, width, height }
+
+  // A tap at the reference's edge reads a little further, and gives those pixels no weight.
+  @grays.grow_to(width * (height + 5), 0)
+  @sums.start(width, height)
+  for y in 0..height {
+    edit row = @grays.chunk(y, width)
+    screen.gray_row(area.x, area.y + y, edit row)
+    @sums.add_row(y, width / block_width, number => {
+      grays = row[number * block_width..][..block_width]
+      var sums = [i32(0); block_width], squares = [i32(0); block_width]
+      for k in 0..block_width { sums[k] = i32(grays[k]) - middle_gray }
+      for k in 0..block_width { squares[k] = sums[k] *% sums[k] }
+      (sums, squares)
+    })
+  }
+}

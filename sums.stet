@@ -1,0 +1,171 @@
+// Summed-area tables, which give the totals of a window's grays in a few reads.
+
+import ./block { block_height, block_width, lane_count }
+import ./picture { Rect }
+
+// Grays are counted from here, which makes their squares four times smaller.
+internal const middle_gray = 128
+
+// The most pixels whose squares are sure to fit in an i32.
+const max_pixels = (1 << 31) / (middle_gray * middle_gray) - 1
+
+internal type Vector = [i32; block_width]
+
+// Each row has `width` sums and then `width` sums of squares. An item totals what's above it and to
+// its left. The items wrap, but any difference of them that fits in 32 bits is still exact.
+internal type Sums { width: Size = 0, items: List<i32> = [] }
+
+internal fn Sums.new() -> Sums { Sums {} }
+
+// Makes room for the tables, and keeps the memory of the last ones.
+internal fn Sums.start(edit self, width: Size, height: Size) {
+  // An odd number of vectors keeps the rows from competing for one place in the cache.
+  @width = (width.ceil_div(block_width) | 1) * block_width
+  @items.grow_to(2 * @width * (height + 1), 0)
+  @items[..2 * @width].fill(0)
+}
+
+// Adds a row, after those above it. `read` gives a numbered vector of its grays and their squares.
+internal inline fn Sums.add_row(
+  edit self,
+  y: Size,
+  count: Size,
+  read: fn(Size) -> (Vector, Vector),
+) {
+  (width, start) = (@width, 2 * @width * (y + 1))
+  accumulate(@items[start - 2 * width..start], edit @items[start..start + 2 * width], count, read)
+}
+
+inline fn accumulate(
+  above: [i32],
+  edit row: [i32],
+  count: Size,
+  read: fn(Size) -> (Vector, Vector),
+) {
+  require row.size == above.size, count * block_width <= row.size / 2
+
+  var so_far = [[i32(0); block_width]; 2]
+  for number in 0..count {
+    (sums, squares) = read(number)
+    for which, values in [sums, squares] {
+      running = spread(spread(spread(spread(values, 1), 2), 4), 8)
+      at = which * (row.size / 2) + number * block_width
+      for k in 0..block_width { so_far[which][k] = so_far[which][k] +% running[k] }
+      for k in 0..block_width { row[at + k] = above[at + k] +% so_far[which][k] -% values[k] }
+      so_far[which] = [so_far[which][block_width - 1]; block_width]
+    }
+  }
+}
+
+// Adds each lane to the one that's `distance` after it.
+inline fn spread(values: Vector, distance: Size) -> Vector {
+  var moved = [i32(0); block_width]
+  for k in 0..block_width {
+    moved[k] = if k >= distance { values[k - distance] } else { 0 }
+  }
+
+  for k in 0..block_width { moved[k] = moved[k] +% values[k] }
+  moved
+}
+
+// Says whether every window of `count` pixels inside a box is sure to be flat. No window's squared
+// deviations add up to more than the box's, and it's flat if they add up to less than its count.
+internal inline fn Sums.is_flat_within(self, box: Rect, count: Int) -> Bool {
+  pixels = box.width * box.height
+  if pixels > max_pixels { return false }
+  (sum, squares) = (Int(@box_total(box, 0)), Int(@box_total(box, @width)))
+  pixels * squares - sum * sum < pixels * count
+}
+
+inline fn Sums.box_total(self, box: Rect, which: Size) -> i32 {
+  top = box.y * 2 * @width + which + box.x
+  bottom = top + box.height * 2 * @width
+  @items[bottom + box.width] -% @items[bottom] -% @items[top + box.width] +% @items[top]
+}
+
+internal data Corner { x: Size, y: Size }
+
+// Two corners of a shape, whose items in a table are added and subtracted.
+internal data Corners { plus: Corner, minus: Corner }
+
+// The shape of a window, in pieces that are small enough for 32-bit totals.
+internal data Outline { pieces: List<List<Corners>> }
+
+// Outlines the pixels of a box for which `is_inside` is true.
+internal fn Outline.new(width: Size, height: Size, is_inside: fn(Size, Size) -> Bool) -> Outline {
+  var pieces = List<List<Corners>>()
+  piece_width = width.clamp(1, max_pixels)
+  piece_height = max_pixels / piece_width
+  for y in 0..height by piece_height {
+    for x in 0..width by piece_width {
+      box = Rect { x, y, width: min(piece_width, width - x), height: min(piece_height, height - y) }
+      pieces.push(list_corners(box, is_inside))
+    }
+  }
+
+  Outline { pieces }
+}
+
+// Each pixel is a box with two corners to add and two to subtract. Neighbors' corners cancel, which
+// leaves only those on the outline: four for a solid shape of any size.
+fn list_corners(box: Rect, is_inside: fn(Size, Size) -> Bool) -> List<Corners> {
+  var plus = List<Corner>(), minus = List<Corner>(), edges_above = List.filled(box.width + 1, 0)
+  for y in box.y..=box.y + box.height {
+    var left = 0
+    for x in box.x..=box.x + box.width {
+      here = Int(x < box.x + box.width and y < box.y + box.height and is_inside(x, y))
+      count = here - left - replace(edit edges_above[x - box.x], here - left)
+      for _ in 0..count { plus.push(Corner { x, y }) }
+      for _ in 0..-count { minus.push(Corner { x, y }) }
+      left = here
+    }
+  }
+
+  List.filled_by(plus.size, at => Corners { plus: plus[at], minus: minus[at] })
+}
+
+// A number for each lane of a block. An F64 holds a total exactly for any reference of under 2^37
+// pixels, and vectors can multiply F64s where they can't multiply Ints.
+internal type Totals = [F64; lane_count]
+
+internal data Windows { sums: Totals = [0.0; lane_count], squares: Totals = [0.0; lane_count] }
+
+// The variance of a lane's window, times the square of its count.
+internal inline fn Windows.variation(self, lane: Size, count: F64) -> F64 {
+  count * @squares[lane] - @sums[lane] * @sums[lane]
+}
+
+// Totals the windows of the block whose first lane is at (x, y) in the tables.
+internal inline fn Sums.measure(self, outline: Outline, x: Size, y: Size, edit windows: Windows) {
+  windows = Windows {}
+  for corners in outline.pieces {
+    totals = @totals_within(corners, x, y)
+    for row in 0..block_height {
+      for k in 0..block_width {
+        windows.sums[row * block_width + k] += F64(totals[2 * row][k])
+      }
+
+      for k in 0..block_width {
+        windows.squares[row * block_width + k] += F64(totals[2 * row + 1][k])
+      }
+    }
+  }
+}
+
+// Returns the sums and then the squares for each row of a block.
+inline fn Sums.totals_within(self, corners: [Corners], x: Size, y: Size) -> [Vector; 8] {
+  var totals = [[i32(0); block_width]; 8]
+  width = @width
+  reach = 7 * width + block_width
+  for pair in corners {
+    plus = @items[(y + pair.plus.y) * 2 * width + x + pair.plus.x..][..reach]
+    minus = @items[(y + pair.minus.y) * 2 * width + x + pair.minus.x..][..reach]
+    for line in 0..8 {
+      for k in 0..block_width {
+        totals[line][k] = totals[line][k] +% plus[line * width + k] -% minus[line * width + k]
+      }
+    }
+  }
+
+  totals
+}
