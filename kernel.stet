@@ -11,8 +11,8 @@ const tap_side = 4
 // This many taps' products are sure to fit in an i32.
 const max_taps = (1 << 31) / (tap_side * tap_side * 255 * 128)
 
-type Weights = [[i8; tap_side]; tap_side]
-data Tap { x: Size, y: Size, weights: Weights }
+internal type Weights = [[i8; tap_side]; tap_side]
+internal data Tap { x: Size, y: Size, weights: Weights }
 
 // A weight is a gray minus a baseline, which no score depends on. It's 0 for a transparent pixel.
 internal data Kernel {

@@ -17,7 +17,7 @@ internal fn Patch.new() -> Patch { Patch { sums: Sums.new() } }
 
 // Loads the pixels that the blocks of an area of positions read.
 internal simd fn Patch.load(edit self, screen: Picture, area: Rect, reference: Reference) {
-  width = (area.width.round_up(block_width) + reference.width).round_up(block_width)
+  width = (area.width.round_up(block_width) + reference.width - 1).round_up(block_width)
   height = area.height.round_up(block_height) + reference.height - 1
   @box = Rect { ..area, width, height }
 

@@ -21,6 +21,21 @@ pub fn Rect.overlaps(self, other: Rect) -> Bool {
     and other.y < @y + @height
 }
 
+// Cuts the box into parts of a given size, in reading order. The last ones may be smaller.
+internal fn Rect.cut(self, width: Size, height: Size) -> List<Rect> {
+  require width >= 1, height >= 1
+
+  var parts = List<Rect>()
+  (right, bottom) = (@x + @width, @y + @height)
+  for y in @y..bottom by height {
+    for x in @x..right by width {
+      parts.push(Rect { x, y, width: min(width, right - x), height: min(height, bottom - y) })
+    }
+  }
+
+  parts
+}
+
 // The rows run from top to bottom, with nothing between them.
 pub type Picture {
   pub readonly width: Size,

@@ -1,28 +1,48 @@
 // Slides the reference over the screen, a tile of positions at a time.
 
 import parallel
-import ./block { block_height, block_width, cover }
+import ./block { cover, lane_count }
+import ./estimate { score_by_estimates, spectrum_of }
+import ./fourier { Grid }
 import ./patch { Patch }
 import ./picture { Picture, Rect }
+import ./plan { Policy, Tiling, block_cost, transform_cost }
 import ./reference { Reference }
 import ./tally { Goal, Tally }
 
-internal fn scan(screen: Picture, reference: Reference, goal: Goal) -> Tally {
+// The tiles are shared among this many jobs, each of which has its own scratch space.
+const job_count = 16
+
+internal fn scan(
+  screen: Picture,
+  reference: Reference,
+  goal: Goal,
+  policy: Policy = :cheapest,
+) -> Tally {
   var found = Tally { goal }
   if not reference.fits(screen, 0, 0) { return found }
-  columns = screen.width - reference.width + 1
-  rows = screen.height - reference.height + 1
+  (columns, rows) = (screen.width - reference.width + 1, screen.height - reference.height + 1)
+  positions = Rect { x: 0, y: 0, width: columns, height: rows }
+  tiling = Tiling.new(reference, positions)
+  tiles = positions.cut(tiling.width, tiling.height)
 
-  // A tile reads as many extra pixels as the reference has, so a large one gets larger tiles.
-  width = max(256, 2 * reference.width).round_up(block_width)
-  height = max(64, reference.height).round_up(block_height)
-  parts = parallel.filled_by(rows.ceil_div(height), index => {
-    var part = Tally { goal }, patch = Patch.new()
-    y = index * height
-    for x in 0..columns by width {
-      tile = Rect { x, y, width: min(width, columns - x), height: min(height, rows - y) }
+  direct_cost = F64(columns * rows / lane_count) * block_cost(reference)
+  is_estimated = match policy {
+    :cheapest => F64(tiles.size + 1) * transform_cost(tiling.shape) < direct_cost
+    :direct => false
+    :estimated => true
+  }
+
+  spectrum = if is_estimated { spectrum_of(reference, tiling.shape) } else { none }
+  parts = parallel.map(tiles.chunks(tiles.size.ceil_div(job_count)).list(), batch => {
+    var part = Tally { goal }, patch = Patch.new(), grid = Grid.new()
+    for tile in batch {
       patch.load(screen, tile, reference)
-      part.score(cover(tile), patch, reference)
+      if spectrum is some(known) {
+        score_by_estimates(edit part, cover(tile), patch, reference, known, edit grid)
+      } else {
+        part.score(cover(tile), patch, reference)
+      }
     }
 
     part

@@ -2,6 +2,7 @@
 
 import ./block { block_height, block_width, lane_count }
 import ./picture { Rect }
+import ./score { Moments }
 
 // Grays are counted from here, which makes their squares four times smaller.
 internal const middle_gray = 128
@@ -20,7 +21,7 @@ internal fn Sums.new() -> Sums { Sums {} }
 // Makes room for the tables, and keeps the memory of the last ones.
 internal fn Sums.start(edit self, width: Size, height: Size) {
   // An odd number of vectors keeps the rows from competing for one place in the cache.
-  @width = (width.ceil_div(block_width) | 1) * block_width
+  @width = ((width.ceil_div(block_width) + 1) | 1) * block_width
   @items.grow_to(2 * @width * (height + 1), 0)
   @items[..2 * @width].fill(0)
 }
@@ -42,7 +43,7 @@ inline fn accumulate(
   count: Size,
   read: fn(Size) -> (Vector, Vector),
 ) {
-  require row.size == above.size, count * block_width <= row.size / 2
+  require row.size == above.size, (count + 1) * block_width <= row.size / 2
 
   var so_far = [[i32(0); block_width]; 2]
   for number in 0..count {
@@ -54,6 +55,11 @@ inline fn accumulate(
       for k in 0..block_width { row[at + k] = above[at + k] +% so_far[which][k] -% values[k] }
       so_far[which] = [so_far[which][block_width - 1]; block_width]
     }
+  }
+
+  for which in 0..2 {
+    at = which * (row.size / 2) + count * block_width
+    for k in 0..block_width { row[at + k] = above[at + k] +% so_far[which][k] }
   }
 }
 
@@ -83,6 +89,25 @@ inline fn Sums.box_total(self, box: Rect, which: Size) -> i32 {
   @items[bottom + box.width] -% @items[bottom] -% @items[top + box.width] +% @items[top]
 }
 
+// Returns about the mean gray of the top left corner of the tables, and the Euclidean length of the
+// deviations from that gray.
+internal fn Sums.spread_of(self, width: Size, height: Size) -> (u8, F64) {
+  var all = Moments { count: width * height }
+  for box in cut_into_pieces(width, height) {
+    all.sum += @box_total(box, 0)
+    all.squares += @box_total(box, @width)
+  }
+
+  mean = all.sum / all.count
+  (u8(middle_gray + mean), F64(all.squares - mean * (2 * all.sum - mean * all.count)).sqrt())
+}
+
+// Cuts a box into pieces that are small enough for 32-bit totals.
+fn cut_into_pieces(width: Size, height: Size) -> List<Rect> {
+  piece_width = width.clamp(1, max_pixels)
+  Rect { x: 0, y: 0, width, height }.cut(piece_width, max_pixels / piece_width)
+}
+
 internal data Corner { x: Size, y: Size }
 
 // Two corners of a shape, whose items in a table are added and subtracted.
@@ -93,18 +118,10 @@ internal data Outline { pieces: List<List<Corners>> }
 
 // Outlines the pixels of a box for which `is_inside` is true.
 internal fn Outline.new(width: Size, height: Size, is_inside: fn(Size, Size) -> Bool) -> Outline {
-  var pieces = List<List<Corners>>()
-  piece_width = width.clamp(1, max_pixels)
-  piece_height = max_pixels / piece_width
-  for y in 0..height by piece_height {
-    for x in 0..width by piece_width {
-      box = Rect { x, y, width: min(piece_width, width - x), height: min(piece_height, height - y) }
-      pieces.push(list_corners(box, is_inside))
-    }
-  }
-
-  Outline { pieces }
+  Outline { pieces: cut_into_pieces(width, height).map(box => list_corners(box, is_inside)) }
 }
+
+internal fn Outline.corner_count(self) -> Size { 2 * @pieces.sum(piece => piece.size) }
 
 // Each pixel is a box with two corners to add and two to subtract. Neighbors' corners cancel, which
 // leaves only those on the outline: four for a solid shape of any size.

@@ -1,8 +1,8 @@
 // Compares the package with the plain search, on generated screens.
-import iconfind { Margin, Match, Miss, Reference, Score, find_all, find_one }
 import random { Rng }
-import ./drawing { Canvas, badge, drawn, worn_badge }
-import ./plain { Place }
+import ./iconfind { Margin, Match, Miss, Score, find_all, find_one }
+import ./tests/drawing { Canvas, badge, drawn, worn_badge }
+import ./tests/plain { Place }
 
 fn to_place(found: Match) -> Place { Place { x: found.x, y: found.y, score: found.score } }
 
@@ -32,6 +32,16 @@ fn expect_agreement(screen: Canvas, icon: Canvas, min_score: Score, margin: Marg
     :found(only) => expect [to_place(only)] == rivals
     :ambiguous(all) => expect all.size >= 2 and all.map(to_place) == rivals
     :missing(miss) => expect rivals.is_empty() and closest(miss) == ranked.first()
+  }
+
+  // On a screen this small, the searches above took the simplest way. The others agree too.
+  goal = Goal { floor: min_score, margin }
+  wanted = ranked.filter(place => place.score >= max(min_score, ranked[0].score - margin))
+  for policy in Policy.all {
+    found = scan(screen.picture(), reference, goal, policy)
+    hits = found.hits.filter(hit => hit.score >= found.bar).sorted_by(hit => hit.rank())
+    expect hits.map(hit => Place { x: hit.x, y: hit.y, score: hit.score }) == wanted
+    expect found.best.map(hit => Place { x: hit.x, y: hit.y, score: hit.score }) == ranked.first()
   }
 }
 

@@ -1,0 +1,113 @@
+// Estimates each score in a patch by Fourier transforms, and then scores exactly only the blocks
+// whose estimates come within their error of mattering.
+
+import masks
+import ./block { Block, block_height, block_width, lane_count }
+import ./fourier { Grid, Shape, Spectrum, lanes }
+import ./patch { Patch }
+import ./reference { Reference }
+import ./sums { Windows }
+import ./tally { Tally, slack }
+
+// Transforms the reference, with its mean taken off and scaled to a length of 1. A correlation with
+// that is a score times the length of the window's deviations.
+internal simd fn spectrum_of(reference: Reference, shape: Shape) -> Spectrum {
+  count = F64(reference.moments.count)
+  mean = F64(reference.moments.sum) / count
+  scale = (count / F64(reference.moments.variation())).sqrt()
+  Spectrum.new(shape, reference.width, (x, y) => {
+    var values = [F32(0); block_width]
+    if y < reference.height {
+      for k in 0..min(block_width, reference.width - x) {
+        values[k] = F32((F64(reference.gray(x + k, y) else continue) - mean) * scale)
+      }
+    }
+
+    values
+  })
+}
+
+// Has the same effect as `Tally.score`. The patch has to fit in the spectrum's shape.
+internal fn score_by_estimates(
+  edit tally: Tally,
+  blocks: [Block],
+  patch: Patch,
+  reference: Reference,
+  spectrum: Spectrum,
+  edit grid: Grid,
+) {
+  error = correlate(patch, reference, spectrum, edit grid)
+  var prospects = list_prospects(blocks, patch, reference, grid, error, tally.least_ratio())
+
+  // The best go first, so that they raise the bar for the rest.
+  prospects.sort_by(prospect => -prospect.ceiling)
+  for prospect in prospects {
+    if prospect.ceiling < signed_square(tally.least_ratio()) { break }
+    tally.score([prospect.block], patch, reference)
+  }
+}
+
+// Returns how far off a result may be. That's less with the patch's mean taken off its grays.
+simd fn correlate(patch: Patch, reference: Reference, spectrum: Spectrum, edit grid: Grid) -> F64 {
+  (width, height) = (patch.box.width, patch.box.height)
+  (mean, length) = patch.sums.spread_of(width, height)
+  grid.correlate(spectrum, width, width - reference.width + 1, (x, y) => {
+    if y >= height { return [F32(0); block_width] }
+    grays = patch.grays[y * width + x..][..block_width]
+    lanes(k => F32(i32(grays[k]) - i32(mean)))
+  })
+
+  spectrum.shape.error() * length
+}
+
+// No lane's score has a signed square of more than `ceiling`.
+data Prospect { block: Block, ceiling: F64 }
+
+inline fn signed_square(ratio: F64) -> F64 { ratio * ratio.abs() }
+
+simd fn list_prospects(
+  blocks: [Block],
+  patch: Patch,
+  reference: Reference,
+  grid: Grid,
+  error: F64,
+  least_ratio: F64,
+) -> List<Prospect> {
+  count = F64(reference.moments.count)
+  (bar, least_variation) = (signed_square(least_ratio), count * count * (1.0 - slack))
+  var prospects = List<Prospect>(), windows = Windows {}, squares = [0.0; lane_count]
+  for block in blocks {
+    (x, y) = (block.x - patch.box.x, block.y - patch.box.y)
+    for row in 0..block_height {
+      results = grid.results(x, y + row)
+      for k in 0..block_width {
+        squares[row * block_width + k] = count * signed_square(F64(results[k]) + error)
+      }
+    }
+
+    // This passes over the flat parts of the screen, without measuring their windows.
+    var left = block.lanes
+    if bar > 0.0 {
+      left &= masks.bitmask_x64(lane => squares[lane] >= bar * least_variation)
+    }
+
+    if left == 0 { continue }
+
+    patch.sums.measure(reference.kernel.outline, x, y, edit windows)
+    left &= masks.bitmask_x64(lane => squares[lane] >= bar * windows.variation(lane, count))
+    if left == 0 { continue }
+    left &= masks.bitmask_x64(lane => windows.variation(lane, count) >= least_variation)
+
+    var ceiling = -1.0
+    for lane in 0..lane_count {
+      square = squares[lane] / windows.variation(lane, count)
+      if (left >> lane) & 1 == 1 and square > ceiling { ceiling = square }
+    }
+
+    if left != 0 {
+      prospects.push(Prospect { block: Block { ..block, lanes: left }, ceiling })
+    }
+  }
+
+  prospects
+}
