@@ -22,10 +22,9 @@ internal data Kernel {
   outline: Outline,
 }
 
-internal fn Kernel.new(width: Size, height: Size, grays: [u8?]) -> Kernel {
+internal fn Kernel.new(width: Size, height: Size, grays: [u8?], commonest: u8) -> Kernel {
   // Around the middle gray, every weight fits in one tap. Around the commonest, a button's plain
   // background needs no taps at all, but a far-off gray needs two or three.
-  commonest = commonest_gray(grays)
   sparse = list_taps(width, height, grays, commonest)
   is_sparse = sparse.size <= width.ceil_div(tap_side) * height.ceil_div(tap_side)
   baseline = if is_sparse { commonest } else { middle_gray }
@@ -35,14 +34,8 @@ internal fn Kernel.new(width: Size, height: Size, grays: [u8?]) -> Kernel {
   Kernel {
     taps: if is_sparse { sparse } else { list_taps(width, height, grays, baseline) },
     moments,
-    outline: Outline.new(width, height, (x, y) => grays[y * width + x] is not none),
+    outline: Outline.new(width, height, 1, (x, y) => grays[y * width + x] is not none),
   }
-}
-
-fn commonest_gray(grays: [u8?]) -> u8 {
-  var counts = [0; 256]
-  for pixel in grays { counts[pixel else continue] += 1 }
-  u8(counts.find_max_by(count => count) else panic("there are 256 counts"))
 }
 
 fn list_taps(width: Size, height: Size, grays: [u8?], baseline: u8) -> List<Tap> {

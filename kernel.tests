@@ -2,7 +2,7 @@ import ./sums { Corner, Corners }
 
 // One row of a ground, with one mark on it.
 fn marked(ground: u8, mark: u8) -> Kernel {
-  Kernel.new(40, 1, List.filled_by(40, x => some(if x == 21 { mark } else { ground })))
+  Kernel.new(40, 1, List.filled_by(40, x => some(if x == 21 { mark } else { ground })), ground)
 }
 
 test "a plain background costs no taps" {

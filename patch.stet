@@ -23,7 +23,7 @@ internal simd fn Patch.load(edit self, screen: Picture, area: Rect, reference: R
 
   // A tap at the reference's edge reads a little further, and gives those pixels no weight.
   @grays.grow_to(width * (height + 5), 0)
-  @sums.start(width, height)
+  @sums.start(width, height, 1)
   for y in 0..height {
     edit row = @grays.chunk(y, width)
     screen.gray_row(area.x, area.y + y, edit row)

@@ -5,6 +5,7 @@ part proofs/transparency
 import ./kernel { Kernel }
 import ./picture { Picture, Rect }
 import ./score { Moments, Score, correlation }
+import ./sketch { Sketch, list_sketches }
 
 // The alpha that a pixel needs to count as visible. It's never 0, so a fully transparent pixel
 // never counts.
@@ -19,6 +20,8 @@ pub type Reference {
   internal readonly grays: List<u8?>,
   internal readonly moments: Moments,
   internal readonly kernel: Kernel,
+  // Coarsest first.
+  internal readonly sketches: List<Sketch>,
 }
   claim not @moments.is_flat()
 
@@ -79,8 +82,16 @@ fn Reference.of_grays(width: Size, height: Size, take grays: List<u8?>) -> Refer
   if moments.count == 0 { fail Featureless.transparent }
   if moments.is_flat() { fail Featureless.flat }
   bounds = Rect { x: left, y: top, width: right - left, height: bottom - top }
-  kernel = Kernel.new(width, height, grays)
-  Reference { width, height, bounds, grays, moments, kernel }
+  ground = commonest_gray(grays)
+  kernel = Kernel.new(width, height, grays, ground)
+  sketches = list_sketches(width, height, grays, moments, ground)
+  Reference { width, height, bounds, grays, moments, kernel, sketches }
+}
+
+fn commonest_gray(grays: [u8?]) -> u8 {
+  var counts = [0; 256]
+  for pixel in grays { counts[pixel else continue] += 1 }
+  u8(counts.find_max_by(count => count) else panic("there are 256 counts"))
 }
 
 internal fn Reference.gray(self, x: Size, y: Size) -> u8? {

@@ -14,12 +14,15 @@ internal type Vector = [i32; block_width]
 
 // Each row has `width` sums and then `width` sums of squares. An item totals what's above it and to
 // its left. The items wrap, but any difference of them that fits in 32 bits is still exact.
-internal type Sums { width: Size = 0, items: List<i32> = [] }
+// A coarser table has an item for each square cell of pixels.
+internal type Sums { cell: Size = 1, width: Size = 0, items: List<i32> = [] }
 
 internal fn Sums.new() -> Sums { Sums {} }
 
 // Makes room for the tables, and keeps the memory of the last ones.
-internal fn Sums.start(edit self, width: Size, height: Size) {
+internal fn Sums.start(edit self, width: Size, height: Size, cell: Size) {
+  @cell = cell
+
   // An odd number of vectors keeps the rows from competing for one place in the cache.
   @width = ((width.ceil_div(block_width) + 1) | 1) * block_width
   @items.grow_to(2 * @width * (height + 1), 0)
@@ -77,7 +80,7 @@ inline fn spread(values: Vector, distance: Size) -> Vector {
 // Says whether every window of `count` pixels inside a box is sure to be flat. No window's squared
 // deviations add up to more than the box's, and it's flat if they add up to less than its count.
 internal inline fn Sums.is_flat_within(self, box: Rect, count: Int) -> Bool {
-  pixels = box.width * box.height
+  pixels = box.width * box.height * @cell * @cell
   if pixels > max_pixels { return false }
   (sum, squares) = (Int(@box_total(box, 0)), Int(@box_total(box, @width)))
   pixels * squares - sum * sum < pixels * count
@@ -93,7 +96,7 @@ inline fn Sums.box_total(self, box: Rect, which: Size) -> i32 {
 // deviations from that gray.
 internal fn Sums.spread_of(self, width: Size, height: Size) -> (u8, F64) {
   var all = Moments { count: width * height }
-  for box in cut_into_pieces(width, height) {
+  for box in cut_into_pieces(width, height, 1) {
     all.sum += @box_total(box, 0)
     all.squares += @box_total(box, @width)
   }
@@ -103,9 +106,10 @@ internal fn Sums.spread_of(self, width: Size, height: Size) -> (u8, F64) {
 }
 
 // Cuts a box into pieces that are small enough for 32-bit totals.
-fn cut_into_pieces(width: Size, height: Size) -> List<Rect> {
-  piece_width = width.clamp(1, max_pixels)
-  Rect { x: 0, y: 0, width, height }.cut(piece_width, max_pixels / piece_width)
+fn cut_into_pieces(width: Size, height: Size, cell: Size) -> List<Rect> {
+  max_cells = max_pixels / (cell * cell)
+  piece_width = width.clamp(1, max_cells)
+  Rect { x: 0, y: 0, width, height }.cut(piece_width, max_cells / piece_width)
 }
 
 internal data Corner { x: Size, y: Size }
@@ -116,9 +120,14 @@ internal data Corners { plus: Corner, minus: Corner }
 // The shape of a window, in pieces that are small enough for 32-bit totals.
 internal data Outline { pieces: List<List<Corners>> }
 
-// Outlines the pixels of a box for which `is_inside` is true.
-internal fn Outline.new(width: Size, height: Size, is_inside: fn(Size, Size) -> Bool) -> Outline {
-  Outline { pieces: cut_into_pieces(width, height).map(box => list_corners(box, is_inside)) }
+// Outlines the cells of a box for which `is_inside` is true.
+internal fn Outline.new(
+  width: Size,
+  height: Size,
+  cell: Size,
+  is_inside: fn(Size, Size) -> Bool,
+) -> Outline {
+  Outline { pieces: cut_into_pieces(width, height, cell).map(box => list_corners(box, is_inside)) }
 }
 
 internal fn Outline.corner_count(self) -> Size { 2 * @pieces.sum(piece => piece.size) }

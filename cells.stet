@@ -1,0 +1,219 @@
+// Describes a part of the screen by its cells, and rates how near a sketch they are.
+
+import masks
+import ./block { Block, block_height, block_width, lane_count }
+import ./picture { Picture, Rect }
+import ./sketch { Rating, Sketch, fineness, rating_for, tap_height }
+import ./sums { Sums, Totals, Vector, Windows, middle_gray }
+
+// Like a patch, it's loaded again and again.
+internal type Cells {
+  // The top left corner on the screen.
+  x: Size = 0,
+  y: Size = 0,
+  // The number of cells in a row.
+  width: Size = 0,
+  // Each cell's mean, counted from the middle gray, and then its deviation, rounded up.
+  descriptions: List<i16> = [],
+  sums: Sums,
+  // The pixels of one row of cells.
+  grays: List<u8> = [],
+}
+
+internal fn Cells.new() -> Cells { Cells { sums: Sums.new() } }
+
+// Loads the cells that the blocks of an area of positions read.
+internal simd fn Cells.load(edit self, screen: Picture, area: Rect, sketch: Sketch) {
+  columns = area.width.ceil_div(sketch.cell).round_up(block_width)
+  height = area.height.ceil_div(sketch.cell).round_up(block_height) + sketch.height - 1
+  (@x, @y, @width) = (area.x, area.y, (columns + sketch.width - 1).round_up(block_width))
+
+  // A tap at the sketch's edge reads a little further, and gives those cells no weight.
+  @descriptions.grow_to(2 * @width * (height + tap_height), 0)
+  @grays.grow_to(@width * sketch.cell * sketch.cell, 0)
+  @sums.start(@width, height, sketch.cell)
+  match sketch.cell {
+    2 => @describe(screen, height, 2, totals_of_2)
+    4 => @describe(screen, height, 4, totals_of_4)
+    else => @describe(screen, height, 8, totals_of_8)
+  }
+}
+
+inline fn Cells.describe(
+  edit self,
+  screen: Picture,
+  height: Size,
+  cell: Size,
+  totals_of: fn([u8], Size) -> (Vector, Vector),
+) {
+  (width, stride, pixels) = (@width, @width * cell, i32(cell * cell))
+  for y in 0..height {
+    for row in 0..cell {
+      screen.gray_row(@x, @y + y * cell + row, edit @grays.chunk(row, stride))
+    }
+
+    grays = @grays[..]
+    edit descriptions = @descriptions.chunk(y, 2 * width)
+    @sums.add_row(y, width / block_width, number => {
+      var (sums, squares) = totals_of(grays[number * block_width * cell..], stride)
+      for k in 0..block_width { sums[k] = sums[k] -% middle_gray * pixels }
+      for k in 0..block_width { squares[k] = squares[k] -% sums[k] *% middle_gray }
+      write_descriptions(sums, squares, pixels, edit descriptions.chunk(number, 2 * block_width))
+      (sums, squares)
+    })
+  }
+}
+
+inline fn write_descriptions(sums: Vector, squares: Vector, pixels: i32, edit out: [i16]) {
+  require out.size == 2 * block_width
+
+  scale = fineness / pixels
+  var means = [i32(0); block_width], deviations = [i32(0); block_width]
+  for k in 0..block_width { means[k] = sums[k] *% scale }
+  for k in 0..block_width {
+    variation = F32(pixels *% squares[k] -% sums[k] *% sums[k])
+    deviations[k] = i32((variation.sqrt() * F32(scale)).ceil().to_int_clamped(0, i16.max_value()))
+  }
+
+  for k in 0..2 * block_width {
+    out[k] = i16.wrap(if k % 2 == 0 { means[k / 2] } else { deviations[k / 2] })
+  }
+}
+
+// Adds each lane's four grays to its sum, and each times its distance from the middle gray to its
+// products. Those are what a dot product instruction can multiply.
+inline fn add_quads(quads: [u8], edit sums: Vector, edit products: Vector) {
+  require quads.size == 4 * block_width
+
+  var distances = [i8(0); 4 * block_width]
+  for k in 0..4 * block_width { distances[k] = i8.wrap(quads[k] ^ 0x80) }
+  for k in 0..block_width {
+    sums[k] = sums[k]
+      +% (i32(quads[4 * k]) + i32(quads[4 * k + 1]) + i32(quads[4 * k + 2]) + i32(quads[4 * k + 3]))
+  }
+
+  for k in 0..block_width {
+    products[k] = products[k] +% (
+      i32(quads[4 * k]) * i32(distances[4 * k]) + i32(quads[4 * k + 1]) * i32(distances[4 * k + 1])
+        + i32(quads[4 * k + 2]) * i32(distances[4 * k + 2])
+        + i32(quads[4 * k + 3]) * i32(distances[4 * k + 3])
+    )
+  }
+}
+
+inline fn totals_of_2(grays: [u8], stride: Size) -> (Vector, Vector) {
+  (upper, lower) = (grays[..2 * block_width], grays[stride..][..2 * block_width])
+  var quads = [u8(0); 4 * block_width]
+  for k in 0..4 * block_width {
+    quads[k] = if k % 4 < 2 { upper[k / 4 * 2 + k % 2] } else { lower[k / 4 * 2 + k % 2] }
+  }
+
+  var sums = [i32(0); block_width], products = [i32(0); block_width]
+  add_quads(quads, edit sums, edit products)
+  (sums, products)
+}
+
+inline fn totals_of_4(grays: [u8], stride: Size) -> (Vector, Vector) {
+  var sums = [i32(0); block_width], products = [i32(0); block_width]
+  for row in 0..4 {
+    add_quads(grays[row * stride..][..4 * block_width], edit sums, edit products)
+  }
+
+  (sums, products)
+}
+
+inline fn totals_of_8(grays: [u8], stride: Size) -> (Vector, Vector) {
+  var sums = [[i32(0); block_width]; 2], products = [[i32(0); block_width]; 2]
+  for row in 0..8 {
+    both = grays[row * stride..][..8 * block_width]
+    for half in 0..2 {
+      add_quads(both.chunk(half, 4 * block_width), edit sums[half], edit products[half])
+    }
+  }
+
+  (add_pairs(sums), add_pairs(products))
+}
+
+inline fn add_pairs(halves: [Vector; 2]) -> Vector {
+  var evens = [i32(0); block_width], odds = [i32(0); block_width]
+  for k in 0..block_width { evens[k] = halves[k / 8][2 * k % block_width] }
+  for k in 0..block_width { odds[k] = halves[k / 8][2 * k % block_width + 1] }
+  for k in 0..block_width { evens[k] = evens[k] +% odds[k] }
+  evens
+}
+
+internal type Ratings = [Rating; lane_count]
+
+// Rates blocks whose lanes are cells. `count` is the number of the reference's visible pixels.
+internal simd fn Cells.rate(self, blocks: [Block], sketch: Sketch, count: Int) -> List<Ratings> {
+  (width, height) = (sketch.width + block_width - 1, sketch.height + block_height - 1)
+  shift = sketch.cell.trailing_zeros()
+  pixels = F64(sketch.count * sketch.cell * sketch.cell)
+  scale = F32(1.0 / (sketch.length * sketch.length * F64(sketch.count)))
+  var all = List.filled(blocks.size, [u8(0); lane_count]), windows = Windows {}
+  for number, block in blocks {
+    (x, y) = ((block.x - @x) >> shift, (block.y - @y) >> shift)
+    if @sums.is_flat_within(Rect { x, y, width, height }, count) { continue }
+
+    @sums.measure(sketch.outline, x, y, edit windows)
+    products = @multiply(sketch, x, y)
+    for row in 0..block_height {
+      var covariations = [F32(0); block_width], variations = [F32(0); block_width]
+      for k in 0..block_width {
+        product = pixels / F64(fineness) * F64(products[row][k])
+        covariations[k] = F32(product - sketch.weight_sum * windows.sums[row * block_width + k])
+      }
+
+      for k in 0..block_width {
+        variations[k] = F32(windows.variation(row * block_width + k, pixels))
+      }
+
+      // A variation is a whole number, and if it's 0, so is the covariation.
+      for k in 0..block_width {
+        square = scale * covariations[k] * covariations[k].abs() / (variations[k] + 1e-9)
+        all[number][row * block_width + k] = rating_for(square)
+      }
+    }
+  }
+
+  all
+}
+
+// Totals each weight times its part of a description, for the block that starts at a cell.
+inline fn Cells.multiply(self, sketch: Sketch, x: Size, y: Size) -> [Vector; block_height] {
+  stride = 2 * @width
+  descriptions = @descriptions[y * stride + 2 * x..]
+
+  // With two sets of totals, an instruction needn't wait for the one before it.
+  var totals = [[i32(0); block_width]; 2 * block_height]
+  for tap in sketch.taps {
+    seen = descriptions[tap.y * stride + 2 * tap.x..][..6 * stride + 2 * block_width]
+    for line in 0..block_height + tap_height - 1 {
+      var pairs = [i16(0); 2 * block_width]
+      for k in 0..2 * block_width { pairs[k] = seen[line * stride + k] }
+      for row in 0..block_height {
+        if 0 <= line - row < tap_height {
+          (total, weights) = (2 * row + line % 2, tap.weights[line - row])
+          for k in 0..block_width {
+            product = i32(pairs[2 * k]) * i32(weights[0]) +% i32(pairs[2 * k + 1]) * i32(weights[1])
+            totals[total][k] = totals[total][k] +% product
+          }
+        }
+      }
+    }
+  }
+
+  var products = [[i32(0); block_width]; block_height]
+  for row in 0..block_height {
+    for k in 0..block_width {
+      products[row][k] = totals[2 * row][k] +% totals[2 * row + 1][k]
+    }
+  }
+
+  products
+}
+
+// Has a bit for each lane that's rated at least this.
+internal inline fn lanes_reaching(ratings: Ratings, least: Rating) -> u64 {
+  masks.bitmask_x64(lane => ratings[lane] >= least)
+}
