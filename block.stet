@@ -40,3 +40,58 @@ inline fn cells_before(distance: Int, cell: Size) -> Size {
 inline fn low_bits(count: Size) -> u64 {
   if count >= 64 { u64.max_value() } else { (u64(1) << count) - 1 }
 }
+
+// Splits each block into four with cells of half the size, and keeps the lanes inside an area.
+internal fn refine(blocks: [Block], cell: Size, area: Rect) -> List<Block> {
+  var finer = List<Block>()
+  half = cell / 2
+  for block in blocks {
+    for quarter in 0..4 {
+      (column, row) = (quarter % 2, quarter / 2)
+      (x, y) = (block.x + column * block_width * half, block.y + row * block_height * half)
+      kept = (block.lanes >> (32 * row + 8 * column)) & 0x00ff_00ff
+      if kept == 0 { continue }
+
+      two_rows = u64(doubled_bits[kept & 0xff]) | (u64(doubled_bits[kept >> 16]) << 32)
+      lanes = (two_rows | (two_rows << block_width)) & lanes_within(area, x, y, half)
+      if lanes != 0 { finer.push(Block { x, y, lanes }) }
+    }
+  }
+
+  finer
+}
+
+// Each byte, with each of its bits written twice.
+const doubled_bits: List<u16> = List.filled_by(256, byte => {
+  var bits = 0
+  for k in 0..8 { bits |= ((byte >> k) & 1) * (3 << (2 * k)) }
+  u16(bits)
+})
+
+// The number of blocks that these would be refined into, for cells `ratio` times smaller.
+internal fn count_refined(blocks: [Block], ratio: Size) -> Int {
+  blocks.sum(block => {
+    // Each finer block's lanes are folded onto one bit.
+    twos = block.lanes | (block.lanes >> 1)
+    fours = twos | (twos >> 2)
+    eights = fours | (fours >> 4)
+    match ratio {
+      1 => 1
+      2 => Int(((eights | (eights >> block_width)) & 0x0000_0101_0000_0101).count_ones())
+      4 => Int((fours & 0x1111_1111_1111_1111).count_ones())
+      else => 2 * Int((twos & 0x5555_5555_5555_5555).count_ones())
+    }
+  })
+}
+
+// The smallest box around some blocks' positions, of which there's at least one.
+internal fn bounds_of(blocks: [Block], cell: Size) -> Rect {
+  var (left, top) = (blocks[0].x, blocks[0].y), right = 0, bottom = 0
+  for block in blocks {
+    (left, top) = (min(left, block.x), min(top, block.y))
+    (right, bottom) = (max(right, block.x), max(bottom, block.y))
+  }
+
+  (width, height) = (right - left + block_width * cell, bottom - top + block_height * cell)
+  Rect { x: left, y: top, width, height }
+}

@@ -1,17 +1,26 @@
-// Slides the reference over the screen, a tile of positions at a time.
+// Finds the positions that a plain scan would, while scoring few of them.
+//
+// 1. The whole screen is rated by a coarse sketch of the reference.
+// 2. The best rated places are scored, which sets a bar that the rest have to reach.
+// 3. In each tile, finer sketches rule out more, and what's left is scored.
+// 4. If too much is left of a tile, its scores are first estimated by Fourier transforms.
+//
+// Each step only drops positions that can't reach the bar, so the choice of steps never changes an
+// answer.
 
 import parallel
-import ./block { cover, lane_count }
+import ./block { Block, block_width, bounds_of, cover, refine }
+import ./cells { Cells, lanes_reaching }
 import ./estimate { score_by_estimates, spectrum_of }
 import ./fourier { Grid }
 import ./patch { Patch }
 import ./picture { Picture, Rect }
-import ./plan { Policy, Tiling, block_cost, transform_cost }
+import ./plan { Plan, Policy, Remains }
 import ./reference { Reference }
+import ./score { Score }
+import ./sketch { Sketch }
+import ./survey { Lead, Survey }
 import ./tally { Goal, Tally }
-
-// The tiles are shared among this many jobs, each of which has its own scratch space.
-const job_count = 16
 
 internal fn scan(
   screen: Picture,
@@ -23,31 +32,151 @@ internal fn scan(
   if not reference.fits(screen, 0, 0) { return found }
   (columns, rows) = (screen.width - reference.width + 1, screen.height - reference.height + 1)
   positions = Rect { x: 0, y: 0, width: columns, height: rows }
-  tiling = Tiling.new(reference, positions)
-  tiles = positions.cut(tiling.width, tiling.height)
+  search = Search { screen, reference, plan: Plan.new(reference, positions, policy) }
 
-  direct_cost = F64(columns * rows / lane_count) * block_cost(reference)
-  is_estimated = match policy {
-    :cheapest => F64(tiles.size + 1) * transform_cost(tiling.shape) < direct_cost
-    :direct => false
-    :estimated => true
+  crowded = if search.plan.first_sketch is some(number) {
+    search.sift(reference.sketches[number], edit found)
+  } else {
+    search.settle_all(search.plan.tiles(positions), edit found, (tile, _) => {
+      Remains { area: tile, cell: 1, blocks: cover(tile) }
+    })
   }
 
-  spectrum = if is_estimated { spectrum_of(reference, tiling.shape) } else { none }
-  parts = parallel.map(tiles.chunks(tiles.size.ceil_div(job_count)).list(), batch => {
-    var part = Tally { goal }, patch = Patch.new(), grid = Grid.new()
+  search.estimate(crowded, edit found)
+  found
+}
+
+type Search { screen: read Picture, reference: read Reference, plan: Plan }
+
+// What one core works with.
+type Job { tally: Tally, cells: Cells, patch: Patch }
+
+fn Job.new(found: Tally) -> Job {
+  Job { tally: Tally { goal: found.goal, bar: found.bar }, cells: Cells.new(), patch: Patch.new() }
+}
+
+// Shares items among jobs. With a few jobs for each core, none of them waits long for the last.
+fn batches<T: Copy>(items: [T], count: Size = 16) -> List<[T]> {
+  items.chunks(max(items.size.ceil_div(count), 1)).list()
+}
+
+// Does steps 1 to 3, and returns the tiles that are left for step 4.
+fn Search.sift(self, sketch: Sketch, edit found: Tally) -> List<Remains> {
+  surveys = parallel
+    .map(batches(@plan.regions(sketch)), regions => {
+      var cells = Cells.new()
+      regions.map(
+        region => Survey.new(@screen, region, sketch, @reference.moments.count, edit cells)
+      )
+    })
+    .flatten()
+
+  leads = surveys.flat_map(survey => survey.leads).sorted_by(lead => -Int(lead.rating))
+  @follow(leads.first_items(4), sketch.cell, edit found)
+  if found.bar < found.goal.floor and leads.size > 4 {
+    @follow(leads[4..].first_items(@plan.extra_leads), sketch.cell, edit found)
+  }
+
+  var tiles = List<(Size, Rect)>()
+  least = sketch.least_rating(found.least_ratio())
+  for number, survey in surveys {
+    if survey.reaches(least) {
+      for tile in @plan.tiles(survey.area) { tiles.push((number, tile)) }
+    }
+  }
+
+  @settle_all(tiles, edit found, ((number, tile), ratio) => {
+    blocks = surveys[number].select(tile, sketch.least_rating(ratio))
+    Remains { area: tile, cell: sketch.cell, blocks }
+  })
+}
+
+// Raises the bar by the scores around some leads. Those that matter will be found again.
+fn Search.follow(self, leads: [Lead], cell: Size, edit found: Tally) {
+  bars = parallel.map(batches(leads, 8), batch => {
+    var job = Job.new(found)
+    for lead in batch {
+      (x, y) = (max(lead.x + cell / 2 - block_width / 2, 0), max(lead.y - cell / 2, 0))
+      width = min(block_width, @plan.positions.width - x)
+      area = Rect { x, y, width, height: min(2 * cell, @plan.positions.height - y) }
+      job.patch.load(@screen, area, @reference)
+      job.tally.score(cover(area), job.patch, @reference)
+    }
+
+    job.tally.bar
+  })
+
+  for bar in bars { found.bar = max(found.bar, bar) }
+}
+
+// Does step 3 for each tile. `remains_of` says what's left of one, given the ratio to reach.
+inline fn Search.settle_all<T: Plain>(
+  self,
+  tiles: [T],
+  edit found: Tally,
+  remains_of: pure fn(T, F64) -> Remains,
+) -> List<Remains> {
+  parts = parallel.map(batches(tiles), batch => {
+    var job = Job.new(found), crowded = List<Remains>()
     for tile in batch {
-      patch.load(screen, tile, reference)
-      if spectrum is some(known) {
-        score_by_estimates(edit part, cover(tile), patch, reference, known, edit grid)
-      } else {
-        part.score(cover(tile), patch, reference)
+      if @settle(remains_of(tile, job.tally.least_ratio()), edit job) is some(left) {
+        crowded.push(left)
       }
     }
 
-    part
+    (take job.tally, crowded)
+  })
+
+  var crowded = List<Remains>()
+  for (tally, left) in take parts {
+    found.join(tally)
+    crowded.append(left)
+  }
+
+  crowded
+}
+
+// Scores what's left of a tile, or returns it if estimates would be quicker.
+fn Search.settle(self, take remains: Remains, edit job: Job) -> Remains? {
+  for sketch in @reference.sketches {
+    ratio = job.tally.least_ratio()
+    if remains.blocks.is_empty() { return none }
+    if sketch.cell >= remains.cell or not @plan.wants_sketch(remains, sketch, ratio) { continue }
+
+    remains.refine_to(sketch.cell)
+    job.cells.load(@screen, remains.bounds(), sketch)
+    ratings = job.cells.rate(remains.blocks, sketch, @reference.moments.count)
+    least = sketch.least_rating(ratio)
+    for number, edit block in remains.blocks {
+      block.lanes &= lanes_reaching(ratings[number], least)
+    }
+
+    remains.blocks.retain(block => block.lanes != 0)
+  }
+
+  if remains.blocks.is_empty() { return none }
+  if @plan.wants_estimates(remains) { return remains }
+  remains.refine_to(1)
+  job.patch.load(@screen, remains.bounds(), @reference)
+  job.tally.score(remains.blocks, job.patch, @reference)
+  none
+}
+
+// Does step 4.
+fn Search.estimate(self, crowded: [Remains], edit found: Tally) {
+  if crowded.is_empty() { return }
+  spectrum = spectrum_of(@reference, @plan.shape)
+  parts = parallel.map(batches(crowded), batch => {
+    var job = Job.new(found), grid = Grid.new()
+    for tile in batch {
+      var remains = copy tile
+      remains.refine_to(1)
+      job.patch.load(@screen, remains.bounds(), @reference)
+      score_by_estimates(edit job.tally, remains.blocks, job.patch, @reference, spectrum, edit grid)
+    }
+
+    take job.tally
   })
 
   for part in take parts { found.join(part) }
-  found
 }

@@ -95,6 +95,32 @@ test "wide screens and tall ones give a plain scan's answers" (seed: u64, is_wid
   try_scene(edit rng, icon_size, if is_wide { (long, short) } else { (short, long) })
 }
 
+// Paints some boxes, which unlike specks show in a sketch.
+fn add_boxes(edit rng: Rng, edit canvas: Canvas) {
+  for _ in 0..rng.between(1, 8) {
+    (width, height) = (rng.between(1, canvas.width), rng.between(1, canvas.height))
+    box = Canvas.new(width, height, u8(rng.below(256)))
+    canvas.stamp(box, rng.between(0, canvas.width - width), rng.between(0, canvas.height - height))
+  }
+}
+
+test "references that have sketches give a plain scan's answers" (seed: u64) {
+  set_time_limit(120s)
+  var rng = random.new(seed)
+  var icon = Canvas.new(rng.between(8, 36), rng.between(8, 36), u8(rng.below(256)))
+  add_boxes(edit rng, edit icon)
+  for _ in 0..rng.below(3) { icon.pixels[rng.below(icon.pixels.size)].1 = 0 }
+
+  (long, short) = (rng.between(1, 60), rng.between(1, 6))
+  (columns, rows) = if rng.chance(0.5) { (long, short) } else { (short, long) }
+  var screen = speckled(edit rng, icon.width + columns - 1, icon.height + rows - 1)
+  add_boxes(edit rng, edit screen)
+  for _ in 0..rng.below(3) { screen.stamp(icon, rng.below(columns), rng.below(rows)) }
+  min_scores: [Score; 4] = [0.5, 0.8, 0.9, 1]
+  margins: [Margin; 3] = [0, 0.02, 0.2]
+  expect_agreement(screen, icon, min_scores[rng.below(4)], margins[rng.below(3)])
+}
+
 test "references that span tiles and bands give a plain scan's answers" (seed: u64, is_wide: Bool) {
   var rng = random.new(seed)
   if is_wide {
