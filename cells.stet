@@ -2,7 +2,7 @@
 
 import masks
 import ./block { Block, block_height, block_width, lane_count }
-import ./picture { Picture, Rect }
+import ./picture { Picture, Rect, rows_ahead }
 import ./sketch { Rating, Sketch, fineness, rating_for, tap_height }
 import ./sums { Sums, Totals, Vector, Windows, middle_gray }
 
@@ -54,7 +54,16 @@ inline fn Cells.describe(
 
     grays = @grays[..]
     edit descriptions = @descriptions.chunk(y, 2 * width)
+
+    // Memory has time to spare while the descriptions are worked out.
+    next = @y + (y + 1) * cell + rows_ahead
+    (upper, lower) = (screen.bytes_from(@x, next), screen.bytes_from(@x, next + 1))
     @sums.add_row(y, width / block_width, number => {
+      for line in 0..cell {
+        upper.prefetch(64 * (number * cell + line))
+        lower.prefetch(64 * (number * cell + line))
+      }
+
       var (sums, squares) = totals_of(grays[number * block_width * cell..], stride)
       for k in 0..block_width { sums[k] = sums[k] -% middle_gray * pixels }
       for k in 0..block_width { squares[k] = squares[k] -% sums[k] *% middle_gray }

@@ -1,7 +1,7 @@
 // A part of the screen in gray, small enough to stay in a core's cache.
 
 import ./block { block_height, block_width }
-import ./picture { Picture, Rect }
+import ./picture { Picture, Rect, rows_ahead }
 import ./reference { Reference }
 import ./sums { Sums, middle_gray }
 
@@ -27,7 +27,11 @@ internal simd fn Patch.load(edit self, screen: Picture, area: Rect, reference: R
   for y in 0..height {
     edit row = @grays.chunk(y, width)
     screen.gray_row(area.x, area.y + y, edit row)
+
+    // Memory has time to spare while the sums are worked out.
+    upcoming = screen.bytes_from(area.x, area.y + y + 1 + rows_ahead)
     @sums.add_row(y, width / block_width, number => {
+      upcoming.prefetch(64 * number)
       grays = row[number * block_width..][..block_width]
       var sums = [i32(0); block_width], squares = [i32(0); block_width]
       for k in 0..block_width { sums[k] = i32(grays[k]) - middle_gray }

@@ -103,6 +103,15 @@ internal fn Picture.alpha(self, x: Size, y: Size) -> u8 {
   }
 }
 
+// A part of a row is too short for the processor to notice that it's read in order, so the same
+// part of a later row is asked for.
+internal const rows_ahead = 2
+
+// The bytes from a pixel on, to be prefetched. There are none if it's below the picture.
+internal inline fn Picture.bytes_from(self, x: Size, y: Size) -> [u8] {
+  @bytes[min(@offset(x, y), @bytes.size)..]
+}
+
 // Converts pixels to gray, from (x, y) to the right. Beyond the picture, its edge is repeated,
 // which keeps a plain border flat.
 internal inline fn Picture.gray_row(self, x: Size, y: Size, edit out: [u8]) {
@@ -113,7 +122,12 @@ internal inline fn Picture.gray_row(self, x: Size, y: Size, edit out: [u8]) {
   match @format {
     :gray => out[..count].copy_from(pixels[..count])
     :rgb => convert_rgb(pixels[..3 * count], edit out[..count])
-    :rgba | :bgra => convert_quads(pixels, edit out[..count], quad_weights[Int(@format == :bgra)])
+    :rgba | :bgra => convert_quads(
+      pixels,
+      4 * @width * rows_ahead,
+      edit out[..count],
+      quad_weights[Int(@format == :bgra)],
+    )
   }
 
   if count < out.size { out[count..].fill(out[count - 1]) }
@@ -134,10 +148,11 @@ const quad_weights: [[[i8; 4]; 2]; 2] = [
   [[29, 75, 77, 0], [0, 75, 0, 0]],
 ]
 
-inline fn convert_quads(pixels: [u8], edit out: [u8], weights: [[i8; 4]; 2]) {
+inline fn convert_quads(pixels: [u8], ahead: Size, edit out: [u8], weights: [[i8; 4]; 2]) {
   require pixels.size >= 4 * out.size
 
   for number in 0..out.size / 16 {
+    pixels.prefetch(64 * number + ahead)
     quads = pixels[64 * number..][..64]
     var totals = [i32(128); 16]
     for half in weights {
