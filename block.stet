@@ -44,8 +44,13 @@ inline fn low_bits(count: Size) -> u64 {
 // Splits each block into four with cells of half the size, and keeps the lanes inside an area.
 internal fn refine(blocks: [Block], cell: Size, area: Rect) -> List<Block> {
   var finer = List<Block>()
+  finer.reserve(4 * blocks.size)
   half = cell / 2
   for block in blocks {
+    is_inside = area.x <= block.x
+      and area.y <= block.y
+      and block.x + block_width * cell <= area.x + area.width
+      and block.y + block_height * cell <= area.y + area.height
     for quarter in 0..4 {
       (column, row) = (quarter % 2, quarter / 2)
       (x, y) = (block.x + column * block_width * half, block.y + row * block_height * half)
@@ -53,7 +58,8 @@ internal fn refine(blocks: [Block], cell: Size, area: Rect) -> List<Block> {
       if kept == 0 { continue }
 
       two_rows = u64(doubled_bits[kept & 0xff]) | (u64(doubled_bits[kept >> 16]) << 32)
-      lanes = (two_rows | (two_rows << block_width)) & lanes_within(area, x, y, half)
+      var lanes = two_rows | (two_rows << block_width)
+      if not is_inside { lanes &= lanes_within(area, x, y, half) }
       if lanes != 0 { finer.push(Block { x, y, lanes }) }
     }
   }

@@ -11,20 +11,13 @@ import ./tally { Tally, slack }
 
 // Transforms the reference, with its mean taken off and scaled to a length of 1. A correlation with
 // that is a score times the length of the window's deviations.
-internal simd fn spectrum_of(reference: Reference, shape: Shape) -> Spectrum {
+internal fn spectrum_of(reference: Reference, shape: Shape) -> Spectrum {
   count = F64(reference.moments.count)
   mean = F64(reference.moments.sum) / count
   scale = (count / F64(reference.moments.variation())).sqrt()
-  Spectrum.new(shape, reference.width, (x, y) => {
-    var values = [F32(0); block_width]
-    if y < reference.height {
-      for k in 0..min(block_width, reference.width - x) {
-        values[k] = F32((F64(reference.gray(x + k, y) else continue) - mean) * scale)
-      }
-    }
-
-    values
-  })
+  values = List.filled_by(256, gray => F32((F64(gray) - mean) * scale))
+  pattern = reference.grays.map(pixel => if pixel is some(gray) { values[gray] } else { 0.0 })
+  Spectrum.new(shape, pattern, reference.width)
 }
 
 // Has the same effect as `Tally.score`. The patch has to fit in the spectrum's shape.
@@ -78,20 +71,19 @@ simd fn list_prospects(
   var prospects = List<Prospect>(), windows = Windows {}, squares = [0.0; lane_count]
   for block in blocks {
     (x, y) = (block.x - patch.box.x, block.y - patch.box.y)
+    var left = block.lanes
+    if bar > 0.0 {
+      left &= rough_prospects(x, y, patch, reference, grid, F32(error), F32(bar))
+    }
+
+    if left == 0 { continue }
+
     for row in 0..block_height {
       results = grid.results(x, y + row)
       for k in 0..block_width {
         squares[row * block_width + k] = count * signed_square(F64(results[k]) + error)
       }
     }
-
-    // This passes over the flat parts of the screen, without measuring their windows.
-    var left = block.lanes
-    if bar > 0.0 {
-      left &= masks.bitmask_x64(lane => squares[lane] >= bar * least_variation)
-    }
-
-    if left == 0 { continue }
 
     patch.sums.measure(reference.kernel.outline, x, y, edit windows)
     left &= masks.bitmask_x64(lane => squares[lane] >= bar * windows.variation(lane, count))
@@ -110,4 +102,40 @@ simd fn list_prospects(
   }
 
   prospects
+}
+
+// A quicker test that keeps a few more lanes, for a bar that's above 0.
+inline fn rough_prospects(
+  x: Size,
+  y: Size,
+  patch: Patch,
+  reference: Reference,
+  grid: Grid,
+  error: F32,
+  bar: F32,
+) -> u64 {
+  count = reference.moments.count
+  var squares = [[F32(0); block_width]; block_height], highest = [F32(0); block_width]
+  for row in 0..block_height {
+    results = grid.results(x, y + row)
+    squares[row] = lanes(k => {
+      most = results[k] + error
+      most * most.abs() * (1.0 + 8.0 * F32.epsilon())
+    })
+
+    highest = lanes(k => if squares[row][k] > highest[k] { squares[row][k] } else { highest[k] })
+  }
+
+  // A window that isn't flat has at least `count` of squared deviations. So this passes over the
+  // plain parts of the screen without measuring them.
+  if masks.bitmask_x16(k => highest[k] >= bar * F32(count)) == 0 { return 0 }
+
+  deviations = patch.sums.least_deviations(reference.kernel.outline, count, x, y)
+  var kept: u64 = 0
+  for row in 0..block_height {
+    reaching = masks.bitmask_x16(k => squares[row][k] >= bar * deviations[row][k])
+    kept |= u64(reaching) << (row * block_width)
+  }
+
+  kept
 }

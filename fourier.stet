@@ -9,6 +9,7 @@
 // modulus into factors again and again, and no step needs the results to be in order.
 
 import math { pi }
+import parallel
 
 internal const side = 16
 
@@ -132,20 +133,12 @@ simd fn transform(edit line: [Complexes], factor: Size, roots: [Roots]) {
   require line.size >= 16
   claim terminates
 
+  if line.size == 16 { return split_in_sixteen(edit line, factor, roots) }
+  parts = split_once(edit line, roots[factor])
+
   // allow(deep-input): each call is for at most half of the line
-  if line.size == 16 {
-    split_in_four(edit line, roots[factor])
-    for k in 0..4 { split_in_four(edit line.chunk(k, 4), roots[4 * factor + k]) }
-  } else if line.size.trailing_zeros() % 2 == 1 {
-    split_in_two(edit line, roots[factor].first)
-    for k in 0..2 {
-      transform(edit line.chunk(k, line.size / 2), 2 * factor + k, roots)
-    }
-  } else {
-    split_in_four(edit line, roots[factor])
-    for k in 0..4 {
-      transform(edit line.chunk(k, line.size / 4), 4 * factor + k, roots)
-    }
+  for k in 0..parts {
+    transform(edit line.chunk(k, line.size / parts), parts * factor + k, roots)
   }
 }
 
@@ -154,23 +147,70 @@ simd fn transform_back(edit line: [Complexes], factor: Size, roots: [Roots]) {
   require line.size >= 16
   claim terminates
 
+  if line.size == 16 { return join_sixteen(edit line, factor, roots) }
+  parts = parts_of(line)
+
   // allow(deep-input): each call is for at most half of the line
-  if line.size == 16 {
-    for k in 0..4 { join_four(edit line.chunk(k, 4), roots[4 * factor + k]) }
-    join_four(edit line, roots[factor])
-  } else if line.size.trailing_zeros() % 2 == 1 {
-    for k in 0..2 {
-      transform_back(edit line.chunk(k, line.size / 2), 2 * factor + k, roots)
-    }
-
-    join_two(edit line, roots[factor].first)
-  } else {
-    for k in 0..4 {
-      transform_back(edit line.chunk(k, line.size / 4), 4 * factor + k, roots)
-    }
-
-    join_four(edit line, roots[factor])
+  for k in 0..parts {
+    transform_back(edit line.chunk(k, line.size / parts), parts * factor + k, roots)
   }
+
+  join_once(edit line, roots[factor])
+}
+
+// Transforms a line, multiplies it by the conjugate of another's transform, and transforms it back.
+// Doing all three to each part in turn saves two trips through a line that's larger than the cache.
+simd fn filter(edit line: [Complexes], by: [Complexes], factor: Size, roots: [Roots]) {
+  require line.size >= 16, by.size == line.size
+  claim terminates
+
+  if line.size == 16 {
+    split_in_four(edit line, roots[factor])
+    for k in 0..4 {
+      var four = [line[4 * k], line[4 * k + 1], line[4 * k + 2], line[4 * k + 3]]
+      split_in_four(edit four, roots[4 * factor + k])
+      for at in 0..4 { four[at] = four[at].times_conjugate(by[4 * k + at]) }
+      join_four(edit four, roots[4 * factor + k])
+      for at in 0..4 { line[4 * k + at] = four[at] }
+    }
+
+    return join_four(edit line, roots[factor])
+  }
+
+  parts = split_once(edit line, roots[factor])
+  size = line.size / parts
+
+  // allow(deep-input): each call is for at most half of the line
+  for k in 0..parts {
+    filter(edit line.chunk(k, size), by.chunk(k, size), parts * factor + k, roots)
+  }
+
+  join_once(edit line, roots[factor])
+}
+
+inline fn parts_of(line: [Complexes]) -> Size {
+  if line.size.trailing_zeros() % 2 == 1 { 2 } else { 4 }
+}
+
+// Returns the number of parts.
+inline fn split_once(edit line: [Complexes], roots: Roots) -> Size {
+  parts = parts_of(line)
+  if parts == 2 { split_in_two(edit line, roots.first) } else { split_in_four(edit line, roots) }
+  parts
+}
+
+inline fn join_once(edit line: [Complexes], roots: Roots) {
+  if parts_of(line) == 2 { join_two(edit line, roots.first) } else { join_four(edit line, roots) }
+}
+
+inline fn split_in_sixteen(edit line: [Complexes], factor: Size, roots: [Roots]) {
+  split_in_four(edit line, roots[factor])
+  for k in 0..4 { split_in_four(edit line.chunk(k, 4), roots[4 * factor + k]) }
+}
+
+inline fn join_sixteen(edit line: [Complexes], factor: Size, roots: [Roots]) {
+  for k in 0..4 { join_four(edit line.chunk(k, 4), roots[4 * factor + k]) }
+  join_four(edit line, roots[factor])
 }
 
 simd fn transpose(from: [Complexes], edit to: [Complexes]) {
@@ -186,78 +226,74 @@ simd fn transpose(from: [Complexes], edit to: [Complexes]) {
 // Both are powers of two. The width is at least 16, and the height is at least 32.
 internal data Shape { width: Size, height: Size }
 
-// The numbers that are being transformed, in strips of 16 columns.
-internal type Grid { shape: Shape, strips: List<Complexes>, line: List<Complexes> }
-
-internal fn Grid.new() -> Grid {
-  Grid { shape: Shape { width: 0, height: 0 }, strips: [], line: [] }
-}
-
-// Fills the first `count` strips, and transforms their columns. The rest count as zeros.
-inline fn Grid.fill(
-  edit self,
-  shape: Shape,
-  count: Size,
+// Reads 16 columns from `x`, and transforms them.
+inline fn fill_strip(
+  edit strip: [Complexes],
+  x: Size,
   roots: [Roots],
   read: fn(Size, Size) -> Reals,
 ) {
-  half = shape.height / 2
-  @shape = shape
-  @strips.grow_to(count * half, Complexes {})
-  @line.grow_to(shape.width, Complexes {})
-  @line.truncate(shape.width)
-  for number in 0..count {
-    edit strip = @strips.chunk(number, half)
-    for y in 0..half {
-      strip[y] = Complexes { re: read(number * side, y), im: read(number * side, half + y) }
-    }
-
-    transform(edit strip, column_factor, roots)
-  }
-}
-
-// Transforms 16 rows of the first `count` strips into the line.
-inline fn Grid.transform_rows(edit self, top: Size, count: Size, roots: [Roots]) {
-  half = @shape.height / 2
-  for number in 0..count {
-    transpose(@strips[number * half + top..][..side], edit @line.chunk(number, side))
+  for y in 0..strip.size {
+    strip[y] = Complexes { re: read(x, y), im: read(x, strip.size + y) }
   }
 
-  @line[count * side..].fill(Complexes {})
-  transform(edit @line, row_factor, roots)
+  transform(edit strip, column_factor, roots)
 }
 
-// A pattern's transform.
+// Copies 16 rows of some strips into a line, and fills the rest of it with zeros.
+inline fn gather_rows(strips: [Complexes], strip_size: Size, top: Size, edit line: [Complexes]) {
+  count = strips.size / strip_size
+  for number in 0..count {
+    transpose(strips[number * strip_size + top..][..side], edit line.chunk(number, side))
+  }
+
+  line[count * side..].fill(Complexes {})
+}
+
+// A pattern's transform, with a line for each 16 rows.
 internal type Spectrum {
   internal readonly shape: Shape,
   roots: List<Roots>,
-  lines: List<Complexes>,
+  lines: List<List<Complexes>>,
 }
 
-// `read` gives 16 numbers of a row of the pattern, which is `width` wide. It's asked for each row
-// of the shape.
-internal inline fn Spectrum.new(
-  shape: Shape,
-  width: Size,
-  read: fn(Size, Size) -> Reals,
-) -> Spectrum {
+// The pattern's rows are `width` long.
+internal fn Spectrum.new(shape: Shape, pattern: [F32], width: Size) -> Spectrum {
   roots = list_roots(max(shape.width / 4, 3 * shape.height / 8))
-  count = width.ceil_div(side)
-  scale = F32(2) / F32(shape.width * shape.height)
-  var grid = Grid.new(), lines = List<Complexes>()
-  grid.fill(shape, count, roots, (x, y) => {
-    values = read(x, y)
-    lanes(k => values[k] * scale)
+  half = shape.height / 2
+
+  // This makes up for `transform_back`. It's a power of two, so it adds no error.
+  scale = 1.0 / F32(shape.width * half)
+  var strips = List.filled(width.ceil_div(side) * half, Complexes {})
+  strips.parallel_chunks(half, (start, edit strip) => {
+    fill_strip(edit strip, start / half * side, roots, (x, y) => {
+      var values = [F32(0); side]
+      if y * width < pattern.size {
+        for k, value in pattern.chunk(y, width)[x..].first_items(side) { values[k] = value * scale }
+      }
+
+      values
+    })
   })
 
-  lines.reserve_exact(shape.height / 2 / side * shape.width)
-  for top in 0..shape.height / 2 by side {
-    grid.transform_rows(top, count, roots)
-    lines.extend(grid.line)
-  }
+  lines = parallel.filled_by(half / side, number => {
+    var line = List.filled(shape.width, Complexes {})
+    gather_rows(strips, half, number * side, edit line)
+    transform(edit line, row_factor, roots)
+    line
+  })
 
   Spectrum { shape, roots, lines }
 }
+
+// The numbers that are being transformed, in strips of 16 columns. It's used again and again.
+internal type Grid {
+  strip_size: Size = 0,
+  strips: List<Complexes> = [],
+  line: List<Complexes> = [],
+}
+
+internal fn Grid.new() -> Grid { Grid {} }
 
 // Reads `width` columns, and works out the pattern's correlation at the first `columns` of them.
 internal inline fn Grid.correlate(
@@ -267,32 +303,34 @@ internal inline fn Grid.correlate(
   columns: Size,
   read: fn(Size, Size) -> Reals,
 ) {
-  (half, given, wanted) = (spectrum.shape.height / 2, width.ceil_div(side), columns.ceil_div(side))
-  @fill(spectrum.shape, given, spectrum.roots, read)
+  (half, roots) = (spectrum.shape.height / 2, spectrum.roots[..])
+  (given, wanted) = (width.ceil_div(side), columns.ceil_div(side))
+  @strip_size = half
+  @strips.grow_to(given * half, Complexes {})
+  @line.grow_to(spectrum.shape.width, Complexes {})
+  edit line = @line[..spectrum.shape.width]
+
+  for number in 0..given {
+    fill_strip(edit @strips.chunk(number, half), number * side, roots, read)
+  }
+
   for top in 0..half by side {
-    @transform_rows(top, given, spectrum.roots)
-    multiply(edit @line, spectrum.lines.chunk(top / side, @shape.width))
-    transform_back(edit @line, row_factor, spectrum.roots)
+    gather_rows(@strips[..given * half], half, top, edit line)
+    filter(edit line, spectrum.lines[top / side], row_factor, roots)
     for number in 0..wanted {
-      transpose(@line.chunk(number, side), edit @strips[number * half + top..][..side])
+      transpose(line.chunk(number, side), edit @strips[number * half + top..][..side])
     }
   }
 
   for number in 0..wanted {
-    transform_back(edit @strips.chunk(number, half), column_factor, spectrum.roots)
+    transform_back(edit @strips.chunk(number, half), column_factor, roots)
   }
-}
-
-inline fn multiply(edit line: [Complexes], by: [Complexes]) {
-  require line.size == by.size
-
-  for at in 0..line.size { line[at] = line[at].times_conjugate(by[at]) }
 }
 
 // The correlations for 16 positions from (x, y), where x is a multiple of 16. They're only right if
 // the pattern fits in the grid there.
 internal inline fn Grid.results(self, x: Size, y: Size) -> Reals {
-  half = @shape.height / 2
+  half = @strip_size
   if y < half { @strips[x / side * half + y].re } else { @strips[x / side * half + y - half].im }
 }
 

@@ -9,10 +9,7 @@ test "the correlations are within the bound of their exact sums" (seed: u64) {
   low = [-128, 120][rng.below(2)]
   numbers = List.filled_by(given * shape.height, _ => rng.between(low, 127))
 
-  spectrum = Spectrum.new(shape, width, (x, y) => {
-    lanes(k => if x + k < width and y < height { F32(pattern[y * width + x + k]) } else { 0.0 })
-  })
-
+  spectrum = Spectrum.new(shape, pattern.map(weight => F32(weight)), width)
   var grid = Grid.new()
   columns = given - width + 1
   grid.correlate(spectrum, given, columns, (x, y) => lanes(k => F32(numbers[y * given + x + k])))

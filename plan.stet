@@ -155,5 +155,5 @@ fn patch_cost(width: Size, height: Size) -> F64 { 1.5 * F64(width * height) }
 fn transform_cost(shape: Shape) -> F64 {
   pixels = F64(shape.width * shape.height)
   halvings = F64((shape.width * shape.height).trailing_zeros())
-  pixels * (0.2 * halvings + 0.3 * max(halvings - 15.0, 0.0)) + 2000.0
+  pixels * (0.2 * halvings + 0.3 * max(halvings - 14.0, 0.0)) + 2000.0
 }

@@ -55,15 +55,16 @@ fn Job.new(found: Tally) -> Job {
   Job { tally: Tally { goal: found.goal, bar: found.bar }, cells: Cells.new(), patch: Patch.new() }
 }
 
-// Shares items among jobs. With a few jobs for each core, none of them waits long for the last.
-fn batches<T: Copy>(items: [T], count: Size = 16) -> List<[T]> {
-  items.chunks(max(items.size.ceil_div(count), 1)).list()
+// Shares items evenly among at most `count` jobs.
+fn batches<T: Copy>(items: [T], count: Size) -> List<[T]> {
+  jobs = min(count, items.size)
+  List.filled_by(jobs, job => items[job * items.size / jobs..(job + 1) * items.size / jobs])
 }
 
 // Does steps 1 to 3, and returns the tiles that are left for step 4.
 fn Search.sift(self, sketch: Sketch, edit found: Tally) -> List<Remains> {
   surveys = parallel
-    .map(batches(@plan.regions(sketch)), regions => {
+    .map(batches(@plan.regions(sketch), 16), regions => {
       var cells = Cells.new()
       regions.map(
         region => Survey.new(@screen, region, sketch, @reference.moments.count, edit cells)
@@ -116,7 +117,7 @@ inline fn Search.settle_all<T: Plain>(
   edit found: Tally,
   remains_of: pure fn(T, F64) -> Remains,
 ) -> List<Remains> {
-  parts = parallel.map(batches(tiles), batch => {
+  parts = parallel.map(batches(tiles, 16), batch => {
     var job = Job.new(found), crowded = List<Remains>()
     for tile in batch {
       if @settle(remains_of(tile, job.tally.least_ratio()), edit job) is some(left) {
@@ -166,7 +167,9 @@ fn Search.settle(self, take remains: Remains, edit job: Job) -> Remains? {
 fn Search.estimate(self, crowded: [Remains], edit found: Tally) {
   if crowded.is_empty() { return }
   spectrum = spectrum_of(@reference, @plan.shape)
-  parts = parallel.map(batches(crowded), batch => {
+
+  // A job's scratch space costs about as much to clear as a tile does to search.
+  parts = parallel.map(batches(crowded, (crowded.size / 32 + 1) * 4), batch => {
     var job = Job.new(found), grid = Grid.new()
     for tile in batch {
       var remains = copy tile

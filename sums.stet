@@ -178,6 +178,38 @@ internal inline fn Sums.measure(self, outline: Outline, x: Size, y: Size, edit w
   }
 }
 
+// Gives each window of a block a number that its squared deviations add up to at least. It's only a
+// little less, and F32s are twice as fast as F64s.
+internal inline fn Sums.least_deviations(
+  self,
+  outline: Outline,
+  count: Int,
+  x: Size,
+  y: Size,
+) -> [[F32; block_width]; block_height] {
+  var totals = [[F32(0); block_width]; 2 * block_height]
+  for corners in outline.pieces {
+    more = @totals_within(corners, x, y)
+    for line in 0..2 * block_height {
+      for k in 0..block_width { totals[line][k] += F32(more[line][k]) }
+    }
+  }
+
+  // Each rounding is off by at most half an epsilon of the largest possible total of squares.
+  roundings = F32(6 * outline.pieces.size + 6)
+  error = roundings * F32.epsilon() / 2.0 * F32(count * middle_gray * middle_gray)
+  share = 1.0 / F32(count)
+  var least = [[F32(0); block_width]; block_height]
+  for row in 0..block_height {
+    for k in 0..block_width {
+      (sum, squares) = (totals[2 * row][k], totals[2 * row + 1][k])
+      least[row][k] = (-share * sum).mul_add(sum, squares - error)
+    }
+  }
+
+  least
+}
+
 // Returns the sums and then the squares for each row of a block.
 inline fn Sums.totals_within(self, corners: [Corners], x: Size, y: Size) -> [Vector; 8] {
   var totals = [[i32(0); block_width]; 8]
