@@ -3,8 +3,8 @@
 import masks
 import ./block { Block, block_height, block_width, lane_count }
 import ./picture { Picture, Rect, rows_ahead }
-import ./sketch { Rating, Sketch, fineness, rating_for, tap_height }
-import ./sums { Sums, Totals, Vector, Windows, middle_gray }
+import ./sketch { Rating, Sketch, Tap, fineness, rating_for, tall }
+import ./sums { Sums, Vector, middle_gray }
 
 // Like a patch, it's loaded again and again.
 internal type Cells {
@@ -29,7 +29,7 @@ internal simd fn Cells.load(edit self, screen: Picture, area: Rect, sketch: Sket
   (@x, @y, @width) = (area.x, area.y, (columns + sketch.width - 1).round_up(block_width))
 
   // A tap at the sketch's edge reads a little further, and gives those cells no weight.
-  @descriptions.grow_to(2 * @width * (height + tap_height), 0)
+  @descriptions.grow_to(2 * @width * (height + tall), 0)
   @grays.grow_to(@width * sketch.cell * sketch.cell, 0)
   @sums.start(@width, height, sketch.cell)
   match sketch.cell {
@@ -157,29 +157,28 @@ internal type Ratings = [Rating; lane_count]
 internal simd fn Cells.rate(self, blocks: [Block], sketch: Sketch, count: Int) -> List<Ratings> {
   (width, height) = (sketch.width + block_width - 1, sketch.height + block_height - 1)
   shift = sketch.cell.trailing_zeros()
-  pixels = F64(sketch.count * sketch.cell * sketch.cell)
-  scale = F32(1.0 / (sketch.length * sketch.length * F64(sketch.count)))
-  var all = List.filled(blocks.size, [u8(0); lane_count]), windows = Windows {}
+  pixels = sketch.count * sketch.cell * sketch.cell
+
+  // The product is scaled so that its square, over the squared deviations, is a cosine's square.
+  scale = F64(sketch.cell) / sketch.length
+  (per_product, per_sum) =
+    (F32(scale / F64(fineness)), F32(-scale * sketch.weight_sum / F64(pixels)))
+  error = F32(scale * sketch.product_error)
+
+  // This keeps the divisor above 0, and `Sketch.least_cosine` allows for it.
+  padding = F32(1.25 * sketch.outline.roughness() * F64(pixels))
+
+  var all = List.filled(blocks.size, [u8(0); lane_count])
   for number, block in blocks {
     (x, y) = ((block.x - @x) >> shift, (block.y - @y) >> shift)
     if @sums.is_flat_within(Rect { x, y, width, height }, count) { continue }
 
-    @sums.measure(sketch.outline, x, y, edit windows)
+    (sums, deviations) = @sums.measure_roughly(sketch.outline, pixels, x, y)
     products = @multiply(sketch, x, y)
     for row in 0..block_height {
-      var covariations = [F32(0); block_width], variations = [F32(0); block_width]
       for k in 0..block_width {
-        product = pixels / F64(fineness) * F64(products[row][k])
-        covariations[k] = F32(product - sketch.weight_sum * windows.sums[row * block_width + k])
-      }
-
-      for k in 0..block_width {
-        variations[k] = F32(windows.variation(row * block_width + k, pixels))
-      }
-
-      // A variation is a whole number, and if it's 0, so is the covariation.
-      for k in 0..block_width {
-        square = scale * covariations[k] * covariations[k].abs() / (variations[k] + 1e-9)
+        product = F32(products[row][k]).mul_add(per_product, sums[row][k].mul_add(per_sum, error))
+        square = product * product.abs() / (deviations[row][k] + padding)
         all[number][row * block_width + k] = rating_for(square)
       }
     }
@@ -193,16 +192,40 @@ inline fn Cells.multiply(self, sketch: Sketch, x: Size, y: Size) -> [Vector; blo
   stride = 2 * @width
   descriptions = @descriptions[y * stride + 2 * x..]
 
-  // With two sets of totals, an instruction needn't wait for the one before it.
-  var totals = [[i32(0); block_width]; 2 * block_height]
-  for tap in sketch.taps {
-    seen = descriptions[tap.y * stride + 2 * tap.x..][..6 * stride + 2 * block_width]
-    for line in 0..block_height + tap_height - 1 {
+  // With four sets of totals, an instruction needn't wait for the one before it.
+  var totals = [[i32(0); block_width]; 4 * block_height]
+  add_taps(sketch.tall_taps, descriptions, stride, edit totals)
+  add_taps(sketch.short_taps, descriptions, stride, edit totals)
+
+  var products = [[i32(0); block_width]; block_height]
+  for row in 0..block_height {
+    for k in 0..block_width {
+      products[row][k] = totals[4 * row][k]
+        +% totals[4 * row + 1][k]
+        +% totals[4 * row + 2][k]
+        +% totals[4 * row + 3][k]
+    }
+  }
+
+  products
+}
+
+inline fn add_taps<height>(
+  taps: [Tap<height>],
+  descriptions: [i16],
+  stride: Size,
+  edit totals: [Vector; 4 * block_height],
+) {
+  lines = block_height + height - 1
+  for tap in taps {
+    start = tap.y * stride + 2 * tap.x
+    seen = descriptions[start..start + (lines - 1) * stride + 2 * block_width]
+    for line in 0..block_height + height - 1 {
       var pairs = [i16(0); 2 * block_width]
       for k in 0..2 * block_width { pairs[k] = seen[line * stride + k] }
       for row in 0..block_height {
-        if 0 <= line - row < tap_height {
-          (total, weights) = (2 * row + line % 2, tap.weights[line - row])
+        if 0 <= line - row < height {
+          (total, weights) = (4 * row + line % 4, tap.weights[line - row])
           for k in 0..block_width {
             product = i32(pairs[2 * k]) * i32(weights[0]) +% i32(pairs[2 * k + 1]) * i32(weights[1])
             totals[total][k] = totals[total][k] +% product
@@ -211,15 +234,6 @@ inline fn Cells.multiply(self, sketch: Sketch, x: Size, y: Size) -> [Vector; blo
       }
     }
   }
-
-  var products = [[i32(0); block_width]; block_height]
-  for row in 0..block_height {
-    for k in 0..block_width {
-      products[row][k] = totals[2 * row][k] +% totals[2 * row + 1][k]
-    }
-  }
-
-  products
 }
 
 // Has a bit for each lane that's rated at least this.

@@ -130,10 +130,12 @@ inline fn rough_prospects(
   // plain parts of the screen without measuring them.
   if masks.bitmask_x16(k => highest[k] >= bar * F32(count)) == 0 { return 0 }
 
-  deviations = patch.sums.least_deviations(reference.kernel.outline, count, x, y)
+  outline = reference.kernel.outline
+  (_, deviations) = patch.sums.measure_roughly(outline, count, x, y)
+  excess = F32(outline.roughness() * F64(count))
   var kept: u64 = 0
   for row in 0..block_height {
-    reaching = masks.bitmask_x16(k => squares[row][k] >= bar * deviations[row][k])
+    reaching = masks.bitmask_x16(k => squares[row][k] >= bar * (deviations[row][k] - excess))
     kept |= u64(reaching) << (row * block_width)
   }
 

@@ -122,7 +122,12 @@ internal fn Plan.wants_sketch(self, remains: Remains, sketch: Sketch, ratio: F64
   box = remains.bounds()
   pixels = F64((box.width + @width) * (box.height + @height))
   blocks = count_refined(remains.blocks, remains.cell / sketch.cell)
-  each = F64(9 * sketch.taps.size + 8 * sketch.outline.corner_count() + 100)
+  each = F64(
+    18 * sketch.tall_taps.size
+      + 9 * sketch.short_taps.size
+      + 11 * sketch.outline.corner_count()
+      + 80
+  )
   cost = pixels * (0.4 + 2.0 / F64(sketch.cell * sketch.cell)) + F64(blocks) * each
   ruled_out = (cosine / 0.5).clamp(0.0, 0.95)
   cost < ruled_out * min(@direct_cost(remains), @estimated_cost(remains))

@@ -9,6 +9,7 @@
 // cuts the reference differently. The sketch is the average of those cuts, so a description that's
 // near one of them is fairly near the sketch. Cells that only some phases cover are left out.
 
+import arrays
 import ./score { Moments }
 import ./sums { Outline, middle_gray }
 
@@ -19,9 +20,11 @@ internal const fineness = 64
 const min_cells = 9
 const max_cells = 1 << 14
 
-// A tap is a column of cells, with a weight for each one's mean and one for its deviation.
-internal const tap_height = 4
-internal data Tap { x: Size, y: Size, weights: [[i16; 2]; tap_height] }
+// A tap is a column of cells, with a weight for each one's mean and one for its deviation. A tall
+// one needs fewer loads for each cell, and a short one wastes less at the end of a column.
+internal data Tap<height> { x: Size, y: Size, weights: [[i16; 2]; height] }
+internal const tall = 8
+internal const short = 3
 
 internal data Phase {
   // How much of the reference's variation is in the sketch's cells.
@@ -39,10 +42,13 @@ internal data Sketch {
   // The number of cells that are used, and their shape.
   count: Size,
   outline: Outline,
-  taps: List<Tap>,
+  tall_taps: List<Tap<tall>>,
+  short_taps: List<Tap<short>>,
   // The total of the means' weights, and the length of all the weights once it's taken off.
   weight_sum: F64,
   length: F64,
+  // The most that F32s can lose of a product with a description, in gray levels.
+  product_error: F64,
   phases: List<Phase>,
 }
 
@@ -61,9 +67,12 @@ const slack = 1e-4
 // returned as a cosine, which is 0 if nothing can be ruled out.
 internal fn Sketch.least_cosine(self, ratio: F64) -> F64 {
   var least = if ratio > 0.0 { 1.0 } else { 0.0 }
+
+  // A rating's squared deviations may be too large, by their roughness and their padding. That's
+  // like one more cell that's wrong, and in a window that isn't flat, it's at most this share.
+  wrong = 1.0 - ratio * ratio + 2.25 * @outline.roughness() + slack
   for phase in @phases {
     // At worst, all that the window gets wrong is in the sketch's cells.
-    wrong = 1.0 - ratio * ratio + slack
     if wrong >= phase.share { return 0.0 }
     (sine, cosine) = ((wrong / phase.share).sqrt(), (1.0 - wrong / phase.share).sqrt())
 
@@ -166,15 +175,22 @@ fn Sketch.new(squares: Squares, width: Size, height: Size, moments: Moments) -> 
   length = (weight_squares - weight_sum * weight_sum / F64(cells.size)).sqrt()
   if not (length >= 1.0) { return none }
 
+  (tall_taps, short_taps) = list_taps(cells, weights, columns, rows)
+  outline = Outline.new(columns, rows, cell, (x, y) => squares.is_covered(x, y))
+
+  // Both terms of a product are at most this, and each is rounded about once for each piece.
+  largest_term = (weight_squares * F64(cells.size)).sqrt() * F64(middle_gray + 1)
   Sketch {
     cell,
     width: (width + cell - 1).ceil_div(cell),
     height: (height + cell - 1).ceil_div(cell),
     count: cells.size,
-    outline: Outline.new(columns, rows, cell, (x, y) => squares.is_covered(x, y)),
-    taps: list_taps(cells, weights, columns),
+    outline,
+    tall_taps,
+    short_taps,
     weight_sum,
     length,
+    product_error: F64(outline.pieces.size + 3) * F64(F32.epsilon()) * largest_term,
     phases: list_phases(squares, cells, weights, weight_sum, length, moments),
   }
 }
@@ -204,19 +220,32 @@ fn rounded(weight: F64) -> i16 {
   i16(weight.round().to_int() else panic("a weight is finite"))
 }
 
-fn list_taps(cells: [(Size, Size)], weights: [[i16; 2]], columns: Size) -> List<Tap> {
-  var taps = List<Tap>(), lowest: List<Size?> = List.filled(columns, none)
-  for at, (x, y) in cells {
-    if weights[at] == [0, 0] { continue }
-    if lowest[x] is some(number) and y < taps[number].y + tap_height {
-      taps[number].weights[y - taps[number].y] = weights[at]
-    } else {
-      lowest[x] = taps.size
-      taps.push(Tap { x, y, weights: [weights[at], [0, 0], [0, 0], [0, 0]] })
+fn list_taps(
+  cells: [(Size, Size)],
+  weights: [[i16; 2]],
+  columns: Size,
+  rows: Size,
+) -> (List<Tap<tall>>, List<Tap<short>>) {
+  var by_column = List.filled(columns * (rows + tall), [i16(0); 2])
+  for at, (x, y) in cells { by_column[x * (rows + tall) + y] = weights[at] }
+
+  var tall_taps = List<Tap<tall>>(), short_taps = List<Tap<short>>()
+  for x in 0..columns {
+    column = by_column.chunk(x, rows + tall)
+    var end = 0
+    for y in 0..rows {
+      if y < end or column[y] == [0, 0] { continue }
+      if column[y + short..y + tall].count(pair => pair != [0, 0]) >= 2 {
+        tall_taps.push(Tap { x, y, weights: arrays.filled_by(k => column[y + k]) })
+        end = y + tall
+      } else {
+        short_taps.push(Tap { x, y, weights: arrays.filled_by(k => column[y + k]) })
+        end = y + short
+      }
     }
   }
 
-  taps
+  (tall_taps, short_taps)
 }
 
 simd fn list_phases(

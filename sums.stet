@@ -178,36 +178,39 @@ internal inline fn Sums.measure(self, outline: Outline, x: Size, y: Size, edit w
   }
 }
 
-// Gives each window of a block a number that its squared deviations add up to at least. It's only a
-// little less, and F32s are twice as fast as F64s.
-internal inline fn Sums.least_deviations(
+internal type Rough = [[F32; block_width]; block_height]
+
+// The most that a rough total of squared deviations is off by, for each pixel of its window, before
+// its own last rounding. Each piece adds three roundings of at most the largest square.
+internal fn Outline.roughness(self) -> F64 {
+  F64(3 * @pieces.size) * F64(F32.epsilon()) / 2.0 * F64(middle_gray * middle_gray)
+}
+
+// Like `measure`, in half the time. Returns the sums, and the totals of the squared deviations.
+internal inline fn Sums.measure_roughly(
   self,
   outline: Outline,
   count: Int,
   x: Size,
   y: Size,
-) -> [[F32; block_width]; block_height] {
-  var totals = [[F32(0); block_width]; 2 * block_height]
+) -> (Rough, Rough) {
+  var sums = [[F32(0); block_width]; block_height], squares = [[F32(0); block_width]; block_height]
   for corners in outline.pieces {
-    more = @totals_within(corners, x, y)
-    for line in 0..2 * block_height {
-      for k in 0..block_width { totals[line][k] += F32(more[line][k]) }
+    totals = @totals_within(corners, x, y)
+    for row in 0..block_height {
+      for k in 0..block_width { sums[row][k] += F32(totals[2 * row][k]) }
+      for k in 0..block_width { squares[row][k] += F32(totals[2 * row + 1][k]) }
     }
   }
 
-  // Each rounding is off by at most half an epsilon of the largest possible total of squares.
-  roundings = F32(6 * outline.pieces.size + 6)
-  error = roundings * F32.epsilon() / 2.0 * F32(count * middle_gray * middle_gray)
-  share = 1.0 / F32(count)
-  var least = [[F32(0); block_width]; block_height]
+  share = F32(-1.0 / F64(count))
   for row in 0..block_height {
     for k in 0..block_width {
-      (sum, squares) = (totals[2 * row][k], totals[2 * row + 1][k])
-      least[row][k] = (-share * sum).mul_add(sum, squares - error)
+      squares[row][k] = (share * sums[row][k]).mul_add(sums[row][k], squares[row][k])
     }
   }
 
-  least
+  (sums, squares)
 }
 
 // Returns the sums and then the squares for each row of a block.
