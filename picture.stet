@@ -21,6 +21,14 @@ pub fn Rect.overlaps(self, other: Rect) -> Bool {
     and other.y < @y + @height
 }
 
+// The smallest box that holds both.
+internal fn Rect.around(self, other: Rect) -> Rect {
+  (x, y) = (min(@x, other.x), min(@y, other.y))
+  (right, bottom) =
+    (max(@x + @width, other.x + other.width), max(@y + @height, other.y + other.height))
+  Rect { x, y, width: right - x, height: bottom - y }
+}
+
 // Cuts the box into parts of a given size, in reading order. The last ones may be smaller.
 internal fn Rect.cut(self, width: Size, height: Size) -> List<Rect> {
   require width >= 1, height >= 1

@@ -1,10 +1,11 @@
 // Guesses what each way of searching would cost, in a core's cycles. A wrong guess only costs time.
 
-import ./block { Block, block_height, block_width, bounds_of, count_refined, refine }
+import ./block { Block, block_height, block_width, bounds_of, count_refined, lane_count, refine }
 import ./fourier { Shape }
 import ./picture { Rect }
 import ./reference { Reference }
 import ./sketch { Sketch }
+import ./tally { Goal }
 
 // How to choose among ways that give the same answers. Tests force each of them, even on small
 // screens where it wouldn't pay.
@@ -41,13 +42,13 @@ internal data Plan {
   measure_cost: F64,
 }
 
-internal fn Plan.new(reference: Reference, positions: Rect, policy: Policy) -> Plan {
-  measure_cost = F64(8 * reference.kernel.outline.corner_count() + 60)
-  block_cost = F64(12 * reference.kernel.taps.size + 40) + measure_cost
-  lead_cost = 2.0 * block_cost + patch_cost(reference.width + 32, reference.height + 8)
+internal fn Plan.new(reference: Reference, positions: Rect, goal: Goal, policy: Policy) -> Plan {
+  measure_cost = F64(11 * reference.kernel.outline.corner_count() + 40)
+  block_cost = F64(12 * reference.kernel.taps.size + 130) + measure_cost
+  lead_cost = 2.0 * block_cost + load_cost(reference.width + 32, reference.height + 8, 1)
   extra_leads = (0.1 * F64(positions.width * positions.height) / lead_cost).to_int_clamped(0, 60)
   first_sketch: Size? = match policy {
-    :cheapest => choose_first_sketch(reference, positions)
+    :cheapest => choose_first_sketch(reference, positions, goal, block_cost)
     :direct | :estimated => none
     :sketched | :sketched_then_estimated => if reference.sketches.is_empty() { none } else { 0 }
   }
@@ -65,11 +66,34 @@ internal fn Plan.new(reference: Reference, positions: Rect, policy: Policy) -> P
   }
 }
 
-fn choose_first_sketch(reference: Reference, positions: Rect) -> Size? {
-  if positions.width * positions.height < 4096 { return none }
-  sketches = reference.sketches
-  sketches.find_where(sketch => sketch.count >= 25 and sketch.least_cosine(0.98) > 0.55)
-    else Size.of(sketches.size - 1)
+// Supposes that the reference is on the screen. If it isn't, a coarse sketch wastes little.
+fn choose_first_sketch(
+  reference: Reference,
+  positions: Rect,
+  goal: Goal,
+  block_cost: F64,
+) -> Size? {
+  area = F64(positions.width * positions.height)
+  ratio = F64(max(goal.floor, 1 - goal.margin).units) / 1e6
+  unaided = min(block_cost / F64(lane_count), 10.0) + 1.5
+  var choice: Size? = none, least = unaided
+  for number, sketch in reverse reference.sketches {
+    // For each position. The more cells are left, the likelier the leads are to miss the match.
+    loading =
+      load_cost(positions.width + reference.width, positions.height + reference.height, sketch.cell)
+    rating = rating_cost(sketch) / F64(lane_count * sketch.cell * sketch.cell)
+    left = share_left(sketch, ratio)
+    cost = loading / area + rating + left.sqrt() * 0.5 + left * (least + 0.3 * unaided)
+    if cost < least { (choice, least) = (number, cost) }
+  }
+
+  choice
+}
+
+// Roughly how much of a screen a sketch leaves. This was fitted to the suite's screens.
+fn share_left(sketch: Sketch, ratio: F64) -> F64 {
+  strength = min(F64(sketch.count - 4).sqrt(), 12.0) * 1.3 / F64(sketch.cell).sqrt()
+  (-strength * sketch.least_cosine(ratio)).exp()
 }
 
 // Larger tiles overlap less, but they fall out of the cache, and may leave cores without work.
@@ -83,7 +107,7 @@ fn choose_shape(reference: Reference, positions: Rect) -> Shape {
   choices.min_by(shape => {
     (width, height) = tile_size(shape, reference.width, reference.height)
     count = positions.width.ceil_div(width) * positions.height.ceil_div(height)
-    F64(count + 3) * (transform_cost(shape) + patch_cost(shape.width, shape.height))
+    F64(count + 16) * (transform_cost(shape) + load_cost(shape.width, shape.height, 1))
   }) else panic("there are 16 choices")
 }
 
@@ -114,51 +138,75 @@ internal fn Plan.regions(self, sketch: Sketch) -> List<Rect> {
 // The size of the equal parts that a total is cut into, for parts of about a given size.
 fn even_share(total: Size, about: Size) -> Size { total.ceil_div(total.ceil_div(max(about, 1))) }
 
+// Puts blocks that are near each other in groups, so that each group can be loaded by itself.
+internal fn Plan.groups(self, take blocks: List<Block>, cell: Size) -> List<List<Block>> {
+  if blocks.size > 64 { return [blocks] }
+  var groups = List<List<Block>>(), boxes = List<Rect>()
+  for block in blocks {
+    box = bounds_of([block], cell)
+    alone = @load_cost(box, cell)
+    near = boxes.find_where(
+      other => @load_cost(other.around(box), cell) < @load_cost(other, cell) + alone
+    )
+    if near is some(number) {
+      boxes[number] = boxes[number].around(box)
+      groups[number].push(block)
+    } else {
+      boxes.push(box)
+      groups.push([block])
+    }
+  }
+
+  is_cheaper = boxes.sum(box => @load_cost(box, cell)) < @load_cost(bounds_of(blocks, cell), cell)
+  if is_cheaper { groups } else { [blocks] }
+}
+
 internal fn Plan.wants_sketch(self, remains: Remains, sketch: Sketch, ratio: F64) -> Bool {
   if @policy != :cheapest { return true }
-  cosine = sketch.least_cosine(ratio)
-  if cosine == 0.0 { return false }
-
-  box = remains.bounds()
-  pixels = F64((box.width + @width) * (box.height + @height))
-  blocks = count_refined(remains.blocks, remains.cell / sketch.cell)
-  each = F64(
-    18 * sketch.tall_taps.size
-      + 9 * sketch.short_taps.size
-      + 11 * sketch.outline.corner_count()
-      + 80
-  )
-  cost = pixels * (0.4 + 2.0 / F64(sketch.cell * sketch.cell)) + F64(blocks) * each
-  ruled_out = (cosine / 0.5).clamp(0.0, 0.95)
-  cost < ruled_out * min(@direct_cost(remains), @estimated_cost(remains))
+  left = share_left(sketch, ratio)
+  rating = @visit_cost(remains, sketch.cell, rating_cost(sketch))
+  (direct, estimated) = (@visit_cost(remains, 1, @block_cost), @estimated_cost(remains))
+  rating + min(left * direct, estimated) < min(direct, estimated)
 }
 
 internal fn Plan.wants_estimates(self, remains: Remains) -> Bool {
   match @policy {
-    :cheapest => @estimated_cost(remains) < @direct_cost(remains)
+    :cheapest => @estimated_cost(remains) < @visit_cost(remains, 1, @block_cost)
     :direct | :sketched => false
     :estimated | :sketched_then_estimated => true
   }
 }
 
-fn Plan.direct_cost(self, remains: Remains) -> F64 {
-  @load_cost(remains) + F64(count_refined(remains.blocks, remains.cell)) * @block_cost
+// Of loading what remains in cells of some size, and spending `each` on each of their blocks.
+fn Plan.visit_cost(self, remains: Remains, cell: Size, each: F64) -> F64 {
+  apart = F64(remains.blocks.size) * @load_cost(bounds_of(remains.blocks[..1], remains.cell), cell)
+  loading = min(apart, @load_cost(remains.bounds(), cell))
+  loading + F64(count_refined(remains.blocks, remains.cell / cell)) * each
 }
 
 fn Plan.estimated_cost(self, remains: Remains) -> F64 {
-  measuring = F64(count_refined(remains.blocks, remains.cell)) * @measure_cost
-  @load_cost(remains) + transform_cost(@shape) + measuring + @block_cost
+  measuring = F64(count_refined(remains.blocks, remains.cell)) * @measure_cost * 0.8
+  @load_cost(remains.bounds(), 1) + transform_cost(@shape) + measuring + @block_cost
 }
 
-fn Plan.load_cost(self, remains: Remains) -> F64 {
-  box = remains.bounds()
-  patch_cost(min(box.width + @width, @shape.width), min(box.height + @height, @shape.height))
+// Of loading what a box of positions reads.
+fn Plan.load_cost(self, box: Rect, cell: Size) -> F64 {
+  load_cost(box.width + @width, box.height + @height, cell)
 }
 
-fn patch_cost(width: Size, height: Size) -> F64 { 1.5 * F64(width * height) }
+fn load_cost(width: Size, height: Size, cell: Size) -> F64 {
+  per_pixel = if cell == 1 { 1.3 } else { 0.5 + 1.2 / F64(cell * cell) }
+  F64((width + 48) * height) * per_pixel + 500.0
+}
+
+// Of rating one block.
+fn rating_cost(sketch: Sketch) -> F64 {
+  taps = 20 * sketch.tall_taps.size + 10 * sketch.short_taps.size
+  F64(taps + 11 * sketch.outline.corner_count() + 100)
+}
 
 fn transform_cost(shape: Shape) -> F64 {
   pixels = F64(shape.width * shape.height)
   halvings = F64((shape.width * shape.height).trailing_zeros())
-  pixels * (0.2 * halvings + 0.3 * max(halvings - 14.0, 0.0)) + 2000.0
+  pixels * (0.2 * halvings + 0.2 * max(halvings - 14.0, 0.0)) + 2000.0
 }

@@ -32,7 +32,7 @@ internal fn scan(
   if not reference.fits(screen, 0, 0) { return found }
   (columns, rows) = (screen.width - reference.width + 1, screen.height - reference.height + 1)
   positions = Rect { x: 0, y: 0, width: columns, height: rows }
-  search = Search { screen, reference, plan: Plan.new(reference, positions, policy) }
+  search = Search { screen, reference, plan: Plan.new(reference, positions, goal, policy) }
 
   crowded = if search.plan.first_sketch is some(number) {
     search.sift(reference.sketches[number], edit found)
@@ -145,21 +145,24 @@ fn Search.settle(self, take remains: Remains, edit job: Job) -> Remains? {
     if sketch.cell >= remains.cell or not @plan.wants_sketch(remains, sketch, ratio) { continue }
 
     remains.refine_to(sketch.cell)
-    job.cells.load(@screen, remains.bounds(), sketch)
-    ratings = job.cells.rate(remains.blocks, sketch, @reference.moments.count)
     least = sketch.least_rating(ratio)
-    for number, edit block in remains.blocks {
-      block.lanes &= lanes_reaching(ratings[number], least)
+    for group in @plan.groups(replace(edit remains.blocks, []), sketch.cell) {
+      job.cells.load(@screen, bounds_of(group, sketch.cell), sketch)
+      for number, ratings in job.cells.rate(group, sketch, @reference.moments.count) {
+        lanes = group[number].lanes & lanes_reaching(ratings, least)
+        if lanes != 0 { remains.blocks.push(Block { ..group[number], lanes }) }
+      }
     }
-
-    remains.blocks.retain(block => block.lanes != 0)
   }
 
   if remains.blocks.is_empty() { return none }
   if @plan.wants_estimates(remains) { return remains }
   remains.refine_to(1)
-  job.patch.load(@screen, remains.bounds(), @reference)
-  job.tally.score(remains.blocks, job.patch, @reference)
+  for group in @plan.groups(take remains.blocks, 1) {
+    job.patch.load(@screen, bounds_of(group, 1), @reference)
+    job.tally.score(group, job.patch, @reference)
+  }
+
   none
 }
 
