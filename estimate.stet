@@ -6,7 +6,7 @@ import ./block { Block, block_height, block_width, lane_count }
 import ./fourier { Grid, Shape, Spectrum, lanes }
 import ./patch { Patch }
 import ./reference { Reference }
-import ./sums { Windows }
+import ./sums { Outline, Rough, Sums, Windows }
 import ./tally { Tally, slack }
 
 // Transforms the reference, with its mean taken off and scaled to a length of 1. A correlation with
@@ -130,8 +130,24 @@ inline fn rough_prospects(
   // plain parts of the screen without measuring them.
   if masks.bitmask_x16(k => highest[k] >= bar * F32(count)) == 0 { return 0 }
 
-  outline = reference.kernel.outline
-  (_, deviations) = patch.sums.measure_roughly(outline, count, x, y)
+  if reference.kernel.core is some(core) {
+    if lanes_over(squares, bar, patch.sums, core.outline, core.count, x, y) == 0 { return 0 }
+  }
+
+  lanes_over(squares, bar, patch.sums, reference.kernel.outline, count, x, y)
+}
+
+// Has a bit for each square that may reach the bar times the squared deviations within an outline.
+inline fn lanes_over(
+  squares: Rough,
+  bar: F32,
+  sums: Sums,
+  outline: Outline,
+  count: Int,
+  x: Size,
+  y: Size,
+) -> u64 {
+  (_, deviations) = sums.measure_roughly(outline, count, x, y)
   excess = F32(outline.roughness() * F64(count))
   var kept: u64 = 0
   for row in 0..block_height {

@@ -1,6 +1,7 @@
 // Multiplies the reference by the windows of a block, exactly.
 
 import ./block { block_height, block_width, lane_count }
+import ./core { Core }
 import ./picture { dot }
 import ./score { Moments }
 import ./sums { Outline, Totals, middle_gray }
@@ -20,6 +21,7 @@ internal data Kernel {
   // Of the visible pixels' weights.
   moments: Moments,
   outline: Outline,
+  core: Core?,
 }
 
 internal fn Kernel.new(width: Size, height: Size, grays: [u8?], commonest: u8) -> Kernel {
@@ -31,10 +33,12 @@ internal fn Kernel.new(width: Size, height: Size, grays: [u8?], commonest: u8) -
 
   var moments = Moments {}
   for pixel in grays { moments.add(Int(pixel else continue) - baseline) }
+  outline = Outline.new(width, height, 1, (x, y) => grays[y * width + x] is not none)
   Kernel {
     taps: if is_sparse { sparse } else { list_taps(width, height, grays, baseline) },
     moments,
-    outline: Outline.new(width, height, 1, (x, y) => grays[y * width + x] is not none),
+    core: Core.new(width, grays, outline, moments.count),
+    outline,
   }
 }
 

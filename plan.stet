@@ -37,14 +37,20 @@ internal data Plan {
   first_sketch: Size?,
   // How many more leads to follow, if the best few aren't matches.
   extra_leads: Size,
-  // Of scoring one block exactly, and of measuring its windows.
+  // Of scoring one block exactly, and of testing its estimates.
   block_cost: F64,
-  measure_cost: F64,
+  test_cost: F64,
 }
 
 internal fn Plan.new(reference: Reference, positions: Rect, goal: Goal, policy: Policy) -> Plan {
   measure_cost = F64(11 * reference.kernel.outline.corner_count() + 40)
   block_cost = F64(12 * reference.kernel.taps.size + 130) + measure_cost
+  test_cost = if reference.kernel.core is some(core) {
+    F64(11 * core.outline.corner_count() + 40) + 0.2 * measure_cost
+  } else {
+    0.8 * measure_cost
+  }
+
   lead_cost = 2.0 * block_cost + load_cost(reference.width + 32, reference.height + 8, 1)
   extra_leads = (0.1 * F64(positions.width * positions.height) / lead_cost).to_int_clamped(0, 60)
   first_sketch: Size? = match policy {
@@ -62,7 +68,7 @@ internal fn Plan.new(reference: Reference, positions: Rect, goal: Goal, policy: 
     first_sketch,
     extra_leads,
     block_cost,
-    measure_cost,
+    test_cost,
   }
 }
 
@@ -185,8 +191,8 @@ fn Plan.visit_cost(self, remains: Remains, cell: Size, each: F64) -> F64 {
 }
 
 fn Plan.estimated_cost(self, remains: Remains) -> F64 {
-  measuring = F64(count_refined(remains.blocks, remains.cell)) * @measure_cost * 0.8
-  @load_cost(remains.bounds(), 1) + transform_cost(@shape) + measuring + @block_cost
+  testing = F64(count_refined(remains.blocks, remains.cell)) * @test_cost
+  @load_cost(remains.bounds(), 1) + transform_cost(@shape) + testing + @block_cost
 }
 
 // Of loading what a box of positions reads.
@@ -208,5 +214,5 @@ fn rating_cost(sketch: Sketch) -> F64 {
 fn transform_cost(shape: Shape) -> F64 {
   pixels = F64(shape.width * shape.height)
   halvings = F64((shape.width * shape.height).trailing_zeros())
-  pixels * (0.2 * halvings + 0.2 * max(halvings - 14.0, 0.0)) + 2000.0
+  pixels * (0.17 * halvings + 0.17 * max(halvings - 14.0, 0.0)) + 2000.0
 }

@@ -117,7 +117,7 @@ inline fn Search.settle_all<T: Plain>(
   edit found: Tally,
   remains_of: pure fn(T, F64) -> Remains,
 ) -> List<Remains> {
-  parts = parallel.map(batches(tiles, 16), batch => {
+  parts = parallel.map(batches(tiles, 24), batch => {
     var job = Job.new(found), crowded = List<Remains>()
     for tile in batch {
       if @settle(remains_of(tile, job.tally.least_ratio()), edit job) is some(left) {

@@ -104,11 +104,22 @@ fn add_boxes(edit rng: Rng, edit canvas: Canvas) {
   }
 }
 
+// Makes the corners transparent, which leaves an ellipse.
+fn round_off(edit canvas: Canvas) {
+  (width, height) = (canvas.width, canvas.height)
+  for at, edit pixel in canvas.pixels {
+    (across, down) =
+      ((2 * (at % width) + 1 - width) * height, (2 * (at / width) + 1 - height) * width)
+    if across * across + down * down > width * width * height * height { pixel.1 = 0 }
+  }
+}
+
 test "references that have sketches give a plain scan's answers" (seed: u64) {
   set_time_limit(120s)
   var rng = random.new(seed)
   var icon = Canvas.new(rng.between(8, 36), rng.between(8, 36), u8(rng.below(256)))
   add_boxes(edit rng, edit icon)
+  if rng.chance(0.4) { round_off(edit icon) }
   for _ in 0..rng.below(3) { icon.pixels[rng.below(icon.pixels.size)].1 = 0 }
 
   (long, short) = (rng.between(1, 60), rng.between(1, 6))
