@@ -89,7 +89,7 @@ fn choose_first_sketch(
       load_cost(positions.width + reference.width, positions.height + reference.height, sketch.cell)
     rating = rating_cost(sketch) / F64(lane_count * sketch.cell * sketch.cell)
     left = share_left(sketch, ratio)
-    cost = loading / area + rating + left.sqrt() * 0.5 + left * (least + 0.3 * unaided)
+    cost = (loading + 15_000.0) / area + rating + left.sqrt() * 0.5 + left * (least + 0.3 * unaided)
     if cost < least { (choice, least) = (number, cost) }
   }
 
@@ -131,18 +131,30 @@ internal fn Plan.tiles(self, area: Rect) -> List<Rect> {
 }
 
 // A region is some whole tiles. It's large, so that few pixels are read twice, unless its cells
-// would fall out of the cache, or leave cores without work.
+// would fall out of the cache, or it would leave cores without work.
 internal fn Plan.regions(self, sketch: Sketch) -> List<Rect> {
   (width, height) = tile_size(@shape, @width, @height)
-  pixels = min(40_000 * sketch.cell * sketch.cell, @positions.width * @positions.height / 16)
-  side = (2 * pixels * @width / @height).isqrt()
-  columns = even_share(@positions.width.ceil_div(width), side / width)
-  rows = even_share(@positions.height.ceil_div(height), pixels / (columns * width * height))
-  @positions.cut(columns * width, rows * height)
+  (across, down) = (@positions.width.ceil_div(width), @positions.height.ceil_div(height))
+  var best = Rect { x: 0, y: 0, width, height }, least = F64.infinity()
+  for about in region_sides {
+    for tall in region_sides {
+      (columns, rows) = (even_share(across, about), even_share(down, tall))
+      box = Rect { x: 0, y: 0, width: columns * width, height: rows * height }
+      cells = (box.width + @width) * (box.height + @height) / (sketch.cell * sketch.cell)
+      count = across.ceil_div(columns) * down.ceil_div(rows)
+      cost = F64(count + 4) * @load_cost(box, sketch.cell)
+      if cells <= max_region_cells and cost < least { (best, least) = (box, cost) }
+    }
+  }
+
+  @positions.cut(best.width, best.height)
 }
 
+const region_sides = [1, 2, 3, 4, 6, 8]
+const max_region_cells = 50_000
+
 // The size of the equal parts that a total is cut into, for parts of about a given size.
-fn even_share(total: Size, about: Size) -> Size { total.ceil_div(total.ceil_div(max(about, 1))) }
+fn even_share(total: Size, about: Size) -> Size { total.ceil_div(total.ceil_div(about)) }
 
 // Puts blocks that are near each other in groups, so that each group can be loaded by itself.
 internal fn Plan.groups(self, take blocks: List<Block>, cell: Size) -> List<List<Block>> {

@@ -107,15 +107,30 @@ simd fn add_fours(totals: [i32], right: Size, down: Size) -> List<i32> {
   })
 }
 
-// Calls `visit` with each phase's number, and the mean and deviation of its cut of a cell.
-inline fn Squares.each_phase(self, x: Size, y: Size, visit: fn(Size, F64, F64)) {
-  (pixels, scale) = (@side * @side, 1.0 / F64(@side * @side))
-  for row in 0..@side {
-    start = ((y - 1) * @side + 1 + row) * @stride + (x - 1) * @side + 1
-    (sums, squares) = (@sums[start..][..@side], @squares[start..][..@side])
-    for k in 0..@side {
-      variation = F64(pixels) * F64(squares[k]) - F64(sums[k]) * F64(sums[k])
-      visit(row * @side + k, scale * F64(sums[k]), scale * variation.sqrt())
+// Calls `visit` with each phase's row and column, and the mean and deviation of its cut of a cell.
+inline fn Squares.each_phase(self, x: Size, y: Size, visit: fn(Size, Size, F64, F64)) {
+  // With a constant side, the loop along a row of phases is one vector.
+  match @side {
+    2 => @each_phase_of(2, x, y, visit)
+    4 => @each_phase_of(4, x, y, visit)
+    else => @each_phase_of(8, x, y, visit)
+  }
+}
+
+inline fn Squares.each_phase_of(
+  self,
+  side: Size,
+  x: Size,
+  y: Size,
+  visit: fn(Size, Size, F64, F64),
+) {
+  (pixels, scale) = (F64(side * side), 1.0 / F64(side * side))
+  for row in 0..side {
+    start = ((y - 1) * side + 1 + row) * @stride + (x - 1) * side + 1
+    (sums, squares) = (@sums[start..][..side], @squares[start..][..side])
+    for k in 0..side {
+      variation = pixels * F64(squares[k]) - F64(sums[k]) * F64(sums[k])
+      visit(row, k, scale * F64(sums[k]), scale * variation.sqrt())
     }
   }
 }
@@ -200,11 +215,13 @@ fn Sketch.new(squares: Squares, width: Size, height: Size, moments: Moments) -> 
 simd fn choose_weights(squares: Squares, cells: [(Size, Size)]) -> List<[i16; 2]> {
   var totals = List<(F64, F64)>(), length_squared = 1.0
   for (x, y) in cells {
-    var means = 0.0, deviations = 0.0
-    squares.each_phase(x, y, (_, mean, deviation) => {
-      (means, deviations) = (means + mean, deviations + deviation)
+    var by_column = [[0.0; 8]; 2]
+    squares.each_phase(x, y, (_, k, mean, deviation) => {
+      by_column[0][k] += mean
+      by_column[1][k] += deviation
     })
 
+    (means, deviations) = (by_column[0].sum(), by_column[1].sum())
     totals.push((means, deviations))
     length_squared += means * means + deviations * deviations
   }
@@ -259,7 +276,8 @@ simd fn list_phases(
   var sums = [0.0; 64], energies = [0.0; 64], products = [0.0; 64]
   for at, (x, y) in cells {
     (mean_weight, deviation_weight) = (F64(weights[at][0]), F64(weights[at][1]))
-    squares.each_phase(x, y, (phase, mean, deviation) => {
+    squares.each_phase(x, y, (row, k, mean, deviation) => {
+      phase = 8 * row + k
       sums[phase] += mean
       energies[phase] += mean * mean + deviation * deviation
       products[phase] += mean * mean_weight + deviation * deviation_weight
@@ -267,7 +285,8 @@ simd fn list_phases(
   }
 
   pixels = squares.side * squares.side
-  List.filled_by(pixels, phase => {
+  List.filled_by(pixels, number => {
+    phase = 8 * (number / squares.side) + number % squares.side
     mean = sums[phase] / F64(cells.size)
     energy = max(energies[phase] - mean * sums[phase], slack * slack)
     Phase {

@@ -95,4 +95,32 @@ fn main() {
   timed("1080p noise, 4x4 icon, every position a hit", "(1400, 970)", 1, () => {
     if find_all(noise, speck, -1) is :found(all) { all[0].text() } else { "nothing" }
   })
+
+  // Where every row of positions ties, nothing can be ruled out.
+  stripes =
+    Picture.new(1920, 1080, List.filled_by(1920 * 1080, at => u8(at / 1920 % 2 * 99)), :gray)
+  for box in [icon, button] {
+    striped = Reference.new(stripes.crop(box) else panic("the box is on the screen"))
+    timed(
+      "1080p stripes, {box.width}x{box.height}, half the positions tie",
+      "ambiguous: (0, 0)",
+      2,
+      () => { find_one(stripes, striped).text() },
+    )
+  }
+
+  ramp = Picture.new(1920, 1080, List.filled_by(1920 * 1080, at => u8(at / 1920 / 5)), :gray)
+  panel = cut(screen, Rect { x: 1400, y: 900, width: 300, height: 150 }, false)
+  timed(
+    "1080p gradient, 300x150 panel that isn't there",
+    "no match: the closest miss is (0, ",
+    2,
+    () => { find_one(ramp, panel).text() },
+  )
+
+  scrap = noise.crop(Rect { x: 0, y: 0, width: 40, height: 30 }) else panic("it's on the screen")
+  dot = cut(noise, Rect { x: 9, y: 7, width: 12, height: 12 }, false)
+  timed("40x30 screen, 12x12 icon, 1,000 times", "found at (9, 7)", 5, () => {
+    List.filled_by(1000, _ => find_one(scrap, dot))[999].text()
+  })
 }
