@@ -65,8 +65,8 @@ inline fn Cells.describe(
       }
 
       var (sums, squares) = totals_of(grays[number * block_width * cell..], stride)
-      for k in 0..block_width { sums[k] = sums[k] -% middle_gray * pixels }
-      for k in 0..block_width { squares[k] = squares[k] -% sums[k] *% middle_gray }
+      for k in 0..block_width { sums[k] = sums[k] - middle_gray * pixels }
+      for k in 0..block_width { squares[k] = squares[k] - sums[k] * middle_gray }
       write_descriptions(sums, squares, pixels, edit descriptions.chunk(number, 2 * block_width))
       (sums, squares)
     })
@@ -78,14 +78,14 @@ inline fn write_descriptions(sums: Vector, squares: Vector, pixels: i32, edit ou
 
   scale = fineness / pixels
   var means = [i32(0); block_width], deviations = [i32(0); block_width]
-  for k in 0..block_width { means[k] = sums[k] *% scale }
+  for k in 0..block_width { means[k] = sums[k] * scale }
   for k in 0..block_width {
-    variation = F32(pixels *% squares[k] -% sums[k] *% sums[k])
+    variation = F32(pixels * squares[k] - sums[k] * sums[k])
     deviations[k] = i32((variation.sqrt() * F32(scale)).ceil().to_int_clamped(0, i16.max_value()))
   }
 
   for k in 0..2 * block_width {
-    out[k] = i16.wrap(if k % 2 == 0 { means[k / 2] } else { deviations[k / 2] })
+    out[k] = i16(if k % 2 == 0 { means[k / 2] } else { deviations[k / 2] })
   }
 }
 
@@ -98,11 +98,11 @@ inline fn add_quads(quads: [u8], edit sums: Vector, edit products: Vector) {
   for k in 0..4 * block_width { distances[k] = i8.wrap(quads[k] ^ 0x80) }
   for k in 0..block_width {
     sums[k] = sums[k]
-      +% (i32(quads[4 * k]) + i32(quads[4 * k + 1]) + i32(quads[4 * k + 2]) + i32(quads[4 * k + 3]))
+      + (i32(quads[4 * k]) + i32(quads[4 * k + 1]) + i32(quads[4 * k + 2]) + i32(quads[4 * k + 3]))
   }
 
   for k in 0..block_width {
-    products[k] = products[k] +% (
+    products[k] = products[k] + (
       i32(quads[4 * k]) * i32(distances[4 * k]) + i32(quads[4 * k + 1]) * i32(distances[4 * k + 1])
         + i32(quads[4 * k + 2]) * i32(distances[4 * k + 2])
         + i32(quads[4 * k + 3]) * i32(distances[4 * k + 3])
@@ -147,7 +147,7 @@ inline fn add_pairs(halves: [Vector; 2]) -> Vector {
   var evens = [i32(0); block_width], odds = [i32(0); block_width]
   for k in 0..block_width { evens[k] = halves[k / 8][2 * k % block_width] }
   for k in 0..block_width { odds[k] = halves[k / 8][2 * k % block_width + 1] }
-  for k in 0..block_width { evens[k] = evens[k] +% odds[k] }
+  for k in 0..block_width { evens[k] = evens[k] + odds[k] }
   evens
 }
 
@@ -187,7 +187,8 @@ internal simd fn Cells.rate(self, blocks: [Block], sketch: Sketch, count: Int) -
   all
 }
 
-// Totals each weight times its part of a description, for the block that starts at a cell.
+// Totals each weight times its part of a description, for the block that starts at a cell. The
+// dot product instruction wraps, but a sketch's weights are scaled so that each total fits.
 inline fn Cells.multiply(self, sketch: Sketch, x: Size, y: Size) -> [Vector; block_height] {
   stride = 2 * @width
   descriptions = @descriptions[y * stride + 2 * x..]

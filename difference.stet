@@ -112,7 +112,7 @@ simd fn Scale.by_moments(grays: [u8]) -> Scale {
   for chunk in grays.chunks(1 << 16) {
     var sum: u32 = 0, squares: u32 = 0
     for gray in chunk {
-      (sum, squares) = (sum +% u32(gray), squares +% u32(gray) * u32(gray))
+      (sum, squares) = (sum + u32(gray), squares + u32(gray) * u32(gray))
     }
 
     moments.sum += sum

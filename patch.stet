@@ -35,7 +35,7 @@ internal simd fn Patch.load(edit self, screen: Picture, area: Rect, reference: R
       grays = row[number * block_width..][..block_width]
       var sums = [i32(0); block_width], squares = [i32(0); block_width]
       for k in 0..block_width { sums[k] = i32(grays[k]) - middle_gray }
-      for k in 0..block_width { squares[k] = sums[k] *% sums[k] }
+      for k in 0..block_width { squares[k] = sums[k] * sums[k] }
       (sums, squares)
     })
   }

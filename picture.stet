@@ -130,12 +130,8 @@ internal inline fn Picture.gray_row(self, x: Size, y: Size, edit out: [u8]) {
   match @format {
     :gray => out[..count].copy_from(pixels[..count])
     :rgb => convert_rgb(pixels[..3 * count], edit out[..count])
-    :rgba | :bgra => convert_quads(
-      pixels,
-      4 * @width * rows_ahead,
-      edit out[..count],
-      quad_weights[Int(@format == :bgra)],
-    )
+    :rgba => convert_quads(pixels, 4 * @width * rows_ahead, edit out[..count], 76, 28)
+    :bgra => convert_quads(pixels, 4 * @width * rows_ahead, edit out[..count], 28, 76)
   }
 
   if count < out.size { out[count..].fill(out[count - 1]) }
@@ -149,29 +145,23 @@ simd fn convert_rgb(pixels: [u8], edit out: [u8]) {
   }
 }
 
-// The weights of `luma`, for RGBA and BGRA. Green's doesn't fit in an i8, so it's in two halves.
-// They're looked up as the program runs, since the compiler makes slower code from constant zeros.
-const quad_weights: [[[i8; 4]; 2]; 2] = [
-  [[77, 75, 29, 0], [0, 75, 0, 0]],
-  [[29, 75, 77, 0], [0, 75, 0, 0]],
-]
-
-inline fn convert_quads(pixels: [u8], ahead: Size, edit out: [u8], weights: [[i8; 4]; 2]) {
+// Works out `luma` by two dot products, since green's weight doesn't fit in an i8. The second also
+// has the last 256th of the first and third bytes, and takes alpha off again, because the compiler
+// makes slower code for a weight of 0.
+inline fn convert_quads(pixels: [u8], ahead: Size, edit out: [u8], first: i8, third: i8) {
   require pixels.size >= 4 * out.size
 
+  (most, rest) = ([first, 75, third, 1], [i8(1), 75, 1, -1])
   for number in 0..out.size / 16 {
     pixels.prefetch(64 * number + ahead)
     quads = pixels[64 * number..][..64]
-    var totals = [i32(128); 16]
-    for half in weights {
-      for k in 0..16 { totals[k] = totals[k] +% dot(quads, 4 * k, half) }
+    for k in 0..16 {
+      out[16 * number + k] = u8((128 + dot(quads, 4 * k, most) + dot(quads, 4 * k, rest)) >> 8)
     }
-
-    for k in 0..16 { out[16 * number + k] = u8.wrap(totals[k] >> 8) }
   }
 
   for x in out.size / 16 * 16..out.size {
-    out[x] = u8((dot(pixels, 4 * x, weights[0]) + dot(pixels, 4 * x, weights[1]) + 128) >> 8)
+    out[x] = u8((128 + dot(pixels, 4 * x, most) + dot(pixels, 4 * x, rest)) >> 8)
   }
 }
 

@@ -9,7 +9,7 @@
 // answer.
 
 import parallel
-import ./block { Block, block_width, bounds_of, cover, refine }
+import ./block { Block, block_width, bounds_of, cover }
 import ./cells { Cells, lanes_reaching }
 import ./estimate { score_by_estimates, spectrum_of }
 import ./fourier { Grid }
@@ -17,7 +17,6 @@ import ./patch { Patch }
 import ./picture { Picture, Rect }
 import ./plan { Plan, Policy, Remains }
 import ./reference { Reference }
-import ./score { Score }
 import ./sketch { Sketch }
 import ./survey { Lead, Survey }
 import ./tally { Goal, Tally }

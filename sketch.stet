@@ -9,7 +9,6 @@
 // cuts the reference differently. The sketch is the average of those cuts, so a description that's
 // near one of them is fairly near the sketch. Cells that only some phases cover are left out.
 
-import arrays
 import ./score { Moments }
 import ./sums { Outline, middle_gray }
 
@@ -253,16 +252,22 @@ fn list_taps(
     for y in 0..rows {
       if y < end or column[y] == [0, 0] { continue }
       if column[y + short..y + tall].count(pair => pair != [0, 0]) >= 2 {
-        tall_taps.push(Tap { x, y, weights: arrays.filled_by(k => column[y + k]) })
+        tall_taps.push(Tap<tall>.new(x, y, column))
         end = y + tall
       } else {
-        short_taps.push(Tap { x, y, weights: arrays.filled_by(k => column[y + k]) })
+        short_taps.push(Tap<short>.new(x, y, column))
         end = y + short
       }
     }
   }
 
   (tall_taps, short_taps)
+}
+
+fn Tap.new<height>(x: Size, y: Size, column: [[i16; 2]]) -> Tap<height> {
+  var weights = [[i16(0); 2]; height]
+  for k in 0..height { weights[k] = column[y + k] }
+  Tap { x, y, weights }
 }
 
 simd fn list_phases(

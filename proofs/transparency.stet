@@ -10,6 +10,8 @@ pub proof fn transparent_pixels_are_ignored(a: Picture, b: Picture, min_alpha: M
   }
 
   claim identical(accepted(a, min_alpha), accepted(b, min_alpha))
+
+  prove identical(visible_grays(a, min_alpha), visible_grays(b, min_alpha))
 }
 
 fn accepted(picture: Picture, min_alpha: MinAlpha) -> Reference? {
