@@ -183,6 +183,31 @@ test "a black window whose squares don't fit in 32 bits gives a plain scan's ans
   expect_agreement(screen, icon, 0.9, 0.02)
 }
 
+test "products that don't fit in 32 bits give a plain scan's answers" {
+  set_time_limit(120s)
+  var icon = Canvas.new(512, 257, 0)
+  icon.stamp(Canvas.new(512, 80, 255), 0, 0)
+  expect_agreement(icon, icon, 0.9, 0.02)
+}
+
+// Floats lose the most on a window that's barely textured, far from the middle gray, and beside
+// strong contrast.
+test "faint twins tie exactly, whatever the floats lose" (seed: u64, is_light: Bool) {
+  set_time_limit(120s)
+  var rng = random.new(seed)
+  var icon = Canvas.new(rng.between(8, 26), rng.between(8, 26), 0)
+  add_boxes(edit rng, edit icon)
+  for edit pixel in icon.pixels {
+    pixel.0 = pixel.0 / 128 * 3 + if is_light { 252 } else { 0 }
+  }
+
+  var screen = Canvas.new(3 * icon.width, icon.height + 1, 0)
+  for edit pixel in screen.pixels { pixel.0 = 255 * u8(rng.below(2)) }
+  screen.stamp(icon, rng.below(4), 0)
+  screen.stamp(icon, 2 * icon.width - rng.below(4), 1)
+  expect_agreement(screen, icon, 1, 0)
+}
+
 test "one speck is enough to keep a block from being ruled out" {
   // With two visible pixels, a speck that's 2 levels off is just enough for a window to have a
   // score.
