@@ -252,22 +252,18 @@ fn list_taps(
     for y in 0..rows {
       if y < end or column[y] == [0, 0] { continue }
       if column[y + short..y + tall].count(pair => pair != [0, 0]) >= 2 {
-        tall_taps.push(Tap<tall>.new(x, y, column))
+        var tap = Tap { x, y, weights: [[i16(0); 2]; tall] }
+        tap.weights[..].copy_from(column[y..y + tall])
+        tall_taps.push(tap)
         end = y + tall
       } else {
-        short_taps.push(Tap<short>.new(x, y, column))
+        short_taps.push(Tap { x, y, weights: [column[y], column[y + 1], column[y + 2]] })
         end = y + short
       }
     }
   }
 
   (tall_taps, short_taps)
-}
-
-fn Tap.new<height>(x: Size, y: Size, column: [[i16; 2]]) -> Tap<height> {
-  var weights = [[i16(0); 2]; height]
-  for k in 0..height { weights[k] = column[y + k] }
-  Tap { x, y, weights }
 }
 
 simd fn list_phases(
