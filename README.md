@@ -35,16 +35,21 @@ That prints `click at (3, 1)`. demo/main.stet is a longer program, with a match,
 - **A miss** is `:closest(near)`, `:blank_screen` or `:screen_too_small`. `near.place` is the position that scored best, and `near.difference` is a faded copy of the reference in RGBA, which turns red where the screen differs.
 
 ## Speed
-Dot product instructions score 64 neighboring positions at once, summed-area tables rule out flat regions, and each core takes a band of the screen. The time grows with the area of the screen times that of the reference. These are from bench/main.stet, on a Xeon with AVX-512 VNNI. A processor without VNNI is slower.
+A search scores few positions exactly. Summed-area tables rule out flat regions, and coarse sketches of the reference rule out places that can't beat the best so far. Where too many are left, as when the reference isn't there, Fourier transforms estimate their scores within a known error. Dot product instructions score the rest, 64 neighboring positions at once, and all cores share the work. None of that changes an answer.
 
-| Search | Four cores | One core |
-|-|-:|-:|
-| 32×32 icon on a 1080p desktop | 5 ms | 13 ms |
-| The same on noise, where nothing is flat | 12 ms | 32 ms |
-| 200×48 button on a 1080p desktop | 30 ms | 82 ms |
-| Round 64×64 icon on a 4K desktop | 65 ms | 220 ms |
-| 300×150 panel on a 4K desktop | 430 ms | 1,230 ms |
-| 32×32 icon at 1080p, by a plain scan | | 6,800 ms |
+bench/suite.stet times 600 searches on an application's screens, a quarter of them at 4K and the rest at 1080p. These are its means, on a shared Xeon with AVX-512, where times vary by a fifth from run to run. With only AVX2 and VNNI, the whole run takes about 40% longer, and a processor without VNNI is slower still.
+
+| `find_one` for | Four cores | One core | If it isn't there: four cores | One core |
+|-|-:|-:|-:|-:|
+| An icon of 16×16 to 64×64 | 1.4 ms | 4.7 ms | 4.6 ms | 16 ms |
+| A button of 80×24 to 240×64 | 1.1 ms | 3.4 ms | 7 ms | 26 ms |
+| A dialog of 300×150 to 600×300 | 2.4 ms | 6.7 ms | 10 ms | 30 ms |
+
+`find_all` takes up to about twice as long for an icon or a button that's there, and three times for a dialog. For comparison, a plain scan for a 32×32 icon at 1080p takes 7 s.
+
+- **Prepare a reference once.** `Reference.new` takes under a millisecond for an icon or a button, and about 5 ms for a dialog.
+- **Ties are slow,** since each has to be scored. bench/main.stet has such cases: a reference that matches half the positions of a 1080p screen takes about 110 ms.
+- **Memory.** Each core works on a small part of the screen, whose size grows with the reference's. On four cores, the suite's searches need about 28 MB at their peak, for a dialog that isn't there.
 
 ## What's proved
 - Of the hits that the scan hands over, a lone answer beats every separate one by more than the margin. Each rival that's reported is separate from the best and within the margin, and there's no answer only if no hit reaches the minimum.
@@ -54,8 +59,8 @@ Dot product instructions score 64 neighboring positions at once, summed-area tab
 - A reference whose visible pixels are all one gray is refused.
 
 ## What's only tested
-- That the scan finds exactly a plain scan's positions, scores and closest miss, and that `find_one` asks it for the rivals under the minimum too. Both searches are compared with an independent plain one on generated screens, and the optimized build's answers are checked at 1080p and 4K.
+- That the scan finds exactly a plain scan's positions, scores and closest miss, and that `find_one` asks it for the rivals under the minimum too. That includes the bounds by which sketches and estimates rule positions out, and their allowance for the error in floats. Both searches are compared with an independent plain one on generated screens, and so is each of the scan's methods. The optimized build is compared with a plain scan on parts of the suite's screens, and its answers are checked at 1080p and 4K.
 - The score itself, and that neither brightness nor what's behind a transparent pixel changes it.
 - Which references are accepted, the order of ties, a match's bounds, pixel formats, cropping and the difference picture.
 
-Indexes and arithmetic that the compiler can't prove safe are checked at run time.
+Indexes and arithmetic that the compiler can't prove safe are checked at run time, apart from the totals of the summed-area tables and the dot products. Those wrap, and are cut into pieces whose results fit, which is only tested.
