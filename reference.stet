@@ -1,6 +1,6 @@
 // The picture to look for, reduced to the grays of its visible pixels.
 
-part proofs/transparency
+part proofs/deviation, proofs/transparency
 
 import ./kernel { Kernel }
 import ./picture { Picture, Rect }
@@ -44,6 +44,10 @@ pub fn Reference.new(picture: Picture, min_alpha: MinAlpha = 255) -> Reference f
     every gray: u8 { not is_all(visible_grays(picture, min_alpha), gray) }
   }
 
+  // So is any other that's featureless, and the rest are accepted.
+  claim succeeds == has_features(visible_grays(picture, min_alpha))
+  claim (fails :transparent) == (visible_count(visible_grays(picture, min_alpha)) == 0)
+
   Reference.of_grays(picture.width, picture.height, visible_grays(picture, min_alpha))
 }
 
@@ -51,7 +55,33 @@ spec fn is_all(grays: [u8?], gray: u8) -> Bool {
   every pixel in grays { pixel is none or pixel == gray }
 }
 
+// Some pixel is visible, and the mean square of their distances from their mean is at least 1. Each
+// distance is multiplied by their count, to keep it whole.
+spec fn has_features(grays: [u8?]) -> Bool {
+  count = visible_count(grays)
+  count >= 1 and squared_distances(grays, count, gray_sum(grays)) >= count * count * count
+}
+
+spec fn visible_count(grays: [u8?]) -> Int { grays.count(pixel => pixel is not none) }
+spec fn gray_sum(grays: [u8?]) -> Int { grays.sum(pixel => Int(pixel else 0)) }
+
+spec fn squared_distances(grays: [u8?], scale: Int, from: Int) -> Int {
+  grays.sum(pixel => if pixel is some(gray) {
+    (scale * gray - from) * (scale * gray - from)
+  } else {
+    0
+  })
+}
+
 fn visible_grays(picture: Picture, min_alpha: MinAlpha) -> List<u8?> {
+  claim result.size == picture.width * picture.height
+  claim every y in 0..picture.height {
+    every x in 0..picture.width {
+      result[y * picture.width + x]
+        == if picture.alpha(x, y) >= min_alpha { some(picture.gray(x, y)) } else { none }
+    }
+  }
+
   List.filled_by(picture.width * picture.height, at => {
     (x, y) = (at % picture.width, at / picture.width)
     if picture.alpha(x, y) >= min_alpha { picture.gray(x, y) } else { none }
@@ -64,6 +94,9 @@ fn Reference.of_grays(width: Size, height: Size, take grays: List<u8?>) -> Refer
     every gray: u8 { not is_all(old grays, gray) }
   }
 
+  claim succeeds == has_features(old grays)
+  claim (fails :transparent) == (visible_count(old grays) == 0)
+
   var moments = Moments {}, left = width, top = height, right = 0, bottom = 0
   for at, pixel in grays {
     invariant every gray: u8 {
@@ -72,6 +105,9 @@ fn Reference.of_grays(width: Size, height: Size, take grays: List<u8?>) -> Refer
       }
     }
 
+    invariant moments.count == visible_count(grays[..at]) and moments.sum == gray_sum(grays[..at])
+    invariant moments.squares == square_sum(grays[..at])
+
     gray = pixel else continue
     moments.add(gray)
     (x, y) = (at % width, at / width)
@@ -79,6 +115,7 @@ fn Reference.of_grays(width: Size, height: Size, take grays: List<u8?>) -> Refer
     (right, bottom) = (max(right, x + 1), max(bottom, y + 1))
   }
 
+  proof features_by_totals(grays)
   if moments.count == 0 { fail Featureless.transparent }
   if moments.is_flat() { fail Featureless.flat }
   bounds = Rect { x: left, y: top, width: right - left, height: bottom - top }

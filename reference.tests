@@ -16,6 +16,12 @@ test "a reference needs a standard deviation of one gray level" {
   expect Reference.new(row([100, 102])) succeeds
 }
 
+test "a lone speck is a feature until the ground outweighs it" {
+  // A speck that's 10 levels off gives n pixels a variance of 100 (n - 1) / n^2.
+  expect Reference.new(row(List.filled(97, u8(50)) + [60])) succeeds
+  expect Reference.new(row(List.filled(98, u8(50)) + [60])) fails :flat
+}
+
 test "transparent pixels don't count as features" {
   expect Reference.new(with_alpha(3, [(9, 255), (200, 0), (9, 255)]), 1) fails :flat
   expect Reference.new(with_alpha(2, [(0, 0), (255, 0)]), 1) fails :transparent
