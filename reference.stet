@@ -1,6 +1,6 @@
 // The picture to look for, reduced to the grays of its visible pixels.
 
-part proofs/deviation, proofs/transparency
+part proofs/brightness, proofs/deviation, proofs/transparency
 
 import ./kernel { Kernel }
 import ./picture { Picture, Rect }
@@ -24,6 +24,9 @@ pub type Reference {
   internal readonly sketches: List<Sketch>,
 }
   claim not @moments.is_flat()
+  claim @width >= 1, @grays.size == @width * @height
+  claim @moments.count == visible_count(@grays), @moments.sum == gray_sum(@grays)
+  claim @moments.squares == square_sum(@grays)
 
 // Why a picture can't be a reference.
 pub type Featureless = transparent | flat
@@ -64,6 +67,10 @@ spec fn has_features(grays: [u8?]) -> Bool {
 
 spec fn visible_count(grays: [u8?]) -> Int { grays.count(pixel => pixel is not none) }
 spec fn gray_sum(grays: [u8?]) -> Int { grays.sum(pixel => Int(pixel else 0)) }
+
+spec fn square_sum(grays: [u8?]) -> Int {
+  grays.sum(pixel => Int(pixel else 0) * Int(pixel else 0))
+}
 
 spec fn squared_distances(grays: [u8?], scale: Int, from: Int) -> Int {
   grays.sum(pixel => if pixel is some(gray) {
@@ -145,11 +152,22 @@ internal fn Reference.fits(self, screen: Picture, x: Int, y: Int) -> Bool {
 // Scores one position of the top left corner. Returns none if the reference doesn't fit there, or
 // the screen is flat there.
 pub fn Reference.score_at(self, screen: Picture, x: Int, y: Int) -> Score? {
+  claim if 0 <= x <= screen.width - @width and 0 <= y <= screen.height - @height {
+    is_score(result, @moments, @totals(screen, x, y, @grays.size))
+  } else {
+    result is none
+  }
+
   if not @fits(screen, x, y) { return none }
 
   var window = Moments {}, products = 0
   for row in 0..@height {
+    invariant @totals(screen, x, y, row * @width).are(window, products)
+
     for column in 0..@width {
+      invariant @totals(screen, x, y, row * @width + column).are(window, products)
+
+      proof index_splits(row, column, @width)
       expected = @gray(column, row) else continue
       seen = screen.gray(x + column, y + row)
       window.add(seen)
@@ -158,4 +176,41 @@ pub fn Reference.score_at(self, screen: Picture, x: Int, y: Int) -> Score? {
   }
 
   correlation(@moments, window, products)
+}
+
+// Of the screen's grays behind visible pixels. The products are with those pixels' grays.
+spec data Totals { count: Int = 0, sum: Int = 0, squares: Int = 0, products: Int = 0 }
+
+spec fn Totals.are(self, window: Moments, products: Int) -> Bool {
+  @count == window.count
+    and @sum == window.sum
+    and @squares == window.squares
+    and @products == products
+}
+
+// The totals for the reference's first pixels, with its top left corner at (x, y).
+spec fn Reference.totals(self, screen: Picture, x: Int, y: Int, pixels: Int) -> Totals {
+  require @fits(screen, x, y), 0 <= pixels <= @grays.size
+
+  if pixels == 0 { return Totals {} }
+  at = pixels - 1
+  before = @totals(screen, x, y, at)
+  expected = @grays[at] else return before
+  seen = Int(screen.gray(x + at % @width, y + at / @width))
+  Totals {
+    count: before.count + 1,
+    sum: before.sum + seen,
+    squares: before.squares + seen * seen,
+    products: before.products + expected * seen,
+  }
+}
+
+spec fn is_score(score: Score?, reference: Moments, totals: Totals) -> Bool {
+  any window: Moments {
+    any products: Int {
+      totals.are(window, products)
+        and window.count == reference.count
+        and correlation(reference, window, products) == score
+    }
+  }
 }

@@ -1,9 +1,5 @@
 part of reference
 
-spec fn square_sum(grays: [u8?]) -> Int {
-  grays.sum(pixel => Int(pixel else 0) * Int(pixel else 0))
-}
-
 // The code's shortcut, which needs only three totals, agrees with the definition.
 proof fn features_by_totals(grays: [u8?]) {
   spec count = visible_count(grays)

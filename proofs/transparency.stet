@@ -14,6 +14,25 @@ pub proof fn transparent_pixels_are_ignored(a: Picture, b: Picture, min_alpha: M
   prove identical(visible_grays(a, min_alpha), visible_grays(b, min_alpha))
 }
 
+// Two screens that differ only behind transparent pixels, or outside the reference, score the same.
+pub proof fn what_is_behind_is_ignored(
+  reference: Reference,
+  a: Picture,
+  b: Picture,
+  x: Int,
+  y: Int,
+) {
+  require reference.fits(a, x, y), reference.fits(b, x, y)
+  require reference.sees_lifted(a, b, x, y, 0)
+
+  claim if reference.score_at(a, x, y) returns first
+      and reference.score_at(b, x, y) returns second {
+    first == second
+  }
+
+  brightness_is_ignored(reference, a, b, x, y, 0)
+}
+
 fn accepted(picture: Picture, min_alpha: MinAlpha) -> Reference? {
   Reference.new(picture, min_alpha) catch _ { none }
 }
