@@ -27,6 +27,34 @@ pub type Reference {
   claim @width >= 1, @grays.size == @width * @height
   claim @moments.count == visible_count(@grays), @moments.sum == gray_sum(@grays)
   claim @moments.squares == square_sum(@grays)
+  claim is_smallest_box(
+    @grays,
+    @width,
+    @bounds.x,
+    @bounds.y,
+    @bounds.x + @bounds.width,
+    @bounds.y + @bounds.height,
+  )
+
+// The box holds every visible pixel, and has one on each of its four edges.
+spec fn is_smallest_box(
+  grays: [u8?],
+  width: Int,
+  left: Int,
+  top: Int,
+  right: Int,
+  bottom: Int,
+) -> Bool {
+  require width >= 1
+
+  (every at, pixel in grays {
+    pixel is none or (left <= at % width < right and top <= at / width < bottom)
+  })
+    and (any at, pixel in grays { pixel is not none and at % width == left })
+    and (any at, pixel in grays { pixel is not none and at % width == right - 1 })
+    and (any at, pixel in grays { pixel is not none and at / width == top })
+    and (any at, pixel in grays { pixel is not none and at / width == bottom - 1 })
+}
 
 // Why a picture can't be a reference.
 pub type Featureless = transparent | flat
@@ -114,6 +142,12 @@ fn Reference.of_grays(width: Size, height: Size, take grays: List<u8?>) -> Refer
 
     invariant moments.count == visible_count(grays[..at]) and moments.sum == gray_sum(grays[..at])
     invariant moments.squares == square_sum(grays[..at])
+    invariant if moments.count == 0 {
+      (left, top, right, bottom) == (width, height, 0, 0)
+        and every pixel_before in grays[..at] { pixel_before is none }
+    } else {
+      is_smallest_box(grays[..at], width, left, top, right, bottom)
+    }
 
     gray = pixel else continue
     moments.add(gray)
