@@ -21,6 +21,41 @@ pub fn Rect.overlaps(self, other: Rect) -> Bool {
     and other.y < @y + @height
 }
 
+internal spec fn Rect.holds(self, x: Int, y: Int) -> Bool {
+  @x <= x < @x + @width and @y <= y < @y + @height
+}
+
+internal spec fn Rect.is_inside(self, other: Rect) -> Bool {
+  other.x <= @x
+    and @x + @width <= other.x + other.width
+    and other.y <= @y
+    and @y + @height <= other.y + other.height
+}
+
+internal spec fn boxes_hold(boxes: [Rect], x: Int, y: Int) -> Bool {
+  any box in boxes { box.holds(x, y) }
+}
+
+// No pixel is in two of the boxes.
+internal spec fn are_apart(boxes: [Rect]) -> Bool {
+  every j in 0..boxes.size {
+    every i in 0..j {
+      boxes[i].x + boxes[i].width <= boxes[j].x or boxes[i].y + boxes[i].height <= boxes[j].y
+    }
+  }
+}
+
+// It's one of the parts, if the whole is cut at each multiple of a width and a height.
+internal spec fn Rect.is_part_of(self, whole: Rect, width: Int, height: Int) -> Bool {
+  require width >= 1, height >= 1
+
+  @is_inside(whole)
+    and 1 <= @width <= width
+    and 1 <= @height <= height
+    and (@x - whole.x) % width == 0
+    and (@y - whole.y) % height == 0
+}
+
 // The smallest box that holds both.
 internal fn Rect.around(self, other: Rect) -> Rect {
   (x, y) = (min(@x, other.x), min(@y, other.y))
@@ -32,11 +67,37 @@ internal fn Rect.around(self, other: Rect) -> Rect {
 // Cuts the box into parts of a given size, in reading order. The last ones may be smaller.
 internal fn Rect.cut(self, width: Size, height: Size) -> List<Rect> {
   require width >= 1, height >= 1
+  claim every part in result { part.is_part_of(self, width, height) }
+  claim are_apart(result)
+  claim every at: Point {
+    if @holds(at.x, at.y) { boxes_hold(result, at.x, at.y) }
+  }
 
   var parts = List<Rect>()
   (right, bottom) = (@x + @width, @y + @height)
   for y in @y..bottom by height {
+    invariant every part in parts {
+      part.is_part_of(self, width, height) and part.y + part.height <= y
+    }
+
+    invariant are_apart(parts)
+    invariant every at: Point {
+      if @holds(at.x, at.y) and at.y < y { boxes_hold(parts, at.x, at.y) }
+    }
+
     for x in @x..right by width {
+      invariant every part in parts {
+        part.is_part_of(self, width, height)
+          and (part.y + part.height <= y or (part.y == y and part.x + part.width <= x))
+      }
+
+      invariant are_apart(parts)
+      invariant every at: Point {
+        if @holds(at.x, at.y) and (at.y < y or (at.y < y + height and at.x < x)) {
+          boxes_hold(parts, at.x, at.y)
+        }
+      }
+
       parts.push(Rect { x, y, width: min(width, right - x), height: min(height, bottom - y) })
     }
   }

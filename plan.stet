@@ -1,8 +1,11 @@
 // Guesses what each way of searching would cost, in a core's cycles. A wrong guess only costs time.
 
-import ./block { Block, block_height, block_width, bounds_of, count_refined, lane_count, refine }
+import ./block {
+  CellSide, blocks_hold, is_aligned, Block, block_height, block_width, bounds_of, count_refined,
+  lane_count, refine,
+}
 import ./fourier { Shape }
-import ./picture { Rect }
+import ./picture { Point, Rect }
 import ./reference { Reference }
 import ./sketch { Sketch }
 import ./tally { Goal }
@@ -12,10 +15,30 @@ import ./tally { Goal }
 internal type Policy = cheapest | direct | estimated | sketched | sketched_then_estimated
 
 // The positions of a tile that haven't been ruled out.
-internal data Remains { area: Rect, cell: Size, blocks: List<Block> }
+internal data Remains { area: Rect, cell: CellSide, blocks: List<Block> }
 
-internal fn Remains.refine_to(edit self, cell: Size) {
+internal spec fn Remains.is_valid(self) -> Bool {
+  is_aligned(@area)
+    and every one in @blocks { one.is_aligned(@cell) and one.is_within(@area, @cell) }
+}
+
+internal spec fn Remains.holds(self, x: Int, y: Int) -> Bool {
+  @area.holds(x, y) and blocks_hold(@blocks, @cell, x, y)
+}
+
+internal fn Remains.refine_to(edit self, cell: CellSide) {
+  proved require @is_valid()
+  claim @is_valid(), @area == old @area, @cell == min(old @cell, cell)
+  claim every at: Point {
+    if (old self).holds(at.x, at.y) { @holds(at.x, at.y) }
+  }
+
   while @cell > cell {
+    invariant @is_valid(), @area == old @area, @cell >= min(old @cell, cell)
+    invariant every at: Point {
+      if (old self).holds(at.x, at.y) { @holds(at.x, at.y) }
+    }
+
     @blocks = refine(@blocks, @cell, @area)
     @cell /= 2
   }
