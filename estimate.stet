@@ -6,8 +6,9 @@ import ./block { Block, block_height, block_width, lane_count }
 import ./fourier { Grid, Shape, Spectrum, lanes }
 import ./patch { Patch }
 import ./reference { Reference }
+import ./shortlist { least_ratio, slack }
 import ./sums { Outline, Rough, Sums, Windows }
-import ./tally { Tally, slack }
+import ./tally { Tally }
 
 // Transforms the reference, with its mean taken off and scaled to a length of 1. A correlation with
 // that is a score times the length of the window's deviations.
@@ -30,12 +31,12 @@ internal fn score_by_estimates(
   edit grid: Grid,
 ) {
   error = correlate(patch, reference, spectrum, edit grid)
-  var prospects = list_prospects(blocks, patch, reference, grid, error, tally.least_ratio())
+  var prospects = list_prospects(blocks, patch, reference, grid, error, least_ratio(tally.bar))
 
   // The best go first, so that they raise the bar for the rest.
   prospects.sort_by(prospect => -prospect.ceiling)
   for prospect in prospects {
-    if prospect.ceiling < signed_square(tally.least_ratio()) { break }
+    if prospect.ceiling < signed_square(least_ratio(tally.bar)) { break }
     tally.score([prospect.block], patch, reference)
   }
 }
@@ -64,10 +65,10 @@ simd fn list_prospects(
   reference: Reference,
   grid: Grid,
   error: F64,
-  least_ratio: F64,
+  ratio: F64,
 ) -> List<Prospect> {
   count = F64(reference.moments.count)
-  (bar, least_variation) = (signed_square(least_ratio), count * count * (1.0 - slack))
+  (bar, least_variation) = (signed_square(ratio), count * count * (1.0 - slack))
   var prospects = List<Prospect>(), windows = Windows {}, squares = [0.0; lane_count]
   for block in blocks {
     (x, y) = (block.x - patch.box.x, block.y - patch.box.y)

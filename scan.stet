@@ -17,6 +17,7 @@ import ./patch { Patch }
 import ./picture { Picture, Rect }
 import ./plan { Plan, Policy, Remains }
 import ./reference { Reference }
+import ./shortlist { least_ratio }
 import ./sketch { Sketch }
 import ./survey { Lead, Survey }
 import ./tally { Goal, Tally }
@@ -78,7 +79,7 @@ fn Search.sift(self, sketch: Sketch, edit found: Tally) -> List<Remains> {
   }
 
   var tiles = List<(Size, Rect)>()
-  least = sketch.least_rating(found.least_ratio())
+  least = sketch.least_rating(least_ratio(found.bar))
   for number, survey in surveys {
     if survey.reaches(least) {
       for tile in @plan.tiles(survey.area) { tiles.push((number, tile)) }
@@ -119,7 +120,7 @@ inline fn Search.settle_all<T: Plain>(
   parts = parallel.map(batches(tiles, 24), batch => {
     var job = Job.new(found), crowded = List<Remains>()
     for tile in batch {
-      if @settle(remains_of(tile, job.tally.least_ratio()), edit job) is some(left) {
+      if @settle(remains_of(tile, least_ratio(job.tally.bar)), edit job) is some(left) {
         crowded.push(left)
       }
     }
@@ -139,7 +140,7 @@ inline fn Search.settle_all<T: Plain>(
 // Scores what's left of a tile, or returns it if estimates would be quicker.
 fn Search.settle(self, take remains: Remains, edit job: Job) -> Remains? {
   for sketch in @reference.sketches {
-    ratio = job.tally.least_ratio()
+    ratio = least_ratio(job.tally.bar)
     if remains.blocks.is_empty() { return none }
     if sketch.cell >= remains.cell or not @plan.wants_sketch(remains, sketch, ratio) { continue }
 
