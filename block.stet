@@ -129,6 +129,17 @@ internal spec fn Block.is_on_grid(self, area: Rect, cell: CellSide) -> Bool {
     and (@y - area.y) % (block_height * cell) == 0
 }
 
+// It starts at one of the area's cells, and doesn't reach past the blocks that would cover the
+// area.
+internal spec fn Block.fits_in(self, area: Rect, cell: CellSide) -> Bool {
+  area.x <= @x
+    and (@x - area.x) % cell == 0
+    and area.y <= @y
+    and (@y - area.y) % cell == 0
+    and @x + block_width * cell <= area.x + area.width.round_up(block_width * cell)
+    and @y + block_height * cell <= area.y + area.height.round_up(block_height * cell)
+}
+
 // It's wholly above the other block, or to its left, so they share no position.
 spec fn Block.comes_before(self, other: Block, cell: CellSide) -> Bool {
   @y + block_height * cell <= other.y or @x + block_width * cell <= other.x

@@ -5,6 +5,7 @@ import masks
 import ./block { Block, block_height, block_width, lane_count }
 import ./fourier { Grid, Shape, Spectrum, lanes }
 import ./patch { Patch }
+import ./picture { Picture }
 import ./reference { Reference }
 import ./shortlist { least_ratio, slack }
 import ./sums { Outline, Rough, Sums, Windows }
@@ -26,6 +27,7 @@ internal fn score_by_estimates(
   edit tally: Tally,
   blocks: [Block],
   patch: Patch,
+  screen: Picture,
   reference: Reference,
   spectrum: Spectrum,
   edit grid: Grid,
@@ -37,7 +39,7 @@ internal fn score_by_estimates(
   prospects.sort_by(prospect => -prospect.ceiling)
   for prospect in prospects {
     if prospect.ceiling < signed_square(least_ratio(tally.bar)) { break }
-    tally.score([prospect.block], patch, reference)
+    tally.score([prospect.block], patch, screen, reference)
   }
 }
 

@@ -16,7 +16,29 @@ internal data Patch {
 internal fn Patch.new() -> Patch { Patch { sums: Sums.new() } }
 
 // Loads the pixels that the blocks of an area of positions read.
-internal simd fn Patch.load(edit self, screen: Picture, area: Rect, reference: Reference) {
+internal fn Patch.load(edit self, screen: Picture, area: Rect, reference: Reference) {
+  claim @is_loaded(screen, area, reference)
+
+  spec used = self
+  @fill(screen, area, reference)
+  prove filled(used, screen, area, reference) is some(patch) and identical(patch, self)
+}
+
+// It's what loading this area leaves in a patch, whatever that held before.
+internal spec fn Patch.is_loaded(self, screen: Picture, area: Rect, reference: Reference) -> Bool {
+  opaque
+  any used: Patch {
+    filled(used, screen, area, reference) is some(patch) and identical(patch, self)
+  }
+}
+
+// For claims, which can't edit a patch.
+fn filled(take patch: Patch, screen: Picture, area: Rect, reference: Reference) -> Patch? {
+  patch.fill(screen, area, reference)
+  patch
+}
+
+simd fn Patch.fill(edit self, screen: Picture, area: Rect, reference: Reference) {
   width = (area.width.round_up(block_width) + reference.width - 1).round_up(block_width)
   height = area.height.round_up(block_height) + reference.height - 1
   @box = Rect { ..area, width, height }

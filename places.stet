@@ -1,13 +1,27 @@
 // Turns the positions that scored well into separate places. A real match is surrounded by
 // positions that are a pixel or two off and score almost as well, and those aren't its rivals.
 
+import ./picture { Picture }
+import ./reference { Reference }
 import ./score { Margin, Score }
 
 // A position of the reference's top left corner.
 internal data Hit { x: Size, y: Size, score: Score }
 
+// A plain scan, which scores one position at a time, comes across this hit.
+internal spec fn Hit.is_real(self, screen: Picture, reference: Reference) -> Bool {
+  opaque
+  reference.score_at(screen, @x, @y) == @score
+}
+
 // The best score sorts first, and equal scores go in reading order.
 internal fn Hit.rank(self) -> (Int, Int, Int) { (-@score.units, @y, @x) }
+
+// The opposite of ranking later. Claims use this one, so that they share no mistake with the code.
+internal spec fn Hit.is_as_good_as(self, other: Hit) -> Bool {
+  @score > other.score
+    or (@score == other.score and (@y < other.y or (@y == other.y and @x <= other.x)))
+}
 
 // The size of the box around the reference's visible pixels.
 internal data Footprint { width: Size, height: Size } where width >= 1, height >= 1

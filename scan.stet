@@ -101,7 +101,7 @@ fn Search.follow(self, leads: [Lead], cell: Size, edit found: Tally) {
       width = min(block_width, @plan.positions.width - x)
       area = Rect { x, y, width, height: min(2 * cell, @plan.positions.height - y) }
       job.patch.load(@screen, area, @reference)
-      job.tally.score(cover(area), job.patch, @reference)
+      job.tally.score(cover(area), job.patch, @screen, @reference)
     }
 
     job.tally.bar
@@ -160,7 +160,7 @@ fn Search.settle(self, take remains: Remains, edit job: Job) -> Remains? {
   remains.refine_to(1)
   for group in @plan.groups(take remains.blocks, 1) {
     job.patch.load(@screen, bounds_of(group, 1), @reference)
-    job.tally.score(group, job.patch, @reference)
+    job.tally.score(group, job.patch, @screen, @reference)
   }
 
   none
@@ -178,7 +178,15 @@ fn Search.estimate(self, crowded: [Remains], edit found: Tally) {
       var remains = copy tile
       remains.refine_to(1)
       job.patch.load(@screen, remains.bounds(), @reference)
-      score_by_estimates(edit job.tally, remains.blocks, job.patch, @reference, spectrum, edit grid)
+      score_by_estimates(
+        edit job.tally,
+        remains.blocks,
+        job.patch,
+        @screen,
+        @reference,
+        spectrum,
+        edit grid,
+      )
     }
 
     take job.tally

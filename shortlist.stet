@@ -5,6 +5,7 @@ import masks
 import ./block { Block, block_height, block_width, lane_count }
 import ./patch { Patch }
 import ./picture { Picture, Rect }
+import ./places { Hit }
 import ./reference { Reference }
 import ./score { Moments, Score, correlation }
 import ./sums { Totals, Windows }
@@ -79,4 +80,66 @@ internal fn Shortlist.score(self, lane: Size, reference: Reference) -> Score? {
 
 fn whole(total: F64) -> Int {
   total.to_int() else panic("a block's totals are whole numbers")
+}
+
+// The scan's proof takes this for granted: in any patch that's been loaded, the shortlists are
+// right.
+internal spec fn shortlists_are_right(screen: Picture, reference: Reference) -> Bool {
+  opaque
+  every patch: Patch {
+    every area: Rect {
+      every block: Block {
+        if patch.is_loaded(screen, area, reference)
+            and block.fits_in(area, 1)
+            and is_on_screen(block, screen, reference) {
+          is_right_at(patch, block, screen, reference)
+        }
+      }
+    }
+  }
+}
+
+internal spec fn is_right_at(
+  patch: Patch,
+  block: Block,
+  screen: Picture,
+  reference: Reference,
+) -> Bool {
+  opaque
+  every bar: Score {
+    is_right(Shortlist.new(block, patch, reference, bar), block, bar, screen, reference)
+  }
+}
+
+// The whole reference is on the screen at each of the block's lanes.
+internal spec fn is_on_screen(block: Block, screen: Picture, reference: Reference) -> Bool {
+  opaque
+  every lane in 0..lane_count {
+    if has_bit(block.lanes, lane) {
+      reference.fits(screen, block.x + lane % block_width, block.y + lane / block_width)
+    }
+  }
+}
+
+// It has each hit of the block that reaches the bar, and it has only real ones.
+internal spec fn is_right(
+  list: Shortlist?,
+  block: Block,
+  bar: Score,
+  screen: Picture,
+  reference: Reference,
+) -> Bool {
+  (every hit: Hit {
+    if hit.is_real(screen, reference) and block.holds(1, hit.x, hit.y) and hit.score >= bar {
+      list is some(kept) and kept.has(block, hit, reference)
+    }
+  })
+    and every hit: Hit {
+      if list is some(kept) and kept.has(block, hit, reference) { hit.is_real(screen, reference) }
+    }
+}
+
+internal spec fn Shortlist.has(self, block: Block, hit: Hit, reference: Reference) -> Bool {
+  lane = block.lane_of(1, hit.x, hit.y)
+  has_bit(@lanes, lane) and @score(lane, reference) == hit.score
 }

@@ -1,12 +1,13 @@
 // Keeps the positions that can matter, and the bar that any other has to reach.
 
 import masks
-import ./block { Block, block_width }
+import ./block { Block, block_width, blocks_hold }
 import ./patch { Patch }
+import ./picture { Picture, Rect }
 import ./places { Hit }
 import ./reference { Reference }
-import ./score { Margin, Score }
-import ./shortlist { Shortlist }
+import ./score { Margin, Millionths, Score }
+import ./shortlist { Shortlist, is_right, is_right_at }
 
 // A search wants the best position, and each that reaches `floor` and is within `margin` of it.
 internal data Goal { floor: Score, margin: Margin }
@@ -21,7 +22,47 @@ internal data Tally {
   best: Hit? = none,
 }
 
+// Its hits are real, and some real one justifies its bar.
+internal spec fn Tally.is_sound(self, screen: Picture, reference: Reference) -> Bool {
+  (every hit in @hits { hit.is_real(screen, reference) and hit.score >= @goal.floor })
+    and (if @best is some(best) { best.is_real(screen, reference) })
+    and @goal.allows(@bar, screen, reference)
+}
+
+// What scores under this bar is beaten by some real hit, and is under the floor or too far from it.
+internal spec fn Goal.allows(self, bar: Score, screen: Picture, reference: Reference) -> Bool {
+  bar == -1 or any hit: Hit {
+    hit.is_real(screen, reference)
+      and bar <= hit.score
+      and (bar <= @floor or bar <= hit.score - @margin)
+  }
+}
+
+// The hit has been kept, or isn't wanted.
+internal spec fn Tally.has_settled(self, hit: Hit) -> Bool {
+  hit.score < @bar
+    or (@best is some(best)
+      and best.is_as_good_as(hit)
+      and (hit.score < @goal.floor or @hits.has(hit)))
+}
+
+// It has lost nothing that the earlier tally had.
+internal spec fn Tally.continues(self, earlier: Tally) -> Bool {
+  @goal == earlier.goal and @bar >= earlier.bar and every hit: Hit {
+    if earlier.has_settled(hit) { @has_settled(hit) }
+  }
+}
+
 fn Tally.offer(edit self, hit: Hit) {
+  claim @continues(old self), @has_settled(hit)
+  claim every screen: Picture {
+    every reference: Reference {
+      if (old self).is_sound(screen, reference) and hit.is_real(screen, reference) {
+        @is_sound(screen, reference)
+      }
+    }
+  }
+
   if hit.score >= max(@goal.floor, @bar) { @hits.push(hit) }
   if @best is some(best) and best.rank() < hit.rank() { return }
   @best = hit
@@ -30,6 +71,16 @@ fn Tally.offer(edit self, hit: Hit) {
 
 // Adds what was found at other positions.
 internal fn Tally.join(edit self, take other: Tally) {
+  require other.goal == @goal
+  claim @continues(old self), @continues(other)
+  claim every screen: Picture {
+    every reference: Reference {
+      if (old self).is_sound(screen, reference) and other.is_sound(screen, reference) {
+        @is_sound(screen, reference)
+      }
+    }
+  }
+
   @bar = max(@bar, other.bar)
   @hits.append(other.hits)
   if other.best is some(hit) and not (@best is some(best) and best.rank() < hit.rank()) {
@@ -37,16 +88,80 @@ internal fn Tally.join(edit self, take other: Tally) {
   }
 }
 
-// Scores blocks whose windows are all in the patch.
-internal simd fn Tally.score(edit self, blocks: [Block], patch: Patch, reference: Reference) {
-  for block in blocks {
-    list = Shortlist.new(block, patch, reference, @bar) else continue
-    var left = list.lanes
-    while left != 0 {
-      lane = masks.first_set_bit(left)
-      left = masks.clear_first_set_bit(left)
-      score = list.score(lane, reference) else continue
-      @offer(Hit { x: block.x + lane % block_width, y: block.y + lane / block_width, score })
+// Scores blocks whose windows are all in the patch. Only the claims read the screen.
+internal simd fn Tally.score(
+  edit self,
+  blocks: [Block],
+  patch: Patch,
+  screen: Picture,
+  reference: Reference,
+) {
+  spec is_ready = (old self).is_sound(screen, reference)
+    and every block in blocks { is_right_at(patch, block, screen, reference) }
+  claim @continues(old self)
+  claim if is_ready {
+    @is_sound(screen, reference) and @has_settled_all(blocks, screen, reference)
+  }
+
+  for done, block in blocks {
+    invariant @continues(old self)
+    invariant if is_ready {
+      @is_sound(screen, reference) and @has_settled_all(blocks[..done], screen, reference)
     }
+
+    list = Shortlist.new(block, patch, reference, @bar)
+    prove if is_ready { is_right(list, block, @bar, screen, reference) }
+    if list is some(kept) { @offer_all(kept, block, screen, reference) }
+  }
+}
+
+internal spec fn Tally.has_settled_all(
+  self,
+  blocks: [Block],
+  screen: Picture,
+  reference: Reference,
+) -> Bool {
+  every hit: Hit {
+    if hit.is_real(screen, reference) and blocks_hold(blocks, 1, hit.x, hit.y) { @has_settled(hit) }
+  }
+}
+
+inline fn Tally.offer_all(
+  edit self,
+  list: Shortlist,
+  block: Block,
+  _screen: Picture,
+  reference: Reference,
+) {
+  spec is_ready = (old self).is_sound(_screen, reference) and every hit: Hit {
+    if list.has(block, hit, reference) { hit.is_real(_screen, reference) }
+  }
+
+  claim @continues(old self)
+  claim if is_ready { @is_sound(_screen, reference) }
+  claim every hit: Hit {
+    if list.has(block, hit, reference) { @has_settled(hit) }
+  }
+
+  var left = list.lanes
+  while left != 0 {
+    invariant @continues(old self)
+    invariant if is_ready { @is_sound(_screen, reference) }
+    invariant every k in 0..64 {
+      if has_bit(left, k) { has_bit(list.lanes, k) }
+    }
+
+    invariant every hit: Hit {
+      if list.has(block, hit, reference) and not has_bit(left, block.lane_of(1, hit.x, hit.y)) {
+        @has_settled(hit)
+      }
+    }
+
+    lane = masks.first_set_bit(left)
+    left = masks.clear_first_set_bit(left)
+    score = list.score(lane, reference) else continue
+    offered = Hit { x: block.x + lane % block_width, y: block.y + lane / block_width, score }
+    prove list.has(block, offered, reference)
+    @offer(offered)
   }
 }
