@@ -5,7 +5,7 @@ import ./block {
   lane_count, refine,
 }
 import ./fourier { Shape }
-import ./picture { Point, Rect }
+import ./picture { Point, Rect, are_apart, boxes_hold }
 import ./reference { Reference }
 import ./sketch { Sketch }
 import ./tally { Goal }
@@ -66,6 +66,10 @@ internal data Plan {
 }
 
 internal fn Plan.new(reference: Reference, positions: Rect, goal: Goal, policy: Policy) -> Plan {
+  claim result.positions == positions,
+    result.width == reference.width,
+    result.height == reference.height
+
   measure_cost = F64(11 * reference.kernel.outline.corner_count() + 40)
   block_cost = F64(12 * reference.kernel.taps.size + 130) + measure_cost
   test_cost = if reference.kernel.core is some(core) {
@@ -144,18 +148,67 @@ fn power_of_two(least: Size) -> Size { 1 << (least - 1).bit_width() }
 
 // The positions that one transform covers, in whole blocks and whole cells.
 fn tile_size(shape: Shape, width: Size, height: Size) -> (Size, Size) {
+  claim result.0 % block_width == 0, result.1 % max_cell == 0
+  claim if result.0 >= 1 and result.1 >= 1 {
+    result.0 + width - 1 <= shape.width and result.1 + height - 1 <= shape.height
+  }
+
   columns = (shape.width - width + 1) / block_width * block_width
   (columns, (shape.height - height + 1) / max_cell * max_cell)
 }
 
 internal fn Plan.tiles(self, area: Rect) -> List<Rect> {
+  claim is_cut_into(area, result), every tile in result { @has_room_for(tile) }
+
   (width, height) = tile_size(@shape, @width, @height)
-  area.cut(width, height)
+  cut_aligned(area, width, height)
+}
+
+// The windows of an area's blocks fit in one transform.
+internal spec fn Plan.has_room_for(self, area: Rect) -> Bool {
+  area.width.round_up(block_width) + @width - 1 <= @shape.width
+    and area.height.round_up(block_height) + @height - 1 <= @shape.height
+}
+
+// The parts hold each position of the area once, and if it starts at a whole block, so do they.
+internal spec fn is_cut_into(area: Rect, parts: [Rect]) -> Bool {
+  (every part in parts {
+    part.is_inside(area) and (is_aligned(part) or not is_aligned(area))
+  })
+    and are_apart(parts)
+    and every at: Point {
+      if area.holds(at.x, at.y) { boxes_hold(parts, at.x, at.y) }
+    }
+}
+
+fn cut_aligned(area: Rect, width: Size, height: Size) -> List<Rect> {
+  require width % block_width == 0, height % max_cell == 0
+  claim is_cut_into(area, result)
+  claim every part in result { 1 <= part.width <= width and 1 <= part.height <= height }
+
+  parts = area.cut(width, height)
+  prove every part in parts { is_aligned(part) or not is_aligned(area) } by {
+    divides_multiples(part.x - area.x, width, block_width)
+    divides_multiples(part.y - area.y, height, max_cell)
+  }
+
+  parts
+}
+
+proof fn divides_multiples(multiple: Int, number: Int, factor: Int) {
+  require multiple >= 0, number >= 1, factor >= 1, multiple % number == 0, number % factor == 0
+  claim multiple % factor == 0
+
+  prove multiple == multiple / number * (number / factor) * factor
+
+  index_splits(multiple / number * (number / factor), 0, factor)
 }
 
 // A region is some whole tiles. It's large, so that few pixels are read twice, unless its cells
 // would fall out of the cache, or it would leave cores without work.
 internal fn Plan.regions(self, sketch: Sketch) -> List<Rect> {
+  claim is_cut_into(@positions, result)
+
   (width, height) = tile_size(@shape, @width, @height)
   (across, down) = (@positions.width.ceil_div(width), @positions.height.ceil_div(height))
   var best = Rect { x: 0, y: 0, width, height }, least = F64.infinity()
@@ -170,7 +223,7 @@ internal fn Plan.regions(self, sketch: Sketch) -> List<Rect> {
     }
   }
 
-  @positions.cut(best.width, best.height)
+  cut_aligned(@positions, best.width, best.height)
 }
 
 const region_sides = [1, 2, 3, 4, 6, 8]
@@ -180,10 +233,26 @@ const max_region_cells = 50_000
 fn even_share(total: Size, about: Size) -> Size { total.ceil_div(total.ceil_div(about)) }
 
 // Puts blocks that are near each other in groups, so that each group can be loaded by itself.
-internal fn Plan.groups(self, take blocks: List<Block>, cell: Size) -> List<List<Block>> {
+internal fn Plan.groups(self, take blocks: List<Block>, cell: CellSide) -> List<List<Block>> {
+  claim every one in blocks {
+    any group in result { group.has(one) }
+  }
+
+  claim every group in result {
+    every one in group { blocks.has(one) }
+  }
+
   if blocks.size > 64 { return [blocks] }
   var groups = List<List<Block>>(), boxes = List<Rect>()
-  for block in blocks {
+  for done, block in blocks {
+    invariant every one in blocks[..done] {
+      any group in groups { group.has(one) }
+    }
+
+    invariant every group in groups {
+      every one in group { blocks.has(one) }
+    }
+
     box = bounds_of([block], cell)
     alone = @load_cost(box, cell)
     near = boxes.find_where(
