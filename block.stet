@@ -54,8 +54,13 @@ internal spec fn Block.is_within(self, area: Rect, cell: CellSide) -> Bool {
 // Returns the blocks that hold each position of an area once.
 internal fn cover(area: Rect, cell: CellSide = 1) -> List<Block> {
   claim every block in result { block.is_within(area, cell) and block.is_on_grid(area, cell) }
+  claim every block in result { block.fits_in(area, cell) } by { cases cell }
   claim every at: Point {
     if area.holds(at.x, at.y) { blocks_hold(result, cell, at.x, at.y) }
+  }
+
+  claim every at: Point {
+    if area.holds(at.x, at.y) { is_in_its_place(result, area, cell, at) }
   }
 
   claim every j in 0..result.size {
@@ -70,8 +75,9 @@ internal fn cover(area: Rect, cell: CellSide = 1) -> List<Block> {
         and block.y + block_height * cell <= y
     }
 
+    invariant blocks.size == in_cells(y - area.y, cell) / block_height * blocks_across(area, cell)
     invariant every at: Point {
-      if area.holds(at.x, at.y) and at.y < y { blocks_hold(blocks, cell, at.x, at.y) }
+      if area.holds(at.x, at.y) and at.y < y { is_in_its_place(blocks, area, cell, at) }
     }
 
     invariant every j in 0..blocks.size {
@@ -86,9 +92,10 @@ internal fn cover(area: Rect, cell: CellSide = 1) -> List<Block> {
             or (block.y == y and block.x + block_width * cell <= x))
       }
 
+      invariant blocks.size == block_number(area, cell, x, y)
       invariant every at: Point {
         if area.holds(at.x, at.y) and (at.y < y or (at.y < y + block_height * cell and at.x < x)) {
-          blocks_hold(blocks, cell, at.x, at.y)
+          is_in_its_place(blocks, area, cell, at)
         }
       }
 
@@ -101,6 +108,28 @@ internal fn cover(area: Rect, cell: CellSide = 1) -> List<Block> {
   }
 
   blocks
+}
+
+internal spec fn blocks_across(area: Rect, cell: CellSide) -> Int {
+  in_cells(area.width + block_width * cell - 1, cell) / block_width
+}
+
+// Which block of an area's cover has a position.
+internal spec fn block_number(area: Rect, cell: CellSide, x: Int, y: Int) -> Int {
+  in_cells(y - area.y, cell) / block_height * blocks_across(area, cell)
+    + in_cells(x - area.x, cell) / block_width
+}
+
+// The position's lane, in that block.
+internal spec fn lane_number(area: Rect, cell: CellSide, x: Int, y: Int) -> Int {
+  in_cells(y - area.y, cell) % block_height * block_width + in_cells(x - area.x, cell) % block_width
+}
+
+internal spec fn is_in_its_place(blocks: [Block], area: Rect, cell: CellSide, at: Point) -> Bool {
+  number = block_number(area, cell, at.x, at.y)
+  0 <= number < blocks.size
+    and blocks[number].holds(cell, at.x, at.y)
+    and blocks[number].lane_of(cell, at.x, at.y) == lane_number(area, cell, at.x, at.y)
 }
 
 inline fn block_at(area: Rect, x: Size, y: Size, cell: CellSide) -> Block {
@@ -146,7 +175,7 @@ spec fn Block.comes_before(self, other: Block, cell: CellSide) -> Bool {
 }
 
 // The lanes of a block whose cells start inside an area.
-internal inline fn lanes_within(area: Rect, x: Size, y: Size, cell: CellSide) -> u64 {
+inline fn lanes_within(area: Rect, x: Size, y: Size, cell: CellSide) -> u64 {
   claim every lane in 0..lane_count {
     has_bit(result, lane)
       == area.holds(x + lane % block_width * cell, y + lane / block_width * cell)
@@ -197,7 +226,7 @@ inline fn low_bits(count: Size) -> u64 {
 // Splits each block into four with cells of half the size, and keeps the lanes inside an area.
 internal fn refine(blocks: [Block], cell: CellSide, area: Rect) -> List<Block> {
   require cell >= 2
-  proved require is_aligned(area), every block in blocks { block.is_aligned(cell) }
+  proved require starts_aligned(area), every block in blocks { block.is_aligned(cell) }
   claim every block in result {
     block.is_aligned(cell / 2) and block.is_within(area, cell / 2)
   }
@@ -237,7 +266,9 @@ internal fn refine(blocks: [Block], cell: CellSide, area: Rect) -> List<Block> {
 }
 
 // Tiles start at whole blocks and whole cells.
-internal spec fn is_aligned(area: Rect) -> Bool { area.x % block_width == 0 and area.y % 8 == 0 }
+internal spec fn starts_aligned(area: Rect) -> Bool {
+  area.x % block_width == 0 and area.y % 8 == 0
+}
 
 internal spec fn Block.is_aligned(self, cell: CellSide) -> Bool {
   @x % block_width == 0 and @y % (if cell == 8 { 8 } else { block_height }) == 0
@@ -250,7 +281,7 @@ spec fn Block.quarter_of(self, cell: CellSide, at: Point) -> Int {
 
 inline fn Block.quarter(self, column: Size, row: Size, cell: CellSide, area: Rect) -> Block {
   require cell >= 2, column < 2, row < 2
-  proved require is_aligned(area), @is_aligned(cell)
+  proved require starts_aligned(area), @is_aligned(cell)
   claim result.is_aligned(cell / 2)
   claim result.lanes == 0 or result.is_within(area, cell / 2) by { cases cell }
   claim every at: Point {
@@ -287,8 +318,9 @@ inline fn Block.quarter(self, column: Size, row: Size, cell: CellSide, area: Rec
   if is_inside or kept == 0 { part } else { part.clipped(area, half) }
 }
 
-inline fn Block.clipped(self, area: Rect, cell: CellSide) -> Block {
-  proved require is_aligned(area), @is_aligned(cell)
+// Keeps the lanes whose cells start inside an area.
+internal inline fn Block.clipped(self, area: Rect, cell: CellSide) -> Block {
+  proved require starts_aligned(area), @is_aligned(cell)
   claim result.x == @x, result.y == @y, result.lanes == 0 or result.is_within(area, cell)
   claim every at: Point {
     if area.holds(at.x, at.y) and @holds(cell, at.x, at.y) { result.holds(cell, at.x, at.y) }

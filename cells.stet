@@ -3,6 +3,10 @@
 import masks
 import ./block { Block, block_height, block_width, lane_count }
 import ./picture { Picture, Rect, rows_ahead }
+import ./places { Hit }
+import ./reference { Reference }
+import ./score { Score }
+import ./shortlist { least_ratio }
 import ./sketch { Rating, Sketch, Tap, fineness, rating_for, tall }
 import ./sums { Sums, Vector, middle_gray }
 
@@ -21,6 +25,87 @@ internal type Cells {
 }
 
 internal fn Cells.new() -> Cells { Cells { sums: Sums.new() } }
+
+// Rates blocks that are in an area of positions, by one of the reference's sketches.
+internal fn Cells.rate_area(
+  edit self,
+  screen: Picture,
+  area: Rect,
+  blocks: [Block],
+  reference: Reference,
+  sketch: Sketch,
+) -> List<Ratings> {
+  proved require reference.sketches.any(other => identical(other, sketch))
+  proved require every block in blocks { block.fits_in(area, sketch.cell) }
+  claim result.size == blocks.size
+  claim if ratings_are_right(screen, reference) {
+    are_fair(result, blocks, sketch, screen, reference)
+  }
+
+  spec used = self
+  @load(screen, area, sketch)
+  ratings = @rate(blocks, sketch, reference.moments.count)
+  prove rated(used, screen, area, blocks, reference, sketch) == ratings
+  prove if ratings_are_right(screen, reference) { is_right_sketch(sketch, screen, reference) }
+  ratings
+}
+
+// The scan's proof takes this for granted: whatever the cells held before, their ratings are fair.
+internal spec fn ratings_are_right(screen: Picture, reference: Reference) -> Bool {
+  opaque
+  every sketch in reference.sketches { is_right_sketch(sketch, screen, reference) }
+}
+
+spec fn is_right_sketch(sketch: Sketch, screen: Picture, reference: Reference) -> Bool {
+  opaque
+  every used: Cells {
+    every area: Rect {
+      every blocks: List<Block> {
+        if (every block in blocks { block.fits_in(area, sketch.cell) })
+            and rated(used, screen, area, blocks, reference, sketch) is some(ratings) {
+          are_fair(ratings, blocks, sketch, screen, reference)
+        }
+      }
+    }
+  }
+}
+
+// For claims, which can't edit the cells.
+fn rated(
+  take cells: Cells,
+  screen: Picture,
+  area: Rect,
+  blocks: [Block],
+  reference: Reference,
+  sketch: Sketch,
+) -> List<Ratings>? {
+  cells.load(screen, area, sketch)
+  cells.rate(blocks, sketch, reference.moments.count)
+}
+
+internal spec fn are_fair(
+  ratings: [Ratings],
+  blocks: [Block],
+  sketch: Sketch,
+  screen: Picture,
+  reference: Reference,
+) -> Bool {
+  ratings.size == blocks.size and every number, block in blocks {
+    every hit: Hit {
+      if hit.is_real(screen, reference) and block.holds(sketch.cell, hit.x, hit.y) {
+        is_fair(ratings[number][block.lane_of(sketch.cell, hit.x, hit.y)], hit.score, sketch)
+      }
+    }
+  }
+}
+
+// The rating doesn't rule the score out at any bar that it reaches.
+internal spec fn is_fair(rating: Rating, score: Score, sketch: Sketch) -> Bool {
+  opaque
+  every bar: Score {
+    if bar <= score { rating >= sketch.least_rating(least_ratio(bar)) }
+  }
+}
 
 // Loads the cells that the blocks of an area of positions read.
 internal simd fn Cells.load(edit self, screen: Picture, area: Rect, sketch: Sketch) {
@@ -155,6 +240,8 @@ internal type Ratings = [Rating; lane_count]
 
 // Rates blocks whose lanes are cells. `count` is the number of the reference's visible pixels.
 internal simd fn Cells.rate(self, blocks: [Block], sketch: Sketch, count: Int) -> List<Ratings> {
+  claim result.size == blocks.size
+
   (width, height) = (sketch.width + block_width - 1, sketch.height + block_height - 1)
   shift = sketch.cell.trailing_zeros()
   pixels = sketch.count * sketch.cell * sketch.cell
@@ -239,5 +326,7 @@ inline fn add_taps<height>(
 
 // Has a bit for each lane that's rated at least this.
 internal inline fn lanes_reaching(ratings: Ratings, least: Rating) -> u64 {
+  claim every lane in 0..lane_count { has_bit(result, lane) == (ratings[lane] >= least) }
+
   masks.bitmask_x64(lane => ratings[lane] >= least)
 }

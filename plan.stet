@@ -1,7 +1,7 @@
 // Guesses what each way of searching would cost, in a core's cycles. A wrong guess only costs time.
 
 import ./block {
-  CellSide, blocks_hold, is_aligned, Block, block_height, block_width, bounds_of, count_refined,
+  CellSide, blocks_hold, starts_aligned, Block, block_height, block_width, bounds_of, count_refined,
   lane_count, refine,
 }
 import ./fourier { Shape }
@@ -18,7 +18,7 @@ internal type Policy = cheapest | direct | estimated | sketched | sketched_then_
 internal data Remains { area: Rect, cell: CellSide, blocks: List<Block> }
 
 internal spec fn Remains.is_valid(self) -> Bool {
-  is_aligned(@area)
+  starts_aligned(@area)
     and every one in @blocks { one.is_aligned(@cell) and one.is_within(@area, @cell) }
 }
 
@@ -173,7 +173,7 @@ internal spec fn Plan.has_room_for(self, area: Rect) -> Bool {
 // The parts hold each position of the area once, and if it starts at a whole block, so do they.
 internal spec fn is_cut_into(area: Rect, parts: [Rect]) -> Bool {
   (every part in parts {
-    part.is_inside(area) and (is_aligned(part) or not is_aligned(area))
+    part.is_inside(area) and (starts_aligned(part) or not starts_aligned(area))
   })
     and are_apart(parts)
     and every at: Point {
@@ -187,7 +187,7 @@ fn cut_aligned(area: Rect, width: Size, height: Size) -> List<Rect> {
   claim every part in result { 1 <= part.width <= width and 1 <= part.height <= height }
 
   parts = area.cut(width, height)
-  prove every part in parts { is_aligned(part) or not is_aligned(area) } by {
+  prove every part in parts { starts_aligned(part) or not starts_aligned(area) } by {
     divides_multiples(part.x - area.x, width, block_width)
     divides_multiples(part.y - area.y, height, max_cell)
   }

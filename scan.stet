@@ -66,9 +66,7 @@ fn Search.sift(self, sketch: Sketch, edit found: Tally) -> List<Remains> {
   surveys = parallel
     .map(batches(@plan.regions(sketch), 16), regions => {
       var cells = Cells.new()
-      regions.map(
-        region => Survey.new(@screen, region, sketch, @reference.moments.count, edit cells)
-      )
+      regions.map(region => Survey.new(@screen, region, @reference, sketch, edit cells))
     })
     .flatten()
 

@@ -9,6 +9,7 @@
 // cuts the reference differently. The sketch is the average of those cuts, so a description that's
 // near one of them is fairly near the sketch. Cells that only some phases cover are left out.
 
+import ./block { CellSide }
 import ./score { Moments }
 import ./sums { Outline, middle_gray }
 
@@ -34,7 +35,7 @@ internal data Phase {
 
 internal data Sketch {
   // The side of a cell, in pixels.
-  cell: Size,
+  cell: CellSide,
   // The number of cells that the reference touches, in any phase.
   width: Size,
   height: Size,
@@ -84,6 +85,8 @@ internal fn Sketch.least_cosine(self, ratio: F64) -> F64 {
 
 // No cell that's rated under this has a window whose score reaches the ratio.
 internal fn Sketch.least_rating(self, ratio: F64) -> Rating {
+  claim result >= 1
+
   rating_for(F32(@least_cosine(ratio).powi(2)))
 }
 
