@@ -169,6 +169,11 @@ internal spec fn Block.fits_in(self, area: Rect, cell: CellSide) -> Bool {
     and @y + block_height * cell <= area.y + area.height.round_up(block_height * cell)
 }
 
+// It's the other block, perhaps with fewer lanes.
+internal spec fn Block.is_part_of(self, other: Block) -> Bool {
+  @x == other.x and @y == other.y and @lanes & other.lanes == @lanes
+}
+
 // It's wholly above the other block, or to its left, so they share no position.
 spec fn Block.comes_before(self, other: Block, cell: CellSide) -> Bool {
   @y + block_height * cell <= other.y or @x + block_width * cell <= other.x

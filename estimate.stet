@@ -2,12 +2,14 @@
 // whose estimates come within their error of mattering.
 
 import masks
-import ./block { Block, block_height, block_width, lane_count }
+import ./block { Block, block_height, block_width, blocks_hold, lane_count }
 import ./fourier { Grid, Shape, Spectrum, lanes }
 import ./patch { Patch }
-import ./picture { Picture }
+import ./picture { Picture, Rect }
+import ./places { Hit }
 import ./reference { Reference }
-import ./shortlist { least_ratio, slack }
+import ./score { Score }
+import ./shortlist { is_on_screen, is_right_at, least_ratio, slack }
 import ./sums { Outline, Rough, Sums, Windows }
 import ./tally { Tally }
 
@@ -32,15 +34,141 @@ internal fn score_by_estimates(
   spectrum: Spectrum,
   edit grid: Grid,
 ) {
-  error = correlate(patch, reference, spectrum, edit grid)
-  var prospects = list_prospects(blocks, patch, reference, grid, error, least_ratio(tally.bar))
+  spec is_ready = (old tally).is_sound(screen, reference)
+    and can_estimate(blocks, patch, spectrum, screen, reference)
+  claim tally.continues(old tally)
+  claim if is_ready {
+    tally.is_sound(screen, reference) and tally.has_settled_all(blocks, screen, reference)
+  }
+
+  spec used = grid
+  var prospects = list_prospects(blocks, patch, reference, spectrum, tally.bar, edit grid)
+  prove prospects_of(blocks, patch, reference, spectrum, tally.bar, used) is some(listed)
+    and identical(listed, prospects)
+  prove if is_ready {
+    are_complete(prospects, blocks, tally.bar, screen, reference)
+  }
 
   // The best go first, so that they raise the bar for the rest.
   prospects.sort_by(prospect => -prospect.ceiling)
-  for prospect in prospects {
-    if prospect.ceiling < signed_square(least_ratio(tally.bar)) { break }
-    tally.score([prospect.block], patch, screen, reference)
+  prove if is_ready {
+    are_complete(prospects, blocks, tally.bar, screen, reference)
   }
+
+  prove if is_ready {
+    every prospect in prospects { is_right_at(patch, prospect.block, screen, reference) }
+  }
+
+  for done, prospect in prospects {
+    invariant tally.continues(old tally)
+    invariant if is_ready { tally.is_sound(screen, reference) }
+    invariant if is_ready {
+      every hit: Hit {
+        if hit.is_real(screen, reference)
+            and (any earlier in prospects[..done] { earlier.has(hit) }) {
+          tally.has_settled(hit)
+        }
+      }
+    }
+
+    if prospect.may_reach(tally.bar) { tally.score([prospect.block], patch, screen, reference) }
+  }
+}
+
+// The scan's proof takes this for granted: estimates rule out no hit that reaches the bar.
+internal spec fn estimates_are_right(screen: Picture, reference: Reference) -> Bool {
+  opaque
+  every shape: Shape {
+    if spectrum_of(reference, shape) returns spectrum {
+      is_right_spectrum(spectrum, shape, screen, reference)
+    }
+  }
+}
+
+internal spec fn is_right_spectrum(
+  spectrum: Spectrum,
+  shape: Shape,
+  screen: Picture,
+  reference: Reference,
+) -> Bool {
+  opaque
+  every patch: Patch {
+    every area: Rect {
+      every blocks: List<Block> {
+        if patch.is_loaded(screen, area, reference)
+            and area.width.round_up(block_width) + reference.width - 1 <= shape.width
+            and area.height.round_up(block_height) + reference.height - 1 <= shape.height
+            and (every block in blocks {
+              block.fits_in(area, 1)
+                and (block.x - area.x) % block_width == 0
+                and is_on_screen(block, screen, reference)
+            }) {
+          lists_all(blocks, patch, spectrum, screen, reference)
+        }
+      }
+    }
+  }
+}
+
+internal spec fn lists_all(
+  blocks: [Block],
+  patch: Patch,
+  spectrum: Spectrum,
+  screen: Picture,
+  reference: Reference,
+) -> Bool {
+  opaque
+  every bar: Score {
+    every used: Grid {
+      if prospects_of(blocks, patch, reference, spectrum, bar, used) is some(prospects) {
+        are_complete(prospects, blocks, bar, screen, reference)
+      }
+    }
+  }
+}
+
+// Each hit of the blocks that reaches the bar is in a prospect.
+spec fn are_complete(
+  prospects: [Prospect],
+  blocks: [Block],
+  bar: Score,
+  screen: Picture,
+  reference: Reference,
+) -> Bool {
+  every hit: Hit {
+    if hit.is_real(screen, reference)
+        and blocks_hold(blocks, 1, hit.x, hit.y)
+        and hit.score >= bar {
+      any prospect in prospects { prospect.has(hit) }
+    }
+  }
+}
+
+// Estimates lose none of the blocks' hits, and what's left of each block will be scored rightly.
+internal spec fn can_estimate(
+  blocks: [Block],
+  patch: Patch,
+  spectrum: Spectrum,
+  screen: Picture,
+  reference: Reference,
+) -> Bool {
+  lists_all(blocks, patch, spectrum, screen, reference) and every block in blocks {
+    every part: Block {
+      if part.is_part_of(block) { is_right_at(patch, part, screen, reference) }
+    }
+  }
+}
+
+// For claims, which can't edit a grid.
+fn prospects_of(
+  blocks: [Block],
+  patch: Patch,
+  reference: Reference,
+  spectrum: Spectrum,
+  bar: Score,
+  take grid: Grid,
+) -> List<Prospect>? {
+  list_prospects(blocks, patch, reference, spectrum, bar, edit grid)
 }
 
 // Returns how far off a result may be. That's less with the patch's mean taken off its grays.
@@ -59,20 +187,39 @@ simd fn correlate(patch: Patch, reference: Reference, spectrum: Spectrum, edit g
 // No lane's score has a signed square of more than `ceiling`.
 data Prospect { block: Block, ceiling: F64 }
 
+fn Prospect.may_reach(self, bar: Score) -> Bool { @ceiling >= signed_square(least_ratio(bar)) }
+
+// The hit is in one of its lanes, and its ceiling isn't too low for that.
+spec fn Prospect.has(self, hit: Hit) -> Bool {
+  opaque
+  @block.holds(1, hit.x, hit.y) and every bar: Score {
+    if bar <= hit.score { @may_reach(bar) }
+  }
+}
+
 inline fn signed_square(ratio: F64) -> F64 { ratio * ratio.abs() }
 
 simd fn list_prospects(
   blocks: [Block],
   patch: Patch,
   reference: Reference,
-  grid: Grid,
-  error: F64,
-  ratio: F64,
+  spectrum: Spectrum,
+  least: Score,
+  edit grid: Grid,
 ) -> List<Prospect> {
+  claim every prospect in result {
+    any block in blocks { prospect.block.is_part_of(block) }
+  }
+
+  error = correlate(patch, reference, spectrum, edit grid)
   count = F64(reference.moments.count)
-  (bar, least_variation) = (signed_square(ratio), count * count * (1.0 - slack))
+  (bar, least_variation) = (signed_square(least_ratio(least)), count * count * (1.0 - slack))
   var prospects = List<Prospect>(), windows = Windows {}, squares = [0.0; lane_count]
   for block in blocks {
+    invariant every prospect in prospects {
+      any whole in blocks { prospect.block.is_part_of(whole) }
+    }
+
     (x, y) = (block.x - patch.box.x, block.y - patch.box.y)
     var left = block.lanes
     if bar > 0.0 {

@@ -223,8 +223,8 @@ simd fn transpose(from: [Complexes], edit to: [Complexes]) {
   for k in 0..side { to[k].im = lanes(lane => square[lane][k]) }
 }
 
-// Both are powers of two. The width is at least 16, and the height is at least 32.
 internal data Shape { width: Size, height: Size }
+  where width >= 16, height >= 32, width.count_ones() == 1, height.count_ones() == 1
 
 // Reads 16 columns from `x`, and transforms them.
 inline fn fill_strip(
