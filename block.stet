@@ -51,6 +51,16 @@ internal spec fn Block.is_within(self, area: Rect, cell: CellSide) -> Bool {
   }
 }
 
+// Drops all but some of its lanes.
+internal inline fn Block.only(self, lanes: u64) -> Block {
+  claim result.x == @x, result.y == @y
+  claim every lane in 0..lane_count {
+    has_bit(result.lanes, lane) == (has_bit(@lanes, lane) and has_bit(lanes, lane))
+  }
+
+  Block { ..self, lanes: @lanes & lanes }
+}
+
 // Returns the blocks that hold each position of an area once.
 internal fn cover(area: Rect, cell: CellSide = 1) -> List<Block> {
   claim every block in result { block.is_within(area, cell) and block.is_on_grid(area, cell) }
@@ -333,7 +343,7 @@ internal inline fn Block.clipped(self, area: Rect, cell: CellSide) -> Block {
     cases cell
   }
 
-  Block { ..self, lanes: @lanes & lanes_within(area, @x, @y, cell) }
+  @only(lanes_within(area, @x, @y, cell))
 }
 
 // Makes two rows of eight lanes twice as wide and twice as tall.
@@ -370,19 +380,19 @@ internal fn count_refined(blocks: [Block], ratio: Size) -> Int {
   })
 }
 
+internal spec fn is_bounds(box: Rect, blocks: [Block], cell: CellSide) -> Bool {
+  (right, bottom) =
+    (box.x + box.width - block_width * cell, box.y + box.height - block_height * cell)
+  (every block in blocks { box.x <= block.x <= right and box.y <= block.y <= bottom })
+    and (any block in blocks { block.x == box.x })
+    and (any block in blocks { block.y == box.y })
+    and (any block in blocks { block.x == right })
+    and (any block in blocks { block.y == bottom })
+}
+
 // The smallest box around some blocks' positions, of which there's at least one.
 internal fn bounds_of(blocks: [Block], cell: CellSide) -> Rect {
-  claim every block in blocks {
-    result.x <= block.x
-      and result.y <= block.y
-      and block.x + block_width * cell <= result.x + result.width
-      and block.y + block_height * cell <= result.y + result.height
-  }
-
-  claim any block in blocks { block.x == result.x }
-  claim any block in blocks { block.y == result.y }
-  claim any block in blocks { block.x + block_width * cell == result.x + result.width }
-  claim any block in blocks { block.y + block_height * cell == result.y + result.height }
+  claim is_bounds(result, blocks, cell)
 
   var (left, top) = (blocks[0].x, blocks[0].y), right = 0, bottom = 0
   for done, block in blocks {

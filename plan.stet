@@ -6,6 +6,7 @@ import ./block {
 }
 import ./fourier { Shape }
 import ./picture { Point, Rect, are_apart, boxes_hold }
+import ./places { Hit }
 import ./reference { Reference }
 import ./sketch { Sketch }
 import ./tally { Goal }
@@ -22,21 +23,21 @@ internal spec fn Remains.is_valid(self) -> Bool {
     and every one in @blocks { one.is_aligned(@cell) and one.is_within(@area, @cell) }
 }
 
-internal spec fn Remains.holds(self, x: Int, y: Int) -> Bool {
-  @area.holds(x, y) and blocks_hold(@blocks, @cell, x, y)
+internal spec fn Remains.has(self, hit: Hit) -> Bool {
+  @area.holds(hit.x, hit.y) and blocks_hold(@blocks, @cell, hit.x, hit.y)
 }
 
 internal fn Remains.refine_to(edit self, cell: CellSide) {
   proved require @is_valid()
   claim @is_valid(), @area == old @area, @cell == min(old @cell, cell)
-  claim every at: Point {
-    if (old self).holds(at.x, at.y) { @holds(at.x, at.y) }
+  claim every hit: Hit {
+    if (old self).has(hit) { @has(hit) }
   }
 
   while @cell > cell {
     invariant @is_valid(), @area == old @area, @cell >= min(old @cell, cell)
-    invariant every at: Point {
-      if (old self).holds(at.x, at.y) { @holds(at.x, at.y) }
+    invariant every hit: Hit {
+      if (old self).has(hit) { @has(hit) }
     }
 
     @blocks = refine(@blocks, @cell, @area)

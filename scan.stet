@@ -8,19 +8,37 @@
 // Each step only drops positions that can't reach the bar, so the choice of steps never changes an
 // answer.
 
+part proofs/coverage
+
+import masks
 import parallel
-import ./block { Block, block_width, bounds_of, cover }
-import ./cells { Cells, lanes_reaching }
-import ./estimate { score_by_estimates, spectrum_of }
-import ./fourier { Grid }
+import ./block {
+  Block, CellSide, block_height, block_width, blocks_hold, bounds_of, cover, is_bounds,
+  starts_aligned,
+}
+import ./cells { Cells, is_fair, lanes_reaching, ratings_are_right }
+import ./estimate {
+  can_estimate, estimates_are_right, is_right_spectrum, lists_all, score_by_estimates, spectrum_of,
+}
+import ./fourier { Grid, Spectrum }
 import ./patch { Patch }
-import ./picture { Picture, Rect }
-import ./plan { Plan, Policy, Remains }
+import ./picture { Picture, Point, Rect, boxes_hold }
+import ./places { Hit }
+import ./plan { Plan, Policy, Remains, is_cut_into }
 import ./reference { Reference }
-import ./shortlist { least_ratio }
+import ./score { Score }
+import ./shortlist { is_on_screen, is_right_at, least_ratio, shortlists_are_right }
 import ./sketch { Sketch }
 import ./survey { Lead, Survey }
 import ./tally { Goal, Tally }
+
+// What the proofs take for granted, and only tests check: that the three kinds of vector arithmetic
+// give right answers when they're called as they should be.
+internal spec fn arithmetic_is_right(screen: Picture, reference: Reference) -> Bool {
+  shortlists_are_right(screen, reference)
+    and ratings_are_right(screen, reference)
+    and estimates_are_right(screen, reference)
+}
 
 internal fn scan(
   screen: Picture,
@@ -28,7 +46,18 @@ internal fn scan(
   goal: Goal,
   policy: Policy = :cheapest,
 ) -> Tally {
+  claim result.goal == goal
+  claim if arithmetic_is_right(screen, reference) {
+    result.is_sound(screen, reference) and every hit: Hit {
+      if hit.is_real(screen, reference) { result.has_settled(hit) }
+    }
+  }
+
   var found = Tally { goal }
+  prove every hit: Hit {
+    if hit.is_real(screen, reference) { reference.fits(screen, hit.x, hit.y) }
+  }
+
   if not reference.fits(screen, 0, 0) { return found }
   (columns, rows) = (screen.width - reference.width + 1, screen.height - reference.height + 1)
   positions = Rect { x: 0, y: 0, width: columns, height: rows }
@@ -37,9 +66,7 @@ internal fn scan(
   crowded = if search.plan.first_sketch is some(number) {
     search.sift(reference.sketches[number], edit found)
   } else {
-    search.settle_all(search.plan.tiles(positions), edit found, (tile, _) => {
-      Remains { area: tile, cell: 1, blocks: cover(tile) }
-    })
+    search.settle_all(search.tiles_of(positions, 0), [], edit found)
   }
 
   search.estimate(crowded, edit found)
@@ -47,6 +74,12 @@ internal fn scan(
 }
 
 type Search { screen: read Picture, reference: read Reference, plan: Plan }
+  claim @plan.positions.x == 0, @plan.positions.width == @screen.width - @reference.width + 1
+  claim @plan.positions.y == 0, @plan.positions.height == @screen.height - @reference.height + 1
+  claim @plan.width == @reference.width, @plan.height == @reference.height
+
+// `survey` is the number of the one that rated it, if the plan has a first sketch.
+data Tile { area: Rect, survey: Size = 0 }
 
 // What one core works with.
 type Job { tally: Tally, cells: Cells, patch: Patch }
@@ -56,139 +89,510 @@ fn Job.new(found: Tally) -> Job {
 }
 
 // Shares items evenly among at most `count` jobs.
-fn batches<T: Copy>(items: [T], count: Size) -> List<[T]> {
+fn batches<T: Copy + Equal>(items: [T], count: Size) -> List<[T]> {
+  require count >= 1
+  claim every item in items {
+    any batch in result { batch.has(item) }
+  }
+
+  claim every batch in result {
+    every item in batch { items.has(item) }
+  }
+
   jobs = min(count, items.size)
-  List.filled_by(jobs, job => items[job * items.size / jobs..(job + 1) * items.size / jobs])
+  var all = List<[T]>(), start = 0
+  for job in 0..jobs {
+    invariant start == job * items.size / max(jobs, 1), 0 <= start <= items.size
+    invariant every item in items[..start] {
+      any batch in all { batch.has(item) }
+    }
+
+    invariant every batch in all {
+      every item in batch { items.has(item) }
+    }
+
+    end = (job + 1) * items.size / jobs
+    all.push(items[start..end])
+    start = end
+  }
+
+  all
 }
 
 // Does steps 1 to 3, and returns the tiles that are left for step 4.
 fn Search.sift(self, sketch: Sketch, edit found: Tally) -> List<Remains> {
-  surveys = parallel
-    .map(batches(@plan.regions(sketch), 16), regions => {
-      var cells = Cells.new()
-      regions.map(region => Survey.new(@screen, region, @reference, sketch, edit cells))
-    })
-    .flatten()
+  proved require @is_first(sketch)
+  claim @advances(old found, found), every left in result { @can_search(left) }
+  claim every hit: Hit {
+    if @must_find(hit) and @is_sound(old found) { found.has_settled(hit) or is_left(result, hit) }
+  }
 
+  surveys = @survey_all(sketch)
   leads = surveys.flat_map(survey => survey.leads).sorted_by(lead => -Int(lead.rating))
   @follow(leads.first_items(4), sketch.cell, edit found)
   if found.bar < found.goal.floor and leads.size > 4 {
     @follow(leads[4..].first_items(@plan.extra_leads), sketch.cell, edit found)
   }
 
-  var tiles = List<(Size, Rect)>()
-  least = sketch.least_rating(least_ratio(found.bar))
-  for number, survey in surveys {
-    if survey.reaches(least) {
-      for tile in @plan.tiles(survey.area) { tiles.push((number, tile)) }
+  @settle_all(@list_tiles(surveys, sketch, found.bar), surveys, edit found)
+}
+
+// Does step 1.
+fn Search.survey_all(self, sketch: Sketch) -> List<Survey> {
+  proved require @is_first(sketch)
+  claim every one in result { @is_good_survey(one, sketch) }
+  claim every hit: Hit {
+    if @must_find(hit) {
+      any one in result { one.area.holds(hit.x, hit.y) }
     }
   }
 
-  @settle_all(tiles, edit found, ((number, tile), ratio) => {
-    blocks = surveys[number].select(tile, sketch.least_rating(ratio))
-    Remains { area: tile, cell: sketch.cell, blocks }
-  })
+  regions = @plan.regions(sketch)
+  prove every hit: Hit {
+    if @must_find(hit) { boxes_hold(regions, hit.x, hit.y) }
+  } by {
+    is_a_position(self, hit)
+  }
+
+  parts = parallel.map(batches(regions, 16), batch => @survey_batch(batch, sketch))
+  prove every region in regions {
+    any part in parts {
+      any one in part { one.area == region }
+    }
+  }
+
+  parts.flatten()
+}
+
+fn Search.survey_batch(self, regions: [Rect], sketch: Sketch) -> List<Survey> {
+  proved require @is_first(sketch)
+  proved require every region in regions {
+    starts_aligned(region) and region.is_inside(@plan.positions)
+  }
+
+  claim every one in result { @is_good_survey(one, sketch) }
+  claim every region in regions {
+    any one in result { one.area == region }
+  }
+
+  var cells = Cells.new(), surveys = List<Survey>()
+  for done, region in regions {
+    invariant every one in surveys { @is_good_survey(one, sketch) }
+    invariant surveys.size == done and every k in 0..done { surveys[k].area == regions[k] }
+
+    surveys.push(Survey.new(@screen, region, @reference, sketch, edit cells))
+  }
+
+  surveys
 }
 
 // Raises the bar by the scores around some leads. Those that matter will be found again.
 fn Search.follow(self, leads: [Lead], cell: Size, edit found: Tally) {
-  bars = parallel.map(batches(leads, 8), batch => {
-    var job = Job.new(found)
-    for lead in batch {
-      (x, y) = (max(lead.x + cell / 2 - block_width / 2, 0), max(lead.y - cell / 2, 0))
-      width = min(block_width, @plan.positions.width - x)
-      area = Rect { x, y, width, height: min(2 * cell, @plan.positions.height - y) }
-      job.patch.load(@screen, area, @reference)
-      job.tally.score(cover(area), job.patch, @screen, @reference)
-    }
+  claim @advances(old found, found)
 
-    job.tally.bar
-  })
+  bars = parallel.map(batches(leads, 8), batch => @bar_around(batch, cell, found))
+  for bar in bars {
+    invariant @advances(old found, found)
 
-  for bar in bars { found.bar = max(found.bar, bar) }
+    found.bar = max(found.bar, bar)
+  }
 }
 
-// Does step 3 for each tile. `remains_of` says what's left of one, given the ratio to reach.
-inline fn Search.settle_all<T: Plain>(
-  self,
-  tiles: [T],
-  edit found: Tally,
-  remains_of: pure fn(T, F64) -> Remains,
-) -> List<Remains> {
-  parts = parallel.map(batches(tiles, 24), batch => {
-    var job = Job.new(found), crowded = List<Remains>()
-    for tile in batch {
-      if @settle(remains_of(tile, least_ratio(job.tally.bar)), edit job) is some(left) {
-        crowded.push(left)
+fn Search.bar_around(self, leads: [Lead], cell: Size, found: Tally) -> Score {
+  claim if @is_sound(found) { found.goal.allows(result, @screen, @reference) }
+
+  var job = Job.new(found)
+  for lead in leads {
+    invariant job.tally.goal == found.goal, if @is_sound(found) { @is_sound(job.tally) }
+
+    (x, y) = (max(lead.x + cell / 2 - block_width / 2, 0), max(lead.y - cell / 2, 0))
+    width = min(block_width, @plan.positions.width - x)
+    area = Rect { x, y, width, height: min(2 * cell, @plan.positions.height - y) }
+    blocks = cover(area)
+    prove every one in blocks { is_on_screen(one, @screen, @reference) } by {
+      stays_on_screen(self, one, area)
+    }
+
+    @score(area, blocks, edit job)
+  }
+
+  job.tally.bar
+}
+
+fn Search.score(self, area: Rect, blocks: [Block], edit job: Job) {
+  proved require every one in blocks {
+    one.fits_in(area, 1) and is_on_screen(one, @screen, @reference)
+  }
+
+  claim @advances(old job.tally, job.tally)
+  claim if @is_sound(old job.tally) { job.tally.has_settled_all(blocks, @screen, @reference) }
+
+  job.patch.load(@screen, area, @reference)
+  prove if @is_right() {
+    every one in blocks { is_right_at(job.patch, one, @screen, @reference) }
+  }
+
+  job.tally.score(blocks, job.patch, @screen, @reference)
+}
+
+// The tiles of the regions where something may reach the bar.
+fn Search.list_tiles(self, surveys: [Survey], sketch: Sketch, bar: Score) -> List<Tile> {
+  proved require @is_first(sketch), every one in surveys { @is_good_survey(one, sketch) }
+  claim every tile in result { @can_start(tile, surveys) }
+  claim every hit: Hit {
+    if @must_find(hit)
+        and hit.score >= bar
+        and (any one in surveys { one.area.holds(hit.x, hit.y) }) {
+      is_in_a_tile(result, hit)
+    }
+  }
+
+  var tiles = List<Tile>()
+  least = sketch.least_rating(least_ratio(bar))
+  for number, survey in surveys {
+    invariant every tile in tiles { @can_start(tile, surveys) }
+    invariant every hit: Hit {
+      if @must_find(hit)
+          and hit.score >= bar
+          and (any one in surveys[..number] { one.area.holds(hit.x, hit.y) }) {
+        is_in_a_tile(tiles, hit)
       }
     }
 
-    (take job.tally, crowded)
-  })
+    prove every hit: Hit {
+      if @must_find(hit) and hit.score >= bar and survey.area.holds(hit.x, hit.y) {
+        survey.rating_at(hit.x, hit.y) >= least
+      }
+    }
+
+    if survey.reaches(least) { tiles.append(@tiles_of(survey.area, number)) }
+  }
+
+  tiles
+}
+
+fn Search.tiles_of(self, region: Rect, survey: Size) -> List<Tile> {
+  proved require starts_aligned(region)
+  claim every tile in result {
+    tile.survey == survey
+      and starts_aligned(tile.area)
+      and tile.area.is_inside(region)
+      and @plan.has_room_for(tile.area)
+  }
+
+  claim every hit: Hit {
+    if region.holds(hit.x, hit.y) { is_in_a_tile(result, hit) }
+  }
+
+  areas = @plan.tiles(region)
+  prove every hit: Hit {
+    if region.holds(hit.x, hit.y) { boxes_hold(areas, hit.x, hit.y) }
+  } by {
+    prove region.holds(point_of(hit).x, point_of(hit).y)
+  }
+
+  areas.map(area => Tile { area, survey })
+}
+
+// Does step 3 for each tile.
+fn Search.settle_all(self, tiles: [Tile], surveys: [Survey], edit found: Tally) -> List<Remains> {
+  proved require every tile in tiles { @can_start(tile, surveys) }
+  claim @advances(old found, found), every left in result { @can_search(left) }
+  claim every hit: Hit {
+    if @must_find(hit) and @is_sound(old found) and is_in_a_tile(tiles, hit) {
+      found.has_settled(hit) or is_left(result, hit)
+    }
+  }
+
+  parts = parallel.map(batches(tiles, 24), batch => @settle_batch(batch, surveys, found))
+  prove every hit: Hit {
+    if @must_find(hit) and @is_sound(found) and is_in_a_tile(tiles, hit) {
+      any part in parts { part.accounts_for(hit) }
+    }
+  }
+
+  @gather(parts, edit found)
+}
+
+// What one job found, and the tiles that it left for step 4.
+type Part { tally: Tally, crowded: List<Remains> = [] }
+
+fn Search.gather(self, take parts: List<Part>, edit found: Tally) -> List<Remains> {
+  proved require every part in parts { @is_good_part(part, found) }
+  claim @advances(old found, found), every left in result { @can_search(left) }
+  claim every hit: Hit {
+    if (any part in parts { part.accounts_for(hit) }) {
+      found.has_settled(hit) or is_left(result, hit)
+    }
+  }
 
   var crowded = List<Remains>()
-  for (tally, left) in take parts {
-    found.join(tally)
-    crowded.append(left)
+  for done, part in take parts {
+    invariant @advances(old found, found), every left in crowded { @can_search(left) }
+    invariant every hit: Hit {
+      if (any earlier in (old parts)[..done] { earlier.accounts_for(hit) }) {
+        found.has_settled(hit) or is_left(crowded, hit)
+      }
+    }
+
+    found.join(take part.tally)
+    crowded.append(take part.crowded)
   }
 
   crowded
 }
 
-// Scores what's left of a tile, or returns it if estimates would be quicker.
-fn Search.settle(self, take remains: Remains, edit job: Job) -> Remains? {
-  for sketch in @reference.sketches {
-    ratio = least_ratio(job.tally.bar)
-    if remains.blocks.is_empty() { return none }
-    if sketch.cell >= remains.cell or not @plan.wants_sketch(remains, sketch, ratio) { continue }
+fn Search.settle_batch(self, tiles: [Tile], surveys: [Survey], found: Tally) -> Part {
+  proved require every tile in tiles { @can_start(tile, surveys) }
+  claim @is_good_part(result, found)
+  claim every hit: Hit {
+    if @must_find(hit) and @is_sound(found) and is_in_a_tile(tiles, hit) {
+      result.accounts_for(hit)
+    }
+  }
 
-    remains.refine_to(sketch.cell)
-    least = sketch.least_rating(ratio)
-    for group in @plan.groups(replace(edit remains.blocks, []), sketch.cell) {
-      job.cells.load(@screen, bounds_of(group, sketch.cell), sketch)
-      for number, ratings in job.cells.rate(group, sketch, @reference.moments.count) {
-        lanes = group[number].lanes & lanes_reaching(ratings, least)
-        if lanes != 0 { remains.blocks.push(Block { ..group[number], lanes }) }
+  var job = Job.new(found), crowded = List<Remains>()
+  for done, tile in tiles {
+    invariant job.tally.goal == found.goal, if @is_sound(found) { @is_sound(job.tally) }
+    invariant every left in crowded { @can_search(left) }
+    invariant every hit: Hit {
+      if @must_find(hit) and @is_sound(found) and is_in_a_tile(tiles[..done], hit) {
+        job.tally.has_settled(hit) or is_left(crowded, hit)
       }
     }
+
+    if @settle(@start(tile, surveys, job.tally.bar), edit job) is some(left) { crowded.push(left) }
+  }
+
+  Part { tally: take job.tally, crowded }
+}
+
+// What's left of a tile after its survey, if it had one.
+fn Search.start(self, tile: Tile, surveys: [Survey], bar: Score) -> Remains {
+  proved require @can_start(tile, surveys)
+  claim @can_search(result)
+  claim every hit: Hit {
+    if @must_find(hit) and hit.score >= bar and tile.area.holds(hit.x, hit.y) { result.has(hit) }
+  }
+
+  number = @plan.first_sketch
+    else return Remains { area: tile.area, cell: 1, blocks: cover(tile.area) }
+  sketch = @reference.sketches[number]
+  least = sketch.least_rating(least_ratio(bar))
+  prove every hit: Hit {
+    if @must_find(hit) and hit.score >= bar and tile.area.holds(hit.x, hit.y) {
+      surveys[tile.survey].is_chosen(tile.area, least, point_of(hit))
+    }
+  }
+
+  Remains {
+    area: tile.area,
+    cell: sketch.cell,
+    blocks: surveys[tile.survey].select(tile.area, least),
+  }
+}
+
+// Scores what's left of a tile, or returns it if estimates would be quicker.
+fn Search.settle(self, take remains: Remains, edit job: Job) -> Remains? {
+  proved require @can_search(remains)
+  claim @advances(old job.tally, job.tally), if result is some(left) { @can_search(left) }
+  claim every hit: Hit {
+    if @must_find(hit) and @is_sound(old job.tally) and (old remains).has(hit) {
+      job.tally.has_settled(hit) or (result is some(left) and left.has(hit))
+    }
+  }
+
+  bar = job.tally.bar
+  for sketch in @reference.sketches {
+    invariant @can_search(remains), identical(job.tally, old job.tally)
+    invariant every hit: Hit {
+      if @must_find(hit) and hit.score >= bar and (old remains).has(hit) { remains.has(hit) }
+    }
+
+    if remains.blocks.is_empty() { return none }
+    if sketch.cell >= remains.cell or not @plan.wants_sketch(remains, sketch, least_ratio(bar)) {
+      continue
+    }
+
+    remains.refine_to(sketch.cell)
+    remains.blocks = @rule_out(remains, sketch, bar, edit job.cells)
   }
 
   if remains.blocks.is_empty() { return none }
   if @plan.wants_estimates(remains) { return remains }
   remains.refine_to(1)
-  for group in @plan.groups(take remains.blocks, 1) {
-    job.patch.load(@screen, bounds_of(group, 1), @reference)
-    job.tally.score(group, job.patch, @screen, @reference)
+  @score_all(remains, edit job)
+  none
+}
+
+// Returns the blocks that remain, without the lanes that a sketch rules out.
+fn Search.rule_out(
+  self,
+  remains: Remains,
+  sketch: Sketch,
+  bar: Score,
+  edit cells: Cells,
+) -> List<Block> {
+  proved require remains.is_valid(), remains.cell == sketch.cell
+  proved require @reference.sketches.any(other => identical(other, sketch))
+  claim every one in result {
+    one.is_aligned(sketch.cell) and one.is_within(remains.area, sketch.cell)
   }
 
-  none
+  claim @keeps(remains.blocks, result, sketch.cell, bar)
+
+  var kept = List<Block>()
+  groups = @plan.groups(remains.blocks, sketch.cell)
+  for done, group in groups {
+    invariant every one in kept {
+      one.is_aligned(sketch.cell) and one.is_within(remains.area, sketch.cell)
+    }
+
+    invariant every earlier in groups[..done] { @keeps(earlier, kept, sketch.cell, bar) }
+
+    @rule_out_in(group, remains.area, sketch, bar, edit cells, edit kept)
+  }
+
+  kept
+}
+
+fn Search.rule_out_in(
+  self,
+  group: [Block],
+  _tile: Rect,
+  sketch: Sketch,
+  bar: Score,
+  edit cells: Cells,
+  edit kept: List<Block>,
+) {
+  proved require every one in group {
+    one.is_aligned(sketch.cell) and one.is_within(_tile, sketch.cell)
+  }
+
+  proved require every one in kept {
+    one.is_aligned(sketch.cell) and one.is_within(_tile, sketch.cell)
+  }
+
+  proved require @reference.sketches.any(other => identical(other, sketch))
+  claim every one in kept {
+    one.is_aligned(sketch.cell) and one.is_within(_tile, sketch.cell)
+  }
+
+  claim every one in old kept { kept.has(one) }
+  claim @keeps(group, kept, sketch.cell, bar)
+
+  least = sketch.least_rating(least_ratio(bar))
+  area = bounds_of(group, sketch.cell)
+  prove every one in group { one.fits_in(area, sketch.cell) } by { cases sketch.cell }
+  ratings = cells.rate_area(@screen, area, group, @reference, sketch)
+  for number, whole in group {
+    invariant every one in kept {
+      one.is_aligned(sketch.cell) and one.is_within(_tile, sketch.cell)
+    }
+
+    invariant every one in old kept { kept.has(one) }
+    invariant @keeps(group[..number], kept, sketch.cell, bar)
+
+    part = whole.only(lanes_reaching(ratings[number], least))
+    prove every hit: Hit {
+      if @must_find(hit) and hit.score >= bar and whole.holds(sketch.cell, hit.x, hit.y) {
+        part.lanes != 0 and part.holds(sketch.cell, hit.x, hit.y)
+      }
+    }
+
+    if part.lanes != 0 { kept.push(part) }
+  }
+}
+
+fn Search.score_all(self, remains: Remains, edit job: Job) {
+  proved require @can_search(remains), remains.cell == 1
+  claim @advances(old job.tally, job.tally)
+  claim if @is_sound(old job.tally) {
+    job.tally.has_settled_all(remains.blocks, @screen, @reference)
+  }
+
+  prove every one in remains.blocks { is_on_screen(one, @screen, @reference) } by {
+    stays_on_screen(self, one, remains.area)
+  }
+
+  groups = @plan.groups(remains.blocks, 1)
+  for done, group in groups {
+    invariant @advances(old job.tally, job.tally)
+    invariant if @is_sound(old job.tally) {
+      every earlier in groups[..done] { job.tally.has_settled_all(earlier, @screen, @reference) }
+    }
+
+    @score(bounds_of(group, 1), group, edit job)
+  }
 }
 
 // Does step 4.
 fn Search.estimate(self, crowded: [Remains], edit found: Tally) {
+  proved require every left in crowded { @can_search(left) }
+  claim @advances(old found, found)
+  claim every hit: Hit {
+    if @must_find(hit) and @is_sound(old found) and is_left(crowded, hit) { found.has_settled(hit) }
+  }
+
   if crowded.is_empty() { return }
   spectrum = spectrum_of(@reference, @plan.shape)
+  prove if @is_right() {
+    is_right_spectrum(spectrum, @plan.shape, @screen, @reference)
+  }
 
   // A job's scratch space costs about as much to clear as a tile does to search.
-  parts = parallel.map(batches(crowded, (crowded.size / 32 + 1) * 4), batch => {
-    var job = Job.new(found), grid = Grid.new()
-    for tile in batch {
-      var remains = copy tile
-      remains.refine_to(1)
-      job.patch.load(@screen, remains.bounds(), @reference)
-      score_by_estimates(
-        edit job.tally,
-        remains.blocks,
-        job.patch,
-        @screen,
-        @reference,
-        spectrum,
-        edit grid,
-      )
+  jobs = batches(crowded, (crowded.size / 32 + 1) * 4)
+  parts = parallel.map(jobs, batch => @estimate_batch(batch, spectrum, found))
+  prove every hit: Hit {
+    if @must_find(hit) and @is_sound(found) and is_left(crowded, hit) {
+      any part in parts { part.has_settled(hit) }
+    }
+  }
+
+  spec all = parts
+  for done, part in take parts {
+    invariant @advances(old found, found)
+    invariant every earlier in all[..done] { found.continues(earlier) }
+
+    found.join(part)
+  }
+}
+
+fn Search.estimate_batch(self, tiles: [Remains], spectrum: Spectrum, found: Tally) -> Tally {
+  proved require every left in tiles { @can_search(left) }
+  proved require if @is_right() {
+    is_right_spectrum(spectrum, @plan.shape, @screen, @reference)
+  }
+
+  claim result.goal == found.goal, if @is_sound(found) { @is_sound(result) }
+  claim every hit: Hit {
+    if @must_find(hit) and @is_sound(found) and is_left(tiles, hit) { result.has_settled(hit) }
+  }
+
+  var job = Job.new(found), grid = Grid.new()
+  for done, tile in tiles {
+    invariant job.tally.goal == found.goal, if @is_sound(found) { @is_sound(job.tally) }
+    invariant every hit: Hit {
+      if @must_find(hit) and @is_sound(found) and is_left(tiles[..done], hit) {
+        job.tally.has_settled(hit)
+      }
     }
 
-    take job.tally
-  })
+    var remains = copy tile
+    remains.refine_to(1)
+    area = remains.bounds()
+    job.patch.load(@screen, area, @reference)
+    proof is_ready_to_estimate(self, remains, area, job.patch, spectrum)
+    score_by_estimates(
+      edit job.tally,
+      remains.blocks,
+      job.patch,
+      @screen,
+      @reference,
+      spectrum,
+      edit grid,
+    )
+  }
 
-  for part in take parts { found.join(part) }
+  take job.tally
 }
