@@ -3,11 +3,13 @@
 
 pub module
 
+part proofs/answers
+
 import ./difference { difference }
 import ./picture
-import ./places { Footprint, Hit, contenders, merge }
+import ./places { Footprint, Hit, are_separate, contenders, merge }
 import ./reference
-import ./scan { scan }
+import ./scan { arithmetic_is_right, scan }
 import ./score
 import ./tally { Goal, Tally }
 
@@ -86,10 +88,19 @@ pub fn find_all(
     }
   }
 
-  Tally { hits, best, .. } = scan(screen, reference, Goal { floor: min_score, margin: 2 })
+  claim if arithmetic_is_right(screen, reference) {
+    match result {
+      :found(all) => are_plain_matches(all, screen, reference, min_score)
+      :missing(why) => is_plain_miss(why, screen, reference, min_score)
+    }
+  }
+
+  found = scan(screen, reference, Goal { floor: min_score, margin: 2 })
+  proof if arithmetic_is_right(screen, reference) { has_what_was_wanted(found, screen, reference) }
+  Tally { hits, best, .. } = take found
   places = merge(hits, footprint(reference))
   if places.is_empty() { return :missing(miss(screen, reference, best)) }
-  :found(places.map(place => to_match(place, reference)))
+  :found(to_matches(places, reference))
 }
 
 pub type Outcome =
@@ -116,18 +127,105 @@ pub fn find_one(
   min_score: Score = default_min_score,
   margin: Margin = default_margin,
 ) -> Outcome {
+  claim if arithmetic_is_right(screen, reference) {
+    match result {
+      :found(only) => only.score >= min_score
+        and are_plain_matches([only], screen, reference, only.score - margin)
+      :ambiguous(all) => all.size >= 2
+        and all[0].score >= min_score
+        and are_plain_matches(all, screen, reference, all[0].score - margin)
+      :missing(why) => is_plain_miss(why, screen, reference, min_score)
+    }
+  }
+
+  // Nobody clicks on a guess: a lone answer beats all the rest of the screen by more than the
+  // margin.
+  claim if arithmetic_is_right(screen, reference) and result is :found(only) {
+    every rival: Hit {
+      if rival.is_real(screen, reference) and not is_under(rival, only, reference) {
+        only.score - rival.score > margin
+      }
+    }
+  }
+
   goal = Goal { floor: max(min_score - margin, -1), margin }
-  Tally { hits, best, .. } = scan(screen, reference, goal)
+  found = scan(screen, reference, goal)
+  proof if arithmetic_is_right(screen, reference) { has_what_was_wanted(found, screen, reference) }
+  Tally { hits, best, .. } = take found
   places = contenders(hits, footprint(reference), min_score, margin)
   match places {
     [] => :missing(miss(screen, reference, best))
     [only] => :found(to_match(only, reference))
-    else => :ambiguous(places.map(place => to_match(place, reference)))
+    else => :ambiguous(to_matches(places, reference))
   }
+}
+
+// The matches of a plain scan, which ranks every position that reaches the floor, and keeps each
+// that overlaps none that it has kept. Only one list can meet all three conditions.
+spec fn are_plain_matches(
+  all: [Match],
+  screen: Picture,
+  reference: Reference,
+  floor: Millionths,
+) -> Bool {
+  (every one in all {
+    one.hit().is_real(screen, reference) and one.has_bounds_of(reference) and one.score >= floor
+  })
+    and (every j in 0..all.size {
+      every i in 0..j {
+        all[i].hit().is_as_good_as(all[j].hit()) and not is_under(all[j].hit(), all[i], reference)
+      }
+    })
+    and every hit: Hit {
+      if hit.is_real(screen, reference) and hit.score >= floor {
+        any one in all {
+          one.hit().is_as_good_as(hit) and is_under(hit, one, reference)
+        }
+      }
+    }
+}
+
+// No position reaches the minimum, and this is the reason that a plain scan would give.
+spec fn is_plain_miss(why: Miss, screen: Picture, reference: Reference, min_score: Score) -> Bool {
+  has_room = reference.width <= screen.width and reference.height <= screen.height
+  match why {
+    :screen_too_small => not has_room
+    :blank_screen => has_room and every hit: Hit { not hit.is_real(screen, reference) }
+    :closest(near) => near.place.hit().is_real(screen, reference)
+      and near.place.has_bounds_of(reference)
+      and near.place.score < min_score
+      and every hit: Hit {
+        if hit.is_real(screen, reference) { near.place.hit().is_as_good_as(hit) }
+      }
+  }
+}
+
+spec fn Match.hit(self) -> Hit { Hit { x: @x, y: @y, score: @score } }
+
+spec fn Match.has_bounds_of(self, reference: Reference) -> Bool {
+  box = reference.bounds
+  @bounds.x == @x + box.x
+    and @bounds.y == @y + box.y
+    and @bounds.width == box.width
+    and @bounds.height == box.height
+}
+
+// The box around the hit's visible pixels shares a pixel with the match's.
+spec fn is_under(hit: Hit, one: Match, reference: Reference) -> Bool {
+  (hit.x - one.x).abs() < reference.bounds.width and (hit.y - one.y).abs() < reference.bounds.height
 }
 
 fn footprint(reference: Reference) -> Footprint {
   Footprint { width: reference.bounds.width, height: reference.bounds.height }
+}
+
+fn to_matches(hits: [Hit], reference: Reference) -> List<Match> {
+  claim result.size == hits.size
+  claim every at, hit in hits {
+    result[at].hit() == hit and result[at].has_bounds_of(reference)
+  }
+
+  hits.map(hit => to_match(hit, reference))
 }
 
 fn to_match(hit: Hit, reference: Reference) -> Match {

@@ -63,14 +63,14 @@ internal fn merge(take hits: List<Hit>, footprint: Footprint) -> List<Hit> {
   claim every place in result { (old hits).has(place) }
   claim every j in 0..result.size {
     every i in 0..j {
-      result[i].score >= result[j].score and are_separate(result[i], result[j], footprint)
+      result[i].is_as_good_as(result[j]) and are_separate(result[i], result[j], footprint)
     }
   }
 
   // A hit is only dropped for an overlapping place that's at least as good.
   claim every hit in old hits {
     any place in result {
-      place.score >= hit.score and not are_separate(hit, place, footprint)
+      place.is_as_good_as(hit) and not are_separate(hit, place, footprint)
     }
   }
 
@@ -82,13 +82,13 @@ internal fn merge(take hits: List<Hit>, footprint: Footprint) -> List<Hit> {
     invariant every place in places { hits[..at].has(place) }
     invariant every j in 0..places.size {
       every i in 0..j {
-        places[i].score >= places[j].score and are_separate(places[i], places[j], footprint)
+        places[i].is_as_good_as(places[j]) and are_separate(places[i], places[j], footprint)
       }
     }
 
     invariant every done in hits[..at] {
       any place in places {
-        place.score >= done.score and not are_separate(done, place, footprint)
+        place.is_as_good_as(done) and not are_separate(done, place, footprint)
       }
     }
 
@@ -124,6 +124,21 @@ internal fn contenders(
   // And there's no false alarm: each rival is somewhere else, and within the margin.
   claim every i in 1..result.size {
     are_separate(result[0], result[i], footprint) and result[0].score - result[i].score <= margin
+  }
+
+  // They're the places that merging gives, as far down as the margin.
+  claim every j in 0..result.size {
+    every i in 0..j {
+      result[i].is_as_good_as(result[j]) and are_separate(result[i], result[j], footprint)
+    }
+  }
+
+  claim every hit in old hits {
+    if result.size >= 1 and result[0].score - hit.score <= margin {
+      any place in result {
+        place.is_as_good_as(hit) and not are_separate(hit, place, footprint)
+      }
+    }
   }
 
   var places = merge(hits, footprint)
