@@ -1,5 +1,6 @@
 import random
-import ./reference { Reference }
+import ./block { cover }
+import ./tests/scenes { Scene, bar_under, noise }
 
 // A dark screen or a light one, with a random amount of noise.
 fn noisy(seed: u64, side: Size) -> Picture {
@@ -50,5 +51,36 @@ test "rough totals are within their roughness" (seed: u64) {
     expect F64(sums[0][0]) == F64(sum)
     expect (F64(deviations[0][0]) - exact).abs()
       <= sketch.outline.roughness() * F64(side * side) + 1e-7 * exact
+  }
+}
+
+// This is `ratings_are_right`, which the scan's proof takes for granted.
+test "a cell's rating allows each of its scores, wherever it is in an area" (seed: u64) {
+  set_time_limit(120s)
+  var rng = random.new(seed)
+  scene = Scene.new(edit rng, (8, 44), (140, 36))
+  Scene { screen, reference, area, .. } = scene
+  sample = scene.sample(edit rng, 12)
+  var cells = Cells.new()
+  for sketch in reference.sketches {
+    cells.load(noise(edit rng), Rect { ..area, x: 0, y: 0 }, sketch)
+    side = sketch.cell
+
+    // A block may start at any cell of the area, as long as it stays in what's loaded.
+    blocks = sample.map(((x, y, _)) => {
+      last_x = area.width.round_up(16 * side) - 16 * side
+      last_y = area.height.round_up(4 * side) - 4 * side
+      Block {
+        x: area.x + (((x - area.x) / side - rng.below(16)) * side).clamp(0, last_x),
+        y: area.y + (((y - area.y) / side - rng.below(4)) * side).clamp(0, last_y),
+        lanes: u64.max_value(),
+      }
+    })
+
+    ratings = cells.rate_area(screen, area, blocks, reference, sketch)
+    for number, (x, y, score) in sample {
+      lane = (y - blocks[number].y) / side * 16 + (x - blocks[number].x) / side
+      expect ratings[number][lane] >= sketch.least_rating(least_ratio(bar_under(edit rng, score)))
+    }
   }
 }

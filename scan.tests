@@ -3,6 +3,7 @@ import random { Rng }
 import ./iconfind { Margin, Match, Miss, Score, find_all, find_one }
 import ./tests/drawing { Canvas, badge, drawn, worn_badge }
 import ./tests/plain { Place }
+import ./tests/scenes { add_boxes, fade, punch_holes, round_off, speckled }
 
 fn to_place(found: Match) -> Place { Place { x: found.x, y: found.y, score: found.score } }
 
@@ -45,26 +46,6 @@ fn expect_agreement(screen: Canvas, icon: Canvas, min_score: Score, margin: Marg
   }
 }
 
-// Draws a flat ground with some share of other grays on it. Few grays make ties likely, and close
-// ones put windows on both sides of being flat.
-fn speckled(edit rng: Rng, width: Size, height: Size) -> Canvas {
-  (low, step, levels) = [(0, 1, 256), (0, 255, 2), (0, 85, 4), (252, 1, 4)][rng.below(4)]
-  share = [0.02, 0.3, 1.0][rng.below(3)]
-  var canvas = Canvas.new(width, height, u8(low + step * rng.below(levels)))
-  for edit pixel in canvas.pixels {
-    if rng.chance(share) { pixel.0 = u8(low + step * rng.below(levels)) }
-  }
-
-  canvas
-}
-
-fn punch_holes(edit rng: Rng, edit canvas: Canvas) {
-  share = [0.0, 0.1, 0.6][rng.below(3)]
-  for edit pixel in canvas.pixels {
-    if rng.chance(share) { pixel = (u8(rng.below(256)), [u8(0), 0, 254][rng.below(3)]) }
-  }
-}
-
 // Puts a few copies of a new icon on a screen with this many positions, and searches it.
 fn try_scene(edit rng: Rng, icon_size: (Int, Int), positions: (Int, Int)) {
   var icon = speckled(edit rng, icon_size.0, icon_size.1)
@@ -93,25 +74,6 @@ test "wide screens and tall ones give a plain scan's answers" (seed: u64, is_wid
   icon_size = (1 + rng.below(6), 1 + rng.below(5))
   (long, short) = (60 + rng.below(80), 1 + rng.below(3))
   try_scene(edit rng, icon_size, if is_wide { (long, short) } else { (short, long) })
-}
-
-// Paints some boxes, which unlike specks show in a sketch.
-fn add_boxes(edit rng: Rng, edit canvas: Canvas) {
-  for _ in 0..rng.between(1, 8) {
-    (width, height) = (rng.between(1, canvas.width), rng.between(1, canvas.height))
-    box = Canvas.new(width, height, u8(rng.below(256)))
-    canvas.stamp(box, rng.between(0, canvas.width - width), rng.between(0, canvas.height - height))
-  }
-}
-
-// Makes the corners transparent, which leaves an ellipse.
-fn round_off(edit canvas: Canvas) {
-  (width, height) = (canvas.width, canvas.height)
-  for at, edit pixel in canvas.pixels {
-    (across, down) =
-      ((2 * (at % width) + 1 - width) * height, (2 * (at / width) + 1 - height) * width)
-    if across * across + down * down > width * width * height * height { pixel.1 = 0 }
-  }
 }
 
 test "references that have sketches give a plain scan's answers" (seed: u64) {
@@ -197,9 +159,7 @@ test "faint twins tie exactly, whatever the floats lose" (seed: u64, is_light: B
   var rng = random.new(seed)
   var icon = Canvas.new(rng.between(8, 26), rng.between(8, 26), 0)
   add_boxes(edit rng, edit icon)
-  for edit pixel in icon.pixels {
-    pixel.0 = pixel.0 / 128 * 3 + if is_light { 252 } else { 0 }
-  }
+  fade(edit icon, is_light)
 
   var screen = Canvas.new(3 * icon.width, icon.height + 1, 0)
   for edit pixel in screen.pixels { pixel.0 = 255 * u8(rng.below(2)) }
