@@ -245,16 +245,8 @@ internal simd fn Cells.rate(self, blocks: [Block], sketch: Sketch, count: Int) -
   (width, height) = (sketch.width + block_width - 1, sketch.height + block_height - 1)
   shift = sketch.cell.trailing_zeros()
   pixels = sketch.count * sketch.cell * sketch.cell
-
-  // The product is scaled so that its square, over the squared deviations, is a cosine's square.
-  scale = F64(sketch.cell) / sketch.length
-  (per_product, per_sum) =
-    (F32(scale / F64(fineness)), F32(-scale * sketch.weight_sum / F64(pixels)))
-  error = F32(scale * sketch.product_error)
-
-  // This keeps the divisor above 0, and `Sketch.least_cosine` allows for it.
-  padding = F32(1.25 * sketch.outline.roughness() * F64(pixels))
-
+  scales = Scales.new(sketch)
+  padding = F32(sketch.padding() * F64(pixels))
   var all = List.filled(blocks.size, [u8(0); lane_count])
   for number, block in blocks {
     (x, y) = ((block.x - @x) >> shift, (block.y - @y) >> shift)
@@ -264,7 +256,7 @@ internal simd fn Cells.rate(self, blocks: [Block], sketch: Sketch, count: Int) -
     products = @multiply(sketch, x, y)
     for row in 0..block_height {
       for k in 0..block_width {
-        product = F32(products[row][k]).mul_add(per_product, sums[row][k].mul_add(per_sum, error))
+        product = scales.highest(products[row][k], sums[row][k])
         square = product * product.abs() / (deviations[row][k] + padding)
         all[number][row * block_width + k] = rating_for(square)
       }
@@ -272,6 +264,23 @@ internal simd fn Cells.rate(self, blocks: [Block], sketch: Sketch, count: Int) -
   }
 
   all
+}
+
+// A product is scaled so that its square, over the squared deviations, is a cosine's square.
+data Scales { per_product: F32, per_sum: F32, error: F32 }
+
+inline fn Scales.new(sketch: Sketch) -> Scales {
+  scale = F64(sketch.cell) / sketch.length
+  Scales {
+    per_product: F32(scale / F64(fineness)),
+    per_sum: F32(-scale * sketch.weight_sum / F64(sketch.count * sketch.cell * sketch.cell)),
+    error: F32(scale * sketch.product_error),
+  }
+}
+
+// Takes the window's mean off a product and scales it, erring upward.
+inline fn Scales.highest(self, product: i32, sum: F32) -> F32 {
+  F32(product).mul_add(@per_product, sum.mul_add(@per_sum, @error))
 }
 
 // Totals each weight times its part of a description, for the block that starts at a cell. The

@@ -84,3 +84,23 @@ test "a cell's rating allows each of its scores, wherever it is in an area" (see
     }
   }
 }
+
+test "a scaled product is never under the exact one" (seed: u64) {
+  var rng = random.new(seed)
+  Scene { screen, reference, area, .. } = Scene.new(edit rng, (8, 44), (1, 1))
+  var cells = Cells.new()
+  for sketch in reference.sketches {
+    cells.load(screen, area, sketch)
+    pixels = sketch.count * sketch.cell * sketch.cell
+    (sums, _) = cells.sums.measure_roughly(sketch.outline, pixels, 0, 0)
+    for k, product in cells.multiply(sketch, 0, 0)[0] {
+      centered = F64(product) / F64(fineness) - sketch.weight_sum * F64(sums[0][k]) / F64(pixels)
+      expect F64(Scales.new(sketch).highest(product, sums[0][k]))
+        >= centered * F64(sketch.cell) / sketch.length
+    }
+  }
+}
+
+test "the padding is more than a rough total can lack" {
+  for sketch in sketches() { expect sketch.padding() > sketch.outline.roughness() }
+}

@@ -175,3 +175,9 @@ test "one speck is enough to keep a block from being ruled out" {
   screen.pixels[each(0..130)].0 = each(101, 102)
   expect_agreement(screen, drawn(["0.9"]), -1, 0)
 }
+
+test "a window that's only just textured counts, even if the rest of its block is at its mean" {
+  var screen = Canvas.new(40, 6, 101)
+  (screen.pixels[45].0, screen.pixels[46].0) = (100, 102)
+  expect_agreement(screen, drawn(["09"]), 0.9, 0)
+}

@@ -63,6 +63,9 @@ internal inline fn rating_for(cosine_squared: F32) -> Rating {
 // The sketch's tests lean this far toward keeping a cell, which covers the error in their floats.
 const slack = 1e-4
 
+// A rating adds this to each pixel's squared deviation, which keeps their rough total above 0.
+internal fn Sketch.padding(self) -> F64 { 1.25 * @outline.roughness() }
+
 // The widest angle with the sketch that a window can have, if its score reaches this ratio. It's
 // returned as a cosine, which is 0 if nothing can be ruled out.
 internal fn Sketch.least_cosine(self, ratio: F64) -> F64 {
@@ -70,7 +73,7 @@ internal fn Sketch.least_cosine(self, ratio: F64) -> F64 {
 
   // A rating's squared deviations may be too large, by their roughness and their padding. That's
   // like one more cell that's wrong, and in a window that isn't flat, it's at most this share.
-  wrong = 1.0 - ratio * ratio + 2.25 * @outline.roughness() + slack
+  wrong = 1.0 - ratio * ratio + @outline.roughness() + @padding() + slack
   for phase in @phases {
     // At worst, all that the window gets wrong is in the sketch's cells.
     if wrong >= phase.share { return 0.0 }

@@ -1,8 +1,10 @@
+import math { pi }
 import random { Rng }
 import ./block { block_height, block_width, cover }
 import ./cells { Cells }
 import ./picture { Picture, Rect }
 import ./reference { Reference }
+import ./shortlist { least_ratio }
 
 // Boxes of random grays, with some noise on top.
 fn boxes(edit rng: Rng, width: Size, height: Size) -> List<u8> {
@@ -82,4 +84,37 @@ test "a sketch rules out a ramp" {
     cells.load(screen, area, sketch)
     expect cells.rate(cover(area, sketch.cell), sketch, 64 * 64)[0][0] < sketch.least_rating(0.9)
   }
+}
+
+test "the widest angle leaves room for the worst that floats do to a faint window" {
+  (pieces, ratio) = (each(0, 1, 8), each(0.5, 0.9, 0.999999))
+  phase = Phase { share: each(0.8, 1.0), cosine: each(0.9, 1.0) }
+  outline = Outline { pieces: List.filled(pieces, []) }
+  sketch = Sketch { ..Reference.new(framed(8)).sketches[0], outline, phases: [phase] }
+
+  // The faintest window has a squared deviation of 1 for each pixel, and this is counted with it.
+  extra = outline.roughness() + sketch.padding()
+  sine = ((1.0 - ratio * ratio / (1.0 + extra)) / phase.share).sqrt()
+  widest = if sine < 1.0 { sine.asin() + phase.cosine.acos() } else { pi / 2.0 }
+
+  // A rating's own steps round a few more times.
+  expect sketch.least_cosine(ratio) <= max(widest.cos() * (1.0 - 16.0 * F64(F32.epsilon())), 0.0)
+}
+
+// Only a reference this large has more roughness than a step between two ratings.
+test "a large, faint copy isn't ruled out" {
+  set_time_limit(120s)
+  side = 800
+  gray_at = List.filled_by(side + 7, y => u8(if y < side / 6 { 252 } else { 255 }))
+  grays = gray_at.flat_map(gray => List.filled(side, gray))
+  screen = Picture.new(side, side + 7, grays, :gray)
+  reference = Reference.new(
+    screen.crop(Rect { x: 0, y: each(0, 7), width: side, height: side }) else panic("it's inside")
+  )
+
+  area = Rect { x: 0, y: 0, width: 1, height: 8 }
+  sketch = reference.sketches[0]
+  var cells = Cells.new()
+  ratings = cells.rate_area(screen, area, cover(area, sketch.cell), reference, sketch)
+  expect sketch.cell == 8 and ratings[0][0] >= sketch.least_rating(least_ratio(1))
 }
