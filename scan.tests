@@ -17,8 +17,11 @@ fn expect_agreement(screen: Canvas, icon: Canvas, min_score: Score, margin: Marg
     return
   }
 
+  expect_ranking(screen, icon, plain.ranking(screen, icon), min_score, margin)
+}
+
+fn expect_ranking(screen: Canvas, icon: Canvas, ranked: [Place], min_score: Score, margin: Margin) {
   reference = Reference.new(icon.picture())
-  ranked = plain.ranking(screen, icon)
   places = plain.separate(ranked.filter(place => place.score >= min_score - margin), icon)
   matches = places.filter(place => place.score >= min_score)
   match find_all(screen.picture(), reference, min_score) {
@@ -35,7 +38,7 @@ fn expect_agreement(screen: Canvas, icon: Canvas, min_score: Score, margin: Marg
     :missing(miss) => expect rivals.is_empty() and closest(miss) == ranked.first()
   }
 
-  // On a screen this small, the searches above took the simplest way. The others agree too.
+  // The searches above took the cheapest way. The others agree too.
   goal = Goal { floor: min_score, margin }
   wanted = ranked.filter(place => place.score >= max(min_score, ranked[0].score - margin))
   for policy in Policy.all {
@@ -92,6 +95,58 @@ test "references that have sketches give a plain scan's answers" (seed: u64) {
   min_scores: [Score; 4] = [0.5, 0.8, 0.9, 1]
   margins: [Margin; 3] = [0, 0.02, 0.2]
   expect_agreement(screen, icon, min_scores[rng.below(4)], margins[rng.below(3)])
+}
+
+// Puts copies of an icon on a screen, each with a different scratch, so that their scores differ.
+fn add_worn_copies(edit rng: Rng, edit screen: Canvas, icon: Canvas) {
+  for _ in 0..rng.between(2, 5) {
+    var worn = copy icon
+    for _ in 0..rng.below(12) {
+      worn.pixels[rng.below(worn.pixels.size)].0 = u8(rng.below(256))
+    }
+
+    screen.stamp(
+      worn,
+      rng.between(0, screen.width - icon.width),
+      rng.between(0, screen.height - icon.height),
+    )
+  }
+}
+
+// Searches with the minimum, and then the margin, exactly at a rival's score and just past it.
+fn try_rivals(edit rng: Rng, sides: (Int, Int), positions: (Int, Int)) {
+  var icon =
+    Canvas.new(rng.between(sides.0, sides.1), rng.between(sides.0, sides.1), u8(rng.below(256)))
+  while plain.is_featureless(icon) { add_boxes(edit rng, edit icon) }
+  if rng.chance(0.4) { round_off(edit icon) }
+  if plain.is_featureless(icon) { return }
+
+  var screen = speckled(edit rng, icon.width + positions.0 - 1, icon.height + positions.1 - 1)
+  add_boxes(edit rng, edit screen)
+  add_worn_copies(edit rng, edit screen, icon)
+  ranked = plain.ranking(screen, icon)
+  places = plain.separate(ranked.first_items(2000), icon).first_items(4)
+  (best, rival) =
+    (places[0].score, places[rng.between(min(1, places.size - 1), places.size - 1)].score)
+
+  expect_ranking(screen, icon, ranked, rival, 0)
+  expect_ranking(screen, icon, ranked, min(rival + 0.000001, 1), 0.02)
+  expect_ranking(screen, icon, ranked, best, best - rival)
+  expect_ranking(screen, icon, ranked, best, max(best - rival - 0.000001, 0))
+}
+
+test "a rival counts up to exactly its score, on a screen of many tiles" {
+  set_time_limit(120s)
+  var rng = random.new(each(0..8))
+  positions = (rng.between(130, 280), rng.between(40, 90))
+  try_rivals(edit rng, (8, 20), positions)
+}
+
+test "a rival counts up to exactly its score, with the coarsest sketches" {
+  set_time_limit(120s)
+  var rng = random.new(each(0..4))
+  positions = (rng.between(130, 170), rng.between(34, 50))
+  try_rivals(edit rng, (33, 44), positions)
 }
 
 test "references that span tiles and bands give a plain scan's answers" (seed: u64, is_wide: Bool) {
