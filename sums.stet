@@ -1,7 +1,7 @@
 // Summed-area tables, which give the totals of a window's grays in a few reads.
 
 import ./block { block_height, block_width, lane_count }
-import ./picture { Rect }
+import ./picture { Point, Rect, are_apart, boxes_hold }
 import ./score { Moments }
 
 // Grays are counted from here, which makes their squares four times smaller.
@@ -11,6 +11,11 @@ internal const middle_gray = 128
 const max_pixels = (1 << 31) / (middle_gray * middle_gray) - 1
 
 internal type Vector = [i32; block_width]
+
+// The two are the same in 32 bits.
+internal spec fn wraps_to(exact: Int, total: Int) -> Bool {
+  (exact - total).floor_mod(1 << 32) == 0
+}
 
 // Each row has `width` sums and then `width` sums of squares. An item totals what's above it and to
 // its left. The items wrap, but any difference of them that fits in 32 bits is still exact.
@@ -52,11 +57,13 @@ inline fn accumulate(
   for number in 0..count {
     (sums, squares) = read(number)
     for which, values in [sums, squares] {
-      running = spread(spread(spread(spread(values, 1), 2), 4), 8)
       at = which * (row.size / 2) + number * block_width
-      for k in 0..block_width { so_far[which][k] = so_far[which][k] +% running[k] }
-      for k in 0..block_width { row[at + k] = above[at + k] +% so_far[which][k] -% values[k] }
-      so_far[which] = [so_far[which][block_width - 1]; block_width]
+      add_vector(
+        values,
+        above[at..][..block_width],
+        edit row[at..][..block_width],
+        edit so_far[which],
+      )
     }
   }
 
@@ -66,8 +73,53 @@ inline fn accumulate(
   }
 }
 
+// Works out one vector of a row's items. Each lane of `so_far` has the total of the row's values.
+inline fn add_vector(values: Vector, above: [i32], edit items: [i32], edit so_far: Vector) {
+  require above.size == block_width, items.size == block_width
+  claim every k in 0..block_width {
+    wraps_to(above[k] + (old so_far)[k] + sum_of(values, 0, k), items[k])
+  }
+
+  claim every k in 0..block_width {
+    wraps_to((old so_far)[block_width - 1] + sum_of(values, 0, block_width), so_far[k])
+  }
+
+  running = running_totals(values)
+  for k in 0..block_width { so_far[k] = so_far[k] +% running[k] }
+  for k in 0..block_width { items[k] = above[k] +% so_far[k] -% values[k] }
+  so_far = [so_far[block_width - 1]; block_width]
+}
+
+spec fn sum_of(values: Vector, from: Int, to: Int) -> Int {
+  require 0 <= to <= block_width
+
+  values[..to].sum() - values[..from.clamp(0, to)].sum()
+}
+
+// Each lane totals `reach` values, up to its own.
+spec fn totals_back(totals: Vector, values: Vector, reach: Int) -> Bool {
+  every k in 0..block_width { wraps_to(sum_of(values, k + 1 - reach, k + 1), totals[k]) }
+}
+
+inline fn running_totals(values: Vector) -> Vector {
+  claim totals_back(result, values, block_width)
+
+  prove totals_back(values, values, 1)
+  twos = spread(values, 1)
+  prove totals_back(twos, values, 2)
+  fours = spread(twos, 2)
+  prove totals_back(fours, values, 4)
+  eights = spread(fours, 4)
+  prove totals_back(eights, values, 8)
+  spread(eights, 8)
+}
+
 // Adds each lane to the one that's `distance` after it.
 inline fn spread(values: Vector, distance: Size) -> Vector {
+  claim every k in 0..block_width {
+    wraps_to(values[k] + if k >= distance { values[k - distance] } else { 0 }, result[k])
+  }
+
   var moved = [i32(0); block_width]
   for k in 0..block_width {
     moved[k] = if k >= distance { values[k - distance] } else { 0 }
@@ -107,6 +159,19 @@ internal fn Sums.spread_of(self, width: Size, height: Size) -> (u8, F64) {
 
 // Cuts a box into pieces that are small enough for 32-bit totals.
 fn cut_into_pieces(width: Size, height: Size, cell: Size) -> List<Rect> {
+  claim every piece in result {
+    piece.width * piece.height * cell * cell * middle_gray * middle_gray <= i32.max_value()
+  }
+
+  claim are_apart(result),
+    every piece in result {
+      piece.x + piece.width <= width and piece.y + piece.height <= height
+    }
+
+  claim every at: Point {
+    if 0 <= at.x < width and 0 <= at.y < height { boxes_hold(result, at.x, at.y) }
+  }
+
   max_cells = max_pixels / (cell * cell)
   piece_width = width.clamp(1, max_cells)
   Rect { x: 0, y: 0, width, height }.cut(piece_width, max_cells / piece_width)
@@ -215,18 +280,62 @@ internal inline fn Sums.measure_roughly(
 
 // Returns the sums and then the squares for each row of a block.
 inline fn Sums.totals_within(self, corners: [Corners], x: Size, y: Size) -> [Vector; 8] {
+  claim every line in 0..8 {
+    every k in 0..block_width {
+      wraps_to(@corner_total(corners, x + k, y, line), result[line][k])
+    }
+  }
+
   var totals = [[i32(0); block_width]; 8]
   width = @width
   reach = 7 * width + block_width
-  for pair in corners {
+  for done, pair in corners {
+    invariant every line in 0..8 {
+      every k in 0..block_width {
+        wraps_to(@corner_total(corners[..done], x + k, y, line), totals[line][k])
+      }
+    }
+
     plus = @items[(y + pair.plus.y) * 2 * width + x + pair.plus.x..][..reach]
     minus = @items[(y + pair.minus.y) * 2 * width + x + pair.minus.x..][..reach]
-    for line in 0..8 {
-      for k in 0..block_width {
-        totals[line][k] = totals[line][k] +% plus[line * width + k] -% minus[line * width + k]
+    spec before = totals
+    add_difference(plus, minus, width, edit totals)
+    prove every line in 0..8 {
+      every k in 0..block_width {
+        wraps_to(
+          before[line][k] + @item(pair.plus, x + k, y, line) - @item(pair.minus, x + k, y, line),
+          totals[line][k],
+        )
       }
     }
   }
 
   totals
+}
+
+spec fn Sums.corner_total(self, corners: [Corners], x: Int, y: Int, line: Int) -> Int {
+  corners.sum(pair => @item(pair.plus, x, y, line) - @item(pair.minus, x, y, line))
+}
+
+// A line is half a row: its sums or its squares.
+spec fn Sums.item(self, corner: Corner, x: Int, y: Int, line: Int) -> Int {
+  Int(@items.get((2 * (y + corner.y) + line) * @width + x + corner.x) else 0)
+}
+
+inline fn add_difference(plus: [i32], minus: [i32], width: Size, edit totals: [Vector; 8]) {
+  require plus.size == 7 * width + block_width, minus.size == plus.size
+  claim every line in 0..8 {
+    every k in 0..block_width {
+      wraps_to(
+        (old totals)[line][k] + plus[line * width + k] - minus[line * width + k],
+        totals[line][k],
+      )
+    }
+  }
+
+  for line in 0..8 {
+    for k in 0..block_width {
+      totals[line][k] = totals[line][k] +% plus[line * width + k] -% minus[line * width + k]
+    }
+  }
 }
