@@ -118,3 +118,25 @@ test "a large, faint copy isn't ruled out" {
   ratings = cells.rate_area(screen, area, cover(area, sketch.cell), reference, sketch)
   expect sketch.cell == 8 and ratings[0][0] >= sketch.least_rating(least_ratio(1))
 }
+
+// A cell's description is at most `fineness * middle_gray + 1` long, so this is the most that the
+// total of a sketch's products can be.
+fn largest_total(sketch: Sketch) -> F64 {
+  weights = sketch.tall_taps.flat_map(tap => tap.weights[..].list())
+    + sketch.short_taps.flat_map(tap => tap.weights[..].list())
+  weights.sum(pair => F64(pair[0]).hypot(F64(pair[1]))) * F64(fineness * middle_gray + 1)
+}
+
+test "no screen can make a sketch's total wrap" {
+  set_time_limit(120s)
+  side = each(64, 128, 250)
+
+  // Nearly every cell has the largest weight, if the commonest gray is black but has few pixels.
+  grays =
+    List.filled_by(side * side, at => if at < side * side / 20 { u8(0) } else { u8(255 - at % 31) })
+  for picture in [framed(side), Picture.new(side, side, grays, :gray)] {
+    sketches = Reference.new(picture).sketches
+    expect not sketches.is_empty()
+    for sketch in sketches { expect largest_total(sketch) <= F64(i32.max_value()) }
+  }
+}
