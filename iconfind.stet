@@ -43,6 +43,10 @@ Match is Shown {
 
 // The pixel to click, which is in the middle of the bounds.
 pub fn Match.center(self) -> Point {
+  // It has as many of the bounds' pixels before it as after it, or one more.
+  claim 0 <= (result.x - @bounds.x) - (@bounds.x + @bounds.width - 1 - result.x) <= 1
+  claim 0 <= (result.y - @bounds.y) - (@bounds.y + @bounds.height - 1 - result.y) <= 1
+
   Point { x: @bounds.x + @bounds.width / 2, y: @bounds.y + @bounds.height / 2 }
 }
 

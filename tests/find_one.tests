@@ -49,3 +49,7 @@ test "the widest margin and the lowest minimum are accepted" {
   expect search([badge(), badge()], -1, 2).starts_with("ambiguous")
   expect search([], -1, 2) == "no match: the screen is blank"
 }
+
+test "the defaults are those in the README" {
+  expect iconfind.default_min_score == 0.9 and iconfind.default_margin == 0.02
+}
