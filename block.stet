@@ -152,8 +152,6 @@ inline fn block_at(area: Rect, x: Size, y: Size, cell: CellSide) -> Block {
         and y <= at.y < y + block_height * cell {
       result.holds(cell, at.x, at.y)
     }
-  } by {
-    cases cell
   }
 
   lanes = lanes_within(area, x, y, cell)
@@ -208,7 +206,6 @@ inline fn lanes_between(left: Size, right: Size, top: Size, bottom: Size) -> u64
 
   columns = low_bits(min(right, block_width)) & ~low_bits(left)
   rows = low_bits(bottom * block_width) & ~low_bits(top * block_width)
-  prove columns < 1 << 16
   prove every k in 0..64 { has_bit(columns, k) == (left <= k < min(right, 16)) }
   prove every k in 0..64 { has_bit(rows, k) == (top * 16 <= k < bottom * 16) }
   all = in_each_row(columns)
@@ -255,15 +252,7 @@ internal fn refine(blocks: [Block], cell: CellSide, area: Rect) -> List<Block> {
   var finer = List<Block>()
   finer.reserve(4 * blocks.size)
   for done, block in blocks {
-    invariant every part in finer { part.is_aligned(cell / 2) and part.is_within(area, cell / 2) }
-    invariant every at: Point {
-      if area.holds(at.x, at.y) and blocks_hold(blocks[..done], cell, at.x, at.y) {
-        blocks_hold(finer, cell / 2, at.x, at.y)
-      }
-    }
-
     for quarter in 0..4 {
-      invariant every part in finer { part.is_aligned(cell / 2) and part.is_within(area, cell / 2) }
       invariant every at: Point {
         if area.holds(at.x, at.y)
             and (blocks_hold(blocks[..done], cell, at.x, at.y)
@@ -298,15 +287,13 @@ inline fn Block.quarter(self, column: Size, row: Size, cell: CellSide, area: Rec
   require cell >= 2, column < 2, row < 2
   proved require starts_aligned(area), @is_aligned(cell)
   claim result.is_aligned(cell / 2)
-  claim result.lanes == 0 or result.is_within(area, cell / 2) by { cases cell }
+  claim result.lanes == 0 or result.is_within(area, cell / 2)
   claim every at: Point {
     if area.holds(at.x, at.y)
         and @holds(cell, at.x, at.y)
         and @quarter_of(cell, at) == 2 * row + column {
       result.lanes != 0 and result.holds(cell / 2, at.x, at.y)
     }
-  } by {
-    cases cell
   }
 
   half = cell / 2
@@ -425,7 +412,5 @@ proof fn lanes_correspond(
   claim if whole.lane_of(cell, at.x, at.y) >= 0 and whole.quarter_of(cell, at) == 2 * row + column {
     lane >= 0
       and whole.lane_of(cell, at.x, at.y) == 32 * row + 8 * column + lane / 32 * 16 + lane % 16 / 2
-  } by {
-    cases cell, row, column
   }
 }

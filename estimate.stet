@@ -60,7 +60,6 @@ internal fn score_by_estimates(
   }
 
   for done, prospect in prospects {
-    invariant tally.continues(old tally)
     invariant if is_ready { tally.is_sound(screen, reference) }
     invariant if is_ready {
       every hit: Hit {

@@ -19,9 +19,7 @@ internal fn Patch.new() -> Patch { Patch { sums: Sums.new() } }
 internal fn Patch.load(edit self, screen: Picture, area: Rect, reference: Reference) {
   claim @is_loaded(screen, area, reference)
 
-  spec used = self
   @fill(screen, area, reference)
-  prove filled(used, screen, area, reference) is some(patch) and identical(patch, self)
 }
 
 // It's what loading this area leaves in a patch, whatever that held before.

@@ -76,11 +76,6 @@ internal fn Rect.cut(self, width: Size, height: Size) -> List<Rect> {
   var parts = List<Rect>()
   (right, bottom) = (@x + @width, @y + @height)
   for y in @y..bottom by height {
-    invariant every part in parts {
-      part.is_part_of(self, width, height) and part.y + part.height <= y
-    }
-
-    invariant are_apart(parts)
     invariant every at: Point {
       if @holds(at.x, at.y) and at.y < y { boxes_hold(parts, at.x, at.y) }
     }
@@ -89,13 +84,6 @@ internal fn Rect.cut(self, width: Size, height: Size) -> List<Rect> {
       invariant every part in parts {
         part.is_part_of(self, width, height)
           and (part.y + part.height <= y or (part.y == y and part.x + part.width <= x))
-      }
-
-      invariant are_apart(parts)
-      invariant every at: Point {
-        if @holds(at.x, at.y) and (at.y < y or (at.y < y + height and at.x < x)) {
-          boxes_hold(parts, at.x, at.y)
-        }
       }
 
       parts.push(Rect { x, y, width: min(width, right - x), height: min(height, bottom - y) })

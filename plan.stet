@@ -35,11 +35,6 @@ internal fn Remains.refine_to(edit self, cell: CellSide) {
   }
 
   while @cell > cell {
-    invariant @is_valid(), @area == old @area, @cell >= min(old @cell, cell)
-    invariant every hit: Hit {
-      if (old self).has(hit) { @has(hit) }
-    }
-
     @blocks = refine(@blocks, @cell, @area)
     @cell /= 2
   }
@@ -187,22 +182,7 @@ fn cut_aligned(area: Rect, width: Size, height: Size) -> List<Rect> {
   claim is_cut_into(area, result)
   claim every part in result { 1 <= part.width <= width and 1 <= part.height <= height }
 
-  parts = area.cut(width, height)
-  prove every part in parts { starts_aligned(part) or not starts_aligned(area) } by {
-    divides_multiples(part.x - area.x, width, block_width)
-    divides_multiples(part.y - area.y, height, max_cell)
-  }
-
-  parts
-}
-
-proof fn divides_multiples(multiple: Int, number: Int, factor: Int) {
-  require multiple >= 0, number >= 1, factor >= 1, multiple % number == 0, number % factor == 0
-  claim multiple % factor == 0
-
-  prove multiple == multiple / number * (number / factor) * factor
-
-  index_splits(multiple / number * (number / factor), 0, factor)
+  area.cut(width, height)
 }
 
 // A region is some whole tiles. It's large, so that few pixels are read twice, unless its cells
@@ -248,10 +228,6 @@ internal fn Plan.groups(self, take blocks: List<Block>, cell: CellSide) -> List<
   for done, block in blocks {
     invariant every one in blocks[..done] {
       any group in groups { group.has(one) }
-    }
-
-    invariant every group in groups {
-      every one in group { blocks.has(one) }
     }
 
     box = bounds_of([block], cell)

@@ -196,8 +196,6 @@ pub fn Reference.score_at(self, screen: Picture, x: Int, y: Int) -> Score? {
 
   var window = Moments {}, products = 0
   for row in 0..@height {
-    invariant @totals(screen, x, y, row * @width).are(window, products)
-
     for column in 0..@width {
       invariant @totals(screen, x, y, row * @width + column).are(window, products)
 

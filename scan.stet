@@ -6,11 +6,10 @@
 // 4. If too much is left of a tile, its scores are first estimated by Fourier transforms.
 //
 // Each step only drops positions that can't reach the bar, so the choice of steps never changes an
-// answer.
+// answer. Each function claims that for its step, in the terms that proofs/coverage.stet defines.
 
 part proofs/coverage
 
-import masks
 import parallel
 import ./block {
   Block, CellSide, block_height, block_width, blocks_hold, bounds_of, cover, is_bounds,
@@ -54,10 +53,6 @@ internal fn scan(
   }
 
   var found = Tally { goal }
-  prove every hit: Hit {
-    if hit.is_real(screen, reference) { reference.fits(screen, hit.x, hit.y) }
-  }
-
   if not reference.fits(screen, 0, 0) { return found }
   (columns, rows) = (screen.width - reference.width + 1, screen.height - reference.height + 1)
   positions = Rect { x: 0, y: 0, width: columns, height: rows }
@@ -102,13 +97,8 @@ fn batches<T: Copy + Equal>(items: [T], count: Size) -> List<[T]> {
   jobs = min(count, items.size)
   var all = List<[T]>(), start = 0
   for job in 0..jobs {
-    invariant start == job * items.size / max(jobs, 1), 0 <= start <= items.size
     invariant every item in items[..start] {
       any batch in all { batch.has(item) }
-    }
-
-    invariant every batch in all {
-      every item in batch { items.has(item) }
     }
 
     end = (job + 1) * items.size / jobs
@@ -150,8 +140,6 @@ fn Search.survey_all(self, sketch: Sketch) -> List<Survey> {
   regions = @plan.regions(sketch)
   prove every hit: Hit {
     if @must_find(hit) { boxes_hold(regions, hit.x, hit.y) }
-  } by {
-    is_a_position(self, hit)
   }
 
   parts = parallel.map(batches(regions, 16), batch => @survey_batch(batch, sketch))
@@ -176,10 +164,7 @@ fn Search.survey_batch(self, regions: [Rect], sketch: Sketch) -> List<Survey> {
   }
 
   var cells = Cells.new(), surveys = List<Survey>()
-  for done, region in regions {
-    invariant every one in surveys { @is_good_survey(one, sketch) }
-    invariant surveys.size == done and every k in 0..done { surveys[k].area == regions[k] }
-
+  for region in regions {
     surveys.push(Survey.new(@screen, region, @reference, sketch, edit cells))
   }
 
@@ -191,11 +176,7 @@ fn Search.follow(self, leads: [Lead], cell: Size, edit found: Tally) {
   claim @advances(old found, found)
 
   bars = parallel.map(batches(leads, 8), batch => @bar_around(batch, cell, found))
-  for bar in bars {
-    invariant @advances(old found, found)
-
-    found.bar = max(found.bar, bar)
-  }
+  for bar in bars { found.bar = max(found.bar, bar) }
 }
 
 fn Search.bar_around(self, leads: [Lead], cell: Size, found: Tally) -> Score {
@@ -228,6 +209,8 @@ fn Search.score(self, area: Rect, blocks: [Block], edit job: Job) {
   claim if @is_sound(old job.tally) { job.tally.has_settled_all(blocks, @screen, @reference) }
 
   job.patch.load(@screen, area, @reference)
+
+  // This is where the proof takes the shortlists for granted.
   prove if @is_right() {
     every one in blocks { is_right_at(job.patch, one, @screen, @reference) }
   }
@@ -251,13 +234,6 @@ fn Search.list_tiles(self, surveys: [Survey], sketch: Sketch, bar: Score) -> Lis
   least = sketch.least_rating(least_ratio(bar))
   for number, survey in surveys {
     invariant every tile in tiles { @can_start(tile, surveys) }
-    invariant every hit: Hit {
-      if @must_find(hit)
-          and hit.score >= bar
-          and (any one in surveys[..number] { one.area.holds(hit.x, hit.y) }) {
-        is_in_a_tile(tiles, hit)
-      }
-    }
 
     prove every hit: Hit {
       if @must_find(hit) and hit.score >= bar and survey.area.holds(hit.x, hit.y) {
@@ -284,14 +260,7 @@ fn Search.tiles_of(self, region: Rect, survey: Size) -> List<Tile> {
     if region.holds(hit.x, hit.y) { is_in_a_tile(result, hit) }
   }
 
-  areas = @plan.tiles(region)
-  prove every hit: Hit {
-    if region.holds(hit.x, hit.y) { boxes_hold(areas, hit.x, hit.y) }
-  } by {
-    prove region.holds(point_of(hit).x, point_of(hit).y)
-  }
-
-  areas.map(area => Tile { area, survey })
+  @plan.tiles(region).map(area => Tile { area, survey })
 }
 
 // Does step 3 for each tile.
@@ -317,6 +286,7 @@ fn Search.settle_all(self, tiles: [Tile], surveys: [Survey], edit found: Tally) 
 // What one job found, and the tiles that it left for step 4.
 type Part { tally: Tally, crowded: List<Remains> = [] }
 
+// Joins the jobs' tallies, and returns all the tiles that they left.
 fn Search.gather(self, take parts: List<Part>, edit found: Tally) -> List<Remains> {
   proved require every part in parts { @is_good_part(part, found) }
   claim @advances(old found, found), every left in result { @can_search(left) }
@@ -327,14 +297,7 @@ fn Search.gather(self, take parts: List<Part>, edit found: Tally) -> List<Remain
   }
 
   var crowded = List<Remains>()
-  for done, part in take parts {
-    invariant @advances(old found, found), every left in crowded { @can_search(left) }
-    invariant every hit: Hit {
-      if (any earlier in (old parts)[..done] { earlier.accounts_for(hit) }) {
-        found.has_settled(hit) or is_left(crowded, hit)
-      }
-    }
-
+  for part in take parts {
     found.join(take part.tally)
     crowded.append(take part.crowded)
   }
@@ -352,15 +315,7 @@ fn Search.settle_batch(self, tiles: [Tile], surveys: [Survey], found: Tally) -> 
   }
 
   var job = Job.new(found), crowded = List<Remains>()
-  for done, tile in tiles {
-    invariant job.tally.goal == found.goal, if @is_sound(found) { @is_sound(job.tally) }
-    invariant every left in crowded { @can_search(left) }
-    invariant every hit: Hit {
-      if @must_find(hit) and @is_sound(found) and is_in_a_tile(tiles[..done], hit) {
-        job.tally.has_settled(hit) or is_left(crowded, hit)
-      }
-    }
-
+  for tile in tiles {
     if @settle(@start(tile, surveys, job.tally.bar), edit job) is some(left) { crowded.push(left) }
   }
 
@@ -404,7 +359,6 @@ fn Search.settle(self, take remains: Remains, edit job: Job) -> Remains? {
 
   bar = job.tally.bar
   for sketch in @reference.sketches {
-    invariant @can_search(remains), identical(job.tally, old job.tally)
     invariant every hit: Hit {
       if @must_find(hit) and hit.score >= bar and (old remains).has(hit) { remains.has(hit) }
     }
@@ -444,10 +398,6 @@ fn Search.rule_out(
   var kept = List<Block>()
   groups = @plan.groups(remains.blocks, sketch.cell)
   for done, group in groups {
-    invariant every one in kept {
-      one.is_aligned(sketch.cell) and one.is_within(remains.area, sketch.cell)
-    }
-
     invariant every earlier in groups[..done] { @keeps(earlier, kept, sketch.cell, bar) }
 
     @rule_out_in(group, remains.area, sketch, bar, edit cells, edit kept)
@@ -456,6 +406,7 @@ fn Search.rule_out(
   kept
 }
 
+// Adds what's left of one group to `kept`. Only the claims read the tile.
 fn Search.rule_out_in(
   self,
   group: [Block],
@@ -483,15 +434,11 @@ fn Search.rule_out_in(
 
   least = sketch.least_rating(least_ratio(bar))
   area = bounds_of(group, sketch.cell)
-  prove every one in group { one.fits_in(area, sketch.cell) } by { cases sketch.cell }
   ratings = cells.rate_area(@screen, area, group, @reference, sketch)
   for number, whole in group {
     invariant every one in kept {
       one.is_aligned(sketch.cell) and one.is_within(_tile, sketch.cell)
     }
-
-    invariant every one in old kept { kept.has(one) }
-    invariant @keeps(group[..number], kept, sketch.cell, bar)
 
     part = whole.only(lanes_reaching(ratings[number], least))
     prove every hit: Hit {
@@ -570,14 +517,7 @@ fn Search.estimate_batch(self, tiles: [Remains], spectrum: Spectrum, found: Tall
   }
 
   var job = Job.new(found), grid = Grid.new()
-  for done, tile in tiles {
-    invariant job.tally.goal == found.goal, if @is_sound(found) { @is_sound(job.tally) }
-    invariant every hit: Hit {
-      if @must_find(hit) and @is_sound(found) and is_left(tiles[..done], hit) {
-        job.tally.has_settled(hit)
-      }
-    }
-
+  for tile in tiles {
     var remains = copy tile
     remains.refine_to(1)
     area = remains.bounds()

@@ -104,7 +104,6 @@ spec fn totals_back(totals: Vector, values: Vector, reach: Int) -> Bool {
 inline fn running_totals(values: Vector) -> Vector {
   claim totals_back(result, values, block_width)
 
-  prove totals_back(values, values, 1)
   twos = spread(values, 1)
   prove totals_back(twos, values, 2)
   fours = spread(twos, 2)
@@ -298,16 +297,7 @@ inline fn Sums.totals_within(self, corners: [Corners], x: Size, y: Size) -> [Vec
 
     plus = @items[(y + pair.plus.y) * 2 * width + x + pair.plus.x..][..reach]
     minus = @items[(y + pair.minus.y) * 2 * width + x + pair.minus.x..][..reach]
-    spec before = totals
     add_difference(plus, minus, width, edit totals)
-    prove every line in 0..8 {
-      every k in 0..block_width {
-        wraps_to(
-          before[line][k] + @item(pair.plus, x + k, y, line) - @item(pair.minus, x + k, y, line),
-          totals[line][k],
-        )
-      }
-    }
   }
 
   totals

@@ -65,11 +65,6 @@ internal fn Survey.new(
   blocks = cover(area, sketch.cell)
   ratings = cells.rate_area(screen, area, blocks, reference, sketch)
   leads = list_leads(blocks, ratings, sketch.cell)
-  prove every hit: Hit {
-    if area.holds(hit.x, hit.y) {
-      is_in_its_place(blocks, area, sketch.cell, Point { x: hit.x, y: hit.y })
-    }
-  }
 
   Survey { area, cell: sketch.cell, ratings, leads }
 }
@@ -80,7 +75,6 @@ simd fn list_leads(blocks: [Block], ratings: [Ratings], cell: CellSide) -> List<
 
   var leads = List<Lead>(), least: Rating = 1
   for number, block in blocks {
-    invariant every k in 0..number { is_at_most(blocks[k], ratings[k], top_rating(leads)) }
     invariant least <= top_rating(leads) + 1
     invariant every j in 0..leads.size {
       every i in 0..j { leads[i].rating >= leads[j].rating }
@@ -109,10 +103,6 @@ inline fn best_lane(block: Block, ratings: Ratings, cell: CellSide) -> Lead {
 
   var rating: Rating = 0
   for lane in 0..ratings.size {
-    invariant every k in 0..lane {
-      if has_bit(block.lanes, k) { ratings[k] <= rating }
-    }
-
     rating = max(rating, if (block.lanes >> lane) & 1 == 1 { ratings[lane] } else { 0 })
   }
 
@@ -137,18 +127,11 @@ internal simd fn Survey.select(self, part: Rect, least: Rating) -> List<Block> {
   (width, height) = (block_width * @cell, block_height * @cell)
   (left, top) = (part.x - @area.x, part.y - @area.y)
   columns = @area.width.ceil_div(width)
-  prove columns == blocks_across(@area, @cell) by { cases @cell }
   var blocks = List<Block>()
   for row in top / height..(top + part.height).ceil_div(height) {
     invariant every block in blocks { block.is_aligned(@cell) and block.is_within(part, @cell) }
-    invariant every at: Point {
-      if @is_chosen(part, least, at) and at.y < @area.y + row * height {
-        blocks_hold(blocks, @cell, at.x, at.y)
-      }
-    }
 
     for column in left / width..(left + part.width).ceil_div(width) {
-      invariant every block in blocks { block.is_aligned(@cell) and block.is_within(part, @cell) }
       invariant every at: Point {
         if @is_chosen(part, least, at)
             and (at.y < @area.y + row * height
@@ -191,7 +174,6 @@ inline fn Survey.select_block(
 
   (x, y) = (@area.x + column * block_width * @cell, @area.y + row * block_height * @cell)
   block = Block { x, y, lanes: lanes_reaching(@ratings[row * columns + column], least) }
-  prove block.is_aligned(@cell) by { cases @cell }
   prove every at: Point {
     if row * height <= at.y - @area.y < (row + 1) * height
         and column * width <= at.x - @area.x < (column + 1) * width {
@@ -199,8 +181,6 @@ inline fn Survey.select_block(
         and lane_number(@area, @cell, at.x, at.y) == block.lane_of(@cell, at.x, at.y)
         and block.lane_of(@cell, at.x, at.y) >= 0
     }
-  } by {
-    cases @cell
   }
 
   if block.lanes == 0 { block } else { block.clipped(part, @cell) }

@@ -103,12 +103,7 @@ internal simd fn Tally.score(
     @is_sound(screen, reference) and @has_settled_all(blocks, screen, reference)
   }
 
-  for done, block in blocks {
-    invariant @continues(old self)
-    invariant if is_ready {
-      @is_sound(screen, reference) and @has_settled_all(blocks[..done], screen, reference)
-    }
-
+  for block in blocks {
     list = Shortlist.new(block, patch, reference, @bar)
     prove if is_ready { is_right(list, block, @bar, screen, reference) }
     if list is some(kept) { @offer_all(kept, block, screen, reference) }
@@ -145,8 +140,6 @@ inline fn Tally.offer_all(
 
   var left = list.lanes
   while left != 0 {
-    invariant @continues(old self)
-    invariant if is_ready { @is_sound(_screen, reference) }
     invariant every k in 0..64 {
       if has_bit(left, k) { has_bit(list.lanes, k) }
     }

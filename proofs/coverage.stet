@@ -4,6 +4,7 @@ part of scan
 
 spec fn Search.is_right(self) -> Bool { arithmetic_is_right(@screen, @reference) }
 
+// A real hit, on a screen where the arithmetic is right.
 spec fn Search.must_find(self, hit: Hit) -> Bool {
   @is_right() and hit.is_real(@screen, @reference)
 }
@@ -12,10 +13,12 @@ spec fn Search.is_sound(self, found: Tally) -> Bool {
   @is_right() and found.is_sound(@screen, @reference)
 }
 
+// The tally has lost nothing, and has gained nothing false.
 spec fn Search.advances(self, before: Tally, after: Tally) -> Bool {
   after.continues(before) and (@is_sound(after) or not @is_sound(before))
 }
 
+// It's the sketch that rates the whole screen.
 spec fn Search.is_first(self, sketch: Sketch) -> Bool {
   @plan.first_sketch is some(number)
     and number < @reference.sketches.size
@@ -34,6 +37,7 @@ spec fn Search.is_tile(self, area: Rect) -> Bool {
   starts_aligned(area) and area.is_inside(@plan.positions) and @plan.has_room_for(area)
 }
 
+// The tile is inside its survey, if the plan has surveys.
 spec fn Search.can_start(self, tile: Tile, surveys: [Survey]) -> Bool {
   opaque
   @is_tile(tile.area)
@@ -50,6 +54,7 @@ spec fn Search.can_search(self, remains: Remains) -> Bool {
   @is_tile(remains.area) and remains.is_valid()
 }
 
+// A job that began from this tally could have given it.
 spec fn Search.is_good_part(self, part: Part, found: Tally) -> Bool {
   part.tally.goal == found.goal
     and (@is_sound(part.tally) or not @is_sound(found))
@@ -69,6 +74,7 @@ spec fn Part.accounts_for(self, hit: Hit) -> Bool {
   @tally.has_settled(hit) or is_left(@crowded, hit)
 }
 
+// The hit is in a tile that's left for step 4.
 spec fn is_left(crowded: [Remains], hit: Hit) -> Bool {
   any left in crowded { left.has(hit) }
 }
@@ -79,11 +85,6 @@ spec fn is_in_a_tile(tiles: [Tile], hit: Hit) -> Bool {
 
 spec fn point_of(hit: Hit) -> Point { Point { x: hit.x, y: hit.y } }
 
-proof fn is_a_position(search: Search, hit: Hit) {
-  require hit.is_real(search.screen, search.reference)
-  claim search.plan.positions.holds(point_of(hit).x, point_of(hit).y)
-}
-
 proof fn stays_on_screen(search: Search, one: Block, area: Rect) {
   require one.is_within(area, 1), area.is_inside(search.plan.positions)
   claim is_on_screen(one, search.screen, search.reference)
@@ -93,9 +94,6 @@ proof fn stays_on_screen(search: Search, one: Block, area: Rect) {
 proof fn fits_its_tile(one: Block, area: Rect) {
   require one.is_within(area, 1), one.is_aligned(1), starts_aligned(area)
   claim one.fits_in(area, 1)
-
-  lane = masks.first_set_bit(one.lanes)
-  prove area.holds(one.x + lane % block_width, one.y + lane / block_width)
 }
 
 proof fn is_ready_to_estimate(
