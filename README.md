@@ -52,15 +52,33 @@ bench/suite.stet times 600 searches on an application's screens, a quarter of th
 - **Memory.** Each core works on a small part of the screen, whose size grows with the reference's. On four cores, the suite's searches need about 28 MB at their peak, for a dialog that isn't there.
 
 ## What's proved
-- Of the hits that the scan hands over, a lone answer beats every separate one by more than the margin. Each rival that's reported is separate from the best and within the margin, and there's no answer only if no hit reaches the minimum.
-- Merging only drops a hit for an overlapping one that's at least as good.
+Each proof is about the calls that return. None says that a call can't panic.
+
+**References and scores**
+- A reference is refused if it has no visible pixel, or if their standard deviation is under one gray level. Any other is accepted.
+- A reference's bounds are the smallest box around its visible pixels, and `center()` is in the middle of a match's bounds.
+- Repainting a picture's transparent pixels gives the very same reference. What the screen shows behind them doesn't change `score_at`.
+- Nor does adding the same number of levels to each gray behind the visible pixels, or taking it off.
 - `find_all`'s matches come best first, and their bounds never overlap.
-- Repainting a picture's transparent pixels gives the very same reference, so their colors can't affect a score.
-- A reference whose visible pixels are all one gray is refused.
+
+**The searches, provided that the vector arithmetic is right.** That's three things, which are only tested, and are listed below. A plain scan calls `score_at` for each position.
+- `find_all` and `find_one` give exactly a plain scan's positions, scores and bounds, with ties in reading order. A hit is only dropped for an overlapping match that's at least as good.
+- `find_one` gives a lone answer only if it beats every separate position on the screen by more than the margin, even one that's under the minimum. If it's ambiguous, the best place reaches the minimum, and each rival is separate and within the margin.
+- There's a miss only if no position reaches the minimum. It's the closest, and the first in reading order of those that tie. A screen is only called blank if no position has a score, or too small if the reference doesn't fit.
+
+So no position is lost by the rising bar, by joining the cores' results, by cutting the screen into regions, tiles and blocks, or by the plan's choice of methods.
+
+**Parts of that arithmetic.** These stand alone, and don't add up to a proof of it.
+- The 32-bit totals of the reference's dot products are exact, though the instruction wraps.
+- Each step that adds a vector to a summed-area table, or adds up a shape's corners in one, is right in its low 32 bits. A shape is cut into pieces that hold each pixel once, and are small enough for their totals to fit.
 
 ## What's only tested
-- That the scan finds exactly a plain scan's positions, scores and closest miss, and that `find_one` asks it for the rivals under the minimum too. That includes the bounds by which sketches and estimates rule positions out, and their allowance for the error in floats. Both searches are compared with an independent plain one on generated screens, and so is each of the scan's methods. The optimized build is compared with a plain scan on parts of the suite's screens, and its answers are checked at 1080p and 4K.
-- The score itself, and that neither brightness nor what's behind a transparent pixel changes it.
-- Which references are accepted, the order of ties, a match's bounds, pixel formats, cropping and the difference picture.
+- **The three things that the searches' proof takes for granted,** which `arithmetic_is_right` in scan.stet states exactly. Each has a generated test, and each allowance for the error in floats has a test that fails without it.
+  1. A block's shortlist has each position that reaches the bar, and its scores are `score_at`'s (shortlist.stet). That includes converting rows to gray, finding a shape's corners, and putting the proved totals together.
+  2. A sketch's rating never rules out a position that reaches the bar (cells.stet). That includes scaling its weights so that their totals don't wrap.
+  3. Nor does an estimate by Fourier transforms (estimate.stet).
+- **The searches from end to end.** They're compared with an independent plain one on generated screens, and so is each of the scan's methods. The optimized build is compared with a plain scan on parts of the suite's screens, for icons, buttons and dialogs. Both comparisons put the minimum and the margin exactly at a rival's score, and just past it. The optimized build's answers are also checked at 1080p and 4K.
+- **The score's formula,** which windows are too flat to have one, and that a change of contrast doesn't hide an icon.
+- **A pixel's gray and alpha** in each format, which the proofs take as given. Also cropping, and the difference picture.
 
-Indexes and arithmetic that the compiler can't prove safe are checked at run time, apart from the totals of the summed-area tables and the dot products. Those wrap, and are cut into pieces whose results fit, which is only tested.
+Indexes and arithmetic that the compiler can't prove safe are checked at run time, apart from the totals of the summed-area tables and the dot products, which wrap.
