@@ -73,7 +73,7 @@ So no position is lost by the rising bar, by joining the cores' results, by cutt
 - Each step that adds a vector to a summed-area table, or adds up a shape's corners in one, is right in its low 32 bits. A shape is cut into pieces that hold each pixel once, and are small enough for their totals to fit.
 
 ## What's only tested
-- **The three things that the searches' proof takes for granted,** which `arithmetic_is_right` in scan.stet states exactly. Each has a generated test, and each allowance for the error in floats has a test that fails without it.
+- **The three things that the searches' proof takes for granted,** which `arithmetic_is_right` in scan.stet states exactly. Each has a generated test. Other tests try the allowances for the error in rough totals, scaled products and transforms at their limits.
   1. A block's shortlist has each position that reaches the bar, and its scores are `score_at`'s (shortlist.stet). That includes converting rows to gray, finding a shape's corners, and putting the proved totals together.
   2. A sketch's rating never rules out a position that reaches the bar (cells.stet). That includes scaling its weights so that their totals don't wrap.
   3. Nor does an estimate by Fourier transforms (estimate.stet).
