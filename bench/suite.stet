@@ -1,5 +1,5 @@
 // Times a run of an interface test suite, which is the load in TICKET.md. Only the package's calls
-// are timed. The digest covers every answer, so two builds that agree print the same one.
+// are timed. The digests cover every answer, so two builds that agree print the same ones.
 //
 //     suite [SEARCHES] [SEED]
 import iconfind { Match, Miss, Picture, Reference, find_all, find_one }
@@ -46,19 +46,20 @@ fn screenshot(edit rng: Rng, take screen: Canvas, target: Target, copies: Size) 
   screen.picture(is_bgra: rng.chance(0.5))
 }
 
-type Digest { value: u64 = 0 }
+// A plain scan settles the places and their scores, but not how a difference is drawn.
+type Digest { places: u64 = 0, differences: u64 = 0 }
 
-fn Digest.add(edit self, bytes: [u8]) {
-  for byte in bytes { @value = (@value ^ byte) *% 0x100_0000_01b3 }
+fn mix(edit hash: u64, bytes: [u8]) {
+  for byte in bytes { hash = (hash ^ byte) *% 0x100_0000_01b3 }
 }
 
 fn Digest.add_matches(edit self, matches: [Match]) {
-  for found in matches { @add("{found}") }
+  for found in matches { mix(edit @places, "{found}") }
 }
 
 fn Digest.add_miss(edit self, miss: Miss) {
-  @add("{miss}")
-  if miss is :closest(near) { @add(near.difference.bytes) }
+  mix(edit @places, "{miss}")
+  if miss is :closest(near) { mix(edit @differences, near.difference.bytes) }
 }
 
 // Returns how long the search took.
@@ -124,5 +125,6 @@ fn main() {
   Console.print("{"".pad_end(26)} calls  total ms   mean ms  worst ms")
   for title in times.keys().sorted() { report(title, times.get(title) else []) }
   report("everything", times.values().flatten())
-  Console.print("digest {digest.value.hex(16)}")
+  Console.print("digest of places {digest.places.hex(16)}")
+  Console.print("digest of differences {digest.differences.hex(16)}")
 }

@@ -7,7 +7,9 @@ trap 'rm -rf "$folder"' EXIT
 stet build bench/compare.stet -o "$folder/compare"
 "$folder/compare"
 
-# This digest came from the scan that scored every position, before there were sketches or estimates.
 stet build bench/suite.stet -o "$folder/suite"
 "$folder/suite" | tee "$folder/report"
-grep -qx 'digest c608b5210e9fdf8f' "$folder/report"
+
+# These are the places of the scan that scored every position, before there were sketches or estimates.
+grep -qx 'digest of places 2371f0e833598212' "$folder/report"
+grep -qx 'digest of differences ac4ae1cd349d7aad' "$folder/report"
