@@ -47,6 +47,19 @@ test "an extra or a missing stroke is red, and the strokes that match aren't" {
   expect red_pixels(minus, plus) == [1, 7]
 }
 
+test "on a dimmed screen, a pointer over the icon is red, and the rest isn't" {
+  icon = drawn(["888888", "811118", "818888", "811188", "818888", "888888"])
+  var screen = copy icon
+  for edit pixel in screen.pixels { pixel.0 /= 2 }
+  screen.stamp(drawn(["00", "09"]), 4, 4)
+
+  :missing(:closest(near)) =
+    find_all(screen.picture(), Reference.new(icon.picture())) else panic("expected a near miss")
+  bytes = near.difference.bytes
+  expect List.filled_by(36, at => Int(at)).filter(at => bytes[4 * at] != bytes[4 * at + 1])
+    == [28, 29, 34, 35]
+}
+
 test "a miss explains itself" {
   near = near_miss(1)
   expect "{Miss.closest(near)}"
