@@ -1,5 +1,66 @@
-// Compares the difference picture with one that's drawn a pixel at a time.
-import random
+// Compares the difference picture with a known change, and with one that's drawn a pixel at a time.
+import random { Rng }
+import ./tests/drawing { Canvas }
+import ./tests/scenes { add_boxes, punch_holes, speckled }
+
+// Shows shades from 0 to 63 at some brightness and contrast, without rounding or clipping them.
+type Lighting { black: u8, step: u8 }
+
+fn Lighting.new(edit rng: Rng) -> Lighting {
+  step = rng.between(1, 4)
+  Lighting { black: u8(rng.between(0, 255 - 63 * step)), step: u8(step) }
+}
+
+fn Lighting.show(self, take shades: Canvas) -> Canvas {
+  for edit pixel in shades.pixels { pixel.0 = @black + @step * pixel.0 }
+  shades
+}
+
+fn Lighting.shade_of(self, gray: u8) -> F64 { (F64(gray) - F64(@black)) / F64(@step) }
+
+// Draws something over a box of the screen, but leaves most of each visible shade showing.
+fn cover_a_part(edit rng: Rng, edit screen: Canvas, shades: Canvas) {
+  var showing = [0; 64], hidden = [0; 64]
+  for (shade, alpha) in shades.pixels { showing[shade] += Int(alpha == 255) }
+
+  cover = speckled(edit rng, rng.between(1, screen.width / 2), rng.between(1, screen.height / 2))
+  (x, y) =
+    (rng.between(0, screen.width - cover.width), rng.between(0, screen.height - cover.height))
+  for number, pixel in cover.pixels {
+    at = (y + number / cover.width) * screen.width + x + number % cover.width
+    shade = shades.pixels[at].0
+    hidden[shade] += 1
+    if 4 * hidden[shade] <= showing[shade] { screen.pixels[at] = pixel }
+  }
+}
+
+// The seeds are fixed, since the lighting can only be guessed: where an icon's whole pattern is a
+// pixel or two, those could as well be what changed.
+test "a pixel is as red as it was changed, whatever the lighting and whatever covers it" {
+  var rng = random.new(each(0..300))
+  var shades = Canvas.new(rng.between(6, 24), rng.between(6, 24), u8(rng.below(256)))
+  add_boxes(edit rng, edit shades)
+  punch_holes(edit rng, edit shades)
+  for edit pixel in shades.pixels { pixel.0 /= 4 }
+  reference = Reference.new(Lighting.new(edit rng).show(shades).picture()) catch _ { return }
+
+  lighting = Lighting.new(edit rng)
+  var screen = lighting.show(shades)
+  cover_a_part(edit rng, edit screen, shades)
+  if reference.score_at(screen.picture(), 0, 0) is none { return }
+
+  visible = shades.pixels.filter(pixel => pixel.1 == 255).map(pixel => pixel.0).sorted()
+  half_range = F64(visible[visible.size - 1] - visible[0]) / 2.0
+  bytes = difference(screen.picture(), reference, 0, 0).bytes
+  for at, (shade, alpha) in shades.pixels {
+    if alpha < 255 { continue }
+    change = (lighting.shade_of(screen.pixels[at].0) - F64(shade)).abs()
+    redness = F64(bytes[4 * at]) - F64(bytes[4 * at + 1])
+
+    // Red and green are each rounded.
+    expect (redness - 255.0 * min(change / half_range, 1.0)).abs() <= 1.0
+  }
+}
 
 test "the picture is the plain one" (seed: u64) {
   var rng = random.new(seed)
