@@ -7,6 +7,13 @@ import ./score { Moments }
 // A pixel is pure red if it's off by this share of the reference's range of grays.
 const full_error = 0.5
 
+// In guessing the screen's brightness, a pixel counts as off by at most this share, so that a few
+// that are far off can't outvote the rest. Much less, and a little noise would count in full.
+const max_counted_error = 0.1
+
+// The guesses go through two of the reference's grays, from this many bands of its range.
+const band_count = 8
+
 // Returns a faded copy of the reference, in RGBA, that turns red where the screen differs by more
 // than a change of brightness explains. The window mustn't be flat.
 internal fn difference(screen: Picture, reference: Reference, x: Size, y: Size) -> Picture {
@@ -64,33 +71,79 @@ fn Levels.between(from: Scale, to: Scale) -> Levels {
   Levels { gain, offset: to.origin - gain * from.origin }
 }
 
+fn Levels.through(dark: Pair, light: Pair) -> Levels {
+  Levels.between(
+    Scale { origin: F64(dark.seen), spread: F64(light.seen - dark.seen) },
+    Scale { origin: F64(dark.expected), spread: F64(light.expected - dark.expected) },
+  )
+}
+
 inline fn Levels.error(self, seen: u8, expected: u8) -> F64 {
   (@gain * F64(seen) + @offset - F64(expected)).abs()
 }
 
-// Tries three explanations, and keeps the one that leaves the least error. Matching the mean and
-// the deviation isn't enough, since an extra stroke shifts both, and the right strokes then turn
-// red too.
-simd fn best_levels(seen: [u8], expected: [u8], reference_range: Scale) -> Levels {
-  require seen.size == expected.size
-
-  choices = [
+// Tries some explanations, and keeps the first that leaves the least error.
+fn best_levels(seen: [u8], expected: [u8], reference_range: Scale) -> Levels {
+  // These can be right even if most of a stroke is missing.
+  var choices: List<Levels> = [
     Levels { gain: 1.0, offset: 0.0 },
     Levels.between(Scale.by_range(seen), reference_range),
     Levels.between(Scale.by_moments(seen), Scale.by_moments(expected)),
   ]
 
-  // Each choice has a lane, so each total still adds its errors in order.
-  gains = [choices[0].gain, choices[1].gain, choices[2].gain, 0.0]
-  offsets = [choices[0].offset, choices[1].offset, choices[2].offset, 0.0]
-  var totals = [0.0; 4]
-  for at, gray in seen {
-    for k in 0..4 {
-      totals[k] += Levels { gain: gains[k], offset: offsets[k] }.error(gray, expected[at])
+  // And these even if something covers a part of the window, and changes its range and deviation.
+  pairs = count_pairs(seen, expected)
+  anchors = list_anchors(pairs)
+  for at, light in anchors {
+    for dark in anchors[..at] {
+      if dark.seen < light.seen { choices.push(Levels.through(dark, light)) }
     }
   }
 
-  choices[totals[..3].find_min_by(total => total) else panic("there are three choices")]
+  most = max_counted_error * reference_range.spread
+  choices.min_by(levels => {
+    pairs.sum(pair => F64(pair.count) * min(levels.error(pair.seen, pair.expected), most))
+  }) else panic("there are at least three choices")
+}
+
+// A gray on the screen, a gray in the reference, and the number of pixels that they stand for.
+type Pair { seen: u8, expected: u8, count: Int }
+
+// The pairs are in order of the reference's gray, and then the screen's.
+fn count_pairs(seen: [u8], expected: [u8]) -> List<Pair> {
+  require seen.size == expected.size
+
+  var counts = List.filled(256 * 256, 0), pairs = List<Pair>()
+  for at, gray in seen { counts[256 * Int(expected[at]) + gray] += 1 }
+  for at, count in counts {
+    if count > 0 {
+      pairs.push(Pair { seen: u8(at % 256), expected: u8(at / 256), count })
+    }
+  }
+
+  pairs
+}
+
+// Cuts the reference's range into bands, darkest first. A band's anchor is its commonest gray,
+// with the median of what the screen shows for that gray.
+fn list_anchors(pairs: [Pair]) -> List<Pair> {
+  (darkest, lightest) = (Int(pairs[0].expected), Int(pairs[pairs.size - 1].expected))
+  medians = pairs.chunks_by(pair => pair.expected).map(median)
+  bands =
+    medians.chunks_by(pair => band_count * (pair.expected - darkest) / (lightest - darkest + 1))
+  bands.map(band => band.max_by(pair => pair.count) else panic("a band has a pair"))
+}
+
+// Returns the pair that has the middle pixel, to stand for them all.
+fn median(pairs: [Pair]) -> Pair {
+  count = pairs.sum(pair => pair.count)
+  var passed = 0
+  for pair in pairs {
+    passed += pair.count
+    if 2 * passed >= count { return Pair { ..pair, count } }
+  }
+
+  panic("the last pair passes every pixel")
 }
 
 // How bright some grays are, and how much contrast they have.

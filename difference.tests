@@ -124,21 +124,47 @@ fn PlainLevels.error(self, seen: u8, expected: u8) -> F64 {
   (@gain * F64(seen) + @offset - F64(expected)).abs()
 }
 
-// Tries three explanations, and keeps the one that leaves the least error. Matching the mean and
-// the deviation isn't enough, since an extra stroke shifts both, and the right strokes then turn
-// red too.
+// Tries some explanations, and keeps the first that leaves the least error.
 fn plain_levels(seen: [u8], expected: [u8]) -> PlainLevels {
-  choices = [
+  range = PlainScale.by_range(expected)
+  var choices: List<PlainLevels> = [
     PlainLevels { gain: 1.0, offset: 0.0 },
-    PlainLevels.between(PlainScale.by_range(seen), PlainScale.by_range(expected)),
+    PlainLevels.between(PlainScale.by_range(seen), range),
     PlainLevels.between(PlainScale.by_moments(seen), PlainScale.by_moments(expected)),
   ]
 
+  anchors = List.filled_by(8, band => plain_anchor(seen, expected, band)).filter_map(one => one)
+  for (light_seen, light) in anchors {
+    for (dark_seen, dark) in anchors {
+      if dark < light and dark_seen < light_seen {
+        from = PlainScale.by_range([dark_seen, light_seen])
+        choices.push(PlainLevels.between(from, PlainScale.by_range([dark, light])))
+      }
+    }
+  }
+
+  // Equal pixels are added up together and in order, so that the floats break a tie the same way.
+  pixels = List.filled_by(seen.size, at => (expected[at], seen[at])).sorted()
+  runs = pixels.chunks_by(pixel => pixel)
   choices.min_by(levels => {
-    var total = 0.0
-    for at, gray in seen { total += levels.error(gray, expected[at]) }
-    total
-  }) else panic("there are three choices")
+    runs.sum(run => F64(run.size) * min(levels.error(run[0].1, run[0].0), 0.1 * range.spread))
+  }) else panic("there are at least three choices")
+}
+
+// The screen's median for the commonest gray in an eighth of the reference's range, and that gray.
+fn plain_anchor(seen: [u8], expected: [u8], band: Size) -> (u8, u8)? {
+  range = PlainScale.by_range(expected)
+  grays = expected.filter(gray => {
+    (8.0 * (F64(gray) - range.origin) / (range.spread + 1.0)).floor() == F64(band)
+  })
+
+  commonest = try grays.sorted().max_by(gray => grays.count(other => other == gray))
+  var shown = List<u8>()
+  for at, gray in expected {
+    if gray == commonest { shown.push(seen[at]) }
+  }
+
+  (shown.sorted()[(shown.size - 1) / 2], commonest)
 }
 
 // How bright some grays are, and how much contrast they have.

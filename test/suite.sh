@@ -12,4 +12,4 @@ stet build bench/suite.stet -o "$folder/suite"
 
 # These are the places of the scan that scored every position, before there were sketches or estimates.
 grep -qx 'digest of places 2371f0e833598212' "$folder/report"
-grep -qx 'digest of differences ac4ae1cd349d7aad' "$folder/report"
+grep -qx 'digest of differences e28ac15359082920' "$folder/report"
