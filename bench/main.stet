@@ -1,8 +1,9 @@
 // Searches screens of real sizes with the built package, checks the answers and prints the times.
-import iconfind { Picture, Rect, Reference, Score, find_all, find_one }
+import iconfind { Outcome, Picture, Rect, Reference, Score, find_all, find_one }
 import random
 
 data WrongAnswer { search: Text, answer: Text }
+data TooSlow { search: Text, time: Duration, limit: Duration }
 
 // Lines of text on plain panels, or with `is_noisy`, a screen that has no flat region at all.
 fn desktop(width: Size, height: Size, is_noisy: Bool) -> Picture {
@@ -47,6 +48,40 @@ fn time_one(title: Str, screen: Picture, box: Rect, is_round: Bool = false) {
   reference = cut(screen, box, is_round)
   expected = "found at ({box.x}, {box.y}) with score 1.000000"
   timed(title, expected, 5, () => find_one(screen, reference).text())
+}
+
+// Lines of text that were cut out of their ground, which leaves an outline with many corners.
+fn lettering(width: Size, height: Size) -> Reference {
+  var bytes = (desktop(width, height, false)).bytes
+  for at in 0..width * height {
+    if bytes[4 * at] >= 210 { bytes[4 * at + 3] = 0 }
+  }
+
+  Reference.new(Picture.new(width, height, bytes))
+}
+
+fn best_time(search: fn() -> Outcome) -> Duration {
+  var best = 1h
+  for _ in 0..3 {
+    start = Clock.monotonic()
+    _ = search()
+    best = min(best, Clock.monotonic() - start)
+  }
+
+  best
+}
+
+// Flat regions are ruled out without looking at the reference's outline. So a blank screen takes
+// about as long as it does for a plain box of the same size, and the limit leaves room for noise.
+fn time_blank(width: Size, height: Size) {
+  blank = Picture.new(3840, 2160, List.filled(3840 * 2160, u8(255)), :gray)
+  title = "4K blank screen, {width}x{height} cut-out text"
+  (cut_out, solid) = (lettering(width, height), Reference.new(desktop(width, height, true)))
+  timed(title, "no match: the screen is blank", 1, () => find_one(blank, cut_out).text())
+
+  time = best_time(() => find_one(blank, cut_out))
+  limit = best_time(() => find_one(blank, solid)) * 10 + 300ms
+  if time > limit { fail TooSlow { search: title, time, limit } }
 }
 
 // The best score of a scan that takes one position at a time.
@@ -117,6 +152,8 @@ fn main() {
     2,
     () => { find_one(ramp, panel).text() },
   )
+
+  time_blank(600, 300)
 
   scrap = noise.crop(Rect { x: 0, y: 0, width: 40, height: 30 }) else panic("it's on the screen")
   dot = cut(noise, Rect { x: 9, y: 7, width: 12, height: 12 }, false)
