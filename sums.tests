@@ -1,3 +1,4 @@
+import arrays
 import random
 
 // The tables of a block whose rows all have these 16 grays.
@@ -30,4 +31,35 @@ test "roughness covers a window of many pieces" (seed: u64) {
   mean = F64(grays.sum(gray => Int(gray))) / 16.0
   exact = 1000.0 * grays.sum(gray => (F64(gray) - mean).powi(2))
   expect (F64(deviations[0][0]) - exact).abs() <= outline.roughness() * 16_000.0
+}
+
+// Tables of one gray, but for the last pixel.
+fn tables_with_speck(width: Size, height: Size, ground: u8, speck: u8) -> Sums {
+  var sums = Sums.new()
+  sums.start(width, height, 1)
+  for y in 0..height {
+    sums.add_row(y, width / block_width, number => {
+      var values = [i32(ground) - middle_gray; block_width]
+      if y == height - 1 and number == width / block_width - 1 {
+        values[block_width - 1] = i32(speck) - middle_gray
+      }
+
+      (values, arrays.map(values, value => value * value))
+    })
+  }
+
+  sums
+}
+
+test "a box of any size is called flat exactly when it deviates too little for a window" {
+  set_time_limit(120s)
+  (width, height) = each((32, 8), (512, 256), (512, 259), (640, 450))
+  (ground, speck) = each((u8(0), u8(10)), (u8(255), u8(245)))
+  sums = tables_with_speck(width, height, ground, speck)
+
+  // The speck's squared deviations add up to a little under 100.
+  with_speck = Rect { x: 1, y: 1, width: width - 1, height: height - 1 }
+  expect sums.is_flat_within(with_speck, 100) and not sums.is_flat_within(with_speck, 99)
+  expect sums.is_flat_within(Rect { ..with_speck, x: 0 }, 1)
+  expect sums.is_flat_within(Rect { ..with_speck, y: 0 }, 1)
 }

@@ -153,7 +153,9 @@ fn main() {
     () => { find_one(ramp, panel).text() },
   )
 
-  time_blank(600, 300)
+  for (width, height) in [(64, 64), (340, 300), (600, 300), (3000, 40), (1200, 600)] {
+    time_blank(width, height)
+  }
 
   scrap = noise.crop(Rect { x: 0, y: 0, width: 40, height: 30 }) else panic("it's on the screen")
   dot = cut(noise, Rect { x: 9, y: 7, width: 12, height: 12 }, false)
