@@ -225,7 +225,7 @@ simd fn list_prospects(
       left &= rough_prospects(x, y, patch, reference, grid, F32(error), F32(bar))
     }
 
-    if left == 0 { continue }
+    if left == 0 or patch.is_flat_at(block, reference) { continue }
 
     for row in 0..block_height {
       results = grid.results(x, y + row)

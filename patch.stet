@@ -1,6 +1,6 @@
 // A part of the screen in gray, small enough to stay in a core's cache.
 
-import ./block { block_height, block_width }
+import ./block { Block, block_height, block_width }
 import ./picture { Picture, Rect, rows_ahead }
 import ./reference { Reference }
 import ./sums { Sums, middle_gray }
@@ -20,6 +20,13 @@ internal fn Patch.load(edit self, screen: Picture, area: Rect, reference: Refere
   claim @is_loaded(screen, area, reference)
 
   @fill(screen, area, reference)
+}
+
+// Says whether all of a block's windows are sure to be flat, without measuring each one's outline.
+internal inline fn Patch.is_flat_at(self, block: Block, reference: Reference) -> Bool {
+  (width, height) = (reference.width + block_width - 1, reference.height + block_height - 1)
+  box = Rect { x: block.x - @box.x, y: block.y - @box.y, width, height }
+  @sums.is_flat_within(box, reference.moments.count)
 }
 
 // It's what loading this area leaves in a patch, whatever that held before.

@@ -27,12 +27,11 @@ internal inline fn Shortlist.new(
   reference: Reference,
   bar: Score,
 ) -> Shortlist? {
+  if patch.is_flat_at(block, reference) { return none }
+
   kernel = reference.kernel
   expected = kernel.moments
-  (width, height) = (reference.width + block_width - 1, reference.height + block_height - 1)
   (x, y) = (block.x - patch.box.x, block.y - patch.box.y)
-  if patch.sums.is_flat_within(Rect { x, y, width, height }, expected.count) { return none }
-
   var windows = Windows {}
   patch.sums.measure(kernel.outline, x, y, edit windows)
   textured = block.lanes & textured_lanes(windows, expected)

@@ -132,7 +132,10 @@ inline fn spread(values: Vector, distance: Size) -> Vector {
 // deviations add up to more than the box's, and it's flat if they add up to less than its count.
 internal inline fn Sums.is_flat_within(self, box: Rect, count: Int) -> Bool {
   pixels = box.width * box.height * @cell * @cell
-  if pixels > max_pixels { return false }
+  if pixels > max_pixels {
+    return @moments_within(box).variation() < i128(pixels) * count
+  }
+
   (sum, squares) = (Int(@box_total(box, 0)), Int(@box_total(box, @width)))
   pixels * squares - sum * sum < pixels * count
 }
@@ -143,15 +146,22 @@ inline fn Sums.box_total(self, box: Rect, which: Size) -> i32 {
   @items[bottom + box.width] -% @items[bottom] -% @items[top + box.width] +% @items[top]
 }
 
+// The totals of a box of any size.
+fn Sums.moments_within(self, box: Rect) -> Moments {
+  var all = Moments { count: box.width * box.height * @cell * @cell }
+  for piece in cut_into_pieces(box.width, box.height, @cell) {
+    placed = Rect { ..piece, x: box.x + piece.x, y: box.y + piece.y }
+    all.sum += @box_total(placed, 0)
+    all.squares += @box_total(placed, @width)
+  }
+
+  all
+}
+
 // Returns about the mean gray of the top left corner of the tables, and the Euclidean length of the
 // deviations from that gray.
 internal fn Sums.spread_of(self, width: Size, height: Size) -> (u8, F64) {
-  var all = Moments { count: width * height }
-  for box in cut_into_pieces(width, height, 1) {
-    all.sum += @box_total(box, 0)
-    all.squares += @box_total(box, @width)
-  }
-
+  all = @moments_within(Rect { x: 0, y: 0, width, height })
   mean = all.sum / all.count
   (u8(middle_gray + mean), F64(all.squares - mean * (2 * all.sum - mean * all.count)).sqrt())
 }
