@@ -5,6 +5,7 @@ import ./cells { Cells }
 import ./picture { Picture, Rect }
 import ./reference { Reference }
 import ./shortlist { least_ratio }
+import ./sums { Corners }
 
 // Boxes of random grays, with some noise on top.
 fn boxes(edit rng: Rng, width: Size, height: Size) -> List<u8> {
@@ -139,4 +140,24 @@ test "no screen can make a sketch's total wrap" {
     expect not sketches.is_empty()
     for sketch in sketches { expect largest_total(sketch) <= F64(i32.max_value()) }
   }
+}
+
+fn first_rating(screen: Picture, reference: Reference, sketch: Sketch) -> F64 {
+  area = Rect { x: 0, y: 0, width: 1, height: 1 }
+  var cells = Cells.new()
+  cells.load(screen, area, sketch)
+  F64(cells.rate(cover(area, sketch.cell), sketch, reference.moments.count)[0][0])
+}
+
+// Empty pieces add nothing to a total, but give a small sketch the padding of a huge one.
+test "padding lowers a faint window's rating by no more than the widest angle allows for" {
+  faint = Picture.new(64, 64, List.filled_by(64 * 64, at => u8(at / 64 / 32 * 2)), :gray)
+  reference = Reference.new(faint)
+  finest = reference.sketches[reference.sketches.size - 1]
+  pieces = finest.outline.pieces + List.filled(each(30, 300), List<Corners>())
+  padded = Sketch { ..finest, outline: Outline { pieces } }
+
+  // Each pixel's squared deviation is 1. A rating counts from 1, and is rounded down.
+  least = (first_rating(faint, reference, finest) - 1.0) / (1.0 + padded.padding())
+  expect least > 100.0 and first_rating(faint, reference, padded) >= least
 }
