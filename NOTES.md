@@ -1,21 +1,25 @@
 # Notes
 
 ## Open questions
-- **Should color count?** SPEC.md speaks of patterns and brightness, so pictures are compared in gray. A red and a green button with the same pattern match each other, and are ambiguous if both are on screen.
+With each of the first three, `find_one` can give a confident answer that a person would dispute.
+- **When are two places separate?** When the smallest boxes around their visible pixels share no pixel. So two identical buttons that share a border of one pixel are merged, and so are two round 24×24 icons that are 21 pixels apart both across and down, though they don't touch. `find_one` gives the first, with no ambiguity. Allowing some overlap, say a quarter of the box, would report both, but a wide plain pattern could then be its own rival.
+- **May a transparent border hang off the screen?** No, the whole reference has to fit. So an icon with a border of 4 transparent pixels is missed when it's 2 pixels from the edge, and isn't a rival of its twin elsewhere. Allowing it would make a match's `x` and `y` negative there. For now, a caller can crop the picture to the reference's `bounds`.
+- **Should color count?** SPEC.md speaks of patterns and brightness, so pictures are compared in gray. A search for a red button finds a green one with the same pattern, with a score of about 1, and is ambiguous if both are on screen. A green mark on an equally bright red is refused as featureless. Comparing colors would need a tolerance of its own.
+- **How faint is flat?** Under one gray level of standard deviation, whatever the reference's own contrast. So a stroke of 245 on 255 is found, but on a screen that's dimmed to 30% it has no score. A lower limit would find patterns in rounding noise.
+- **Where should a click go if the middle is transparent?** `center()` is the middle of the bounds, which for a ring is its hole. It could be the nearest visible pixel instead.
 - **Is a partly transparent pixel transparent?** What it looks like on screen depends on what's behind it, so it's ignored, unless the caller lowers `min_alpha`.
-- **When are two places separate?** When the smallest boxes around their visible pixels share no pixel. So a reference that was cut out with so much opaque border that it reaches into its twin next door is merged with that twin.
+- **Is a screenshot's fourth byte an alpha?** Some tools leave it 0. Such a screenshot can be searched, but a crop of it is refused as a transparent reference. A format such as `:bgrx` would let it be used as it is.
 
 ## Rules that always hold
 1. I'm never given one match when a separate place scores within the margin of it, even if that place is just under my minimum score.
 2. The positions and scores that I get are exactly those of a plain scan.
 3. Transparent pixels never affect a score: neither their color in the reference, nor what the screen shows behind them.
 4. A featureless reference is refused.
-5. A brighter, darker or paler screen doesn't hide my icon.
+5. A brighter, darker or paler screen doesn't hide my icon, as long as that doesn't leave it flat, or clip its pattern away.
 6. Matches come best first and never overlap, and a hit is only dropped for an overlapping match that's at least as good.
 7. If nothing matches, I'm shown the place that came closest.
 
 ## Other rules
-- Only positions where the whole reference is on the screen are tried, and that includes its transparent border.
 - A color's gray is (77 red + 150 green + 29 blue) / 256, rounded. A screenshot's alpha is ignored.
 - Scores are rounded to six places before they're compared. A score that equals the minimum is enough, and a rival that's exactly the margin away counts.
 - Merging goes from the best hit down, so a hit that was dropped doesn't join the places on either side of it.

@@ -29,10 +29,11 @@ That prints `click at (3, 1)`. demo/main.stet is a longer program, with a match,
 | `find_all(screen, reference, min_score = 0.9)` | Returns `:found(matches)`, best first and with ties in reading order, or `:missing(why)`. |
 | `reference.score_at(screen, x, y)` | Scores one position. |
 
-- **A match** has the `x` and `y` of the reference's top left corner, the `bounds` of its visible pixels, a `center()` to click and a `score`. Hits whose bounds overlap are merged into the best one.
+- **A match** has the `x` and `y` of the reference's top left corner, the `bounds` of its visible pixels, a `center()` to click and a `score`. Hits whose bounds overlap are merged into the best one, even by one pixel, so twins that close aren't ambiguous.
+- **The whole reference has to be on the screen,** even its transparent border. To find such an icon at the screen's edge, crop its picture to `reference.bounds`, and prepare that.
 - **A score** is the correlation of the two patterns in gray. It's 1 for the same pattern at any brightness and contrast, about 0 for an unrelated one, and -1 for its negative. Hue doesn't count, and nothing is scaled or rotated.
 - **Flat** means a standard deviation of under one gray level. A flat part of the screen has no score, and a flat reference is featureless. That includes a glyph of one color on a transparent ground, so crop such an icon from a screenshot, with its background.
-- **A miss** is `:closest(near)`, `:blank_screen` or `:screen_too_small`. `near.place` is the position that scored best, and `near.difference` is a faded copy of the reference in RGBA, which turns red where the screen differs.
+- **A miss** is `:closest(near)`, `:blank_screen` or `:screen_too_small`. `near.place` is the position that scored best, and `near.difference` is a faded copy of the reference in RGBA, which turns red where the screen differs by more than a change of brightness explains. That change is guessed from the pixels that still match, so if about half of the icon or of its strokes is covered, the wrong part may be red.
 
 ## Speed
 A search scores few positions exactly. Summed-area tables rule out flat regions, and coarse sketches of the reference rule out places that can't beat the best so far. Where too many are left, as when the reference isn't there, Fourier transforms estimate their scores within a known error. Dot product instructions score the rest, 64 neighboring positions at once, and all cores share the work. None of that changes an answer.
@@ -48,7 +49,8 @@ bench/suite.stet times 600 searches on an application's screens, a quarter of th
 `find_all` takes up to about twice as long for an icon or a button that's there, and three times for a dialog. For comparison, a plain scan for a 32×32 icon at 1080p takes 7 s.
 
 - **Prepare a reference once.** `Reference.new` takes under a millisecond for an icon or a button, and about 5 ms for a dialog.
-- **Ties are slow,** since each has to be scored. bench/main.stet has such cases: a reference that matches half the positions of a 1080p screen takes about 110 ms.
+- **Ties are slow,** since each has to be scored. bench/main.stet has such cases: a reference that matches half the positions of a 1080p screen takes about 110 ms. A bare gradient ties all over, so on a 4K screen of nothing else, a miss takes up to 3 s for a detailed 600×300 reference, and 20 s for 1900×1000.
+- **So is a ragged outline.** With a tenth of its pixels transparent at random, a 600×300 reference that isn't there takes 6 s at 4K, and up to 30 s if the screen ties too. A blank screen is still quick.
 - **Memory.** Each core works on a small part of the screen, whose size grows with the reference's. On four cores, the suite's searches need about 28 MB at their peak, for a dialog that isn't there.
 
 ## What's proved
@@ -61,7 +63,7 @@ Each proof is about the calls that return. None says that a call can't panic.
 - Nor does adding the same number of levels to each gray behind the visible pixels, or taking it off.
 - `find_all`'s matches come best first, and their bounds never overlap.
 
-**The searches, provided that the vector arithmetic is right.** That's three things, which are only tested, and are listed below. A plain scan calls `score_at` for each position.
+**The searches, provided that the vector arithmetic is right.** That's three things, which are only tested, and are listed below. A plain scan calls `score_at` for each position where the whole reference fits, and passes over the flat ones. Two positions are separate if their bounds share no pixel.
 - `find_all` and `find_one` give exactly a plain scan's positions, scores and bounds, with ties in reading order. A hit is only dropped for an overlapping match that's at least as good.
 - `find_one` gives a lone answer only if it beats every separate position on the screen by more than the margin, even one that's under the minimum. If it's ambiguous, the best place reaches the minimum, and each rival is separate and within the margin.
 - There's a miss only if no position reaches the minimum. It's the closest, and the first in reading order of those that tie. A screen is only called blank if no position has a score, or too small if the reference doesn't fit.
@@ -79,6 +81,8 @@ So no position is lost by the rising bar, by joining the cores' results, by cutt
   3. Nor does an estimate by Fourier transforms (estimate.stet).
 - **The searches from end to end.** They're compared with an independent plain one on generated screens, and so is each of the scan's methods. The optimized build is compared with a plain scan on parts of the suite's screens, for icons, buttons and dialogs. Both comparisons put the minimum and the margin exactly at a rival's score, and just past it. The optimized build's answers are also checked at 1080p and 4K.
 - **The score's formula,** which windows are too flat to have one, and that a change of contrast doesn't hide an icon.
-- **A pixel's gray and alpha** in each format, which the proofs take as given. Also cropping, and the difference picture.
+- **A pixel's gray and alpha** in each format, which the proofs take as given. Also cropping.
+- **The difference picture,** against known changes of lighting with a part of the icon covered, and against a plain version.
+- **That a blank screen is ruled out quickly,** for references of several sizes with ragged outlines.
 
 Indexes and arithmetic that the compiler can't prove safe are checked at run time, apart from the totals of the summed-area tables and the dot products, which wrap.

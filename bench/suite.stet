@@ -1,5 +1,5 @@
-// Times a run of an interface test suite, which is the load in TICKET.md. Only the package's calls
-// are timed. The digests cover every answer, so two builds that agree print the same ones.
+// Times a run of an interface test suite. Only the package's calls are timed. The digests cover
+// every answer, so two builds that agree print the same ones.
 //
 //     suite [SEARCHES] [SEED]
 import iconfind { Match, Miss, Picture, Reference, find_all, find_one }

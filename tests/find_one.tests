@@ -45,6 +45,15 @@ test "a match isn't its own rival when it's shifted by a pixel" {
   expect find_one(screen.picture(), Reference.new(edge.picture())) is :found(place) and place.y == 0
 }
 
+test "an icon at the screen's edge is found once its transparent border is cropped off" {
+  padded = drawn(["....", ".09.", ".95.", "...."]).picture()
+  screen = drawn(["0955", "9555", "5555", "5555"]).picture()
+  expect find_one(screen, Reference.new(padded)) is :missing(_)
+
+  cropped = padded.crop(Reference.new(padded).bounds) else panic("the bounds are inside")
+  expect "{find_one(screen, Reference.new(cropped))}" == "found at (0, 0) with score 1.000000"
+}
+
 test "the widest margin and the lowest minimum are accepted" {
   expect search([badge(), badge()], -1, 2).starts_with("ambiguous")
   expect search([], -1, 2) == "no match: the screen is blank"
