@@ -1,4 +1,3 @@
-import arrays
 import random
 
 // The tables of a block whose rows all have these 16 grays.
@@ -44,7 +43,9 @@ fn tables_with_speck(width: Size, height: Size, ground: u8, speck: u8) -> Sums {
         values[block_width - 1] = i32(speck) - middle_gray
       }
 
-      (values, arrays.map(values, value => value * value))
+      var squares = [i32(0); block_width]
+      for k, value in values { squares[k] = value * value }
+      (values, squares)
     })
   }
 
