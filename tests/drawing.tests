@@ -39,3 +39,5 @@ pub fn badge() -> Canvas { drawn([".999.", "90009", "90509", "90099", ".999."]) 
 
 // The badge with one pixel changed.
 pub fn worn_badge() -> Canvas { drawn([".999.", "90009", "90309", "90099", ".999."]) }
+
+pub fn button() -> Canvas { drawn(["000000", "088880", "082880", "088880", "000000"]) }
