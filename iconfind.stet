@@ -87,7 +87,7 @@ pub fn find_all(
   claim if result is :found(all) {
     all.size >= 1 and every j in 0..all.size {
       every i in 0..j {
-        all[i].score >= all[j].score and not all[i].bounds.overlaps(all[j].bounds)
+        all[i].score >= all[j].score and is_separate(all[j].hit(), all[i], reference)
       }
     }
   }
@@ -146,7 +146,7 @@ pub fn find_one(
   // margin.
   claim if arithmetic_is_right(screen, reference) and result is :found(only) {
     every rival: Hit {
-      if rival.is_real(screen, reference) and not is_under(rival, only, reference) {
+      if rival.is_real(screen, reference) and is_separate(rival, only, reference) {
         only.score - rival.score > margin
       }
     }
@@ -165,7 +165,7 @@ pub fn find_one(
 }
 
 // The matches of a plain scan, which ranks every position that reaches the floor, and keeps each
-// that overlaps none that it has kept. Only one list can meet all three conditions.
+// that's separate from all that it has kept. Only one list can meet all three conditions.
 spec fn are_plain_matches(
   all: [Match],
   screen: Picture,
@@ -177,13 +177,13 @@ spec fn are_plain_matches(
   })
     and (every j in 0..all.size {
       every i in 0..j {
-        all[i].hit().is_as_good_as(all[j].hit()) and not is_under(all[j].hit(), all[i], reference)
+        all[i].hit().is_as_good_as(all[j].hit()) and is_separate(all[j].hit(), all[i], reference)
       }
     })
     and every hit: Hit {
       if hit.is_real(screen, reference) and hit.score >= floor {
         any one in all {
-          one.hit().is_as_good_as(hit) and is_under(hit, one, reference)
+          one.hit().is_as_good_as(hit) and not is_separate(hit, one, reference)
         }
       }
     }
@@ -214,9 +214,10 @@ spec fn Match.has_bounds_of(self, reference: Reference) -> Bool {
     and @bounds.height == box.height
 }
 
-// The box around the hit's visible pixels shares a pixel with the match's.
-spec fn is_under(hit: Hit, one: Match, reference: Reference) -> Bool {
-  (hit.x - one.x).abs() < reference.bounds.width and (hit.y - one.y).abs() < reference.bounds.height
+// They're at least half the bounds' width apart across, or half their height apart down.
+spec fn is_separate(hit: Hit, one: Match, reference: Reference) -> Bool {
+  2 * (hit.x - one.x).abs() >= reference.bounds.width
+    or 2 * (hit.y - one.y).abs() >= reference.bounds.height
 }
 
 fn footprint(reference: Reference) -> Footprint {

@@ -27,13 +27,13 @@ fn plain_ranking(screen: Picture, reference: Reference) -> List<Place> {
   all.sorted_by(place => -place.0.units)
 }
 
-// Keeps each position that reaches the floor, unless it overlaps a better one that was kept.
+// Keeps each position that reaches the floor, if it's separate from each better one that was kept.
 fn plain_places(ranked: [Place], bounds: Rect, floor: Score) -> List<Place> {
   var kept = List<Place>()
   for (score, y, x) in ranked {
     if score < floor { break }
     if kept.all(
-      other => (other.2 - x).abs() >= bounds.width or (other.1 - y).abs() >= bounds.height
+      other => 2 * (other.2 - x).abs() >= bounds.width or 2 * (other.1 - y).abs() >= bounds.height
     ) {
       kept.push((score, y, x))
     }

@@ -54,14 +54,14 @@ pub fn ranking(screen: Canvas, icon: Canvas) -> List<Place> {
 
 fn extent(values: [Int]) -> Int { (values.max() else 0) - (values.min() else 0) + 1 }
 
-// Drops each position whose visible box overlaps that of a better one that was kept.
+// Keeps each position that's half the visible box away from each better one that was kept.
 pub fn separate(ranked: [Place], icon: Canvas) -> List<Place> {
   width = extent(opaque_pixels(icon).map(pixel => pixel.0))
   height = extent(opaque_pixels(icon).map(pixel => pixel.1))
   var kept = List<Place>()
   for place in ranked {
     if kept.all(
-      other => (other.x - place.x).abs() >= width or (other.y - place.y).abs() >= height
+      other => 2 * (other.x - place.x).abs() >= width or 2 * (other.y - place.y).abs() >= height
     ) {
       kept.push(place)
     }
