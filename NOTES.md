@@ -1,8 +1,7 @@
 # Notes
 
 ## Open questions
-With each of the first three, `find_one` can give a confident answer that a person would dispute.
-- **When are two places separate?** When the smallest boxes around their visible pixels share no pixel. So two identical buttons that share a border of one pixel are merged, and so are two round 24×24 icons that are 21 pixels apart both across and down, though they don't touch. `find_one` gives the first, with no ambiguity. Allowing some overlap, say a quarter of the box, would report both, but a wide plain pattern could then be its own rival.
+With each of the first two, `find_one` can give a confident answer that a person would dispute.
 - **May a transparent border hang off the screen?** No, the whole reference has to fit. So an icon with a border of 4 transparent pixels is missed when it's 2 pixels from the edge, and isn't a rival of its twin elsewhere. Allowing it would make a match's `x` and `y` negative there. For now, a caller can crop the picture to the reference's `bounds`.
 - **Should color count?** SPEC.md speaks of patterns and brightness, so pictures are compared in gray. A search for a red button finds a green one with the same pattern, with a score of about 1, and is ambiguous if both are on screen. A green mark on an equally bright red is refused as featureless. Comparing colors would need a tolerance of its own.
 - **How faint is flat?** Under one gray level of standard deviation, whatever the reference's own contrast. So a stroke of 245 on 255 is found, but on a screen that's dimmed to 30% it has no score. A lower limit would find patterns in rounding noise.
@@ -16,7 +15,7 @@ With each of the first three, `find_one` can give a confident answer that a pers
 3. Transparent pixels never affect a score: neither their color in the reference, nor what the screen shows behind them.
 4. A featureless reference is refused.
 5. A brighter, darker or paler screen doesn't hide my icon, as long as that doesn't leave it flat, or clip its pattern away.
-6. Matches come best first and never overlap, and a hit is only dropped for an overlapping match that's at least as good.
+6. Matches come best first, and any two are separate: at least half the bounds' width apart across, or half their height apart down. A hit is only dropped for a match that's closer than that, and at least as good.
 7. If nothing matches, I'm shown the place that came closest.
 
 ## Other rules

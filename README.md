@@ -29,7 +29,8 @@ That prints `click at (3, 1)`. demo/main.stet is a longer program, with a match,
 | `find_all(screen, reference, min_score = 0.9)` | Returns `:found(matches)`, best first and with ties in reading order, or `:missing(why)`. |
 | `reference.score_at(screen, x, y)` | Scores one position. |
 
-- **A match** has the `x` and `y` of the reference's top left corner, the `bounds` of its visible pixels, a `center()` to click and a `score`. Hits whose bounds overlap are merged into the best one, even by one pixel, so twins that close aren't ambiguous.
+- **A match** has the `x` and `y` of the reference's top left corner, the `bounds` of its visible pixels, a `center()` to click and a `score`.
+- **Two places are separate** if they're at least half the bounds' width apart across, or at least half their height apart down. Half isn't rounded, so a width of 4 takes two pixels, and a width of 5 takes three. Matches' bounds may share pixels, as the rows of a table do. Hits that are closer than that both ways are merged into the best one, so twins that close aren't ambiguous. And a piece of a line or of stripes is its own rival, if the screen's pattern goes on for half its length more.
 - **The whole reference has to be on the screen,** even its transparent border. To find such an icon at the screen's edge, crop its picture to `reference.bounds`, and prepare that.
 - **A score** is the correlation of the two patterns in gray. It's 1 for the same pattern at any brightness and contrast, about 0 for an unrelated one, and -1 for its negative. Hue doesn't count, and nothing is scaled or rotated.
 - **Flat** means a standard deviation of under one gray level. A flat part of the screen has no score, and a flat reference is featureless. That includes a glyph of one color on a transparent ground, so crop such an icon from a screenshot, with its background.
@@ -61,10 +62,10 @@ Each proof is about the calls that return. None says that a call can't panic.
 - A reference's bounds are the smallest box around its visible pixels, and `center()` is in the middle of a match's bounds.
 - Repainting a picture's transparent pixels gives the very same reference. What the screen shows behind them doesn't change `score_at`.
 - Nor does adding the same number of levels to each gray behind the visible pixels, or taking it off.
-- `find_all`'s matches come best first, and their bounds never overlap.
+- `find_all`'s matches come best first, and any two are separate.
 
-**The searches, provided that the vector arithmetic is right.** That's three things, which are only tested, and are listed below. A plain scan calls `score_at` for each position where the whole reference fits, and passes over the flat ones. Two positions are separate if their bounds share no pixel.
-- `find_all` and `find_one` give exactly a plain scan's positions, scores and bounds, with ties in reading order. A hit is only dropped for an overlapping match that's at least as good.
+**The searches, provided that the vector arithmetic is right.** That's three things, which are only tested, and are listed below. A plain scan calls `score_at` for each position where the whole reference fits, and passes over the flat ones.
+- `find_all` and `find_one` give exactly a plain scan's positions, scores and bounds, with ties in reading order. A hit is only dropped for a match that's at least as good, and isn't separate from it.
 - `find_one` gives a lone answer only if it beats every separate position on the screen by more than the margin, even one that's under the minimum. If it's ambiguous, the best place reaches the minimum, and each rival is separate and within the margin.
 - There's a miss only if no position reaches the minimum. It's the closest, and the first in reading order of those that tie. A screen is only called blank if no position has a score, or too small if the reference doesn't fit.
 

@@ -7,7 +7,7 @@ part proofs/answers
 
 import ./difference { difference }
 import ./picture
-import ./places { Footprint, Hit, are_separate, contenders, merge }
+import ./places { Hit, Spacing, are_separate, contenders, merge }
 import ./reference
 import ./scan { arithmetic_is_right, scan }
 import ./score
@@ -78,7 +78,8 @@ Miss is Shown {
 pub type Matches = found(List<Match>) | missing(Miss)
 
 // Finds every separate place that scores at least `min_score`, best first. Equal scores go in
-// reading order.
+// reading order. Places are separate if they're at least half the width of the reference's bounds
+// apart across, or at least half their height apart down.
 pub fn find_all(
   screen: Picture,
   reference: Reference,
@@ -102,7 +103,7 @@ pub fn find_all(
   found = scan(screen, reference, Goal { floor: min_score, margin: 2 })
   proof if arithmetic_is_right(screen, reference) { has_what_was_wanted(found, screen, reference) }
   Tally { hits, best, .. } = take found
-  places = merge(hits, footprint(reference))
+  places = merge(hits, spacing(reference))
   if places.is_empty() { return :missing(miss(screen, reference, best)) }
   :found(to_matches(places, reference))
 }
@@ -156,7 +157,7 @@ pub fn find_one(
   found = scan(screen, reference, goal)
   proof if arithmetic_is_right(screen, reference) { has_what_was_wanted(found, screen, reference) }
   Tally { hits, best, .. } = take found
-  places = contenders(hits, footprint(reference), min_score, margin)
+  places = contenders(hits, spacing(reference), min_score, margin)
   match places {
     [] => :missing(miss(screen, reference, best))
     [only] => :found(to_match(only, reference))
@@ -220,8 +221,13 @@ spec fn is_separate(hit: Hit, one: Match, reference: Reference) -> Bool {
     or 2 * (hit.y - one.y).abs() >= reference.bounds.height
 }
 
-fn footprint(reference: Reference) -> Footprint {
-  Footprint { width: reference.bounds.width, height: reference.bounds.height }
+// Positions are whole pixels, so it takes three to be half of five apart.
+fn spacing(reference: Reference) -> Spacing {
+  claim every hit: Hit {
+    every one: Match { are_separate(hit, one.hit(), result) == is_separate(hit, one, reference) }
+  }
+
+  Spacing { across: reference.bounds.width.ceil_div(2), down: reference.bounds.height.ceil_div(2) }
 }
 
 fn to_matches(hits: [Hit], reference: Reference) -> List<Match> {

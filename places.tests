@@ -1,13 +1,13 @@
-const square = Footprint { width: 10, height: 10 }
+const square = Spacing { across: 10, down: 10 }
 
 fn hit(x: Size, y: Size, score: Score) -> Hit { Hit { x, y, score } }
 
-test "the best of some overlapping hits stands for them all" {
+test "the best of some close hits stands for them all" {
   hits = [hit(19, 20, 0.9), hit(20, 20, 1), hit(29, 11, 0.95)]
   expect merge(hits, square) == [hit(20, 20, 1)]
 }
 
-test "hits that only touch stay separate, and ties go in reading order" {
+test "hits that are just the spacing apart stay separate, and ties go in reading order" {
   hits = [hit(5, 15, 1), hit(15, 5, 1), hit(5, 5, 1)]
   expect merge(hits, square) == [hit(5, 5, 1), hit(15, 5, 1), hit(5, 15, 1)]
 }

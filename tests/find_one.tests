@@ -41,8 +41,15 @@ test "a score that equals the minimum is enough" {
 
 test "a match isn't its own rival when it's shifted by a pixel" {
   edge = drawn(["0099", "0099", "0099"])
-  screen = drawn(["0099", "0099", "0099", "0099", "0099"])
+  screen = drawn(["0099", "0099", "0099", "0099"])
   expect find_one(screen.picture(), Reference.new(edge.picture())) is :found(place) and place.y == 0
+}
+
+test "a piece of a line is its own rival if the line goes on for half its length more" {
+  edge = drawn(["0099", "0099", "0099"])
+  screen = drawn(["0099", "0099", "0099", "0099", "0099"])
+  expect find_one(screen.picture(), Reference.new(edge.picture())).text()
+    == "ambiguous: (0, 0) with score 1.000000, or (0, 2) with score 1.000000"
 }
 
 test "an icon at the screen's edge is found once its transparent border is cropped off" {
