@@ -29,6 +29,17 @@ pub fn Canvas.stamp(edit self, icon: Canvas, x: Size, y: Size) {
   }
 }
 
+// Puts it inside a transparent border, which is this wide at the left, top, right and bottom.
+pub fn Canvas.bordered(self, border: [Size; 4]) -> Canvas {
+  (width, height) = (border[0] + @width + border[2], border[1] + @height + border[3])
+  var pixels = List.filled(width * height, (u8(77), u8(0)))
+  for at, pixel in @pixels {
+    pixels[(border[1] + at / @width) * width + border[0] + at % @width] = pixel
+  }
+
+  Canvas { width, height, pixels }
+}
+
 pub fn Canvas.picture(self) -> Picture {
   var bytes = List<u8>()
   for (gray, alpha) in @pixels { bytes.extend([gray, gray, gray, alpha]) }

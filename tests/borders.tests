@@ -1,0 +1,50 @@
+// References with a transparent border, which may hang off the screen.
+import iconfind { NearMiss, Picture, Point, Rect, Reference, find_all, find_one }
+import ./drawing { Canvas, button, drawn }
+
+fn padded_button() -> Reference { Reference.new(button().bordered([4; 4]).picture()) }
+
+test "twins in the screen's corners are rivals" {
+  var screen = Canvas.new(20, 16, 255)
+  for (x, y) in [(0, 0), (8, 6), (14, 11)] { screen.stamp(button(), x, y) }
+  expect find_one(screen.picture(), padded_button()) is :ambiguous(all)
+    and all.map(found => (Int(found.x), Int(found.y))) == [(-4, -4), (4, 2), (10, 7)]
+    and all.map(found => found.center())
+      == [Point { x: 3, y: 2 }, Point { x: 11, y: 8 }, Point { x: 17, y: 13 }]
+}
+
+test "a screen only has to hold the bounds" {
+  (screen, padded) = (button().picture(), padded_button())
+  expect find_one(screen, padded) is :found(only)
+    and (Int(only.x), Int(only.y)) == (-4, -4)
+    and only.bounds == Rect { x: 0, y: 0, width: 6, height: 5 }
+  expect padded.score_at(screen, -4, -4) == 1
+  expect padded.score_at(screen, -5, -4) is none and padded.score_at(screen, -4, -3) is none
+
+  narrow = screen.crop(Rect { x: 0, y: 0, width: 5, height: 5 }) else panic("it's inside")
+  expect find_one(narrow, padded) is :missing(:screen_too_small)
+}
+
+// The picture inside a border of clear pixels, which is this wide at the left, top, right and
+// bottom.
+fn with_clear_border(picture: Picture, border: [Size; 4]) -> Picture {
+  width = border[0] + picture.width + border[2]
+  var bytes = List.filled(4 * width * border[1], u8(0))
+  for row in picture.bytes.chunks(4 * picture.width) {
+    bytes.grow_by(4 * border[0], 0)
+    bytes.extend(row)
+    bytes.grow_by(4 * border[2], 0)
+  }
+
+  bytes.grow_by(4 * width * border[3], 0)
+  Picture.new(width, border[1] + picture.height + border[3], bytes)
+}
+
+test "the closest miss may hang off the screen, and its difference has the whole border" {
+  screen = drawn(["000000", "088880", "088880", "088880", "000000"]).picture()
+  expect find_one(screen, Reference.new(button().picture()), 0.99) is :missing(:closest(bare))
+    and find_one(screen, padded_button(), 0.99) is :missing(:closest(near))
+    and near.place.text() == "(-4, -4) with score 0.961591"
+    and (near.difference.width, near.difference.height) == (14, 13)
+    and near.difference.bytes == with_clear_border(bare.difference, [4; 4]).bytes
+}
