@@ -3,7 +3,7 @@ import random { Rng }
 import ./iconfind { Margin, Match, Miss, Score, find_all, find_one }
 import ./tests/drawing { Canvas, badge, drawn, worn_badge }
 import ./tests/plain { Place }
-import ./tests/scenes { add_boxes, fade, punch_holes, round_off, speckled }
+import ./tests/scenes { add_boxes, any_border, fade, punch_holes, round_off, speckled }
 
 fn to_place(found: Match) -> Place { Place { x: found.x, y: found.y, score: found.score } }
 
@@ -62,7 +62,8 @@ fn try_scene(edit rng: Rng, icon_size: (Int, Int), positions: (Int, Int)) {
 
   min_scores: [Score; 6] = [-1, -0.3, 0, 0.5, 0.9, 1]
   margins: [Margin; 4] = [0, 0.02, 0.3, 2]
-  expect_agreement(screen, icon, min_scores[rng.below(6)], margins[rng.below(4)])
+  (min_score, margin) = (min_scores[rng.below(6)], margins[rng.below(4)])
+  expect_agreement(screen, icon.bordered(any_border(edit rng)), min_score, margin)
 }
 
 test "small screens give a plain scan's answers" (seed: u64) {
@@ -94,7 +95,8 @@ test "references that have sketches give a plain scan's answers" (seed: u64) {
   for _ in 0..rng.below(3) { screen.stamp(icon, rng.below(columns), rng.below(rows)) }
   min_scores: [Score; 4] = [0.5, 0.8, 0.9, 1]
   margins: [Margin; 3] = [0, 0.02, 0.2]
-  expect_agreement(screen, icon, min_scores[rng.below(4)], margins[rng.below(3)])
+  (min_score, margin) = (min_scores[rng.below(4)], margins[rng.below(3)])
+  expect_agreement(screen, icon.bordered(any_border(edit rng)), min_score, margin)
 }
 
 // Puts copies of an icon on a screen, each with a different scratch, so that their scores differ.
@@ -124,6 +126,7 @@ fn try_rivals(edit rng: Rng, sides: (Int, Int), positions: (Int, Int)) {
   var screen = speckled(edit rng, icon.width + positions.0 - 1, icon.height + positions.1 - 1)
   add_boxes(edit rng, edit screen)
   add_worn_copies(edit rng, edit screen, icon)
+  icon = icon.bordered(any_border(edit rng))
   ranked = plain.ranking(screen, icon)
   places = plain.separate(ranked.first_items(2000), icon).first_items(4)
   (best, rival) =

@@ -18,8 +18,8 @@ type Answer = found(List<Place>) | ambiguous(List<Place>) | missing(Place?)
 // Each position that has a score, best first.
 fn plain_ranking(screen: Picture, reference: Reference) -> List<Place> {
   var all = List<Place>()
-  for y in 0..screen.height {
-    for x in 0..screen.width {
+  for y in -reference.height..screen.height {
+    for x in -reference.width..screen.width {
       all.push((reference.score_at(screen, x, y) else continue, y, x))
     }
   }
@@ -117,10 +117,19 @@ fn screenshot(
   canvas.picture(is_bgra: rng.chance(0.5))
 }
 
+// Gives half of the targets a transparent border, which may hang off the screen.
+fn bordered(edit rng: Rng, target: Canvas) -> Canvas {
+  if rng.chance(0.5) { return target }
+  (left, top) = (rng.below(24), rng.below(24))
+  var canvas = Canvas.new(left + target.width + rng.below(24), top + target.height + rng.below(24))
+  canvas.place(target, left, top)
+  canvas
+}
+
 // Tries a usual minimum with some margins. Then it puts the minimum, and the margin, exactly at
 // each of the best places' scores, and just past them.
 fn agrees(edit rng: Rng, screen: Picture, target: Canvas) -> Bool {
-  reference = Reference.new((copy target).picture()) catch _ { return true }
+  reference = Reference.new(bordered(edit rng, target).picture()) catch _ { return true }
   ranked = plain_ranking(screen, reference)
 
   min_scores: [Score; 4] = [0.3, 0.7, 0.9, 0.9]

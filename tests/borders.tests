@@ -1,6 +1,11 @@
 // References with a transparent border, which may hang off the screen.
-import iconfind { NearMiss, Picture, Point, Rect, Reference, find_all, find_one }
+import iconfind {
+  Margin, Match, Matches, Miss, NearMiss, Outcome, Picture, Point, Rect, Reference, Score, find_all,
+  find_one,
+}
+import random
 import ./drawing { Canvas, button, drawn }
+import ./scenes { add_boxes, any_border, punch_holes, speckled }
 
 fn padded_button() -> Reference { Reference.new(button().bordered([4; 4]).picture()) }
 
@@ -47,4 +52,64 @@ test "the closest miss may hang off the screen, and its difference has the whole
     and near.place.text() == "(-4, -4) with score 0.961591"
     and (near.difference.width, near.difference.height) == (14, 13)
     and near.difference.bytes == with_clear_border(bare.difference, [4; 4]).bytes
+}
+
+fn shifted(found: Match, border: [Size; 4]) -> Match {
+  Match { ..found, x: found.x - border[0], y: found.y - border[1] }
+}
+
+fn shifted_miss(why: Miss, border: [Size; 4]) -> Miss {
+  :closest(near) = why else return why
+  :closest(NearMiss {
+    place: shifted(near.place, border),
+    difference: with_clear_border(near.difference, border),
+  })
+}
+
+test "a transparent border only shifts x and y, and pads the difference" (seed: u64) {
+  var rng = random.new(seed)
+  var icon = speckled(edit rng, rng.between(1, 14), rng.between(1, 14))
+  add_boxes(edit rng, edit icon)
+  punch_holes(edit rng, edit icon)
+  border = any_border(edit rng)
+  (inner, outer) = (icon.picture(), icon.bordered(border).picture())
+  bare = Reference.new(inner) catch why {
+    expect Reference.new(outer) fails other and other == why
+    return
+  }
+
+  padded = Reference.new(outer)
+
+  // Some screens are a pixel too small.
+  room = (rng.between(-1, 20), rng.between(-1, 8))
+  var canvas = speckled(edit rng, max(icon.width + room.0, 1), max(icon.height + room.1, 1))
+  if room.0 >= 0 and room.1 >= 0 {
+    for _ in 0..rng.below(3) {
+      canvas.stamp(icon, rng.between(0, room.0), rng.between(0, room.1))
+    }
+  }
+
+  screen = canvas.picture()
+  for y in -icon.height..=screen.height {
+    for x in -icon.width..=screen.width {
+      expect padded.score_at(screen, x - border[0], y - border[1]) == bare.score_at(screen, x, y)
+    }
+  }
+
+  min_scores: [Score; 3] = [0, 0.9, 1]
+  margins: [Margin; 3] = [0, 0.02, 0.5]
+  (min_score, margin) = (min_scores[rng.below(3)], margins[rng.below(3)])
+  all: Matches = match find_all(screen, bare, min_score) {
+    :found(matches) => :found(matches.map(found => shifted(found, border)))
+    :missing(why) => :missing(shifted_miss(why, border))
+  }
+
+  one: Outcome = match find_one(screen, bare, min_score, margin) {
+    :found(only) => :found(shifted(only, border))
+    :ambiguous(rivals) => :ambiguous(rivals.map(found => shifted(found, border)))
+    :missing(why) => :missing(shifted_miss(why, border))
+  }
+
+  expect find_all(screen, padded, min_score) == all
+  expect find_one(screen, padded, min_score, margin) == one
 }

@@ -32,14 +32,16 @@ pub fn is_featureless(icon: Canvas) -> Bool {
   grays.is_empty() or is_flat(grays)
 }
 
-// Every position that has a score, best first.
+// Every position that has all its opaque pixels on the screen, and a score, best first.
 pub fn ranking(screen: Canvas, icon: Canvas) -> List<Place> {
   pixels = opaque_pixels(icon)
   expected = pixels.map(pixel => pixel.2)
   expected_variance = F64(covariance(expected, expected))
+  (left, right) = ends(pixels.map(pixel => pixel.0))
+  (top, bottom) = ends(pixels.map(pixel => pixel.1))
   var all = List<Place>()
-  for y in 0..=screen.height - icon.height {
-    for x in 0..=screen.width - icon.width {
+  for y in -top..screen.height - bottom {
+    for x in -left..screen.width - right {
       seen = pixels.map(pixel => Int(screen.pixels[(y + pixel.1) * screen.width + x + pixel.0].0))
       if is_flat(seen) { continue }
       ratio =
@@ -52,7 +54,8 @@ pub fn ranking(screen: Canvas, icon: Canvas) -> List<Place> {
   all.sorted_by(place => -place.score.units)
 }
 
-fn extent(values: [Int]) -> Int { (values.max() else 0) - (values.min() else 0) + 1 }
+fn ends(values: [Int]) -> (Int, Int) { (values.min() else 0, values.max() else 0) }
+fn extent(values: [Int]) -> Int { ends(values).1 - ends(values).0 + 1 }
 
 // Keeps each position that's half the visible box away from each better one that was kept.
 pub fn separate(ranked: [Place], icon: Canvas) -> List<Place> {

@@ -23,6 +23,13 @@ pub fn punch_holes(edit rng: Rng, edit canvas: Canvas) {
   }
 }
 
+// The widths of a transparent border's four sides. Each is often 0.
+pub fn any_border(edit rng: Rng) -> [Size; 4] {
+  var border: [Size; 4] = [0; 4]
+  for edit side in border { side = rng.below(2) * rng.between(1, 9) }
+  border
+}
+
 // Paints some boxes, which unlike specks show in a sketch.
 pub fn add_boxes(edit rng: Rng, edit canvas: Canvas) {
   for _ in 0..rng.between(1, 8) {
