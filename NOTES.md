@@ -1,8 +1,7 @@
 # Notes
 
 ## Open questions
-With each of the first two, `find_one` can give a confident answer that a person would dispute.
-- **May a transparent border hang off the screen?** No, the whole reference has to fit. So an icon with a border of 4 transparent pixels is missed when it's 2 pixels from the edge, and isn't a rival of its twin elsewhere. Allowing it would make a match's `x` and `y` negative there. For now, a caller can crop the picture to the reference's `bounds`.
+With the first, `find_one` can give a confident answer that a person would dispute.
 - **Should color count?** SPEC.md speaks of patterns and brightness, so pictures are compared in gray. A search for a red button finds a green one with the same pattern, with a score of about 1, and is ambiguous if both are on screen. A green mark on an equally bright red is refused as featureless. Comparing colors would need a tolerance of its own.
 - **How faint is flat?** Under one gray level of standard deviation, whatever the reference's own contrast. So a stroke of 245 on 255 is found, but on a screen that's dimmed to 30% it has no score. A lower limit would find patterns in rounding noise.
 - **Where should a click go if the middle is transparent?** `center()` is the middle of the bounds, which for a ring is its hole. It could be the nearest visible pixel instead.
@@ -10,13 +9,15 @@ With each of the first two, `find_one` can give a confident answer that a person
 - **Is a screenshot's fourth byte an alpha?** Some tools leave it 0. Such a screenshot can be searched, but a crop of it is refused as a transparent reference. A format such as `:bgrx` would let it be used as it is.
 
 ## Rules that always hold
-1. I'm never given one match when a separate place scores within the margin of it, even if that place is just under my minimum score.
+1. I'm never given one match when a separate place scores within the margin of it, even if that place is just under my minimum score, or at the screen's edge.
 2. The positions and scores that I get are exactly those of a plain scan.
 3. Transparent pixels never affect a score: neither their color in the reference, nor what the screen shows behind them.
 4. A featureless reference is refused.
 5. A brighter, darker or paler screen doesn't hide my icon, as long as that doesn't leave it flat, or clip its pattern away.
 6. Matches come best first, and any two are separate: at least half the bounds' width apart across, or half their height apart down. A hit is only dropped for a match that's closer than that, and at least as good.
 7. If nothing matches, I'm shown the place that came closest.
+8. A transparent border around my reference only shifts `x` and `y`, and pads the difference picture. It changes no outcome, score, bounds or order.
+9. A match's bounds and its center are always on the screen.
 
 ## Other rules
 - A color's gray is (77 red + 150 green + 29 blue) / 256, rounded. A screenshot's alpha is ignored.

@@ -31,10 +31,10 @@ That prints `click at (3, 1)`. demo/main.stet is a longer program, with a match,
 
 - **A match** has the `x` and `y` of the reference's top left corner, the `bounds` of its visible pixels, a `center()` to click and a `score`.
 - **Two places are separate** if they're at least half the bounds' width apart across, or at least half their height apart down. Half isn't rounded, so a width of 4 takes two pixels, and a width of 5 takes three. Matches' bounds may share pixels, as the rows of a table do. Hits that are closer than that both ways are merged into the best one, so twins that close aren't ambiguous. And a piece of a line or of stripes is its own rival, if the screen's pattern goes on for half its length more.
-- **The whole reference has to be on the screen,** even its transparent border. To find such an icon at the screen's edge, crop its picture to `reference.bounds`, and prepare that.
+- **Only the bounds have to be on the screen.** A transparent border may hang off any edge, so `x` and `y` may be negative, for `score_at` too. A match's bounds and center are always on the screen.
 - **A score** is the correlation of the two patterns in gray. It's 1 for the same pattern at any brightness and contrast, about 0 for an unrelated one, and -1 for its negative. Hue doesn't count, and nothing is scaled or rotated.
 - **Flat** means a standard deviation of under one gray level. A flat part of the screen has no score, and a flat reference is featureless. That includes a glyph of one color on a transparent ground, so crop such an icon from a screenshot, with its background.
-- **A miss** is `:closest(near)`, `:blank_screen` or `:screen_too_small`. `near.place` is the position that scored best, and `near.difference` is a faded copy of the reference in RGBA, which turns red where the screen differs by more than a change of brightness explains. That change is guessed from the pixels that still match, so if about half of the icon or of its strokes is covered, the wrong part may be red.
+- **A miss** is `:closest(near)`, `:blank_screen`, or `:screen_too_small` if the bounds don't fit. `near.place` is the position that scored best, and `near.difference` is a faded copy of the whole reference in RGBA, which is transparent where the reference is, and turns red where the screen differs by more than a change of brightness explains. That change is guessed from the pixels that still match, so if about half of the icon or of its strokes is covered, the wrong part may be red.
 
 ## Speed
 A search scores few positions exactly. Summed-area tables rule out flat regions, and coarse sketches of the reference rule out places that can't beat the best so far. Where too many are left, as when the reference isn't there, Fourier transforms estimate their scores within a known error. Dot product instructions score the rest, 64 neighboring positions at once, and all cores share the work. None of that changes an answer.
@@ -64,10 +64,10 @@ Each proof is about the calls that return. None says that a call can't panic.
 - Nor does adding the same number of levels to each gray behind the visible pixels, or taking it off.
 - `find_all`'s matches come best first, and any two are separate.
 
-**The searches, provided that the vector arithmetic is right.** That's three things, which are only tested, and are listed below. A plain scan calls `score_at` for each position where the whole reference fits, and passes over the flat ones.
+**The searches, provided that the vector arithmetic is right.** That's three things, which are only tested, and are listed below. A plain scan calls `score_at` for each position where the reference's bounds fit, and passes over the flat ones.
 - `find_all` and `find_one` give exactly a plain scan's positions, scores and bounds, with ties in reading order. A hit is only dropped for a match that's at least as good, and isn't separate from it.
 - `find_one` gives a lone answer only if it beats every separate position on the screen by more than the margin, even one that's under the minimum. If it's ambiguous, the best place reaches the minimum, and each rival is separate and within the margin.
-- There's a miss only if no position reaches the minimum. It's the closest, and the first in reading order of those that tie. A screen is only called blank if no position has a score, or too small if the reference doesn't fit.
+- There's a miss only if no position reaches the minimum. It's the closest, and the first in reading order of those that tie. A screen is only called blank if no position has a score, or too small if the bounds don't fit.
 
 So no position is lost by the rising bar, by joining the cores' results, by cutting the screen into regions, tiles and blocks, or by the plan's choice of methods.
 

@@ -15,7 +15,7 @@ const max_counted_error = 0.1
 const band_count = 8
 
 // Returns a faded copy of the reference, in RGBA, that turns red where the screen differs by more
-// than a change of brightness explains. The window mustn't be flat.
+// than a change of brightness explains. The bounds are at (x, y), and the window mustn't be flat.
 internal fn difference(screen: Picture, reference: Reference, x: Size, y: Size) -> Picture {
   (seen, expected) = visible_grays(screen, reference, x, y)
   reference_range = Scale.by_range(expected)
@@ -31,6 +31,18 @@ internal fn difference(screen: Picture, reference: Reference, x: Size, y: Size) 
     bytes.store_le32(4 * at, if pixel is none { 0 } else { bytes.load_le32(4 * next) })
   }
 
+  with_border(bytes, reference)
+}
+
+// Puts the RGBA pixels of the bounds in a clear picture of the whole reference's size.
+fn with_border(inside: [u8], reference: Reference) -> Picture {
+  box = reference.bounds
+  var bytes = List.filled(4 * reference.width * reference.height, u8(0))
+  for row in 0..box.height {
+    start = 4 * ((box.y + row) * reference.width + box.x)
+    bytes[start..][..4 * box.width].copy_from(inside.chunk(row, 4 * box.width))
+  }
+
   Picture.new(reference.width, reference.height, bytes) catch _ {
     panic("each pixel was given four bytes")
   }
@@ -44,8 +56,8 @@ simd fn visible_grays(
   y: Size,
 ) -> (List<u8>, List<u8>) {
   var seen = List.filled(reference.grays.size, u8(0))
-  for row in 0..reference.height {
-    screen.gray_row(x, y + row, edit seen.chunk(row, reference.width))
+  for row in 0..reference.bounds.height {
+    screen.gray_row(x, y + row, edit seen.chunk(row, reference.bounds.width))
   }
 
   var expected = reference.grays.map(pixel => pixel else 0)

@@ -51,7 +51,7 @@ test "a pixel is as red as it was changed, whatever the lighting and whatever co
 
   visible = shades.pixels.filter(pixel => pixel.1 == 255).map(pixel => pixel.0).sorted()
   half_range = F64(visible[visible.size - 1] - visible[0]) / 2.0
-  bytes = difference(screen.picture(), reference, 0, 0).bytes
+  bytes = difference(screen.picture(), reference, reference.bounds.x, reference.bounds.y).bytes
   for at, (shade, alpha) in shades.pixels {
     if alpha < 255 { continue }
     change = (lighting.shade_of(screen.pixels[at].0) - F64(shade)).abs()
@@ -71,7 +71,8 @@ test "the picture is the plain one" (seed: u64) {
     bytes[4 * at + 3] = if rng.chance(holes) { 0 } else { 255 }
   }
 
-  reference = Reference.new(Picture.new(width, height, bytes)) catch _ { return }
+  icon = Picture.new(width, height, bytes)
+  reference = Reference.new(icon) catch _ { return }
 
   // The screen is either a changed copy of the reference, or unrelated.
   (divisor, changes) = ([u8(1), 3][rng.below(2)], [0.02, 1.0][rng.below(2)])
@@ -85,20 +86,26 @@ test "the picture is the plain one" (seed: u64) {
 
   screen = Picture.new(width + 1, height + 1, seen)
   if reference.score_at(screen, 1, 1) is none { return }
-  expect difference(screen, reference, 1, 1) == plain_difference(screen, reference, 1, 1)
+  expect difference(screen, reference, 1 + reference.bounds.x, 1 + reference.bounds.y)
+    == plain_difference(screen, icon, 1, 1)
 }
 
-fn plain_difference(screen: Picture, reference: Reference, x: Size, y: Size) -> Picture {
+fn plain_difference(screen: Picture, icon: Picture, x: Size, y: Size) -> Picture {
+  grays = List.filled_by(icon.width * icon.height, at => {
+    (column, row) = (at % icon.width, at / icon.width)
+    if icon.alpha(column, row) == 255 { some(icon.gray(column, row)) } else { none }
+  })
+
   var expected = List<u8>(), seen = List<u8>()
-  for at, pixel in reference.grays {
+  for at, pixel in grays {
     expected.push(pixel else continue)
-    seen.push(screen.gray(x + at % reference.width, y + at / reference.width))
+    seen.push(screen.gray(x + at % icon.width, y + at / icon.width))
   }
 
   levels = plain_levels(seen, expected)
   red_at = 0.5 * PlainScale.by_range(expected).spread
   var bytes = List<u8>(), next = 0
-  for pixel in reference.grays {
+  for pixel in grays {
     if pixel is some(gray) {
       bytes.extend(tinted(128 + gray / 2, min(levels.error(seen[next], gray) / red_at, 1.0)))
       next += 1
@@ -107,9 +114,7 @@ fn plain_difference(screen: Picture, reference: Reference, x: Size, y: Size) -> 
     }
   }
 
-  Picture.new(reference.width, reference.height, bytes) catch _ {
-    panic("each pixel was given four bytes")
-  }
+  Picture.new(icon.width, icon.height, bytes) catch _ { panic("each pixel was given four bytes") }
 }
 
 // Takes the screen's grays to the reference's.

@@ -21,7 +21,7 @@ internal fn spectrum_of(reference: Reference, shape: Shape) -> Spectrum {
   scale = (count / F64(reference.moments.variation())).sqrt()
   values = List.filled_by(256, gray => F32((F64(gray) - mean) * scale))
   pattern = reference.grays.map(pixel => if pixel is some(gray) { values[gray] } else { 0.0 })
-  Spectrum.new(shape, pattern, reference.width)
+  Spectrum.new(shape, pattern, reference.bounds.width)
 }
 
 // Has the same effect as `Tally.score`. The patch has to fit in the spectrum's shape.
@@ -95,8 +95,8 @@ internal spec fn is_right_spectrum(
     every area: Rect {
       every blocks: List<Block> {
         if patch.is_loaded(screen, area, reference)
-            and area.width.round_up(block_width) + reference.width - 1 <= shape.width
-            and area.height.round_up(block_height) + reference.height - 1 <= shape.height
+            and area.width.round_up(block_width) + reference.bounds.width - 1 <= shape.width
+            and area.height.round_up(block_height) + reference.bounds.height - 1 <= shape.height
             and (every block in blocks {
               block.fits_in(area, 1)
                 and (block.x - area.x) % block_width == 0
@@ -174,7 +174,7 @@ fn prospects_of(
 simd fn correlate(patch: Patch, reference: Reference, spectrum: Spectrum, edit grid: Grid) -> F64 {
   (width, height) = (patch.box.width, patch.box.height)
   (mean, length) = patch.sums.spread_of(width, height)
-  grid.correlate(spectrum, width, width - reference.width + 1, (x, y) => {
+  grid.correlate(spectrum, width, width - reference.bounds.width + 1, (x, y) => {
     if y >= height { return [F32(0); block_width] }
     grays = patch.grays[y * width + x..][..block_width]
     lanes(k => F32(i32(grays[k]) - i32(mean)))

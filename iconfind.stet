@@ -30,8 +30,9 @@ pub const default_margin: Margin = 0.02
 
 pub data Match {
   // Where the reference's top left corner is on the screen, even if that corner is transparent.
-  x: Size,
-  y: Size,
+  // They are negative if a transparent border hangs off the screen's left or top.
+  x: Int,
+  y: Int,
   // The smallest box on the screen that holds the reference's visible pixels.
   bounds: Rect,
   score: Score,
@@ -62,7 +63,7 @@ pub type Miss =
   | closest(NearMiss)
   // The screen is flat wherever the reference is put, so no position has a score.
   | blank_screen
-  // The reference is wider or taller than the screen.
+  // The reference's bounds are wider or taller than the screen.
   | screen_too_small
 
 Miss is Shown {
@@ -192,7 +193,7 @@ spec fn are_plain_matches(
 
 // No position reaches the minimum, and this is the reason that a plain scan would give.
 spec fn is_plain_miss(why: Miss, screen: Picture, reference: Reference, min_score: Score) -> Bool {
-  has_room = reference.width <= screen.width and reference.height <= screen.height
+  has_room = reference.bounds.width <= screen.width and reference.bounds.height <= screen.height
   match why {
     :screen_too_small => not has_room
     :blank_screen => has_room and every hit: Hit { not hit.is_real(screen, reference) }
@@ -205,7 +206,7 @@ spec fn is_plain_miss(why: Miss, screen: Picture, reference: Reference, min_scor
   }
 }
 
-spec fn Match.hit(self) -> Hit { Hit { x: @x, y: @y, score: @score } }
+spec fn Match.hit(self) -> Hit { Hit { x: @bounds.x, y: @bounds.y, score: @score } }
 
 spec fn Match.has_bounds_of(self, reference: Reference) -> Bool {
   box = reference.bounds
@@ -217,14 +218,16 @@ spec fn Match.has_bounds_of(self, reference: Reference) -> Bool {
 
 // They're at least half the bounds' width apart across, or half their height apart down.
 spec fn is_separate(hit: Hit, one: Match, reference: Reference) -> Bool {
-  2 * (hit.x - one.x).abs() >= reference.bounds.width
-    or 2 * (hit.y - one.y).abs() >= reference.bounds.height
+  2 * (hit.x - one.bounds.x).abs() >= reference.bounds.width
+    or 2 * (hit.y - one.bounds.y).abs() >= reference.bounds.height
 }
 
 // Positions are whole pixels, so it takes three to be half of five apart.
 fn spacing(reference: Reference) -> Spacing {
   claim every hit: Hit {
-    every one: Match { are_separate(hit, one.hit(), result) == is_separate(hit, one, reference) }
+    every one: Match {
+      are_separate(hit, one.hit(), result) == is_separate(hit, one, reference)
+    }
   }
 
   Spacing { across: reference.bounds.width.ceil_div(2), down: reference.bounds.height.ceil_div(2) }
@@ -240,8 +243,8 @@ fn to_matches(hits: [Hit], reference: Reference) -> List<Match> {
 }
 
 fn to_match(hit: Hit, reference: Reference) -> Match {
-  bounds = Rect { ..reference.bounds, x: hit.x + reference.bounds.x, y: hit.y + reference.bounds.y }
-  Match { x: hit.x, y: hit.y, bounds, score: hit.score }
+  bounds = Rect { ..reference.bounds, x: hit.x, y: hit.y }
+  Match { x: hit.x - reference.bounds.x, y: hit.y - reference.bounds.y, bounds, score: hit.score }
 }
 
 fn miss(screen: Picture, reference: Reference, best: Hit?) -> Miss {

@@ -24,7 +24,8 @@ internal fn Patch.load(edit self, screen: Picture, area: Rect, reference: Refere
 
 // Says whether all of a block's windows are sure to be flat, without measuring each one's outline.
 internal inline fn Patch.is_flat_at(self, block: Block, reference: Reference) -> Bool {
-  (width, height) = (reference.width + block_width - 1, reference.height + block_height - 1)
+  (width, height) =
+    (reference.bounds.width + block_width - 1, reference.bounds.height + block_height - 1)
   box = Rect { x: block.x - @box.x, y: block.y - @box.y, width, height }
   @sums.is_flat_within(box, reference.moments.count)
 }
@@ -44,8 +45,8 @@ fn filled(take patch: Patch, screen: Picture, area: Rect, reference: Reference) 
 }
 
 simd fn Patch.fill(edit self, screen: Picture, area: Rect, reference: Reference) {
-  width = (area.width.round_up(block_width) + reference.width - 1).round_up(block_width)
-  height = area.height.round_up(block_height) + reference.height - 1
+  width = (area.width.round_up(block_width) + reference.bounds.width - 1).round_up(block_width)
+  height = area.height.round_up(block_height) + reference.bounds.height - 1
   @box = Rect { ..area, width, height }
 
   // A tap at the reference's edge reads a little further, and gives those pixels no weight.

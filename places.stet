@@ -5,13 +5,13 @@ import ./picture { Picture }
 import ./reference { Reference }
 import ./score { Margin, Score }
 
-// A position of the reference's top left corner.
+// A position of the top left corner of the reference's bounds.
 internal data Hit { x: Size, y: Size, score: Score }
 
 // A plain scan, which scores one position at a time, comes across this hit.
 internal spec fn Hit.is_real(self, screen: Picture, reference: Reference) -> Bool {
   opaque
-  reference.score_at(screen, @x, @y) == @score
+  reference.score_at(screen, @x - reference.bounds.x, @y - reference.bounds.y) == @score
 }
 
 // The best score sorts first, and equal scores go in reading order.

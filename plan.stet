@@ -47,7 +47,7 @@ const max_cell = 8
 internal data Plan {
   policy: Policy,
   positions: Rect,
-  // The reference's size.
+  // The size of the reference's bounds.
   width: Size,
   height: Size,
   // Of the transform that covers one tile.
@@ -63,8 +63,8 @@ internal data Plan {
 
 internal fn Plan.new(reference: Reference, positions: Rect, goal: Goal, policy: Policy) -> Plan {
   claim result.positions == positions,
-    result.width == reference.width,
-    result.height == reference.height
+    result.width == reference.bounds.width,
+    result.height == reference.bounds.height
 
   measure_cost = F64(11 * reference.kernel.outline.corner_count() + 40)
   block_cost = F64(12 * reference.kernel.taps.size + 130) + measure_cost
@@ -74,7 +74,8 @@ internal fn Plan.new(reference: Reference, positions: Rect, goal: Goal, policy: 
     0.8 * measure_cost
   }
 
-  lead_cost = 2.0 * block_cost + load_cost(reference.width + 32, reference.height + 8, 1)
+  lead_cost =
+    2.0 * block_cost + load_cost(reference.bounds.width + 32, reference.bounds.height + 8, 1)
   extra_leads = (0.1 * F64(positions.width * positions.height) / lead_cost).to_int_clamped(0, 60)
   first_sketch: Size? = match policy {
     :cheapest => choose_first_sketch(reference, positions, goal, block_cost)
@@ -85,8 +86,8 @@ internal fn Plan.new(reference: Reference, positions: Rect, goal: Goal, policy: 
   Plan {
     policy,
     positions,
-    width: reference.width,
-    height: reference.height,
+    width: reference.bounds.width,
+    height: reference.bounds.height,
     shape: choose_shape(reference, positions),
     first_sketch,
     extra_leads,
@@ -108,8 +109,11 @@ fn choose_first_sketch(
   var choice: Size? = none, least = unaided
   for number, sketch in reverse reference.sketches {
     // For each position. The more cells are left, the likelier the leads are to miss the match.
-    loading =
-      load_cost(positions.width + reference.width, positions.height + reference.height, sketch.cell)
+    loading = load_cost(
+      positions.width + reference.bounds.width,
+      positions.height + reference.bounds.height,
+      sketch.cell,
+    )
     rating = rating_cost(sketch) / F64(lane_count * sketch.cell * sketch.cell)
     left = share_left(sketch, ratio)
     cost = (loading + 15_000.0) / area + rating + left.sqrt() * 0.5 + left * (least + 0.3 * unaided)
@@ -127,14 +131,14 @@ fn share_left(sketch: Sketch, ratio: F64) -> F64 {
 
 // Larger tiles overlap less, but they fall out of the cache, and may leave cores without work.
 fn choose_shape(reference: Reference, positions: Rect) -> Shape {
-  least_width = power_of_two(reference.width + block_width - 1)
-  least_height = power_of_two(max(reference.height + max_cell - 1, 32))
+  least_width = power_of_two(reference.bounds.width + block_width - 1)
+  least_height = power_of_two(max(reference.bounds.height + max_cell - 1, 32))
   choices = List.filled_by(16, at => {
     Shape { width: least_width << (at % 4), height: least_height << (at / 4) }
   })
 
   choices.min_by(shape => {
-    (width, height) = tile_size(shape, reference.width, reference.height)
+    (width, height) = tile_size(shape, reference.bounds.width, reference.bounds.height)
     count = positions.width.ceil_div(width) * positions.height.ceil_div(height)
     F64(count + 16) * (transform_cost(shape) + load_cost(shape.width, shape.height, 1))
   }) else panic("there are 16 choices")

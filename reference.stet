@@ -1,6 +1,7 @@
-// The picture to look for, reduced to the grays of its visible pixels.
+// The picture to look for, reduced to the grays of its visible pixels. Its transparent border is
+// cut off, so the rest of the package works with positions of the bounds' top left corner.
 
-part proofs/brightness, proofs/deviation, proofs/transparency
+part proofs/borders, proofs/brightness, proofs/deviation, proofs/transparency
 
 import ./kernel { Kernel }
 import ./picture { Picture, Rect }
@@ -16,7 +17,7 @@ pub type Reference {
   pub readonly height: Size,
   // The smallest box around the visible pixels.
   pub readonly bounds: Rect,
-  // Row by row, with none for a transparent pixel.
+  // Of the bounds, row by row, with none for a transparent pixel.
   internal readonly grays: List<u8?>,
   internal readonly moments: Moments,
   internal readonly kernel: Kernel,
@@ -24,17 +25,28 @@ pub type Reference {
   internal readonly sketches: List<Sketch>,
 }
   claim not @moments.is_flat()
-  claim @width >= 1, @grays.size == @width * @height
+  claim @bounds.width >= 1, @bounds.height >= 1, @grays.size == @bounds.width * @bounds.height
   claim @moments.count == visible_count(@grays), @moments.sum == gray_sum(@grays)
   claim @moments.squares == square_sum(@grays)
-  claim is_smallest_box(
-    @grays,
-    @width,
-    @bounds.x,
-    @bounds.y,
-    @bounds.x + @bounds.width,
-    @bounds.y + @bounds.height,
-  )
+
+// It has the picture's size, the smallest box around its visible pixels, and all that's in that
+// box.
+spec fn Reference.is_of(self, width: Int, height: Int, grays: [u8?]) -> Bool {
+  require width >= 1, grays.size == width * height
+
+  Rect { x, y, .. } = @bounds
+  (@width, @height) == (width, height)
+    and is_smallest_box(grays, width, x, y, x + @bounds.width, y + @bounds.height)
+    and is_crop(@grays, grays, width, @bounds)
+}
+
+spec fn is_crop(part: [u8?], grays: [u8?], width: Int, box: Rect) -> Bool {
+  part.size == box.width * box.height and every row in 0..box.height {
+    every column in 0..box.width {
+      part.get(row * box.width + column) == grays.get((box.y + row) * width + box.x + column)
+    }
+  }
+}
 
 // The box holds every visible pixel, and has one on each of its four edges.
 spec fn is_smallest_box(
@@ -78,6 +90,9 @@ pub fn Reference.new(picture: Picture, min_alpha: MinAlpha = 255) -> Reference f
   // So is any other that's featureless, and the rest are accepted.
   claim succeeds == has_features(visible_grays(picture, min_alpha))
   claim (fails :transparent) == (visible_count(visible_grays(picture, min_alpha)) == 0)
+  claim if succeeds {
+    result.is_of(picture.width, picture.height, visible_grays(picture, min_alpha))
+  }
 
   Reference.of_grays(picture.width, picture.height, visible_grays(picture, min_alpha))
 }
@@ -123,14 +138,15 @@ fn visible_grays(picture: Picture, min_alpha: MinAlpha) -> List<u8?> {
   })
 }
 
-fn Reference.of_grays(width: Size, height: Size, take grays: List<u8?>) -> Reference {
+fn Reference.of_grays(width: Size, height: Size, grays: [u8?]) -> Reference {
   require width >= 1, grays.size == width * height
   claim if succeeds {
-    every gray: u8 { not is_all(old grays, gray) }
+    every gray: u8 { not is_all(grays, gray) }
   }
 
-  claim succeeds == has_features(old grays)
-  claim (fails :transparent) == (visible_count(old grays) == 0)
+  claim succeeds == has_features(grays)
+  claim (fails :transparent) == (visible_count(grays) == 0)
+  claim if succeeds { result.is_of(width, height, grays) }
 
   var moments = Moments {}, left = width, top = height, right = 0, bottom = 0
   for at, pixel in grays {
@@ -160,10 +176,30 @@ fn Reference.of_grays(width: Size, height: Size, take grays: List<u8?>) -> Refer
   if moments.count == 0 { fail Featureless.transparent }
   if moments.is_flat() { fail Featureless.flat }
   bounds = Rect { x: left, y: top, width: right - left, height: bottom - top }
-  ground = commonest_gray(grays)
-  kernel = Kernel.new(width, height, grays, ground)
-  sketches = list_sketches(width, height, grays, moments, ground)
-  Reference { width, height, bounds, grays, moments, kernel, sketches }
+  inside = crop(grays, width, bounds)
+  ground = commonest_gray(inside)
+  kernel = Kernel.new(bounds.width, bounds.height, inside, ground)
+  sketches = list_sketches(bounds.width, bounds.height, inside, moments, ground)
+  Reference { width, height, bounds, grays: inside, moments, kernel, sketches }
+}
+
+fn crop(grays: [u8?], width: Size, box: Rect) -> List<u8?> {
+  proved require width >= 1, box.x + box.width <= width, (box.y + box.height) * width <= grays.size
+  proved require holds_visible(box, grays, width)
+  claim is_crop(result, grays, width, box), have_same_totals(result, grays)
+
+  var part = List<u8?>()
+  proof adds_nothing(grays, 0, box.y * width)
+  for y in box.y..box.y + box.height {
+    invariant is_crop(part, grays, width, Rect { ..box, height: y - box.y })
+    invariant have_same_totals(part, grays[..y * width])
+
+    proof adds_row(part, grays, width, box, y)
+    part.extend(grays[y * width + box.x..][..box.width])
+  }
+
+  proof adds_nothing(grays, (box.y + box.height) * width, grays.size)
+  part
 }
 
 fn commonest_gray(grays: [u8?]) -> u8 {
@@ -173,35 +209,37 @@ fn commonest_gray(grays: [u8?]) -> u8 {
 }
 
 internal fn Reference.gray(self, x: Size, y: Size) -> u8? {
-  require x < @width, y < @height
+  require x < @bounds.width, y < @bounds.height
 
-  @grays[y * @width + x]
+  @grays[y * @bounds.width + x]
 }
 
-// Says whether all of the reference is on the screen when its top left corner is at (x, y).
+// Says whether the bounds are on the screen when their top left corner is at (x, y).
 internal fn Reference.fits(self, screen: Picture, x: Int, y: Int) -> Bool {
-  0 <= x <= screen.width - @width and 0 <= y <= screen.height - @height
+  0 <= x <= screen.width - @bounds.width and 0 <= y <= screen.height - @bounds.height
 }
 
-// Scores one position of the top left corner. Returns none if the reference doesn't fit there, or
-// the screen is flat there.
+// Scores one position of the reference's top left corner, which may be off the screen if it's
+// transparent. Returns none if the bounds don't fit there, or the screen is flat there.
 pub fn Reference.score_at(self, screen: Picture, x: Int, y: Int) -> Score? {
-  claim if 0 <= x <= screen.width - @width and 0 <= y <= screen.height - @height {
-    is_score(result, @moments, @totals(screen, x, y, @grays.size))
+  claim if 0 <= x + @bounds.x <= screen.width - @bounds.width
+      and 0 <= y + @bounds.y <= screen.height - @bounds.height {
+    is_score(result, @moments, @totals(screen, x + @bounds.x, y + @bounds.y, @grays.size))
   } else {
     result is none
   }
 
-  if not @fits(screen, x, y) { return none }
+  (left, top) = (try x.checked_add(@bounds.x), try y.checked_add(@bounds.y))
+  if not @fits(screen, left, top) { return none }
 
   var window = Moments {}, products = 0
-  for row in 0..@height {
-    for column in 0..@width {
-      invariant @totals(screen, x, y, row * @width + column).are(window, products)
+  for row in 0..@bounds.height {
+    for column in 0..@bounds.width {
+      invariant @totals(screen, left, top, row * @bounds.width + column).are(window, products)
 
-      proof index_splits(row, column, @width)
+      proof index_splits(row, column, @bounds.width)
       expected = @gray(column, row) else continue
-      seen = screen.gray(x + column, y + row)
+      seen = screen.gray(left + column, top + row)
       window.add(seen)
       products += Int(expected) * seen
     }
@@ -220,7 +258,7 @@ spec fn Totals.are(self, window: Moments, products: Int) -> Bool {
     and @products == products
 }
 
-// The totals for the reference's first pixels, with its top left corner at (x, y).
+// The totals for the bounds' first pixels, with their top left corner at (x, y).
 spec fn Reference.totals(self, screen: Picture, x: Int, y: Int, pixels: Int) -> Totals {
   require @fits(screen, x, y), 0 <= pixels <= @grays.size
 
@@ -228,7 +266,7 @@ spec fn Reference.totals(self, screen: Picture, x: Int, y: Int, pixels: Int) -> 
   at = pixels - 1
   before = @totals(screen, x, y, at)
   expected = @grays[at] else return before
-  seen = Int(screen.gray(x + at % @width, y + at / @width))
+  seen = Int(screen.gray(x + at % @bounds.width, y + at / @bounds.width))
   Totals {
     count: before.count + 1,
     sum: before.sum + seen,

@@ -56,6 +56,15 @@ test "a flat window, or one that's off the screen, has no score" {
   expect ramp.score_at(row([10, 20, 30]), x, y) is none
 }
 
+test "a position that's far off the screen has no score, with a border too" {
+  clear = (u8(0), u8(0))
+  padded = Reference.new(with_alpha(3, [clear, clear, clear, clear, (9, 255), (90, 255)]))
+  far = each(Int.max_value(), Int.min_value())
+  expect padded.score_at(row([9, 90]), -1, -1) == 1
+  expect padded.score_at(row([9, 90]), far, -1) is none
+  expect padded.score_at(row([9, 90]), -1, far) is none
+}
+
 test "transparent pixels never affect a score" (hidden: u8, behind: u8, seen: [u8; 3]) {
   holed = Reference.new(with_alpha(4, [(10, 255), (hidden, 0), (90, 255), (30, 255)]), 1)
   solid = Reference.new(row([10, 90, 30]))

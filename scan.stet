@@ -54,7 +54,8 @@ internal fn scan(
 
   var found = Tally { goal }
   if not reference.fits(screen, 0, 0) { return found }
-  (columns, rows) = (screen.width - reference.width + 1, screen.height - reference.height + 1)
+  (columns, rows) =
+    (screen.width - reference.bounds.width + 1, screen.height - reference.bounds.height + 1)
   positions = Rect { x: 0, y: 0, width: columns, height: rows }
   search = Search { screen, reference, plan: Plan.new(reference, positions, goal, policy) }
 
@@ -69,9 +70,10 @@ internal fn scan(
 }
 
 type Search { screen: read Picture, reference: read Reference, plan: Plan }
-  claim @plan.positions.x == 0, @plan.positions.width == @screen.width - @reference.width + 1
-  claim @plan.positions.y == 0, @plan.positions.height == @screen.height - @reference.height + 1
-  claim @plan.width == @reference.width, @plan.height == @reference.height
+  claim @plan.positions.x == 0, @plan.positions.width == @screen.width - @reference.bounds.width + 1
+  claim @plan.positions.y == 0,
+    @plan.positions.height == @screen.height - @reference.bounds.height + 1
+  claim @plan.width == @reference.bounds.width, @plan.height == @reference.bounds.height
 
 // `survey` is the number of the one that rated it, if the plan has a first sketch.
 data Tile { area: Rect, survey: Size = 0 }

@@ -7,6 +7,10 @@ import ./tests/scenes { add_boxes, any_border, fade, punch_holes, round_off, spe
 
 fn to_place(found: Match) -> Place { Place { x: found.x, y: found.y, score: found.score } }
 
+fn place_of(hit: Hit, reference: Reference) -> Place {
+  Place { x: hit.x - reference.bounds.x, y: hit.y - reference.bounds.y, score: hit.score }
+}
+
 fn closest(miss: Miss) -> Place? {
   if miss is :closest(near) { to_place(near.place) } else { none }
 }
@@ -44,8 +48,8 @@ fn expect_ranking(screen: Canvas, icon: Canvas, ranked: [Place], min_score: Scor
   for policy in Policy.all {
     found = scan(screen.picture(), reference, goal, policy)
     hits = found.hits.filter(hit => hit.score >= found.bar).sorted_by(hit => hit.rank())
-    expect hits.map(hit => Place { x: hit.x, y: hit.y, score: hit.score }) == wanted
-    expect found.best.map(hit => Place { x: hit.x, y: hit.y, score: hit.score }) == ranked.first()
+    expect hits.map(hit => place_of(hit, reference)) == wanted
+    expect found.best.map(hit => place_of(hit, reference)) == ranked.first()
   }
 }
 

@@ -110,7 +110,7 @@ internal spec fn is_right_at(
   }
 }
 
-// The whole reference is on the screen at each of the block's lanes.
+// The reference's bounds are on the screen at each of the block's lanes.
 internal spec fn is_on_screen(block: Block, screen: Picture, reference: Reference) -> Bool {
   opaque
   every lane in 0..lane_count {

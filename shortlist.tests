@@ -28,7 +28,7 @@ test "a shortlist has each lane that reaches the bar, with a plain scan's score"
     expect list.lanes & ~lanes == 0
     for lane in 0..64 {
       if (lanes >> lane) & 1 == 0 { continue }
-      plain = reference.score_at(screen, left + lane % 16, top + lane / 16)
+      plain = scene.score(left + lane % 16, top + lane / 16)
       if (list.lanes >> lane) & 1 == 1 {
         expect list.score(lane, reference) == plain
       } else {

@@ -1,11 +1,11 @@
 part of reference
 
-// Behind each visible pixel, `b` is `lift` levels brighter than `a`.
+// Behind each visible pixel, `b` is `lift` levels brighter than `a`. The bounds are at (x, y).
 spec fn Reference.sees_lifted(self, a: Picture, b: Picture, x: Int, y: Int, lift: Int) -> Bool {
   require @fits(a, x, y), @fits(b, x, y)
 
-  every row in 0..@height {
-    every column in 0..@width {
+  every row in 0..@bounds.height {
+    every column in 0..@bounds.width {
       @gray(column, row) is none
         or b.gray(x + column, y + row) == a.gray(x + column, y + row) + lift
     }
@@ -24,8 +24,9 @@ pub proof fn brightness_is_ignored(
   require reference.fits(a, x, y), reference.fits(b, x, y)
   require reference.sees_lifted(a, b, x, y, lift)
 
-  claim if reference.score_at(a, x, y) returns first
-      and reference.score_at(b, x, y) returns second {
+  spec box = reference.bounds
+  claim if reference.score_at(a, x - box.x, y - box.y) returns first
+      and reference.score_at(b, x - box.x, y - box.y) returns second {
     first == second
   }
 
@@ -52,7 +53,7 @@ proof fn lifted_totals(
 
   if pixels > 0 {
     lifted_totals(reference, a, b, x, y, lift, pixels - 1)
-    (column, row) = ((pixels - 1) % reference.width, (pixels - 1) / reference.width)
+    (column, row) = ((pixels - 1) % reference.bounds.width, (pixels - 1) / reference.bounds.width)
     prove reference.gray(column, row) == reference.grays[pixels - 1]
   }
 }

@@ -25,8 +25,9 @@ pub proof fn what_is_behind_is_ignored(
   require reference.fits(a, x, y), reference.fits(b, x, y)
   require reference.sees_lifted(a, b, x, y, 0)
 
-  claim if reference.score_at(a, x, y) returns first
-      and reference.score_at(b, x, y) returns second {
+  spec box = reference.bounds
+  claim if reference.score_at(a, x - box.x, y - box.y) returns first
+      and reference.score_at(b, x - box.x, y - box.y) returns second {
     first == second
   }
 

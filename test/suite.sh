@@ -11,5 +11,5 @@ stet build bench/suite.stet -o "$folder/suite"
 "$folder/suite" | tee "$folder/report"
 
 # These are the places of the scan that scored every position, before there were sketches or estimates.
-grep -qx 'digest of places 2371f0e833598212' "$folder/report"
-grep -qx 'digest of differences e28ac15359082920' "$folder/report"
+grep -qx 'digest of places 197b85c82b3e9e44' "$folder/report"
+grep -qx 'digest of differences dfbd1c4d19183d2f' "$folder/report"

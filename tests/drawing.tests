@@ -21,7 +21,7 @@ pub fn drawn(rows: [Str]) -> Canvas {
 }
 
 // Draws an icon's opaque pixels, with its top left corner at (x, y).
-pub fn Canvas.stamp(edit self, icon: Canvas, x: Size, y: Size) {
+pub fn Canvas.stamp(edit self, icon: Canvas, x: Int, y: Int) {
   for at, pixel in icon.pixels {
     if pixel.1 == 255 {
       @pixels[(y + at / icon.width) * @width + x + at % icon.width] = pixel

@@ -52,10 +52,10 @@ test "a piece of a line is its own rival if the line goes on for half its length
     == "ambiguous: (0, 0) with score 1.000000, or (0, 2) with score 1.000000"
 }
 
-test "an icon at the screen's edge is found once its transparent border is cropped off" {
+test "an icon at the screen's edge is found, with its transparent border or without" {
   padded = drawn(["....", ".09.", ".95.", "...."]).picture()
   screen = drawn(["0955", "9555", "5555", "5555"]).picture()
-  expect find_one(screen, Reference.new(padded)) is :missing(_)
+  expect "{find_one(screen, Reference.new(padded))}" == "found at (-1, -1) with score 1.000000"
 
   cropped = padded.crop(Reference.new(padded).bounds) else panic("the bounds are inside")
   expect "{find_one(screen, Reference.new(cropped))}" == "found at (0, 0) with score 1.000000"

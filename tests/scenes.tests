@@ -56,7 +56,7 @@ pub fn fade(edit canvas: Canvas, is_light: Bool) {
   }
 }
 
-// A screen that has a reference at `copy_at`, which is in an area of its positions.
+// A screen that has a reference's bounds at `copy_at`, which is in an area of their positions.
 pub data Scene { screen: Picture, reference: Reference, area: Rect, copy_at: (Size, Size) }
 
 // The area starts anywhere, and is at most `reach` positions wide and tall.
@@ -72,22 +72,27 @@ pub fn Scene.new(edit rng: Rng, sides: (Int, Int), reach: (Int, Int)) -> Scene {
   area = Rect { x: rng.below(10), y: rng.below(10), width, height }
   var screen = speckled(
     edit rng,
-    area.x + width + icon.width - 1 + rng.below(3),
-    area.y + height + icon.height - 1 + rng.below(3),
+    area.x + width + reference.bounds.width - 1 + rng.below(3),
+    area.y + height + reference.bounds.height - 1 + rng.below(3),
   )
 
   if rng.chance(0.5) { add_boxes(edit rng, edit screen) }
   copy_at = (area.x + rng.below(width), area.y + rng.below(height))
-  screen.stamp(icon, copy_at.0, copy_at.1)
+  screen.stamp(icon, copy_at.0 - reference.bounds.x, copy_at.1 - reference.bounds.y)
   for _ in 0..rng.below(3) { screen.pixels[rng.below(screen.pixels.size)].0 ^= 2 }
   Scene { screen: screen.picture(), reference, area, copy_at }
+}
+
+// The score with the top left corner of the reference's bounds at (x, y).
+pub fn Scene.score(self, x: Size, y: Size) -> Score? {
+  @reference.score_at(@screen, x - @reference.bounds.x, y - @reference.bounds.y)
 }
 
 // The copy's position and some others in the area, each with its score. Flat ones are left out.
 pub fn Scene.sample(self, edit rng: Rng, count: Size) -> List<(Size, Size, Score)> {
   var all = List<(Size, Size, Score)>(), (x, y) = @copy_at
   for _ in 0..count {
-    if @reference.score_at(@screen, x, y) is some(score) { all.push((x, y, score)) }
+    if @score(x, y) is some(score) { all.push((x, y, score)) }
     (x, y) = (@area.x + rng.below(@area.width), @area.y + rng.below(@area.height))
   }
 
