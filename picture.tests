@@ -59,3 +59,27 @@ test "a whole row converts as its pixels do" (seed: u64, format: Format) {
   picture.gray_row(left, 5, edit row)
   expect row == List.filled_by(width, x => picture.gray(min(left + x, width - 1), 1))
 }
+
+// A format's name spells its bytes, so this knows each layout without asking the code.
+test "a crop's pixels have the colors and alpha that their format's name spells" (seed: u64) {
+  name = each("rgb", "rgba", "bgra", "rgbx", "bgrx")
+  format = Format.from_name(name) else panic("a screenshot may come in this format")
+
+  var rng = random.new(seed)
+  (width, left) = (rng.between(1, 40), rng.below(4))
+  bytes = rng.bytes((left + width) * name.size)
+  crop = Picture.new(left + width, 1, bytes, format).crop(Rect { x: left, y: 0, width, height: 1 })
+    else panic("it's inside")
+
+  var row = List.filled(width, u8(0))
+  crop.gray_row(0, 0, edit row)
+  for x in 0..width {
+    pixel = bytes.chunk(left + x, name.size)
+    [red, green, blue, alpha] = "rgba".bytes.map(letter => {
+      if name.find(letter) is some(at) { Int(pixel[at]) } else { 255 }
+    }) else panic("there are four letters")
+
+    gray = (77 * red + 150 * green + 29 * blue + 128) / 256
+    expect crop.gray(x, 0) == gray and row[x] == gray and crop.alpha(x, 0) == alpha
+  }
+}
