@@ -1,11 +1,13 @@
 // Pictures in memory, as screenshot tools and image decoders hand them over.
 
-// The order of a pixel's bytes. A format without alpha is opaque.
+// The order of a pixel's bytes. A format without alpha is opaque, and an x means nothing.
 pub table Format | pixel_size: Size {
   gray           | 1
   rgb            | 3
   rgba           | 4
   bgra           | 4
+  rgbx           | 4
+  bgrx           | 4
 }
 
 pub data Point { x: Int, y: Int }
@@ -146,8 +148,8 @@ internal fn Picture.gray(self, x: Size, y: Size) -> u8 {
   at = @offset(x, y)
   match @format {
     :gray => @bytes[at]
-    :rgb | :rgba => luma(@bytes[at], @bytes[at + 1], @bytes[at + 2])
-    :bgra => luma(@bytes[at + 2], @bytes[at + 1], @bytes[at])
+    :rgb | :rgba | :rgbx => luma(@bytes[at], @bytes[at + 1], @bytes[at + 2])
+    :bgra | :bgrx => luma(@bytes[at + 2], @bytes[at + 1], @bytes[at])
   }
 }
 
@@ -155,7 +157,7 @@ internal fn Picture.alpha(self, x: Size, y: Size) -> u8 {
   require x < @width, y < @height
 
   match @format {
-    :gray | :rgb => 255
+    :gray | :rgb | :rgbx | :bgrx => 255
     :rgba | :bgra => @bytes[@offset(x, y) + 3]
   }
 }
@@ -179,8 +181,8 @@ internal inline fn Picture.gray_row(self, x: Size, y: Size, edit out: [u8]) {
   match @format {
     :gray => out[..count].copy_from(pixels[..count])
     :rgb => convert_rgb(pixels[..3 * count], edit out[..count])
-    :rgba => convert_quads(pixels, 4 * @width * rows_ahead, edit out[..count], 76, 28)
-    :bgra => convert_quads(pixels, 4 * @width * rows_ahead, edit out[..count], 28, 76)
+    :rgba | :rgbx => convert_quads(pixels, 4 * @width * rows_ahead, edit out[..count], 76, 28)
+    :bgra | :bgrx => convert_quads(pixels, 4 * @width * rows_ahead, edit out[..count], 28, 76)
   }
 
   if count < out.size { out[count..].fill(out[count - 1]) }

@@ -62,9 +62,8 @@ test "a whole row converts as its pixels do" (seed: u64, format: Format) {
 
 // A format's name spells its bytes, so this knows each layout without asking the code.
 test "a crop's pixels have the colors and alpha that their format's name spells" (seed: u64) {
-  name = each("rgb", "rgba", "bgra", "rgbx", "bgrx")
-  format = Format.from_name(name) else panic("a screenshot may come in this format")
-
+  format = each(Format.rgb, Format.rgba, Format.bgra, Format.rgbx, Format.bgrx)
+  name = format.name
   var rng = random.new(seed)
   (width, left) = (rng.between(1, 40), rng.below(4))
   bytes = rng.bytes((left + width) * name.size)
