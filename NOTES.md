@@ -1,11 +1,7 @@
 # Notes
 
 ## Open questions
-With the first, `find_one` can give a confident answer that a person would dispute.
-- **Should color count?** SPEC.md speaks of patterns and brightness, so pictures are compared in gray. A search for a red button finds a green one with the same pattern, with a score of about 1, and is ambiguous if both are on screen. A green mark on an equally bright red is refused as featureless. Comparing colors would need a tolerance of its own.
-- **How faint is flat?** Under one gray level of standard deviation, whatever the reference's own contrast. So a stroke of 245 on 255 is found, but on a screen that's dimmed to 30% it has no score. A lower limit would find patterns in rounding noise.
-- **Where should a click go if the middle is transparent?** `center()` is the middle of the bounds, which for a ring is its hole. It could be the nearest visible pixel instead.
-- **Is a partly transparent pixel transparent?** What it looks like on screen depends on what's behind it, so it's ignored, unless the caller lowers `min_alpha`.
+None.
 
 ## Rules that always hold
 1. I'm never given one match when a separate place scores within the margin of it, even if that place is just under my minimum score, or at the screen's edge.

@@ -24,17 +24,17 @@ That prints `click at (3, 1)`. demo/main.stet is a longer program, with a match,
 |-|-|
 | `Picture.new(width, height, bytes, format = :rgba)` | Wraps rows of `:gray`, `:rgb`, `:rgba`, `:bgra`, `:rgbx` or `:bgrx` pixels, with no padding. It fails if the sizes disagree. |
 | `picture.crop(rect)` | Copies a part, such as an icon to use as a reference. |
-| `Reference.new(picture, min_alpha = 255)` | Prepares a picture to look for. A pixel whose alpha is under `min_alpha` is transparent. It fails if the rest are featureless. |
+| `Reference.new(picture, min_alpha = 255)` | Prepares a picture to look for. A pixel whose alpha is under `min_alpha` is transparent, so a partly transparent one is ignored unless you lower that. It fails if the rest are featureless. |
 | `find_one(screen, reference, min_score = 0.9, margin = 0.02)` | Returns `:found(match)`, `:missing(why)`, or `:ambiguous(matches)` if a separate place scores within the margin of the best. |
 | `find_all(screen, reference, min_score = 0.9)` | Returns `:found(matches)`, best first and with ties in reading order, or `:missing(why)`. |
 | `reference.score_at(screen, x, y)` | Scores one position. |
 
-- **A match** has the `x` and `y` of the reference's top left corner, the `bounds` of its visible pixels, a `center()` to click and a `score`.
+- **A match** has the `x` and `y` of the reference's top left corner, the `bounds` of its visible pixels, a `center()` to click and a `score`. The center is the middle of the bounds, even where that's transparent, as in a ring.
 - **Two places are separate** if they're at least half the bounds' width apart across, or at least half their height apart down. Half isn't rounded, so a width of 4 takes two pixels, and a width of 5 takes three. Matches' bounds may share pixels, as the rows of a table do. Hits that are closer than that both ways are merged into the best one, so twins that close aren't ambiguous. And a piece of a line or of stripes is its own rival, if the screen's pattern goes on for half its length more.
 - **Only the bounds have to be on the screen.** A transparent border may hang off any edge, so `x` and `y` may be negative, for `score_at` too. A match's bounds and center are always on the screen.
 - **If your screenshot's fourth byte isn't an alpha,** as when a tool leaves it 0, use `:rgbx` or `:bgrx`. Every pixel is then opaque, in a crop too.
-- **A score** is the correlation of the two patterns in gray. It's 1 for the same pattern at any brightness and contrast, about 0 for an unrelated one, and -1 for its negative. Hue doesn't count, and nothing is scaled or rotated.
-- **Flat** means a standard deviation of under one gray level. A flat part of the screen has no score, and a flat reference is featureless. That includes a glyph of one color on a transparent ground, so crop such an icon from a screenshot, with its background.
+- **A score** is the correlation of the two patterns in gray. It's 1 for the same pattern at any brightness and contrast, about 0 for an unrelated one, and -1 for its negative. Hue doesn't count, so a search for a red button finds a green one with the same pattern. Nothing is scaled or rotated.
+- **Flat** means a standard deviation of under one gray level, whatever the reference's contrast. A flat part of the screen has no score, so a stroke of 245 on 255 isn't found on a screen that's dimmed to 30%. A flat reference is featureless. That includes a glyph of one color on a transparent ground, so crop such an icon from a screenshot, with its background.
 - **A miss** is `:closest(near)`, `:blank_screen`, or `:screen_too_small` if the bounds don't fit. `near.place` is the position that scored best, and `near.difference` is a faded copy of the whole reference in RGBA, which is transparent where the reference is, and turns red where the screen differs by more than a change of brightness explains. That change is guessed from the pixels that still match, so if about half of the icon or of its strokes is covered, the wrong part may be red.
 
 ## Speed

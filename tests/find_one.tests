@@ -1,4 +1,4 @@
-import iconfind { Margin, Reference, Score, find_one }
+import iconfind { Margin, Picture, Point, Reference, Score, find_one }
 import ./drawing { Canvas, badge, drawn, worn_badge }
 
 const worn_score: Score = 0.994935  // From statistics.correlation in Python.
@@ -68,4 +68,24 @@ test "the widest margin and the lowest minimum are accepted" {
 
 test "the defaults are those in the README" {
   expect iconfind.default_min_score == 0.9 and iconfind.default_margin == 0.02
+}
+
+test "a red button finds a green one" {
+  red = Picture.new(3, 1, [200, 0, 0, 0, 0, 0, 200, 0, 0], :rgb)
+  green = Picture.new(3, 1, [0, 200, 0, 0, 0, 0, 0, 200, 0], :rgb)
+  expect find_one(green, Reference.new(red)).text() == "found at (0, 0) with score 1.000000"
+}
+
+test "a faint stroke is flat on a dimmed screen" {
+  grays = List.filled_by(16, at => if at == 5 { u8(245) } else { 255 })
+  faint = Picture.new(4, 4, grays, :gray)
+  dimmed = Picture.new(4, 4, grays.map(gray => u8(Int(gray) * 3 / 10)), :gray)
+  expect find_one(faint, Reference.new(faint)) is :found(_)
+  expect find_one(dimmed, Reference.new(faint)) is :missing(:blank_screen)
+}
+
+test "a ring's center is in its hole" {
+  ring = drawn(["090", "9.9", "090"]).picture()
+  expect find_one(ring, Reference.new(ring)) is :found(place)
+    and place.center() == Point { x: 1, y: 1 }
 }
