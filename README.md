@@ -63,12 +63,14 @@ Each proof is about the calls that return. None says that a call can't panic.
 - A reference's bounds are the smallest box around its visible pixels, and `center()` is in the middle of a match's bounds.
 - Repainting a picture's transparent pixels gives the very same reference. What the screen shows behind them doesn't change `score_at`.
 - Nor does adding the same number of levels to each gray behind the visible pixels, or taking it off.
+- A transparent border around a picture only moves its reference's bounds, and shifts the positions of its scores. So for a given lowest score, a plain scan's matches keep their bounds, scores and order.
 - `find_all`'s matches come best first, and any two are separate.
 
 **The searches, provided that the vector arithmetic is right.** That's three things, which are only tested, and are listed below. A plain scan calls `score_at` for each position where the reference's bounds fit, and passes over the flat ones.
 - `find_all` and `find_one` give exactly a plain scan's positions, scores and bounds, with ties in reading order. A hit is only dropped for a match that's at least as good, and isn't separate from it.
 - `find_one` gives a lone answer only if it beats every separate position on the screen by more than the margin, even one that's under the minimum. If it's ambiguous, the best place reaches the minimum, and each rival is separate and within the margin.
 - There's a miss only if no position reaches the minimum. It's the closest, and the first in reading order of those that tie. A screen is only called blank if no position has a score, or too small if the bounds don't fit.
+- The bounds and the center of each match, and of the closest miss, are on the screen.
 
 So no position is lost by the rising bar, by joining the cores' results, by cutting the screen into regions, tiles and blocks, or by the plan's choice of methods.
 
@@ -82,6 +84,7 @@ So no position is lost by the rising bar, by joining the cores' results, by cutt
   2. A sketch's rating never rules out a position that reaches the bar (cells.stet). That includes scaling its weights so that their totals don't wrap.
   3. Nor does an estimate by Fourier transforms (estimate.stet).
 - **The searches from end to end.** They're compared with an independent plain one on generated screens, and so is each of the scan's methods. The optimized build is compared with a plain scan on parts of the suite's screens, for icons, buttons and dialogs. Both comparisons put the minimum and the margin exactly at a rival's score, and just past it. The optimized build's answers are also checked at 1080p and 4K.
+- **That a border changes no whole answer,** including a refusal, a miss and its difference picture. Generated icons are searched for with a border and without.
 - **The score's formula,** which windows are too flat to have one, and that a change of contrast doesn't hide an icon.
 - **A pixel's gray and alpha** in each format, which the proofs take as given. Also cropping.
 - **The difference picture,** against known changes of lighting with a part of the icon covered, and against a plain version.

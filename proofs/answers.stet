@@ -67,3 +67,49 @@ proof fn next_is_as_good(
   require 0 <= at < a.size, at <= b.size, a[..at] == b[..at]
   claim at < b.size and b[at].hit().is_as_good_as(a[at].hit())
 }
+
+// A plain scan doesn't panic.
+spec fn has_plain_scan(screen: Picture, reference: Reference) -> Bool {
+  box = reference.bounds
+  every hit: Hit {
+    reference.score_at(screen, hit.x - box.x, hit.y - box.y) returns _
+  }
+}
+
+// References that differ only by a transparent border have the same places, in the same order.
+pub proof fn border_only_shifts_matches(
+  a: [Match],
+  b: [Match],
+  screen: Picture,
+  bare: Reference,
+  padded: Reference,
+  floor: Millionths,
+) {
+  require bare.is_like(padded), has_plain_scan(screen, bare), has_plain_scan(screen, padded)
+  require are_plain_matches(a, screen, bare, floor), are_plain_matches(b, screen, padded, floor)
+  claim a.size == b.size,
+    every at, one in a { one.bounds == b[at].bounds and one.score == b[at].score }
+
+  prove every hit: Hit { hit.is_real(screen, bare) == hit.is_real(screen, padded) } by {
+    reference.border_only_shifts_scores(bare, padded, screen, hit.x, hit.y)
+  }
+
+  spec moved = a.map(one => to_match(one.hit(), padded))
+  prove moved.size == a.size
+  prove every at, one in a {
+    moved[at].hit() == one.hit()
+      and moved[at].bounds == one.bounds
+      and moved[at].has_bounds_of(padded)
+  }
+
+  prove are_plain_matches(moved, screen, padded, floor)
+  plain_matches_are_unique(moved, b, screen, padded, floor)
+}
+
+// Each match that the searches' claims allow, and each closest miss, can be clicked.
+pub proof fn center_is_on_screen(one: Match, screen: Picture, reference: Reference) {
+  require one.hit().is_real(screen, reference), one.has_bounds_of(reference)
+  claim one.bounds.x + one.bounds.width <= screen.width
+  claim one.bounds.y + one.bounds.height <= screen.height
+  claim 0 <= one.center().x < screen.width, 0 <= one.center().y < screen.height
+}
