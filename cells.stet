@@ -62,7 +62,7 @@ spec fn is_right_sketch(sketch: Sketch, screen: Picture, reference: Reference) -
     every area: Rect {
       every blocks: List<Block> {
         if (every block in blocks { block.fits_in(area, sketch.cell) })
-            and rated(used, screen, area, blocks, reference, sketch) is some(ratings) {
+            and rated(used, screen, area, blocks, reference, sketch) returns some(ratings) {
           are_fair(ratings, blocks, sketch, screen, reference)
         }
       }

@@ -119,7 +119,7 @@ internal spec fn lists_all(
   opaque
   every bar: Score {
     every used: Grid {
-      if prospects_of(blocks, patch, reference, spectrum, bar, used) is some(prospects) {
+      if prospects_of(blocks, patch, reference, spectrum, bar, used) returns some(prospects) {
         are_complete(prospects, blocks, bar, screen, reference)
       }
     }

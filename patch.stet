@@ -34,7 +34,9 @@ internal inline fn Patch.is_flat_at(self, block: Block, reference: Reference) ->
 internal spec fn Patch.is_loaded(self, screen: Picture, area: Rect, reference: Reference) -> Bool {
   opaque
   any used: Patch {
-    filled(used, screen, area, reference) is some(patch) and identical(patch, self)
+    filled(used, screen, area, reference) returns _
+      and filled(used, screen, area, reference) is some(patch)
+      and identical(patch, self)
   }
 }
 
