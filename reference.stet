@@ -189,9 +189,10 @@ fn crop(grays: [u8?], width: Size, box: Rect) -> List<u8?> {
   claim is_crop(result, grays, width, box), have_same_totals(result, grays)
 
   var part = List<u8?>()
-  proof adds_nothing(grays, 0, box.y * width)
   for y in box.y..box.y + box.height {
     invariant is_crop(part, grays, width, Rect { ..box, height: y - box.y })
+
+    // What's been left out so far is all transparent.
     invariant have_same_totals(part, grays[..y * width])
 
     proof adds_row(part, grays, width, box, y)

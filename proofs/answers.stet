@@ -90,18 +90,19 @@ pub proof fn border_only_shifts_matches(
   claim a.size == b.size,
     every at, one in a { one.bounds == b[at].bounds and one.score == b[at].score }
 
+  // The bounds score the same everywhere.
   prove every hit: Hit { hit.is_real(screen, bare) == hit.is_real(screen, padded) } by {
     reference.border_only_shifts_scores(bare, padded, screen, hit.x, hit.y)
   }
 
   spec moved = a.map(one => to_match(one.hit(), padded))
-  prove moved.size == a.size
   prove every at, one in a {
     moved[at].hit() == one.hit()
       and moved[at].bounds == one.bounds
       and moved[at].has_bounds_of(padded)
   }
 
+  // So `a`, once it's shifted, is a plain scan's list for `padded`, and there's only one.
   prove are_plain_matches(moved, screen, padded, floor)
   plain_matches_are_unique(moved, b, screen, padded, floor)
 }

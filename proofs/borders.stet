@@ -30,9 +30,7 @@ proof fn adds_row(part: [u8?], grays: [u8?], width: Int, box: Rect, y: Int) {
 
   claim have_same_totals(part + grays[start..end], grays[..(y + 1) * width])
 
-  prove every at in y * width..(y + 1) * width { at % width == at - y * width }
   adds_nothing(grays, y * width, start)
-  prove grays[..end] == grays[..start] + grays[start..end]
   adds_nothing(grays, end, (y + 1) * width)
 }
 
@@ -170,6 +168,7 @@ proof fn frames_agree(
     }
   }
 
+  // Each edge of one box has a visible pixel, which the other box has to hold.
   prove padded.bounds.x == bare.bounds.x + left
   prove padded.bounds.y == bare.bounds.y + top
   prove padded.bounds.width == bare.bounds.width
@@ -189,13 +188,4 @@ pub proof fn border_only_shifts_scores(
       and b.score_at(screen, x - b.bounds.x, y - b.bounds.y) returns second {
     first == second
   }
-
-  if a.fits(screen, x, y) { like_totals(a, b, screen, x, y, a.grays.size) }
-}
-
-proof fn like_totals(a: Reference, b: Reference, screen: Picture, x: Int, y: Int, pixels: Int) {
-  require a.is_like(b), a.fits(screen, x, y), 0 <= pixels <= a.grays.size
-  claim a.totals(screen, x, y, pixels) == b.totals(screen, x, y, pixels)
-
-  if pixels > 0 { like_totals(a, b, screen, x, y, pixels - 1) }
 }
