@@ -30,7 +30,7 @@ That prints `click at (3, 1)`. demo/main.stet is a longer program, with a match,
 | `reference.score_at(screen, x, y)` | Scores one position. |
 
 - **A match** has the `x` and `y` of the reference's top left corner, the `bounds` of its visible pixels, a `center()` to click and a `score`. The center is the middle of the bounds, even where that's transparent, as in a ring.
-- **Two places are separate** if they're at least half the bounds' width apart across, or at least half their height apart down. Half isn't rounded, so a width of 4 takes two pixels, and a width of 5 takes three. Matches' bounds may share pixels, as the rows of a table do. Hits that are closer than that both ways are merged into the best one, so twins that close aren't ambiguous. And a piece of a line or of stripes is its own rival, if the screen's pattern goes on for half its length more.
+- **Two places are separate** if they're at least half the bounds' width apart across, or at least half their height apart down. Half isn't rounded, so a width of 4 takes two pixels, and a width of 5 takes three. Matches' bounds may share pixels, as the rows of a table do. Hits that are closer than that both ways are merged into the best one, so twins that close aren't ambiguous. A piece of a line is its own rival if the line goes on for half the piece's length more.
 - **Only the bounds have to be on the screen.** A transparent border may hang off any edge, so `x` and `y` may be negative, for `score_at` too. A match's bounds and center are always on the screen.
 - **If your screenshot's fourth byte isn't an alpha,** as when a tool leaves it 0, use `:rgbx` or `:bgrx`. Every pixel is then opaque, in a crop too.
 - **A score** is the correlation of the two patterns in gray. It's 1 for the same pattern at any brightness and contrast, about 0 for an unrelated one, and -1 for its negative. Hue doesn't count, so a search for a red button finds a green one with the same pattern. Nothing is scaled or rotated.
