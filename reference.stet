@@ -5,6 +5,7 @@ part proofs/borders, proofs/brightness, proofs/deviation, proofs/transparency
 
 import ./kernel { Kernel }
 import ./picture { Picture, Rect }
+import ./resize { Scale, resize, resized_length }
 import ./score { Moments, Score, correlation }
 import ./sketch { Sketch, list_sketches }
 
@@ -207,6 +208,21 @@ fn commonest_gray(grays: [u8?]) -> u8 {
   var counts = [0; 256]
   for pixel in grays { counts[pixel else continue] += 1 }
   u8(counts.find_max_by(count => count) else panic("there are 256 counts"))
+}
+
+// Returns none if it's featureless at this scale, or has no pixels left. The border is resized
+// apart from what's inside it, so it can't change a gray.
+fn Reference.resized(self, scale: Scale) -> Reference? {
+  (width, height) = (resized_length(@bounds.width, scale), resized_length(@bounds.height, scale))
+  if width == 0 or height == 0 { return none }
+  grays = resize(@grays, @bounds.width, @bounds.height, scale)
+  inside = Reference.of_grays(width, height, grays) catch _ { return none }
+
+  (left, top) = (resized_length(@bounds.x, scale), resized_length(@bounds.y, scale))
+  right = resized_length(@width - @bounds.x - @bounds.width, scale)
+  bottom = resized_length(@height - @bounds.y - @bounds.height, scale)
+  bounds = Rect { ..inside.bounds, x: left + inside.bounds.x, y: top + inside.bounds.y }
+  Reference { ..inside, width: left + width + right, height: top + height + bottom, bounds }
 }
 
 internal fn Reference.gray(self, x: Size, y: Size) -> u8? {

@@ -1,3 +1,7 @@
+import random
+import ./tests/plain
+import ./tests/scenes { add_boxes, any_border, punch_holes, speckled }
+
 fn row(grays: [u8]) -> Picture { Picture.new(grays.size, 1, grays, :gray) }
 
 // Each pixel is a gray and an alpha.
@@ -82,4 +86,69 @@ test "brightness and contrast don't change a score" (seen: [u8; 4], lift: u8) {
 test "a refusal says why" {
   expect "{Featureless.transparent}".ends_with("no pixel's alpha reaches min_alpha")
   expect "{Featureless.flat}".ends_with("its visible pixels are all about equally bright")
+}
+
+// Two rows of these grays, where a T is transparent.
+fn two_rows(grays: Str) -> Reference {
+  pixels = grays.words()
+    .map(word => if word.to_int() is some(gray) { (u8(gray), u8(255)) } else { (u8(0), u8(0)) })
+
+  Reference.new(with_alpha(pixels.size, pixels + pixels))
+}
+
+// Each row of the whole reference, with its border.
+fn rows_of(reference: Reference) -> List<Text> {
+  box = reference.bounds
+  List.filled_by(
+    reference.height,
+    y => List
+      .filled_by(reference.width, x => {
+        is_inside = box.overlaps(Rect { x, y, width: 1, height: 1 })
+        if is_inside and reference.gray(x - box.x, y - box.y) is some(gray) {
+          "{gray}"
+        } else {
+          "T"
+        }
+      })
+      .join(" "),
+  )
+}
+
+test "a resized pixel is the mean of the area that it covers" {
+  (scale, count, grays) = each(
+    (50, 1, "128 51"),
+    (75, 1, "64 128 76"),
+    (100, 2, "0 255 0 101"),
+    (125, 2, "0 191 128 25 101"),
+    (150, 3, "0 128 255 0 51 101"),
+  )
+
+  expect rows_of(try two_rows("0 255 0 101").resized(scale)) == List.filled(count, "{grays}")
+}
+
+test "a resized pixel is transparent if it covers any part of one that was" {
+  expect rows_of(try two_rows("0 255 T 90").resized(150)) == List.filled(3, "0 128 255 T T 90")
+
+  half = try two_rows("0 0 255 255 T 90").resized(50)
+  expect rows_of(half) == ["0 255 T"] and half.bounds == Rect { x: 0, y: 0, width: 2, height: 1 }
+}
+
+test "resizing agrees with a plain version" (seed: u64, any_scale: Scale) {
+  var rng = random.new(seed)
+  scale = [any_scale, rng.between(25, 400), 25 * rng.between(1, 8)][rng.below(3)]
+  var icon = speckled(edit rng, rng.between(1, 12), rng.between(1, 12))
+  add_boxes(edit rng, edit icon)
+  punch_holes(edit rng, edit icon)
+  icon = icon.bordered(any_border(edit rng))
+  reference = Reference.new(icon.picture()) catch _ { return }
+
+  expected = plain.resized(icon, scale)
+  if plain.is_featureless(expected) {
+    expect reference.resized(scale) is none
+    return
+  }
+
+  (actual, wanted) = (try reference.resized(scale), Reference.new(expected.picture()))
+  expect rows_of(actual) == rows_of(wanted) and actual.bounds == wanted.bounds
+  expect actual.moments == wanted.moments
 }

@@ -57,6 +57,38 @@ pub fn ranking(screen: Canvas, icon: Canvas) -> List<Place> {
 fn ends(values: [Int]) -> (Int, Int) { (values.min() else 0, values.max() else 0) }
 fn extent(values: [Int]) -> Int { ends(values).1 - ends(values).0 + 1 }
 
+// How many of a new pixel's hundredths, along one side, are over each old pixel.
+fn hundredths_over(new_at: Int, scale: Int) -> Map<Int, Int> {
+  var counts = Map<Int, Int>()
+  for hundredth in 100 * new_at..100 * (new_at + 1) { counts.increment(hundredth / scale) }
+  counts
+}
+
+// The icon at a percentage of its size. It may have no pixels left.
+pub fn resized(icon: Canvas, scale: Int) -> Canvas {
+  (left, right) = ends(opaque_pixels(icon).map(pixel => pixel.0))
+  (top, bottom) = ends(opaque_pixels(icon).map(pixel => pixel.1))
+  var inside = Canvas.new((right + 1 - left) * scale / 100, (bottom + 1 - top) * scale / 100, 0)
+  columns = List.filled_by(inside.width, x => hundredths_over(x, scale))
+  rows = List.filled_by(inside.height, y => hundredths_over(y, scale))
+  for at, edit pixel in inside.pixels {
+    var total = 0
+    for row, down in rows[at / columns.size] {
+      for column, across in columns[at % columns.size] {
+        (gray, alpha) = icon.pixels[(top + row) * icon.width + left + column]
+        total += down * across * gray
+        if alpha != 255 { pixel.1 = 0 }
+      }
+    }
+
+    pixel.0 = u8(total / 10_000 + Int(total % 10_000 >= 5000))
+  }
+
+  var border: [Size; 4] = [left, top, icon.width - 1 - right, icon.height - 1 - bottom]
+  for edit side in border { side = side * scale / 100 }
+  inside.bordered(border)
+}
+
 // Keeps each position that's half the visible box away from each better one that was kept.
 pub fn separate(ranked: [Place], icon: Canvas) -> List<Place> {
   width = extent(opaque_pixels(icon).map(pixel => pixel.0))
