@@ -1,11 +1,14 @@
 // Turns the positions that scored well into separate places. A real match is surrounded by
-// positions that are a pixel or two off and score almost as well, and those aren't its rivals.
+// positions that are a pixel or two off, or a scale or two, and score almost as well. Those aren't
+// its rivals.
 
-import ./picture { Picture }
+import parallel
+import ./picture { Picture, Point, Rect }
 import ./reference { Reference }
+import ./resize { Scale, full_size }
 import ./score { Margin, Score }
 
-// A position of the top left corner of the reference's bounds.
+// A position of the top left corner of the reference's bounds, at one scale.
 internal data Hit { x: Size, y: Size, score: Score }
 
 // A plain scan, which scores one position at a time, comes across this hit.
@@ -23,33 +26,130 @@ internal spec fn Hit.is_as_good_as(self, other: Hit) -> Bool {
     or (@score == other.score and (@y < other.y or (@y == other.y and @x <= other.x)))
 }
 
-// Two hits are separate if they're at least this far apart across, or this far apart down.
-internal data Spacing { across: Size, down: Size } where across >= 1, down >= 1
-
-internal fn Spacing.are_close(self, a: Hit, b: Hit) -> Bool {
-  (a.x - b.x).abs() < @across and (a.y - b.y).abs() < @down
+// Its corner and bounds are those of the reference at its scale, in the screen's pixels.
+pub data Match {
+  // Where the reference's top left corner is on the screen, even if that corner is transparent.
+  // They are negative if a transparent border hangs off the screen's left or top.
+  x: Int,
+  y: Int,
+  // The smallest box on the screen that holds the reference's visible pixels.
+  bounds: Rect,
+  score: Score,
+  scale: Scale = full_size,
 }
 
-// The opposite of `are_close`. Claims use this one, so that they share no mistake with the code.
-internal spec fn are_separate(a: Hit, b: Hit, spacing: Spacing) -> Bool {
-  a.x + spacing.across <= b.x
-    or b.x + spacing.across <= a.x
-    or a.y + spacing.down <= b.y
-    or b.y + spacing.down <= a.y
+pub Match is Shown {
+  fn text(self) -> Text {
+    at_scale = if @scale == full_size { "" } else { " at scale {@scale}" }
+    "({@x}, {@y}){at_scale} with score {@score}"
+  }
 }
 
-// The screen is divided into cells the size of the spacing. Two hits in one cell are close, so a
-// cell holds at most one place, and a hit can only be close to those in the nine cells around it.
-fn Spacing.cell(self, hit: Hit) -> (Int, Int) { (hit.x / @across, hit.y / @down) }
+// The pixel to click, which is in the middle of the bounds.
+pub fn Match.center(self) -> Point {
+  // It has as many of the bounds' pixels before it as after it, or one more.
+  claim 0 <= (result.x - @bounds.x) - (@bounds.x + @bounds.width - 1 - result.x) <= 1
+  claim 0 <= (result.y - @bounds.y) - (@bounds.y + @bounds.height - 1 - result.y) <= 1
 
-fn Spacing.is_close_to_any(self, hit: Hit, cells: Map<(Int, Int), Hit>) -> Bool {
-  proved require every key, place in cells { key == @cell(place) }
-  claim result == any _, place in cells { not are_separate(hit, place, self) }
+  Point { x: @bounds.x + @bounds.width / 2, y: @bounds.y + @bounds.height / 2 }
+}
 
-  (column, row) = @cell(hit)
+// The best score sorts first, then the larger scale, and then they go in reading order.
+internal fn Match.rank(self) -> (Int, Int, Int, Int) {
+  (-@score.units, -@scale, @bounds.y, @bounds.x)
+}
+
+internal spec fn Match.hit(self) -> Hit { Hit { x: @bounds.x, y: @bounds.y, score: @score } }
+
+// A plain scan comes across it.
+internal spec fn Match.is_real(self, screen: Picture, reference: Reference) -> Bool {
+  @scale == full_size and @has_bounds(reference.bounds) and @hit().is_real(screen, reference)
+}
+
+internal spec fn Match.is_as_good_as(self, other: Match) -> Bool {
+  if @score == other.score and @scale != other.scale {
+    @scale > other.scale
+  } else {
+    @hit().is_as_good_as(other.hit())
+  }
+}
+
+// Their exact middles are at least half the smaller width apart across, or half the smaller height
+// apart down. Both sides are doubled, to keep them whole.
+internal spec fn are_separate(a: Rect, b: Rect) -> Bool {
+  (2 * (a.x - b.x) + a.width - b.width).abs() >= min(a.width, b.width)
+    or (2 * (a.y - b.y) + a.height - b.height).abs() >= min(a.height, b.height)
+}
+
+// The hits at one scale. `box` is the bounds of the reference at that scale.
+internal data Layer { scale: Scale, box: Rect, hits: List<Hit> }
+  where box.width >= 1, box.height >= 1
+
+internal fn Layer.to_match(self, hit: Hit) -> Match {
+  bounds = Rect { ..@box, x: hit.x, y: hit.y }
+  Match { x: hit.x - @box.x, y: hit.y - @box.y, bounds, score: hit.score, scale: @scale }
+}
+
+// It's one of the layers' hits.
+internal spec fn is_among(one: Match, layers: [Layer]) -> Bool {
+  any layer in layers { layer.has(one) }
+}
+
+internal spec fn Layer.has(self, one: Match) -> Bool {
+  one.scale == @scale and one.has_bounds(@box) and @hits.has(one.hit())
+}
+
+// It's a match of a reference that has these bounds.
+internal spec fn Match.has_bounds(self, box: Rect) -> Bool {
+  @bounds.x == @x + box.x
+    and @bounds.y == @y + box.y
+    and @bounds.width == box.width
+    and @bounds.height == box.height
+}
+
+// They go from best to worst, and any two are separate.
+internal spec fn are_ranked_apart(places: [Match]) -> Bool {
+  every j in 0..places.size {
+    every i in 0..j {
+      places[i].is_as_good_as(places[j]) and are_separate(places[i].bounds, places[j].bounds)
+    }
+  }
+}
+
+// Some place is close to it, and at least as good.
+internal spec fn is_merged_into(one: Match, places: [Match]) -> Bool {
+  any place in places {
+    place.is_as_good_as(one) and not are_separate(one.bounds, place.bounds)
+  }
+}
+
+// The exact middle of a box, in half pixels.
+fn middle_of(box: Rect) -> Point {
+  Point { x: 2 * box.x + box.width, y: 2 * box.y + box.height }
+}
+
+// The middles of the places of one size. The screen is divided into cells of half that size. Two
+// middles in one cell are close, so a cell holds at most one. A hit of any size can only be close
+// to those in the nine cells around its own middle, since it's the smaller size that counts.
+type Grid { width: Size, height: Size, cells: Map<(Int, Int), Point> = Map() }
+  where width >= 1, height >= 1
+  claim every key, middle in @cells { key == (middle.x / @width, middle.y / @height) }
+
+fn Grid.cell(self, middle: Point) -> (Int, Int) { (middle.x / @width, middle.y / @height) }
+
+fn Grid.add(edit self, box: Rect) {
+  middle = middle_of(box)
+  @cells[@cell(middle)] = middle
+}
+
+fn Grid.is_close_to_any(self, box: Rect) -> Bool {
+  middle = middle_of(box)
+  (column, row) = @cell(middle)
   for down in -1..2 {
     for across in -1..2 {
-      if cells.get((column + across, row + down)) is some(place) and @are_close(hit, place) {
+      if @cells.get((column + across, row + down)) is some(other)
+          and (middle.x - other.x).abs() < min(box.width, @width)
+          and (middle.y - other.y).abs() < min(box.height, @height) {
         return true
       }
     }
@@ -58,43 +158,36 @@ fn Spacing.is_close_to_any(self, hit: Hit, cells: Map<(Int, Int), Hit>) -> Bool 
   false
 }
 
-// Goes through the hits from best to worst, and keeps each that's separate from all that were kept.
-internal fn merge(take hits: List<Hit>, spacing: Spacing) -> List<Hit> {
-  claim every place in result { (old hits).has(place) }
-  claim every j in 0..result.size {
-    every i in 0..j {
-      result[i].is_as_good_as(result[j]) and are_separate(result[i], result[j], spacing)
-    }
+// Of the layers' next hits, returns the one that ranks first, and its layer's number.
+fn best_next(layers: [Layer], next: [Size]) -> (Size, Match)? {
+  var best: (Size, Match)? = none
+  for number, layer in layers {
+    one = layer.to_match(layer.hits.get(next[number]) else continue)
+    if not (best is some((_, other)) and other.rank() < one.rank()) { best = (number, one) }
   }
+
+  best
+}
+
+// Goes through the hits of all scales together, from best to worst, and keeps each that's separate
+// from all that were kept.
+internal fn merge(take layers: List<Layer>) -> List<Match> {
+  claim every place in result { is_among(place, old layers) }
+  claim are_ranked_apart(result)
 
   // A hit is only dropped for a place that's close to it and at least as good.
-  claim every hit in old hits {
-    any place in result {
-      place.is_as_good_as(hit) and not are_separate(hit, place, spacing)
-    }
+  claim every one: Match {
+    if is_among(one, old layers) { is_merged_into(one, result) }
   }
 
-  hits.sort_by(hit => hit.rank())
-  var places = List<Hit>(), cells = Map<(Int, Int), Hit>()
-  for at, hit in hits {
-    invariant every key, place in cells { key == spacing.cell(place) and places.has(place) }
-    invariant every place in places { cells.get(spacing.cell(place)) == place }
-    invariant every place in places { hits[..at].has(place) }
-    invariant every j in 0..places.size {
-      every i in 0..j {
-        places[i].is_as_good_as(places[j]) and are_separate(places[i], places[j], spacing)
-      }
-    }
-
-    invariant every done in hits[..at] {
-      any place in places {
-        place.is_as_good_as(done) and not are_separate(done, place, spacing)
-      }
-    }
-
-    if spacing.is_close_to_any(hit, cells) { continue }
-    cells[spacing.cell(hit)] = hit
-    places.push(hit)
+  parallel.each_index(layers.size, number => layers[number].hits.sort_by(hit => hit.rank()))
+  var places = List<Match>(), next = List<Size>.filled(layers.size, 0)
+  var grids = layers.map(layer => Grid { width: layer.box.width, height: layer.box.height })
+  while best_next(layers, next) is some((number, one)) {
+    next[number] += 1
+    if grids.any(grid => grid.is_close_to_any(one.bounds)) { continue }
+    grids[number].add(one.bounds)
+    places.push(one)
   }
 
   places
@@ -102,46 +195,39 @@ internal fn merge(take hits: List<Hit>, spacing: Spacing) -> List<Hit> {
 
 // Returns the best place and those within the margin of it, or nothing if the best is too low. Only
 // the best has to reach `min_score`, since a rival just under it is as much a reason for doubt.
-internal fn contenders(
-  take hits: List<Hit>,
-  spacing: Spacing,
-  min_score: Score,
-  margin: Margin,
-) -> List<Hit> {
-  claim result.is_empty() == every hit in old hits { hit.score < min_score }
-  claim every place in result { (old hits).has(place) }
-  claim if result.size >= 1 {
-    every hit in old hits { hit.score <= result[0].score }
+internal fn contenders(take layers: List<Layer>, min_score: Score, margin: Margin) -> List<Match> {
+  claim result.is_empty() == every one: Match {
+    if is_among(one, old layers) { one.score < min_score }
+  }
+
+  claim every place in result { is_among(place, old layers) }
+  claim every one: Match {
+    if is_among(one, old layers) and result.size >= 1 { one.score <= result[0].score }
   }
 
   // Nobody clicks on a guess: a lone answer beats everything elsewhere by more than the margin.
-  claim if result.size == 1 {
-    every hit in old hits {
-      if are_separate(hit, result[0], spacing) { result[0].score - hit.score > margin }
+  claim every one: Match {
+    if is_among(one, old layers)
+        and result.size == 1
+        and are_separate(one.bounds, result[0].bounds) {
+      result[0].score - one.score > margin
     }
   }
 
   // And there's no false alarm: each rival is somewhere else, and within the margin.
   claim every i in 1..result.size {
-    are_separate(result[0], result[i], spacing) and result[0].score - result[i].score <= margin
+    are_separate(result[0].bounds, result[i].bounds) and result[0].score - result[i].score <= margin
   }
 
   // They're the places that merging gives, as far down as the margin.
-  claim every j in 0..result.size {
-    every i in 0..j {
-      result[i].is_as_good_as(result[j]) and are_separate(result[i], result[j], spacing)
+  claim are_ranked_apart(result)
+  claim every one: Match {
+    if is_among(one, old layers) and result.size >= 1 and result[0].score - one.score <= margin {
+      is_merged_into(one, result)
     }
   }
 
-  claim every hit in old hits {
-    if result.size >= 1 and result[0].score - hit.score <= margin {
-      any place in result {
-        place.is_as_good_as(hit) and not are_separate(hit, place, spacing)
-      }
-    }
-  }
-
-  var places = merge(hits, spacing)
+  var places = merge(layers)
   best = places.first() else return []
   if best.score < min_score { return [] }
   places.truncate(places.find_where(place => best.score - place.score > margin) else places.size)

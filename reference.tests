@@ -99,19 +99,12 @@ fn two_rows(grays: Str) -> Reference {
 // Each row of the whole reference, with its border.
 fn rows_of(reference: Reference) -> List<Text> {
   box = reference.bounds
-  List.filled_by(
-    reference.height,
-    y => List
-      .filled_by(reference.width, x => {
-        is_inside = box.overlaps(Rect { x, y, width: 1, height: 1 })
-        if is_inside and reference.gray(x - box.x, y - box.y) is some(gray) {
-          "{gray}"
-        } else {
-          "T"
-        }
-      })
-      .join(" "),
-  )
+  var rows = List.filled(reference.height, List<Text>.filled(reference.width, "T"))
+  for at, pixel in reference.grays {
+    rows[box.y + at / box.width][box.x + at % box.width] = "{pixel else continue}"
+  }
+
+  rows.map(grays => grays.join(" "))
 }
 
 test "a resized pixel is the mean of the area that it covers" {

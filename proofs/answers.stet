@@ -65,7 +65,7 @@ proof fn next_is_as_good(
   require are_plain_matches(a, screen, reference, floor),
     are_plain_matches(b, screen, reference, floor)
   require 0 <= at < a.size, at <= b.size, a[..at] == b[..at]
-  claim at < b.size and b[at].hit().is_as_good_as(a[at].hit())
+  claim at < b.size and b[at].is_as_good_as(a[at])
 }
 
 // A plain scan doesn't panic.
@@ -95,11 +95,12 @@ pub proof fn border_only_shifts_matches(
     reference.border_only_shifts_scores(bare, padded, screen, hit.x, hit.y)
   }
 
-  spec moved = a.map(one => to_match(one.hit(), padded))
+  spec moved =
+    a.map(one => Layer { scale: one.scale, box: padded.bounds, hits: [] }.to_match(one.hit()))
   prove every at, one in a {
     moved[at].hit() == one.hit()
       and moved[at].bounds == one.bounds
-      and moved[at].has_bounds_of(padded)
+      and moved[at].has_bounds(padded.bounds)
   }
 
   // So `a`, once it's shifted, is a plain scan's list for `padded`, and there's only one.
@@ -109,7 +110,7 @@ pub proof fn border_only_shifts_matches(
 
 // Each match that the searches' claims allow, and each closest miss, can be clicked.
 pub proof fn center_is_on_screen(one: Match, screen: Picture, reference: Reference) {
-  require one.hit().is_real(screen, reference), one.has_bounds_of(reference)
+  require one.is_real(screen, reference)
   claim one.bounds.x + one.bounds.width <= screen.width
   claim one.bounds.y + one.bounds.height <= screen.height
   claim 0 <= one.center().x < screen.width, 0 <= one.center().y < screen.height
