@@ -9,7 +9,7 @@ import ./difference { difference }
 import ./picture
 import ./places { Hit, Layer, are_ranked_apart, are_separate, contenders, is_merged_into, merge }
 import ./reference
-import ./resize { full_size }
+import ./resize
 import ./scan { arithmetic_is_right, scan }
 import ./score
 import ./tally { Goal, Tally }
@@ -23,6 +23,7 @@ pub type Reference = reference.Reference
 pub type MinAlpha = reference.MinAlpha
 pub type Featureless = reference.Featureless
 pub type Scale = resize.Scale
+pub type BadScales = reference.BadScales
 pub type Match = places.Match
 pub type Millionths = score.Millionths
 pub type Score = score.Score
@@ -43,7 +44,7 @@ pub type Miss =
   | closest(NearMiss)
   // The screen is flat wherever the reference is put, so no position has a score.
   | blank_screen
-  // The reference's bounds are wider or taller than the screen.
+  // The reference's bounds are wider or taller than the screen, at each of its scales.
   | screen_too_small
 
 Miss is Shown {
@@ -58,26 +59,26 @@ Miss is Shown {
 
 pub type Matches = found(List<Match>) | missing(Miss)
 
-// Finds every separate place that scores at least `min_score`, best first. Equal scores go in
-// reading order. Places are separate if they're at least half the width of the reference's bounds
-// apart across, or at least half their height apart down.
+// Finds every separate place that scores at least `min_score`, at any of the reference's scales,
+// best first. Of equal scores the larger scale is first, and then they go in reading order. Places
+// are separate if the middles of their bounds are at least half the smaller width apart across, or
+// at least half the smaller height apart down.
 pub fn find_all(
   screen: Picture,
   reference: Reference,
   min_score: Score = default_min_score,
 ) -> Matches {
   claim if result is :found(all) { all.size >= 1 and are_ranked_apart(all) }
-  claim if arithmetic_is_right(screen, reference) {
+  claim if is_right_at_each_scale(screen, reference) {
     match result {
       :found(all) => are_plain_matches(all, screen, reference, min_score)
       :missing(why) => is_plain_miss(why, screen, reference, min_score)
     }
   }
 
-  found = scan(screen, reference, Goal { floor: min_score, margin: 2 })
-  proof if arithmetic_is_right(screen, reference) { has_what_was_wanted(found, screen, reference) }
-  Tally { hits, best, .. } = take found
-  places = merge([Layer { scale: full_size, box: reference.bounds, hits }])
+  goal = Goal { floor: min_score, margin: 2 }
+  Findings { layers, best } = scan_each_scale(screen, reference, goal)
+  places = merge(layers)
   if places.is_empty() { return :missing(miss(screen, reference, best)) }
   :found(places)
 }
@@ -106,7 +107,7 @@ pub fn find_one(
   min_score: Score = default_min_score,
   margin: Margin = default_margin,
 ) -> Outcome {
-  claim if arithmetic_is_right(screen, reference) {
+  claim if is_right_at_each_scale(screen, reference) {
     match result {
       :found(only) => only.score >= min_score
         and are_plain_matches([only], screen, reference, only.score - margin)
@@ -119,7 +120,7 @@ pub fn find_one(
 
   // Nobody clicks on a guess: a lone answer beats all the rest of the screen by more than the
   // margin.
-  claim if arithmetic_is_right(screen, reference) and result is :found(only) {
+  claim if is_right_at_each_scale(screen, reference) and result is :found(only) {
     every rival: Match {
       if rival.is_real(screen, reference) and are_separate(rival.bounds, only.bounds) {
         only.score - rival.score > margin
@@ -128,10 +129,8 @@ pub fn find_one(
   }
 
   goal = Goal { floor: max(min_score - margin, -1), margin }
-  found = scan(screen, reference, goal)
-  proof if arithmetic_is_right(screen, reference) { has_what_was_wanted(found, screen, reference) }
-  Tally { hits, best, .. } = take found
-  places = contenders([Layer { scale: full_size, box: reference.bounds, hits }], min_score, margin)
+  Findings { layers, best } = scan_each_scale(screen, reference, goal)
+  places = contenders(layers, min_score, margin)
   match places {
     [] => :missing(miss(screen, reference, best))
     [only] => :found(only)
@@ -139,8 +138,15 @@ pub fn find_one(
   }
 }
 
-// The matches of a plain scan, which ranks every position that reaches the floor, and keeps each
-// that's separate from all that it has kept. Only one list can meet all three conditions.
+spec fn is_right_at_each_scale(screen: Picture, reference: Reference) -> Bool {
+  every scale: Scale {
+    if reference.at_scale(scale) is some(sized) { arithmetic_is_right(screen, sized) }
+  }
+}
+
+// The matches of a plain scan, which ranks every position that reaches the floor at every scale,
+// and keeps each that's separate from all that it has kept. Only one list meets all three
+// conditions.
 spec fn are_plain_matches(
   all: [Match],
   screen: Picture,
@@ -156,7 +162,12 @@ spec fn are_plain_matches(
 
 // No position reaches the minimum, and this is the reason that a plain scan would give.
 spec fn is_plain_miss(why: Miss, screen: Picture, reference: Reference, min_score: Score) -> Bool {
-  has_room = reference.bounds.width <= screen.width and reference.bounds.height <= screen.height
+  has_room = any scale: Scale {
+    reference.at_scale(scale) is some(sized)
+      and sized.bounds.width <= screen.width
+      and sized.bounds.height <= screen.height
+  }
+
   match why {
     :screen_too_small => not has_room
     :blank_screen => has_room and every one: Match { not one.is_real(screen, reference) }
@@ -168,11 +179,33 @@ spec fn is_plain_miss(why: Miss, screen: Picture, reference: Reference, min_scor
   }
 }
 
-fn miss(screen: Picture, reference: Reference, best: Hit?) -> Miss {
-  if not reference.fits(screen, 0, 0) { return :screen_too_small }
-  hit = best else return :blank_screen
-  :closest(NearMiss {
-    place: Layer { scale: full_size, box: reference.bounds, hits: [] }.to_match(hit),
-    difference: difference(screen, reference, hit.x, hit.y),
+// The hits at each scale, and the position that ranks first, whether or not it's a hit.
+type Findings { layers: List<Layer>, best: Match? }
+
+fn scan_each_scale(screen: Picture, reference: Reference, goal: Goal) -> Findings {
+  var layers = List<Layer>(), first: Match? = none
+  for scale in reference.scales() {
+    sized = reference.at_scale(scale) else panic("it's one of its scales")
+    Tally { hits, best, .. } = scan(screen, sized, goal)
+    layer = Layer { scale, box: sized.bounds, hits }
+    one = layer.to_match(best else continue)
+    if not (first is some(other) and other.rank() < one.rank()) { first = one }
+    if not layer.hits.is_empty() { layers.push(layer) }
+  }
+
+  Findings { layers, best: first }
+}
+
+fn miss(screen: Picture, reference: Reference, best: Match?) -> Miss {
+  if best is some(place) {
+    sized = reference.at_scale(place.scale) else panic("a match is at one of its scales")
+    Rect { x, y, .. } = place.bounds
+    return :closest(NearMiss { place, difference: difference(screen, sized, x, y) })
+  }
+
+  has_room = reference.scales().any(scale => {
+    reference.at_scale(scale) is some(sized) and sized.fits(screen, 0, 0)
   })
+
+  if has_room { :blank_screen } else { :screen_too_small }
 }

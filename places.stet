@@ -61,9 +61,11 @@ internal fn Match.rank(self) -> (Int, Int, Int, Int) {
 
 internal spec fn Match.hit(self) -> Hit { Hit { x: @bounds.x, y: @bounds.y, score: @score } }
 
-// A plain scan comes across it.
+// A plain scan of each of the reference's scales comes across it.
 internal spec fn Match.is_real(self, screen: Picture, reference: Reference) -> Bool {
-  @scale == full_size and @has_bounds(reference.bounds) and @hit().is_real(screen, reference)
+  reference.at_scale(@scale) is some(sized)
+    and @has_bounds(sized.bounds)
+    and @hit().is_real(screen, sized)
 }
 
 internal spec fn Match.is_as_good_as(self, other: Match) -> Bool {

@@ -1,11 +1,11 @@
 // The picture to look for, reduced to the grays of its visible pixels. Its transparent border is
 // cut off, so the rest of the package works with positions of the bounds' top left corner.
 
-part proofs/borders, proofs/brightness, proofs/deviation, proofs/transparency
+part scales, proofs/borders, proofs/brightness, proofs/deviation, proofs/transparency
 
 import ./kernel { Kernel }
 import ./picture { Picture, Rect }
-import ./resize { Scale, resize, resized_length }
+import ./resize { Scale, full_size, max_scale, min_scale, resize, resized_length }
 import ./score { Moments, Score, correlation }
 import ./sketch { Sketch, list_sketches }
 
@@ -24,6 +24,8 @@ pub type Reference {
   internal readonly kernel: Kernel,
   // Coarsest first.
   internal readonly sketches: List<Sketch>,
+  // What a search looks for in its place, smallest first. It's empty if no scales were given.
+  scaled: Map<Scale, Reference> = Map(),
 }
   claim not @moments.is_flat()
   claim @bounds.width >= 1, @bounds.height >= 1, @grays.size == @bounds.width * @bounds.height
@@ -208,21 +210,6 @@ fn commonest_gray(grays: [u8?]) -> u8 {
   var counts = [0; 256]
   for pixel in grays { counts[pixel else continue] += 1 }
   u8(counts.find_max_by(count => count) else panic("there are 256 counts"))
-}
-
-// Returns none if it's featureless at this scale, or has no pixels left. The border is resized
-// apart from what's inside it, so it can't change a gray.
-fn Reference.resized(self, scale: Scale) -> Reference? {
-  (width, height) = (resized_length(@bounds.width, scale), resized_length(@bounds.height, scale))
-  if width == 0 or height == 0 { return none }
-  grays = resize(@grays, @bounds.width, @bounds.height, scale)
-  inside = Reference.of_grays(width, height, grays) catch _ { return none }
-
-  (left, top) = (resized_length(@bounds.x, scale), resized_length(@bounds.y, scale))
-  right = resized_length(@width - @bounds.x - @bounds.width, scale)
-  bottom = resized_length(@height - @bounds.y - @bounds.height, scale)
-  bounds = Rect { ..inside.bounds, x: left + inside.bounds.x, y: top + inside.bounds.y }
-  Reference { ..inside, width: left + width + right, height: top + height + bottom, bounds }
 }
 
 internal fn Reference.gray(self, x: Size, y: Size) -> u8? {

@@ -1,0 +1,64 @@
+// Prepares a reference for a list of scales.
+
+part of reference
+
+// Why a list of scales is refused. If several of them are at fault, it has the smallest.
+pub type BadScales =
+  | empty
+  | out_of_range(Int)
+  // The reference is featureless at this scale, or has no pixels left.
+  | featureless(Scale)
+
+BadScales is Shown {
+  fn text(self) -> Text {
+    match self {
+      :empty => "the list of scales is empty"
+      :out_of_range(scale) => "the scale {scale} isn't from {min_scale} to {max_scale}"
+      :featureless(scale) => "the reference is featureless at scale {scale}"
+    }
+  }
+}
+
+// Returns a reference that the searches look for at each of these percentages of its size, and at
+// no other. Their order and repeats don't matter.
+pub fn Reference.with_scales(self, scales: [Int]) -> Reference fails BadScales {
+  if scales.is_empty() { fail :empty }
+  if scales.filter(scale => Scale.of(scale) is none).min() is some(scale) {
+    fail :out_of_range(scale)
+  }
+
+  var scaled = Map<Scale, Reference>()
+  for scale in min_scale..max_scale + 1 {
+    if scales.has(scale) {
+      scaled[scale] = @resized(scale) else fail :featureless(scale)
+    }
+  }
+
+  Reference { ..self, scaled }
+}
+
+// The reference at one of its scales, which is a reference like any other. Returns none if that
+// isn't one of them.
+pub fn Reference.at_scale(self, scale: Int) -> read Reference? {
+  if @scaled.is_empty() and scale == full_size { return self }
+  @scaled.get(try Scale.of(scale))
+}
+
+internal fn Reference.scales(self) -> List<Scale> {
+  if @scaled.is_empty() { [full_size] } else { @scaled.keys() }
+}
+
+// Returns none if it's featureless at this scale, or has no pixels left. The border is resized
+// apart from what's inside it, so it can't change a gray.
+fn Reference.resized(self, scale: Scale) -> Reference? {
+  (width, height) = (resized_length(@bounds.width, scale), resized_length(@bounds.height, scale))
+  if width == 0 or height == 0 { return none }
+  grays = resize(@grays, @bounds.width, @bounds.height, scale)
+  inside = Reference.of_grays(width, height, grays) catch _ { return none }
+
+  (left, top) = (resized_length(@bounds.x, scale), resized_length(@bounds.y, scale))
+  right = resized_length(@width - @bounds.x - @bounds.width, scale)
+  bottom = resized_length(@height - @bounds.y - @bounds.height, scale)
+  bounds = Rect { ..inside.bounds, x: left + inside.bounds.x, y: top + inside.bounds.y }
+  Reference { ..inside, width: left + width + right, height: top + height + bottom, bounds }
+}
