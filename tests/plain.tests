@@ -104,3 +104,52 @@ pub fn separate(ranked: [Place], icon: Canvas) -> List<Place> {
 
   kept
 }
+
+// A position of the icon at one scale, and the box that its opaque pixels are in there.
+pub data ScaledPlace { place: Place, scale: Int, left: Int, top: Int, width: Int, height: Int }
+
+// The positions of all the scales, best first, and with ties from the largest scale down.
+pub fn scaled_ranking(screen: Canvas, icon: Canvas, scales: [Int]) -> List<ScaledPlace> {
+  var all = List<ScaledPlace>()
+  for scale in Set.of(scales).keys().sorted().reversed() {
+    sized = resized(icon, scale)
+    pixels = opaque_pixels(sized)
+    (columns, rows) = (pixels.map(pixel => pixel.0), pixels.map(pixel => pixel.1))
+    (left, top, width, height) = (ends(columns).0, ends(rows).0, extent(columns), extent(rows))
+    for place in ranking(screen, sized) {
+      all.push(ScaledPlace {
+        place,
+        scale,
+        left: place.x + left,
+        top: place.y + top,
+        width,
+        height,
+      })
+    }
+  }
+
+  all.sorted_by(one => -one.place.score.units)
+}
+
+pub fn has_room(screen: Canvas, icon: Canvas) -> Bool {
+  extent(opaque_pixels(icon).map(pixel => pixel.0)) <= screen.width
+    and extent(opaque_pixels(icon).map(pixel => pixel.1)) <= screen.height
+}
+
+// A float holds a half exactly.
+fn half(length: Int) -> F64 { F64(length) / 2.0 }
+
+pub fn are_separate(a: ScaledPlace, b: ScaledPlace) -> Bool {
+  across = (F64(a.left) + half(a.width)) - (F64(b.left) + half(b.width))
+  down = (F64(a.top) + half(a.height)) - (F64(b.top) + half(b.height))
+  across.abs() >= half(min(a.width, b.width)) or down.abs() >= half(min(a.height, b.height))
+}
+
+pub fn scaled_places(ranked: [ScaledPlace]) -> List<ScaledPlace> {
+  var kept = List<ScaledPlace>()
+  for one in ranked {
+    if kept.all(other => are_separate(one, other)) { kept.push(one) }
+  }
+
+  kept
+}

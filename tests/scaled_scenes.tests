@@ -1,0 +1,116 @@
+// Compares searches at several scales with the plain search, on generated screens.
+import iconfind { Margin, Match, Miss, Rect, Reference, Score, find_all, find_one }
+import random { Rng }
+import ./drawing { Canvas }
+import ./plain { Place, ScaledPlace }
+import ./scenes { add_boxes, any_border, punch_holes, round_off, speckled }
+
+fn to_place(found: Match) -> ScaledPlace {
+  Rect { x: left, y: top, width, height } = found.bounds
+  place = Place { x: found.x, y: found.y, score: found.score }
+  ScaledPlace { place, scale: found.scale, left, top, width, height }
+}
+
+// A screen, the scales to search it at, and the plain ranking of its positions.
+data Case { screen: Canvas, icon: Canvas, scales: List<Int>, ranked: List<ScaledPlace> }
+
+fn Case.expect_miss(self, why: Miss) {
+  closest = @ranked.first() else {
+    has_room = @scales.any(scale => plain.has_room(@screen, plain.resized(@icon, scale)))
+    expect why == if has_room { :blank_screen } else { :screen_too_small }
+    return
+  }
+
+  // No score reaches the minimum, so none reaches 1 either.
+  sized = Reference.new(plain.resized(@icon, closest.scale).picture())
+  expect why is :closest(near)
+    and to_place(near.place) == closest
+    and find_one(@screen.picture(), sized, 1) is :missing(:closest(alone))
+    and near.difference == alone.difference
+}
+
+fn Case.expect_agreement(self, reference: Reference, min_score: Score, margin: Margin) {
+  places = plain.scaled_places(@ranked.filter(one => one.place.score >= min_score - margin))
+  matches = places.filter(one => one.place.score >= min_score)
+  match find_all(@screen.picture(), reference, min_score) {
+    :found(all) => expect not all.is_empty() and all.map(to_place) == matches
+    :missing(why) => {
+      expect matches.is_empty()
+      @expect_miss(why)
+    }
+  }
+
+  near_best = @ranked.filter(one => @ranked[0].place.score - one.place.score <= margin)
+  rivals = if matches.is_empty() { matches } else { plain.scaled_places(near_best) }
+  match find_one(@screen.picture(), reference, min_score, margin) {
+    :found(only) => {
+      expect [to_place(only)] == rivals
+      expect not near_best.any(one => plain.are_separate(one, to_place(only)))
+    }
+    :ambiguous(all) => expect all.size >= 2 and all.map(to_place) == rivals
+    :missing(why) => {
+      expect rivals.is_empty()
+      @expect_miss(why)
+    }
+  }
+}
+
+// Puts some copies of the icon on the screen, at any of the scales, and searches it. Besides a
+// usual minimum and margin, it puts each exactly at a rival's score, and just past it.
+fn try_scene(edit rng: Rng, take screen: Canvas, bare: Canvas, scales: [Int]) {
+  icon = bare.bordered(any_border(edit rng))
+  unscaled = Reference.new(icon.picture()) catch _ { return }
+  if scales.filter(scale => plain.is_featureless(plain.resized(icon, scale))).min() is some(least) {
+    expect unscaled.with_scales(scales) fails :featureless(scale) and scale == least
+    return
+  }
+
+  for _ in 0..rng.below(4) {
+    var worn = plain.resized(bare, scales[rng.below(scales.size)])
+    if rng.chance(0.5) { worn.pixels[rng.below(worn.pixels.size)].0 ^= 64 }
+    (across, down) = (screen.width - worn.width, screen.height - worn.height)
+    if across >= 0 and down >= 0 {
+      screen.stamp(worn, rng.between(0, across), rng.between(0, down))
+    }
+  }
+
+  reference = unscaled.with_scales(scales)
+  case = Case { ranked: plain.scaled_ranking(screen, icon, scales), screen, icon, scales }
+  min_scores: [Score; 5] = [-1, 0, 0.5, 0.9, 1]
+  margins: [Margin; 4] = [0, 0.02, 0.3, 2]
+  case.expect_agreement(reference, min_scores[rng.below(5)], margins[rng.below(4)])
+
+  places = plain.scaled_places(case.ranked.first_items(500)).first_items(4)
+  if places.is_empty() { return }
+  (best, rival) = (places[0].place.score, places[rng.below(places.size)].place.score)
+  case.expect_agreement(reference, rival, 0)
+  case.expect_agreement(reference, min(rival + 0.000001, 1), 0.02)
+  case.expect_agreement(reference, best, best - rival)
+  case.expect_agreement(reference, best, max(best - rival - 0.000001, 0))
+}
+
+test "small screens give a plain scan's answers at any scales" (seed: u64) {
+  set_time_limit(120s)
+  var rng = random.new(seed)
+  var icon = speckled(edit rng, rng.between(1, 6), rng.between(1, 5))
+  add_boxes(edit rng, edit icon)
+  if rng.chance(0.5) { punch_holes(edit rng, edit icon) }
+  scales = List.filled_by(rng.between(1, 5), _ => {
+    [rng.between(25, 400), rng.between(90, 130), 50 * rng.between(2, 4)][rng.below(3)]
+  })
+
+  var screen = speckled(edit rng, rng.between(1, 22), rng.between(1, 16))
+  if rng.chance(0.5) { add_boxes(edit rng, edit screen) }
+  try_scene(edit rng, screen, icon, scales)
+}
+
+test "references that have sketches give a plain scan's answers at several scales" {
+  set_time_limit(120s)
+  var rng = random.new(each(0..10))
+  var icon = Canvas.new(rng.between(9, 14), rng.between(9, 14), u8(rng.below(256)))
+  while plain.is_featureless(icon) { add_boxes(edit rng, edit icon) }
+  if rng.chance(0.4) { round_off(edit icon) }
+  var screen = speckled(edit rng, rng.between(70, 110), rng.between(30, 45))
+  add_boxes(edit rng, edit screen)
+  try_scene(edit rng, screen, icon, [175, 100, 200, 125, 150])
+}
