@@ -76,8 +76,7 @@ pub fn find_all(
     }
   }
 
-  goal = Goal { floor: min_score, margin: 2 }
-  Findings { layers, best } = scan_each_scale(screen, reference, goal)
+  Findings { layers, best } = scan_each_scale(screen, reference, min_score, margin: 2)
   places = merge(layers)
   if places.is_empty() { return :missing(miss(screen, reference, best)) }
   :found(places)
@@ -128,8 +127,8 @@ pub fn find_one(
     }
   }
 
-  goal = Goal { floor: max(min_score - margin, -1), margin }
-  Findings { layers, best } = scan_each_scale(screen, reference, goal)
+  floor = max(min_score - margin, -1)
+  Findings { layers, best } = scan_each_scale(screen, reference, floor, margin)
   places = contenders(layers, min_score, margin)
   match places {
     [] => :missing(miss(screen, reference, best))
@@ -182,11 +181,18 @@ spec fn is_plain_miss(why: Miss, screen: Picture, reference: Reference, min_scor
 // The hits at each scale, and the position that ranks first, whether or not it's a hit.
 type Findings { layers: List<Layer>, best: Match? }
 
-fn scan_each_scale(screen: Picture, reference: Reference, goal: Goal) -> Findings {
-  var layers = List<Layer>(), first: Match? = none
+// Each scan starts from the bar that the last one left, so it rules out more than it would alone.
+fn scan_each_scale(
+  screen: Picture,
+  reference: Reference,
+  floor: Score,
+  margin: Margin,
+) -> Findings {
+  var layers = List<Layer>(), first: Match? = none, least: Score = -1
   for scale in reference.scales() {
     sized = reference.at_scale(scale) else panic("it's one of its scales")
-    Tally { hits, best, .. } = scan(screen, sized, goal)
+    Tally { hits, best, bar, .. } = scan(screen, sized, Goal { floor, margin, least })
+    least = bar
     layer = Layer { scale, box: sized.bounds, hits }
     one = layer.to_match(best else continue)
     if not (first is some(other) and other.rank() < one.rank()) { first = one }

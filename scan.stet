@@ -52,7 +52,7 @@ internal fn scan(
     }
   }
 
-  var found = Tally { goal }
+  var found = Tally { goal, bar: goal.least }
   if not reference.fits(screen, 0, 0) { return found }
   (columns, rows) =
     (screen.width - reference.bounds.width + 1, screen.height - reference.bounds.height + 1)

@@ -50,6 +50,13 @@ fn expect_ranking(screen: Canvas, icon: Canvas, ranked: [Place], min_score: Scor
     hits = found.hits.filter(hit => hit.score >= found.bar).sorted_by(hit => hit.rank())
     expect hits.map(hit => place_of(hit, reference)) == wanted
     expect found.best.map(hit => place_of(hit, reference)) == ranked.first()
+
+    // So they do if another scale has set a bar, which a hit only just reaches.
+    least = (wanted.get(wanted.size / 2) else ranked.first() else continue).score
+    later = scan(screen.picture(), reference, Goal { ..goal, least }, policy)
+    kept = later.hits.filter(hit => hit.score >= later.bar).sorted_by(hit => hit.rank())
+    expect kept.map(hit => place_of(hit, reference)) == wanted.filter(place => place.score >= least)
+    expect later.best == found.best
   }
 }
 

@@ -10,7 +10,8 @@ import ./score { Margin, Millionths, Score }
 import ./shortlist { Shortlist, is_right, is_right_at }
 
 // A search wants the best position, and each that reaches `floor` and is within `margin` of it.
-internal data Goal { floor: Score, margin: Margin }
+// But it wants none that scores under `least`, which is the bar that other scales have set.
+internal data Goal { floor: Score, margin: Margin, least: Score = -1 }
 
 internal data Tally {
   goal: Goal,
@@ -29,9 +30,10 @@ internal spec fn Tally.is_sound(self, screen: Picture, reference: Reference) -> 
     and @goal.allows(@bar, screen, reference)
 }
 
-// What scores under this bar is beaten by some real hit, and is under the floor or too far from it.
+// What scores under this bar isn't wanted at all, or else is beaten by some real hit, and is under
+// the floor or too far from it.
 internal spec fn Goal.allows(self, bar: Score, screen: Picture, reference: Reference) -> Bool {
-  bar == -1 or any hit: Hit {
+  bar <= @least or any hit: Hit {
     hit.is_real(screen, reference)
       and bar <= hit.score
       and (bar <= @floor or bar <= hit.score - @margin)
