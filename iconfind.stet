@@ -7,7 +7,9 @@ part proofs/answers
 
 import ./difference { difference }
 import ./picture
-import ./places { Hit, Layer, are_ranked_apart, are_separate, contenders, is_merged_into, merge }
+import ./places {
+  Hit, Layer, are_ranked_apart, are_separate, better, contenders, is_merged_into, merge,
+}
 import ./reference
 import ./resize
 import ./scan { arithmetic_is_right, scan }
@@ -194,8 +196,7 @@ fn scan_each_scale(
     Tally { hits, best, bar, .. } = scan(screen, sized, Goal { floor, margin, least })
     least = bar
     layer = Layer { scale, box: sized.bounds, hits }
-    one = layer.to_match(best else continue)
-    if not (first is some(other) and other.rank() < one.rank()) { first = one }
+    if best is some(hit) { first = better(first, layer.to_match(hit)) }
     if not layer.hits.is_empty() { layers.push(layer) }
   }
 

@@ -4,6 +4,7 @@
 
 import parallel
 import ./picture { Picture, Point, Rect }
+import ./queue { Queue }
 import ./reference { Reference }
 import ./resize { Scale, full_size }
 import ./score { Margin, Score }
@@ -55,8 +56,10 @@ pub fn Match.center(self) -> Point {
 }
 
 // The best score sorts first, then the larger scale, and then they go in reading order.
-internal fn Match.rank(self) -> (Int, Int, Int, Int) {
-  (-@score.units, -@scale, @bounds.y, @bounds.x)
+fn Match.rank(self) -> (Int, Int, Int, Int) { (-@score.units, -@scale, @bounds.y, @bounds.x) }
+
+internal fn better(so_far: Match?, one: Match) -> Match {
+  if so_far is some(other) and other.rank() < one.rank() { other } else { one }
 }
 
 internal spec fn Match.hit(self) -> Hit { Hit { x: @bounds.x, y: @bounds.y, score: @score } }
@@ -125,50 +128,10 @@ internal spec fn is_merged_into(one: Match, places: [Match]) -> Bool {
   }
 }
 
-// The exact middle of a box, in half pixels.
-fn middle_of(box: Rect) -> Point {
-  Point { x: 2 * box.x + box.width, y: 2 * box.y + box.height }
-}
-
-// The middles of the places of one size. The screen is divided into cells of half that size. Two
-// middles in one cell are close, so a cell holds at most one. A hit of any size can only be close
-// to those in the nine cells around its own middle, since it's the smaller size that counts.
-type Grid { width: Size, height: Size, cells: Map<(Int, Int), Point> = Map() }
-  where width >= 1, height >= 1
-  claim every key, middle in @cells { key == (middle.x / @width, middle.y / @height) }
-
-fn Grid.cell(self, middle: Point) -> (Int, Int) { (middle.x / @width, middle.y / @height) }
-
-fn Grid.add(edit self, box: Rect) {
-  middle = middle_of(box)
-  @cells[@cell(middle)] = middle
-}
-
-fn Grid.is_close_to_any(self, box: Rect) -> Bool {
-  middle = middle_of(box)
-  (column, row) = @cell(middle)
-  for down in -1..2 {
-    for across in -1..2 {
-      if @cells.get((column + across, row + down)) is some(other)
-          and (middle.x - other.x).abs() < min(box.width, @width)
-          and (middle.y - other.y).abs() < min(box.height, @height) {
-        return true
-      }
-    }
-  }
-
-  false
-}
-
-// Of the layers' next hits, returns the one that ranks first, and its layer's number.
-fn best_next(layers: [Layer], next: [Size]) -> (Size, Match)? {
-  var best: (Size, Match)? = none
-  for number, layer in layers {
-    one = layer.to_match(layer.hits.get(next[number]) else continue)
-    if not (best is some((_, other)) and other.rank() < one.rank()) { best = (number, one) }
-  }
-
-  best
+fn first_of_all(queues: [Queue]) -> Match? {
+  var first: Match? = none
+  for queue in queues { first = better(first, queue.first() else continue) }
+  first
 }
 
 // Goes through the hits of all scales together, from best to worst, and keeps each that's separate
@@ -183,13 +146,11 @@ internal fn merge(take layers: List<Layer>) -> List<Match> {
   }
 
   parallel.each_index(layers.size, number => layers[number].hits.sort_by(hit => hit.rank()))
-  var places = List<Match>(), next = List<Size>.filled(layers.size, 0)
-  var grids = layers.map(layer => Grid { width: layer.box.width, height: layer.box.height })
-  while best_next(layers, next) is some((number, one)) {
-    next[number] += 1
-    if grids.any(grid => grid.is_close_to_any(one.bounds)) { continue }
-    grids[number].add(one.bounds)
-    places.push(one)
+  var queues = List<Queue>(), places = List<Match>()
+  for layer in take layers { queues.push(Queue.new(layer)) }
+  while first_of_all(queues) is some(place) {
+    for edit queue in queues { queue.drop_close_to(place.bounds) }
+    places.push(place)
   }
 
   places
