@@ -1,7 +1,9 @@
 #!/bin/sh
-# Runs the optimized vector code on screens of real sizes. The benchmark checks its own answers.
+# Runs the optimized vector code on screens of real sizes. The benchmarks check their own answers.
 set -e
 folder=$(mktemp -d)
 trap 'rm -rf "$folder"' EXIT
 stet build bench/main.stet -o "$folder/bench"
 "$folder/bench"
+stet build bench/scales.stet -o "$folder/scales"
+"$folder/scales"
