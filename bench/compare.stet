@@ -1,7 +1,7 @@
 // Compares the built package with a plain scan, on parts of the suite's screens. They're too large
 // for `stet test`, which doesn't optimize.
 //
-//     compare [SCENES]
+//     compare [SCENES] [SCALED_SCENES]
 import iconfind { Margin, Match, Miss, Picture, Rect, Reference, Score, find_all, find_one }
 import parallel
 import random { Rng }
@@ -10,70 +10,80 @@ import ./paint { Canvas }
 
 data Disagreement { scene: Int }
 
-// A score, a row and a column.
-type Place = (Score, Int, Int)
+type Answer = found(List<Match>) | ambiguous(List<Match>) | missing(Match?)
 
-type Answer = found(List<Place>) | ambiguous(List<Place>) | missing(Place?)
-
-// Each position that has a score, best first.
-fn plain_ranking(screen: Picture, reference: Reference) -> List<Place> {
-  var all = List<Place>()
-  for y in -reference.height..screen.height {
-    for x in -reference.width..screen.width {
-      all.push((reference.score_at(screen, x, y) else continue, y, x))
+// Each position that has a score at each scale, best first.
+fn plain_ranking(screen: Picture, reference: Reference) -> List<Match> {
+  var all = List<Match>()
+  for scale in reverse 25..401 {
+    sized = reference.at_scale(scale) else continue
+    for y in -sized.height..screen.height {
+      for x in -sized.width..screen.width {
+        score = sized.score_at(screen, x, y) else continue
+        bounds = Rect { ..sized.bounds, x: x + sized.bounds.x, y: y + sized.bounds.y }
+        all.push(Match { x, y, bounds, score, scale })
+      }
     }
   }
 
-  all.sorted_by(place => -place.0.units)
+  all.sorted_by(place => -place.score.units)
+}
+
+fn are_separate(a: Rect, b: Rect) -> Bool {
+  (2 * a.x + a.width - 2 * b.x - b.width).abs() >= min(a.width, b.width)
+    or (2 * a.y + a.height - 2 * b.y - b.height).abs() >= min(a.height, b.height)
 }
 
 // Keeps each position that reaches the floor, if it's separate from each better one that was kept.
-fn plain_places(ranked: [Place], bounds: Rect, floor: Score) -> List<Place> {
-  var kept = List<Place>()
-  for (score, y, x) in ranked {
-    if score < floor { break }
-    if kept.all(
-      other => 2 * (other.2 - x).abs() >= bounds.width or 2 * (other.1 - y).abs() >= bounds.height
-    ) {
-      kept.push((score, y, x))
-    }
+fn plain_places(ranked: [Match], floor: Score) -> List<Match> {
+  var kept = List<Match>()
+  for place in ranked {
+    if place.score < floor { break }
+    if kept.all(other => are_separate(place.bounds, other.bounds)) { kept.push(place) }
   }
 
   kept
 }
 
-fn to_places(matches: [Match]) -> List<Place> {
-  matches.map(found => (found.score, Int(found.y), Int(found.x)))
-}
-
-fn closest(miss: Miss) -> Place? {
-  if miss is :closest(near) { to_places([near.place])[0] } else { none }
+fn closest(miss: Miss) -> Match? {
+  if miss is :closest(near) { near.place } else { none }
 }
 
 // Whether both searches give the places that follow from the plain ranking.
 fn agrees_at(
   screen: Picture,
   reference: Reference,
-  ranked: [Place],
+  ranked: [Match],
   min_score: Score,
   margin: Margin,
 ) -> Bool {
   all: Answer = match find_all(screen, reference, min_score) {
-    :found(found) => :found(to_places(found))
+    :found(found) => :found(found)
     :missing(miss) => :missing(closest(miss))
   }
 
   one: Answer = match find_one(screen, reference, min_score, margin) {
-    :found(only) => :found(to_places([only]))
-    :ambiguous(rivals) => :ambiguous(to_places(rivals))
+    :found(only) => :found([only])
+    :ambiguous(rivals) => :ambiguous(rivals)
     :missing(miss) => :missing(closest(miss))
   }
 
-  matches = plain_places(ranked, reference.bounds, min_score)
+  matches = plain_places(ranked, min_score)
   best = matches.first() else return all == :missing(ranked.first()) and one == all
-  rivals = plain_places(ranked, reference.bounds, max(best.0 - margin, -1))
+  rivals = plain_places(ranked, max(best.score - margin, -1))
   all == :found(matches)
     and one == if rivals.size == 1 { :found(rivals) } else { :ambiguous(rivals) }
+}
+
+fn cut_from(edit rng: Rng, desktop: Picture, width: Size, height: Size) -> Canvas {
+  box = Rect {
+    x: rng.below(desktop.width - width),
+    y: rng.below(desktop.height - height),
+    width,
+    height,
+  }
+
+  Canvas { width, height, bytes: (desktop.crop(box) else panic("it's inside")).bytes }
 }
 
 // Cuts a screen out of the desktop, and puts some copies of the target on it. Some are smudged, so
@@ -85,15 +95,7 @@ fn screenshot(
   room: (Int, Int),
   copies: Size,
 ) -> Picture {
-  (width, height) = (target.width + room.0, target.height + room.1)
-  box = Rect {
-    x: rng.below(desktop.width - width),
-    y: rng.below(desktop.height - height),
-    width,
-    height,
-  }
-
-  var canvas = Canvas { width, height, bytes: (desktop.crop(box) else panic("it's inside")).bytes }
+  var canvas = cut_from(edit rng, desktop, target.width + room.0, target.height + room.1)
   (x, y) = (rng.below(room.0), rng.below(room.1))
   for number in 0..copies {
     // Copies of a dialog would cover each other, unless they're put at opposite ends.
@@ -128,15 +130,14 @@ fn bordered(edit rng: Rng, target: Canvas) -> Canvas {
 
 // Tries a usual minimum with some margins. Then it puts the minimum, and the margin, exactly at
 // each of the best places' scores, and just past them.
-fn agrees(edit rng: Rng, screen: Picture, target: Canvas) -> Bool {
-  reference = Reference.new(bordered(edit rng, target).picture()) catch _ { return true }
+fn agrees(edit rng: Rng, screen: Picture, reference: Reference) -> Bool {
   ranked = plain_ranking(screen, reference)
 
   min_scores: [Score; 4] = [0.3, 0.7, 0.9, 0.9]
   min_score = min_scores[rng.below(4)]
   var settings: List<(Score, Margin)> = [(min_score, 0), (min_score, 0.02), (min_score, 0.25)]
-  for (score, _, _) in plain_places(ranked, reference.bounds, 0).first_items(4) {
-    best = ranked[0].0
+  for place in plain_places(ranked, 0).first_items(4) {
+    (best, score) = (ranked[0].score, place.score)
     settings.extend([(score, 0.02), (min(score + 0.000001, 1), 0.02)])
     settings.extend([(best, best - score), (best, max(best - score - 0.000001, 0))])
   }
@@ -160,20 +161,50 @@ fn target_and_room(edit rng: Rng, scene: Int) -> (Canvas, (Int, Int)) {
   (target, (rng.between(100, 300), rng.between(60, 200)))
 }
 
+// Draws one icon anew at a few scales, as displays would, and looks for it at those and others.
+fn agrees_at_scales(edit rng: Rng, desktop: Picture) -> Bool {
+  (style, side, is_solid) = (rng.below(1000), rng.between(12, 32), rng.chance(0.5))
+  scales = List.filled_by(rng.between(2, 5), _ => {
+    if rng.chance(0.7) { 25 * rng.between(4, 8) } else { rng.between(50, 250) }
+  })
+
+  var canvas = cut_from(edit rng, desktop, rng.between(200, 300), rng.between(100, 200))
+  for _ in 0..rng.below(4) {
+    drawn = styled_icon(style, side * scales[rng.below(scales.size)] / 100, is_solid)
+    canvas.place(
+      drawn,
+      rng.below(canvas.width - drawn.width),
+      rng.below(canvas.height - drawn.height),
+    )
+  }
+
+  target = bordered(edit rng, styled_icon(style, side, is_solid))
+  reference = Reference.new(target.picture()).with_scales(scales) catch _ { return true }
+  agrees(edit rng, canvas.picture(), reference)
+}
+
+fn styled_icon(style: Int, side: Size, is_solid: Bool) -> Canvas {
+  var look = random.new(style)
+  icon(edit look, side, is_solid)
+}
+
 fn main() {
   count = Env.args().first()?.to_int() else 100
+  scaled_count = Env.args().get(1)?.to_int() else 40
   desktops = parallel.filled_by(2, number => {
     var rng = random.new(number)
     application(edit rng, 1920, 1080, is_photo: number == 0).picture()
   })
 
-  results = parallel.filled_by(count, scene => {
+  results = parallel.filled_by(count + scaled_count, scene => {
     var rng = random.stream(1, scene)
+    if scene >= count { return agrees_at_scales(edit rng, desktops[scene % 2]) }
     (target, room) = target_and_room(edit rng, scene)
     screen = screenshot(edit rng, desktops[rng.below(2)], target, room, copies: scene % 4)
-    agrees(edit rng, screen, target)
+    reference = Reference.new(bordered(edit rng, target).picture()) catch _ { return true }
+    agrees(edit rng, screen, reference)
   })
 
   if results.find(false) is some(scene) { fail Disagreement { scene } }
-  Console.print("{count} scenes agree with a plain scan")
+  Console.print("{results.size} scenes agree with a plain scan")
 }
