@@ -2,9 +2,8 @@
 // positions that are a pixel or two off, or a scale or two, and score almost as well. Those aren't
 // its rivals.
 
-import parallel
 import ./picture { Picture, Point, Rect }
-import ./queue { Queue }
+import ./queue { drop_close_to, first_of, is_queued, list_queues }
 import ./reference { Reference }
 import ./resize { Scale, full_size }
 import ./score { Margin, Score }
@@ -128,12 +127,6 @@ internal spec fn is_merged_into(one: Match, places: [Match]) -> Bool {
   }
 }
 
-fn first_of_all(queues: [Queue]) -> Match? {
-  var first: Match? = none
-  for queue in queues { first = better(first, queue.first() else continue) }
-  first
-}
-
 // Goes through the hits of all scales together, from best to worst, and keeps each that's separate
 // from all that were kept.
 internal fn merge(take layers: List<Layer>) -> List<Match> {
@@ -145,11 +138,22 @@ internal fn merge(take layers: List<Layer>) -> List<Match> {
     if is_among(one, old layers) { is_merged_into(one, result) }
   }
 
-  parallel.each_index(layers.size, number => layers[number].hits.sort_by(hit => hit.rank()))
-  var queues = List<Queue>(), places = List<Match>()
-  for layer in take layers { queues.push(Queue.new(layer)) }
-  while first_of_all(queues) is some(place) {
-    for edit queue in queues { queue.drop_close_to(place.bounds) }
+  var queues = list_queues(layers), places = List<Match>()
+  while first_of(queues) is some(place) {
+    invariant are_ranked_apart(places), every kept in places { is_among(kept, old layers) }
+    invariant every one: Match {
+      if is_queued(one, queues) {
+        is_among(one, old layers) and every kept in places {
+          kept.is_as_good_as(one) and are_separate(kept.bounds, one.bounds)
+        }
+      }
+    }
+
+    invariant every one: Match {
+      if is_among(one, old layers) { is_queued(one, queues) or is_merged_into(one, places) }
+    }
+
+    drop_close_to(place.bounds, edit queues)
     places.push(place)
   }
 
