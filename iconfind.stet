@@ -6,15 +6,14 @@ pub module
 part proofs/answers
 
 import ./difference { difference }
+import ./findings { Findings, is_right_at_each_scale, scan_each_scale }
 import ./picture
 import ./places {
-  Hit, Layer, are_ranked_apart, are_separate, better, contenders, is_merged_into, merge,
+  Hit, Layer, are_ranked_apart, are_separate, better, contenders, is_among, is_merged_into, merge,
 }
 import ./reference
 import ./resize
-import ./scan { arithmetic_is_right, scan }
 import ./score
-import ./tally { Goal, Tally }
 
 pub type Picture = picture.Picture
 pub type Format = picture.Format
@@ -78,7 +77,7 @@ pub fn find_all(
     }
   }
 
-  Findings { layers, best } = scan_each_scale(screen, reference, min_score, margin: 2)
+  Findings { layers, best, .. } = scan_each_scale(screen, reference, min_score, margin: 2)
   places = merge(layers)
   if places.is_empty() { return :missing(miss(screen, reference, best)) }
   :found(places)
@@ -130,18 +129,12 @@ pub fn find_one(
   }
 
   floor = max(min_score - margin, -1)
-  Findings { layers, best } = scan_each_scale(screen, reference, floor, margin)
+  Findings { layers, best, .. } = scan_each_scale(screen, reference, floor, margin)
   places = contenders(layers, min_score, margin)
   match places {
     [] => :missing(miss(screen, reference, best))
     [only] => :found(only)
     else => :ambiguous(places)
-  }
-}
-
-spec fn is_right_at_each_scale(screen: Picture, reference: Reference) -> Bool {
-  every scale: Scale {
-    if reference.at_scale(scale) is some(sized) { arithmetic_is_right(screen, sized) }
   }
 }
 
@@ -178,29 +171,6 @@ spec fn is_plain_miss(why: Miss, screen: Picture, reference: Reference, min_scor
         if one.is_real(screen, reference) { near.place.is_as_good_as(one) }
       }
   }
-}
-
-// The hits at each scale, and the position that ranks first, whether or not it's a hit.
-type Findings { layers: List<Layer>, best: Match? }
-
-// Each scan starts from the bar that the last one left, so it rules out more than it would alone.
-fn scan_each_scale(
-  screen: Picture,
-  reference: Reference,
-  floor: Score,
-  margin: Margin,
-) -> Findings {
-  var layers = List<Layer>(), first: Match? = none, least: Score = -1
-  for scale in reference.scales() {
-    sized = reference.at_scale(scale) else panic("it's one of its scales")
-    Tally { hits, best, bar, .. } = scan(screen, sized, Goal { floor, margin, least })
-    least = bar
-    layer = Layer { scale, box: sized.bounds, hits }
-    if best is some(hit) { first = better(first, layer.to_match(hit)) }
-    if not layer.hits.is_empty() { layers.push(layer) }
-  }
-
-  Findings { layers, best: first }
 }
 
 fn miss(screen: Picture, reference: Reference, best: Match?) -> Miss {

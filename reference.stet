@@ -97,6 +97,13 @@ pub fn Reference.new(picture: Picture, min_alpha: MinAlpha = 255) -> Reference f
     result.is_of(picture.width, picture.height, visible_grays(picture, min_alpha))
   }
 
+  // Its scales are 100 alone, where it's itself.
+  claim if succeeds {
+    result.at_scale(100) is some(sized)
+      and identical(sized, result)
+      and every scale: Int { scale == 100 or result.at_scale(scale) is none }
+  }
+
   Reference.of_grays(picture.width, picture.height, visible_grays(picture, min_alpha))
 }
 
@@ -149,7 +156,9 @@ fn Reference.of_grays(width: Size, height: Size, grays: [u8?]) -> Reference {
 
   claim succeeds == has_features(grays)
   claim (fails :transparent) == (visible_count(grays) == 0)
-  claim if succeeds { result.is_of(width, height, grays) }
+  claim if succeeds {
+    result.is_of(width, height, grays) and result.scaled.is_empty()
+  }
 
   var moments = Moments {}, left = width, top = height, right = 0, bottom = 0
   for at, pixel in grays {

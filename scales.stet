@@ -22,6 +22,33 @@ BadScales is Shown {
 // Returns a reference that the searches look for at each of these percentages of its size, and at
 // no other. Their order and repeats don't matter.
 pub fn Reference.with_scales(self, scales: [Int]) -> Reference fails BadScales {
+  // It has the resized reference at each scale that's listed, and nothing at any other.
+  claim if succeeds {
+    every scale: Int { (result.at_scale(scale) is not none) == scales.has(scale) }
+  }
+
+  claim if succeeds {
+    every scale: Scale {
+      if result.at_scale(scale) is some(sized) {
+        @resized(scale) is some(wanted) and identical(sized, wanted)
+      }
+    }
+  }
+
+  // A list is only refused if it's empty, or for the smallest scale that's at fault.
+  claim (fails :empty) == scales.is_empty()
+  claim if fails :out_of_range(scale) {
+    scales.has(scale)
+      and not (25 <= scale <= 400)
+      and every other in scales { other >= scale or 25 <= other <= 400 }
+  }
+
+  claim if fails :featureless(scale) {
+    scales.has(scale) and @resized(scale) is none and every other in scales {
+      25 <= other <= 400 and (other >= scale or @resized(other) is not none)
+    }
+  }
+
   if scales.is_empty() { fail :empty }
   if scales.filter(scale => Scale.of(scale) is none).min() is some(scale) {
     fail :out_of_range(scale)
@@ -29,6 +56,11 @@ pub fn Reference.with_scales(self, scales: [Int]) -> Reference fails BadScales {
 
   var scaled = Map<Scale, Reference>()
   for scale in min_scale..max_scale + 1 {
+    invariant every other: Scale { scaled.has(other) == (other < scale and scales.has(other)) }
+    invariant every other, sized in scaled {
+      @resized(other) is some(wanted) and identical(sized, wanted)
+    }
+
     if scales.has(scale) {
       scaled[scale] = @resized(scale) else fail :featureless(scale)
     }
@@ -45,6 +77,8 @@ pub fn Reference.at_scale(self, scale: Int) -> read Reference? {
 }
 
 internal fn Reference.scales(self) -> List<Scale> {
+  claim every scale: Scale { result.has(scale) == (@at_scale(scale) is not none) }
+
   if @scaled.is_empty() { [full_size] } else { @scaled.keys() }
 }
 

@@ -1,23 +1,5 @@
 part of iconfind
 
-// Once every position is settled, the bar has cost the tally nothing that its goal asked for.
-proof fn has_what_was_wanted(found: Tally, screen: Picture, reference: Reference) {
-  require found.is_sound(screen, reference)
-  require every hit: Hit {
-    if hit.is_real(screen, reference) { found.has_settled(hit) }
-  }
-
-  claim every hit: Hit {
-    if hit.is_real(screen, reference) {
-      found.best is some(best)
-        and best.is_as_good_as(hit)
-        and (found.hits.has(hit)
-          or hit.score < found.goal.floor
-          or best.score - hit.score > found.goal.margin)
-    }
-  }
-}
-
 // The searches' claims leave no choice, so any plain scan gives the very same list.
 pub proof fn plain_matches_are_unique(
   a: [Match],
@@ -70,9 +52,27 @@ proof fn next_is_as_good(
 
 // A plain scan doesn't panic.
 spec fn has_plain_scan(screen: Picture, reference: Reference) -> Bool {
-  box = reference.bounds
-  every hit: Hit {
-    reference.score_at(screen, hit.x - box.x, hit.y - box.y) returns _
+  every scale: Scale {
+    every hit: Hit {
+      if reference.at_scale(scale) is some(sized) {
+        sized.score_at(screen, hit.x - sized.bounds.x, hit.y - sized.bounds.y) returns _
+      }
+    }
+  }
+}
+
+// The match of this reference that has the same scale and bounds.
+spec fn moved_to(reference: Reference, one: Match) -> Match {
+  sized = reference.at_scale(one.scale) else return one
+  Match { ..one, x: one.bounds.x - sized.bounds.x, y: one.bounds.y - sized.bounds.y }
+}
+
+proof fn stays_real(one: Match, screen: Picture, from: Reference, to: Reference) {
+  require from.is_like_at_each_scale(to), has_plain_scan(screen, from), has_plain_scan(screen, to)
+  claim if one.is_real(screen, from) { moved_to(to, one).is_real(screen, to) }
+
+  if from.at_scale(one.scale) is some(a) and to.at_scale(one.scale) is some(b) {
+    reference.border_only_shifts_scores(a, b, screen, one.bounds.x, one.bounds.y)
   }
 }
 
@@ -85,22 +85,30 @@ pub proof fn border_only_shifts_matches(
   padded: Reference,
   floor: Millionths,
 ) {
-  require bare.is_like(padded), has_plain_scan(screen, bare), has_plain_scan(screen, padded)
+  require bare.is_like_at_each_scale(padded),
+    has_plain_scan(screen, bare),
+    has_plain_scan(screen, padded)
   require are_plain_matches(a, screen, bare, floor), are_plain_matches(b, screen, padded, floor)
   claim a.size == b.size,
-    every at, one in a { one.bounds == b[at].bounds and one.score == b[at].score }
+    every at, one in a {
+      one.bounds == b[at].bounds and one.score == b[at].score and one.scale == b[at].scale
+    }
 
   // The bounds score the same everywhere.
-  prove every hit: Hit { hit.is_real(screen, bare) == hit.is_real(screen, padded) } by {
-    reference.border_only_shifts_scores(bare, padded, screen, hit.x, hit.y)
+  spec moved = a.map(one => moved_to(padded, one))
+  prove every at, one in a {
+    moved[at].bounds == one.bounds and moved[at].score == one.score and moved[at].scale == one.scale
   }
 
-  spec moved =
-    a.map(one => Layer { scale: one.scale, box: padded.bounds, hits: [] }.to_match(one.hit()))
-  prove every at, one in a {
-    moved[at].hit() == one.hit()
-      and moved[at].bounds == one.bounds
-      and moved[at].has_bounds(padded.bounds)
+  prove every at, one in a { moved[at].is_real(screen, padded) } by {
+    stays_real(one, screen, bare, padded)
+  }
+
+  prove every one: Match {
+    if one.is_real(screen, padded) and one.score >= floor { is_merged_into(one, a) }
+  } by {
+    stays_real(one, screen, padded, bare)
+    prove is_merged_into(moved_to(bare, one), a)
   }
 
   // So `a`, once it's shifted, is a plain scan's list for `padded`, and there's only one.

@@ -56,6 +56,17 @@ internal spec fn Reference.is_like(self, other: Reference) -> Bool {
     and @grays == other.grays
 }
 
+// They have the same scales, and are alike at each.
+internal spec fn Reference.is_like_at_each_scale(self, other: Reference) -> Bool {
+  every scale: Scale {
+    if @at_scale(scale) is some(mine) {
+      other.at_scale(scale) is some(theirs) and mine.is_like(theirs)
+    } else {
+      other.at_scale(scale) is none
+    }
+  }
+}
+
 // A transparent border only moves the bounds.
 pub proof fn border_is_cut_off(
   outer: Picture,
@@ -68,6 +79,7 @@ pub proof fn border_is_cut_off(
   claim if Reference.new(outer, min_alpha) returns padded
       and Reference.new(inner, min_alpha) returns bare {
     padded.is_like(bare)
+      and padded.is_like_at_each_scale(bare)
       and (padded.bounds.x, padded.bounds.y) == (bare.bounds.x + left, bare.bounds.y + top)
   }
 
@@ -76,6 +88,19 @@ pub proof fn border_is_cut_off(
     by_rows_and_columns(padded, outer, min_alpha, visible_grays(outer, min_alpha))
     by_rows_and_columns(bare, inner, min_alpha, visible_grays(inner, min_alpha))
     frames_agree(padded, bare, outer, inner, left, top, min_alpha)
+  }
+}
+
+// Nor does it change what's inside them at any scale, and neither do the scales' order and repeats.
+pub proof fn border_is_cut_off_at_each_scale(
+  a: Reference,
+  b: Reference,
+  these: [Int],
+  those: [Int],
+) {
+  require a.is_like(b), every scale: Int { these.has(scale) == those.has(scale) }
+  claim if a.with_scales(these) returns first and b.with_scales(those) returns second {
+    first.is_like_at_each_scale(second)
   }
 }
 
