@@ -63,7 +63,6 @@ internal fn scan_each_scale(
   var found = Findings { goal: Goal { floor, margin } }
   scales = reference.scales()
   for done, scale in scales {
-    invariant found.goal.floor == floor, found.goal.margin == margin
     invariant if is_right_at_each_scale(screen, reference) {
       found.is_sound(screen, reference) and every one: Match {
         if one.is_real(screen, reference) and scales[..done].has(one.scale) {
@@ -94,6 +93,8 @@ fn Findings.scan_at(edit self, screen: Picture, reference: Reference, scale: Sca
   sized = reference.at_scale(scale) else panic("it's one of its scales")
   tally = scan(screen, sized, @goal)
   prove if is_ready { arithmetic_is_right(screen, sized) }
+
+  // If the bar has risen, this scale's best hit justifies it.
   prove if is_ready {
     tally.bar <= @goal.least or (tally.best is some(hit) and is_set_by(@goal, tally.bar, hit.score))
   }

@@ -140,7 +140,6 @@ internal fn merge(take layers: List<Layer>) -> List<Match> {
 
   var queues = list_queues(layers), places = List<Match>()
   while first_of(queues) is some(place) {
-    invariant are_ranked_apart(places), every kept in places { is_among(kept, old layers) }
     invariant every one: Match {
       if is_queued(one, queues) {
         is_among(one, old layers) and every kept in places {

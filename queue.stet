@@ -79,11 +79,7 @@ fn Queue.drop_close_to(edit self, bounds: Rect) {
   columns = close_range(bounds.x, bounds.width, @layer.box.width)
   rows = close_range(bounds.y, bounds.height, @layer.box.height)
   mark(edit @marks, columns, rows)
-  while @layer.hits.get(@next) is some(hit) and is_marked(@marks, hit) {
-    invariant every at in 0..@next { is_marked(@marks, @layer.hits[at]) }
-
-    @next += 1
-  }
+  while @layer.hits.get(@next) is some(hit) and is_marked(@marks, hit) { @next += 1 }
 }
 
 fn mark(edit marks: List<BitSet>, columns: (Size, Size), rows: (Size, Size)) {

@@ -108,7 +108,6 @@ pub proof fn border_only_shifts_matches(
     if one.is_real(screen, padded) and one.score >= floor { is_merged_into(one, a) }
   } by {
     stays_real(one, screen, padded, bare)
-    prove is_merged_into(moved_to(bare, one), a)
   }
 
   // So `a`, once it's shifted, is a plain scan's list for `padded`, and there's only one.
