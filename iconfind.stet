@@ -8,9 +8,7 @@ part proofs/answers
 import ./difference { difference }
 import ./findings { Findings, is_right_at_each_scale, scan_each_scale }
 import ./picture
-import ./places {
-  Hit, Layer, are_ranked_apart, are_separate, better, contenders, is_among, is_merged_into, merge,
-}
+import ./places { Hit, are_ranked_apart, are_separate, contenders, is_merged_into, merge }
 import ./reference
 import ./resize
 import ./score

@@ -107,6 +107,6 @@ fn close_range(place_start: Size, place_length: Size, hit_length: Size) -> (Size
   reach = min(place_length, hit_length)
   (first, end) = ((centered - reach).floor_div(2) + 1, (centered + reach + 1).floor_div(2))
 
-  // A large hit that was close to a small place might start off the screen.
+  // The range may reach past the screen's left or top, where there are no hits.
   (max(first, 0), max(end, 0))
 }
