@@ -25,17 +25,43 @@ That prints `click at (3, 1)`. demo/main.stet is a longer program, with a match,
 | `Picture.new(width, height, bytes, format = :rgba)` | Wraps rows of `:gray`, `:rgb`, `:rgba`, `:bgra`, `:rgbx` or `:bgrx` pixels, with no padding. It fails if the sizes disagree. |
 | `picture.crop(rect)` | Copies a part, such as an icon to use as a reference. |
 | `Reference.new(picture, min_alpha = 255)` | Prepares a picture to look for. A pixel whose alpha is under `min_alpha` is transparent, so a partly transparent one is ignored unless you lower that. It fails if the rest are featureless. |
+| `reference.with_scales(scales)` | Prepares it for a list of display scales, which both searches then use. See [Scales](#scales). |
+| `reference.at_scale(scale)` | Gives the reference at one of its scales, or none if that wasn't listed. |
 | `find_one(screen, reference, min_score = 0.9, margin = 0.02)` | Returns `:found(match)`, `:missing(why)`, or `:ambiguous(matches)` if a separate place scores within the margin of the best. |
-| `find_all(screen, reference, min_score = 0.9)` | Returns `:found(matches)`, best first and with ties in reading order, or `:missing(why)`. |
-| `reference.score_at(screen, x, y)` | Scores one position. |
+| `find_all(screen, reference, min_score = 0.9)` | Returns `:found(matches)`, best first, or `:missing(why)`. Of equal scores the larger scale is first, and then they go in reading order. |
+| `reference.score_at(screen, x, y)` | Scores one position, at the size that it was cut. For another, use `at_scale` first. |
 
-- **A match** has the `x` and `y` of the reference's top left corner, the `bounds` of its visible pixels, a `center()` to click and a `score`. The center is the middle of the bounds, even where that's transparent, as in a ring.
-- **Two places are separate** if they're at least half the bounds' width apart across, or at least half their height apart down. Half isn't rounded, so a width of 4 takes two pixels, and a width of 5 takes three. Matches' bounds may share pixels, as the rows of a table do. Hits that are closer than that both ways are merged into the best one, so twins that close aren't ambiguous. A piece of a line is its own rival if the line goes on for half the piece's length more.
+- **A match** has the `x` and `y` of the reference's top left corner, the `bounds` of its visible pixels, a `center()` to click, a `score` and a `scale`. The center is the middle of the bounds, even where that's transparent, as in a ring.
+- **Two places are separate** if the exact middles of their bounds are at least half the smaller width apart across, or at least half the smaller height apart down. Nothing is rounded, so at one scale a width of 4 takes two pixels, and a width of 5 takes three. Matches' bounds may share pixels, as the rows of a table do. Hits that are closer than that both ways are merged into the best one, so twins that close aren't ambiguous. A piece of a line is its own rival if the line goes on for half the piece's length more.
 - **Only the bounds have to be on the screen.** A transparent border may hang off any edge, so `x` and `y` may be negative, for `score_at` too. A match's bounds and center are always on the screen.
 - **If your screenshot's fourth byte isn't an alpha,** as when a tool leaves it 0, use `:rgbx` or `:bgrx`. Every pixel is then opaque, in a crop too.
-- **A score** is the correlation of the two patterns in gray. It's 1 for the same pattern at any brightness and contrast, about 0 for an unrelated one, and -1 for its negative. Hue doesn't count, so a search for a red button finds a green one with the same pattern. Nothing is scaled or rotated.
+- **A score** is the correlation of the two patterns in gray. It's 1 for the same pattern at any brightness and contrast, about 0 for an unrelated one, and -1 for its negative. Hue doesn't count, so a search for a red button finds a green one with the same pattern. Nothing is rotated, and only the scales that you list are tried.
 - **Flat** means a standard deviation of under one gray level, whatever the reference's contrast. A flat part of the screen has no score, so a stroke of 245 on 255 isn't found on a screen that's dimmed to 30%. A flat reference is featureless. That includes a glyph of one color on a transparent ground, so crop such an icon from a screenshot, with its background.
-- **A miss** is `:closest(near)`, `:blank_screen`, or `:screen_too_small` if the bounds don't fit. `near.place` is the position that scored best, and `near.difference` is a faded copy of the whole reference in RGBA, which is transparent where the reference is, and turns red where the screen differs by more than a change of brightness explains. That change is guessed from the pixels that still match, so if about half of the icon or of its strokes is covered, the wrong part may be red.
+- **A miss** is `:closest(near)`, `:blank_screen`, or `:screen_too_small` if the bounds don't fit at any scale. `near.place` is the position that scored best, and `near.difference` is a faded copy of the whole reference at that scale, in RGBA, which is transparent where the reference is, and turns red where the screen differs by more than a change of brightness explains. That change is guessed from the pixels that still match, so if about half of the icon or of its strokes is covered, the wrong part may be red.
+
+## Scales
+Cut a reference once, and list the scales that your displays use. A scale is a whole percentage of the reference's size, from 25 to 400. The default is 100 alone, and order and repeats don't matter.
+
+```stet
+import you/iconfind { Picture, Reference }
+
+fn main() {
+  cut = Reference.new(Picture.new(2, 2, [0, 255, 255, 0], :gray))
+  icon = cut.with_scales([100, 125, 150, 175, 200])
+
+  // The icon at twice its size.
+  (upper, lower) = ([u8(20), 20, 90, 90], [u8(90), 90, 20, 20])
+  screen = Picture.new(4, 4, concat([upper, upper, lower, lower]), :gray)
+  Console.print("{iconfind.find_one(screen, icon)}")
+}
+```
+That prints `found at (0, 0) at scale 200 with score 1.000000`. A match's corner, bounds and center are those of the reference at its scale, in the screen's pixels.
+
+- **Expect lower scores, above all for text,** which a display draws anew at each scale. Resized from 100%, one application's toolbar icons scored from 0.88 to 0.98, and its buttons from 0.64 to 0.88. So the default minimum of 0.9 would miss all those buttons and some of the icons. Pass a lower `min_score` for them.
+- **Hits of all scales are merged together,** from the best down. An icon that scores well at two neighboring scales is one place, and a small and a large copy side by side are two. The minimum and the margin apply across the scales. A scale whose bounds don't fit on the screen is passed over.
+- **What's inside the bounds is resized,** once it's gray. Its width and height are multiplied by the scale and rounded down, and so is each side of a transparent border. Counting from the bounds' top left corner, a new pixel is the mean of the area that it covers, rounded with halves up. It's transparent if it covers any part of a transparent pixel.
+- **A list is refused** with `:empty`, `:out_of_range(scale)`, or `:featureless(scale)` if the reference is featureless there or has no pixels left. That's the smallest such scale.
+- **`with_scales` replaces any earlier list,** and always starts from the picture that was cut. What `at_scale` gives is a reference like any other, whose own scale is 100.
 
 ## Speed
 A search scores few positions exactly. Summed-area tables rule out flat regions, and coarse sketches of the reference rule out places that can't beat the best so far. Where too many are left, as when the reference isn't there, Fourier transforms estimate their scores within a known error. Dot product instructions score the rest, 64 neighboring positions at once, and all cores share the work. None of that changes an answer.
@@ -50,7 +76,8 @@ bench/suite.stet times 600 searches on an application's screens, a quarter of th
 
 `find_all` takes up to about twice as long for an icon or a button that's there, and three times for a dialog. For comparison, a plain scan for a 32×32 icon at 1080p takes 7 s.
 
-- **Prepare a reference once.** `Reference.new` takes under a millisecond for an icon or a button, and about 5 ms for a dialog.
+- **Prepare a reference once.** `Reference.new` takes under a millisecond for an icon or a button, and about 5 ms for a dialog. Five scales from 100 to 200 take about 1 ms more for an icon, and 80 ms for a dialog.
+- **Five scales take no longer than five searches,** since each scale starts from the best score so far. In bench/scales.stet they take about half as long if the reference is there, and 80% to 95% as long if it isn't. A blank screen takes the same either way. On one core, a screen with millions of hits can take up to 15% longer. All 376 scales take about 1 s for a 32×32 icon at 4K.
 - **Ties are slow,** since each has to be scored. bench/main.stet has such cases: a reference that matches half the positions of a 1080p screen takes about 110 ms. A bare gradient ties all over, so on a 4K screen of nothing else, a miss takes up to 3 s for a detailed 600×300 reference, and 20 s for 1900×1000.
 - **So is a ragged outline.** With a tenth of its pixels transparent at random, a 600×300 reference that isn't there takes 6 s at 4K, and up to 30 s if the screen ties too. A blank screen is still quick.
 - **Memory.** Each core works on a small part of the screen, whose size grows with the reference's. On four cores, the suite's searches need about 28 MB at their peak, for a dialog that isn't there.
@@ -63,16 +90,17 @@ Each proof is about the calls that return. None says that a call can't panic.
 - A reference's bounds are the smallest box around its visible pixels, and `center()` is in the middle of a match's bounds.
 - Repainting a picture's transparent pixels gives the very same reference. What the screen shows behind them doesn't change `score_at`.
 - Nor does adding the same number of levels to each gray behind the visible pixels, or taking it off.
-- A transparent border around a picture only moves its reference's bounds, and shifts the positions of its scores. So for a given lowest score, a plain scan's matches keep their bounds, scores and order.
+- `with_scales` gives the resized reference at each scale that's listed, and at no other. A list is refused only if it's empty, has a scale out of range, or has one where resizing gives nothing, and the smallest is named. The resizing itself is only tested. With no list, a reference has the scale 100 alone.
+- A transparent border around a picture only moves its reference's bounds, and shifts the positions of its scores. Neither a border nor the order and repeats of a list change what's inside the bounds at any scale. So for a given lowest score, a plain scan's matches keep their scales, bounds, scores and order.
 - `find_all`'s matches come best first, and any two are separate.
 
-**The searches, provided that the vector arithmetic is right.** That's three things, which are only tested, and are listed below. A plain scan calls `score_at` for each position where the reference's bounds fit, and passes over the flat ones.
-- `find_all` and `find_one` give exactly a plain scan's positions, scores and bounds, with ties in reading order. A hit is only dropped for a match that's at least as good, and isn't separate from it.
-- `find_one` gives a lone answer only if it beats every separate position on the screen by more than the margin, even one that's under the minimum. If it's ambiguous, the best place reaches the minimum, and each rival is separate and within the margin.
-- There's a miss only if no position reaches the minimum. It's the closest, and the first in reading order of those that tie. A screen is only called blank if no position has a score, or too small if the bounds don't fit.
+**The searches, provided that the vector arithmetic is right.** That's three things, which are only tested, and are listed below. A plain scan calls `score_at` for each position where the reference's bounds fit, at each of its scales, and passes over the flat ones.
+- `find_all` and `find_one` give exactly a plain scan's positions, scales, scores and bounds, with ties from the largest scale down, and then in reading order. A hit is only dropped for a match that's at least as good, and isn't separate from it.
+- `find_one` gives a lone answer only if it beats every separate position on the screen, at every scale, by more than the margin, even one that's under the minimum. If it's ambiguous, the best place reaches the minimum, and each rival is separate and within the margin.
+- There's a miss only if no position reaches the minimum. It's the closest, and the first in that order of those that tie. A screen is only called blank if no position has a score, or too small if the bounds don't fit at any scale.
 - The bounds and the center of each match, and of the closest miss, are on the screen.
 
-So no position is lost by the rising bar, by joining the cores' results, by cutting the screen into regions, tiles and blocks, or by the plan's choice of methods.
+So no position is lost by the rising bar, by passing it from one scale to the next, by joining the cores' results, by cutting the screen into regions, tiles and blocks, or by the plan's choice of methods.
 
 **Parts of that arithmetic.** These stand alone, and don't add up to a proof of it.
 - The 32-bit totals of the reference's dot products are exact, though the instruction wraps.
@@ -83,11 +111,13 @@ So no position is lost by the rising bar, by joining the cores' results, by cutt
   1. A block's shortlist has each position that reaches the bar, and its scores are `score_at`'s (shortlist.stet). That includes converting rows to gray, finding a shape's corners, and putting the proved totals together.
   2. A sketch's rating never rules out a position that reaches the bar (cells.stet). That includes scaling its weights so that their totals don't wrap.
   3. Nor does an estimate by Fourier transforms (estimate.stet).
-- **The searches from end to end.** They're compared with an independent plain one on generated screens, and so is each of the scan's methods. The optimized build is compared with a plain scan on parts of the suite's screens, for icons, buttons and dialogs. Both comparisons put the minimum and the margin exactly at a rival's score, and just past it. The optimized build's answers are also checked at 1080p and 4K.
-- **That a border changes no whole answer,** including a refusal, a miss and its difference picture. Generated icons are searched for with a border and without.
+- **The searches from end to end.** They're compared with an independent plain one on generated screens, and so is each of the scan's methods. The optimized build is compared with a plain scan on parts of the suite's screens, for icons, buttons and dialogs. Each comparison is also made at several scales, for icons. They put the minimum and the margin exactly at a rival's score, and just past it. The optimized build's answers are also checked at 1080p and 4K.
+- **Resizing:** the grays, the transparent pixels, the size and border, and which scales are featureless. It's compared with an independent plain version.
+- **That a border changes no whole answer,** including a refusal, a miss and its difference picture. Generated icons are searched for with a border and without, and at several scales are compared with the plain search.
 - **The score's formula,** which windows are too flat to have one, and that a change of contrast doesn't hide an icon.
 - **A pixel's gray and alpha** in each format, which the proofs take as given. Also cropping.
 - **The difference picture,** against known changes of lighting with a part of the icon covered, and against a plain version.
+- **That five scales take no longer than five searches** if the reference is there. Otherwise the test allows twice as long, for noise.
 - **That a blank screen is ruled out quickly,** for references of several sizes with ragged outlines.
 
 Indexes and arithmetic that the compiler can't prove safe are checked at run time, apart from the totals of the summed-area tables and the dot products, which wrap.

@@ -137,3 +137,10 @@ test "the reference at a scale is searched for like any other" {
     == "found at (0, 0) with score 1.000000"
   expect find_one(screen, try reference.at_scale(100)) is :missing(_)
 }
+
+test "the README's example" {
+  icon = at_scales(checkers(), [100, 125, 150, 175, 200])
+  (upper, lower) = ([u8(20), 20, 90, 90], [u8(90), 90, 20, 20])
+  screen = Picture.new(4, 4, concat([upper, upper, lower, lower]), :gray)
+  expect find_one(screen, icon).text() == "found at (0, 0) at scale 200 with score 1.000000"
+}
