@@ -1,18 +1,21 @@
 # Notes
 
 ## Open questions
-None.
+- **Does a transparent border have to be inside the region?** The ticket says that "the whole reference" has to be. But then a border would change an outcome, against rule 8, and a match wouldn't be found again in its own bounds. So only the bounds have to be inside, as they only have to be on the screen. It makes no difference to a reference that has no border.
 
 ## Rules that always hold
-1. I'm never given one match when a separate place, at any of my scales, scores within the margin of it, even if that place is just under my minimum score, or at the screen's edge.
-2. My answers are exactly those of a plain scan of every position at every scale that I list, in whatever order I list them.
+The searched area is the part of my region that's on the screen, or the whole screen if I give no region. A position is in it if the reference's bounds are, at that scale.
+
+1. I'm never given one match when a separate place in the searched area, at any of my scales, scores within the margin of it, even if that place is just under my minimum score, or at the area's edge.
+2. My answers are exactly those of a plain scan of every position in the searched area, at every scale that I list, in whatever order I list them.
 3. Transparent pixels never affect a score: neither their color in the reference, nor what the screen shows behind them.
 4. A featureless reference is refused, and so is a list of scales if the reference is featureless at any of them.
 5. A brighter, darker or paler screen doesn't hide my icon, as long as that doesn't leave it flat, or clip its pattern away.
 6. Matches come best first, then the larger scale first, then in reading order. Any two are separate: the exact middles of their bounds are at least half the smaller width apart across, or half the smaller height apart down. A hit is only dropped for a match that's closer than that, and at least as good.
-7. If nothing matches, I'm shown the place that came closest, at any of my scales.
+7. If nothing matches, I'm shown the place that came closest in the searched area, at any of my scales.
 8. A transparent border around my reference only shifts `x` and `y`, and pads the difference picture. It changes no outcome, scale, score, bounds or order.
-9. A match's bounds and its center are always on the screen.
+9. A match's bounds and its center are always in the searched area, and are given in the screen's pixels.
+10. What the screen shows outside my region never changes my answer.
 
 ## Other rules
 - A color's gray is (77 red + 150 green + 29 blue) / 256, rounded. A screenshot's alpha is ignored.
@@ -21,3 +24,4 @@ None.
 - Of equally close misses, the one at the largest scale is reported, and then the first in reading order.
 - A list that has a scale out of range is refused for that, before any is tried, and I'm told the smallest such number.
 - A picture that's featureless as it was cut is refused, even if I only want it at other scales.
+- The two misses that have no place read "no match: the searched area is smaller than the reference" and "no match: the searched area is blank", with or without a region.
