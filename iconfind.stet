@@ -50,8 +50,8 @@ Miss is Shown {
   fn text(self) -> Text {
     match self {
       :closest(near) => "no match: the closest miss is {near.place}"
-      :blank_screen => "no match: the screen is blank"
-      :screen_too_small => "no match: the screen is smaller than the reference"
+      :blank_screen => "no match: the searched area is blank"
+      :screen_too_small => "no match: the searched area is smaller than the reference"
     }
   }
 }

@@ -77,7 +77,7 @@ fn time_blank(width: Size, height: Size) {
   blank = Picture.new(3840, 2160, List.filled(3840 * 2160, u8(255)), :gray)
   title = "4K blank screen, {width}x{height} cut-out text"
   (cut_out, solid) = (lettering(width, height), Reference.new(desktop(width, height, true)))
-  timed(title, "no match: the screen is blank", 1, () => find_one(blank, cut_out).text())
+  timed(title, "no match: the searched area is blank", 1, () => find_one(blank, cut_out).text())
 
   time = best_time(() => find_one(blank, cut_out))
   limit = best_time(() => find_one(blank, solid)) * 10 + 300ms

@@ -63,7 +63,7 @@ test "an icon at the screen's edge is found, with its transparent border or with
 
 test "the widest margin and the lowest minimum are accepted" {
   expect search([badge(), badge()], -1, 2).starts_with("ambiguous")
-  expect search([], -1, 2) == "no match: the screen is blank"
+  expect search([], -1, 2) == "no match: the searched area is blank"
 }
 
 test "the defaults are those in the README" {

@@ -64,6 +64,6 @@ test "a miss explains itself" {
   near = near_miss(1)
   expect "{Miss.closest(near)}"
     == "no match: the closest miss is (9, 4) with score {near.place.score}"
-  expect "{Miss.blank_screen}" == "no match: the screen is blank"
-  expect "{Miss.screen_too_small}" == "no match: the screen is smaller than the reference"
+  expect "{Miss.blank_screen}" == "no match: the searched area is blank"
+  expect "{Miss.screen_too_small}" == "no match: the searched area is smaller than the reference"
 }
