@@ -100,7 +100,7 @@ Each proof is about the calls that return. None says that a call can't panic.
 - There's a miss only if no position reaches the minimum. It's the closest, and the first in that order of those that tie. A screen is only called blank if no position has a score, or too small if the bounds don't fit at any scale.
 - The bounds and the center of each match, and of the closest miss, are on the screen.
 
-So no position is lost by the rising bar, by passing it from one scale to the next, by joining the cores' results, by cutting the screen into regions, tiles and blocks, or by the plan's choice of methods.
+So no position is lost by the rising bar, by passing it from one scale to the next, by joining the cores' results, by cutting the screen into zones, tiles and blocks, or by the plan's choice of methods.
 
 **Parts of that arithmetic.** These stand alone, and don't add up to a proof of it.
 - The 32-bit totals of the reference's dot products are exact, though the instruction wraps.

@@ -189,30 +189,30 @@ fn cut_aligned(area: Rect, width: Size, height: Size) -> List<Rect> {
   area.cut(width, height)
 }
 
-// A region is some whole tiles. It's large, so that few pixels are read twice, unless its cells
+// A zone is some whole tiles. It's large, so that few pixels are read twice, unless its cells
 // would fall out of the cache, or it would leave cores without work.
-internal fn Plan.regions(self, sketch: Sketch) -> List<Rect> {
+internal fn Plan.zones(self, sketch: Sketch) -> List<Rect> {
   claim is_cut_into(@positions, result)
 
   (width, height) = tile_size(@shape, @width, @height)
   (across, down) = (@positions.width.ceil_div(width), @positions.height.ceil_div(height))
   var best = Rect { x: 0, y: 0, width, height }, least = F64.infinity()
-  for about in region_sides {
-    for tall in region_sides {
+  for about in zone_sides {
+    for tall in zone_sides {
       (columns, rows) = (even_share(across, about), even_share(down, tall))
       box = Rect { x: 0, y: 0, width: columns * width, height: rows * height }
       cells = (box.width + @width) * (box.height + @height) / (sketch.cell * sketch.cell)
       count = across.ceil_div(columns) * down.ceil_div(rows)
       cost = F64(count + 4) * @load_cost(box, sketch.cell)
-      if cells <= max_region_cells and cost < least { (best, least) = (box, cost) }
+      if cells <= max_zone_cells and cost < least { (best, least) = (box, cost) }
     }
   }
 
   cut_aligned(@positions, best.width, best.height)
 }
 
-const region_sides = [1, 2, 3, 4, 6, 8]
-const max_region_cells = 50_000
+const zone_sides = [1, 2, 3, 4, 6, 8]
+const max_zone_cells = 50_000
 
 // The size of the equal parts that a total is cut into, for parts of about a given size.
 fn even_share(total: Size, about: Size) -> Size { total.ceil_div(total.ceil_div(about)) }

@@ -139,35 +139,33 @@ fn Search.survey_all(self, sketch: Sketch) -> List<Survey> {
     }
   }
 
-  regions = @plan.regions(sketch)
+  zones = @plan.zones(sketch)
   prove every hit: Hit {
-    if @must_find(hit) { boxes_hold(regions, hit.x, hit.y) }
+    if @must_find(hit) { boxes_hold(zones, hit.x, hit.y) }
   }
 
-  parts = parallel.map(batches(regions, 16), batch => @survey_batch(batch, sketch))
-  prove every region in regions {
+  parts = parallel.map(batches(zones, 16), batch => @survey_batch(batch, sketch))
+  prove every zone in zones {
     any part in parts {
-      any one in part { one.area == region }
+      any one in part { one.area == zone }
     }
   }
 
   parts.flatten()
 }
 
-fn Search.survey_batch(self, regions: [Rect], sketch: Sketch) -> List<Survey> {
+fn Search.survey_batch(self, zones: [Rect], sketch: Sketch) -> List<Survey> {
   proved require @is_first(sketch)
-  proved require every region in regions {
-    starts_aligned(region) and region.is_inside(@plan.positions)
-  }
+  proved require every zone in zones { starts_aligned(zone) and zone.is_inside(@plan.positions) }
 
   claim every one in result { @is_good_survey(one, sketch) }
-  claim every region in regions {
-    any one in result { one.area == region }
+  claim every zone in zones {
+    any one in result { one.area == zone }
   }
 
   var cells = Cells.new(), surveys = List<Survey>()
-  for region in regions {
-    surveys.push(Survey.new(@screen, region, @reference, sketch, edit cells))
+  for zone in zones {
+    surveys.push(Survey.new(@screen, zone, @reference, sketch, edit cells))
   }
 
   surveys
@@ -220,7 +218,7 @@ fn Search.score(self, area: Rect, blocks: [Block], edit job: Job) {
   job.tally.score(blocks, job.patch, @screen, @reference)
 }
 
-// The tiles of the regions where something may reach the bar.
+// The tiles of the zones where something may reach the bar.
 fn Search.list_tiles(self, surveys: [Survey], sketch: Sketch, bar: Score) -> List<Tile> {
   proved require @is_first(sketch), every one in surveys { @is_good_survey(one, sketch) }
   claim every tile in result { @can_start(tile, surveys) }
@@ -249,20 +247,20 @@ fn Search.list_tiles(self, surveys: [Survey], sketch: Sketch, bar: Score) -> Lis
   tiles
 }
 
-fn Search.tiles_of(self, region: Rect, survey: Size) -> List<Tile> {
-  proved require starts_aligned(region)
+fn Search.tiles_of(self, zone: Rect, survey: Size) -> List<Tile> {
+  proved require starts_aligned(zone)
   claim every tile in result {
     tile.survey == survey
       and starts_aligned(tile.area)
-      and tile.area.is_inside(region)
+      and tile.area.is_inside(zone)
       and @plan.has_room_for(tile.area)
   }
 
   claim every hit: Hit {
-    if region.holds(hit.x, hit.y) { is_in_a_tile(result, hit) }
+    if zone.holds(hit.x, hit.y) { is_in_a_tile(result, hit) }
   }
 
-  @plan.tiles(region).map(area => Tile { area, survey })
+  @plan.tiles(zone).map(area => Tile { area, survey })
 }
 
 // Does step 3 for each tile.

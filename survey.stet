@@ -1,4 +1,4 @@
-// The ratings of a whole region of positions, by one sketch.
+// The ratings of a whole zone of positions, by one sketch.
 
 import ./block {
   Block, CellSide, block_height, block_number, block_width, blocks_across, blocks_hold, cover,
@@ -18,11 +18,11 @@ internal data Survey {
   cell: CellSide,
   // For each block of the area's cover.
   ratings: List<Ratings>,
-  // The region's best few, best first.
+  // The zone's best few, best first.
   leads: List<Lead>,
 }
 
-const leads_per_region = 8
+const leads_per_zone = 8
 
 // The rating of the cell that has a position of the area.
 internal spec fn Survey.rating_at(self, x: Int, y: Int) -> Rating {
@@ -83,9 +83,9 @@ simd fn list_leads(blocks: [Block], ratings: [Ratings], cell: CellSide) -> List<
     if block.lanes & lanes_reaching(ratings[number], least) == 0 { continue }
     lead = best_lane(block, ratings[number], cell)
     leads.insert(leads.partition_point(other => other.rating >= lead.rating), lead)
-    if leads.size > leads_per_region {
-      leads.truncate(leads_per_region)
-      least = leads[leads_per_region - 1].rating.saturating_add(1)
+    if leads.size > leads_per_zone {
+      leads.truncate(leads_per_zone)
+      least = leads[leads_per_zone - 1].rating.saturating_add(1)
     }
   }
 
@@ -116,7 +116,7 @@ internal fn Survey.reaches(self, least: Rating) -> Bool {
   @leads.first() is some(best) and best.rating >= least
 }
 
-// The cells of a part of the region that are rated at least this.
+// The cells of a part of the zone that are rated at least this.
 internal simd fn Survey.select(self, part: Rect, least: Rating) -> List<Block> {
   proved require starts_aligned(@area), starts_aligned(part), part.is_inside(@area)
   claim every block in result { block.is_aligned(@cell) and block.is_within(part, @cell) }
