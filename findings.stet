@@ -52,6 +52,7 @@ internal fn scan_each_scale(
   reference: Reference,
   floor: Score,
   margin: Margin,
+  region: Rect?,
 ) -> Findings {
   claim result.goal.floor == floor, result.goal.margin == margin
   claim if is_right_at_each_scale(screen, reference) {
@@ -60,7 +61,7 @@ internal fn scan_each_scale(
     }
   }
 
-  var found = Findings { goal: Goal { floor, margin } }
+  var found = Findings { goal: Goal { floor, margin, region } }
   scales = reference.scales()
   for done, scale in scales {
     invariant if is_right_at_each_scale(screen, reference) {

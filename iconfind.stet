@@ -41,9 +41,9 @@ pub data NearMiss {
 // Why nothing was found.
 pub type Miss =
   | closest(NearMiss)
-  // The screen is flat wherever the reference is put, so no position has a score.
+  // The searched area is flat wherever the reference is put, so no position has a score.
   | blank_screen
-  // The reference's bounds are wider or taller than the screen, at each of its scales.
+  // The reference's bounds are wider or taller than the searched area, at each of its scales.
   | screen_too_small
 
 Miss is Shown {
@@ -62,10 +62,14 @@ pub type Matches = found(List<Match>) | missing(Miss)
 // best first. Of equal scores the larger scale is first, and then they go in reading order. Places
 // are separate if the middles of their bounds are at least half the smaller width apart across, or
 // at least half the smaller height apart down.
+//
+// With a `region`, it only tries the positions that put the reference's bounds inside that. The
+// region may reach off the screen, and the answers are still in the screen's pixels.
 pub fn find_all(
   screen: Picture,
   reference: Reference,
   min_score: Score = default_min_score,
+  region: Rect? = none,
 ) -> Matches {
   claim if result is :found(all) { all.size >= 1 and are_ranked_apart(all) }
   claim if is_right_at_each_scale(screen, reference) {
@@ -75,9 +79,9 @@ pub fn find_all(
     }
   }
 
-  Findings { layers, best, .. } = scan_each_scale(screen, reference, min_score, margin: 2)
+  Findings { layers, best, .. } = scan_each_scale(screen, reference, min_score, 2, region)
   places = merge(layers)
-  if places.is_empty() { return :missing(miss(screen, reference, best)) }
+  if places.is_empty() { return :missing(miss(screen, reference, region, best)) }
   :found(places)
 }
 
@@ -98,12 +102,14 @@ Outcome is Shown {
 }
 
 // Finds the best place, if it scores at least `min_score`. It's ambiguous if a separate place
-// scores within `margin` of it, even one that's under `min_score`.
+// scores within `margin` of it, even one that's under `min_score`. A `region` works as it does for
+// `find_all`.
 pub fn find_one(
   screen: Picture,
   reference: Reference,
   min_score: Score = default_min_score,
   margin: Margin = default_margin,
+  region: Rect? = none,
 ) -> Outcome {
   claim if is_right_at_each_scale(screen, reference) {
     match result {
@@ -127,10 +133,10 @@ pub fn find_one(
   }
 
   floor = max(min_score - margin, -1)
-  Findings { layers, best, .. } = scan_each_scale(screen, reference, floor, margin)
+  Findings { layers, best, .. } = scan_each_scale(screen, reference, floor, margin, region)
   places = contenders(layers, min_score, margin)
   match places {
-    [] => :missing(miss(screen, reference, best))
+    [] => :missing(miss(screen, reference, region, best))
     [only] => :found(only)
     else => :ambiguous(places)
   }
@@ -171,7 +177,7 @@ spec fn is_plain_miss(why: Miss, screen: Picture, reference: Reference, min_scor
   }
 }
 
-fn miss(screen: Picture, reference: Reference, best: Match?) -> Miss {
+fn miss(screen: Picture, reference: Reference, region: Rect?, best: Match?) -> Miss {
   if best is some(place) {
     sized = reference.at_scale(place.scale) else panic("a match is at one of its scales")
     Rect { x, y, .. } = place.bounds
@@ -179,7 +185,7 @@ fn miss(screen: Picture, reference: Reference, best: Match?) -> Miss {
   }
 
   has_room = reference.scales().any(scale => {
-    reference.at_scale(scale) is some(sized) and sized.fits(screen, 0, 0)
+    reference.at_scale(scale) is some(sized) and sized.positions(screen, region) is not none
   })
 
   if has_room { :blank_screen } else { :screen_too_small }

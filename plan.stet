@@ -52,7 +52,7 @@ internal data Plan {
   height: Size,
   // Of the transform that covers one tile.
   shape: Shape,
-  // Which of the reference's sketches rates the whole screen.
+  // Which of the reference's sketches rates all the positions.
   first_sketch: Size?,
   // How many more leads to follow, if the best few aren't matches.
   extra_leads: Size,

@@ -232,6 +232,16 @@ internal fn Reference.fits(self, screen: Picture, x: Int, y: Int) -> Bool {
   0 <= x <= screen.width - @bounds.width and 0 <= y <= screen.height - @bounds.height
 }
 
+// The positions of the bounds' top left corner that put them on the screen, and inside the region
+// if there is one. Returns none if they don't fit there.
+internal fn Reference.positions(self, screen: Picture, region: Rect?) -> Rect? {
+  box = region else Rect { x: 0, y: 0, width: screen.width, height: screen.height }
+  columns = min(box.width, screen.width - box.x) - @bounds.width + 1
+  rows = min(box.height, screen.height - box.y) - @bounds.height + 1
+  if columns < 1 or rows < 1 { return none }
+  Rect { ..box, width: columns, height: rows }
+}
+
 // Scores one position of the reference's top left corner, which may be off the screen if it's
 // transparent. Returns none if the bounds don't fit there, or the screen is flat there.
 pub fn Reference.score_at(self, screen: Picture, x: Int, y: Int) -> Score? {

@@ -1,6 +1,6 @@
 // Finds the positions that a plain scan would, while scoring few of them.
 //
-// 1. The whole screen is rated by a coarse sketch of the reference.
+// 1. The whole searched area is rated by a coarse sketch of the reference.
 // 2. The best rated places are scored, which sets a bar that the rest have to reach.
 // 3. In each tile, finer sketches rule out more, and what's left is scored.
 // 4. If too much is left of a tile, its scores are first estimated by Fourier transforms.
@@ -53,10 +53,7 @@ internal fn scan(
   }
 
   var found = Tally { goal, bar: goal.least }
-  if not reference.fits(screen, 0, 0) { return found }
-  (columns, rows) =
-    (screen.width - reference.bounds.width + 1, screen.height - reference.bounds.height + 1)
-  positions = Rect { x: 0, y: 0, width: columns, height: rows }
+  positions = reference.positions(screen, goal.region) else return found
   search = Search { screen, reference, plan: Plan.new(reference, positions, goal, policy) }
 
   crowded = if search.plan.first_sketch is some(number) {
@@ -186,9 +183,10 @@ fn Search.bar_around(self, leads: [Lead], cell: Size, found: Tally) -> Score {
   for lead in leads {
     invariant job.tally.goal == found.goal, if @is_sound(found) { @is_sound(job.tally) }
 
-    (x, y) = (max(lead.x + cell / 2 - block_width / 2, 0), max(lead.y - cell / 2, 0))
-    width = min(block_width, @plan.positions.width - x)
-    area = Rect { x, y, width, height: min(2 * cell, @plan.positions.height - y) }
+    all = @plan.positions
+    (x, y) = (max(lead.x + cell / 2 - block_width / 2, all.x), max(lead.y - cell / 2, all.y))
+    width = min(block_width, all.x + all.width - x)
+    area = Rect { x, y, width, height: min(2 * cell, all.y + all.height - y) }
     blocks = cover(area)
     prove every one in blocks { is_on_screen(one, @screen, @reference) } by {
       stays_on_screen(self, one, area)

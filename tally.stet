@@ -10,8 +10,9 @@ import ./score { Margin, Millionths, Score }
 import ./shortlist { Shortlist, is_right, is_right_at }
 
 // A search wants the best position, and each that reaches `floor` and is within `margin` of it.
-// But it wants none that scores under `least`, which is the bar that other scales have set.
-internal data Goal { floor: Score, margin: Margin, least: Score = -1 }
+// But it wants none that scores under `least`, which is the bar that other scales have set. If it
+// has a region, the positions whose bounds aren't inside that play no part.
+internal data Goal { floor: Score, margin: Margin, least: Score = -1, region: Rect? = none }
 
 internal data Tally {
   goal: Goal,

@@ -18,7 +18,7 @@ spec fn Search.advances(self, before: Tally, after: Tally) -> Bool {
   after.continues(before) and (@is_sound(after) or not @is_sound(before))
 }
 
-// It's the sketch that rates the whole screen.
+// It's the sketch that rates all the positions.
 spec fn Search.is_first(self, sketch: Sketch) -> Bool {
   @plan.first_sketch is some(number)
     and number < @reference.sketches.size

@@ -1,0 +1,109 @@
+// Searches in one part of the screen.
+import iconfind { Match, Outcome, Picture, Point, Rect, Reference, find_all, find_one }
+import ./drawing { Canvas, button, drawn }
+import ./plain
+
+const too_small = "no match: the searched area is smaller than the reference"
+
+fn box(x: Size, y: Size, width: Size, height: Size) -> Rect { Rect { x, y, width, height } }
+
+// The button is on each of three rows.
+fn three_rows() -> Picture {
+  var screen = Canvas.new(30, 20, 255)
+  for y in [1, 7, 13] { screen.stamp(button(), 20, y) }
+  screen.picture()
+}
+
+fn button_at(x: Size, y: Size) -> Match { Match { x, y, bounds: box(x, y, 6, 5), score: 1 } }
+
+// Both searches have to agree on a lone match, on a list of ties or on a miss.
+fn search_rows(region: Rect?) -> Outcome {
+  reference = Reference.new(button().picture())
+  outcome = find_one(three_rows(), reference, region: region)
+  expect find_all(three_rows(), reference, region: region) == match outcome {
+    :found(only) => :found([only])
+    :ambiguous(all) => :found(all)
+    :missing(why) => :missing(why)
+  }
+
+  outcome
+}
+
+test "a region picks one row of a table, and the answer is in the screen's pixels" {
+  expect search_rows(none) == :ambiguous([button_at(20, 1), button_at(20, 7), button_at(20, 13)])
+  expect search_rows(box(0, 6, 30, 7)) is :found(only)
+    and only == button_at(20, 7)
+    and only.center() == Point { x: 23, y: 9 }
+  expect search_rows(box(0, 6, 30, 14)) == :ambiguous([button_at(20, 7), button_at(20, 13)])
+}
+
+test "the reference may touch the region's edges, but not cross them" {
+  expect search_rows(box(20, 7, 6, 5)) == :found(button_at(20, 7))
+  expect search_rows(box(21, 7, 6, 5)).text()
+    == "no match: the closest miss is (21, 7) with score 0.114531"
+  expect search_rows(each(box(20, 7, 5, 5), box(20, 7, 6, 4), box(20, 7, 0, 0))).text() == too_small
+}
+
+test "only the part of a region that's on the screen counts" {
+  expect search_rows(box(18, 12, 1000, 1000)) == :found(button_at(20, 13))
+  expect search_rows(each(box(25, 0, 10, 10), box(30, 0, 10, 10), box(0, 16, 10, 10))).text()
+    == too_small
+}
+
+test "a region may be as large or as far away as a box can be" {
+  most = Size.largest()
+  expect search_rows(box(0, 0, most, most)) == search_rows(none)
+  expect search_rows(box(18, 12, most, most)) == :found(button_at(20, 13))
+  expect search_rows(box(most, most, most, most)).text() == too_small
+}
+
+test "a flat region is blank, whatever is around it" {
+  expect search_rows(box(0, 0, 10, 10)).text() == "no match: the searched area is blank"
+}
+
+test "a better copy outside the region is neither the match nor the closest miss" {
+  worn = drawn(["000000", "088880", "088880", "088880", "000000"])
+  var canvas = Canvas.new(30, 20, 255)
+  canvas.stamp(button(), 2, 2)
+  canvas.stamp(worn, 14, 6)
+  (screen, reference) = (canvas.picture(), Reference.new(button().picture()))
+  expect find_one(screen, reference) == :found(button_at(2, 2))
+
+  (region, place) = (box(10, 4, 15, 10), Match { ..button_at(14, 6), score: 0.961591 })
+  expect find_one(screen, reference, region: region) == :found(place)
+  expect find_one(screen, reference, 0.99, region: region) is :missing(:closest(near))
+    and near.place == place
+    and find_one(worn.picture(), reference, 0.99) is :missing(:closest(alone))
+    and near.difference == alone.difference
+}
+
+test "no hit is merged into a position outside the region" {
+  ramp = Reference.new(drawn(["0246"]).picture())
+  screen = Picture.new(6, 1, [0, 50, 100, 150, 200, 250], :gray)
+  expect find_all(screen, ramp) is :found(all)
+    and all.map(found => (Int(found.x), Int(found.y))) == [(0, 0), (2, 0)]
+  expect find_all(screen, ramp, region: box(1, 0, 5, 1))
+    == :found([Match { x: 1, y: 0, bounds: box(1, 0, 4, 1), score: 1 }])
+}
+
+test "each scale is tried where it fits in the region" {
+  var canvas = Canvas.new(30, 20, 255)
+  canvas.stamp(button(), 2, 2)
+  canvas.stamp(plain.resized(button(), 200), 14, 6)
+  (screen, reference) =
+    (canvas.picture(), Reference.new(button().picture()).with_scales([100, 200]))
+  expect find_one(screen, reference) is :ambiguous(_)
+  expect find_one(screen, reference, region: box(10, 3, 20, 17)) is :found(large)
+    and large == Match { x: 14, y: 6, bounds: box(14, 6, 12, 10), score: 1, scale: 200 }
+    and large.center() == Point { x: 20, y: 11 }
+  expect find_one(screen, reference, region: box(1, 1, 9, 8)) == :found(button_at(2, 2))
+}
+
+test "a transparent border may hang out of the region, so a match is found again in its bounds" {
+  padded = Reference.new(button().bordered([4; 4]).picture())
+  :found(all) = find_all(three_rows(), padded) else panic("the button is there")
+  expect all.size == 3
+  for one in all {
+    expect find_one(three_rows(), padded, region: one.bounds) == :found(one)
+  }
+}
