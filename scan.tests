@@ -24,11 +24,18 @@ fn expect_agreement(screen: Canvas, icon: Canvas, min_score: Score, margin: Marg
   expect_ranking(screen, icon, plain.ranking(screen, icon), min_score, margin)
 }
 
-fn expect_ranking(screen: Canvas, icon: Canvas, ranked: [Place], min_score: Score, margin: Margin) {
+fn expect_ranking(
+  screen: Canvas,
+  icon: Canvas,
+  ranked: [Place],
+  min_score: Score,
+  margin: Margin,
+  region: Rect? = none,
+) {
   reference = Reference.new(icon.picture())
   places = plain.separate(ranked.filter(place => place.score >= min_score - margin), icon)
   matches = places.filter(place => place.score >= min_score)
-  match find_all(screen.picture(), reference, min_score) {
+  match find_all(screen.picture(), reference, min_score, region) {
     :found(all) => expect not all.is_empty() and all.map(to_place) == matches
     :missing(miss) => expect matches.is_empty() and closest(miss) == ranked.first()
   }
@@ -36,14 +43,14 @@ fn expect_ranking(screen: Canvas, icon: Canvas, ranked: [Place], min_score: Scor
   rivals = matches.first_items(1)
     .flat_map(best => { places.filter(place => place.score >= best.score - margin) })
 
-  match find_one(screen.picture(), reference, min_score, margin) {
+  match find_one(screen.picture(), reference, min_score, margin, region) {
     :found(only) => expect [to_place(only)] == rivals
     :ambiguous(all) => expect all.size >= 2 and all.map(to_place) == rivals
     :missing(miss) => expect rivals.is_empty() and closest(miss) == ranked.first()
   }
 
   // The searches above took the cheapest way. The others agree too.
-  goal = Goal { floor: min_score, margin }
+  goal = Goal { floor: min_score, margin, region }
   wanted = ranked.filter(place => place.score >= max(min_score, ranked[0].score - margin))
   for policy in Policy.all {
     found = scan(screen.picture(), reference, goal, policy)
@@ -126,8 +133,14 @@ fn add_worn_copies(edit rng: Rng, edit screen: Canvas, icon: Canvas) {
   }
 }
 
+// It's some way in from each edge, so its blocks and cells seldom line up with the screen's.
+fn inner_region(edit rng: Rng, screen: Canvas) -> Rect {
+  (x, y) = (rng.between(1, 40), rng.between(1, 15))
+  Rect { x, y, width: screen.width - x - rng.below(20), height: screen.height - y - rng.below(10) }
+}
+
 // Searches with the minimum, and then the margin, exactly at a rival's score and just past it.
-fn try_rivals(edit rng: Rng, sides: (Int, Int), positions: (Int, Int)) {
+fn try_rivals(edit rng: Rng, sides: (Int, Int), positions: (Int, Int), has_region: Bool) {
   var icon =
     Canvas.new(rng.between(sides.0, sides.1), rng.between(sides.0, sides.1), u8(rng.below(256)))
   while plain.is_featureless(icon) { add_boxes(edit rng, edit icon) }
@@ -138,29 +151,47 @@ fn try_rivals(edit rng: Rng, sides: (Int, Int), positions: (Int, Int)) {
   add_boxes(edit rng, edit screen)
   add_worn_copies(edit rng, edit screen, icon)
   icon = icon.bordered(any_border(edit rng))
-  ranked = plain.ranking(screen, icon)
+  region: Rect? = if has_region { inner_region(edit rng, screen) } else { none }
+  ranked = plain.ranking(screen, icon, region)
   places = plain.separate(ranked.first_items(2000), icon).first_items(4)
   (best, rival) =
     (places[0].score, places[rng.between(min(1, places.size - 1), places.size - 1)].score)
 
-  expect_ranking(screen, icon, ranked, rival, 0)
-  expect_ranking(screen, icon, ranked, min(rival + 0.000001, 1), 0.02)
-  expect_ranking(screen, icon, ranked, best, best - rival)
-  expect_ranking(screen, icon, ranked, best, max(best - rival - 0.000001, 0))
+  expect_ranking(screen, icon, ranked, rival, 0, region)
+  expect_ranking(screen, icon, ranked, min(rival + 0.000001, 1), 0.02, region)
+  expect_ranking(screen, icon, ranked, best, best - rival, region)
+  expect_ranking(screen, icon, ranked, best, max(best - rival - 0.000001, 0), region)
 }
 
 test "a rival counts up to exactly its score, on a screen of many tiles" {
   set_time_limit(120s)
   var rng = random.new(each(0..8))
   positions = (rng.between(130, 280), rng.between(40, 90))
-  try_rivals(edit rng, (8, 20), positions)
+  try_rivals(edit rng, (8, 20), positions, has_region: each(false, true))
 }
 
 test "a rival counts up to exactly its score, with the coarsest sketches" {
   set_time_limit(120s)
   var rng = random.new(each(0..4))
   positions = (rng.between(130, 170), rng.between(34, 50))
-  try_rivals(edit rng, (33, 44), positions)
+  try_rivals(edit rng, (33, 44), positions, has_region: each(false, true))
+}
+
+test "each method keeps to a region that holds a copy, or cuts it by a pixel" (seed: u64) {
+  set_time_limit(120s)
+  var rng = random.new(seed)
+  var icon = Canvas.new(rng.between(4, 36), rng.between(4, 36), u8(rng.below(256)))
+  while plain.is_featureless(icon) { add_boxes(edit rng, edit icon) }
+  var screen = speckled(edit rng, icon.width + 40, icon.height + 20)
+  (x, y) = (rng.between(10, 30), rng.between(5, 15))
+  screen.stamp(icon, x, y)
+
+  [left, top, right, bottom] =
+    List.filled_by(4, _ => [-1, 0, 0, 1, 5][rng.below(5)]) else panic("there are four sides")
+  (width, height) = (left + icon.width + right, top + icon.height + bottom)
+  region = Rect { x: x - left, y: y - top, width, height }
+  icon = icon.bordered(any_border(edit rng))
+  expect_ranking(screen, icon, plain.ranking(screen, icon, region), 0.9, 0.02, region)
 }
 
 test "references that span tiles and bands give a plain scan's answers" (seed: u64, is_wide: Bool) {

@@ -1,5 +1,5 @@
 // A slow and obvious search, written from SPEC.md and NOTES.md. It shares no code with the package.
-import iconfind { Score }
+import iconfind { Rect, Score }
 import ./drawing { Canvas }
 
 pub data Place { x: Int, y: Int, score: Score }
@@ -32,8 +32,15 @@ pub fn is_featureless(icon: Canvas) -> Bool {
   grays.is_empty() or is_flat(grays)
 }
 
-// Every position that has all its opaque pixels on the screen, and a score, best first.
-pub fn ranking(screen: Canvas, icon: Canvas) -> List<Place> {
+// With no region, every pixel is in it.
+pub fn is_in(region: Rect?, x: Int, y: Int) -> Bool {
+  box = region else return true
+  box.x <= x < box.x + box.width and box.y <= y < box.y + box.height
+}
+
+// Every position that has all its opaque pixels on the screen and in the region, and a score, best
+// first.
+pub fn ranking(screen: Canvas, icon: Canvas, region: Rect? = none) -> List<Place> {
   pixels = opaque_pixels(icon)
   expected = pixels.map(pixel => pixel.2)
   expected_variance = F64(covariance(expected, expected))
@@ -42,6 +49,10 @@ pub fn ranking(screen: Canvas, icon: Canvas) -> List<Place> {
   var all = List<Place>()
   for y in -top..screen.height - bottom {
     for x in -left..screen.width - right {
+      if not (is_in(region, x + left, y + top) and is_in(region, x + right, y + bottom)) {
+        continue
+      }
+
       seen = pixels.map(pixel => Int(screen.pixels[(y + pixel.1) * screen.width + x + pixel.0].0))
       if is_flat(seen) { continue }
       ratio =
@@ -109,14 +120,19 @@ pub fn separate(ranked: [Place], icon: Canvas) -> List<Place> {
 pub data ScaledPlace { place: Place, scale: Int, left: Int, top: Int, width: Int, height: Int }
 
 // The positions of all the scales, best first, and with ties from the largest scale down.
-pub fn scaled_ranking(screen: Canvas, icon: Canvas, scales: [Int]) -> List<ScaledPlace> {
+pub fn scaled_ranking(
+  screen: Canvas,
+  icon: Canvas,
+  scales: [Int],
+  region: Rect?,
+) -> List<ScaledPlace> {
   var all = List<ScaledPlace>()
   for scale in Set.of(scales).keys().sorted().reversed() {
     sized = resized(icon, scale)
     pixels = opaque_pixels(sized)
     (columns, rows) = (pixels.map(pixel => pixel.0), pixels.map(pixel => pixel.1))
     (left, top, width, height) = (ends(columns).0, ends(rows).0, extent(columns), extent(rows))
-    for place in ranking(screen, sized) {
+    for place in ranking(screen, sized, region) {
       all.push(ScaledPlace {
         place,
         scale,
@@ -131,9 +147,11 @@ pub fn scaled_ranking(screen: Canvas, icon: Canvas, scales: [Int]) -> List<Scale
   all.sorted_by(one => -one.place.score.units)
 }
 
-pub fn has_room(screen: Canvas, icon: Canvas) -> Bool {
-  extent(opaque_pixels(icon).map(pixel => pixel.0)) <= screen.width
-    and extent(opaque_pixels(icon).map(pixel => pixel.1)) <= screen.height
+pub fn has_room(screen: Canvas, icon: Canvas, region: Rect?) -> Bool {
+  (left, top) = (region?.x else 0, region?.y else 0)
+  right = left + extent(opaque_pixels(icon).map(pixel => pixel.0)) - 1
+  bottom = top + extent(opaque_pixels(icon).map(pixel => pixel.1)) - 1
+  right < screen.width and bottom < screen.height and is_in(region, right, bottom)
 }
 
 // A float holds a half exactly.

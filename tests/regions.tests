@@ -1,7 +1,9 @@
 // Searches in one part of the screen.
-import iconfind { Match, Outcome, Picture, Point, Rect, Reference, find_all, find_one }
+import iconfind { Match, Outcome, Picture, Point, Rect, Reference, Score, find_all, find_one }
+import random
 import ./drawing { Canvas, button, drawn }
 import ./plain
+import ./scenes { add_boxes, any_border, any_region, punch_holes, speckled }
 
 const too_small = "no match: the searched area is smaller than the reference"
 
@@ -106,4 +108,31 @@ test "a transparent border may hang out of the region, so a match is found again
   for one in all {
     expect find_one(three_rows(), padded, region: one.bounds) == :found(one)
   }
+}
+
+test "repainting the screen outside the region changes no answer" (seed: u64) {
+  var rng = random.new(seed)
+  var icon = speckled(edit rng, rng.between(2, 14), rng.between(2, 14))
+  add_boxes(edit rng, edit icon)
+  if rng.chance(0.5) { punch_holes(edit rng, edit icon) }
+  cut = icon.bordered(any_border(edit rng)).picture()
+  reference = Reference.new(cut).with_scales([100, 150]) catch _ { return }
+
+  var screen = speckled(edit rng, rng.between(20, 70), rng.between(20, 40))
+  var repainted = speckled(edit rng, screen.width, screen.height)
+  for _ in 0..rng.below(5) {
+    (x, y) = (rng.below(screen.width - icon.width), rng.below(screen.height - icon.height))
+    if rng.chance(0.5) { screen.stamp(icon, x, y) } else { repainted.stamp(icon, x, y) }
+  }
+
+  region = any_region(edit rng, screen)
+  for at, pixel in screen.pixels {
+    if plain.is_in(region, at % screen.width, at / screen.width) { repainted.pixels[at] = pixel }
+  }
+
+  min_scores: [Score; 3] = [0, 0.9, 1]
+  (a, b, min_score) = (screen.picture(), repainted.picture(), min_scores[rng.below(3)])
+  expect find_all(a, reference, min_score, region) == find_all(b, reference, min_score, region)
+  expect find_one(a, reference, min_score, region: region)
+    == find_one(b, reference, min_score, region: region)
 }

@@ -3,7 +3,7 @@ import iconfind { Margin, Match, Miss, Rect, Reference, Score, find_all, find_on
 import random { Rng }
 import ./drawing { Canvas }
 import ./plain { Place, ScaledPlace }
-import ./scenes { add_boxes, any_border, punch_holes, round_off, speckled }
+import ./scenes { add_boxes, any_border, any_region, punch_holes, round_off, speckled }
 
 fn to_place(found: Match) -> ScaledPlace {
   Rect { x: left, y: top, width, height } = found.bounds
@@ -11,12 +11,18 @@ fn to_place(found: Match) -> ScaledPlace {
   ScaledPlace { place, scale: found.scale, left, top, width, height }
 }
 
-// A screen, the scales to search it at, and the plain ranking of its positions.
-data Case { screen: Canvas, icon: Canvas, scales: List<Int>, ranked: List<ScaledPlace> }
+// A screen, the scales and region to search it at, and the plain ranking of its positions.
+data Case {
+  screen: Canvas,
+  icon: Canvas,
+  scales: List<Int>,
+  region: Rect?,
+  ranked: List<ScaledPlace>,
+}
 
 fn Case.expect_miss(self, why: Miss) {
   closest = @ranked.first() else {
-    has_room = @scales.any(scale => plain.has_room(@screen, plain.resized(@icon, scale)))
+    has_room = @scales.any(scale => plain.has_room(@screen, plain.resized(@icon, scale), @region))
     expect why == if has_room { :blank_screen } else { :screen_too_small }
     return
   }
@@ -25,14 +31,14 @@ fn Case.expect_miss(self, why: Miss) {
   sized = Reference.new(plain.resized(@icon, closest.scale).picture())
   expect why is :closest(near)
     and to_place(near.place) == closest
-    and find_one(@screen.picture(), sized, 1) is :missing(:closest(alone))
+    and find_one(@screen.picture(), sized, 1, region: @region) is :missing(:closest(alone))
     and near.difference == alone.difference
 }
 
 fn Case.expect_agreement(self, reference: Reference, min_score: Score, margin: Margin) {
   places = plain.scaled_places(@ranked.filter(one => one.place.score >= min_score - margin))
   matches = places.filter(one => one.place.score >= min_score)
-  match find_all(@screen.picture(), reference, min_score) {
+  match find_all(@screen.picture(), reference, min_score, @region) {
     :found(all) => expect not all.is_empty() and all.map(to_place) == matches
     :missing(why) => {
       expect matches.is_empty()
@@ -42,7 +48,7 @@ fn Case.expect_agreement(self, reference: Reference, min_score: Score, margin: M
 
   near_best = @ranked.filter(one => @ranked[0].place.score - one.place.score <= margin)
   rivals = if matches.is_empty() { matches } else { plain.scaled_places(near_best) }
-  match find_one(@screen.picture(), reference, min_score, margin) {
+  match find_one(@screen.picture(), reference, min_score, margin, @region) {
     :found(only) => {
       expect [to_place(only)] == rivals
       expect not near_best.any(one => plain.are_separate(one, to_place(only)))
@@ -55,8 +61,8 @@ fn Case.expect_agreement(self, reference: Reference, min_score: Score, margin: M
   }
 }
 
-// Puts some copies of the icon on the screen, at any of the scales, and searches it. Besides a
-// usual minimum and margin, it puts each exactly at a rival's score, and just past it.
+// Puts some copies of the icon on the screen, at any of the scales, and searches all of it, and
+// then a region.
 fn try_scene(edit rng: Rng, take screen: Canvas, bare: Canvas, scales: [Int]) {
   icon = bare.bordered(any_border(edit rng))
   unscaled = Reference.new(icon.picture()) catch _ { return }
@@ -75,18 +81,26 @@ fn try_scene(edit rng: Rng, take screen: Canvas, bare: Canvas, scales: [Int]) {
   }
 
   reference = unscaled.with_scales(scales)
-  case = Case { ranked: plain.scaled_ranking(screen, icon, scales), screen, icon, scales }
+  for is_whole in [true, false] {
+    region: Rect? = if is_whole { none } else { any_region(edit rng, screen) }
+    ranked = plain.scaled_ranking(screen, icon, scales, region)
+    Case { screen, icon, scales, region, ranked }.try_settings(edit rng, reference)
+  }
+}
+
+// Besides a usual minimum and margin, it puts each exactly at a rival's score, and just past it.
+fn Case.try_settings(self, edit rng: Rng, reference: Reference) {
   min_scores: [Score; 5] = [-1, 0, 0.5, 0.9, 1]
   margins: [Margin; 4] = [0, 0.02, 0.3, 2]
-  case.expect_agreement(reference, min_scores[rng.below(5)], margins[rng.below(4)])
+  @expect_agreement(reference, min_scores[rng.below(5)], margins[rng.below(4)])
 
-  places = plain.scaled_places(case.ranked.first_items(500)).first_items(4)
+  places = plain.scaled_places(@ranked.first_items(500)).first_items(4)
   if places.is_empty() { return }
   (best, rival) = (places[0].place.score, places[rng.below(places.size)].place.score)
-  case.expect_agreement(reference, rival, 0)
-  case.expect_agreement(reference, min(rival + 0.000001, 1), 0.02)
-  case.expect_agreement(reference, best, best - rival)
-  case.expect_agreement(reference, best, max(best - rival - 0.000001, 0))
+  @expect_agreement(reference, rival, 0)
+  @expect_agreement(reference, min(rival + 0.000001, 1), 0.02)
+  @expect_agreement(reference, best, best - rival)
+  @expect_agreement(reference, best, max(best - rival - 0.000001, 0))
 }
 
 test "small screens give a plain scan's answers at any scales" (seed: u64) {

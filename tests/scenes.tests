@@ -30,6 +30,18 @@ pub fn any_border(edit rng: Rng) -> [Size; 4] {
   border
 }
 
+// Most often it holds much of the screen, and may reach past it. The rest may be empty, or off it.
+pub fn any_region(edit rng: Rng, screen: Canvas) -> Rect {
+  is_large = rng.chance(0.8)
+  [(x, width), (y, height)] = [screen.width, screen.height].map(side => if is_large {
+    (rng.between(0, side / 3), rng.between(side / 2, side))
+  } else {
+    (rng.between(0, side + 1), rng.between(0, side))
+  }) else panic("there are two sides")
+
+  Rect { x, y, width, height }
+}
+
 // Paints some boxes, which unlike specks show in a sketch.
 pub fn add_boxes(edit rng: Rng, edit canvas: Canvas) {
   for _ in 0..rng.between(1, 8) {
