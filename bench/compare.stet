@@ -56,13 +56,14 @@ fn agrees_at(
   ranked: [Match],
   min_score: Score,
   margin: Margin,
+  region: Rect?,
 ) -> Bool {
-  all: Answer = match find_all(screen, reference, min_score) {
+  all: Answer = match find_all(screen, reference, min_score, region) {
     :found(found) => :found(found)
     :missing(miss) => :missing(closest(miss))
   }
 
-  one: Answer = match find_one(screen, reference, min_score, margin) {
+  one: Answer = match find_one(screen, reference, min_score, margin, region) {
     :found(only) => :found([only])
     :ambiguous(rivals) => :ambiguous(rivals)
     :missing(miss) => :missing(closest(miss))
@@ -128,11 +129,35 @@ fn bordered(edit rng: Rng, target: Canvas) -> Canvas {
   canvas
 }
 
-// Tries a usual minimum with some margins. Then it puts the minimum, and the margin, exactly at
-// each of the best places' scores, and just past them.
+// Searches the whole screen, and then a region that leaves out some of the ranking's positions.
 fn agrees(edit rng: Rng, screen: Picture, reference: Reference) -> Bool {
   ranked = plain_ranking(screen, reference)
+  if not agrees_in(edit rng, screen, reference, ranked, none) { return false }
 
+  (x, y) = (rng.below(50), rng.below(10))
+  (right, bottom) = (screen.width + rng.between(-50, 10), screen.height + rng.between(-10, 2))
+  inside = ranked.filter(place => {
+    x <= place.bounds.x <= right - place.bounds.width
+      and y <= place.bounds.y <= bottom - place.bounds.height
+  })
+
+  agrees_in(edit rng, screen, reference, inside, Rect {
+    x,
+    y,
+    width: right - x,
+    height: bottom - y,
+  })
+}
+
+// Tries a usual minimum with some margins. Then it puts the minimum, and the margin, exactly at
+// each of the best places' scores, and just past them.
+fn agrees_in(
+  edit rng: Rng,
+  screen: Picture,
+  reference: Reference,
+  ranked: [Match],
+  region: Rect?,
+) -> Bool {
   min_scores: [Score; 4] = [0.3, 0.7, 0.9, 0.9]
   min_score = min_scores[rng.below(4)]
   var settings: List<(Score, Margin)> = [(min_score, 0), (min_score, 0.02), (min_score, 0.25)]
@@ -142,7 +167,7 @@ fn agrees(edit rng: Rng, screen: Picture, reference: Reference) -> Bool {
     settings.extend([(best, best - score), (best, max(best - score - 0.000001, 0))])
   }
 
-  settings.all(((least, margin)) => agrees_at(screen, reference, ranked, least, margin))
+  settings.all(((least, margin)) => agrees_at(screen, reference, ranked, least, margin, region))
 }
 
 // A plain scan for a dialog is slow, so it only gets a wide strip to move in.

@@ -7,3 +7,5 @@ stet build bench/main.stet -o "$folder/bench"
 "$folder/bench"
 stet build bench/scales.stet -o "$folder/scales"
 "$folder/scales"
+stet build bench/regions.stet -o "$folder/regions"
+"$folder/regions"
