@@ -238,9 +238,9 @@ inline fn low_bits(count: Size) -> u64 {
 // Splits each block into four with cells of half the size, and keeps the lanes inside an area.
 internal fn refine(blocks: [Block], cell: CellSide, area: Rect) -> List<Block> {
   require cell >= 2
-  proved require starts_aligned(area), every block in blocks { block.is_aligned(cell) }
+  proved require every block in blocks { block.is_aligned(area, cell) }
   claim every block in result {
-    block.is_aligned(cell / 2) and block.is_within(area, cell / 2)
+    block.is_aligned(area, cell / 2) and block.is_within(area, cell / 2)
   }
 
   claim every at: Point {
@@ -269,13 +269,14 @@ internal fn refine(blocks: [Block], cell: CellSide, area: Rect) -> List<Block> {
   finer
 }
 
-// Tiles start at whole blocks and whole cells.
-internal spec fn starts_aligned(area: Rect) -> Bool {
-  area.x % block_width == 0 and area.y % 8 == 0
+// Tiles start at whole blocks and whole cells from the corner of what they were cut from.
+internal spec fn starts_aligned(part: Rect, whole: Rect) -> Bool {
+  (part.x - whole.x) % block_width == 0 and (part.y - whole.y) % 8 == 0
 }
 
-internal spec fn Block.is_aligned(self, cell: CellSide) -> Bool {
-  @x % block_width == 0 and @y % (if cell == 8 { 8 } else { block_height }) == 0
+internal spec fn Block.is_aligned(self, area: Rect, cell: CellSide) -> Bool {
+  (@x - area.x) % block_width == 0
+    and (@y - area.y) % (if cell == 8 { 8 } else { block_height }) == 0
 }
 
 // Which quarter of the block has a position, in reading order.
@@ -285,8 +286,8 @@ spec fn Block.quarter_of(self, cell: CellSide, at: Point) -> Int {
 
 inline fn Block.quarter(self, column: Size, row: Size, cell: CellSide, area: Rect) -> Block {
   require cell >= 2, column < 2, row < 2
-  proved require starts_aligned(area), @is_aligned(cell)
-  claim result.is_aligned(cell / 2)
+  proved require @is_aligned(area, cell)
+  claim result.is_aligned(area, cell / 2)
   claim result.lanes == 0 or result.is_within(area, cell / 2)
   claim every at: Point {
     if area.holds(at.x, at.y)
@@ -322,7 +323,7 @@ inline fn Block.quarter(self, column: Size, row: Size, cell: CellSide, area: Rec
 
 // Keeps the lanes whose cells start inside an area.
 internal inline fn Block.clipped(self, area: Rect, cell: CellSide) -> Block {
-  proved require starts_aligned(area), @is_aligned(cell)
+  proved require @is_aligned(area, cell)
   claim result.x == @x, result.y == @y, result.lanes == 0 or result.is_within(area, cell)
   claim every at: Point {
     if area.holds(at.x, at.y) and @holds(cell, at.x, at.y) { result.holds(cell, at.x, at.y) }

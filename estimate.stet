@@ -36,6 +36,7 @@ internal fn score_by_estimates(
 ) {
   spec is_ready = (old tally).is_sound(screen, reference)
     and can_estimate(blocks, patch, spectrum, screen, reference)
+    and every block in blocks { (old tally).goal.covers(block, reference) }
   claim tally.continues(old tally)
   claim if is_ready {
     tally.is_sound(screen, reference) and tally.has_settled_all(blocks, screen, reference)
@@ -57,6 +58,10 @@ internal fn score_by_estimates(
 
   prove if is_ready {
     every prospect in prospects { is_right_at(patch, prospect.block, screen, reference) }
+  }
+
+  prove if is_ready {
+    every prospect in prospects { tally.goal.covers(prospect.block, reference) }
   }
 
   for done, prospect in prospects {

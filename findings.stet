@@ -26,11 +26,13 @@ internal spec fn is_right_at_each_scale(screen: Picture, reference: Reference) -
   }
 }
 
-// All that it has is real, and the best justifies its bar.
+// All that it has is real and in the region, and the best justifies its bar.
 spec fn Findings.is_sound(self, screen: Picture, reference: Reference) -> Bool {
-  (if @best is some(best) { best.is_real(screen, reference) })
+  (if @best is some(best) { best.is_real_in(@goal.region, screen, reference) })
     and (every one: Match {
-      if is_among(one, @layers) { one.is_real(screen, reference) and one.score >= @goal.floor }
+      if is_among(one, @layers) {
+        one.is_real_in(@goal.region, screen, reference) and one.score >= @goal.floor
+      }
     })
     and (@goal.least == -1 or (@best is some(best) and is_set_by(@goal, @goal.least, best.score)))
 }
@@ -54,10 +56,10 @@ internal fn scan_each_scale(
   margin: Margin,
   region: Rect?,
 ) -> Findings {
-  claim result.goal.floor == floor, result.goal.margin == margin
+  claim result.goal.floor == floor, result.goal.margin == margin, result.goal.region == region
   claim if is_right_at_each_scale(screen, reference) {
     result.is_sound(screen, reference) and every one: Match {
-      if one.is_real(screen, reference) { result.has_settled(one) }
+      if one.is_real_in(region, screen, reference) { result.has_settled(one) }
     }
   }
 
@@ -66,7 +68,7 @@ internal fn scan_each_scale(
   for done, scale in scales {
     invariant if is_right_at_each_scale(screen, reference) {
       found.is_sound(screen, reference) and every one: Match {
-        if one.is_real(screen, reference) and scales[..done].has(one.scale) {
+        if one.is_real_in(region, screen, reference) and scales[..done].has(one.scale) {
           found.has_settled(one)
         }
       }
@@ -81,14 +83,18 @@ internal fn scan_each_scale(
 fn Findings.scan_at(edit self, screen: Picture, reference: Reference, scale: Scale) {
   spec is_ready =
     is_right_at_each_scale(screen, reference) and (old self).is_sound(screen, reference)
-  claim @goal.floor == old @goal.floor, @goal.margin == old @goal.margin
+  claim @goal.floor == old @goal.floor,
+    @goal.margin == old @goal.margin,
+    @goal.region == old @goal.region
   claim if is_ready { @is_sound(screen, reference) }
   claim every one: Match {
     if (old self).has_settled(one) { @has_settled(one) }
   }
 
   claim every one: Match {
-    if is_ready and one.is_real(screen, reference) and one.scale == scale { @has_settled(one) }
+    if is_ready and one.is_real_in(@goal.region, screen, reference) and one.scale == scale {
+      @has_settled(one)
+    }
   }
 
   sized = reference.at_scale(scale) else panic("it's one of its scales")

@@ -74,8 +74,8 @@ pub fn find_all(
   claim if result is :found(all) { all.size >= 1 and are_ranked_apart(all) }
   claim if is_right_at_each_scale(screen, reference) {
     match result {
-      :found(all) => are_plain_matches(all, screen, reference, min_score)
-      :missing(why) => is_plain_miss(why, screen, reference, min_score)
+      :found(all) => are_plain_matches(all, region, screen, reference, min_score)
+      :missing(why) => is_plain_miss(why, region, screen, reference, min_score)
     }
   }
 
@@ -114,19 +114,19 @@ pub fn find_one(
   claim if is_right_at_each_scale(screen, reference) {
     match result {
       :found(only) => only.score >= min_score
-        and are_plain_matches([only], screen, reference, only.score - margin)
+        and are_plain_matches([only], region, screen, reference, only.score - margin)
       :ambiguous(all) => all.size >= 2
         and all[0].score >= min_score
-        and are_plain_matches(all, screen, reference, all[0].score - margin)
-      :missing(why) => is_plain_miss(why, screen, reference, min_score)
+        and are_plain_matches(all, region, screen, reference, all[0].score - margin)
+      :missing(why) => is_plain_miss(why, region, screen, reference, min_score)
     }
   }
 
-  // Nobody clicks on a guess: a lone answer beats all the rest of the screen by more than the
-  // margin.
+  // Nobody clicks on a guess: a lone answer beats all the rest of the searched area by more than
+  // the margin.
   claim if is_right_at_each_scale(screen, reference) and result is :found(only) {
     every rival: Match {
-      if rival.is_real(screen, reference) and are_separate(rival.bounds, only.bounds) {
+      if rival.is_real_in(region, screen, reference) and are_separate(rival.bounds, only.bounds) {
         only.score - rival.score > margin
       }
     }
@@ -142,38 +142,59 @@ pub fn find_one(
   }
 }
 
-// The matches of a plain scan, which ranks every position that reaches the floor at every scale,
-// and keeps each that's separate from all that it has kept. Only one list meets all three
-// conditions.
+// The matches of a plain scan, which ranks every position in the region that reaches the floor at
+// every scale, and keeps each that's separate from all that it has kept. Only one list meets all
+// three conditions.
 spec fn are_plain_matches(
   all: [Match],
+  region: Rect?,
   screen: Picture,
   reference: Reference,
   floor: Millionths,
 ) -> Bool {
-  (every one in all { one.is_real(screen, reference) and one.score >= floor })
+  (every one in all {
+    one.is_real_in(region, screen, reference) and one.score >= floor
+  })
     and are_ranked_apart(all)
     and every one: Match {
-      if one.is_real(screen, reference) and one.score >= floor { is_merged_into(one, all) }
+      if one.is_real_in(region, screen, reference) and one.score >= floor {
+        is_merged_into(one, all)
+      }
     }
 }
 
 // No position reaches the minimum, and this is the reason that a plain scan would give.
-spec fn is_plain_miss(why: Miss, screen: Picture, reference: Reference, min_score: Score) -> Bool {
+spec fn is_plain_miss(
+  why: Miss,
+  region: Rect?,
+  screen: Picture,
+  reference: Reference,
+  min_score: Score,
+) -> Bool {
   has_room = any scale: Scale {
-    reference.at_scale(scale) is some(sized)
-      and sized.bounds.width <= screen.width
-      and sized.bounds.height <= screen.height
+    reference.at_scale(scale) is some(sized) and is_room_for(sized.bounds, region, screen)
   }
 
   match why {
     :screen_too_small => not has_room
-    :blank_screen => has_room and every one: Match { not one.is_real(screen, reference) }
-    :closest(near) => near.place.is_real(screen, reference)
+    :blank_screen => has_room and every one: Match { not one.is_real_in(region, screen, reference) }
+    :closest(near) => near.place.is_real_in(region, screen, reference)
       and near.place.score < min_score
       and every one: Match {
-        if one.is_real(screen, reference) { near.place.is_as_good_as(one) }
+        if one.is_real_in(region, screen, reference) { near.place.is_as_good_as(one) }
       }
+  }
+}
+
+// A box of this size is on the screen and in the region, if it's put at the region's corner.
+spec fn is_room_for(box: Rect, region: Rect?, screen: Picture) -> Bool {
+  if region is some(outer) {
+    box.width <= outer.width
+      and box.height <= outer.height
+      and outer.x + box.width <= screen.width
+      and outer.y + box.height <= screen.height
+  } else {
+    box.width <= screen.width and box.height <= screen.height
   }
 }
 

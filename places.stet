@@ -70,6 +70,16 @@ internal spec fn Match.is_real(self, screen: Picture, reference: Reference) -> B
     and @hit().is_real(screen, sized)
 }
 
+// So does a plain scan of the region, if there is one.
+internal spec fn Match.is_real_in(
+  self,
+  region: Rect?,
+  screen: Picture,
+  reference: Reference,
+) -> Bool {
+  @is_real(screen, reference) and if region is some(box) { @bounds.is_inside(box) }
+}
+
 internal spec fn Match.is_as_good_as(self, other: Match) -> Bool {
   if @score == other.score and @scale != other.scale {
     @scale > other.scale

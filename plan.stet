@@ -19,8 +19,7 @@ internal type Policy = cheapest | direct | estimated | sketched | sketched_then_
 internal data Remains { area: Rect, cell: CellSide, blocks: List<Block> }
 
 internal spec fn Remains.is_valid(self) -> Bool {
-  starts_aligned(@area)
-    and every one in @blocks { one.is_aligned(@cell) and one.is_within(@area, @cell) }
+  every one in @blocks { one.is_aligned(@area, @cell) and one.is_within(@area, @cell) }
 }
 
 internal spec fn Remains.has(self, hit: Hit) -> Bool {
@@ -170,11 +169,9 @@ internal spec fn Plan.has_room_for(self, area: Rect) -> Bool {
     and area.height.round_up(block_height) + @height - 1 <= @shape.height
 }
 
-// The parts hold each position of the area once, and if it starts at a whole block, so do they.
+// The parts hold each position of the area once, and start at whole blocks from its corner.
 internal spec fn is_cut_into(area: Rect, parts: [Rect]) -> Bool {
-  (every part in parts {
-    part.is_inside(area) and (starts_aligned(part) or not starts_aligned(area))
-  })
+  (every part in parts { part.is_inside(area) and starts_aligned(part, area) })
     and are_apart(parts)
     and every at: Point {
       if area.holds(at.x, at.y) { boxes_hold(parts, at.x, at.y) }

@@ -48,7 +48,7 @@ internal fn scan(
   claim result.goal == goal
   claim if arithmetic_is_right(screen, reference) {
     result.is_sound(screen, reference) and every hit: Hit {
-      if hit.is_real(screen, reference) { result.has_settled(hit) }
+      if goal.counts(hit, screen, reference) { result.has_settled(hit) }
     }
   }
 
@@ -67,9 +67,8 @@ internal fn scan(
 }
 
 type Search { screen: read Picture, reference: read Reference, plan: Plan }
-  claim @plan.positions.x == 0, @plan.positions.width == @screen.width - @reference.bounds.width + 1
-  claim @plan.positions.y == 0,
-    @plan.positions.height == @screen.height - @reference.bounds.height + 1
+  claim @plan.positions.x + @plan.positions.width <= @screen.width - @reference.bounds.width + 1
+  claim @plan.positions.y + @plan.positions.height <= @screen.height - @reference.bounds.height + 1
   claim @plan.width == @reference.bounds.width, @plan.height == @reference.bounds.height
 
 // `survey` is the number of the one that rated it, if the plan has a first sketch.
@@ -153,7 +152,7 @@ fn Search.survey_all(self, sketch: Sketch) -> List<Survey> {
 
 fn Search.survey_batch(self, zones: [Rect], sketch: Sketch) -> List<Survey> {
   proved require @is_first(sketch)
-  proved require every zone in zones { starts_aligned(zone) and zone.is_inside(@plan.positions) }
+  proved require every zone in zones { zone.is_inside(@plan.positions) }
 
   claim every one in result { @is_good_survey(one, sketch) }
   claim every zone in zones {
@@ -188,9 +187,7 @@ fn Search.bar_around(self, leads: [Lead], cell: Size, found: Tally) -> Score {
     width = min(block_width, all.x + all.width - x)
     area = Rect { x, y, width, height: min(2 * cell, all.y + all.height - y) }
     blocks = cover(area)
-    prove every one in blocks { is_on_screen(one, @screen, @reference) } by {
-      stays_on_screen(self, one, area)
-    }
+    prove every one in blocks { @can_score(one) } by { stays_in_bounds(self, one, area) }
 
     @score(area, blocks, edit job)
   }
@@ -199,9 +196,7 @@ fn Search.bar_around(self, leads: [Lead], cell: Size, found: Tally) -> Score {
 }
 
 fn Search.score(self, area: Rect, blocks: [Block], edit job: Job) {
-  proved require every one in blocks {
-    one.fits_in(area, 1) and is_on_screen(one, @screen, @reference)
-  }
+  proved require every one in blocks { one.fits_in(area, 1) and @can_score(one) }
 
   claim @advances(old job.tally, job.tally)
   claim if @is_sound(old job.tally) { job.tally.has_settled_all(blocks, @screen, @reference) }
@@ -246,10 +241,9 @@ fn Search.list_tiles(self, surveys: [Survey], sketch: Sketch, bar: Score) -> Lis
 }
 
 fn Search.tiles_of(self, zone: Rect, survey: Size) -> List<Tile> {
-  proved require starts_aligned(zone)
   claim every tile in result {
     tile.survey == survey
-      and starts_aligned(tile.area)
+      and starts_aligned(tile.area, zone)
       and tile.area.is_inside(zone)
       and @plan.has_room_for(tile.area)
   }
@@ -388,7 +382,7 @@ fn Search.rule_out(
   proved require remains.is_valid(), remains.cell == sketch.cell
   proved require @reference.sketches.any(other => identical(other, sketch))
   claim every one in result {
-    one.is_aligned(sketch.cell) and one.is_within(remains.area, sketch.cell)
+    one.is_aligned(remains.area, sketch.cell) and one.is_within(remains.area, sketch.cell)
   }
 
   claim @keeps(remains.blocks, result, sketch.cell, bar)
@@ -415,16 +409,16 @@ fn Search.rule_out_in(
   edit kept: List<Block>,
 ) {
   proved require every one in group {
-    one.is_aligned(sketch.cell) and one.is_within(_tile, sketch.cell)
+    one.is_aligned(_tile, sketch.cell) and one.is_within(_tile, sketch.cell)
   }
 
   proved require every one in kept {
-    one.is_aligned(sketch.cell) and one.is_within(_tile, sketch.cell)
+    one.is_aligned(_tile, sketch.cell) and one.is_within(_tile, sketch.cell)
   }
 
   proved require @reference.sketches.any(other => identical(other, sketch))
   claim every one in kept {
-    one.is_aligned(sketch.cell) and one.is_within(_tile, sketch.cell)
+    one.is_aligned(_tile, sketch.cell) and one.is_within(_tile, sketch.cell)
   }
 
   claim every one in old kept { kept.has(one) }
@@ -435,7 +429,7 @@ fn Search.rule_out_in(
   ratings = cells.rate_area(@screen, area, group, @reference, sketch)
   for number, whole in group {
     invariant every one in kept {
-      one.is_aligned(sketch.cell) and one.is_within(_tile, sketch.cell)
+      one.is_aligned(_tile, sketch.cell) and one.is_within(_tile, sketch.cell)
     }
 
     part = whole.only(lanes_reaching(ratings[number], least))
@@ -456,8 +450,8 @@ fn Search.score_all(self, remains: Remains, edit job: Job) {
     job.tally.has_settled_all(remains.blocks, @screen, @reference)
   }
 
-  prove every one in remains.blocks { is_on_screen(one, @screen, @reference) } by {
-    stays_on_screen(self, one, remains.area)
+  prove every one in remains.blocks { @can_score(one) } by {
+    stays_in_bounds(self, one, remains.area)
   }
 
   groups = @plan.groups(remains.blocks, 1)
@@ -520,7 +514,7 @@ fn Search.estimate_batch(self, tiles: [Remains], spectrum: Spectrum, found: Tall
     remains.refine_to(1)
     area = remains.bounds()
     job.patch.load(@screen, area, @reference)
-    proof is_ready_to_estimate(self, remains, area, job.patch, spectrum)
+    proof is_ready_to_estimate(self, remains, area, job.patch, spectrum, found.goal)
     score_by_estimates(
       edit job.tally,
       remains.blocks,

@@ -27,6 +27,8 @@ internal inline fn Shortlist.new(
   reference: Reference,
   bar: Score,
 ) -> Shortlist? {
+  claim if result is some(list) { list.lanes & block.lanes == list.lanes }
+
   if patch.is_flat_at(block, reference) { return none }
 
   kernel = reference.kernel

@@ -118,8 +118,11 @@ internal fn Survey.reaches(self, least: Rating) -> Bool {
 
 // The cells of a part of the zone that are rated at least this.
 internal simd fn Survey.select(self, part: Rect, least: Rating) -> List<Block> {
-  proved require starts_aligned(@area), starts_aligned(part), part.is_inside(@area)
-  claim every block in result { block.is_aligned(@cell) and block.is_within(part, @cell) }
+  proved require starts_aligned(part, @area), part.is_inside(@area)
+  claim every block in result {
+    block.is_aligned(part, @cell) and block.is_within(part, @cell)
+  }
+
   claim every at: Point {
     if @is_chosen(part, least, at) { blocks_hold(result, @cell, at.x, at.y) }
   }
@@ -129,7 +132,9 @@ internal simd fn Survey.select(self, part: Rect, least: Rating) -> List<Block> {
   columns = @area.width.ceil_div(width)
   var blocks = List<Block>()
   for row in top / height..(top + part.height).ceil_div(height) {
-    invariant every block in blocks { block.is_aligned(@cell) and block.is_within(part, @cell) }
+    invariant every block in blocks {
+      block.is_aligned(part, @cell) and block.is_within(part, @cell)
+    }
 
     for column in left / width..(left + part.width).ceil_div(width) {
       invariant every at: Point {
@@ -162,8 +167,8 @@ inline fn Survey.select_block(
 ) -> Block {
   spec width = block_width * @cell
   spec height = block_height * @cell
-  proved require starts_aligned(@area), starts_aligned(part), columns == blocks_across(@area, @cell)
-  claim result.is_aligned(@cell), result.lanes == 0 or result.is_within(part, @cell)
+  proved require starts_aligned(part, @area), columns == blocks_across(@area, @cell)
+  claim result.is_aligned(part, @cell), result.lanes == 0 or result.is_within(part, @cell)
   claim every at: Point {
     if @is_chosen(part, least, at)
         and row * height <= at.y - @area.y < (row + 1) * height

@@ -1,7 +1,7 @@
 // Keeps the positions that can matter, and the bar that any other has to reach.
 
 import masks
-import ./block { Block, block_width, blocks_hold }
+import ./block { Block, block_width, blocks_hold, lane_count }
 import ./patch { Patch }
 import ./picture { Picture, Rect }
 import ./places { Hit }
@@ -14,6 +14,29 @@ import ./shortlist { Shortlist, is_right, is_right_at }
 // has a region, the positions whose bounds aren't inside that play no part.
 internal data Goal { floor: Score, margin: Margin, least: Score = -1, region: Rect? = none }
 
+// The reference's bounds are in the region when their top left corner is at (x, y).
+internal spec fn Goal.has_position(self, x: Int, y: Int, reference: Reference) -> Bool {
+  if @region is some(box) {
+    box.x <= x <= box.x + box.width - reference.bounds.width
+      and box.y <= y <= box.y + box.height - reference.bounds.height
+  }
+}
+
+// A plain scan of the region comes across this hit.
+internal spec fn Goal.counts(self, hit: Hit, screen: Picture, reference: Reference) -> Bool {
+  hit.is_real(screen, reference) and @has_position(hit.x, hit.y, reference)
+}
+
+// None of the block's lanes is outside the region.
+internal spec fn Goal.covers(self, block: Block, reference: Reference) -> Bool {
+  opaque
+  every lane in 0..lane_count {
+    if has_bit(block.lanes, lane) {
+      @has_position(block.x + lane % block_width, block.y + lane / block_width, reference)
+    }
+  }
+}
+
 internal data Tally {
   goal: Goal,
   // A position that scores under this isn't wanted, given those that have been seen.
@@ -24,18 +47,20 @@ internal data Tally {
   best: Hit? = none,
 }
 
-// Its hits are real, and some real one justifies its bar.
+// Its hits all count, and some hit that counts justifies its bar.
 internal spec fn Tally.is_sound(self, screen: Picture, reference: Reference) -> Bool {
-  (every hit in @hits { hit.is_real(screen, reference) and hit.score >= @goal.floor })
-    and (if @best is some(best) { best.is_real(screen, reference) })
+  (every hit in @hits {
+    @goal.counts(hit, screen, reference) and hit.score >= @goal.floor
+  })
+    and (if @best is some(best) { @goal.counts(best, screen, reference) })
     and @goal.allows(@bar, screen, reference)
 }
 
-// What scores under this bar isn't wanted at all, or else is beaten by some real hit, and is under
-// the floor or too far from it.
+// What scores under this bar isn't wanted at all, or else is beaten by a hit that counts, and is
+// under the floor or too far from it.
 internal spec fn Goal.allows(self, bar: Score, screen: Picture, reference: Reference) -> Bool {
   bar <= @least or any hit: Hit {
-    hit.is_real(screen, reference)
+    @counts(hit, screen, reference)
       and bar <= hit.score
       and (bar <= @floor or bar <= hit.score - @margin)
   }
@@ -60,7 +85,7 @@ fn Tally.offer(edit self, hit: Hit) {
   claim @continues(old self), @has_settled(hit)
   claim every screen: Picture {
     every reference: Reference {
-      if (old self).is_sound(screen, reference) and hit.is_real(screen, reference) {
+      if (old self).is_sound(screen, reference) and @goal.counts(hit, screen, reference) {
         @is_sound(screen, reference)
       }
     }
@@ -99,8 +124,10 @@ internal simd fn Tally.score(
   screen: Picture,
   reference: Reference,
 ) {
-  spec is_ready = (old self).is_sound(screen, reference)
-    and every block in blocks { is_right_at(patch, block, screen, reference) }
+  spec is_ready = (old self).is_sound(screen, reference) and every block in blocks {
+    is_right_at(patch, block, screen, reference) and (old self).goal.covers(block, reference)
+  }
+
   claim @continues(old self)
   claim if is_ready {
     @is_sound(screen, reference) and @has_settled_all(blocks, screen, reference)
@@ -132,7 +159,7 @@ inline fn Tally.offer_all(
   reference: Reference,
 ) {
   spec is_ready = (old self).is_sound(_screen, reference) and every hit: Hit {
-    if list.has(block, hit, reference) { hit.is_real(_screen, reference) }
+    if list.has(block, hit, reference) { (old self).goal.counts(hit, _screen, reference) }
   }
 
   claim @continues(old self)

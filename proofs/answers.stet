@@ -4,34 +4,41 @@ part of iconfind
 pub proof fn plain_matches_are_unique(
   a: [Match],
   b: [Match],
+  region: Rect?,
   screen: Picture,
   reference: Reference,
   floor: Millionths,
 ) {
-  require are_plain_matches(a, screen, reference, floor),
-    are_plain_matches(b, screen, reference, floor)
+  require are_plain_matches(a, region, screen, reference, floor),
+    are_plain_matches(b, region, screen, reference, floor)
   claim a == b
 
-  start_alike(a, b, screen, reference, floor, max(a.size, b.size))
+  start_alike(a, b, region, screen, reference, floor, max(a.size, b.size))
 }
 
 proof fn start_alike(
   a: [Match],
   b: [Match],
+  region: Rect?,
   screen: Picture,
   reference: Reference,
   floor: Millionths,
   count: Int,
 ) {
-  require are_plain_matches(a, screen, reference, floor),
-    are_plain_matches(b, screen, reference, floor)
+  require are_plain_matches(a, region, screen, reference, floor),
+    are_plain_matches(b, region, screen, reference, floor)
   require 0 <= count <= max(a.size, b.size)
   claim count <= min(a.size, b.size) and a[..count] == b[..count]
 
   if count > 0 {
-    start_alike(a, b, screen, reference, floor, count - 1)
-    if count <= a.size { next_is_as_good(a, b, screen, reference, floor, count - 1) }
-    if count <= b.size { next_is_as_good(b, a, screen, reference, floor, count - 1) }
+    start_alike(a, b, region, screen, reference, floor, count - 1)
+    if count <= a.size {
+      next_is_as_good(a, b, region, screen, reference, floor, count - 1)
+    }
+
+    if count <= b.size {
+      next_is_as_good(b, a, region, screen, reference, floor, count - 1)
+    }
   }
 }
 
@@ -39,13 +46,14 @@ proof fn start_alike(
 proof fn next_is_as_good(
   a: [Match],
   b: [Match],
+  region: Rect?,
   screen: Picture,
   reference: Reference,
   floor: Millionths,
   at: Int,
 ) {
-  require are_plain_matches(a, screen, reference, floor),
-    are_plain_matches(b, screen, reference, floor)
+  require are_plain_matches(a, region, screen, reference, floor),
+    are_plain_matches(b, region, screen, reference, floor)
   require 0 <= at < a.size, at <= b.size, a[..at] == b[..at]
   claim at < b.size and b[at].is_as_good_as(a[at])
 }
@@ -80,6 +88,7 @@ proof fn stays_real(one: Match, screen: Picture, from: Reference, to: Reference)
 pub proof fn border_only_shifts_matches(
   a: [Match],
   b: [Match],
+  region: Rect?,
   screen: Picture,
   bare: Reference,
   padded: Reference,
@@ -88,7 +97,8 @@ pub proof fn border_only_shifts_matches(
   require bare.is_like_at_each_scale(padded),
     has_plain_scan(screen, bare),
     has_plain_scan(screen, padded)
-  require are_plain_matches(a, screen, bare, floor), are_plain_matches(b, screen, padded, floor)
+  require are_plain_matches(a, region, screen, bare, floor),
+    are_plain_matches(b, region, screen, padded, floor)
   claim a.size == b.size,
     every at, one in a {
       one.bounds == b[at].bounds and one.score == b[at].score and one.scale == b[at].scale
@@ -100,19 +110,19 @@ pub proof fn border_only_shifts_matches(
     moved[at].bounds == one.bounds and moved[at].score == one.score and moved[at].scale == one.scale
   }
 
-  prove every at, one in a { moved[at].is_real(screen, padded) } by {
+  prove every at, one in a { moved[at].is_real_in(region, screen, padded) } by {
     stays_real(one, screen, bare, padded)
   }
 
   prove every one: Match {
-    if one.is_real(screen, padded) and one.score >= floor { is_merged_into(one, a) }
+    if one.is_real_in(region, screen, padded) and one.score >= floor { is_merged_into(one, a) }
   } by {
     stays_real(one, screen, padded, bare)
   }
 
   // So `a`, once it's shifted, is a plain scan's list for `padded`, and there's only one.
-  prove are_plain_matches(moved, screen, padded, floor)
-  plain_matches_are_unique(moved, b, screen, padded, floor)
+  prove are_plain_matches(moved, region, screen, padded, floor)
+  plain_matches_are_unique(moved, b, region, screen, padded, floor)
 }
 
 // Each match that the searches' claims allow, and each closest miss, can be clicked.

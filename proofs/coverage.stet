@@ -4,13 +4,31 @@ part of scan
 
 spec fn Search.is_right(self) -> Bool { arithmetic_is_right(@screen, @reference) }
 
-// A real hit, on a screen where the arithmetic is right.
+// A real hit at one of the plan's positions, on a screen where the arithmetic is right.
 spec fn Search.must_find(self, hit: Hit) -> Bool {
-  @is_right() and hit.is_real(@screen, @reference)
+  @is_right() and hit.is_real(@screen, @reference) and @plan.positions.holds(hit.x, hit.y)
 }
 
 spec fn Search.is_sound(self, found: Tally) -> Bool {
-  @is_right() and found.is_sound(@screen, @reference)
+  @is_right() and found.is_sound(@screen, @reference) and @keeps_to(found.goal)
+}
+
+// Each of the plan's positions puts the bounds in the goal's region.
+spec fn Search.keeps_to(self, goal: Goal) -> Bool {
+  all = @plan.positions
+  if goal.region is some(box) {
+    box.x <= all.x
+      and all.x + all.width + @reference.bounds.width - 1 <= box.x + box.width
+      and box.y <= all.y
+      and all.y + all.height + @reference.bounds.height - 1 <= box.y + box.height
+  }
+}
+
+// Its lanes are on the screen, and in the region.
+spec fn Search.can_score(self, one: Block) -> Bool {
+  is_on_screen(one, @screen, @reference) and every goal: Goal {
+    if @keeps_to(goal) { goal.covers(one, @reference) }
+  }
 }
 
 // The tally has lost nothing, and has gained nothing false.
@@ -27,14 +45,13 @@ spec fn Search.is_first(self, sketch: Sketch) -> Bool {
 
 spec fn Search.is_good_survey(self, survey: Survey, sketch: Sketch) -> Bool {
   opaque
-  starts_aligned(survey.area)
-    and survey.area.is_inside(@plan.positions)
+  survey.area.is_inside(@plan.positions)
     and survey.cell == sketch.cell
     and (survey.is_fair(sketch, @screen, @reference) or not @is_right())
 }
 
 spec fn Search.is_tile(self, area: Rect) -> Bool {
-  starts_aligned(area) and area.is_inside(@plan.positions) and @plan.has_room_for(area)
+  area.is_inside(@plan.positions) and @plan.has_room_for(area)
 }
 
 // The tile is inside its survey, if the plan has surveys.
@@ -45,6 +62,7 @@ spec fn Search.can_start(self, tile: Tile, surveys: [Survey]) -> Bool {
       number < @reference.sketches.size
         and tile.survey < surveys.size
         and tile.area.is_inside(surveys[tile.survey].area)
+        and starts_aligned(tile.area, surveys[tile.survey].area)
         and @is_good_survey(surveys[tile.survey], @reference.sketches[number])
     }
 }
@@ -85,14 +103,14 @@ spec fn is_in_a_tile(tiles: [Tile], hit: Hit) -> Bool {
 
 spec fn point_of(hit: Hit) -> Point { Point { x: hit.x, y: hit.y } }
 
-proof fn stays_on_screen(search: Search, one: Block, area: Rect) {
+proof fn stays_in_bounds(search: Search, one: Block, area: Rect) {
   require one.is_within(area, 1), area.is_inside(search.plan.positions)
-  claim is_on_screen(one, search.screen, search.reference)
+  claim search.can_score(one)
 }
 
 // A block that has a lane in a tile is one of the tile's own.
 proof fn fits_its_tile(one: Block, area: Rect) {
-  require one.is_within(area, 1), one.is_aligned(1), starts_aligned(area)
+  require one.is_within(area, 1), one.is_aligned(area, 1)
   claim one.fits_in(area, 1)
 }
 
@@ -102,6 +120,7 @@ proof fn is_ready_to_estimate(
   area: Rect,
   patch: Patch,
   spectrum: Spectrum,
+  goal: Goal,
 ) {
   spec screen = search.screen
   spec reference = search.reference
@@ -116,12 +135,16 @@ proof fn is_ready_to_estimate(
     can_estimate(remains.blocks, patch, spectrum, screen, reference)
   }
 
+  claim if search.keeps_to(goal) {
+    every one in remains.blocks { goal.covers(one, reference) }
+  }
+
   prove every one in remains.blocks { one.fits_in(remains.area, 1) } by {
     fits_its_tile(one, remains.area)
   }
 
-  prove every one in remains.blocks { is_on_screen(one, screen, reference) } by {
-    stays_on_screen(search, one, remains.area)
+  prove every one in remains.blocks { search.can_score(one) } by {
+    stays_in_bounds(search, one, remains.area)
   }
 
   prove search.plan.has_room_for(area)
