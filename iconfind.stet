@@ -3,7 +3,7 @@
 
 pub module
 
-part proofs/answers
+part proofs/answers, proofs/regions
 
 import ./difference { difference }
 import ./findings { Findings, is_right_at_each_scale, scan_each_scale }
@@ -73,10 +73,7 @@ pub fn find_all(
 ) -> Matches {
   claim if result is :found(all) { all.size >= 1 and are_ranked_apart(all) }
   claim if is_right_at_each_scale(screen, reference) {
-    match result {
-      :found(all) => are_plain_matches(all, region, screen, reference, min_score)
-      :missing(why) => is_plain_miss(why, region, screen, reference, min_score)
-    }
+    is_plain_answer(result, region, screen, reference, min_score)
   }
 
   Findings { layers, best, .. } = scan_each_scale(screen, reference, min_score, 2, region)
@@ -112,14 +109,7 @@ pub fn find_one(
   region: Rect? = none,
 ) -> Outcome {
   claim if is_right_at_each_scale(screen, reference) {
-    match result {
-      :found(only) => only.score >= min_score
-        and are_plain_matches([only], region, screen, reference, only.score - margin)
-      :ambiguous(all) => all.size >= 2
-        and all[0].score >= min_score
-        and are_plain_matches(all, region, screen, reference, all[0].score - margin)
-      :missing(why) => is_plain_miss(why, region, screen, reference, min_score)
-    }
+    is_plain_outcome(result, region, screen, reference, min_score, margin)
   }
 
   // Nobody clicks on a guess: a lone answer beats all the rest of the searched area by more than
@@ -139,6 +129,39 @@ pub fn find_one(
     [] => :missing(miss(screen, reference, region, best))
     [only] => :found(only)
     else => :ambiguous(places)
+  }
+}
+
+// A plain scan gives these places that reach the minimum, or this miss.
+spec fn is_plain_answer(
+  answer: Matches,
+  region: Rect?,
+  screen: Picture,
+  reference: Reference,
+  min_score: Score,
+) -> Bool {
+  match answer {
+    :found(all) => all.size >= 1 and are_plain_matches(all, region, screen, reference, min_score)
+    :missing(why) => is_plain_miss(why, region, screen, reference, min_score)
+  }
+}
+
+// The best place reaches the minimum, and a plain scan gives these places within the margin of it.
+spec fn is_plain_outcome(
+  outcome: Outcome,
+  region: Rect?,
+  screen: Picture,
+  reference: Reference,
+  min_score: Score,
+  margin: Margin,
+) -> Bool {
+  match outcome {
+    :found(only) => only.score >= min_score
+      and are_plain_matches([only], region, screen, reference, only.score - margin)
+    :ambiguous(all) => all.size >= 2
+      and all[0].score >= min_score
+      and are_plain_matches(all, region, screen, reference, all[0].score - margin)
+    :missing(why) => is_plain_miss(why, region, screen, reference, min_score)
   }
 }
 

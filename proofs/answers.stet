@@ -132,3 +132,103 @@ pub proof fn center_is_on_screen(one: Match, screen: Picture, reference: Referen
   claim one.bounds.y + one.bounds.height <= screen.height
   claim 0 <= one.center().x < screen.width, 0 <= one.center().y < screen.height
 }
+
+// They're the same, leaving aside their difference pictures.
+spec fn are_same_misses(a: Miss, b: Miss) -> Bool {
+  match a {
+    :closest(near) => b is :closest(other) and near.place == other.place
+    :blank_screen => b is :blank_screen
+    :screen_too_small => b is :screen_too_small
+  }
+}
+
+spec fn are_same_matches(a: Matches, b: Matches) -> Bool {
+  if a is :missing(why) { b is :missing(other) and are_same_misses(why, other) } else { a == b }
+}
+
+spec fn are_same_outcomes(a: Outcome, b: Outcome) -> Bool {
+  if a is :missing(why) { b is :missing(other) and are_same_misses(why, other) } else { a == b }
+}
+
+proof fn plain_miss_is_unique(
+  a: Miss,
+  b: Miss,
+  region: Rect?,
+  screen: Picture,
+  reference: Reference,
+  min_score: Score,
+) {
+  require is_plain_miss(a, region, screen, reference, min_score)
+  require is_plain_miss(b, region, screen, reference, min_score)
+  claim are_same_misses(a, b)
+
+  if a is :closest(near) { hit_needs_room(near.place, region, screen, reference) }
+  if b is :closest(near) { hit_needs_room(near.place, region, screen, reference) }
+}
+
+proof fn hit_needs_room(one: Match, region: Rect?, screen: Picture, reference: Reference) {
+  require one.is_real_in(region, screen, reference)
+  claim reference.at_scale(one.scale) is some(sized) and is_room_for(sized.bounds, region, screen)
+
+  center_is_on_screen(one, screen, reference)
+}
+
+// Only one answer meets `find_all`'s claims.
+proof fn plain_answer_is_unique(
+  a: Matches,
+  b: Matches,
+  region: Rect?,
+  screen: Picture,
+  reference: Reference,
+  min_score: Score,
+) {
+  require is_plain_answer(a, region, screen, reference, min_score)
+  require is_plain_answer(b, region, screen, reference, min_score)
+  claim are_same_matches(a, b)
+
+  if a is :found(all) { hit_needs_room(all[0], region, screen, reference) }
+  if b is :found(all) { hit_needs_room(all[0], region, screen, reference) }
+  if a is :found(these) and b is :found(those) {
+    plain_matches_are_unique(these, those, region, screen, reference, min_score)
+  }
+
+  if a is :missing(why) and b is :missing(other) {
+    plain_miss_is_unique(why, other, region, screen, reference, min_score)
+  }
+}
+
+spec fn places_of(outcome: Outcome) -> [Match] {
+  match outcome {
+    :found(only) => [only]
+    :ambiguous(all) => all
+    :missing(_) => []
+  }
+}
+
+// And only one meets `find_one`'s.
+proof fn plain_outcome_is_unique(
+  a: Outcome,
+  b: Outcome,
+  region: Rect?,
+  screen: Picture,
+  reference: Reference,
+  min_score: Score,
+  margin: Margin,
+) {
+  require is_plain_outcome(a, region, screen, reference, min_score, margin)
+  require is_plain_outcome(b, region, screen, reference, min_score, margin)
+  claim are_same_outcomes(a, b)
+
+  spec these = places_of(a)
+  spec those = places_of(b)
+  if these.size >= 1 { hit_needs_room(these[0], region, screen, reference) }
+  if those.size >= 1 { hit_needs_room(those[0], region, screen, reference) }
+  if these.size >= 1 and those.size >= 1 {
+    prove these[0].score == those[0].score
+    plain_matches_are_unique(these, those, region, screen, reference, these[0].score - margin)
+  }
+
+  if a is :missing(why) and b is :missing(other) {
+    plain_miss_is_unique(why, other, region, screen, reference, min_score)
+  }
+}
