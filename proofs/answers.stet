@@ -161,16 +161,11 @@ proof fn plain_miss_is_unique(
   require is_plain_miss(a, region, screen, reference, min_score)
   require is_plain_miss(b, region, screen, reference, min_score)
   claim are_same_misses(a, b)
-
-  if a is :closest(near) { hit_needs_room(near.place, region, screen, reference) }
-  if b is :closest(near) { hit_needs_room(near.place, region, screen, reference) }
 }
 
 proof fn hit_needs_room(one: Match, region: Rect?, screen: Picture, reference: Reference) {
   require one.is_real_in(region, screen, reference)
   claim reference.at_scale(one.scale) is some(sized) and is_room_for(sized.bounds, region, screen)
-
-  center_is_on_screen(one, screen, reference)
 }
 
 // Only one answer meets `find_all`'s claims.
@@ -190,10 +185,6 @@ proof fn plain_answer_is_unique(
   if b is :found(all) { hit_needs_room(all[0], region, screen, reference) }
   if a is :found(these) and b is :found(those) {
     plain_matches_are_unique(these, those, region, screen, reference, min_score)
-  }
-
-  if a is :missing(why) and b is :missing(other) {
-    plain_miss_is_unique(why, other, region, screen, reference, min_score)
   }
 }
 
