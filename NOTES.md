@@ -1,7 +1,7 @@
 # Notes
 
 ## Open questions
-- **Does a transparent border have to be inside the region?** The ticket says that "the whole reference" has to be. But then a border would change an outcome, against rule 8, and a match wouldn't be found again in its own bounds. So only the bounds have to be inside, as they only have to be on the screen. It makes no difference to a reference that has no border.
+- **Does a transparent border have to be inside the region?** The ticket says that "the whole reference" has to be. But then a border would change an outcome, against rule 8, and a match wouldn't be found again in its own bounds. So only the bounds have to be inside, as they only have to be on the screen. It makes no difference to a reference that has no transparent pixels.
 
 ## Rules that always hold
 The searched area is the part of my region that's on the screen, or the whole screen if I give no region. A position is in it if the reference's bounds are, at that scale.

@@ -27,8 +27,8 @@ That prints `click at (3, 1)`. demo/main.stet is a longer program, with a match,
 | `Reference.new(picture, min_alpha = 255)` | Prepares a picture to look for. A pixel whose alpha is under `min_alpha` is transparent, so a partly transparent one is ignored unless you lower that. It fails if the rest are featureless. |
 | `reference.with_scales(scales)` | Prepares it for a list of display scales, which both searches then use. See [Scales](#scales). |
 | `reference.at_scale(scale)` | Gives the reference at one of its scales, or none if that wasn't listed. |
-| `find_one(screen, reference, min_score = 0.9, margin = 0.02)` | Returns `:found(match)`, `:missing(why)`, or `:ambiguous(matches)` if a separate place scores within the margin of the best. |
-| `find_all(screen, reference, min_score = 0.9)` | Returns `:found(matches)`, best first, or `:missing(why)`. Of equal scores the larger scale is first, and then they go in reading order. |
+| `find_one(screen, reference, min_score = 0.9, margin = 0.02, region = none)` | Returns `:found(match)`, `:missing(why)`, or `:ambiguous(matches)` if a separate place scores within the margin of the best. See [Regions](#regions) for searching a part of the screen. |
+| `find_all(screen, reference, min_score = 0.9, region = none)` | Returns `:found(matches)`, best first, or `:missing(why)`. Of equal scores the larger scale is first, and then they go in reading order. |
 | `reference.score_at(screen, x, y)` | Scores one position, at the size that it was cut. For another, use `at_scale` first. |
 
 - **A match** has the `x` and `y` of the reference's top left corner, the `bounds` of its visible pixels, a `center()` to click, a `score` and a `scale`. The center is the middle of the bounds, even where that's transparent, as in a ring.
@@ -63,6 +63,30 @@ That prints `found at (0, 0) at scale 200 with score 1.000000`. A match's corner
 - **A list is refused** with `:empty`, `:out_of_range(scale)`, or `:featureless(scale)` if the reference is featureless there or has no pixels left. That's the smallest such scale.
 - **`with_scales` replaces any earlier list,** and always starts from the picture that was cut. What `at_scale` gives is a reference like any other, whose own scale is 100.
 
+## Regions
+Give either search a `region` to look in one part of the screen, such as a row of a table. It's a `Rect` in the screen's pixels, like the one that you crop with, or a match's `bounds`.
+
+```stet
+import you/iconfind { Picture, Rect, Reference }
+
+fn main() {
+  delete = Reference.new(Picture.new(2, 2, [0, 255, 255, 0], :gray))
+
+  // A table of three rows, each two pixels tall, with the icon at its right end.
+  row = [u8(60), 60, 20, 90, 60, 60, 90, 20]
+  screen = Picture.new(4, 6, concat([row, row, row]), :gray)
+
+  second_row = Rect { x: 0, y: 2, width: screen.width, height: 2 }
+  Console.print("{iconfind.find_one(screen, delete, region: second_row)}")
+}
+```
+That prints `found at (2, 2) with score 1.000000`. Every corner, bounds and center is still in the screen's pixels.
+
+- **A position is tried only if the reference's bounds, at that scale, are inside the region.** They may touch its edges. A transparent border may hang out of it, as it may off the screen, so a match is found again in its own `bounds`.
+- **Other positions play no part.** They aren't matches, rivals or the closest miss, and no hit is merged into them.
+- **A region may reach past the screen's right or bottom.** Only the part that's on the screen counts.
+- **A miss is about that part.** It's `:screen_too_small` if the bounds don't fit there at any scale, as when the region is empty or off the screen. It's `:blank_screen` if they fit and no position has a score.
+
 ## Speed
 A search scores few positions exactly. Summed-area tables rule out flat regions, and coarse sketches of the reference rule out places that can't beat the best so far. Where too many are left, as when the reference isn't there, Fourier transforms estimate their scores within a known error. Dot product instructions score the rest, 64 neighboring positions at once, and all cores share the work. None of that changes an answer.
 
@@ -78,6 +102,7 @@ bench/suite.stet times 600 searches on an application's screens, a quarter of th
 
 - **Prepare a reference once.** `Reference.new` takes under a millisecond for an icon or a button, and about 5 ms for a dialog. Five scales from 100 to 200 take about 1 ms more for an icon, and 80 ms for a dialog.
 - **Five scales take no longer than five searches,** since each scale starts from the best score so far. In bench/scales.stet they take about half as long if the reference is there, and 80% to 95% as long if it isn't. A blank screen takes the same either way. On one core, a screen with millions of hits can take up to 15% longer. All 376 scales take about 1 s for a 32×32 icon at 4K.
+- **A search's time goes by its region's size.** It takes about as long as searching a screen of that size. In bench/regions.stet, an icon in one row of a 4K screen takes 0.15 ms, and in nearly all of it 7 ms.
 - **Ties are slow,** since each has to be scored. bench/main.stet has such cases: a reference that matches half the positions of a 1080p screen takes about 110 ms. A bare gradient ties all over, so on a 4K screen of nothing else, a miss takes up to 3 s for a detailed 600×300 reference, and 20 s for 1900×1000.
 - **So is a ragged outline.** With a tenth of its pixels transparent at random, a 600×300 reference that isn't there takes 6 s at 4K, and up to 30 s if the screen ties too. A blank screen is still quick.
 - **Memory.** Each core works on a small part of the screen, whose size grows with the reference's. On four cores, the suite's searches need about 28 MB at their peak, for a dialog that isn't there.
@@ -91,14 +116,15 @@ Each proof is about the calls that return. None says that a call can't panic.
 - Repainting a picture's transparent pixels gives the very same reference. What the screen shows behind them doesn't change `score_at`.
 - Nor does adding the same number of levels to each gray behind the visible pixels, or taking it off.
 - `with_scales` gives the resized reference at each scale that's listed, and at no other. A list is refused only if it's empty, has a scale out of range, or has one where resizing gives nothing, and the smallest is named. The resizing itself is only tested. With no list, a reference has the scale 100 alone.
-- A transparent border around a picture only moves its reference's bounds, and shifts the positions of its scores. Neither a border nor the order and repeats of a list change what's inside the bounds at any scale. So for a given lowest score, a plain scan's matches keep their scales, bounds, scores and order.
+- A transparent border around a picture only moves its reference's bounds, and shifts the positions of its scores. Neither a border nor the order and repeats of a list change what's inside the bounds at any scale. So for a given lowest score and region, a plain scan's matches keep their scales, bounds, scores and order.
 - `find_all`'s matches come best first, and any two are separate.
 
-**The searches, provided that the vector arithmetic is right.** That's three things, which are only tested, and are listed below. A plain scan calls `score_at` for each position where the reference's bounds fit, at each of its scales, and passes over the flat ones.
+**The searches, provided that the vector arithmetic is right.** That's three things, which are only tested, and are listed below. A plain scan calls `score_at` for each position where the reference's bounds fit on the screen, and in the region if there is one, at each of its scales, and passes over the flat ones.
 - `find_all` and `find_one` give exactly a plain scan's positions, scales, scores and bounds, with ties from the largest scale down, and then in reading order. A hit is only dropped for a match that's at least as good, and isn't separate from it.
-- `find_one` gives a lone answer only if it beats every separate position on the screen, at every scale, by more than the margin, even one that's under the minimum. If it's ambiguous, the best place reaches the minimum, and each rival is separate and within the margin.
-- There's a miss only if no position reaches the minimum. It's the closest, and the first in that order of those that tie. A screen is only called blank if no position has a score, or too small if the bounds don't fit at any scale.
-- The bounds and the center of each match, and of the closest miss, are on the screen.
+- `find_one` gives a lone answer only if it beats every separate position in the searched area, at every scale, by more than the margin, even one that's under the minimum. If it's ambiguous, the best place reaches the minimum, and each rival is separate and within the margin.
+- There's a miss only if no position reaches the minimum. It's the closest, and the first in that order of those that tie. The searched area is only called blank if no position has a score, or too small if the bounds don't fit at any scale.
+- The bounds and the center of each match, and of the closest miss, are on the screen, and in the region.
+- Two screens of one size that have the same grays in the region get the same matches, rivals, closest miss or reason for a miss. That they get the same difference picture is only tested.
 
 So no position is lost by the rising bar, by passing it from one scale to the next, by joining the cores' results, by cutting the screen into zones, tiles and blocks, or by the plan's choice of methods.
 
@@ -111,12 +137,14 @@ So no position is lost by the rising bar, by passing it from one scale to the ne
   1. A block's shortlist has each position that reaches the bar, and its scores are `score_at`'s (shortlist.stet). That includes converting rows to gray, finding a shape's corners, and putting the proved totals together.
   2. A sketch's rating never rules out a position that reaches the bar (cells.stet). That includes scaling its weights so that their totals don't wrap.
   3. Nor does an estimate by Fourier transforms (estimate.stet).
-- **The searches from end to end.** They're compared with an independent plain one on generated screens, and so is each of the scan's methods. The optimized build is compared with a plain scan on parts of the suite's screens, for icons, buttons and dialogs. Each comparison is also made at several scales, for icons. They put the minimum and the margin exactly at a rival's score, and just past it. The optimized build's answers are also checked at 1080p and 4K.
+- **The searches from end to end.** They're compared with an independent plain one on generated screens, and so is each of the scan's methods. The optimized build is compared with a plain scan on parts of the suite's screens, for icons, buttons and dialogs. Each comparison is also made at several scales, for icons, and in regions. They put the minimum and the margin exactly at a rival's score, and just past it. The optimized build's answers are also checked at 1080p and 4K.
 - **Resizing:** the grays, the transparent pixels, the size and border, and which scales are featureless. It's compared with an independent plain version.
 - **That a border changes no whole answer,** including a refusal, a miss and its difference picture. Generated icons are searched for with a border and without, and at several scales are compared with the plain search.
 - **The score's formula,** which windows are too flat to have one, and that a change of contrast doesn't hide an icon.
 - **A pixel's gray and alpha** in each format, which the proofs take as given. Also cropping.
 - **The difference picture,** against known changes of lighting with a part of the icon covered, and against a plain version.
+- **That repainting the screen outside a region changes no whole answer,** including a difference picture.
+- **That a region takes about as long as a crop of it,** and gives the crop's answer, shifted. The test allows three times as long and a millisecond, for noise.
 - **That five scales take no longer than five searches** if the reference is there. Otherwise the test allows twice as long, for noise.
 - **That a blank screen is ruled out quickly,** for references of several sizes with ragged outlines.
 
