@@ -108,25 +108,26 @@ bench/suite.stet times 600 searches on an application's screens, a quarter of th
 - **Memory.** Each core works on a small part of the screen, whose size grows with the reference's. On four cores, the suite's searches need about 28 MB at their peak, for a dialog that isn't there.
 
 ## What's proved
-Each proof is about the calls that return. None says that a call can't panic.
+Each proof is about the calls that return. None says that a call can't panic. They all take a pixel's gray and alpha, the score's formula and the resizing as given, and those are only tested.
 
 **References and scores**
 - A reference is refused if it has no visible pixel, or if their standard deviation is under one gray level. Any other is accepted.
 - A reference's bounds are the smallest box around its visible pixels, and `center()` is in the middle of a match's bounds.
 - Repainting a picture's transparent pixels gives the very same reference. What the screen shows behind them doesn't change `score_at`.
-- Nor does adding the same number of levels to each gray behind the visible pixels, or taking it off.
-- `with_scales` gives the resized reference at each scale that's listed, and at no other. A list is refused only if it's empty, has a scale out of range, or has one where resizing gives nothing, and the smallest is named. The resizing itself is only tested. With no list, a reference has the scale 100 alone.
-- A transparent border around a picture only moves its reference's bounds, and shifts the positions of its scores. Neither a border nor the order and repeats of a list change what's inside the bounds at any scale. So for a given lowest score and region, a plain scan's matches keep their scales, bounds, scores and order.
+- `score_at` doesn't change if every gray behind the visible pixels goes up or down by the same amount. That a change of contrast doesn't hide an icon is only tested.
+- `with_scales` gives the resized reference at each scale that's listed, and at no other. With no list, a reference has the scale 100 alone.
+- A list of scales is refused only if it's empty, has a scale out of range, or has one that resizing turns down. The smallest such scale is named. That resizing turns down just the featureless ones is only tested.
+- Adding a transparent border moves a reference's bounds within its picture. It doesn't change what's inside them at any scale, or how that scores anywhere on the screen. Nor do the order and repeats of a list of scales.
 - `find_all`'s matches come best first, and any two are separate.
 
-**The searches, provided that the vector arithmetic is right.** That's three things, which are only tested, and are listed below. A plain scan calls `score_at` for each position where the reference's bounds fit on the screen, and in the region if there is one, at each of its scales, and passes over the flat ones.
-- `find_all` and `find_one` give exactly a plain scan's positions, scales, scores and bounds, with ties from the largest scale down, and then in reading order. A hit is only dropped for a match that's at least as good, and isn't separate from it.
-- `find_one` gives a lone answer only if it beats every separate position in the searched area, at every scale, by more than the margin, even one that's under the minimum. If it's ambiguous, the best place reaches the minimum, and each rival is separate and within the margin.
-- There's a miss only if no position reaches the minimum. It's the closest, and the first in that order of those that tie. The searched area is only called blank if no position has a score, or too small if the bounds don't fit at any scale.
+**The searches, provided that their vector arithmetic is right.** That arithmetic is only tested, as the next section says. The searches are proved against a *plain scan*, which calls `score_at` at each of the reference's scales, for each position that puts its bounds on the screen, and in the region if there is one. It passes over flat positions.
+- `find_all` and `find_one` give exactly a plain scan's positions, scales, scores and bounds. Of equal scores the larger scale is first, and then they go in reading order. A position that scores well enough is only left out for a match that's at least as good, and isn't separate from it.
+- `find_one` gives a lone answer only if it reaches the minimum, and beats every separate position by more than the margin. That includes positions at other scales, and those under the minimum.
+- If `find_one` is ambiguous, the best place reaches the minimum, and each rival is separate from it and within the margin.
+- There's a miss only if no position reaches the minimum. The closest miss is the position that scored best, with ties settled as for matches. The searched area is only called blank if no position has a score, or too small if the bounds don't fit at any scale.
 - The bounds and the center of each match, and of the closest miss, are on the screen, and in the region.
-- Two screens of one size that have the same grays in the region get the same matches, rivals, closest miss or reason for a miss. That they get the same difference picture is only tested.
-
-So no position is lost by the rising bar, by passing it from one scale to the next, by joining the cores' results, by cutting the screen into zones, tiles and blocks, or by the plan's choice of methods.
+- A transparent border, or the order and repeats of a list of scales, doesn't change the scales, bounds, scores or order of `find_all`'s matches. That a border changes no refusal, ambiguity or miss is only tested.
+- What the screen shows outside the region doesn't change the matches, the rivals, the closest miss or the reason for a miss. That it doesn't change the difference picture is only tested.
 
 **Parts of that arithmetic.** These stand alone, and don't add up to a proof of it.
 - The 32-bit totals of the reference's dot products are exact, though the instruction wraps.
