@@ -187,11 +187,16 @@ fn target_and_room(edit rng: Rng, scene: Int) -> (Canvas, (Int, Int)) {
 }
 
 // Draws one icon anew at a few scales, as displays would, and looks for it at those and others.
+// None is featureless, so a refusal is a disagreement.
 fn agrees_at_scales(edit rng: Rng, desktop: Picture) -> Bool {
-  (style, side, is_solid) = (rng.below(1000), rng.between(12, 32), rng.chance(0.5))
+  (style, least_side, is_solid) = (rng.below(1000), rng.between(12, 32), rng.chance(0.5))
   scales = List.filled_by(rng.between(2, 5), _ => {
     if rng.chance(0.7) { 25 * rng.between(4, 8) } else { rng.between(50, 250) }
   })
+
+  // One that's shrunk keeps 15 pixels a side, which leaves plenty if it's round and has a hole.
+  side = scales.filter(scale => scale < 100).map(scale => max(least_side, 1500 / scale)).max()
+    else least_side
 
   var canvas = cut_from(edit rng, desktop, rng.between(200, 300), rng.between(100, 200))
   for _ in 0..rng.below(4) {
@@ -204,7 +209,7 @@ fn agrees_at_scales(edit rng: Rng, desktop: Picture) -> Bool {
   }
 
   target = bordered(edit rng, styled_icon(style, side, is_solid))
-  reference = Reference.new(target.picture()).with_scales(scales) catch _ { return true }
+  reference = Reference.new(target.picture()).with_scales(scales) catch _ { return false }
   agrees(edit rng, canvas.picture(), reference)
 }
 

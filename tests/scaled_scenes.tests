@@ -62,15 +62,17 @@ fn Case.expect_agreement(self, reference: Reference, min_score: Score, margin: M
 }
 
 // Puts some copies of the icon on the screen, at any of the scales, and searches all of it, and
-// then a region.
-fn try_scene(edit rng: Rng, take screen: Canvas, bare: Canvas, scales: [Int]) {
+// then a region. If the list is refused, it goes on without the scales that are at fault.
+fn try_scene(edit rng: Rng, take screen: Canvas, bare: Canvas, listed: [Int]) {
   icon = bare.bordered(any_border(edit rng))
   unscaled = Reference.new(icon.picture()) catch _ { return }
-  if scales.filter(scale => plain.is_featureless(plain.resized(icon, scale))).min() is some(least) {
-    expect unscaled.with_scales(scales) fails :featureless(scale) and scale == least
-    return
+  refused = listed.filter(scale => plain.is_featureless(plain.resized(icon, scale)))
+  if refused.min() is some(least) {
+    expect unscaled.with_scales(listed) fails :featureless(scale) and scale == least
   }
 
+  scales = listed.filter(scale => not refused.has(scale))
+  if scales.is_empty() { return }
   for _ in 0..rng.below(4) {
     var worn = plain.resized(bare, scales[rng.below(scales.size)])
     if rng.chance(0.5) { worn.pixels[rng.below(worn.pixels.size)].0 ^= 64 }
@@ -116,6 +118,25 @@ test "small screens give a plain scan's answers at any scales" (seed: u64) {
   var screen = speckled(edit rng, rng.between(1, 22), rng.between(1, 16))
   if rng.chance(0.5) { add_boxes(edit rng, edit screen) }
   try_scene(edit rng, screen, icon, scales)
+}
+
+test "references that are shrunk give a plain scan's answers" (seed: u64) {
+  set_time_limit(120s)
+  var rng = random.new(seed)
+
+  // At the least scale it has about 80 to 140 pixels, in a box of any shape.
+  least = [rng.between(25, 99), rng.between(90, 99), 25 * rng.between(1, 3)][rng.below(3)]
+  height = rng.between(1, 14)
+  width = rng.between(80, 140).ceil_div(height)
+  var icon = speckled(edit rng, (100 * width).ceil_div(least), (100 * height).ceil_div(least))
+  add_boxes(edit rng, edit icon)
+  if rng.chance(0.2) { round_off(edit icon) }
+  for _ in 0..rng.below(4) { icon.pixels[rng.below(icon.pixels.size)].1 = 0 }
+  others = List.filled_by(rng.below(4), _ => least + rng.below([10, 80][rng.below(2)]))
+
+  var screen = speckled(edit rng, width + rng.between(-1, 20), height + rng.between(0, 10))
+  if rng.chance(0.5) { add_boxes(edit rng, edit screen) }
+  try_scene(edit rng, screen, icon, others + [least])
 }
 
 test "references that have sketches give a plain scan's answers at several scales" {
