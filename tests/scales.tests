@@ -21,6 +21,21 @@ fn checkers() -> Canvas {
   Canvas { width: 2, height: 2, pixels: [(0, 255), (255, 255), (255, 255), (0, 255)] }
 }
 
+// A square outline of 8 by 8, in the middle of 16 by 16.
+fn box() -> Canvas {
+  var canvas = Canvas.new(16, 16, 255)
+  canvas.stamp(Canvas.new(8, 8, 0), 4, 4)
+  canvas.stamp(Canvas.new(6, 6, 255), 5, 5)
+  canvas
+}
+
+// Black on the left, and white on the right.
+fn halves(width: Size, height: Size) -> Canvas {
+  var canvas = Canvas.new(width, height, 255)
+  canvas.stamp(Canvas.new(width / 2, height, 0), 0, 0)
+  canvas
+}
+
 test "a button is found at twice its size, and neighboring scales aren't its rivals" {
   var canvas = Canvas.new(30, 20, 255)
   canvas.stamp(doubled(button()), 4, 3)
@@ -112,6 +127,41 @@ test "a list is refused for its smallest scale that's at fault" {
   expect small.with_scales([100, 50, 25]) fails :featureless(25)
   expect small.with_scales([400]) succeeds
   expect at_scales(button(), [50]) succeeds
+}
+
+test "a box isn't found at a full stop" {
+  var screen = Canvas.new(40, 30, 255)
+  screen.stamp(Canvas.new(2, 2, 0), 20, 10)
+  expect at_scales(box(), [25, 100]) fails :featureless(25)
+  expect find_one(screen.picture(), at_scales(box(), [100])).text()
+    == "no match: the closest miss is (10, 0) with score 0.258599"
+}
+
+test "a square can be shrunk to 9 by 9, and no further" {
+  expect (try at_scales(box(), [57]).at_scale(57)).bounds
+    == Rect { x: 0, y: 0, width: 9, height: 9 }
+  expect at_scales(box(), [56]) fails :featureless(56)
+  expect at_scales(box(), [100, 50, 40]) fails :featureless(40)
+  expect at_scales(box(), [50, 401]) fails :out_of_range(401)
+}
+
+test "only visible pixels count toward the 81 that shrinking has to leave" {
+  border: [Size; 4] = each([0; 4], [10; 4])
+  var icon = halves(18, 18)
+  expect at_scales(icon.bordered(border), [50]) succeeds
+
+  icon.pixels[4 * 18 + 4].1 = 0
+  expect at_scales(icon.bordered(border), [50]) fails :featureless(50)
+}
+
+test "the 81 pixels may be in one row" {
+  expect at_scales(halves(162, 2), [50]) succeeds
+  expect at_scales(halves(160, 2), [50]) fails :featureless(50)
+}
+
+test "a reference that isn't shrunk may have any number of pixels" {
+  expect at_scales(halves(6, 5), [99]) fails :featureless(99)
+  expect at_scales(halves(6, 5), [100, 101]) succeeds
 }
 
 test "a refusal of scales says why" {
