@@ -31,6 +31,12 @@ pub type Reference {
   claim @bounds.width >= 1, @bounds.height >= 1, @grays.size == @bounds.width * @bounds.height
   claim @moments.count == visible_count(@grays), @moments.sum == gray_sum(@grays)
   claim @moments.squares == square_sum(@grays)
+  claim every scale, sized in @scaled { sized.is_large_enough(scale) }
+
+// It wasn't shrunk to fewer than 81 visible pixels.
+internal spec fn Reference.is_large_enough(self, scale: Scale) -> Bool {
+  scale >= 100 or visible_count(@grays) >= 81
+}
 
 // It has the picture's size, the smallest box around its visible pixels, and all that's in that
 // box.

@@ -133,6 +133,12 @@ pub proof fn center_is_on_screen(one: Match, screen: Picture, reference: Referen
   claim 0 <= one.center().x < screen.width, 0 <= one.center().y < screen.height
 }
 
+// And none of them comes from a reference that was shrunk to too few pixels.
+pub proof fn match_is_large_enough(one: Match, screen: Picture, reference: Reference) {
+  require one.is_real(screen, reference)
+  claim reference.at_scale(one.scale) is some(sized) and sized.is_large_enough(one.scale)
+}
+
 // They're the same, leaving aside their difference pictures.
 spec fn are_same_misses(a: Miss, b: Miss) -> Bool {
   match a {

@@ -100,6 +100,11 @@ pub fn resized(icon: Canvas, scale: Int) -> Canvas {
   inside.bordered(border)
 }
 
+pub fn is_featureless_at(icon: Canvas, scale: Int) -> Bool {
+  sized = resized(icon, scale)
+  is_featureless(sized) or (scale < 100 and opaque_pixels(sized).size < 81)
+}
+
 // Keeps each position that's half the visible box away from each better one that was kept.
 pub fn separate(ranked: [Place], icon: Canvas) -> List<Place> {
   width = extent(opaque_pixels(icon).map(pixel => pixel.0))

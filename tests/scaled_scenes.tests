@@ -66,7 +66,7 @@ fn Case.expect_agreement(self, reference: Reference, min_score: Score, margin: M
 fn try_scene(edit rng: Rng, take screen: Canvas, bare: Canvas, listed: [Int]) {
   icon = bare.bordered(any_border(edit rng))
   unscaled = Reference.new(icon.picture()) catch _ { return }
-  refused = listed.filter(scale => plain.is_featureless(plain.resized(icon, scale)))
+  refused = listed.filter(scale => plain.is_featureless_at(icon, scale))
   if refused.min() is some(least) {
     expect unscaled.with_scales(listed) fails :featureless(scale) and scale == least
   }
