@@ -9,7 +9,7 @@ The searched area is the part of my region that's on the screen, or the whole sc
 1. I'm never given one match when a separate place in the searched area, at any of my scales, scores within the margin of it, even if that place is just under my minimum score, or at the area's edge.
 2. My answers are exactly those of a plain scan of every position in the searched area, at every scale that I list, in whatever order I list them.
 3. Transparent pixels never affect a score: neither their color in the reference, nor what the screen shows behind them.
-4. A featureless reference is refused, and so is a list of scales if the reference is featureless at any of them.
+4. A featureless reference is refused, and so is a list of scales if the reference is featureless at any of them. At a scale under 100, that includes having fewer than 81 visible pixels there, so I'm never given a match from a reference that was shrunk to fewer.
 5. A brighter, darker or paler screen doesn't hide my icon, as long as that doesn't leave it flat, or clip its pattern away.
 6. Matches come best first, then the larger scale first, then in reading order. Any two are separate: the exact middles of their bounds are at least half the smaller width apart across, or half the smaller height apart down. A hit is only dropped for a match that's closer than that, and at least as good.
 7. If nothing matches, I'm shown the place that came closest in the searched area, at any of my scales.

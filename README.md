@@ -60,7 +60,8 @@ That prints `found at (0, 0) at scale 200 with score 1.000000`. A match's corner
 - **Expect lower scores, above all for text,** which a display draws anew at each scale. Resized from 100%, one application's toolbar icons scored from 0.88 to 0.98, and its buttons from 0.64 to 0.88. So the default minimum of 0.9 would miss all those buttons and some of the icons. Pass a lower `min_score` for them.
 - **Hits of all scales are merged together,** from the best down. An icon that scores well at two neighboring scales is one place, and a small and a large copy side by side are two. The minimum and the margin apply across the scales. A scale whose bounds don't fit on the screen is passed over.
 - **What's inside the bounds is resized,** once it's gray. Its width and height are multiplied by the scale and rounded down, and so is each side of a transparent border. Counting from the bounds' top left corner, a new pixel is the mean of the area that it covers, rounded with halves up. It's transparent if it covers any part of a transparent pixel.
-- **A list is refused** with `:empty`, `:out_of_range(scale)`, or `:featureless(scale)` if the reference is featureless there or has no pixels left. That's the smallest such scale.
+- **A list is refused** with `:empty`, `:out_of_range(scale)`, or `:featureless(scale)` if the reference is featureless there. That's the smallest such scale.
+- **Shrinking has to leave 81 visible pixels,** as a solid 9×9 has, or the reference is featureless at that scale. So few pixels can't tell icons apart: at 25, a 16×16 picture of a box would match a full stop with a score of 1. A solid 16×16 icon can go down to 57, and a 32×32 one to 29. Scales of 100 and over have no such limit, however small the reference is.
 - **`with_scales` replaces any earlier list,** and always starts from the picture that was cut. What `at_scale` gives is a reference like any other, whose own scale is 100.
 
 ## Regions
@@ -116,7 +117,8 @@ Each proof is about the calls that return. None says that a call can't panic. Th
 - Repainting a picture's transparent pixels gives the very same reference. What the screen shows behind them doesn't change `score_at`.
 - `score_at` doesn't change if every gray behind the visible pixels goes up or down by the same amount. That a change of contrast doesn't hide an icon is only tested.
 - `with_scales` gives the resized reference at each scale that's listed, and at no other. With no list, a reference has the scale 100 alone.
-- A list of scales is refused only if it's empty, has a scale out of range, or has one that resizing turns down. The smallest such scale is named. That resizing turns down just the featureless ones is only tested.
+- At each of its scales under 100, a reference has at least 81 visible pixels. So the matches and the closest miss that are described below never come from one that was shrunk to fewer.
+- A list of scales is refused only if it's empty, has a scale out of range, has one under 100 that leaves fewer than 81 visible pixels, or has one that resizing turns down. The smallest such scale is named. That resizing turns down just those that are flat, or have no visible pixel, is only tested.
 - Adding a transparent border moves a reference's bounds within its picture. It doesn't change what's inside them at any scale, or how that scores anywhere on the screen. Nor do the order and repeats of a list of scales.
 - `find_all`'s matches come best first, and any two are separate.
 

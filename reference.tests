@@ -126,6 +126,11 @@ test "a resized pixel is transparent if it covers any part of one that was" {
   expect rows_of(half) == ["0 255 T"] and half.bounds == Rect { x: 0, y: 0, width: 2, height: 1 }
 }
 
+test "a reference that can be resized is still refused if too few pixels are left" {
+  (grays, scale) = each(("0 255 0 101", 50), ("0 255 0 101", 75), ("0 0 255 255 T 90", 50))
+  expect two_rows(grays).with_scales([scale]) fails :featureless(named) and named == scale
+}
+
 test "resizing agrees with a plain version" (seed: u64, any_scale: Scale) {
   var rng = random.new(seed)
   scale = [any_scale, rng.between(25, 400), 25 * rng.between(1, 8)][rng.below(3)]

@@ -2,11 +2,15 @@
 
 part of reference
 
+// A reference that's shrunk to fewer visible pixels than this matches things that aren't it, such
+// as a full stop.
+const min_shrunk_pixels = 81
+
 // Why a list of scales is refused. If several of them are at fault, it has the smallest.
 pub type BadScales =
   | empty
   | out_of_range(Int)
-  // The reference is featureless at this scale, or has no pixels left.
+  // The reference is flat at this scale, or has been shrunk to fewer than 81 visible pixels.
   | featureless(Scale)
 
 BadScales is Shown {
@@ -44,8 +48,8 @@ pub fn Reference.with_scales(self, scales: [Int]) -> Reference fails BadScales {
   }
 
   claim if fails :featureless(scale) {
-    scales.has(scale) and @resized(scale) is none and every other in scales {
-      25 <= other <= 400 and (other >= scale or @resized(other) is not none)
+    scales.has(scale) and not is_usable(@resized(scale), scale) and every other in scales {
+      25 <= other <= 400 and (other >= scale or is_usable(@resized(other), other))
     }
   }
 
@@ -58,15 +62,21 @@ pub fn Reference.with_scales(self, scales: [Int]) -> Reference fails BadScales {
   for scale in min_scale..max_scale + 1 {
     invariant every other: Scale { scaled.has(other) == (other < scale and scales.has(other)) }
     invariant every other, sized in scaled {
-      @resized(other) is some(wanted) and identical(sized, wanted)
+      @resized(other) is some(wanted) and identical(sized, wanted) and sized.is_large_enough(other)
     }
 
     if scales.has(scale) {
-      scaled[scale] = @resized(scale) else fail :featureless(scale)
+      sized = @resized(scale) else fail :featureless(scale)
+      if scale < full_size and sized.moments.count < min_shrunk_pixels { fail :featureless(scale) }
+      scaled[scale] = sized
     }
   }
 
   Reference { ..self, scaled }
+}
+
+spec fn is_usable(resized: Reference?, scale: Scale) -> Bool {
+  resized is some(sized) and sized.is_large_enough(scale)
 }
 
 // The reference at one of its scales, which is a reference like any other. Returns none if that
@@ -82,7 +92,7 @@ internal fn Reference.scales(self) -> List<Scale> {
   if @scaled.is_empty() { [full_size] } else { @scaled.keys() }
 }
 
-// Returns none if it's featureless at this scale, or has no pixels left. The border is resized
+// Returns none if it's flat at this scale, or has no visible pixels left. The border is resized
 // apart from what's inside it, so it can't change a gray.
 fn Reference.resized(self, scale: Scale) -> Reference? {
   (width, height) = (resized_length(@bounds.width, scale), resized_length(@bounds.height, scale))

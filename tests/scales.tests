@@ -126,7 +126,7 @@ test "a list is refused for its smallest scale that's at fault" {
   expect small.with_scales([100, 50]) fails :featureless(50)
   expect small.with_scales([100, 50, 25]) fails :featureless(25)
   expect small.with_scales([400]) succeeds
-  expect at_scales(button(), [50]) succeeds
+  expect at_scales(button(), [50]) fails :featureless(50)
 }
 
 test "a box isn't found at a full stop" {
