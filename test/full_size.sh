@@ -9,3 +9,8 @@ stet build bench/scales.stet -o "$folder/scales"
 "$folder/scales"
 stet build bench/regions.stet -o "$folder/regions"
 "$folder/regions"
+stet build bench/ties.stet -o "$folder/ties"
+for scale_count in 1 5 21; do
+  "$folder/ties" one $scale_count
+  "$folder/ties" all $scale_count
+done

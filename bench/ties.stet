@@ -1,0 +1,61 @@
+// Searches a 4K screen where nearly every position is a hit, and checks the peak memory. That's the
+// whole process's, so each run makes one search.
+//
+//     ties one|all 1|5|21     a shaded button on a gradient, at that many scales
+import iconfind { Match, Picture, Reference, find_all, find_one }
+import unix { Process }
+
+data WrongAnswer { search: Text, answer: Text }
+data TooMuchMemory { search: Text, megabytes: Int, limit: Int }
+
+const width = 3840
+const height = 2160
+
+fn gray_picture(columns: Size, rows: Size, gray_at: fn(Int, Int) -> Int) -> Picture {
+  grays = List.filled_by(columns * rows, at => u8(gray_at(at % columns, at / columns)))
+  Picture.new(columns, rows, grays, :gray) catch _ { panic("each pixel has one byte") }
+}
+
+// Prints the figures of a search that has just ended.
+fn check_memory(search: Str, start: MonotonicTime, limit: Int) {
+  seconds = (Clock.monotonic() - start).float_seconds()
+  :ok(_, _, bytes) = Process.resource_usage() else panic("a process can see its own usage")
+  megabytes = bytes.ceil_div(1_000_000)
+  Console.print("{search.pad_end(44)}{"{megabytes}".pad_start(6)} MB {seconds.to_fixed(1)} s")
+  if megabytes > limit { fail TooMuchMemory { search, megabytes, limit } }
+}
+
+table expected(wants_all: Bool, scale_count: Int) -> Str {
+  _     | 1  => "5544 from (0, 10) with score 0.941008"
+  _     | 5  => "4283 from (0, 3) at scale 175 with score 0.959044"
+  false | 21 => "1513 from (0, 11) at scale 190 with score 0.960161"
+  true  | 21 => "1597 from (0, 11) at scale 190 with score 0.960161"
+  _     | _  => "an answer that nobody has recorded"
+}
+
+fn search_gradient(wants_all: Bool, scale_count: Size) {
+  screen = gray_picture(width, height, (_, y) => 220 - y * 180 / height)
+  button = gray_picture(120, 48, (x, y) => {
+    if 56 <= x < 64 and 22 <= y < 26 { 255 } else { 200 - 2 * y }
+  })
+
+  scales = List.filled_by(scale_count, number => 100 + number * 100 / max(scale_count - 1, 1))
+  reference = Reference.new(button).with_scales(scales)
+  search = "shaded button, {if wants_all { "all" } else { "one" }}, {scale_count.with_noun("scale", "scales")}"
+  start = Clock.monotonic()
+  places: List<Match> = if wants_all {
+    if find_all(screen, reference) is :found(all) { all } else { [] }
+  } else {
+    if find_one(screen, reference) is :ambiguous(all) { all } else { [] }
+  }
+
+  answer = if places.first() is some(best) { "{places.size} from {best}" } else { "no list" }
+  if answer != expected(wants_all, scale_count) { fail WrongAnswer { search, answer } }
+  check_memory(search, start, if scale_count <= 5 { 800 } else { 2200 })
+}
+
+fn main() {
+  [kind, digits] = Env.args() else panic("it takes two arguments")
+  number = digits.to_int() else panic("the second argument is a number")
+  search_gradient(kind == "all", number)
+}
