@@ -2,7 +2,9 @@
 // whole process's, so each run makes one search.
 //
 //     ties one|all 1|5|21     a shaded button on a gradient, at that many scales
+//     ties drawn SEED         a generated screen, with settings that make every position a hit
 import iconfind { Match, Picture, Reference, find_all, find_one }
+import random
 import unix { Process }
 
 data WrongAnswer { search: Text, answer: Text }
@@ -54,8 +56,31 @@ fn search_gradient(wants_all: Bool, scale_count: Size) {
   check_memory(search, start, if scale_count <= 5 { 800 } else { 2200 })
 }
 
+// Whichever way the hits lie, and whether or not their scores tie, a search needs eight bytes for
+// each position at each scale. It's allowed one scale more for moving them, and 100 MB for the
+// rest.
+fn search_drawn(seed: Size) {
+  var rng = random.new(seed)
+  (across, down) = [(1, 0), (0, 1), (rng.between(1, 5), rng.between(1, 5))][seed % 3]
+  noise = [1, 100][seed / 3 % 2]
+  screen = gray_picture(width, height, (x, y) => (across * x + down * y) % 150 + rng.below(noise))
+  icon = gray_picture(rng.between(16, 48), rng.between(16, 48), (_, _) => rng.below(256))
+  scales = List.filled_by(rng.between(1, 5), number => 100 + 10 * number)
+  reference = Reference.new(icon).with_scales(scales)
+  search = "drawn screen {seed}, {scales.size.with_noun("scale", "scales")}"
+  start = Clock.monotonic()
+  has_list = if seed % 2 == 0 {
+    find_all(screen, reference, -1) is :found(_)
+  } else {
+    find_one(screen, reference, -1, 2) is :ambiguous(_)
+  }
+
+  if not has_list { fail WrongAnswer { search, answer: "no list" } }
+  check_memory(search, start, 8 * width * height * (scales.size + 1) / 1_000_000 + 100)
+}
+
 fn main() {
   [kind, digits] = Env.args() else panic("it takes two arguments")
   number = digits.to_int() else panic("the second argument is a number")
-  search_gradient(kind == "all", number)
+  if kind == "drawn" { search_drawn(number) } else { search_gradient(kind == "all", number) }
 }

@@ -14,3 +14,6 @@ for scale_count in 1 5 21; do
   "$folder/ties" one $scale_count
   "$folder/ties" all $scale_count
 done
+for seed in 0 1 2 3 4 5; do
+  "$folder/ties" drawn $seed
+done
