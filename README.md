@@ -102,11 +102,23 @@ bench/suite.stet times 600 searches on an application's screens, a quarter of th
 `find_all` takes up to about twice as long for an icon or a button that's there, and three times for a dialog. For comparison, a plain scan for a 32×32 icon at 1080p takes 7 s.
 
 - **Prepare a reference once.** `Reference.new` takes under a millisecond for an icon or a button, and about 5 ms for a dialog. Five scales from 100 to 200 take about 1 ms more for an icon, and 80 ms for a dialog.
-- **Five scales take no longer than five searches,** since each scale starts from the best score so far. In bench/scales.stet they take about half as long if the reference is there, and 80% to 95% as long if it isn't. A blank screen takes the same either way. On one core, a screen with millions of hits can take up to 15% longer. All 376 scales take about 1 s for a 32×32 icon at 4K.
+- **Five scales take no longer than five searches,** since each scale starts from the best score so far. In bench/scales.stet they take about half as long if the reference is there, and 80% to 95% as long if it isn't. A blank screen takes the same either way. A screen with millions of hits can take up to 15% longer. All 376 scales take about 1 s for a 32×32 icon at 4K.
 - **A search's time goes by its region's size.** It takes about as long as searching a screen of that size. In bench/regions.stet, an icon in one row of a 4K screen takes 0.15 ms, and in nearly all of it 7 ms.
-- **Ties are slow,** since each has to be scored. bench/main.stet has such cases: a reference that matches half the positions of a 1080p screen takes about 110 ms. A bare gradient ties all over, so on a 4K screen of nothing else, a miss takes up to 3 s for a detailed 600×300 reference, and 20 s for 1900×1000.
+- **Ties are slow,** since each has to be scored. bench/main.stet has such cases: a reference that matches half the positions of a 1080p screen takes about 30 ms. A bare gradient ties all over, so on a 4K screen of nothing else, a miss takes up to 3 s for a detailed 600×300 reference, and 20 s for 1900×1000.
 - **So is a ragged outline.** With a tenth of its pixels transparent at random, a 600×300 reference that isn't there takes 6 s at 4K, and up to 30 s if the screen ties too. A blank screen is still quick.
-- **Memory.** Each core works on a small part of the screen, whose size grows with the reference's. On four cores, the suite's searches need about 28 MB at their peak, for a dialog that isn't there.
+
+## Memory
+Each core works on a small part of the screen, whose size grows with the reference's. On four cores, the suite's searches need about 28 MB at their peak, for a dialog that isn't there.
+
+**Ties take far more, and it grows with each scale.** Until they're merged, a search keeps eight bytes for each position that may be a match or a rival, at each scale. Most screens have few of those. But a shaded button scores well all over a gradient, and so does anything if the minimum is very low. That comes to 66 MB a scale at 4K, and 17 MB at 1080p. These are the peaks of the whole program in bench/ties.stet, which looks for a shaded 120×48 button on a 4K gradient. They're the same for both searches.
+
+| Scales | Peak | Time on four cores |
+|-|-:|-:|
+| 100 alone | 0.12 GB | 0.2 s |
+| Five, from 100 to 200 | 0.36 GB | 1.2 s |
+| 21, from 100 to 200 | 1.4 GB | 5 s |
+
+A development build needs up to twice as much, and took 0.57 GB for the five. Nothing limits the total, so on such a screen give a region, or list fewer scales.
 
 ## What's proved
 Each proof is about the calls that return. None says that a call can't panic. They all take a pixel's gray and alpha, the score's formula and the resizing as given, and those are only tested.
@@ -149,6 +161,7 @@ Each proof is about the calls that return. None says that a call can't panic. Th
 - **That repainting the screen outside a region changes no whole answer,** including a difference picture.
 - **That a region takes about as long as a crop of it,** and gives the crop's answer, shifted. The test allows three times as long and a millisecond, for noise.
 - **That five scales take no longer than five searches** if the reference is there. Otherwise the test allows twice as long, for noise.
+- **Peak memory,** for the button on a gradient, and on generated 4K screens where every position is a hit.
 - **That a blank screen is ruled out quickly,** for references of several sizes with ragged outlines.
 
 Indexes and arithmetic that the compiler can't prove safe are checked at run time, apart from the totals of the summed-area tables and the dot products, which wrap.

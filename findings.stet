@@ -115,7 +115,7 @@ fn Findings.add(edit self, take tally: Tally, scale: Scale, box: Rect) {
   claim every one: Match {
     is_among(one, @layers)
       == (is_among(one, old @layers)
-        or (one.scale == scale and one.has_bounds(box) and (old tally).hits.has(one.hit())))
+        or (one.scale == scale and one.has_bounds(box) and (old tally).hits.list().has(one.hit())))
   }
 
   claim @best == old @best
@@ -135,5 +135,5 @@ fn Findings.add(edit self, take tally: Tally, scale: Scale, box: Rect) {
   layer = Layer { scale, box, hits }
   @goal.least = bar
   if best is some(hit) { @best = better(@best, layer.to_match(hit)) }
-  if not layer.hits.is_empty() { @layers.push(layer) }
+  if layer.hits.size() > 0 { @layers.push(layer) }
 }

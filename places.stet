@@ -2,6 +2,7 @@
 // positions that are a pixel or two off, or a scale or two, and score almost as well. Those aren't
 // its rivals.
 
+import ./hits { Hits }
 import ./picture { Picture, Point, Rect }
 import ./queue { drop_close_to, first_of, is_queued, list_queues }
 import ./reference { Reference }
@@ -96,8 +97,7 @@ internal spec fn are_separate(a: Rect, b: Rect) -> Bool {
 }
 
 // The hits at one scale. `box` is the bounds of the reference at that scale.
-internal data Layer { scale: Scale, box: Rect, hits: List<Hit> }
-  where box.width >= 1, box.height >= 1
+internal data Layer { scale: Scale, box: Rect, hits: Hits } where box.width >= 1, box.height >= 1
 
 internal fn Layer.to_match(self, hit: Hit) -> Match {
   bounds = Rect { ..@box, x: hit.x, y: hit.y }
@@ -110,7 +110,7 @@ internal spec fn is_among(one: Match, layers: [Layer]) -> Bool {
 }
 
 internal spec fn Layer.has(self, one: Match) -> Bool {
-  one.scale == @scale and one.has_bounds(@box) and @hits.has(one.hit())
+  one.scale == @scale and one.has_bounds(@box) and @hits.list().has(one.hit())
 }
 
 // It's a match of a reference that has these bounds.

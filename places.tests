@@ -1,7 +1,8 @@
 // Hits of a square with this side, whose scale is five times that.
 fn layer(side: Size, hits: [(Size, Size, Score)]) -> Layer {
-  box = Rect { x: 0, y: 0, width: side, height: side }
-  Layer { scale: 5 * side, box, hits: hits.map(((x, y, score)) => Hit { x, y, score }) }
+  var all = Hits.new(100)
+  for (x, y, score) in hits { all.push(Hit { x, y, score }) }
+  Layer { scale: 5 * side, box: Rect { x: 0, y: 0, width: side, height: side }, hits: all }
 }
 
 // The corner and side of each place.

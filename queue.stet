@@ -3,6 +3,7 @@
 
 import bitset { BitSet }
 import parallel
+import ./hits { is_best_first }
 import ./picture { Rect }
 import ./places { Hit, Layer, Match, are_separate, better, is_among }
 
@@ -13,15 +14,10 @@ internal type Queue {
   // The number of the first hit that hasn't been dropped.
   next: Size = 0,
 }
-  claim is_best_first(@layer.hits)
-  claim @next <= @layer.hits.size, every at in 0..@next { is_marked(@marks, @layer.hits[at]) }
-  claim if @layer.hits.get(@next) is some(hit) { not is_marked(@marks, hit) }
-
-spec fn is_best_first(hits: [Hit]) -> Bool {
-  every j in 0..hits.size {
-    every i in 0..j { hits[i].is_as_good_as(hits[j]) }
-  }
-}
+  claim is_best_first(@layer.hits.list())
+  claim @next <= @layer.hits.size(),
+    every at in 0..@next { is_marked(@marks, @layer.hits.list()[at]) }
+  claim if @layer.hits.list().get(@next) is some(hit) { not is_marked(@marks, hit) }
 
 spec fn Queue.holds(self, one: Match) -> Bool {
   @layer.has(one) and not is_marked(@marks, one.hit())
@@ -34,7 +30,7 @@ internal spec fn is_queued(one: Match, queues: [Queue]) -> Bool {
 internal fn list_queues(take layers: List<Layer>) -> List<Queue> {
   claim every one: Match { is_queued(one, result) == is_among(one, old layers) }
 
-  parallel.each_index(layers.size, number => layers[number].hits.sort_by(hit => hit.rank()))
+  parallel.each_index(layers.size, number => layers[number].hits.sort())
   var queues = List<Queue>()
   for layer in take layers { queues.push(Queue { layer }) }
   queues

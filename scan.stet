@@ -20,6 +20,7 @@ import ./estimate {
   can_estimate, estimates_are_right, is_right_spectrum, lists_all, score_by_estimates, spectrum_of,
 }
 import ./fourier { Grid, Spectrum }
+import ./hits { Hits }
 import ./patch { Patch }
 import ./picture { Picture, Point, Rect, boxes_hold }
 import ./places { Hit }
@@ -52,7 +53,7 @@ internal fn scan(
     }
   }
 
-  var found = Tally { goal, bar: goal.least }
+  var found = Tally { goal, bar: goal.least, hits: Hits.new(screen.width) }
   positions = reference.positions(screen, goal.region) else return found
   search = Search { screen, reference, plan: Plan.new(reference, positions, goal, policy) }
 
@@ -78,7 +79,8 @@ data Tile { area: Rect, survey: Size = 0 }
 type Job { tally: Tally, cells: Cells, patch: Patch }
 
 fn Job.new(found: Tally) -> Job {
-  Job { tally: Tally { goal: found.goal, bar: found.bar }, cells: Cells.new(), patch: Patch.new() }
+  tally = Tally { goal: found.goal, bar: found.bar, hits: Hits.new(found.hits.width) }
+  Job { tally, cells: Cells.new(), patch: Patch.new() }
 }
 
 // Shares items evenly among at most `count` jobs.

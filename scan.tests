@@ -11,6 +11,12 @@ fn place_of(hit: Hit, reference: Reference) -> Place {
   Place { x: hit.x - reference.bounds.x, y: hit.y - reference.bounds.y, score: hit.score }
 }
 
+// The hits that still reach the bar, best first.
+fn wanted_hits(tally: Tally) -> List<Hit> {
+  all = List.filled_by(tally.hits.size(), at => tally.hits.get(at) else panic("it's in the list"))
+  all.filter(hit => hit.score >= tally.bar).sorted_by(hit => hit.rank())
+}
+
 fn closest(miss: Miss) -> Place? {
   if miss is :closest(near) { to_place(near.place) } else { none }
 }
@@ -54,14 +60,13 @@ fn expect_ranking(
   wanted = ranked.filter(place => place.score >= max(min_score, ranked[0].score - margin))
   for policy in Policy.all {
     found = scan(screen.picture(), reference, goal, policy)
-    hits = found.hits.filter(hit => hit.score >= found.bar).sorted_by(hit => hit.rank())
-    expect hits.map(hit => place_of(hit, reference)) == wanted
+    expect wanted_hits(found).map(hit => place_of(hit, reference)) == wanted
     expect found.best.map(hit => place_of(hit, reference)) == ranked.first()
 
     // So they do if another scale has set a bar, which a hit only just reaches.
     least = (wanted.get(wanted.size / 2) else ranked.first() else continue).score
     later = scan(screen.picture(), reference, Goal { ..goal, least }, policy)
-    kept = later.hits.filter(hit => hit.score >= later.bar).sorted_by(hit => hit.rank())
+    kept = wanted_hits(later)
     expect kept.map(hit => place_of(hit, reference)) == wanted.filter(place => place.score >= least)
     expect later.best == found.best
   }

@@ -2,6 +2,7 @@
 
 import masks
 import ./block { Block, block_width, blocks_hold, lane_count }
+import ./hits { Hits }
 import ./patch { Patch }
 import ./picture { Picture, Rect }
 import ./places { Hit }
@@ -42,14 +43,14 @@ internal data Tally {
   // A position that scores under this isn't wanted, given those that have been seen.
   bar: Score = -1,
   // In no particular order. Some may have fallen under the bar since.
-  hits: List<Hit> = [],
+  hits: Hits,
   // The position that ranks first, whether or not it reached the floor.
   best: Hit? = none,
 }
 
 // Its hits all count, and some hit that counts justifies its bar.
 internal spec fn Tally.is_sound(self, screen: Picture, reference: Reference) -> Bool {
-  (every hit in @hits {
+  (every hit in @hits.list() {
     @goal.counts(hit, screen, reference) and hit.score >= @goal.floor
   })
     and (if @best is some(best) { @goal.counts(best, screen, reference) })
@@ -71,7 +72,7 @@ internal spec fn Tally.has_settled(self, hit: Hit) -> Bool {
   hit.score < @bar
     or (@best is some(best)
       and best.is_as_good_as(hit)
-      and (hit.score < @goal.floor or @hits.has(hit)))
+      and (hit.score < @goal.floor or @hits.list().has(hit)))
 }
 
 // It has lost nothing that the earlier tally had.
