@@ -1,6 +1,7 @@
 # Notes
 
 ## Open questions
+- **Should rule 5 also leave out icons that are nearly flat?** Channels and grays are rounded to whole levels, which can hide such an icon though it isn't flat and nothing clips. Three colors whose grays are 113, 113 and 110 become 84, 86 and 83 on a screen that's dimmed to 75%, and score 0.76. Scores have to stay as they are, so README.md warns of it. It can't happen at the default minimum if the grays' standard deviation is at least 4 levels, in the reference and on the screen.
 - **Does a transparent border have to be inside the region?** The ticket says that "the whole reference" has to be. But then a border would change an outcome, against rule 8, and a match wouldn't be found again in its own bounds. So only the bounds have to be inside, as they only have to be on the screen. It makes no difference to a reference that has no transparent pixels.
 
 ## Rules that always hold
@@ -10,7 +11,7 @@ The searched area is the part of my region that's on the screen, or the whole sc
 2. My answers are exactly those of a plain scan of every position in the searched area, at every scale that I list, in whatever order I list them.
 3. Transparent pixels never affect a score: neither their color in the reference, nor what the screen shows behind them.
 4. A featureless reference is refused, and so is a list of scales if the reference is featureless at any of them. At a scale under 100, that includes having fewer than 81 visible pixels there, so I'm never given a match from a reference that was shrunk to fewer.
-5. A brighter, darker or paler screen doesn't hide my icon, as long as that doesn't leave it flat, or clip its pattern away.
+5. A change that multiplies all three of the screen's channels by one positive number, and adds one number to them, doesn't hide my icon, whatever its colors, as long as that doesn't leave it flat, or clip its pattern away. A change of gamma isn't covered, and nor is one channel clipping.
 6. Matches come best first, then the larger scale first, then in reading order. Any two are separate: the exact middles of their bounds are at least half the smaller width apart across, or half the smaller height apart down. A hit is only dropped for a match that's closer than that, and at least as good.
 7. If nothing matches, I'm shown the place that came closest in the searched area, at any of my scales.
 8. A transparent border around my reference only shifts `x` and `y`, and pads the difference picture. It changes no outcome, scale, score, bounds or order.

@@ -36,6 +36,8 @@ That prints `click at (3, 1)`. demo/main.stet is a longer program, with a match,
 - **Only the bounds have to be on the screen.** A transparent border may hang off any edge, so `x` and `y` may be negative, for `score_at` too. A match's bounds and center are always on the screen.
 - **If your screenshot's fourth byte isn't an alpha,** as when a tool leaves it 0, use `:rgbx` or `:bgrx`. Every pixel is then opaque, in a crop too.
 - **A score** is the correlation of the two patterns in gray. It's 1 for the same pattern at any brightness and contrast, about 0 for an unrelated one, and -1 for its negative. Hue doesn't count, so a search for a red button finds a green one with the same pattern. Nothing is rotated, and only the scales that you list are tried.
+- **A brighter, darker or paler screen doesn't hide an icon,** colored or gray, if the change multiplies all three channels by one positive number and adds one number to them. That's as long as it doesn't leave the icon flat, or clip its pattern away. Rounding to whole levels can still take a nearly flat icon under the default minimum, but not if its grays have a standard deviation of at least 4 levels, before the change and after.
+- **A change of gamma, or one channel clipping, can hide an icon whose gray is near its ground's,** however plain its color is to see. A disc of (255, 0, 0) has the gray 77, so it's lighter than a ground of 60. At a gamma of 0.7 the ground becomes 93 while the disc stays 77, and it scores -1. Multiplying by 1.5 does the same, since only red clips. Cut such a reference from a screen with the same settings.
 - **Flat** means a standard deviation of under one gray level, whatever the reference's contrast. A flat part of the screen has no score, so a stroke of 245 on 255 isn't found on a screen that's dimmed to 30%. A flat reference is featureless. That includes a glyph of one color on a transparent ground, so crop such an icon from a screenshot, with its background.
 - **A miss** is `:closest(near)`, `:blank_screen`, or `:screen_too_small` if the bounds don't fit at any scale. `near.place` is the position that scored best, and `near.difference` is a faded copy of the whole reference at that scale, in RGBA, which is transparent where the reference is, and turns red where the screen differs by more than a change of brightness explains. That change is guessed from the pixels that still match, so if about half of the icon or of its strokes is covered, the wrong part may be red.
 
@@ -155,7 +157,8 @@ Each proof is about the calls that return. None says that a call can't panic. Th
 - **The searches from end to end.** They're compared with an independent plain one on generated screens, and so is each of the scan's methods. The optimized build is compared with a plain scan on parts of the suite's screens, for icons, buttons and dialogs. Each comparison is also made at several scales, for icons, and in regions. They put the minimum and the margin exactly at a rival's score, and just past it. The optimized build's answers are also checked at 1080p and 4K.
 - **Resizing:** the grays, the transparent pixels, the size and border, and which scales are featureless. It's compared with an independent plain version.
 - **That a border changes no whole answer,** including a refusal, a miss and its difference picture. Generated icons are searched for with a border and without, and at several scales are compared with the plain search.
-- **The score's formula,** which windows are too flat to have one, and that a change of contrast doesn't hide an icon.
+- **The score's formula,** and which windows are too flat to have one.
+- **That one multiplier and one addition for all three channels don't hide an icon.** Generated colored icons lose no more of their score than rounding explains.
 - **A pixel's gray and alpha** in each format, which the proofs take as given. Also cropping.
 - **The difference picture,** against known changes of lighting with a part of the icon covered, and against a plain version.
 - **That repainting the screen outside a region changes no whole answer,** including a difference picture.
