@@ -90,6 +90,19 @@ That prints `found at (2, 2) with score 1.000000`. Every corner, bounds and cent
 - **A region may reach past the screen's right or bottom.** Only the part that's on the screen counts.
 - **A miss is about that part.** It's `:screen_too_small` if the bounds don't fit there at any scale, as when the region is empty or off the screen. It's `:blank_screen` if they fit and no position has a score.
 
+## Checking a message or a label
+**A large reference can match when a small part of it differs,** since every pixel counts alike. A 400×180 dialog that says "Saved" scored 0.988 on one that says "Couldn't save", and 0.994 on one with no message. A button can match one with a similar label too. So if the words matter, cut them out as a reference of their own, and look for that within the bounds of the match.
+
+```stet
+import you/iconfind { Picture, Reference }
+
+fn shows_message(screen: Picture, dialog: Reference, message: Reference) -> Bool {
+  :found(place) = iconfind.find_one(screen, dialog) else return false
+  iconfind.find_one(screen, message, region: place.bounds) is :found(_)
+}
+```
+Cut the words closely, with their background. If two messages or labels are nearly the same, cut just the part that tells them apart.
+
 ## Speed
 A search scores few positions exactly. Summed-area tables rule out flat regions, and coarse sketches of the reference rule out places that can't beat the best so far. Where too many are left, as when the reference isn't there, Fourier transforms estimate their scores within a known error. Dot product instructions score the rest, 64 neighboring positions at once, and all cores share the work. None of that changes an answer.
 

@@ -110,6 +110,26 @@ test "a transparent border may hang out of the region, so a match is found again
   }
 }
 
+test "a dialog is found without its message, but the message isn't found in its bounds" {
+  var message = Canvas.new(8, 4, 250), bare = Canvas.new(60, 30, 250)
+  for x in 0..8 by 2 { message.stamp(Canvas.new(1, 4, 0), x, 0) }
+  bare.stamp(Canvas.new(60, 8, 0), 0, 0)
+  var dialog = copy bare
+  dialog.stamp(message, 4, 14)
+
+  has_message = each(false, true)
+  var canvas = Canvas.new(80, 50, 128)
+  canvas.stamp(if has_message { dialog } else { bare }, 10, 10)
+  screen = canvas.picture()
+  :found(place) = find_one(screen, Reference.new(dialog.picture())) else panic("it's there")
+  inside = find_one(screen, Reference.new(message.picture()), region: place.bounds)
+  if has_message {
+    expect inside.text() == "found at (14, 24) with score 1.000000"
+  } else {
+    expect place.text() == "(10, 10) with score 0.977759" and inside is :missing(_)
+  }
+}
+
 test "repainting the screen outside the region changes no answer" (seed: u64) {
   var rng = random.new(seed)
   var icon = speckled(edit rng, rng.between(2, 14), rng.between(2, 14))
