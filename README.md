@@ -104,6 +104,8 @@ fn shows_message(screen: Picture, dialog: Reference, message: Reference) -> Bool
 Cut the words closely, with their background. If two messages or labels are nearly the same, cut just the part that tells them apart.
 
 ## Speed
+**All the times here are for an optimized build, so run your tests with `stet test --optimized`.** A plain `stet test`, `stet run` and `stet build --dev` make a development build, where searches take tens of times as long, or more. A 32×32 icon that's missing at 4K took 4 ms optimized, and 270 ms in a development build. A plain `stet test` also uses one core, and took about 1 s. `--optimized` leaves out tests that use tasks, faults, the fake disk or a page, so do those searches in a program that you make with `stet build`, which optimizes.
+
 A search scores few positions exactly. Summed-area tables rule out flat regions, and coarse sketches of the reference rule out places that can't beat the best so far. Where too many are left, as when the reference isn't there, Fourier transforms estimate their scores within a known error. Dot product instructions score the rest, 64 neighboring positions at once, and all cores share the work. None of that changes an answer.
 
 bench/suite.stet times 600 searches on an application's screens, a quarter of them at 4K and the rest at 1080p. These are its means, on a shared Xeon with AVX-512, where times vary by a fifth from run to run. With only AVX2 and VNNI, the whole run takes about 40% longer, and a processor without VNNI is slower still.
@@ -120,7 +122,7 @@ bench/suite.stet times 600 searches on an application's screens, a quarter of th
 - **Five scales take no longer than five searches,** since each scale starts from the best score so far. In bench/scales.stet they take about half as long if the reference is there, and 80% to 95% as long if it isn't. A blank screen takes the same either way. A screen with millions of hits can take up to 15% longer. All 376 scales take about 1 s for a 32×32 icon at 4K.
 - **A search's time goes by its region's size.** It takes about as long as searching a screen of that size. In bench/regions.stet, an icon in one row of a 4K screen takes 0.15 ms, and in nearly all of it 7 ms.
 - **Ties are slow,** since each has to be scored. bench/main.stet has such cases: a reference that matches half the positions of a 1080p screen takes about 30 ms. A bare gradient ties all over, so on a 4K screen of nothing else, a miss takes up to 3 s for a detailed 600×300 reference, and 20 s for 1900×1000.
-- **So is a ragged outline.** With a tenth of its pixels transparent at random, a 600×300 reference that isn't there takes 6 s at 4K, and up to 30 s if the screen ties too. A blank screen is still quick.
+- **So is a ragged outline, even when the reference is there.** Finding 600×300 of text at 4K took 9 ms when it was solid, and 790 ms with its ground transparent. Denser text can take several seconds, so leave the ground in if you can. With a tenth of its pixels transparent at random, a 600×300 reference that isn't there takes 6 s at 4K, and up to 30 s if the screen ties too. A blank screen is still quick.
 
 ## Memory
 Each core works on a small part of the screen, whose size grows with the reference's. On four cores, the suite's searches need about 28 MB at their peak, for a dialog that isn't there.
