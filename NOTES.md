@@ -2,7 +2,6 @@
 
 ## Open questions
 - **Should rule 5 also leave out icons that are nearly flat?** Channels and grays are rounded to whole levels, which can hide such an icon though it isn't flat and nothing clips. Three colors whose grays are 113, 113 and 110 become 84, 86 and 83 on a screen that's dimmed to 75%, and score 0.76. Scores have to stay as they are, so README.md warns of it. It can't happen at the default minimum if the grays' standard deviation is at least 4 levels, in the reference and on the screen.
-- **Does a transparent border have to be inside the region?** The ticket says that "the whole reference" has to be. But then a border would change an outcome, against rule 8, and a match wouldn't be found again in its own bounds. So only the bounds have to be inside, as they only have to be on the screen. It makes no difference to a reference that has no transparent pixels.
 
 ## Rules that always hold
 The searched area is the part of my region that's on the screen, or the whole screen if I give no region. A position is in it if the reference's bounds are, at that scale.
