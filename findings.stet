@@ -26,6 +26,12 @@ internal spec fn is_right_at_each_scale(screen: Picture, reference: Reference) -
   }
 }
 
+// By itself this is quick to prove, but among a scan's other facts it takes a long search.
+proof fn is_right_at_one_scale(screen: Picture, reference: Reference, scale: Scale) {
+  require is_right_at_each_scale(screen, reference)
+  claim if reference.at_scale(scale) is some(sized) { arithmetic_is_right(screen, sized) }
+}
+
 // All that it has is real and in the region, and the best justifies its bar.
 spec fn Findings.is_sound(self, screen: Picture, reference: Reference) -> Bool {
   (if @best is some(best) { best.is_real_in(@goal.region, screen, reference) })
@@ -99,7 +105,9 @@ fn Findings.scan_at(edit self, screen: Picture, reference: Reference, scale: Sca
 
   sized = reference.at_scale(scale) else panic("it's one of its scales")
   tally = scan(screen, sized, @goal)
-  prove if is_ready { arithmetic_is_right(screen, sized) }
+  prove if is_ready { arithmetic_is_right(screen, sized) } by {
+    is_right_at_one_scale(screen, reference, scale)
+  }
 
   // If the bar has risen, this scale's best hit justifies it.
   prove if is_ready {
