@@ -1,5 +1,7 @@
 # Reviews
 
+The owner has settled every question in the two reviews of 2027-01-07. README.md and NOTES.md say what holds now.
+
 ## 2027-01-07, of a29ce2f
 **No bug was found.** Everything was run in the optimized build, on a processor with AVX-512 and VNNI. The code for other processors wasn't run.
 
