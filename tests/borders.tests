@@ -4,7 +4,7 @@ import iconfind {
   find_one,
 }
 import random
-import ./drawing { Canvas, button, drawn }
+import ./drawing { Canvas, button, worn_button }
 import ./scenes { add_boxes, any_border, punch_holes, speckled }
 
 fn padded_button() -> Reference { Reference.new(button().bordered([4; 4]).picture()) }
@@ -46,7 +46,7 @@ fn with_clear_border(picture: Picture, border: [Size; 4]) -> Picture {
 }
 
 test "the closest miss may hang off the screen, and its difference has the whole border" {
-  screen = drawn(["000000", "088880", "088880", "088880", "000000"]).picture()
+  screen = worn_button().picture()
   expect find_one(screen, Reference.new(button().picture()), 0.99) is :missing(:closest(bare))
     and find_one(screen, padded_button(), 0.99) is :missing(:closest(near))
     and near.place.text() == "(-4, -4) with score 0.961591"

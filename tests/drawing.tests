@@ -40,6 +40,16 @@ pub fn Canvas.bordered(self, border: [Size; 4]) -> Canvas {
   Canvas { width, height, pixels }
 }
 
+// Makes each pixel a square of this side.
+pub fn Canvas.magnified(self, side: Size) -> Canvas {
+  (width, height) = (side * @width, side * @height)
+  pixels = List.filled_by(width * height, at => {
+    @pixels[at / width / side * @width + at % width / side]
+  })
+
+  Canvas { width, height, pixels }
+}
+
 pub fn Canvas.picture(self) -> Picture {
   var bytes = List<u8>()
   for (gray, alpha) in @pixels { bytes.extend([gray, gray, gray, alpha]) }
@@ -52,3 +62,6 @@ pub fn badge() -> Canvas { drawn([".999.", "90009", "90509", "90099", ".999."]) 
 pub fn worn_badge() -> Canvas { drawn([".999.", "90009", "90309", "90099", ".999."]) }
 
 pub fn button() -> Canvas { drawn(["000000", "088880", "082880", "088880", "000000"]) }
+
+// The button without its mark.
+pub fn worn_button() -> Canvas { drawn(["000000", "088880", "088880", "088880", "000000"]) }

@@ -1,7 +1,7 @@
 // Searches in one part of the screen.
 import iconfind { Match, Outcome, Picture, Point, Rect, Reference, Score, find_all, find_one }
 import random
-import ./drawing { Canvas, button, drawn }
+import ./drawing { Canvas, button, drawn, worn_button }
 import ./plain
 import ./scenes { add_boxes, any_border, any_region, punch_holes, speckled }
 
@@ -64,10 +64,9 @@ test "a flat region is blank, whatever is around it" {
 }
 
 test "a better copy outside the region is neither the match nor the closest miss" {
-  worn = drawn(["000000", "088880", "088880", "088880", "000000"])
   var canvas = Canvas.new(30, 20, 255)
   canvas.stamp(button(), 2, 2)
-  canvas.stamp(worn, 14, 6)
+  canvas.stamp(worn_button(), 14, 6)
   (screen, reference) = (canvas.picture(), Reference.new(button().picture()))
   expect find_one(screen, reference) == :found(button_at(2, 2))
 
@@ -75,7 +74,7 @@ test "a better copy outside the region is neither the match nor the closest miss
   expect find_one(screen, reference, region: region) == :found(place)
   expect find_one(screen, reference, 0.99, region: region) is :missing(:closest(near))
     and near.place == place
-    and find_one(worn.picture(), reference, 0.99) is :missing(:closest(alone))
+    and find_one(worn_button().picture(), reference, 0.99) is :missing(:closest(alone))
     and near.difference == alone.difference
 }
 

@@ -1,20 +1,10 @@
 // References that are looked for at several scales.
 import iconfind { BadScales, Match, Picture, Point, Rect, Reference, find_all, find_one }
-import ./drawing { Canvas, button, drawn }
+import ./drawing { Canvas, button, worn_button }
 import ./plain
 
 fn at_scales(icon: Canvas, scales: [Int]) -> Reference {
   Reference.new(icon.picture()).with_scales(scales)
-}
-
-// Each pixel as a square of four.
-fn doubled(icon: Canvas) -> Canvas {
-  var canvas = Canvas.new(2 * icon.width, 2 * icon.height, 0)
-  for at, edit pixel in canvas.pixels {
-    pixel = icon.pixels[at / (4 * icon.width) * icon.width + at / 2 % icon.width]
-  }
-
-  canvas
 }
 
 fn checkers() -> Canvas {
@@ -38,7 +28,7 @@ fn halves(width: Size, height: Size) -> Canvas {
 
 test "a button is found at twice its size, and neighboring scales aren't its rivals" {
   var canvas = Canvas.new(30, 20, 255)
-  canvas.stamp(doubled(button()), 4, 3)
+  canvas.stamp(button().magnified(2), 4, 3)
   screen = canvas.picture()
   expect find_one(screen, Reference.new(button().picture())).text()
     == "no match: the closest miss is (9, 4) with score 0.636070"
@@ -70,7 +60,7 @@ test "a transparent border is resized too, and only shifts the corner" {
 test "a small copy and a large one are rivals, in whatever order the scales are listed" {
   var canvas = Canvas.new(30, 20, 255)
   canvas.stamp(button(), 2, 2)
-  canvas.stamp(doubled(button()), 14, 6)
+  canvas.stamp(button().magnified(2), 14, 6)
   screen = canvas.picture()
   expect find_one(screen, at_scales(button(), [100])).text()
     == "found at (2, 2) with score 1.000000"
@@ -81,7 +71,7 @@ test "a small copy and a large one are rivals, in whatever order the scales are 
 }
 
 test "a tie in one place goes to the larger scale" {
-  screen = doubled(checkers()).picture()
+  screen = checkers().magnified(2).picture()
   expect find_one(screen, at_scales(checkers(), [100])).text()
     == "found at (1, 1) with score 1.000000"
   expect find_one(screen, at_scales(checkers(), [100, 200])).text()
@@ -100,9 +90,9 @@ test "the hits of all scales are merged together" {
 }
 
 test "the closest miss is of any scale, with that scale's difference" {
-  screen = doubled(drawn(["000000", "088880", "088880", "088880", "000000"])).picture()
+  screen = worn_button().magnified(2).picture()
   expect find_one(screen, at_scales(button(), [100, 200, 300]), 0.99) is :missing(:closest(near))
-    and find_one(screen, Reference.new(doubled(button()).picture()), 0.99)
+    and find_one(screen, Reference.new(button().magnified(2).picture()), 0.99)
       is :missing(:closest(large))
     and near.place.text() == "(0, 0) at scale 200 with score 0.961591"
     and (near.difference.width, near.difference.height) == (12, 10)
@@ -110,7 +100,7 @@ test "the closest miss is of any scale, with that scale's difference" {
 }
 
 test "a screen is only too small if no scale fits" {
-  screen = doubled(drawn(["000000", "088880", "088880", "088880", "000000"])).picture()
+  screen = worn_button().magnified(2).picture()
   expect find_one(screen, at_scales(button(), [300, 400]), 0.99) is :missing(:screen_too_small)
 
   blank = Canvas.new(12, 10, 255).picture()
@@ -182,7 +172,7 @@ test "a reference only has the scales that it was last given" {
 
 test "the reference at a scale is searched for like any other" {
   reference = at_scales(button(), [100, 200])
-  screen = doubled(button()).picture()
+  screen = button().magnified(2).picture()
   expect find_one(screen, try reference.at_scale(200)).text()
     == "found at (0, 0) with score 1.000000"
   expect find_one(screen, try reference.at_scale(100)) is :missing(_)
