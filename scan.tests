@@ -5,10 +5,14 @@ import ./tests/drawing { Canvas, badge, drawn, worn_badge }
 import ./tests/plain { Place }
 import ./tests/scenes { add_boxes, any_border, fade, punch_holes, round_off, speckled }
 
-fn to_place(found: Match) -> Place { Place { x: found.x, y: found.y, score: found.score } }
+fn to_place(found: Match) -> Place {
+  Place { x: found.x, y: found.y, bounds: found.bounds, score: found.score, scale: found.scale }
+}
 
 fn place_of(hit: Hit, reference: Reference) -> Place {
-  Place { x: hit.x - reference.bounds.x, y: hit.y - reference.bounds.y, score: hit.score }
+  box = reference.bounds
+  bounds = Rect { ..box, x: hit.x, y: hit.y }
+  Place { x: hit.x - box.x, y: hit.y - box.y, bounds, score: hit.score, scale: 100 }
 }
 
 // The hits that still reach the bar, best first.
@@ -27,7 +31,7 @@ fn expect_agreement(screen: Canvas, icon: Canvas, min_score: Score, margin: Marg
     return
   }
 
-  expect_ranking(screen, icon, plain.ranking(screen, icon), min_score, margin)
+  expect_ranking(screen, icon, plain.ranking(screen, icon, [100], none), min_score, margin)
 }
 
 fn expect_ranking(
@@ -39,7 +43,7 @@ fn expect_ranking(
   region: Rect? = none,
 ) {
   reference = Reference.new(icon.picture())
-  places = plain.separate(ranked.filter(place => place.score >= min_score - margin), icon)
+  places = plain.merged(ranked.filter(place => place.score >= min_score - margin))
   matches = places.filter(place => place.score >= min_score)
   match find_all(screen.picture(), reference, min_score, region) {
     :found(all) => expect not all.is_empty() and all.map(to_place) == matches
@@ -157,8 +161,8 @@ fn try_rivals(edit rng: Rng, sides: (Int, Int), positions: (Int, Int), has_regio
   add_worn_copies(edit rng, edit screen, icon)
   icon = icon.bordered(any_border(edit rng))
   region: Rect? = if has_region { inner_region(edit rng, screen) } else { none }
-  ranked = plain.ranking(screen, icon, region)
-  places = plain.separate(ranked.first_items(2000), icon).first_items(4)
+  ranked = plain.ranking(screen, icon, [100], region)
+  places = plain.merged(ranked.first_items(2000)).first_items(4)
   (best, rival) =
     (places[0].score, places[rng.between(min(1, places.size - 1), places.size - 1)].score)
 
@@ -196,7 +200,7 @@ test "each method keeps to a region that holds a copy, or cuts it by a pixel" (s
   (width, height) = (left + icon.width + right, top + icon.height + bottom)
   region = Rect { x: x - left, y: y - top, width, height }
   icon = icon.bordered(any_border(edit rng))
-  expect_ranking(screen, icon, plain.ranking(screen, icon, region), 0.9, 0.02, region)
+  expect_ranking(screen, icon, plain.ranking(screen, icon, [100], region), 0.9, 0.02, region)
 }
 
 test "references that span tiles and bands give a plain scan's answers" (seed: u64, is_wide: Bool) {

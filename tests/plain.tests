@@ -2,7 +2,8 @@
 import iconfind { Rect, Score }
 import ./drawing { Canvas }
 
-pub data Place { x: Int, y: Int, score: Score }
+// A position of the icon at one scale. `bounds` is the box that its opaque pixels are in there.
+pub data Place { x: Int, y: Int, bounds: Rect, score: Score, scale: Int }
 
 // The column, row and gray of each opaque pixel.
 fn opaque_pixels(icon: Canvas) -> List<(Int, Int, Int)> {
@@ -38,9 +39,9 @@ pub fn is_in(region: Rect?, x: Int, y: Int) -> Bool {
   box.x <= x < box.x + box.width and box.y <= y < box.y + box.height
 }
 
-// Every position that has all its opaque pixels on the screen and in the region, and a score, best
-// first.
-pub fn ranking(screen: Canvas, icon: Canvas, region: Rect? = none) -> List<Place> {
+// Every position that has all its opaque pixels on the screen and in the region, and a score, in
+// reading order. The icon has already been resized to the scale.
+fn positions(screen: Canvas, icon: Canvas, scale: Int, region: Rect?) -> List<Place> {
   pixels = opaque_pixels(icon)
   expected = pixels.map(pixel => pixel.2)
   expected_variance = F64(covariance(expected, expected))
@@ -58,11 +59,12 @@ pub fn ranking(screen: Canvas, icon: Canvas, region: Rect? = none) -> List<Place
       ratio =
         F64(covariance(expected, seen)) / (expected_variance * F64(covariance(seen, seen))).sqrt()
       millionths = (ratio * 1e6).round().to_int() else panic("a ratio is a number")
-      all.push(Place { x, y, score: Score.units(millionths) })
+      bounds = Rect { x: x + left, y: y + top, width: right - left + 1, height: bottom - top + 1 }
+      all.push(Place { x, y, bounds, score: Score.units(millionths), scale })
     }
   }
 
-  all.sorted_by(place => -place.score.units)
+  all
 }
 
 fn ends(values: [Int]) -> (Int, Int) { (values.min() else 0, values.max() else 0) }
@@ -105,51 +107,14 @@ pub fn is_featureless_at(icon: Canvas, scale: Int) -> Bool {
   is_featureless(sized) or (scale < 100 and opaque_pixels(sized).size < 81)
 }
 
-// Keeps each position that's half the visible box away from each better one that was kept.
-pub fn separate(ranked: [Place], icon: Canvas) -> List<Place> {
-  width = extent(opaque_pixels(icon).map(pixel => pixel.0))
-  height = extent(opaque_pixels(icon).map(pixel => pixel.1))
-  var kept = List<Place>()
-  for place in ranked {
-    if kept.all(
-      other => 2 * (other.x - place.x).abs() >= width or 2 * (other.y - place.y).abs() >= height
-    ) {
-      kept.push(place)
-    }
-  }
-
-  kept
-}
-
-// A position of the icon at one scale, and the box that its opaque pixels are in there.
-pub data ScaledPlace { place: Place, scale: Int, left: Int, top: Int, width: Int, height: Int }
-
 // The positions of all the scales, best first, and with ties from the largest scale down.
-pub fn scaled_ranking(
-  screen: Canvas,
-  icon: Canvas,
-  scales: [Int],
-  region: Rect?,
-) -> List<ScaledPlace> {
-  var all = List<ScaledPlace>()
-  for scale in Set.of(scales).keys().sorted().reversed() {
-    sized = resized(icon, scale)
-    pixels = opaque_pixels(sized)
-    (columns, rows) = (pixels.map(pixel => pixel.0), pixels.map(pixel => pixel.1))
-    (left, top, width, height) = (ends(columns).0, ends(rows).0, extent(columns), extent(rows))
-    for place in ranking(screen, sized, region) {
-      all.push(ScaledPlace {
-        place,
-        scale,
-        left: place.x + left,
-        top: place.y + top,
-        width,
-        height,
-      })
-    }
-  }
-
-  all.sorted_by(one => -one.place.score.units)
+pub fn ranking(screen: Canvas, icon: Canvas, scales: [Int], region: Rect?) -> List<Place> {
+  Set.of(scales)
+    .keys()
+    .sorted()
+    .reversed()
+    .flat_map(scale => positions(screen, resized(icon, scale), scale, region))
+    .sorted_by(place => -place.score.units)
 }
 
 pub fn has_room(screen: Canvas, icon: Canvas, region: Rect?) -> Bool {
@@ -162,16 +127,17 @@ pub fn has_room(screen: Canvas, icon: Canvas, region: Rect?) -> Bool {
 // A float holds a half exactly.
 fn half(length: Int) -> F64 { F64(length) / 2.0 }
 
-pub fn are_separate(a: ScaledPlace, b: ScaledPlace) -> Bool {
-  across = (F64(a.left) + half(a.width)) - (F64(b.left) + half(b.width))
-  down = (F64(a.top) + half(a.height)) - (F64(b.top) + half(b.height))
+pub fn are_separate(a: Rect, b: Rect) -> Bool {
+  across = (F64(a.x) + half(a.width)) - (F64(b.x) + half(b.width))
+  down = (F64(a.y) + half(a.height)) - (F64(b.y) + half(b.height))
   across.abs() >= half(min(a.width, b.width)) or down.abs() >= half(min(a.height, b.height))
 }
 
-pub fn scaled_places(ranked: [ScaledPlace]) -> List<ScaledPlace> {
-  var kept = List<ScaledPlace>()
-  for one in ranked {
-    if kept.all(other => are_separate(one, other)) { kept.push(one) }
+// Keeps each position that's separate from each better one that was kept.
+pub fn merged(ranked: [Place]) -> List<Place> {
+  var kept = List<Place>()
+  for place in ranked {
+    if kept.all(other => are_separate(place.bounds, other.bounds)) { kept.push(place) }
   }
 
   kept

@@ -2,23 +2,15 @@
 import iconfind { Margin, Match, Miss, Rect, Reference, Score, find_all, find_one }
 import random { Rng }
 import ./drawing { Canvas }
-import ./plain { Place, ScaledPlace }
+import ./plain { Place }
 import ./scenes { add_boxes, any_border, any_region, punch_holes, round_off, speckled }
 
-fn to_place(found: Match) -> ScaledPlace {
-  Rect { x: left, y: top, width, height } = found.bounds
-  place = Place { x: found.x, y: found.y, score: found.score }
-  ScaledPlace { place, scale: found.scale, left, top, width, height }
+fn to_place(found: Match) -> Place {
+  Place { x: found.x, y: found.y, bounds: found.bounds, score: found.score, scale: found.scale }
 }
 
 // A screen, the scales and region to search it at, and the plain ranking of its positions.
-data Case {
-  screen: Canvas,
-  icon: Canvas,
-  scales: List<Int>,
-  region: Rect?,
-  ranked: List<ScaledPlace>,
-}
+data Case { screen: Canvas, icon: Canvas, scales: List<Int>, region: Rect?, ranked: List<Place> }
 
 fn Case.expect_miss(self, why: Miss) {
   closest = @ranked.first() else {
@@ -36,8 +28,8 @@ fn Case.expect_miss(self, why: Miss) {
 }
 
 fn Case.expect_agreement(self, reference: Reference, min_score: Score, margin: Margin) {
-  places = plain.scaled_places(@ranked.filter(one => one.place.score >= min_score - margin))
-  matches = places.filter(one => one.place.score >= min_score)
+  places = plain.merged(@ranked.filter(one => one.score >= min_score - margin))
+  matches = places.filter(one => one.score >= min_score)
   match find_all(@screen.picture(), reference, min_score, @region) {
     :found(all) => expect not all.is_empty() and all.map(to_place) == matches
     :missing(why) => {
@@ -46,12 +38,12 @@ fn Case.expect_agreement(self, reference: Reference, min_score: Score, margin: M
     }
   }
 
-  near_best = @ranked.filter(one => @ranked[0].place.score - one.place.score <= margin)
-  rivals = if matches.is_empty() { matches } else { plain.scaled_places(near_best) }
+  near_best = @ranked.filter(one => @ranked[0].score - one.score <= margin)
+  rivals = if matches.is_empty() { matches } else { plain.merged(near_best) }
   match find_one(@screen.picture(), reference, min_score, margin, @region) {
     :found(only) => {
       expect [to_place(only)] == rivals
-      expect not near_best.any(one => plain.are_separate(one, to_place(only)))
+      expect not near_best.any(one => plain.are_separate(one.bounds, only.bounds))
     }
     :ambiguous(all) => expect all.size >= 2 and all.map(to_place) == rivals
     :missing(why) => {
@@ -85,7 +77,7 @@ fn try_scene(edit rng: Rng, take screen: Canvas, bare: Canvas, listed: [Int]) {
   reference = unscaled.with_scales(scales)
   for is_whole in [true, false] {
     region: Rect? = if is_whole { none } else { any_region(edit rng, screen) }
-    ranked = plain.scaled_ranking(screen, icon, scales, region)
+    ranked = plain.ranking(screen, icon, scales, region)
     Case { screen, icon, scales, region, ranked }.try_settings(edit rng, reference)
   }
 }
@@ -96,9 +88,9 @@ fn Case.try_settings(self, edit rng: Rng, reference: Reference) {
   margins: [Margin; 4] = [0, 0.02, 0.3, 2]
   @expect_agreement(reference, min_scores[rng.below(5)], margins[rng.below(4)])
 
-  places = plain.scaled_places(@ranked.first_items(500)).first_items(4)
+  places = plain.merged(@ranked.first_items(500)).first_items(4)
   if places.is_empty() { return }
-  (best, rival) = (places[0].place.score, places[rng.below(places.size)].place.score)
+  (best, rival) = (places[0].score, places[rng.below(places.size)].score)
   @expect_agreement(reference, rival, 0)
   @expect_agreement(reference, min(rival + 0.000001, 1), 0.02)
   @expect_agreement(reference, best, best - rival)
