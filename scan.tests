@@ -1,13 +1,10 @@
-// Compares the package with the plain search, on generated screens.
+// Compares the searches and each of the scan's methods with the plain search, at one scale.
 import random { Rng }
-import ./iconfind { Margin, Match, Miss, Score, find_all, find_one }
+import ./score { Margin }
+import ./tests/agreement { Case, any_settings }
 import ./tests/drawing { Canvas, badge, drawn, worn_badge }
 import ./tests/plain { Place }
 import ./tests/scenes { add_boxes, any_border, fade, punch_holes, round_off, speckled }
-
-fn to_place(found: Match) -> Place {
-  Place { x: found.x, y: found.y, bounds: found.bounds, score: found.score, scale: found.scale }
-}
 
 fn place_of(hit: Hit, reference: Reference) -> Place {
   box = reference.bounds
@@ -21,59 +18,35 @@ fn wanted_hits(tally: Tally) -> List<Hit> {
   all.filter(hit => hit.score >= tally.bar).sorted_by(hit => hit.rank())
 }
 
-fn closest(miss: Miss) -> Place? {
-  if miss is :closest(near) { to_place(near.place) } else { none }
+// A search takes the cheapest method, so this forces each of the others too.
+fn expect_each_method(case: Case, min_score: Score, margin: Margin) {
+  case.expect_agreement(min_score, margin)
+
+  Case { reference, region, ranked, .. } = case
+  (screen, goal) = (case.screen.picture(), Goal { floor: min_score, margin, region })
+  wanted = ranked.filter(place => place.score >= max(min_score, ranked[0].score - margin))
+  for policy in Policy.all {
+    found = scan(screen, reference, goal, policy)
+    expect wanted_hits(found).map(hit => place_of(hit, reference)) == wanted
+    expect found.best.map(hit => place_of(hit, reference)) == ranked.first()
+
+    // It also agrees if another scale has set a bar, which a hit only just reaches.
+    least = (wanted.get(wanted.size / 2) else ranked.first() else continue).score
+    later = scan(screen, reference, Goal { ..goal, least }, policy)
+    kept = wanted_hits(later)
+    expect kept.map(hit => place_of(hit, reference)) == wanted.filter(place => place.score >= least)
+    expect later.best == found.best
+  }
 }
 
-fn expect_agreement(screen: Canvas, icon: Canvas, min_score: Score, margin: Margin) {
+// Searches the whole screen, or expects a refusal if the icon is featureless.
+fn try_search(screen: Canvas, icon: Canvas, min_score: Score, margin: Margin) {
   if plain.is_featureless(icon) {
     expect Reference.new(icon.picture()) fails _
     return
   }
 
-  expect_ranking(screen, icon, plain.ranking(screen, icon, [100], none), min_score, margin)
-}
-
-fn expect_ranking(
-  screen: Canvas,
-  icon: Canvas,
-  ranked: [Place],
-  min_score: Score,
-  margin: Margin,
-  region: Rect? = none,
-) {
-  reference = Reference.new(icon.picture())
-  places = plain.merged(ranked.filter(place => place.score >= min_score - margin))
-  matches = places.filter(place => place.score >= min_score)
-  match find_all(screen.picture(), reference, min_score, region) {
-    :found(all) => expect not all.is_empty() and all.map(to_place) == matches
-    :missing(miss) => expect matches.is_empty() and closest(miss) == ranked.first()
-  }
-
-  rivals = matches.first_items(1)
-    .flat_map(best => { places.filter(place => place.score >= best.score - margin) })
-
-  match find_one(screen.picture(), reference, min_score, margin, region) {
-    :found(only) => expect [to_place(only)] == rivals
-    :ambiguous(all) => expect all.size >= 2 and all.map(to_place) == rivals
-    :missing(miss) => expect rivals.is_empty() and closest(miss) == ranked.first()
-  }
-
-  // The searches above took the cheapest way. The others agree too.
-  goal = Goal { floor: min_score, margin, region }
-  wanted = ranked.filter(place => place.score >= max(min_score, ranked[0].score - margin))
-  for policy in Policy.all {
-    found = scan(screen.picture(), reference, goal, policy)
-    expect wanted_hits(found).map(hit => place_of(hit, reference)) == wanted
-    expect found.best.map(hit => place_of(hit, reference)) == ranked.first()
-
-    // So they do if another scale has set a bar, which a hit only just reaches.
-    least = (wanted.get(wanted.size / 2) else ranked.first() else continue).score
-    later = scan(screen.picture(), reference, Goal { ..goal, least }, policy)
-    kept = wanted_hits(later)
-    expect kept.map(hit => place_of(hit, reference)) == wanted.filter(place => place.score >= least)
-    expect later.best == found.best
-  }
+  expect_each_method(Case.new(screen, icon), min_score, margin)
 }
 
 // Puts a few copies of a new icon on a screen with this many positions, and searches it.
@@ -87,10 +60,8 @@ fn try_scene(edit rng: Rng, icon_size: (Int, Int), positions: (Int, Int)) {
 
   punch_holes(edit rng, edit screen)  // A screen's alpha is ignored.
 
-  min_scores: [Score; 6] = [-1, -0.3, 0, 0.5, 0.9, 1]
-  margins: [Margin; 4] = [0, 0.02, 0.3, 2]
-  (min_score, margin) = (min_scores[rng.below(6)], margins[rng.below(4)])
-  expect_agreement(screen, icon.bordered(any_border(edit rng)), min_score, margin)
+  (min_score, margin) = any_settings(edit rng)
+  try_search(screen, icon.bordered(any_border(edit rng)), min_score, margin)
 }
 
 test "small screens give a plain scan's answers" (seed: u64) {
@@ -123,7 +94,7 @@ test "references that have sketches give a plain scan's answers" (seed: u64) {
   min_scores: [Score; 4] = [0.5, 0.8, 0.9, 1]
   margins: [Margin; 3] = [0, 0.02, 0.2]
   (min_score, margin) = (min_scores[rng.below(4)], margins[rng.below(3)])
-  expect_agreement(screen, icon.bordered(any_border(edit rng)), min_score, margin)
+  try_search(screen, icon.bordered(any_border(edit rng)), min_score, margin)
 }
 
 // Puts copies of an icon on a screen, each with a different scratch, so that their scores differ.
@@ -161,15 +132,11 @@ fn try_rivals(edit rng: Rng, sides: (Int, Int), positions: (Int, Int), has_regio
   add_worn_copies(edit rng, edit screen, icon)
   icon = icon.bordered(any_border(edit rng))
   region: Rect? = if has_region { inner_region(edit rng, screen) } else { none }
-  ranked = plain.ranking(screen, icon, [100], region)
-  places = plain.merged(ranked.first_items(2000)).first_items(4)
-  (best, rival) =
-    (places[0].score, places[rng.between(min(1, places.size - 1), places.size - 1)].score)
-
-  expect_ranking(screen, icon, ranked, rival, 0, region)
-  expect_ranking(screen, icon, ranked, min(rival + 0.000001, 1), 0.02, region)
-  expect_ranking(screen, icon, ranked, best, best - rival, region)
-  expect_ranking(screen, icon, ranked, best, max(best - rival - 0.000001, 0), region)
+  case = Case.new(screen, icon, region)
+  expect not case.ranked.is_empty()
+  for (min_score, margin) in case.borderline_settings(edit rng) {
+    expect_each_method(case, min_score, margin)
+  }
 }
 
 test "a rival counts up to exactly its score, on a screen of many tiles" {
@@ -200,7 +167,7 @@ test "each method keeps to a region that holds a copy, or cuts it by a pixel" (s
   (width, height) = (left + icon.width + right, top + icon.height + bottom)
   region = Rect { x: x - left, y: y - top, width, height }
   icon = icon.bordered(any_border(edit rng))
-  expect_ranking(screen, icon, plain.ranking(screen, icon, [100], region), 0.9, 0.02, region)
+  expect_each_method(Case.new(screen, icon, region), 0.9, 0.02)
 }
 
 test "references that span tiles and bands give a plain scan's answers" (seed: u64, is_wide: Bool) {
@@ -225,13 +192,13 @@ test "a lone icon is found at each offset along a flat screen" {
   is_wide = each(true, false)
   var screen = if is_wide { Canvas.new(139, 5, 200) } else { Canvas.new(5, 139, 200) }
   if is_wide { screen.stamp(badge(), offset, 0) } else { screen.stamp(badge(), 0, offset) }
-  expect_agreement(screen, badge(), -1, 0.02)
+  try_search(screen, badge(), -1, 0.02)
 }
 
 test "of equal misses in different bands, the first in reading order is the closest" {
   var screen = Canvas.new(80, 140, 200)
   for (x, y) in [(70, 3), (2, 9), (0, 70), (0, 135)] { screen.stamp(worn_badge(), x, y) }
-  expect_agreement(screen, badge(), each(0.9, 1), 0)
+  try_search(screen, badge(), each(0.9, 1), 0)
 }
 
 test "the largest sums that a tile can have don't overflow" {
@@ -240,7 +207,7 @@ test "the largest sums that a tile can have don't overflow" {
   var icon = Canvas.new(257, 129, ground), screen = Canvas.new(258, 130, 255)
   for at in 0..900 { icon.pixels[at * 31].0 = mark }
   for at in 0..20 { screen.pixels[at * 1001].0 = 0 }
-  expect_agreement(screen, icon, -1, 0)
+  try_search(screen, icon, -1, 0)
 }
 
 test "a black window whose squares don't fit in 32 bits gives a plain scan's answers" {
@@ -251,14 +218,14 @@ test "a black window whose squares don't fit in 32 bits gives a plain scan's ans
     (icon.pixels[at * 3001].0, screen.pixels[at * 3001].0) = (255, 200)
   }
 
-  expect_agreement(screen, icon, 0.9, 0.02)
+  try_search(screen, icon, 0.9, 0.02)
 }
 
 test "products that don't fit in 32 bits give a plain scan's answers" {
   set_time_limit(120s)
   var icon = Canvas.new(512, 257, 0)
   icon.stamp(Canvas.new(512, 80, 255), 0, 0)
-  expect_agreement(icon, icon, 0.9, 0.02)
+  try_search(icon, icon, 0.9, 0.02)
 }
 
 // Floats lose the most on a window that's barely textured, far from the middle gray, and beside
@@ -274,7 +241,7 @@ test "faint twins tie exactly, whatever the floats lose" (seed: u64, is_light: B
   for edit pixel in screen.pixels { pixel.0 = 255 * u8(rng.below(2)) }
   screen.stamp(icon, rng.below(4), 0)
   screen.stamp(icon, 2 * icon.width - rng.below(4), 1)
-  expect_agreement(screen, icon, 1, 0)
+  try_search(screen, icon, 1, 0)
 }
 
 test "one speck is enough to keep a block from being ruled out" {
@@ -282,11 +249,11 @@ test "one speck is enough to keep a block from being ruled out" {
   // score.
   var screen = Canvas.new(130, 1, 100)
   screen.pixels[each(0..130)].0 = each(101, 102)
-  expect_agreement(screen, drawn(["0.9"]), -1, 0)
+  try_search(screen, drawn(["0.9"]), -1, 0)
 }
 
 test "a window that's only just textured counts, even if the rest of its block is at its mean" {
   var screen = Canvas.new(40, 6, 101)
   (screen.pixels[45].0, screen.pixels[46].0) = (100, 102)
-  expect_agreement(screen, drawn(["09"]), 0.9, 0)
+  try_search(screen, drawn(["09"]), 0.9, 0)
 }

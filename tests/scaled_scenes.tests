@@ -1,57 +1,10 @@
 // Compares searches at several scales with the plain search, on generated screens.
-import iconfind { Margin, Match, Miss, Rect, Reference, Score, find_all, find_one }
+import iconfind { Rect, Reference }
 import random { Rng }
+import ./agreement { Case, any_settings }
 import ./drawing { Canvas }
-import ./plain { Place }
+import ./plain
 import ./scenes { add_boxes, any_border, any_region, punch_holes, round_off, speckled }
-
-fn to_place(found: Match) -> Place {
-  Place { x: found.x, y: found.y, bounds: found.bounds, score: found.score, scale: found.scale }
-}
-
-// A screen, the scales and region to search it at, and the plain ranking of its positions.
-data Case { screen: Canvas, icon: Canvas, scales: List<Int>, region: Rect?, ranked: List<Place> }
-
-fn Case.expect_miss(self, why: Miss) {
-  closest = @ranked.first() else {
-    has_room = @scales.any(scale => plain.has_room(@screen, plain.resized(@icon, scale), @region))
-    expect why == if has_room { :blank_screen } else { :screen_too_small }
-    return
-  }
-
-  // No score reaches the minimum, so none reaches 1 either.
-  sized = Reference.new(plain.resized(@icon, closest.scale).picture())
-  expect why is :closest(near)
-    and to_place(near.place) == closest
-    and find_one(@screen.picture(), sized, 1, region: @region) is :missing(:closest(alone))
-    and near.difference == alone.difference
-}
-
-fn Case.expect_agreement(self, reference: Reference, min_score: Score, margin: Margin) {
-  places = plain.merged(@ranked.filter(one => one.score >= min_score - margin))
-  matches = places.filter(one => one.score >= min_score)
-  match find_all(@screen.picture(), reference, min_score, @region) {
-    :found(all) => expect not all.is_empty() and all.map(to_place) == matches
-    :missing(why) => {
-      expect matches.is_empty()
-      @expect_miss(why)
-    }
-  }
-
-  near_best = @ranked.filter(one => @ranked[0].score - one.score <= margin)
-  rivals = if matches.is_empty() { matches } else { plain.merged(near_best) }
-  match find_one(@screen.picture(), reference, min_score, margin, @region) {
-    :found(only) => {
-      expect [to_place(only)] == rivals
-      expect not near_best.any(one => plain.are_separate(one.bounds, only.bounds))
-    }
-    :ambiguous(all) => expect all.size >= 2 and all.map(to_place) == rivals
-    :missing(why) => {
-      expect rivals.is_empty()
-      @expect_miss(why)
-    }
-  }
-}
 
 // Puts some copies of the icon on the screen, at any of the scales, and searches all of it, and
 // then a region. If the list is refused, it goes on without the scales that are at fault.
@@ -74,27 +27,13 @@ fn try_scene(edit rng: Rng, take screen: Canvas, bare: Canvas, listed: [Int]) {
     }
   }
 
-  reference = unscaled.with_scales(scales)
   for is_whole in [true, false] {
     region: Rect? = if is_whole { none } else { any_region(edit rng, screen) }
-    ranked = plain.ranking(screen, icon, scales, region)
-    Case { screen, icon, scales, region, ranked }.try_settings(edit rng, reference)
+    case = Case.new(screen, icon, region, scales)
+    for (min_score, margin) in [any_settings(edit rng)] + case.borderline_settings(edit rng) {
+      case.expect_agreement(min_score, margin)
+    }
   }
-}
-
-// Besides a usual minimum and margin, it puts each exactly at a rival's score, and just past it.
-fn Case.try_settings(self, edit rng: Rng, reference: Reference) {
-  min_scores: [Score; 5] = [-1, 0, 0.5, 0.9, 1]
-  margins: [Margin; 4] = [0, 0.02, 0.3, 2]
-  @expect_agreement(reference, min_scores[rng.below(5)], margins[rng.below(4)])
-
-  places = plain.merged(@ranked.first_items(500)).first_items(4)
-  if places.is_empty() { return }
-  (best, rival) = (places[0].score, places[rng.below(places.size)].score)
-  @expect_agreement(reference, rival, 0)
-  @expect_agreement(reference, min(rival + 0.000001, 1), 0.02)
-  @expect_agreement(reference, best, best - rival)
-  @expect_agreement(reference, best, max(best - rival - 0.000001, 0))
 }
 
 test "small screens give a plain scan's answers at any scales" (seed: u64) {
