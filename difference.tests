@@ -1,7 +1,7 @@
 // Compares the difference picture with a known change, and with one that's drawn a pixel at a time.
 import random { Rng }
 import ./tests/drawing { Canvas }
-import ./tests/scenes { add_boxes, punch_holes, speckled }
+import ./tests/scenes { boxy_icon, punch_holes, speckled }
 
 // Shows shades from 0 to 63 at some brightness and contrast, without rounding or clipping them.
 type Lighting { black: u8, step: u8 }
@@ -38,8 +38,7 @@ fn cover_a_part(edit rng: Rng, edit screen: Canvas, shades: Canvas) {
 // pixel or two, those could as well be what changed.
 test "a pixel is as red as it was changed, whatever the lighting and whatever covers it" {
   var rng = random.new(each(0..300))
-  var shades = Canvas.new(rng.between(6, 24), rng.between(6, 24), u8(rng.below(256)))
-  add_boxes(edit rng, edit shades)
+  var shades = boxy_icon(edit rng, (6, 24))
   punch_holes(edit rng, edit shades)
   for edit pixel in shades.pixels { pixel.0 /= 4 }
   reference = Reference.new(Lighting.new(edit rng).show(shades).picture()) catch _ { return }

@@ -1,6 +1,6 @@
 import random
 import ./tests/plain
-import ./tests/scenes { add_boxes, any_border, punch_holes, speckled }
+import ./tests/scenes { any_border, speckled_icon }
 
 fn row(grays: [u8]) -> Picture { Picture.new(grays.size, 1, grays, :gray) }
 
@@ -134,9 +134,7 @@ test "a reference that can be resized is still refused if too few pixels are lef
 test "resizing agrees with a plain version" (seed: u64, any_scale: Scale) {
   var rng = random.new(seed)
   scale = [any_scale, rng.between(25, 400), 25 * rng.between(1, 8)][rng.below(3)]
-  var icon = speckled(edit rng, rng.between(1, 12), rng.between(1, 12))
-  add_boxes(edit rng, edit icon)
-  punch_holes(edit rng, edit icon)
+  var icon = speckled_icon(edit rng, rng.between(1, 12), rng.between(1, 12), hole_chance: 1.0)
   icon = icon.bordered(any_border(edit rng))
   reference = Reference.new(icon.picture()) catch _ { return }
 

@@ -4,7 +4,10 @@ import ./score { Margin }
 import ./tests/agreement { Case, any_settings }
 import ./tests/drawing { Canvas, badge, drawn, worn_badge }
 import ./tests/plain { Place }
-import ./tests/scenes { add_boxes, any_border, fade, punch_holes, round_off, speckled }
+import ./tests/scenes {
+  add_boxes, add_pinholes, any_border, boxy_icon, fade, punch_holes, round_off, speckled,
+  usable_icon,
+}
 
 fn place_of(hit: Hit, reference: Reference) -> Place {
   box = reference.bounds
@@ -81,10 +84,9 @@ test "wide screens and tall ones give a plain scan's answers" (seed: u64, is_wid
 test "references that have sketches give a plain scan's answers" (seed: u64) {
   set_time_limit(120s)
   var rng = random.new(seed)
-  var icon = Canvas.new(rng.between(8, 36), rng.between(8, 36), u8(rng.below(256)))
-  add_boxes(edit rng, edit icon)
+  var icon = boxy_icon(edit rng, (8, 36))
   if rng.chance(0.4) { round_off(edit icon) }
-  for _ in 0..rng.below(3) { icon.pixels[rng.below(icon.pixels.size)].1 = 0 }
+  add_pinholes(edit rng, edit icon, most: 2)
 
   (long, short) = (rng.between(1, 60), rng.between(1, 6))
   (columns, rows) = if rng.chance(0.5) { (long, short) } else { (short, long) }
@@ -121,9 +123,7 @@ fn inner_region(edit rng: Rng, screen: Canvas) -> Rect {
 
 // Searches with the minimum, and then the margin, exactly at a rival's score and just past it.
 fn try_rivals(edit rng: Rng, sides: (Int, Int), positions: (Int, Int), has_region: Bool) {
-  var icon =
-    Canvas.new(rng.between(sides.0, sides.1), rng.between(sides.0, sides.1), u8(rng.below(256)))
-  while plain.is_featureless(icon) { add_boxes(edit rng, edit icon) }
+  var icon = usable_icon(edit rng, sides)
   if rng.chance(0.4) { round_off(edit icon) }
   if plain.is_featureless(icon) { return }
 
@@ -156,8 +156,7 @@ test "a rival counts up to exactly its score, with the coarsest sketches" {
 test "each method keeps to a region that holds a copy, or cuts it by a pixel" (seed: u64) {
   set_time_limit(120s)
   var rng = random.new(seed)
-  var icon = Canvas.new(rng.between(4, 36), rng.between(4, 36), u8(rng.below(256)))
-  while plain.is_featureless(icon) { add_boxes(edit rng, edit icon) }
+  var icon = usable_icon(edit rng, (4, 36))
   var screen = speckled(edit rng, icon.width + 40, icon.height + 20)
   (x, y) = (rng.between(10, 30), rng.between(5, 15))
   screen.stamp(icon, x, y)
@@ -233,8 +232,7 @@ test "products that don't fit in 32 bits give a plain scan's answers" {
 test "faint twins tie exactly, whatever the floats lose" (seed: u64, is_light: Bool) {
   set_time_limit(120s)
   var rng = random.new(seed)
-  var icon = Canvas.new(rng.between(8, 26), rng.between(8, 26), 0)
-  add_boxes(edit rng, edit icon)
+  var icon = boxy_icon(edit rng, (8, 26), ground: 0)
   fade(edit icon, is_light)
 
   var screen = Canvas.new(3 * icon.width, icon.height + 1, 0)

@@ -5,7 +5,7 @@ import iconfind {
 }
 import random
 import ./drawing { Canvas, button, worn_button }
-import ./scenes { add_boxes, any_border, punch_holes, speckled }
+import ./scenes { any_border, speckled, speckled_icon }
 
 fn padded_button() -> Reference { Reference.new(button().bordered([4; 4]).picture()) }
 
@@ -68,9 +68,7 @@ fn shifted_miss(why: Miss, border: [Size; 4]) -> Miss {
 
 test "a transparent border only shifts x and y, and pads the difference" (seed: u64) {
   var rng = random.new(seed)
-  var icon = speckled(edit rng, rng.between(1, 14), rng.between(1, 14))
-  add_boxes(edit rng, edit icon)
-  punch_holes(edit rng, edit icon)
+  icon = speckled_icon(edit rng, rng.between(1, 14), rng.between(1, 14), hole_chance: 1.0)
   border = any_border(edit rng)
   (inner, outer) = (icon.picture(), icon.bordered(border).picture())
   bare = Reference.new(inner) catch why {

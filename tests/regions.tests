@@ -3,7 +3,7 @@ import iconfind { Match, Outcome, Picture, Point, Rect, Reference, Score, find_a
 import random
 import ./drawing { Canvas, button, drawn, worn_button }
 import ./plain
-import ./scenes { add_boxes, any_border, any_region, punch_holes, speckled }
+import ./scenes { any_border, any_region, speckled, speckled_icon }
 
 const too_small = "no match: the searched area is smaller than the reference"
 
@@ -131,9 +131,7 @@ test "a dialog is found without its message, but the message isn't found in its 
 
 test "repainting the screen outside the region changes no answer" (seed: u64) {
   var rng = random.new(seed)
-  var icon = speckled(edit rng, rng.between(2, 14), rng.between(2, 14))
-  add_boxes(edit rng, edit icon)
-  if rng.chance(0.5) { punch_holes(edit rng, edit icon) }
+  icon = speckled_icon(edit rng, rng.between(2, 14), rng.between(2, 14), hole_chance: 0.5)
   cut = icon.bordered(any_border(edit rng)).picture()
   reference = Reference.new(cut).with_scales([100, 150]) catch _ { return }
 

@@ -4,7 +4,9 @@ import random { Rng }
 import ./agreement { Case, any_settings }
 import ./drawing { Canvas }
 import ./plain
-import ./scenes { add_boxes, any_border, any_region, punch_holes, round_off, speckled }
+import ./scenes {
+  add_boxes, add_pinholes, any_border, any_region, round_off, speckled, speckled_icon, usable_icon,
+}
 
 // Puts some copies of the icon on the screen, at any of the scales, and searches all of it, and
 // then a region. If the list is refused, it goes on without the scales that are at fault.
@@ -39,9 +41,7 @@ fn try_scene(edit rng: Rng, take screen: Canvas, bare: Canvas, listed: [Int]) {
 test "small screens give a plain scan's answers at any scales" (seed: u64) {
   set_time_limit(120s)
   var rng = random.new(seed)
-  var icon = speckled(edit rng, rng.between(1, 6), rng.between(1, 5))
-  add_boxes(edit rng, edit icon)
-  if rng.chance(0.5) { punch_holes(edit rng, edit icon) }
+  icon = speckled_icon(edit rng, rng.between(1, 6), rng.between(1, 5), hole_chance: 0.5)
   scales = List.filled_by(rng.between(1, 5), _ => {
     [rng.between(25, 400), rng.between(90, 130), 50 * rng.between(2, 4)][rng.below(3)]
   })
@@ -59,10 +59,10 @@ test "references that are shrunk give a plain scan's answers" (seed: u64) {
   least = [rng.between(25, 99), rng.between(90, 99), 25 * rng.between(1, 3)][rng.below(3)]
   height = rng.between(1, 14)
   width = rng.between(80, 140).ceil_div(height)
-  var icon = speckled(edit rng, (100 * width).ceil_div(least), (100 * height).ceil_div(least))
-  add_boxes(edit rng, edit icon)
+  (cut_width, cut_height) = ((100 * width).ceil_div(least), (100 * height).ceil_div(least))
+  var icon = speckled_icon(edit rng, cut_width, cut_height, hole_chance: 0.0)
   if rng.chance(0.2) { round_off(edit icon) }
-  for _ in 0..rng.below(4) { icon.pixels[rng.below(icon.pixels.size)].1 = 0 }
+  add_pinholes(edit rng, edit icon, most: 3)
   others = List.filled_by(rng.below(4), _ => least + rng.below([10, 80][rng.below(2)]))
 
   var screen = speckled(edit rng, width + rng.between(-1, 20), height + rng.between(0, 10))
@@ -73,8 +73,7 @@ test "references that are shrunk give a plain scan's answers" (seed: u64) {
 test "references that have sketches give a plain scan's answers at several scales" {
   set_time_limit(120s)
   var rng = random.new(each(0..10))
-  var icon = Canvas.new(rng.between(9, 14), rng.between(9, 14), u8(rng.below(256)))
-  while plain.is_featureless(icon) { add_boxes(edit rng, edit icon) }
+  var icon = usable_icon(edit rng, (9, 14))
   if rng.chance(0.4) { round_off(edit icon) }
   var screen = speckled(edit rng, rng.between(70, 110), rng.between(30, 45))
   add_boxes(edit rng, edit screen)

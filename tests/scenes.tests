@@ -2,6 +2,7 @@
 import iconfind { Picture, Rect, Reference, Score }
 import random { Rng }
 import ./drawing { Canvas }
+import ./plain
 
 // Draws a flat ground with some share of other grays on it. Few grays make ties likely, and close
 // ones put windows on both sides of being flat.
@@ -21,6 +22,11 @@ pub fn punch_holes(edit rng: Rng, edit canvas: Canvas) {
   for edit pixel in canvas.pixels {
     if rng.chance(share) { pixel = (u8(rng.below(256)), [u8(0), 0, 254][rng.below(3)]) }
   }
+}
+
+// Makes up to this many pixels transparent.
+pub fn add_pinholes(edit rng: Rng, edit canvas: Canvas, most: Size) {
+  for _ in 0..rng.below(most + 1) { canvas.pixels[rng.below(canvas.pixels.size)].1 = 0 }
 }
 
 // The widths of a transparent border's four sides. Each is often 0.
@@ -51,6 +57,30 @@ pub fn add_boxes(edit rng: Rng, edit canvas: Canvas) {
   }
 }
 
+// Specks and boxes. `hole_chance` is how often it goes through `punch_holes` too.
+pub fn speckled_icon(edit rng: Rng, width: Size, height: Size, hole_chance: F64) -> Canvas {
+  var icon = speckled(edit rng, width, height)
+  add_boxes(edit rng, edit icon)
+  if rng.chance(hole_chance) { punch_holes(edit rng, edit icon) }
+  icon
+}
+
+// Boxes on a flat ground, which is any gray unless one is given. `sides` is the range of its width
+// and its height. It may be featureless.
+pub fn boxy_icon(edit rng: Rng, sides: (Int, Int), ground: u8? = none) -> Canvas {
+  (width, height) = (rng.between(sides.0, sides.1), rng.between(sides.0, sides.1))
+  var icon = Canvas.new(width, height, ground else u8(rng.below(256)))
+  add_boxes(edit rng, edit icon)
+  icon
+}
+
+// A boxy icon that isn't featureless.
+pub fn usable_icon(edit rng: Rng, sides: (Int, Int)) -> Canvas {
+  var icon = boxy_icon(edit rng, sides)
+  while plain.is_featureless(icon) { add_boxes(edit rng, edit icon) }
+  icon
+}
+
 // Makes the corners transparent, which leaves an ellipse.
 pub fn round_off(edit canvas: Canvas) {
   (width, height) = (canvas.width, canvas.height)
@@ -73,11 +103,10 @@ pub data Scene { screen: Picture, reference: Reference, area: Rect, copy_at: (Si
 
 // The area starts anywhere, and is at most `reach` positions wide and tall.
 pub fn Scene.new(edit rng: Rng, sides: (Int, Int), reach: (Int, Int)) -> Scene {
-  var icon = Canvas.new(rng.between(sides.0, sides.1), rng.between(sides.0, sides.1), 0)
-  add_boxes(edit rng, edit icon)
+  var icon = boxy_icon(edit rng, sides, ground: 0)
   if rng.chance(0.4) { fade(edit icon, rng.chance(0.5)) }
   if rng.chance(0.4) { round_off(edit icon) }
-  for _ in 0..rng.below(3) { icon.pixels[rng.below(icon.pixels.size)].1 = 0 }
+  add_pinholes(edit rng, edit icon, most: 2)
   reference = Reference.new(icon.picture()) catch _ { return Scene.new(edit rng, sides, reach) }
 
   (width, height) = (rng.between(1, reach.0), rng.between(1, reach.1))
