@@ -161,12 +161,12 @@ inline fn Cells.describe(
 inline fn write_descriptions(sums: Vector, squares: Vector, pixels: i32, edit out: [i16]) {
   require out.size == 2 * block_width
 
-  scale = fineness / pixels
+  factor = fineness / pixels
   var means = [i32(0); block_width], deviations = [i32(0); block_width]
-  for k in 0..block_width { means[k] = sums[k] * scale }
+  for k in 0..block_width { means[k] = sums[k] * factor }
   for k in 0..block_width {
     variation = F32(pixels * squares[k] - sums[k] * sums[k])
-    deviations[k] = i32((variation.sqrt() * F32(scale)).ceil().to_int_clamped(0, i16.max_value()))
+    deviations[k] = i32((variation.sqrt() * F32(factor)).ceil().to_int_clamped(0, i16.max_value()))
   }
 
   for k in 0..2 * block_width {
@@ -245,7 +245,7 @@ internal simd fn Cells.rate(self, blocks: [Block], sketch: Sketch, count: Int) -
   (width, height) = (sketch.width + block_width - 1, sketch.height + block_height - 1)
   shift = sketch.cell.trailing_zeros()
   pixels = sketch.count * sketch.cell * sketch.cell
-  scales = Scales.new(sketch)
+  multipliers = Multipliers.new(sketch)
   padding = F32(sketch.padding() * F64(pixels))
   var all = List.filled(blocks.size, [u8(0); lane_count])
   for number, block in blocks {
@@ -256,7 +256,7 @@ internal simd fn Cells.rate(self, blocks: [Block], sketch: Sketch, count: Int) -
     products = @multiply(sketch, x, y)
     for row in 0..block_height {
       for k in 0..block_width {
-        product = scales.highest(products[row][k], sums[row][k])
+        product = multipliers.highest(products[row][k], sums[row][k])
         square = product * product.abs() / (deviations[row][k] + padding)
         all[number][row * block_width + k] = rating_for(square)
       }
@@ -267,19 +267,19 @@ internal simd fn Cells.rate(self, blocks: [Block], sketch: Sketch, count: Int) -
 }
 
 // A product is scaled so that its square, over the squared deviations, is a cosine's square.
-data Scales { per_product: F32, per_sum: F32, error: F32 }
+data Multipliers { per_product: F32, per_sum: F32, error: F32 }
 
-inline fn Scales.new(sketch: Sketch) -> Scales {
-  scale = F64(sketch.cell) / sketch.length
-  Scales {
-    per_product: F32(scale / F64(fineness)),
-    per_sum: F32(-scale * sketch.weight_sum / F64(sketch.count * sketch.cell * sketch.cell)),
-    error: F32(scale * sketch.product_error),
+inline fn Multipliers.new(sketch: Sketch) -> Multipliers {
+  factor = F64(sketch.cell) / sketch.length
+  Multipliers {
+    per_product: F32(factor / F64(fineness)),
+    per_sum: F32(-factor * sketch.weight_sum / F64(sketch.count * sketch.cell * sketch.cell)),
+    error: F32(factor * sketch.product_error),
   }
 }
 
 // Takes the window's mean off a product and scales it, erring upward.
-inline fn Scales.highest(self, product: i32, sum: F32) -> F32 {
+inline fn Multipliers.highest(self, product: i32, sum: F32) -> F32 {
   F32(product).mul_add(@per_product, sum.mul_add(@per_sum, @error))
 }
 

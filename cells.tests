@@ -95,7 +95,7 @@ test "a scaled product is never under the exact one" (seed: u64) {
     (sums, _) = cells.sums.measure_roughly(sketch.outline, pixels, 0, 0)
     for k, product in cells.multiply(sketch, 0, 0)[0] {
       centered = F64(product) / F64(fineness) - sketch.weight_sum * F64(sums[0][k]) / F64(pixels)
-      expect F64(Scales.new(sketch).highest(product, sums[0][k]))
+      expect F64(Multipliers.new(sketch).highest(product, sums[0][k]))
         >= centered * F64(sketch.cell) / sketch.length
     }
   }

@@ -17,8 +17,8 @@ const band_count = 8
 // Returns a faded copy of the reference, in RGBA, that turns red where the screen differs by more
 // than a change of brightness explains. The bounds are at (x, y), and the window mustn't be flat.
 internal fn difference(screen: Picture, reference: Reference, x: Size, y: Size) -> Picture {
-  (seen, expected) = visible_grays(screen, reference, x, y)
-  reference_range = Scale.by_range(expected)
+  (seen, expected) = seen_and_expected(screen, reference, x, y)
+  reference_range = Exposure.by_range(expected)
   levels = best_levels(seen, expected, reference_range)
   var bytes = paint(seen, expected, levels, full_error * reference_range.spread)
 
@@ -49,7 +49,7 @@ fn with_border(inside: [u8], reference: Reference) -> Picture {
 }
 
 // The screen's grays and the reference's, at each of the reference's visible pixels.
-simd fn visible_grays(
+simd fn seen_and_expected(
   screen: Picture,
   reference: Reference,
   x: Size,
@@ -78,15 +78,15 @@ simd fn visible_grays(
 // Takes the screen's grays to the reference's.
 type Levels { gain: F64, offset: F64 }
 
-fn Levels.between(from: Scale, to: Scale) -> Levels {
+fn Levels.between(from: Exposure, to: Exposure) -> Levels {
   gain = to.spread / from.spread
   Levels { gain, offset: to.origin - gain * from.origin }
 }
 
 fn Levels.through(dark: Pair, light: Pair) -> Levels {
   Levels.between(
-    Scale { origin: F64(dark.seen), spread: F64(light.seen - dark.seen) },
-    Scale { origin: F64(dark.expected), spread: F64(light.expected - dark.expected) },
+    Exposure { origin: F64(dark.seen), spread: F64(light.seen - dark.seen) },
+    Exposure { origin: F64(dark.expected), spread: F64(light.expected - dark.expected) },
   )
 }
 
@@ -95,12 +95,12 @@ inline fn Levels.error(self, seen: u8, expected: u8) -> F64 {
 }
 
 // Tries some explanations, and keeps the first that leaves the least error.
-fn best_levels(seen: [u8], expected: [u8], reference_range: Scale) -> Levels {
+fn best_levels(seen: [u8], expected: [u8], reference_range: Exposure) -> Levels {
   // These can be right even if most of a stroke is missing.
   var choices: List<Levels> = [
     Levels { gain: 1.0, offset: 0.0 },
-    Levels.between(Scale.by_range(seen), reference_range),
-    Levels.between(Scale.by_moments(seen), Scale.by_moments(expected)),
+    Levels.between(Exposure.by_range(seen), reference_range),
+    Levels.between(Exposure.by_moments(seen), Exposure.by_moments(expected)),
   ]
 
   // And these even if something covers a part of the window, and changes its range and deviation.
@@ -159,18 +159,18 @@ fn median(pairs: [Pair]) -> Pair {
 }
 
 // How bright some grays are, and how much contrast they have.
-type Scale { origin: F64, spread: F64 }
+type Exposure { origin: F64, spread: F64 }
 
-simd fn Scale.by_range(grays: [u8]) -> Scale {
+simd fn Exposure.by_range(grays: [u8]) -> Exposure {
   var darkest: u8 = 255, lightest: u8 = 0
   for gray in grays {
     (darkest, lightest) = (min(darkest, gray), max(lightest, gray))
   }
 
-  Scale { origin: F64(darkest), spread: F64(lightest - darkest) }
+  Exposure { origin: F64(darkest), spread: F64(lightest - darkest) }
 }
 
-simd fn Scale.by_moments(grays: [u8]) -> Scale {
+simd fn Exposure.by_moments(grays: [u8]) -> Exposure {
   var moments = Moments { count: grays.size }
 
   // The totals of this many grays fit in 32 bits.
@@ -185,7 +185,7 @@ simd fn Scale.by_moments(grays: [u8]) -> Scale {
   }
 
   count = F64(moments.count)
-  Scale { origin: F64(moments.sum) / count, spread: F64(moments.variation()).sqrt() / count }
+  Exposure { origin: F64(moments.sum) / count, spread: F64(moments.variation()).sqrt() / count }
 }
 
 // Fades each expected gray, and blends it with red by its error's share of `red_at`. Returns RGBA.

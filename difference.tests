@@ -102,7 +102,7 @@ fn plain_difference(screen: Picture, icon: Picture, x: Size, y: Size) -> Picture
   }
 
   levels = plain_levels(seen, expected)
-  red_at = 0.5 * PlainScale.by_range(expected).spread
+  red_at = 0.5 * PlainExposure.by_range(expected).spread
   var bytes = List<u8>(), next = 0
   for pixel in grays {
     if pixel is some(gray) {
@@ -119,7 +119,7 @@ fn plain_difference(screen: Picture, icon: Picture, x: Size, y: Size) -> Picture
 // Takes the screen's grays to the reference's.
 type PlainLevels { gain: F64, offset: F64 }
 
-fn PlainLevels.between(from: PlainScale, to: PlainScale) -> PlainLevels {
+fn PlainLevels.between(from: PlainExposure, to: PlainExposure) -> PlainLevels {
   gain = to.spread / from.spread
   PlainLevels { gain, offset: to.origin - gain * from.origin }
 }
@@ -130,19 +130,19 @@ fn PlainLevels.error(self, seen: u8, expected: u8) -> F64 {
 
 // Tries some explanations, and keeps the first that leaves the least error.
 fn plain_levels(seen: [u8], expected: [u8]) -> PlainLevels {
-  range = PlainScale.by_range(expected)
+  range = PlainExposure.by_range(expected)
   var choices: List<PlainLevels> = [
     PlainLevels { gain: 1.0, offset: 0.0 },
-    PlainLevels.between(PlainScale.by_range(seen), range),
-    PlainLevels.between(PlainScale.by_moments(seen), PlainScale.by_moments(expected)),
+    PlainLevels.between(PlainExposure.by_range(seen), range),
+    PlainLevels.between(PlainExposure.by_moments(seen), PlainExposure.by_moments(expected)),
   ]
 
   anchors = List.filled_by(8, band => plain_anchor(seen, expected, band)).filter_map(one => one)
   for (light_seen, light) in anchors {
     for (dark_seen, dark) in anchors {
       if dark < light and dark_seen < light_seen {
-        from = PlainScale.by_range([dark_seen, light_seen])
-        choices.push(PlainLevels.between(from, PlainScale.by_range([dark, light])))
+        from = PlainExposure.by_range([dark_seen, light_seen])
+        choices.push(PlainLevels.between(from, PlainExposure.by_range([dark, light])))
       }
     }
   }
@@ -157,7 +157,7 @@ fn plain_levels(seen: [u8], expected: [u8]) -> PlainLevels {
 
 // The screen's median for the commonest gray in an eighth of the reference's range, and that gray.
 fn plain_anchor(seen: [u8], expected: [u8], band: Size) -> (u8, u8)? {
-  range = PlainScale.by_range(expected)
+  range = PlainExposure.by_range(expected)
   grays = expected.filter(gray => {
     (8.0 * (F64(gray) - range.origin) / (range.spread + 1.0)).floor() == F64(band)
   })
@@ -172,22 +172,25 @@ fn plain_anchor(seen: [u8], expected: [u8], band: Size) -> (u8, u8)? {
 }
 
 // How bright some grays are, and how much contrast they have.
-type PlainScale { origin: F64, spread: F64 }
+type PlainExposure { origin: F64, spread: F64 }
 
-fn PlainScale.by_range(grays: [u8]) -> PlainScale {
+fn PlainExposure.by_range(grays: [u8]) -> PlainExposure {
   var darkest: u8 = 255, lightest: u8 = 0
   for gray in grays {
     (darkest, lightest) = (min(darkest, gray), max(lightest, gray))
   }
 
-  PlainScale { origin: F64(darkest), spread: F64(lightest - darkest) }
+  PlainExposure { origin: F64(darkest), spread: F64(lightest - darkest) }
 }
 
-fn PlainScale.by_moments(grays: [u8]) -> PlainScale {
+fn PlainExposure.by_moments(grays: [u8]) -> PlainExposure {
   var moments = Moments {}
   for gray in grays { moments.add(gray) }
   count = F64(moments.count)
-  PlainScale { origin: F64(moments.sum) / count, spread: F64(moments.variation()).sqrt() / count }
+  PlainExposure {
+    origin: F64(moments.sum) / count,
+    spread: F64(moments.variation()).sqrt() / count,
+  }
 }
 
 // Blends a gray with red, by a share from 0 to 1.

@@ -18,8 +18,8 @@ import ./tally { Tally }
 internal fn spectrum_of(reference: Reference, shape: Shape) -> Spectrum {
   count = F64(reference.moments.count)
   mean = F64(reference.moments.sum) / count
-  scale = (count / F64(reference.moments.variation())).sqrt()
-  values = List.filled_by(256, gray => F32((F64(gray) - mean) * scale))
+  factor = (count / F64(reference.moments.variation())).sqrt()
+  values = List.filled_by(256, gray => F32((F64(gray) - mean) * factor))
   pattern = reference.grays.map(pixel => if pixel is some(gray) { values[gray] } else { 0.0 })
   Spectrum.new(shape, pattern, reference.bounds.width)
 }

@@ -263,13 +263,15 @@ internal fn Spectrum.new(shape: Shape, pattern: [F32], width: Size) -> Spectrum 
   half = shape.height / 2
 
   // This makes up for `transform_back`. It's a power of two, so it adds no error.
-  scale = 1.0 / F32(shape.width * half)
+  factor = 1.0 / F32(shape.width * half)
   var strips = List.filled(width.ceil_div(side) * half, Complexes {})
   strips.parallel_chunks(half, (start, edit strip) => {
     fill_strip(edit strip, start / half * side, roots, (x, y) => {
       var values = [F32(0); side]
       if y * width < pattern.size {
-        for k, value in pattern.chunk(y, width)[x..].first_items(side) { values[k] = value * scale }
+        for k, value in pattern.chunk(y, width)[x..].first_items(side) {
+          values[k] = value * factor
+        }
       }
 
       values

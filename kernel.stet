@@ -4,7 +4,7 @@ import ./block { block_height, block_width, lane_count }
 import ./core { Core }
 import ./picture { dot }
 import ./score { Moments }
-import ./sums { Outline, Totals, Vector, middle_gray, wraps_to }
+import ./sums { Outline, LaneTotals, Vector, middle_gray, wraps_to }
 
 // A dot product instruction takes four pixels of a row, and a tap has four such rows.
 const tap_side = 4
@@ -73,7 +73,7 @@ fn list_taps(width: Size, height: Size, grays: [u8?], baseline: u8) -> List<Tap>
 
 // Totals each weight times its gray, counted from the middle one. The block's first window starts
 // at the start of `grays`.
-internal inline fn Kernel.multiply(self, grays: [u8], stride: Size, edit products: Totals) {
+internal inline fn Kernel.multiply(self, grays: [u8], stride: Size, edit products: LaneTotals) {
   products = [F64(-middle_gray * @moments.sum); lane_count]
   for taps in @taps.chunks(max_taps) {
     totals = multiply_taps(taps, grays, stride)

@@ -131,9 +131,9 @@ spec fn square_sum(grays: [u8?]) -> Int {
   grays.sum(pixel => Int(pixel else 0) * Int(pixel else 0))
 }
 
-spec fn squared_distances(grays: [u8?], scale: Int, from: Int) -> Int {
+spec fn squared_distances(grays: [u8?], factor: Int, from: Int) -> Int {
   grays.sum(pixel => if pixel is some(gray) {
-    (scale * gray - from) * (scale * gray - from)
+    (factor * gray - from) * (factor * gray - from)
   } else {
     0
   })
@@ -278,9 +278,9 @@ pub fn Reference.score_at(self, screen: Picture, x: Int, y: Int) -> Score? {
 }
 
 // Of the screen's grays behind visible pixels. The products are with those pixels' grays.
-spec data Totals { count: Int = 0, sum: Int = 0, squares: Int = 0, products: Int = 0 }
+spec data WindowTotals { count: Int = 0, sum: Int = 0, squares: Int = 0, products: Int = 0 }
 
-spec fn Totals.are(self, window: Moments, products: Int) -> Bool {
+spec fn WindowTotals.are(self, window: Moments, products: Int) -> Bool {
   @count == window.count
     and @sum == window.sum
     and @squares == window.squares
@@ -288,15 +288,15 @@ spec fn Totals.are(self, window: Moments, products: Int) -> Bool {
 }
 
 // The totals for the bounds' first pixels, with their top left corner at (x, y).
-spec fn Reference.totals(self, screen: Picture, x: Int, y: Int, pixels: Int) -> Totals {
+spec fn Reference.totals(self, screen: Picture, x: Int, y: Int, pixels: Int) -> WindowTotals {
   require @fits(screen, x, y), 0 <= pixels <= @grays.size
 
-  if pixels == 0 { return Totals {} }
+  if pixels == 0 { return WindowTotals {} }
   at = pixels - 1
   before = @totals(screen, x, y, at)
   expected = @grays[at] else return before
   seen = Int(screen.gray(x + at % @bounds.width, y + at / @bounds.width))
-  Totals {
+  WindowTotals {
     count: before.count + 1,
     sum: before.sum + seen,
     squares: before.squares + seen * seen,
@@ -304,7 +304,7 @@ spec fn Reference.totals(self, screen: Picture, x: Int, y: Int, pixels: Int) -> 
   }
 }
 
-spec fn is_score(score: Score?, reference: Moments, totals: Totals) -> Bool {
+spec fn is_score(score: Score?, reference: Moments, totals: WindowTotals) -> Bool {
   any window: Moments {
     any products: Int {
       totals.are(window, products)

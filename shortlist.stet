@@ -8,7 +8,7 @@ import ./picture { Picture, Rect }
 import ./places { Hit }
 import ./reference { Reference }
 import ./score { Moments, Score, correlation }
-import ./sums { Totals, Windows }
+import ./sums { LaneTotals, Windows }
 
 // The vector tests lean this far toward keeping a position. That covers a score's rounding to
 // millionths, and the error in floats, which is under 1e-10 for a window that isn't flat.
@@ -18,7 +18,7 @@ internal const slack = 1e-6
 internal fn least_ratio(bar: Score) -> F64 { F64(bar.units) / 1e6 - slack }
 
 // The lanes of a block that may reach the bar.
-internal data Shortlist { lanes: u64, windows: Windows, products: Totals }
+internal data Shortlist { lanes: u64, windows: Windows, products: LaneTotals }
 
 // The block's windows have to be in the patch. Returns none if they're all flat.
 internal inline fn Shortlist.new(
@@ -56,15 +56,15 @@ inline fn textured_lanes(windows: Windows, expected: Moments) -> u64 {
 // so there's no root or division.
 inline fn promising_lanes(
   windows: Windows,
-  products: Totals,
+  products: LaneTotals,
   expected: Moments,
   ratio: F64,
 ) -> u64 {
   (count, sum) = (F64(expected.count), F64(expected.sum))
-  scale = ratio * ratio.abs() * F64(expected.variation())
+  factor = ratio * ratio.abs() * F64(expected.variation())
   masks.bitmask_x64(lane => {
     covariation = count * products[lane] - sum * windows.sums[lane]
-    covariation * covariation.abs() >= scale * windows.variation(lane, count)
+    covariation * covariation.abs() >= factor * windows.variation(lane, count)
   })
 }
 

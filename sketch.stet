@@ -129,13 +129,13 @@ inline fn Squares.each_phase_of(
   y: Size,
   visit: fn(Size, Size, F64, F64),
 ) {
-  (pixels, scale) = (F64(side * side), 1.0 / F64(side * side))
+  (pixels, factor) = (F64(side * side), 1.0 / F64(side * side))
   for row in 0..side {
     start = ((y - 1) * side + 1 + row) * @stride + (x - 1) * side + 1
     (sums, squares) = (@sums[start..][..side], @squares[start..][..side])
     for k in 0..side {
       variation = pixels * F64(squares[k]) - F64(sums[k]) * F64(sums[k])
-      visit(row, k, scale * F64(sums[k]), scale * variation.sqrt())
+      visit(row, k, factor * F64(sums[k]), factor * variation.sqrt())
     }
   }
 }
@@ -234,8 +234,8 @@ simd fn choose_weights(squares: Squares, cells: [(Size, Size)]) -> List<[i16; 2]
   // A total is at most the length of the weights times that of a description.
   root = F64(cells.size).sqrt()
   max_length = F64(i32.max_value()) / (F64(fineness * middle_gray + 1) * root) - root
-  scale = min(max_length / length_squared.sqrt(), 128.0 / F64(squares.side * squares.side))
-  totals.map(((mean, deviation)) => [rounded(scale * mean), rounded(scale * deviation)])
+  factor = min(max_length / length_squared.sqrt(), 128.0 / F64(squares.side * squares.side))
+  totals.map(((mean, deviation)) => [rounded(factor * mean), rounded(factor * deviation)])
 }
 
 fn rounded(weight: F64) -> i16 {

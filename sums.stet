@@ -226,9 +226,12 @@ fn list_corners(box: Rect, is_inside: fn(Size, Size) -> Bool) -> List<Corners> {
 
 // A number for each lane of a block. An F64 holds a total exactly for any reference of under 2^37
 // pixels, and vectors can multiply F64s where they can't multiply Ints.
-internal type Totals = [F64; lane_count]
+internal type LaneTotals = [F64; lane_count]
 
-internal data Windows { sums: Totals = [0.0; lane_count], squares: Totals = [0.0; lane_count] }
+internal data Windows {
+  sums: LaneTotals = [0.0; lane_count],
+  squares: LaneTotals = [0.0; lane_count],
+}
 
 // The variance of a lane's window, times the square of its count.
 internal inline fn Windows.variation(self, lane: Size, count: F64) -> F64 {

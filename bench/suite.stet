@@ -99,8 +99,8 @@ fn main() {
   var rng = random.new(numbers.get(1) else 1)
   targets = List.filled_by(40, number => Target.new(edit rng, number))
   scenes = List.filled_by(8, number => {
-    scale = if number < 6 { 1 } else { 2 }
-    application(edit rng, 1920 * scale, 1080 * scale, is_photo: number % 2 == 0)
+    factor = if number < 6 { 1 } else { 2 }
+    application(edit rng, 1920 * factor, 1080 * factor, is_photo: number % 2 == 0)
   })
 
   var times = Map<Text, List<Duration>>(), digest = Digest {}

@@ -10,11 +10,11 @@ proof fn features_by_totals(grays: [u8?]) {
   distances_expand(grays, count, sum)
 }
 
-proof fn distances_expand(grays: [u8?], scale: Int, from: Int) {
-  claim squared_distances(grays, scale, from)
-    == scale * scale * square_sum(grays)
-      - 2 * scale * from * gray_sum(grays)
+proof fn distances_expand(grays: [u8?], factor: Int, from: Int) {
+  claim squared_distances(grays, factor, from)
+    == factor * factor * square_sum(grays)
+      - 2 * factor * from * gray_sum(grays)
       + from * from * visible_count(grays)
 
-  if grays.size > 0 { distances_expand(grays[..grays.size - 1], scale, from) }
+  if grays.size > 0 { distances_expand(grays[..grays.size - 1], factor, from) }
 }
