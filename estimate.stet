@@ -208,7 +208,7 @@ simd fn list_prospects(
   patch: Patch,
   reference: Reference,
   spectrum: Spectrum,
-  least: Score,
+  bar: Score,
   edit grid: Grid,
 ) -> List<Prospect> {
   claim every prospect in result {
@@ -217,7 +217,7 @@ simd fn list_prospects(
 
   error = correlate(patch, reference, spectrum, edit grid)
   count = F64(reference.moments.count)
-  (bar, least_variation) = (signed_square(least_ratio(least)), count * count * (1.0 - slack))
+  (squared_bar, least_variation) = (signed_square(least_ratio(bar)), count * count * (1.0 - slack))
   var prospects = List<Prospect>(), windows = Windows {}, squares = [0.0; lane_count]
   for block in blocks {
     invariant every prospect in prospects {
@@ -226,8 +226,8 @@ simd fn list_prospects(
 
     (x, y) = (block.x - patch.box.x, block.y - patch.box.y)
     var left = block.lanes
-    if bar > 0.0 {
-      left &= rough_prospects(x, y, patch, reference, grid, F32(error), F32(bar))
+    if squared_bar > 0.0 {
+      left &= rough_prospects(x, y, patch, reference, grid, F32(error), F32(squared_bar))
     }
 
     if left == 0 or patch.is_flat_at(block, reference) { continue }
@@ -240,7 +240,7 @@ simd fn list_prospects(
     }
 
     patch.sums.measure(reference.kernel.outline, x, y, edit windows)
-    left &= masks.bitmask_x64(lane => squares[lane] >= bar * windows.variation(lane, count))
+    left &= masks.bitmask_x64(lane => squares[lane] >= squared_bar * windows.variation(lane, count))
     if left == 0 { continue }
     left &= masks.bitmask_x64(lane => windows.variation(lane, count) >= least_variation)
 
@@ -266,7 +266,7 @@ inline fn rough_prospects(
   reference: Reference,
   grid: Grid,
   error: F32,
-  bar: F32,
+  squared_bar: F32,
 ) -> u64 {
   count = reference.moments.count
   var squares = [[F32(0); block_width]; block_height], highest = [F32(0); block_width]
@@ -282,19 +282,22 @@ inline fn rough_prospects(
 
   // A window that isn't flat has at least `count` of squared deviations. So this passes over the
   // plain parts of the screen without measuring them.
-  if masks.bitmask_x16(k => highest[k] >= bar * F32(count)) == 0 { return 0 }
+  if masks.bitmask_x16(k => highest[k] >= squared_bar * F32(count)) == 0 { return 0 }
 
   if reference.kernel.core is some(core) {
-    if lanes_over(squares, bar, patch.sums, core.outline, core.count, x, y) == 0 { return 0 }
+    if lanes_over(squares, squared_bar, patch.sums, core.outline, core.count, x, y) == 0 {
+      return 0
+    }
   }
 
-  lanes_over(squares, bar, patch.sums, reference.kernel.outline, count, x, y)
+  lanes_over(squares, squared_bar, patch.sums, reference.kernel.outline, count, x, y)
 }
 
-// Has a bit for each square that may reach the bar times the squared deviations within an outline.
+// Has a bit for each square that may reach `squared_bar` times the squared deviations within an
+// outline.
 inline fn lanes_over(
   squares: Rough,
-  bar: F32,
+  squared_bar: F32,
   sums: Sums,
   outline: Outline,
   count: Int,
@@ -305,7 +308,8 @@ inline fn lanes_over(
   excess = F32(outline.roughness() * F64(count))
   var kept: u64 = 0
   for row in 0..block_height {
-    reaching = masks.bitmask_x16(k => squares[row][k] >= bar * (deviations[row][k] - excess))
+    reaching =
+      masks.bitmask_x16(k => squares[row][k] >= squared_bar * (deviations[row][k] - excess))
     kept |= u64(reaching) << (row * block_width)
   }
 

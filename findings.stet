@@ -10,11 +10,11 @@ import ./score { Margin, Score }
 import ./tally { Goal, Tally }
 
 internal data Findings {
-  // Its `least` is the bar that the scales so far have set.
+  // Its `starting_bar` is the bar that the scales so far have set.
   goal: Goal,
   // The hits of each scale that has any.
   layers: List<Layer> = [],
-  // The position that ranks first, whether or not it reached the floor.
+  // The position that ranks first, whether or not it reached `min_kept`.
   best: Match? = none,
 }
 
@@ -37,39 +37,42 @@ spec fn Findings.is_sound(self, screen: Picture, reference: Reference) -> Bool {
   (if @best is some(best) { best.is_real_in(@goal.region, screen, reference) })
     and (every one: Match {
       if is_among(one, @layers) {
-        one.is_real_in(@goal.region, screen, reference) and one.score >= @goal.floor
+        one.is_real_in(@goal.region, screen, reference) and one.score >= @goal.min_kept
       }
     })
-    and (@goal.least == -1 or (@best is some(best) and is_set_by(@goal, @goal.least, best.score)))
+    and (@goal.starting_bar == -1
+      or (@best is some(best) and is_set_by(@goal, @goal.starting_bar, best.score)))
 }
 
-// What scores under the bar is beaten by this score, and is under the floor or too far from it.
+// What scores under the bar is beaten by this score, and is under `min_kept` or too far from it.
 spec fn is_set_by(goal: Goal, bar: Score, score: Score) -> Bool {
-  bar <= score and (bar <= goal.floor or bar <= score - goal.margin)
+  bar <= score and (bar <= goal.min_kept or bar <= score - goal.margin)
 }
 
 // It doesn't beat the best, and it has been kept or isn't wanted.
 spec fn Findings.has_settled(self, one: Match) -> Bool {
   @best is some(best)
     and best.is_as_good_as(one)
-    and (is_among(one, @layers) or one.score < @goal.floor or best.score - one.score > @goal.margin)
+    and (is_among(one, @layers)
+      or one.score < @goal.min_kept
+      or best.score - one.score > @goal.margin)
 }
 
 internal fn scan_each_scale(
   screen: Picture,
   reference: Reference,
-  floor: Score,
+  min_kept: Score,
   margin: Margin,
   region: Rect?,
 ) -> Findings {
-  claim result.goal.floor == floor, result.goal.margin == margin, result.goal.region == region
+  claim result.goal.min_kept == min_kept, result.goal.margin == margin, result.goal.region == region
   claim if is_right_at_each_scale(screen, reference) {
     result.is_sound(screen, reference) and every one: Match {
       if one.is_real_in(region, screen, reference) { result.has_settled(one) }
     }
   }
 
-  var found = Findings { goal: Goal { floor, margin, region } }
+  var found = Findings { goal: Goal { min_kept, margin, region } }
   scales = reference.scales()
   for done, scale in scales {
     invariant if is_right_at_each_scale(screen, reference) {
@@ -89,7 +92,7 @@ internal fn scan_each_scale(
 fn Findings.scan_at(edit self, screen: Picture, reference: Reference, scale: Scale) {
   spec is_ready =
     is_right_at_each_scale(screen, reference) and (old self).is_sound(screen, reference)
-  claim @goal.floor == old @goal.floor,
+  claim @goal.min_kept == old @goal.min_kept,
     @goal.margin == old @goal.margin,
     @goal.region == old @goal.region
   claim if is_ready { @is_sound(screen, reference) }
@@ -111,7 +114,8 @@ fn Findings.scan_at(edit self, screen: Picture, reference: Reference, scale: Sca
 
   // If the bar has risen, this scale's best hit justifies it.
   prove if is_ready {
-    tally.bar <= @goal.least or (tally.best is some(hit) and is_set_by(@goal, tally.bar, hit.score))
+    tally.bar <= @goal.starting_bar
+      or (tally.best is some(hit) and is_set_by(@goal, tally.bar, hit.score))
   }
 
   @add(tally, scale, sized.bounds)
@@ -119,7 +123,7 @@ fn Findings.scan_at(edit self, screen: Picture, reference: Reference, scale: Sca
 
 // Adds one scale's tally. `box` is the bounds of the reference at that scale.
 fn Findings.add(edit self, take tally: Tally, scale: Scale, box: Rect) {
-  claim @goal == Goal { ..old @goal, least: (old tally).bar }
+  claim @goal == Goal { ..old @goal, starting_bar: (old tally).bar }
   claim every one: Match {
     is_among(one, @layers)
       == (is_among(one, old @layers)
@@ -141,7 +145,7 @@ fn Findings.add(edit self, take tally: Tally, scale: Scale, box: Rect) {
 
   Tally { bar, hits, best, .. } = take tally
   layer = Layer { scale, box, hits }
-  @goal.least = bar
+  @goal.starting_bar = bar
   if best is some(hit) { @best = better(@best, layer.to_match(hit)) }
   if layer.hits.size() > 0 { @layers.push(layer) }
 }

@@ -122,8 +122,9 @@ pub fn find_one(
     }
   }
 
-  floor = max(min_score - margin, -1)
-  Findings { layers, best, .. } = scan_each_scale(screen, reference, floor, margin, region)
+  // A rival may be as far as the margin under the minimum.
+  min_kept = max(min_score - margin, -1)
+  Findings { layers, best, .. } = scan_each_scale(screen, reference, min_kept, margin, region)
   places = contenders(layers, min_score, margin)
   match places {
     [] => :missing(miss(screen, reference, region, best))

@@ -103,7 +103,7 @@ fn choose_first_sketch(
   block_cost: F64,
 ) -> Size? {
   area = F64(positions.width * positions.height)
-  ratio = F64(max(goal.floor, 1 - goal.margin).units) / 1e6
+  ratio = F64(max(goal.min_kept, 1 - goal.margin).units) / 1e6
   unaided = min(block_cost / F64(lane_count), 10.0) + 1.5
   var choice: Size? = none, least = unaided
   for number, sketch in reverse reference.sketches {

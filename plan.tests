@@ -4,7 +4,7 @@ fn plan_for(width: Size, height: Size) -> Plan {
   grays = List.filled_by(width * height, at => u8(at % 7 * 30))
   positions = Rect { x: 0, y: 0, width: 1921 - width, height: 1081 - height }
   reference = Reference.new(Picture.new(width, height, grays, :gray))
-  Plan.new(reference, positions, Goal { floor: 0.88, margin: 0.02 }, :cheapest)
+  Plan.new(reference, positions, Goal { min_kept: 0.88, margin: 0.02 }, :cheapest)
 }
 
 test "blocks that are far apart are loaded apart" {

@@ -53,7 +53,7 @@ internal fn scan(
     }
   }
 
-  var found = Tally { goal, bar: goal.least, hits: Hits.new(screen.width) }
+  var found = Tally { goal, bar: goal.starting_bar, hits: Hits.new(screen.width) }
   positions = reference.positions(screen, goal.region) else return found
   search = Search { screen, reference, plan: Plan.new(reference, positions, goal, policy) }
 
@@ -120,7 +120,7 @@ fn Search.sift(self, sketch: Sketch, edit found: Tally) -> List<Remains> {
   surveys = @survey_all(sketch)
   leads = surveys.flat_map(survey => survey.leads).sorted_by(lead => -Int(lead.rating))
   @follow(leads.first_items(4), sketch.cell, edit found)
-  if found.bar < found.goal.floor and leads.size > 4 {
+  if found.bar < found.goal.min_kept and leads.size > 4 {
     @follow(leads[4..].first_items(@plan.extra_leads), sketch.cell, edit found)
   }
 

@@ -26,7 +26,7 @@ fn expect_each_method(case: Case, min_score: Score, margin: Margin) {
   case.expect_agreement(min_score, margin)
 
   Case { reference, region, ranked, .. } = case
-  (screen, goal) = (case.screen.picture(), Goal { floor: min_score, margin, region })
+  (screen, goal) = (case.screen.picture(), Goal { min_kept: min_score, margin, region })
   wanted = ranked.filter(place => place.score >= max(min_score, ranked[0].score - margin))
   for policy in Policy.all {
     found = scan(screen, reference, goal, policy)
@@ -34,10 +34,10 @@ fn expect_each_method(case: Case, min_score: Score, margin: Margin) {
     expect found.best.map(hit => place_of(hit, reference)) == ranked.first()
 
     // It also agrees if another scale has set a bar, which a hit only just reaches.
-    least = (wanted.get(wanted.size / 2) else ranked.first() else continue).score
-    later = scan(screen, reference, Goal { ..goal, least }, policy)
+    bar = (wanted.get(wanted.size / 2) else ranked.first() else continue).score
+    later = scan(screen, reference, Goal { ..goal, starting_bar: bar }, policy)
     kept = wanted_hits(later)
-    expect kept.map(hit => place_of(hit, reference)) == wanted.filter(place => place.score >= least)
+    expect kept.map(hit => place_of(hit, reference)) == wanted.filter(place => place.score >= bar)
     expect later.best == found.best
   }
 }

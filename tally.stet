@@ -1,4 +1,8 @@
-// Keeps the positions that can matter, and the bar that any other has to reach.
+// Keeps the positions that can matter to a search, at one scale.
+//
+// A search wants the best position, however low it scores, since that may be the closest miss. It
+// also wants each that scores at least `min_kept`, and is within `margin` of the best. The best
+// isn't known until the end, so a tally has a bar that rises as it sees better positions.
 
 import masks
 import ./block { Block, block_width, blocks_hold, lane_count }
@@ -10,10 +14,15 @@ import ./reference { Reference }
 import ./score { Margin, Millionths, Score }
 import ./shortlist { Shortlist, is_right, is_right_at }
 
-// A search wants the best position, and each that reaches `floor` and is within `margin` of it.
-// But it wants none that scores under `least`, which is the bar that other scales have set. If it
-// has a region, the positions whose bounds aren't inside that play no part.
-internal data Goal { floor: Score, margin: Margin, least: Score = -1, region: Rect? = none }
+internal data Goal {
+  // The lowest score that a match or a rival can have. It's fixed for the whole search.
+  min_kept: Score,
+  margin: Margin,
+  // Where a tally's bar starts, which is where the earlier scales left it.
+  starting_bar: Score = -1,
+  // Positions whose bounds aren't inside it play no part.
+  region: Rect? = none,
+}
 
 // The reference's bounds are in the region when their top left corner is at (x, y).
 internal spec fn Goal.has_position(self, x: Int, y: Int, reference: Reference) -> Bool {
@@ -40,30 +49,31 @@ internal spec fn Goal.covers(self, block: Block, reference: Reference) -> Bool {
 
 internal data Tally {
   goal: Goal,
-  // A position that scores under this isn't wanted, given those that have been seen.
+  // A position that scores under this isn't wanted, given those that have been seen. It stays under
+  // `min_kept` until some position reaches that, so that the closest miss isn't ruled out.
   bar: Score = -1,
   // In no particular order. Some may have fallen under the bar since.
   hits: Hits,
-  // The position that ranks first, whether or not it reached the floor.
+  // The position that ranks first, whether or not it reached `min_kept`.
   best: Hit? = none,
 }
 
 // Its hits all count, and some hit that counts justifies its bar.
 internal spec fn Tally.is_sound(self, screen: Picture, reference: Reference) -> Bool {
   (every hit in @hits.list() {
-    @goal.counts(hit, screen, reference) and hit.score >= @goal.floor
+    @goal.counts(hit, screen, reference) and hit.score >= @goal.min_kept
   })
     and (if @best is some(best) { @goal.counts(best, screen, reference) })
     and @goal.allows(@bar, screen, reference)
 }
 
 // What scores under this bar isn't wanted at all, or else is beaten by a hit that counts, and is
-// under the floor or too far from it.
+// under `min_kept` or too far from it.
 internal spec fn Goal.allows(self, bar: Score, screen: Picture, reference: Reference) -> Bool {
-  bar <= @least or any hit: Hit {
+  bar <= @starting_bar or any hit: Hit {
     @counts(hit, screen, reference)
       and bar <= hit.score
-      and (bar <= @floor or bar <= hit.score - @margin)
+      and (bar <= @min_kept or bar <= hit.score - @margin)
   }
 }
 
@@ -72,7 +82,7 @@ internal spec fn Tally.has_settled(self, hit: Hit) -> Bool {
   hit.score < @bar
     or (@best is some(best)
       and best.is_as_good_as(hit)
-      and (hit.score < @goal.floor or @hits.list().has(hit)))
+      and (hit.score < @goal.min_kept or @hits.list().has(hit)))
 }
 
 // It has lost nothing that the earlier tally had.
@@ -92,10 +102,10 @@ fn Tally.offer(edit self, hit: Hit) {
     }
   }
 
-  if hit.score >= max(@goal.floor, @bar) { @hits.push(hit) }
+  if hit.score >= max(@goal.min_kept, @bar) { @hits.push(hit) }
   if @best is some(best) and best.rank() < hit.rank() { return }
   @best = hit
-  @bar = max(@bar, max(min(@goal.floor, hit.score), hit.score - @goal.margin))
+  @bar = max(@bar, max(min(@goal.min_kept, hit.score), hit.score - @goal.margin))
 }
 
 // Adds what was found at other positions.
