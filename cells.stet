@@ -2,8 +2,8 @@
 
 import masks
 import ./block { Block, block_height, block_width, lane_count }
+import ./hits { Hit }
 import ./picture { Picture, Rect, rows_ahead }
-import ./places { Hit }
 import ./reference { Reference }
 import ./score { Score }
 import ./shortlist { least_ratio }

@@ -4,9 +4,9 @@
 import masks
 import ./block { Block, block_height, block_width, blocks_hold, lane_count }
 import ./fourier { Grid, Shape, Spectrum, lanes }
+import ./hits { Hit }
 import ./patch { Patch }
 import ./picture { Picture, Rect }
-import ./places { Hit }
 import ./reference { Reference }
 import ./score { Score }
 import ./shortlist { is_on_screen, is_right_at, least_ratio, slack }

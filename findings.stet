@@ -1,8 +1,9 @@
 // Scans the screen at each of a reference's scales. Each scan starts from the bar that the last one
 // left, so it rules out more than it would alone.
 
+import ./hits { Hit }
 import ./picture { Picture, Rect }
-import ./places { Hit, Layer, Match, better, is_among }
+import ./places { Layer, Match, better, is_among }
 import ./reference { Reference }
 import ./resize { Scale }
 import ./scan { arithmetic_is_right, scan }

@@ -1,14 +1,36 @@
-// A list of hits that takes eight bytes for each. On a screen that ties all over, nearly every
-// position is a hit at every scale, so these lists are most of a search's memory.
+// A hit is a position with its score. This has the order that hits rank in, and a compact list of
+// them.
 
 import sorted/numbers { sort_ints }
-import ./places { Hit }
+import ./picture { Picture }
+import ./reference { Reference }
 import ./score { Score }
 
-// A key's low bits count positions in reading order, and the rest are its negated score. So a
-// better hit has a smaller key. This many positions would take a screenshot of over 8 terabytes.
+// A position of the top left corner of the reference's bounds, at one scale.
+internal data Hit { x: Size, y: Size, score: Score }
+
+// A plain scan, which scores one position at a time, comes across this hit.
+internal spec fn Hit.is_real(self, screen: Picture, reference: Reference) -> Bool {
+  opaque
+  reference.score_at(screen, @x - reference.bounds.x, @y - reference.bounds.y) == @score
+}
+
+// The best score sorts first, and equal scores go in reading order. `pack` puts the same order in
+// a key, so the two have to change together.
+internal fn Hit.rank(self) -> (Int, Int, Int) { (-@score.units, @y, @x) }
+
+// The opposite of ranking later. Claims use this one, so that they share no mistake with `rank` or
+// `pack`.
+internal spec fn Hit.is_as_good_as(self, other: Hit) -> Bool {
+  @score > other.score
+    or (@score == other.score and (@y < other.y or (@y == other.y and @x <= other.x)))
+}
+
+// A key has room for this many positions, which would take a screenshot of over 8 terabytes.
 const position_count = 1 << 43
 
+// A list of hits that takes eight bytes for each. On a screen that ties all over, nearly every
+// position is a hit at every scale, so these lists are most of a search's memory.
 internal type Hits {
   // Of the screen.
   internal readonly width: Size,
@@ -18,6 +40,8 @@ internal type Hits {
 
 spec fn is_key(key: Int) -> Bool { -1_000_000 <= key.floor_div(position_count) <= 1_000_000 }
 
+// A key's low bits count positions in reading order, and the rest are its negated score. So sorting
+// keys puts their hits in the order of `Hit.rank`.
 fn pack(hit: Hit, width: Size) -> Int {
   require hit.x < width, hit.y * width + hit.x < position_count
   claim is_key(result), unpack(result, width) == hit

@@ -7,8 +7,9 @@ part proofs/answers, proofs/regions
 
 import ./difference { difference }
 import ./findings { Findings, is_right_at_each_scale, scan_each_scale }
+import ./hits { Hit }
 import ./picture
-import ./places { Hit, are_ranked_apart, are_separate, contenders, is_merged_into, merge }
+import ./places { are_ranked_apart, are_separate, contenders, is_merged_into, merge }
 import ./reference
 import ./resize
 import ./score

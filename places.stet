@@ -2,30 +2,12 @@
 // positions that are a pixel or two off, or a scale or two, and score almost as well. Those aren't
 // its rivals.
 
-import ./hits { Hits }
+import ./hits { Hit, Hits }
 import ./picture { Picture, Point, Rect }
 import ./queue { drop_close_to, first_of, is_queued, list_queues }
 import ./reference { Reference }
 import ./resize { Scale, full_size }
 import ./score { Margin, Score }
-
-// A position of the top left corner of the reference's bounds, at one scale.
-internal data Hit { x: Size, y: Size, score: Score }
-
-// A plain scan, which scores one position at a time, comes across this hit.
-internal spec fn Hit.is_real(self, screen: Picture, reference: Reference) -> Bool {
-  opaque
-  reference.score_at(screen, @x - reference.bounds.x, @y - reference.bounds.y) == @score
-}
-
-// The best score sorts first, and equal scores go in reading order.
-internal fn Hit.rank(self) -> (Int, Int, Int) { (-@score.units, @y, @x) }
-
-// The opposite of ranking later. Claims use this one, so that they share no mistake with the code.
-internal spec fn Hit.is_as_good_as(self, other: Hit) -> Bool {
-  @score > other.score
-    or (@score == other.score and (@y < other.y or (@y == other.y and @x <= other.x)))
-}
 
 // Its corner and bounds are those of the reference at its scale, in the screen's pixels.
 pub data Match {

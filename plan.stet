@@ -5,8 +5,8 @@ import ./block {
   lane_count, refine,
 }
 import ./fourier { Shape }
+import ./hits { Hit }
 import ./picture { Point, Rect, are_apart, boxes_hold }
-import ./places { Hit }
 import ./reference { Reference }
 import ./sketch { Sketch }
 import ./tally { Goal }

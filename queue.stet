@@ -3,9 +3,9 @@
 
 import bitset { BitSet }
 import parallel
-import ./hits { is_best_first }
+import ./hits { Hit, is_best_first }
 import ./picture { Rect }
-import ./places { Hit, Layer, Match, are_separate, better, is_among }
+import ./places { Layer, Match, are_separate, better, is_among }
 
 internal type Queue {
   layer: Layer,

@@ -20,10 +20,9 @@ import ./estimate {
   can_estimate, estimates_are_right, is_right_spectrum, lists_all, score_by_estimates, spectrum_of,
 }
 import ./fourier { Grid, Spectrum }
-import ./hits { Hits }
+import ./hits { Hit, Hits }
 import ./patch { Patch }
 import ./picture { Picture, Point, Rect, boxes_hold }
-import ./places { Hit }
 import ./plan { Plan, Policy, Remains, is_cut_into }
 import ./reference { Reference }
 import ./score { Score }

@@ -3,9 +3,9 @@
 
 import masks
 import ./block { Block, block_height, block_width, lane_count }
+import ./hits { Hit }
 import ./patch { Patch }
 import ./picture { Picture, Rect }
-import ./places { Hit }
 import ./reference { Reference }
 import ./score { Moments, Score, correlation }
 import ./sums { LaneTotals, Windows }

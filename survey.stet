@@ -5,8 +5,8 @@ import ./block {
   starts_aligned, is_in_its_place, lane_count, lane_number,
 }
 import ./cells { Cells, Ratings, is_fair, lanes_reaching, ratings_are_right }
+import ./hits { Hit }
 import ./picture { Picture, Point, Rect }
-import ./places { Hit }
 import ./reference { Reference }
 import ./sketch { Rating, Sketch }
 

@@ -6,10 +6,9 @@
 
 import masks
 import ./block { Block, block_width, blocks_hold, lane_count }
-import ./hits { Hits }
+import ./hits { Hit, Hits }
 import ./patch { Patch }
 import ./picture { Picture, Rect }
-import ./places { Hit }
 import ./reference { Reference }
 import ./score { Margin, Millionths, Score }
 import ./shortlist { Shortlist, is_right, is_right_at }
