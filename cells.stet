@@ -62,7 +62,7 @@ spec fn is_right_sketch(sketch: Sketch, screen: Picture, reference: Reference) -
     every area: Rect {
       every blocks: List<Block> {
         if (every block in blocks { block.fits_in(area, sketch.cell) })
-            and rated(used, screen, area, blocks, reference, sketch) returns some(ratings) {
+            and rated(used, screen, area, blocks, reference, sketch) returns ratings {
           are_fair(ratings, blocks, sketch, screen, reference)
         }
       }
@@ -78,7 +78,7 @@ fn rated(
   blocks: [Block],
   reference: Reference,
   sketch: Sketch,
-) -> List<Ratings>? {
+) -> List<Ratings> {
   cells.load(screen, area, sketch)
   cells.rate(blocks, sketch, reference.moments.count)
 }

@@ -44,8 +44,7 @@ internal fn score_by_estimates(
 
   spec used = grid
   var prospects = list_prospects(blocks, patch, reference, spectrum, tally.bar, edit grid)
-  prove prospects_of(blocks, patch, reference, spectrum, tally.bar, used) is some(listed)
-    and identical(listed, prospects)
+  prove identical(prospects_of(blocks, patch, reference, spectrum, tally.bar, used), prospects)
   prove if is_ready {
     are_complete(prospects, blocks, tally.bar, screen, reference)
   }
@@ -124,7 +123,7 @@ internal spec fn lists_all(
   opaque
   every bar: Score {
     every used: Grid {
-      if prospects_of(blocks, patch, reference, spectrum, bar, used) returns some(prospects) {
+      if prospects_of(blocks, patch, reference, spectrum, bar, used) returns prospects {
         are_complete(prospects, blocks, bar, screen, reference)
       }
     }
@@ -171,7 +170,7 @@ fn prospects_of(
   spectrum: Spectrum,
   bar: Score,
   take grid: Grid,
-) -> List<Prospect>? {
+) -> List<Prospect> {
   list_prospects(blocks, patch, reference, spectrum, bar, edit grid)
 }
 

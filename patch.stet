@@ -35,13 +35,12 @@ internal spec fn Patch.is_loaded(self, screen: Picture, area: Rect, reference: R
   opaque
   any used: Patch {
     filled(used, screen, area, reference) returns _
-      and filled(used, screen, area, reference) is some(patch)
-      and identical(patch, self)
+      and identical(filled(used, screen, area, reference), self)
   }
 }
 
 // For claims, which can't edit a patch.
-fn filled(take patch: Patch, screen: Picture, area: Rect, reference: Reference) -> Patch? {
+fn filled(take patch: Patch, screen: Picture, area: Rect, reference: Reference) -> Patch {
   patch.fill(screen, area, reference)
   patch
 }
