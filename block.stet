@@ -14,6 +14,9 @@ internal data Block { x: Size, y: Size, lanes: u64 }
 
 internal type CellSide = Size where it is 1 | 2 | 4 | 8
 
+// The largest CellSide. A multiple of it is a whole number of any sketch's cells.
+internal const max_cell = 8
+
 // The lane whose cell has a position, or -1 if none does.
 internal spec fn Block.lane_of(self, cell: CellSide, x: Int, y: Int) -> Int {
   claim -1 <= result < lane_count
@@ -271,12 +274,12 @@ internal fn refine(blocks: [Block], cell: CellSide, area: Rect) -> List<Block> {
 
 // Tiles start at whole blocks and whole cells from the corner of what they were cut from.
 internal spec fn starts_aligned(part: Rect, whole: Rect) -> Bool {
-  (part.x - whole.x) % block_width == 0 and (part.y - whole.y) % 8 == 0
+  (part.x - whole.x) % block_width == 0 and (part.y - whole.y) % max_cell == 0
 }
 
 internal spec fn Block.is_aligned(self, area: Rect, cell: CellSide) -> Bool {
   (@x - area.x) % block_width == 0
-    and (@y - area.y) % (if cell == 8 { 8 } else { block_height }) == 0
+    and (@y - area.y) % (if cell == max_cell { max_cell } else { block_height }) == 0
 }
 
 // Which quarter of the block has a position, in reading order.

@@ -12,7 +12,7 @@ import ./picture
 import ./places { are_ranked_apart, are_separate, contenders, is_merged_into, merge }
 import ./reference
 import ./resize
-import ./score
+import ./score { widest_margin }
 
 pub type Picture = picture.Picture
 pub type Format = picture.Format
@@ -77,7 +77,9 @@ pub fn find_all(
     is_plain_answer(result, region, screen, reference, min_score)
   }
 
-  Findings { layers, best, .. } = scan_each_scale(screen, reference, min_score, 2, region)
+  // Each place that reaches the minimum is wanted, however far it is behind the best.
+  Findings { layers, best, .. } =
+    scan_each_scale(screen, reference, min_score, widest_margin, region)
   places = merge(layers)
   if places.is_empty() { return :missing(miss(screen, reference, region, best)) }
   :found(places)

@@ -2,13 +2,15 @@
 
 import ./block {
   CellSide, blocks_hold, starts_aligned, Block, block_height, block_width, bounds_of, count_refined,
-  lane_count, refine,
+  lane_count, max_cell, refine,
 }
 import ./fourier { Shape }
 import ./hits { Hit }
+import ./kernel { Kernel }
 import ./picture { Point, Rect, are_apart, boxes_hold }
 import ./reference { Reference }
 import ./sketch { Sketch }
+import ./sums { Outline }
 import ./tally { Goal }
 
 // How to choose among ways that give the same answers. Tests force each of them, even on small
@@ -41,8 +43,6 @@ internal fn Remains.refine_to(edit self, cell: CellSide) {
 
 internal fn Remains.bounds(self) -> Rect { bounds_of(@blocks, @cell) }
 
-const max_cell = 8
-
 internal data Plan {
   policy: Policy,
   positions: Rect,
@@ -65,17 +65,7 @@ internal fn Plan.new(reference: Reference, positions: Rect, goal: Goal, policy: 
     result.width == reference.bounds.width,
     result.height == reference.bounds.height
 
-  measure_cost = F64(11 * reference.kernel.outline.corner_count() + 40)
-  block_cost = F64(12 * reference.kernel.taps.size + 130) + measure_cost
-  test_cost = if reference.kernel.core is some(core) {
-    F64(11 * core.outline.corner_count() + 40) + 0.2 * measure_cost
-  } else {
-    0.8 * measure_cost
-  }
-
-  lead_cost =
-    2.0 * block_cost + load_cost(reference.bounds.width + 32, reference.bounds.height + 8, 1)
-  extra_leads = (0.1 * F64(positions.width * positions.height) / lead_cost).to_int_clamped(0, 60)
+  block_cost = scoring_cost(reference.kernel)
   first_sketch: Size? = match policy {
     :cheapest => choose_first_sketch(reference, positions, goal, block_cost)
     :direct | :estimated => none
@@ -89,10 +79,22 @@ internal fn Plan.new(reference: Reference, positions: Rect, goal: Goal, policy: 
     height: reference.bounds.height,
     shape: choose_shape(reference, positions),
     first_sketch,
-    extra_leads,
+    extra_leads: count_extra_leads(reference, positions, block_cost),
     block_cost,
-    test_cost,
+    test_cost: testing_cost(reference.kernel),
   }
+}
+
+// Extra leads may not raise the bar at all, so they only get this many cycles for each position.
+const lead_budget = 0.1
+const max_extra_leads = 60
+
+fn count_extra_leads(reference: Reference, positions: Rect, block_cost: F64) -> Size {
+  // Following a lead scores about two blocks, and loads a little more than the reference covers.
+  lead_cost =
+    2.0 * block_cost + load_cost(reference.bounds.width + 32, reference.bounds.height + 8, 1)
+  budget = lead_budget * F64(positions.width * positions.height)
+  (budget / lead_cost).to_int_clamped(0, max_extra_leads)
 }
 
 // Supposes that the reference is on the screen. If it isn't, a coarse sketch wastes little.
@@ -287,10 +289,28 @@ fn load_cost(width: Size, height: Size, cell: Size) -> F64 {
   F64((width + 48) * height) * per_pixel + 500.0
 }
 
+// Of looking up one corner of an outline in the summed-area tables, for a whole block.
+const corner_cost = 11
+
+// Of totaling the grays of one block's windows: a cost for each corner, and a fixed one.
+fn measuring_cost(outline: Outline) -> F64 { F64(corner_cost * outline.corner_count() + 40) }
+
+// Of scoring one block exactly: a cost for each tap's dot products, a fixed one, and measuring.
+fn scoring_cost(kernel: Kernel) -> F64 {
+  F64(12 * kernel.taps.size + 130) + measuring_cost(kernel.outline)
+}
+
+// Of testing one block's estimates, which is mostly measuring. A core is measured first, and then
+// about a fifth of the blocks need the whole outline. With no core, a rough measure saves a little.
+fn testing_cost(kernel: Kernel) -> F64 {
+  whole = measuring_cost(kernel.outline)
+  if kernel.core is some(core) { measuring_cost(core.outline) + 0.2 * whole } else { 0.8 * whole }
+}
+
 // Of rating one block.
 fn rating_cost(sketch: Sketch) -> F64 {
   taps = 20 * sketch.tall_taps.size + 10 * sketch.short_taps.size
-  F64(taps + 11 * sketch.outline.corner_count() + 100)
+  F64(taps + corner_cost * sketch.outline.corner_count() + 100)
 }
 
 fn transform_cost(shape: Shape) -> F64 {

@@ -31,6 +31,20 @@ import ./sketch { Sketch }
 import ./survey { Lead, Survey }
 import ./tally { Goal, Tally }
 
+// Step 2 starts with this many leads, since a reference that's on the screen is usually among the
+// best few. It only follows more if those fall short.
+const first_lead_count = 4
+
+// The most jobs that each of steps 1 to 3 is shared among. More jobs even out the cores' work, but
+// each has to set up its own scratch space. Leads are few and small, and tiles are the most uneven.
+const max_survey_jobs = 16
+const max_lead_jobs = 8
+const max_tile_jobs = 24
+
+// In step 4, a job's scratch space costs about as much to clear as a tile does to search. So it has
+// about one job for every eight tiles, in multiples of four, to share evenly among four cores.
+fn estimate_job_count(tile_count: Size) -> Size { (tile_count / 32 + 1) * 4 }
+
 // What the proofs take for granted, and only tests check: that the three kinds of vector arithmetic
 // give right answers when they're called as they should be.
 internal spec fn arithmetic_is_right(screen: Picture, reference: Reference) -> Bool {
@@ -118,9 +132,9 @@ fn Search.sift(self, sketch: Sketch, edit found: Tally) -> List<Remains> {
 
   surveys = @survey_all(sketch)
   leads = surveys.flat_map(survey => survey.leads).sorted_by(lead => -Int(lead.rating))
-  @follow(leads.first_items(4), sketch.cell, edit found)
-  if found.bar < found.goal.min_kept and leads.size > 4 {
-    @follow(leads[4..].first_items(@plan.extra_leads), sketch.cell, edit found)
+  @follow(leads.first_items(first_lead_count), sketch.cell, edit found)
+  if found.bar < found.goal.min_kept and leads.size > first_lead_count {
+    @follow(leads[first_lead_count..].first_items(@plan.extra_leads), sketch.cell, edit found)
   }
 
   @settle_all(@list_tiles(surveys, sketch, found.bar), surveys, edit found)
@@ -141,7 +155,7 @@ fn Search.survey_all(self, sketch: Sketch) -> List<Survey> {
     if @must_find(hit) { boxes_hold(zones, hit.x, hit.y) }
   }
 
-  parts = parallel.map(batches(zones, 16), batch => @survey_batch(batch, sketch))
+  parts = parallel.map(batches(zones, max_survey_jobs), batch => @survey_batch(batch, sketch))
   prove every zone in zones {
     any part in parts {
       any one in part { one.area == zone }
@@ -172,7 +186,7 @@ fn Search.survey_batch(self, zones: [Rect], sketch: Sketch) -> List<Survey> {
 fn Search.follow(self, leads: [Lead], cell: Size, edit found: Tally) {
   claim @advances(old found, found)
 
-  bars = parallel.map(batches(leads, 8), batch => @bar_around(batch, cell, found))
+  bars = parallel.map(batches(leads, max_lead_jobs), batch => @bar_around(batch, cell, found))
   for bar in bars { found.bar = max(found.bar, bar) }
 }
 
@@ -266,7 +280,8 @@ fn Search.settle_all(self, tiles: [Tile], surveys: [Survey], edit found: Tally) 
     }
   }
 
-  parts = parallel.map(batches(tiles, 24), batch => @settle_batch(batch, surveys, found))
+  jobs = batches(tiles, max_tile_jobs)
+  parts = parallel.map(jobs, batch => @settle_batch(batch, surveys, found))
   prove every hit: Hit {
     if @must_find(hit) and @is_sound(found) and is_in_a_tile(tiles, hit) {
       any part in parts { part.accounts_for(hit) }
@@ -480,8 +495,7 @@ fn Search.estimate(self, crowded: [Remains], edit found: Tally) {
     is_right_spectrum(spectrum, @plan.shape, @screen, @reference)
   }
 
-  // A job's scratch space costs about as much to clear as a tile does to search.
-  jobs = batches(crowded, (crowded.size / 32 + 1) * 4)
+  jobs = batches(crowded, estimate_job_count(crowded.size))
   parts = parallel.map(jobs, batch => @estimate_batch(batch, spectrum, found))
   prove every hit: Hit {
     if @must_find(hit) and @is_sound(found) and is_left(crowded, hit) {

@@ -12,6 +12,9 @@ pub type Score = Millionths where -1 <= it <= 1
 // A distance between two scores.
 pub type Margin = Millionths where 0 <= it <= 2
 
+// Any two scores are within this of each other.
+internal const widest_margin: Margin = 2
+
 // Totals over a set of grays.
 internal data Moments { count: Int = 0, sum: Int = 0, squares: Int = 0 }
 
