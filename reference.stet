@@ -91,12 +91,7 @@ Featureless is Shown {
 
 // By default only fully opaque pixels count, since the others look different on each background.
 pub fn Reference.new(picture: Picture, min_alpha: MinAlpha = 255) -> Reference fails Featureless {
-  // A picture whose visible pixels are all one gray is refused.
-  claim if succeeds {
-    every gray: u8 { not is_all(visible_grays(picture, min_alpha), gray) }
-  }
-
-  // So is any other that's featureless, and the rest are accepted.
+  // A picture that's featureless is refused, and any other is accepted.
   claim succeeds == has_features(visible_grays(picture, min_alpha))
   claim (fails :transparent) == (visible_count(visible_grays(picture, min_alpha)) == 0)
   claim if succeeds {
@@ -111,10 +106,6 @@ pub fn Reference.new(picture: Picture, min_alpha: MinAlpha = 255) -> Reference f
   }
 
   Reference.of_grays(picture.width, picture.height, visible_grays(picture, min_alpha))
-}
-
-spec fn is_all(grays: [u8?], gray: u8) -> Bool {
-  every pixel in grays { pixel is none or pixel == gray }
 }
 
 // Some pixel is visible, and the mean square of their distances from their mean is at least 1. Each
@@ -156,10 +147,6 @@ fn visible_grays(picture: Picture, min_alpha: MinAlpha) -> List<u8?> {
 
 fn Reference.of_grays(width: Size, height: Size, grays: [u8?]) -> Reference {
   require width >= 1, grays.size == width * height
-  claim if succeeds {
-    every gray: u8 { not is_all(grays, gray) }
-  }
-
   claim succeeds == has_features(grays)
   claim (fails :transparent) == (visible_count(grays) == 0)
   claim if succeeds {
@@ -168,12 +155,6 @@ fn Reference.of_grays(width: Size, height: Size, grays: [u8?]) -> Reference {
 
   var moments = Moments {}, left = width, top = height, right = 0, bottom = 0
   for at, pixel in grays {
-    invariant every gray: u8 {
-      if is_all(grays, gray) {
-        moments.sum == moments.count * gray and moments.squares == moments.sum * gray
-      }
-    }
-
     invariant moments.count == visible_count(grays[..at]) and moments.sum == gray_sum(grays[..at])
     invariant moments.squares == square_sum(grays[..at])
     invariant if moments.count == 0 {
