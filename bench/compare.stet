@@ -2,10 +2,11 @@
 // for `stet test`, which doesn't optimize.
 //
 //     compare [SCENES] [SCALED_SCENES]
-import iconfind { Margin, Match, Miss, Picture, Rect, Reference, Score, find_all, find_one }
+import iconfind { Margin, Match, Picture, Rect, Reference, Score, find_all, find_one }
 import parallel
 import random { Rng }
 import ./desktop { application, button, dialog, icon }
+import ./measure { closest }
 import ./paint { Canvas }
 
 data Disagreement { scene: Int }
@@ -43,10 +44,6 @@ fn plain_places(ranked: [Match], floor: Score) -> List<Match> {
   }
 
   kept
-}
-
-fn closest(miss: Miss) -> Match? {
-  if miss is :closest(near) { near.place } else { none }
 }
 
 // Whether both searches give the places that follow from the plain ranking.

@@ -1,9 +1,8 @@
 // Searches screens of real sizes with the built package, checks the answers and prints the times.
-import iconfind { Outcome, Picture, Rect, Reference, Score, find_all, find_one }
+import iconfind { Picture, Rect, Reference, Score, find_all, find_one }
 import random
-
-data WrongAnswer { search: Text, answer: Text }
-data TooSlow { search: Text, time: Duration, limit: Duration }
+import ./measure { WrongAnswer, check_time, ms_column, time_by_turns, timed }
+import ./paint { gray_picture }
 
 // Lines of text on plain panels, or with `is_noisy`, a screen that has no flat region at all.
 fn desktop(width: Size, height: Size, is_noisy: Bool) -> Picture {
@@ -31,23 +30,30 @@ fn cut(screen: Picture, box: Rect, is_round: Bool) -> Reference {
   Reference.new(Picture.new(box.width, box.height, bytes))
 }
 
+fn check_start(title: Str, answer: Str, expected: Str) {
+  if not answer.starts_with(expected) { fail WrongAnswer { search: title, answer } }
+}
+
+fn print_time(title: Str, time: Duration) {
+  Console.print("{title.pad_end(52)} {ms_column(time, places: 1, width: 8)} ms")
+}
+
 // Checks that a search's answer starts as expected, and prints the best of its times.
-fn timed(title: Str, expected: Str, runs: Size, search: fn() -> Text) {
+fn time_search(title: Str, expected: Str, runs: Size, search: fn() -> Text) {
   var best = 1h
   for _ in 0..runs {
-    start = Clock.monotonic()
-    answer = search()
-    best = min(best, Clock.monotonic() - start)
-    if not answer.starts_with(expected) { fail WrongAnswer { search: title, answer } }
+    (answer, time) = timed(search)
+    check_start(title, answer, expected)
+    best = min(best, time)
   }
 
-  Console.print("{title.pad_end(52)} {(best.float_seconds() * 1e3).to_fixed(1).pad_start(8)} ms")
+  print_time(title, best)
 }
 
 fn time_one(title: Str, screen: Picture, box: Rect, is_round: Bool = false) {
   reference = cut(screen, box, is_round)
   expected = "found at ({box.x}, {box.y}) with score 1.000000"
-  timed(title, expected, 5, () => find_one(screen, reference).text())
+  time_search(title, expected, 5, () => find_one(screen, reference).text())
 }
 
 // Lines of text that were cut out of their ground, which leaves an outline with many corners.
@@ -60,28 +66,21 @@ fn lettering(width: Size, height: Size) -> Reference {
   Reference.new(Picture.new(width, height, bytes))
 }
 
-fn best_time(search: fn() -> Outcome) -> Duration {
-  var best = 1h
-  for _ in 0..3 {
-    start = Clock.monotonic()
-    _ = search()
-    best = min(best, Clock.monotonic() - start)
-  }
-
-  best
-}
-
 // Flat regions are ruled out without looking at the reference's outline. So a blank screen takes
 // about as long as it does for a plain box of the same size, and the limit leaves room for noise.
 fn time_blank(width: Size, height: Size) {
-  blank = Picture.new(3840, 2160, List.filled(3840 * 2160, u8(255)), :gray)
+  blank = gray_picture(3840, 2160, (_, _) => 255)
   title = "4K blank screen, {width}x{height} cut-out text"
   (cut_out, solid) = (lettering(width, height), Reference.new(desktop(width, height, true)))
-  timed(title, "no match: the searched area is blank", 1, () => find_one(blank, cut_out).text())
+  (time, solid_time) = time_by_turns(
+    runs: 3,
+    first: () => find_one(blank, cut_out),
+    second: () => find_one(blank, solid),
+    check: (answer, _) => check_start(title, answer.text(), "no match: the searched area is blank"),
+  )
 
-  time = best_time(() => find_one(blank, cut_out))
-  limit = best_time(() => find_one(blank, solid)) * 10 + 300ms
-  if time > limit { fail TooSlow { search: title, time, limit } }
+  print_time(title, time)
+  check_time(title, time, limit: solid_time * 10 + 300ms)
 }
 
 // The best score of a scan that takes one position at a time.
@@ -116,27 +115,26 @@ fn main() {
 
   absent = cut(noise, icon, false)
   miss = find_one(screen, absent).text()
-  timed(
+  time_search(
     "1080p desktop, 32x32 icon that isn't there",
     miss,
     5,
     () => find_one(screen, absent).text(),
   )
-  timed("  the same by a plain scan", miss, 1, () => {
+  time_search("  the same by a plain scan", miss, 1, () => {
     "no match: the closest miss is {plain_best(screen, absent)}"
   })
 
   speck = cut(noise, Rect { ..icon, width: 4, height: 4 }, false)
-  timed("1080p noise, 4x4 icon, every position a hit", "(1400, 970)", 1, () => {
+  time_search("1080p noise, 4x4 icon, every position a hit", "(1400, 970)", 1, () => {
     if find_all(noise, speck, -1) is :found(all) { all[0].text() } else { "nothing" }
   })
 
   // Where every row of positions ties, nothing can be ruled out.
-  stripes =
-    Picture.new(1920, 1080, List.filled_by(1920 * 1080, at => u8(at / 1920 % 2 * 99)), :gray)
+  stripes = gray_picture(1920, 1080, (_, y) => y % 2 * 99)
   for box in [icon, button] {
     striped = Reference.new(stripes.crop(box) else panic("the box is on the screen"))
-    timed(
+    time_search(
       "1080p stripes, {box.width}x{box.height}, half the positions tie",
       "ambiguous: (0, 0)",
       2,
@@ -144,9 +142,9 @@ fn main() {
     )
   }
 
-  ramp = Picture.new(1920, 1080, List.filled_by(1920 * 1080, at => u8(at / 1920 / 5)), :gray)
+  ramp = gray_picture(1920, 1080, (_, y) => y / 5)
   panel = cut(screen, Rect { x: 1400, y: 900, width: 300, height: 150 }, false)
-  timed(
+  time_search(
     "1080p gradient, 300x150 panel that isn't there",
     "no match: the closest miss is (0, ",
     2,
@@ -159,7 +157,7 @@ fn main() {
 
   scrap = noise.crop(Rect { x: 0, y: 0, width: 40, height: 30 }) else panic("it's on the screen")
   dot = cut(noise, Rect { x: 9, y: 7, width: 12, height: 12 }, false)
-  timed("40x30 screen, 12x12 icon, 1,000 times", "found at (9, 7)", 5, () => {
+  time_search("40x30 screen, 12x12 icon, 1,000 times", "found at (9, 7)", 5, () => {
     List.filled_by(1000, _ => find_one(scrap, dot))[999].text()
   })
 }

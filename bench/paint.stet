@@ -1,4 +1,4 @@
-// Paints smoothed shapes and text, for the screens of the suite.
+// Paints smoothed shapes and text, for the benchmarks' screens.
 import iconfind { Picture, Rect }
 import random { Rng }
 
@@ -96,4 +96,9 @@ pub fn Canvas.picture(take self, is_bgra: Bool = false) -> Picture {
   Picture.new(@width, @height, take @bytes, if is_bgra { :bgra } else { :rgba }) catch _ {
     panic("each pixel has four bytes")
   }
+}
+
+pub fn gray_picture(width: Size, height: Size, gray_at: fn(Int, Int) -> Int) -> Picture {
+  grays = List.filled_by(width * height, at => u8(gray_at(at % width, at / width)))
+  Picture.new(width, height, grays, :gray) catch _ { panic("each pixel has one byte") }
 }

@@ -3,9 +3,7 @@
 import iconfind { Match, NearMiss, Outcome, Picture, Rect, Reference, find_one }
 import random
 import ./desktop { application, button, dialog, icon }
-
-data WrongAnswer { search: Text }
-data TooSlow { search: Text, in_region: Duration, in_crop: Duration }
+import ./measure { WrongAnswer, check_time, ms_column, time_by_turns }
 
 fn shifted(found: Match, region: Rect) -> Match {
   bounds = Rect { ..found.bounds, x: found.bounds.x + region.x, y: found.bounds.y + region.y }
@@ -23,24 +21,23 @@ fn on_screen(outcome: Outcome, region: Rect) -> Outcome {
   }
 }
 
-// The two ways take turns, so that a busy machine slows both, and each gets its best time. They
-// take about as long, and the limit leaves room for noise.
+// The two ways take about as long, and the limit leaves room for noise.
 fn compare(title: Str, screen: Picture, reference: Reference, region: Rect) {
   crop = screen.crop(region) else panic("it's on the screen")
-  var in_region = 1h, in_crop = 1h
-  for _ in 0..10 {
-    start = Clock.monotonic()
-    answer = find_one(screen, reference, region: region)
-    middle = Clock.monotonic()
-    cropped = find_one(crop, reference)
-    (in_region, in_crop) =
-      (min(in_region, middle - start), min(in_crop, Clock.monotonic() - middle))
-    if answer != on_screen(cropped, region) { fail WrongAnswer { search: title } }
-  }
+  (in_region, in_crop) = time_by_turns(
+    runs: 10,
+    first: () => find_one(screen, reference, region: region),
+    second: () => find_one(crop, reference),
+    check: (answer, cropped) => {
+      if answer != on_screen(cropped, region) {
+        fail WrongAnswer { search: title, answer: answer.text() }
+      }
+    },
+  )
 
-  figures = [in_region, in_crop].map(time => (time.float_seconds() * 1e3).to_fixed(2).pad_start(10))
-  Console.print("{title.pad_end(36)}{figures.join("")}")
-  if in_region > in_crop * 3 + 1ms { fail TooSlow { search: title, in_region, in_crop } }
+  columns = [in_region, in_crop].map(time => ms_column(time, places: 2, width: 10))
+  Console.print("{title.pad_end(36)}{columns.join("")}")
+  check_time(title, in_region, limit: in_crop * 3 + 1ms)
 }
 
 fn main() {

@@ -1,20 +1,14 @@
 // Times a search at five scales against five searches, one at each, and checks that its best place
 // is the best of theirs.
-import iconfind { Match, Miss, Picture, Rect, Reference, Score, find_all, find_one }
+import iconfind { Match, Picture, Rect, Reference, Score, find_all, find_one }
 import random { Rng }
 import ./desktop { application, button, dialog, icon }
-import ./paint { Canvas }
+import ./measure { WrongAnswer, check_time, closest, ms_column, time_by_turns }
+import ./paint { Canvas, gray_picture }
 
 const scales = [100, 125, 150, 175, 200]
 
-data WrongAnswer { search: Text }
-data TooSlow { search: Text, together: Duration, apart: Duration }
-
 type Call = one | all(Score)
-
-fn closest(why: Miss) -> Match? {
-  if why is :closest(near) { near.place } else { none }
-}
 
 fn best_place(screen: Picture, reference: Reference, call: Call) -> Match? {
   match call {
@@ -30,32 +24,31 @@ fn best_place(screen: Picture, reference: Reference, call: Call) -> Match? {
   }
 }
 
-// The two ways take turns, so that a busy machine slows both, and each gets its best time. If
-// there's no match to raise the bar, they take about as long, so `slack` leaves room for noise.
+// If there's no match to raise the bar, the two ways take about as long, so `slack` leaves room for
+// noise.
 fn compare(title: Str, searches: [(Picture, Picture)], call: Call, runs: Size, slack: Size = 2) {
   var together = 0s, apart = 0s
   for (screen, target) in searches {
     reference = Reference.new(target)
     (all_five, singles) =
       (reference.with_scales(scales), scales.map(s => reference.with_scales([s])))
-    var least = (1h, 1h)
-    for _ in 0..runs {
-      start = Clock.monotonic()
-      best = best_place(screen, all_five, call)
-      middle = Clock.monotonic()
-      bests = singles.filter_map(single => best_place(screen, single, call))
-      least = (min(least.0, middle - start), min(least.1, Clock.monotonic() - middle))
-      if best != bests.max_by(found => (found.score.units, found.scale)) {
-        fail WrongAnswer { search: title }
-      }
-    }
+    least = time_by_turns(
+      runs,
+      first: () => best_place(screen, all_five, call),
+      second: () => singles.filter_map(single => best_place(screen, single, call)),
+      check: (best, bests) => {
+        if best != bests.max_by(found => (found.score.units, found.scale)) {
+          fail WrongAnswer { search: title, answer: best?.text() else "no place" }
+        }
+      },
+    )
 
     (together, apart) = (together + least.0, apart + least.1)
   }
 
-  means = [together, apart].map(time => time.float_seconds() * 1e3 / F64(searches.size))
-  Console.print("{title.pad_end(36)}{means.map(mean => mean.to_fixed(1).pad_start(12)).join("")}")
-  if together > apart * slack { fail TooSlow { search: title, together, apart } }
+  columns = [together, apart].map(total => ms_column(total / searches.size, places: 1, width: 12))
+  Console.print("{title.pad_end(36)}{columns.join("")}")
+  check_time(title, together, limit: apart * slack)
 }
 
 // The same drawing at one of the scales, by the nearest pixel.
@@ -88,10 +81,6 @@ fn searches(kind: Str, desktops: [Canvas], is_there: Bool) -> List<(Picture, Pic
   })
 }
 
-fn gray_screen(gray_at: fn(Size) -> u8) -> Picture {
-  Picture.new(1920, 1080, List.filled_by(1920 * 1080, gray_at), :gray)
-}
-
 fn corner(screen: Picture, side: Size) -> Picture {
   screen.crop(Rect { x: 0, y: 0, width: side, height: side }) else panic("it's on the screen")
 }
@@ -107,10 +96,11 @@ fn main() {
     compare("{kind}, absent", searches(kind, desktops, false), :one, 3)
   }
 
-  noise = gray_screen(_ => u8(rng.below(256)))
-  stripes = gray_screen(at => u8(at / 1920 / 16 % 2 * 99))
+  noise = gray_picture(1920, 1080, (_, _) => rng.below(256))
+  blank = gray_picture(1920, 1080, (_, _) => 255)
+  stripes = gray_picture(1920, 1080, (_, y) => y / 16 % 2 * 99)
   edge = stripes.crop(Rect { x: 0, y: 12, width: 32, height: 8 }) else panic("it's on the screen")
-  compare("blank screen", [(gray_screen(_ => 255), corner(noise, 32))], :one, 20)
+  compare("blank screen", [(blank, corner(noise, 32))], :one, 20)
   compare("lines that tie at each scale", [(stripes, edge)], :one, 5)
   compare("4x4 icon, every position a hit", [(noise, corner(noise, 4))], :all(-1), 2)
   compare("32x32 icon, every position a hit", [(noise, corner(noise, 32))], :all(-1), 2)

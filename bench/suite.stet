@@ -5,6 +5,7 @@
 import iconfind { Match, Miss, Picture, Reference, find_all, find_one }
 import random { Rng }
 import ./desktop { application, button, dialog, icon }
+import ./measure { timed }
 import ./paint { Canvas, to_level }
 
 type Kind = icon | button | dialog
@@ -64,10 +65,8 @@ fn Digest.add_miss(edit self, miss: Miss) {
 
 // Returns how long the search took.
 fn search(screen: Picture, reference: Reference, wants_all: Bool, edit digest: Digest) -> Duration {
-  start = Clock.monotonic()
   if wants_all {
-    answer = find_all(screen, reference)
-    time = Clock.monotonic() - start
+    (answer, time) = timed(() => find_all(screen, reference))
     match answer {
       :found(all) => digest.add_matches(all)
       :missing(miss) => digest.add_miss(miss)
@@ -76,8 +75,7 @@ fn search(screen: Picture, reference: Reference, wants_all: Bool, edit digest: D
     return time
   }
 
-  answer = find_one(screen, reference)
-  time = Clock.monotonic() - start
+  (answer, time) = timed(() => find_one(screen, reference))
   match answer {
     :found(only) => digest.add_matches([only])
     :ambiguous(all) => digest.add_matches(all)
@@ -106,9 +104,8 @@ fn main() {
   var times = Map<Text, List<Duration>>(), digest = Digest {}
   references = targets.map(target => {
     picture = (copy target.canvas).picture()
-    start = Clock.monotonic()
-    reference = Reference.new(picture)
-    times.get_or_insert("preparing", []).push(Clock.monotonic() - start)
+    (reference, time) = timed(() => Reference.new(picture))
+    times.get_or_insert("preparing", []).push(time)
     reference
   })
 

@@ -6,21 +6,17 @@
 import iconfind { Match, Picture, Reference, find_all, find_one }
 import random
 import unix { Process }
+import ./measure { WrongAnswer, timed }
+import ./paint { gray_picture }
 
-data WrongAnswer { search: Text, answer: Text }
 data TooMuchMemory { search: Text, megabytes: Int, limit: Int }
 
 const width = 3840
 const height = 2160
 
-fn gray_picture(columns: Size, rows: Size, gray_at: fn(Int, Int) -> Int) -> Picture {
-  grays = List.filled_by(columns * rows, at => u8(gray_at(at % columns, at / columns)))
-  Picture.new(columns, rows, grays, :gray) catch _ { panic("each pixel has one byte") }
-}
-
 // Prints the figures of a search that has just ended.
-fn check_memory(search: Str, start: MonotonicTime, limit: Int) {
-  seconds = (Clock.monotonic() - start).float_seconds()
+fn check_memory(search: Str, time: Duration, limit: Int) {
+  seconds = time.float_seconds()
   :ok(_, _, bytes) = Process.resource_usage() else panic("a process can see its own usage")
   megabytes = bytes.ceil_div(1_000_000)
   Console.print("{search.pad_end(44)}{"{megabytes}".pad_start(6)} MB {seconds.to_fixed(1)} s")
@@ -35,6 +31,15 @@ table expected(wants_all: Bool, scale_count: Int) -> Str {
   _     | _  => "an answer that nobody has recorded"
 }
 
+// All the matches, or the rivals for one. It's empty for any other answer.
+fn list_places(screen: Picture, reference: Reference, wants_all: Bool) -> List<Match> {
+  if wants_all {
+    if find_all(screen, reference) is :found(all) { all } else { [] }
+  } else {
+    if find_one(screen, reference) is :ambiguous(all) { all } else { [] }
+  }
+}
+
 fn search_gradient(wants_all: Bool, scale_count: Size) {
   screen = gray_picture(width, height, (_, y) => 220 - y * 180 / height)
   button = gray_picture(120, 48, (x, y) => {
@@ -44,16 +49,10 @@ fn search_gradient(wants_all: Bool, scale_count: Size) {
   scales = List.filled_by(scale_count, number => 100 + number * 100 / max(scale_count - 1, 1))
   reference = Reference.new(button).with_scales(scales)
   search = "shaded button, {if wants_all { "all" } else { "one" }}, {scale_count.with_noun("scale", "scales")}"
-  start = Clock.monotonic()
-  places: List<Match> = if wants_all {
-    if find_all(screen, reference) is :found(all) { all } else { [] }
-  } else {
-    if find_one(screen, reference) is :ambiguous(all) { all } else { [] }
-  }
-
+  (places, time) = timed(() => list_places(screen, reference, wants_all))
   answer = if places.first() is some(best) { "{places.size} from {best}" } else { "no list" }
   if answer != expected(wants_all, scale_count) { fail WrongAnswer { search, answer } }
-  check_memory(search, start, if scale_count <= 5 { 800 } else { 2200 })
+  check_memory(search, time, if scale_count <= 5 { 800 } else { 2200 })
 }
 
 // Whichever way the hits lie, and whether or not their scores tie, a search needs eight bytes for
@@ -68,15 +67,14 @@ fn search_drawn(seed: Size) {
   scales = List.filled_by(rng.between(1, 5), number => 100 + 10 * number)
   reference = Reference.new(icon).with_scales(scales)
   search = "drawn screen {seed}, {scales.size.with_noun("scale", "scales")}"
-  start = Clock.monotonic()
-  has_list = if seed % 2 == 0 {
+  (has_list, time) = timed(() => if seed % 2 == 0 {
     find_all(screen, reference, -1) is :found(_)
   } else {
     find_one(screen, reference, -1, 2) is :ambiguous(_)
-  }
+  })
 
   if not has_list { fail WrongAnswer { search, answer: "no list" } }
-  check_memory(search, start, 8 * width * height * (scales.size + 1) / 1_000_000 + 100)
+  check_memory(search, time, 8 * width * height * (scales.size + 1) / 1_000_000 + 100)
 }
 
 fn main() {
