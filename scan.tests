@@ -169,7 +169,10 @@ test "each method keeps to a region that holds a copy, or cuts it by a pixel" (s
   expect_each_method(Case.new(screen, icon, region), 0.9, 0.02)
 }
 
-test "references that span tiles and bands give a plain scan's answers" (seed: u64, is_wide: Bool) {
+test "very wide references and very tall ones give a plain scan's answers" (
+  seed: u64,
+  is_wide: Bool,
+) {
   var rng = random.new(seed)
   if is_wide {
     (width, columns) = (250 + rng.below(20), 1 + rng.below(70))
@@ -194,7 +197,7 @@ test "a lone icon is found at each offset along a flat screen" {
   try_search(screen, badge(), -1, 0.02)
 }
 
-test "of equal misses in different bands, the first in reading order is the closest" {
+test "of equal misses that are far apart, the first in reading order is the closest" {
   var screen = Canvas.new(80, 140, 200)
   for (x, y) in [(70, 3), (2, 9), (0, 70), (0, 135)] { screen.stamp(worn_badge(), x, y) }
   try_search(screen, badge(), each(0.9, 1), 0)
