@@ -17,5 +17,6 @@ The searched area is the part of my region that's on the screen, or the whole sc
 - A color's gray is (77 red + 150 green + 29 blue) / 256, rounded.
 - A screenshot's alpha is ignored.
 - Scores are rounded to six places before they're compared. A score that equals the minimum is enough, and a rival that's exactly the margin away counts.
+- Resizing works on the grays inside a reference's bounds. Their width and height are multiplied by the scale and rounded down, and so is each side of a transparent border. Counting from the bounds' top left corner, a new pixel is the mean of the area that it covers, rounded with halves up. It's transparent if it covers any part of a transparent pixel.
 - A list that has a scale out of range is refused for that, before any is tried, and I'm told the smallest such number.
 - The two misses that have no place read "no match: the searched area is smaller than the reference" and "no match: the searched area is blank".

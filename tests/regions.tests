@@ -39,6 +39,16 @@ test "a region picks one row of a table, and the answer is in the screen's pixel
   expect search_rows(box(0, 6, 30, 14)) == :ambiguous([button_at(20, 7), button_at(20, 13)])
 }
 
+test "the README's example" {
+  icon = Reference.new(Picture.new(2, 2, [0, 255, 255, 0], :gray))
+  row = [u8(60), 60, 20, 90, 60, 60, 90, 20]
+  screen = Picture.new(4, 4, concat([row, row]), :gray)
+  expect find_one(screen, icon).text()
+    == "ambiguous: (2, 0) with score 1.000000, or (2, 2) with score 1.000000"
+  expect find_one(screen, icon, region: box(0, 2, 4, 2)) is :found(only)
+    and only.center() == Point { x: 3, y: 3 }
+}
+
 test "the reference may touch the region's edges, but not cross them" {
   expect search_rows(box(20, 7, 6, 5)) == :found(button_at(20, 7))
   expect search_rows(box(21, 7, 6, 5)).text()

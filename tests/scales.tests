@@ -178,7 +178,7 @@ test "the reference at a scale is searched for like any other" {
   expect find_one(screen, try reference.at_scale(100)) is :missing(_)
 }
 
-test "the README's example" {
+test "a dim copy that fills the screen is found at the largest of five scales" {
   icon = at_scales(checkers(), [100, 125, 150, 175, 200])
   (upper, lower) = ([u8(20), 20, 90, 90], [u8(90), 90, 20, 20])
   screen = Picture.new(4, 4, concat([upper, upper, lower, lower]), :gray)
