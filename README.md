@@ -48,8 +48,8 @@ Real screenshots need an [optimized build](#time-and-memory), which `stet build`
 | `Picture.new(width, height, bytes, format = :rgba)` | Wraps rows of `:gray`, `:rgb`, `:rgba`, `:bgra`, `:rgbx` or `:bgrx` pixels, with no padding. It fails if the sizes disagree. |
 | `picture.crop(rect)` | Copies a part, such as an icon to use as a reference. |
 | `Reference.new(picture, min_alpha = 255)` | Prepares a picture to look for. Pixels whose alpha is under `min_alpha` are transparent, and are ignored. It refuses the picture as *featureless* if the rest are flat, or there are none. |
-| `find_one(screen, reference, min_score = 0.9, margin = 0.02, region = none)` | Returns `:found(match)`, `:missing(why)`, or `:ambiguous(matches)` if a separate place scores within the margin of the best. |
-| `find_all(screen, reference, min_score = 0.9, region = none)` | Returns `:found(matches)` or `:missing(why)`. Matches come best first, then the larger scale first, then in reading order. |
+| `find_one(screen, reference, min_score = 0.9, margin = 0.02, region = none)` | Returns `:found(match)` if the best place scores at least `min_score`, and `:missing(why)` if it doesn't. If a separate place scores within `margin` of that match, it returns `:ambiguous(matches)` instead. |
+| `find_all(screen, reference, min_score = 0.9, region = none)` | Returns `:found(matches)` with every separate place that scores at least `min_score`, or else `:missing(why)`. Matches come best first, then the larger scale first, then in reading order. |
 | `reference.with_scales(scales)` | Prepares it for a list of display scales, which both searches then use. |
 | `reference.at_scale(scale)` | Gives the reference at one of its scales, or none if that wasn't listed. The result is a reference like any other, whose own scale is 100. |
 | `reference.score_at(screen, x, y)` | Scores one position, at the size that the reference was cut. |
